@@ -1,0 +1,27 @@
+# Notes
+
+## Open questions
+SPEC.md doesn't settle these. Each says what the library does for now.
+
+- **Where does a composition end?** As in the tower: after the last call, the method goes on until
+  rounds comes up. A composition has no stated length, so the conductor should read the length in
+  the verdict.
+- **What if rounds comes up while calls are still to be made?** It fails. Ringing on would repeat
+  rounds, and stopping would pass something other than what was written.
+- **Should a false composition be rung to its end?** It isn't. The rows stop at the first one that
+  repeats, so only the first fault is shown.
+- **May a row be rung twice in a peal on few bells?** No. Ringers allow whole extents to be
+  repeated, as in 5040 changes of Minor, but SPEC.md says that no other row repeats. Prove each
+  extent by itself.
+
+## Rules that must always hold
+1. A composition that passes starts and ends in rounds, and repeats no other row.
+2. A composition that comes round with all its calls made, and no row repeated, passes, even if
+   rounds arrives partway through a lead.
+3. The rows are the ones that the band would ring: the method's changes, except where a call
+   replaces them.
+4. Every bell sounds once in every row, and never moves more than one place at a time.
+5. A failure shows where it went wrong: both appearances of a repeated row, and the calls before
+   each.
+6. Notation that makes no sense for that many bells is refused with an explanation, and never
+   guessed at.

@@ -1,0 +1,1 @@
+// Expands a change ringing method and a conductor's calls into rows, and says whether they work.
