@@ -1,0 +1,93 @@
+// Rows of bells, and the changes that lead from one row to the next.
+
+// Ringers' symbols for the bells, and for the places in a row. I, O and X are left out.
+const symbols = "1234567890ETABCDFGHJKLMNPQRSUVWYZ"
+
+// Place notation has no way to write a place beyond its last symbol.
+export const max_bells = 33
+
+// How many bells are rung.
+pub type Stage = Int where 2 <= it <= max_bells
+
+// The bells in the order that they sound. Bell 1 is the highest.
+pub type Row = List<u8>
+
+pub spec fn is_rounds(row: [u8]) -> Bool {
+  every place in 0..row.size { row[place] == place + 1 }
+}
+
+// No bell is missing, and so with that many places, none sounds twice.
+pub spec fn has_every_bell(row: [u8], bells: Int) -> Bool {
+  row.size == bells and every bell in 1..=bells {
+    any place in 0..bells { row[place] == bell }
+  }
+}
+
+pub fn rounds(bells: Stage) -> Row {
+  claim result.size == bells and is_rounds(result)
+
+  List.filled_by(bells, place => u8(place + 1))
+}
+
+// Returns the number, from 1, of the bell or place that a symbol stands for.
+pub fn number_of(symbol: Char) -> Int? {
+  claim if result is some(number) { 1 <= number <= max_bells }
+
+  try symbols.bytes.find(try u8.of(Int(symbol.upper_ascii()))) + 1
+}
+
+// Writes a row as ringers do, such as "1357924680".
+pub fn row_text(row: [u8]) -> Text {
+  var text = ""
+  for bell in row {
+    text.push_char(Char(symbols.get(Int(bell) - 1) else panic("every bell has a symbol")))
+  }
+
+  text
+}
+
+// One step from a row to the next, in which each bell stays put or swaps with a neighbor. The bell
+// that ends up in a place comes from `sources[place]`. Places here count from 0.
+pub type Change { pub readonly sources: List<Size> }
+  claim every place, source in @sources {
+    source < @sources.size and place - 1 <= source <= place + 1 and @sources[source] == place
+  }
+
+// The bell in this place has to move, but has no neighbor to swap with.
+pub data Stranded { place: Size }
+
+// Makes the change in which the bells in the marked places stay put, and the rest swap in pairs.
+pub fn Change.new(stays: [Bool]) -> Change fails Stranded {
+  claim if succeeds {
+    result.sources.size == stays.size
+      and every place in 0..stays.size { (result.sources[place] == place) == stays[place] }
+  }
+
+  var sources = List<Size>()
+  while sources.size < stays.size {
+    place = sources.size
+    if stays[place] {
+      sources.push(place)
+    } else if stays.get(place + 1) == false {
+      sources.push(place + 1)
+      sources.push(place)
+    } else {
+      fail Stranded { place }
+    }
+  }
+
+  Change { sources }
+}
+
+pub spec fn Change.leads(self, before: [u8], after: [u8]) -> Bool {
+  before.size == @sources.size
+    and after.size == @sources.size
+    and every place, source in @sources { after[place] == before[source] }
+}
+
+pub fn Change.apply(self, row: [u8]) -> Row {
+  require row.size == @sources.size
+  claim @leads(row, result)
+
+  @sources.map(source => row[source])
+}
