@@ -1,0 +1,118 @@
+// Reads place notation, such as "x16x16x16,12".
+
+import ./change { Change, Stage, number_of }
+
+// Places here count from 1, as they do in the notation.
+pub type Problem =
+  | no_changes
+  | unknown_symbol(Char)
+  | place_too_high(Char)
+  | place_out_of_order(Char)
+  | cross_on_odd_stage
+  | stranded(Int)
+  | nothing_moves
+
+// `at` counts bytes from the start of the notation.
+pub data BadNotation { at: Int, problem: Problem }
+
+const crosses = ascii_set("xX-")
+const separators = ascii_set(". \t\r\n")
+const ends_of_places = ascii_set("xX-. \t\r\n")
+
+// Commas split the notation into sections. A section is mirrored about its last change if it
+// begins with &, and isn't if it begins with +. Otherwise it's mirrored if there are any commas.
+pub fn parse(notation: Str, bells: Stage) -> List<Change> fails BadNotation {
+  claim if succeeds {
+    result.size > 0 and every change in result { change.sources.size == bells }
+  }
+
+  var changes = List<Change>(), start = 0
+  loop {
+    end = start + notation.bytes[start..].find_or_end(',')
+    first = notation.bytes[..end].skip(start, separators)
+    mark = notation.bytes[..end].get(first)
+    is_marked = mark == '&' or mark == '+'
+    section = parse_section(notation[..end], if is_marked { first + 1 } else { first }, bells)
+
+    changes.extend(section)
+    if mark == '&' or (not is_marked and notation.has(',')) {
+      changes.append(section[..section.size - 1].reversed())
+    }
+
+    if end == notation.size { return changes }
+    start = end + 1
+  }
+}
+
+// Reads the changes from `start` to the end of the text.
+fn parse_section(text: Str, start: Size, bells: Stage) -> List<Change> fails BadNotation {
+  claim if succeeds {
+    result.size > 0 and every change in result { change.sources.size == bells }
+  }
+
+  var changes = List<Change>(), at = text.bytes.skip(start, separators)
+  while at < text.size {
+    var end = at + 1
+    if crosses.has(text[at]) {
+      if bells % 2 == 1 { fail BadNotation { at, problem: :cross_on_odd_stage } }
+      changes.push(change_making([], bells, at))
+    } else {
+      end = at + (text.bytes[at..].find_in(ends_of_places) else text.size - at)
+      changes.push(change_making(parse_places(text[..end], at, bells), bells, at))
+    }
+
+    at = text.bytes.skip(end, separators)
+  }
+
+  if changes.is_empty() { fail BadNotation { at: start, problem: :no_changes } }
+  changes
+}
+
+fn parse_places(text: Str, start: Size, bells: Stage) -> List<Int> fails BadNotation {
+  var places = List<Int>()
+  for symbol in text[start..].chars {
+    at = start + places.size  // Each place so far took one byte.
+    place = number_of(symbol) else fail BadNotation { at, problem: :unknown_symbol(symbol) }
+    if place > bells { fail BadNotation { at, problem: :place_too_high(symbol) } }
+
+    // Sorting these would hide a missing dot, and turn 36.12 into 1236.
+    if places.last() is some(previous) and place <= previous {
+      fail BadNotation { at, problem: :place_out_of_order(symbol) }
+    }
+
+    places.push(place)
+  }
+
+  places
+}
+
+// Ringers may leave out the first and last places, where the bell there has nobody to swap with.
+fn change_making(places: [Int], bells: Stage, at: Int) -> Change fails BadNotation {
+  claim if succeeds { result.sources.size == bells }
+
+  var stays = List.filled_by(bells, index => places.has(index + 1))
+  if places.first() is some(lowest) and lowest % 2 == 0 { stays[0] = true }
+  if places.last() is some(highest) and (bells - highest) % 2 == 1 { stays[bells - 1] = true }
+  if not stays.has(false) { fail BadNotation { at, problem: :nothing_moves } }
+
+  Change(stays) catch stranded {
+    fail BadNotation { at, problem: :stranded(stranded.place + 1) }
+  }
+}
+
+pub fn Problem.explain(self, bells: Stage) -> Text {
+  match self {
+    :no_changes => "a change is needed here"
+    :unknown_symbol(symbol) if symbol.is_unsafe_to_print() => {
+      "U+{Int(symbol).hex(4).upper_ascii()} isn't a place, a cross or a dot"
+    }
+    :unknown_symbol(symbol) => "'{symbol}' isn't a place, a cross or a dot"
+    :place_too_high(symbol) => "there's no place {symbol} on {bells} bells"
+    :place_out_of_order(symbol) => {
+      "place {symbol} isn't higher than the one before it, so a dot may be missing"
+    }
+    :cross_on_odd_stage => "a cross swaps all the bells in pairs, which {bells} bells can't do"
+    :stranded(place) => "the bell in place {place} has to move, but has no neighbor to swap with"
+    :nothing_moves => "all {bells} bells would stay where they are"
+  }
+}
