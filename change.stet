@@ -79,6 +79,11 @@ pub fn Change.new(stays: [Bool]) -> Change fails Stranded {
   Change { sources }
 }
 
+// There's at least one change, and each is for this many bells.
+pub spec fn all_fit(changes: [Change], bells: Int) -> Bool {
+  changes.size > 0 and every change in changes { change.sources.size == bells }
+}
+
 pub spec fn Change.leads(self, before: [u8], after: [u8]) -> Bool {
   before.size == @sources.size
     and after.size == @sources.size

@@ -1,6 +1,6 @@
 // Reads place notation, such as "x16x16x16,12".
 
-import ./change { Change, Stage, number_of }
+import ./change { Change, Stage, all_fit, number_of }
 
 // Places here count from 1, as they do in the notation.
 pub type Problem =
@@ -22,9 +22,7 @@ const ends_of_places = ascii_set("xX-. \t\r\n")
 // Commas split the notation into sections. A section is mirrored about its last change if it
 // begins with &, and isn't if it begins with +. Otherwise it's mirrored if there are any commas.
 pub fn parse(notation: Str, bells: Stage) -> List<Change> fails BadNotation {
-  claim if succeeds {
-    result.size > 0 and every change in result { change.sources.size == bells }
-  }
+  claim if succeeds { all_fit(result, bells) }
 
   var changes = List<Change>(), start = 0
   loop {
@@ -46,9 +44,7 @@ pub fn parse(notation: Str, bells: Stage) -> List<Change> fails BadNotation {
 
 // Reads the changes from `start` to the end of the text.
 fn parse_section(text: Str, start: Size, bells: Stage) -> List<Change> fails BadNotation {
-  claim if succeeds {
-    result.size > 0 and every change in result { change.sources.size == bells }
-  }
+  claim if succeeds { all_fit(result, bells) }
 
   var changes = List<Change>(), at = text.bytes.skip(start, separators)
   while at < text.size {

@@ -1,0 +1,77 @@
+// Says which change is rung when: the method's, lead after lead, except where a call replaces it.
+// Changes are numbered from 0, so change n leads from row n to row n + 1.
+
+import ./change { Change, Stage, all_fit }
+
+// A call whose changes are rung in place of the method's, from change number `start`.
+pub data PlacedCall { name: Text, start: Size, changes: List<Change> }
+
+// The number of the first change after the call.
+pub fn PlacedCall.end(self) -> Int { @start + @changes.size }
+
+pub type Schedule {
+  pub readonly bells: Stage,
+  pub readonly lead: List<Change>,
+  pub readonly calls: List<PlacedCall> = [],
+}
+  claim all_fit(@lead, @bells)
+  claim every call in @calls { all_fit(call.changes, @bells) }
+
+  // The calls are in order, and none begins until the one before it is over.
+  claim every i, earlier in @calls {
+    every j in i + 1..@calls.size { earlier.end() <= @calls[j].start }
+  }
+
+pub fn Schedule.new(bells: Stage, take lead: List<Change>) -> Schedule {
+  proved require all_fit(lead, bells)
+
+  Schedule { bells, lead }
+}
+
+// The number of the first change after the last call.
+pub fn Schedule.end_of_calls(self) -> Int {
+  claim every call in @calls { call.end() <= result }
+
+  @calls.last()?.end() else 0
+}
+
+pub fn Schedule.add(edit self, take call: PlacedCall) {
+  proved require all_fit(call.changes, @bells), call.start >= @end_of_calls()
+  claim identical(self, Schedule { ..old self, calls: old @calls + [call] })
+
+  @calls.push(call)
+}
+
+// Counts the calls that have begun to take effect by this row.
+pub fn Schedule.calls_before(self, row: Int) -> Size {
+  claim result <= @calls.size
+  claim every i, call in @calls { (i < result) == (call.start < row) }
+
+  @calls.partition_point(call => call.start < row)
+}
+
+// Whether a band that rings change `number` gets from one of these rows to the other.
+pub spec fn Schedule.leads(self, number: Size, before: [u8], after: [u8]) -> Bool {
+  if any call in @calls { call.start <= number < call.end() } {
+    every call in @calls {
+      if call.start <= number < call.end() {
+        call.changes[number - call.start].leads(before, after)
+      }
+    }
+  } else {
+    @lead[number % @lead.size].leads(before, after)
+  }
+}
+
+// Returns the row that comes after `row` when change `number` is rung.
+pub fn Schedule.ring(self, number: Size, row: [u8]) -> List<u8> {
+  require row.size == @bells
+  claim @leads(number, row, result)
+
+  begun = @calls_before(number + 1)
+  if @calls.get(begun - 1) is some(call) and number < call.end() {
+    return call.changes[number - call.start].apply(row)
+  }
+
+  @lead[number % @lead.size].apply(row)
+}
