@@ -1,0 +1,123 @@
+// Rings a schedule from rounds until a row comes up for the second time, and judges the result.
+
+import ./change { Row, is_rounds, has_every_bell, rounds }
+import ./schedule { Schedule }
+
+// Where a row falls. The opening rounds is row 0, and leads and their changes count from 1.
+pub data Spot {
+  row: Size,
+  lead: Int,
+  change: Int,
+  // This many of the calls, from the first, have taken effect by this row.
+  calls_before: Size,
+}
+
+// The two appearances of a row that isn't rounds.
+pub data Repeat { first: Spot, second: Spot }
+
+pub type Verdict =
+  // It returns to rounds with every call made, and no other row repeated.
+  | passes
+  // A row comes up twice before rounds does.
+  | repeats(Repeat)
+  // A row comes up twice, and with no calls left, the rows between would be rung forever.
+  | never_comes_round(Repeat)
+  // Rounds comes up here, with calls still to be made.
+  | rounds_too_soon(Spot)
+
+// The rows run from the opening rounds to the one that settles the verdict.
+pub data Touch { rows: List<Row>, verdict: Verdict }
+
+pub spec fn all_differ(rows: [Row]) -> Bool {
+  every later in 0..rows.size {
+    every earlier in 0..later { rows[earlier] != rows[later] }
+  }
+}
+
+// The rows start in rounds, and each comes from the one before by the change that's due.
+pub spec fn follow(rows: [Row], schedule: Schedule) -> Bool {
+  rows.size > 0
+    and is_rounds(rows[0])
+    and (every row in rows { row.size == schedule.bells })
+    and every number in 0..rows.size - 1 { schedule.leads(number, rows[number], rows[number + 1]) }
+}
+
+pub spec fn Spot.is_in(self, schedule: Schedule) -> Bool {
+  1 <= @change <= schedule.lead.size
+    and (@lead - 1) * schedule.lead.size + @change == @row
+    and @calls_before <= schedule.calls.size
+    and every i, call in schedule.calls { (i < @calls_before) == (call.start < @row) }
+}
+
+pub fn ring(schedule: Schedule) -> Touch {
+  spec rows = result.rows
+  spec last = rows.size - 1
+  spec is_every_call_made = every call in schedule.calls { call.start < last }
+
+  claim rows.size >= 2 and follow(rows, schedule)
+  claim all_differ(rows[..last])
+  claim (result.verdict is :passes) == (is_rounds(rows[last]) and is_every_call_made)
+
+  claim if result.verdict is :rounds_too_soon(spot) {
+    is_rounds(rows[last])
+      and spot.row == last
+      and spot.is_in(schedule)
+      and spot.calls_before < schedule.calls.size
+  }
+
+  claim if result.verdict is :repeats(repeat) | :never_comes_round(repeat) {
+    0 < repeat.first.row < repeat.second.row
+      and repeat.second.row == last
+      and rows[repeat.first.row] == rows[last]
+      and not is_rounds(rows[last])
+      and repeat.first.is_in(schedule)
+      and repeat.second.is_in(schedule)
+  }
+
+  (rung, first) = ring_until_repeat(schedule)
+  Touch { verdict: judge(schedule, first, rung.size - 1), rows: rung }
+}
+
+// Returns the rows, and where the last of them first appeared.
+fn ring_until_repeat(schedule: Schedule) -> (List<Row>, Size) {
+  claim follow(result.0, schedule) and all_differ(result.0[..result.0.size - 1])
+  claim result.1 < result.0.size - 1 and result.0[result.1] == result.0[result.0.size - 1]
+
+  var rows: List<Row> = [rounds(schedule.bells)], seen = Map<Row, Size>()
+  loop {
+    invariant follow(rows, schedule)
+    invariant every i in 0..rows.size - 1 { seen.get(rows[i]) == i }
+    invariant every row, i in seen { i < rows.size - 1 and rows[i] == row }
+
+    last = rows.size - 1
+    if seen.get(rows[last]) is some(first) { return (rows, first) }
+    seen[rows[last]] = last
+    rows.push(schedule.ring(last, rows[last]))
+  }
+}
+
+// Gives the verdict on a touch whose first repeat is at these two rows.
+fn judge(schedule: Schedule, first: Size, second: Size) -> Verdict {
+  require first < second
+
+  end = locate(schedule, second)
+  if first == 0 {
+    return if end.calls_before == schedule.calls.size { :passes } else { :rounds_too_soon(end) }
+  }
+
+  repeat = Repeat { first: locate(schedule, first), second: end }
+  is_loop = first >= schedule.end_of_calls() and repeat.first.change == repeat.second.change
+  if is_loop { :never_comes_round(repeat) } else { :repeats(repeat) }
+}
+
+pub fn locate(schedule: Schedule, row: Size) -> Spot {
+  require row > 0
+  claim result.row == row and result.is_in(schedule)
+
+  Spot {
+    row,
+    lead: (row - 1) / schedule.lead.size + 1,
+    change: (row - 1) % schedule.lead.size + 1,
+    calls_before: schedule.calls_before(row),
+  }
+}
