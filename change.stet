@@ -23,10 +23,19 @@ pub spec fn has_every_bell(row: [u8], bells: Int) -> Bool {
   }
 }
 
-pub fn rounds(bells: Stage) -> Row {
-  claim result.size == bells and is_rounds(result)
+// Each bell is where it was, or next to there. A swinging bell can't be moved any further.
+pub spec fn has_no_jumps(before: [u8], after: [u8]) -> Bool {
+  every place, bell in after {
+    before.get(place - 1) == bell or before.get(place) == bell or before.get(place + 1) == bell
+  }
+}
 
-  List.filled_by(bells, place => u8(place + 1))
+pub fn rounds(bells: Stage) -> Row {
+  claim is_rounds(result) and has_every_bell(result, bells)
+
+  row = List.filled_by(bells, place => u8(place + 1))
+  prove every bell in 1..=bells { row[bell - 1] == bell }
+  row
 }
 
 // Returns the number, from 1, of the bell or place that a symbol stands for.
@@ -92,7 +101,10 @@ pub spec fn Change.leads(self, before: [u8], after: [u8]) -> Bool {
 
 pub fn Change.apply(self, row: [u8]) -> Row {
   require row.size == @sources.size
-  claim @leads(row, result)
+  claim @leads(row, result) and has_no_jumps(row, result)
+  claim if has_every_bell(row, row.size) { has_every_bell(result, row.size) }
 
-  @sources.map(source => row[source])
+  next = @sources.map(source => row[source])
+  prove every place, source in @sources { next[source] == row[place] }
+  next
 }

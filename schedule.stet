@@ -1,7 +1,7 @@
 // Says which change is rung when: the method's, lead after lead, except where a call replaces it.
 // Changes are numbered from 0, so change n leads from row n to row n + 1.
 
-import ./change { Change, Stage, all_fit }
+import ./change { Change, Stage, all_fit, has_every_bell, has_no_jumps }
 
 // A call whose changes are rung in place of the method's, from change number `start`.
 pub data PlacedCall { name: Text, start: Size, changes: List<Change> }
@@ -66,7 +66,8 @@ pub spec fn Schedule.leads(self, number: Size, before: [u8], after: [u8]) -> Boo
 // Returns the row that comes after `row` when change `number` is rung.
 pub fn Schedule.ring(self, number: Size, row: [u8]) -> List<u8> {
   require row.size == @bells
-  claim @leads(number, row, result)
+  claim @leads(number, row, result) and has_no_jumps(row, result)
+  claim if has_every_bell(row, @bells) { has_every_bell(result, @bells) }
 
   begun = @calls_before(number + 1)
   if @calls.get(begun - 1) is some(call) and number < call.end() {

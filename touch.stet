@@ -1,6 +1,6 @@
 // Rings a schedule from rounds until a row comes up for the second time, and judges the result.
 
-import ./change { Row, is_rounds, has_every_bell, rounds }
+import ./change { Row, has_every_bell, has_no_jumps, is_rounds, rounds }
 import ./schedule { Schedule }
 
 // Where a row falls. The opening rounds is row 0, and leads and their changes count from 1.
@@ -42,6 +42,12 @@ pub spec fn follow(rows: [Row], schedule: Schedule) -> Bool {
     and every number in 0..rows.size - 1 { schedule.leads(number, rows[number], rows[number + 1]) }
 }
 
+// Whatever the method and the calls were, real bells could ring these rows.
+pub spec fn are_ringable(rows: [Row], bells: Int) -> Bool {
+  (every row in rows { has_every_bell(row, bells) })
+    and every i in 1..rows.size { has_no_jumps(rows[i - 1], rows[i]) }
+}
+
 pub spec fn Spot.is_in(self, schedule: Schedule) -> Bool {
   1 <= @change <= schedule.lead.size
     and (@lead - 1) * schedule.lead.size + @change == @row
@@ -54,7 +60,7 @@ pub fn ring(schedule: Schedule) -> Touch {
   spec last = rows.size - 1
   spec is_every_call_made = every call in schedule.calls { call.start < last }
 
-  claim rows.size >= 2 and follow(rows, schedule)
+  claim rows.size >= 2 and follow(rows, schedule) and are_ringable(rows, schedule.bells)
   claim all_differ(rows[..last])
   claim (result.verdict is :passes) == (is_rounds(rows[last]) and is_every_call_made)
 
@@ -80,12 +86,13 @@ pub fn ring(schedule: Schedule) -> Touch {
 
 // Returns the rows, and where the last of them first appeared.
 fn ring_until_repeat(schedule: Schedule) -> (List<Row>, Size) {
-  claim follow(result.0, schedule) and all_differ(result.0[..result.0.size - 1])
+  claim follow(result.0, schedule) and are_ringable(result.0, schedule.bells)
+  claim all_differ(result.0[..result.0.size - 1])
   claim result.1 < result.0.size - 1 and result.0[result.1] == result.0[result.0.size - 1]
 
   var rows: List<Row> = [rounds(schedule.bells)], seen = Map<Row, Size>()
   loop {
-    invariant follow(rows, schedule)
+    invariant follow(rows, schedule) and are_ringable(rows, schedule.bells)
     invariant every i in 0..rows.size - 1 { seen.get(rows[i]) == i }
     invariant every row, i in seen { i < rows.size - 1 and rows[i] == row }
 
