@@ -1,6 +1,7 @@
 // Rings a schedule from rounds until a row comes up for the second time, and judges the result.
 
 import ./change { Row, has_every_bell, has_no_jumps, is_rounds, rounds }
+import ./counting { all_differ, max_rows, rows_run_out }
 import ./schedule { Schedule }
 
 // Where a row falls. The opening rounds is row 0, and leads and their changes count from 1.
@@ -28,12 +29,6 @@ pub type Verdict =
 // The rows run from the opening rounds to the one that settles the verdict.
 pub data Touch { rows: List<Row>, verdict: Verdict }
 
-pub spec fn all_differ(rows: [Row]) -> Bool {
-  every later in 0..rows.size {
-    every earlier in 0..later { rows[earlier] != rows[later] }
-  }
-}
-
 // The rows start in rounds, and each comes from the one before by the change that's due.
 pub spec fn follow(rows: [Row], schedule: Schedule) -> Bool {
   rows.size > 0
@@ -60,6 +55,7 @@ pub fn ring(schedule: Schedule) -> Touch {
   spec last = rows.size - 1
   spec is_every_call_made = every call in schedule.calls { call.start < last }
 
+  claim terminates
   claim rows.size >= 2 and follow(rows, schedule) and are_ringable(rows, schedule.bells)
   claim all_differ(rows[..last])
   claim (result.verdict is :passes) == (is_rounds(rows[last]) and is_every_call_made)
@@ -95,6 +91,9 @@ fn ring_until_repeat(schedule: Schedule) -> (List<Row>, Size) {
     invariant follow(rows, schedule) and are_ringable(rows, schedule.bells)
     invariant every i in 0..rows.size - 1 { seen.get(rows[i]) == i }
     invariant every row, i in seen { i < rows.size - 1 and rows[i] == row }
+    decreases max_rows(schedule.bells) + 1 - rows.size
+
+    proof rows_run_out(rows[..rows.size - 1], schedule.bells)
 
     last = rows.size - 1
     if seen.get(rows[last]) is some(first) { return (rows, first) }
