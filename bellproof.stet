@@ -1,1 +1,38 @@
 // Expands a change ringing method and a conductor's calls into rows, and says whether they work.
+
+import ./change { is_rounds }
+import ./composition { Composition, Refusal }
+import ./counting { all_differ }
+import ./report { Report }
+import ./touch { are_ringable, ring }
+
+// Rings a composition from rounds until rounds or some other row comes up again. One that doesn't
+// work still gets a report. It's only refused if it makes no sense as it's written.
+export fn prove_composition(composition: Composition) -> Report fails Refusal {
+  claim terminates
+
+  // A band never rings a row twice in a composition that passed, or ends anywhere but in rounds.
+  claim if succeeds and result.verdict is :passes {
+    is_rounds(result.rows[0])
+      and is_rounds(result.rows[result.rows.size - 1])
+      and all_differ(result.rows[..result.rows.size - 1])
+  }
+
+  claim if succeeds { are_ringable(result.rows, composition.bells) }
+
+  // The caller gets just what was rung, so all that `ring` claims holds of the report.
+  claim if succeeds {
+    spec schedule = composition.schedule()
+    result.rows == ring(schedule).rows
+      and result.verdict == ring(schedule).verdict
+      and result.calls.size == schedule.calls.size
+      and every i, call in schedule.calls {
+        result.calls[i].name == call.name
+          and result.calls[i].spot.row == call.start + 1
+          and result.calls[i].spot.is_in(schedule)
+      }
+  }
+
+  schedule = composition.schedule()
+  Report(schedule, ring(schedule))
+}

@@ -7,9 +7,9 @@ import ./schedule { PlacedCall, Schedule }
 // What a call changes.
 pub data Call {
   // What the calling knows it by, such as "bob". It can't have spaces or an @.
-  name: Str,
+  name: Text,
   // The changes that are rung in place of as many of the method's, such as "14".
-  notation: Str,
+  notation: Text,
   // The change of the lead, from 1, at which it begins. If none, it finishes with the lead.
   starts_at: Int? = none,
 }
@@ -17,10 +17,10 @@ pub data Call {
 pub data Composition {
   bells: Int,
   // One lead in place notation, such as "x16x16x16,12".
-  method: Str,
-  calls: [Call] = [],
+  method: Text,
+  calls: List<Call> = [],
   // Where the calls fall, in order, such as "bob@4 single@9". Leads count from 1.
-  calling: Str = "",
+  calling: Text = "",
 }
 
 // A part of a composition. A number is an index into its list.

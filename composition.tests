@@ -1,7 +1,7 @@
 const plain_bob = "x16x16x16,12"
 const bob = Call { name: "bob", notation: "14" }
 
-const usual_calls = [
+const usual_calls: List<Call> = [
   bob,
   Call { name: "half", notation: "56", starts_at: 6 },
   Call { name: "long", notation: "14.36", starts_at: 12 },

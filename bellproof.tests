@@ -1,0 +1,87 @@
+import ./composition { Call }
+
+const bob_and_single: List<Call> = [
+  Call { name: "bob", notation: "14" },
+  Call { name: "single", notation: "1234" },
+]
+
+fn plain_bob_minor(calling: Str) -> Report {
+  prove_composition(Composition {
+    bells: 6,
+    method: "x16x16x16,12",
+    calls: bob_and_single,
+    calling,
+  })
+}
+
+fn grandsire_doubles(calling: Str) -> Report {
+  calls: List<Call> = [Call { name: "b", notation: "3.1" }, Call { name: "s", notation: "3.123" }]
+  prove_composition(Composition { bells: 5, method: "3,1.5.1.5.1", calls, calling })
+}
+
+// Returns how many changes a composition has, if it passes.
+fn length(composition: Composition) -> Int? {
+  report = prove_composition(composition)
+  if report.verdict is :passes { report.rows.size - 1 } else { none }
+}
+
+test "plain courses have their well-known lengths" {
+  (bells, method, changes) = each(
+    (5, "3,1.5.1.5.1", 30),                                      // Grandsire Doubles
+    (6, "x36x14x12x36x14x56,12", 120),                           // Cambridge Surprise Minor
+    (7, "3.1.7.3.1.3,1", 84),                                    // Stedman Triples
+    (8, "x58x14.58x58.36.14x14.58x14x18,18", 224),               // Bristol Surprise Major
+    (12, "x3Tx14x125Tx36x147Tx58x169Tx70x18x9Tx10xET,12", 528),  // Cambridge Surprise Maximus
+    (33, "Z.1", 66),                                             // Plain hunt
+  )
+
+  expect length(Composition { bells, method }) == changes
+}
+
+test "Grandsire Doubles, whose calls have two changes, gives all 120 rows" {
+  report = grandsire_doubles("b@2 b@4 s@6 b@8 b@10 s@12")
+  expect report.verdict is :passes and report.rows.size == 121
+}
+
+test "Stedman Doubles, whose singles fall inside the lead, gives all 120 rows" {
+  calls: List<Call> = [Call { name: "s", notation: "345", starts_at: 6 }]
+  expect length(Composition { bells: 5, method: "3.1.5.3.1.3,1", calls, calling: "s@1 s@6" }) == 120
+}
+
+test "a touch that passes says how long it is" {
+  report = plain_bob_minor("bob@1 bob@2 bob@3")
+  expect report.explanation
+    == "Passes: it comes round after 36 changes, at change 12 of lead 3, with no row repeated."
+  expect report.calls.map(call => call.spot.row) == [12, 24, 36]
+}
+
+test "rounds counts partway through a lead" {
+  expect grandsire_doubles("b@2").explanation
+    == "Passes: it comes round after 39 changes, at change 9 of lead 4, with no row repeated."
+}
+
+test "a false touch shows both appearances of the row, and the calls before each" {
+  expect plain_bob_minor("bob@1 bob@3 bob@4 bob@5").explanation == """
+    Fails: 136245 is rung twice.
+    First at row 24 (change 12 of lead 2), after bob in lead 1.
+    Again at row 60 (change 12 of lead 5), after bob in lead 1, bob in lead 3, bob in lead 4, bob in lead 5.
+    """
+}
+
+test "a touch that's missing a call never comes round" {
+  expect plain_bob_minor("bob@1").explanation == """
+    Fails: it never comes round, and 123564 is rung twice.
+    First at row 12 (change 12 of lead 1), after bob in lead 1.
+    Again at row 72 (change 12 of lead 6), after bob in lead 1.
+    """
+}
+
+test "a touch that comes round early lists the calls that are left" {
+  expect plain_bob_minor("bob@6 single@1000000000000").explanation == """
+    Fails: it comes round too soon.
+    Rounds is at row 60 (change 12 of lead 5), with no calls before it.
+    Still to be called: bob in lead 6, single in lead 1000000000000.
+    """
+}
+
+expect plain_bob_minor("bob@1 bib@2") fails Refusal { input: :calling, at: some(6), .. }

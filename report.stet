@@ -1,0 +1,65 @@
+// What the caller gets back for a composition that could be rung, with the verdict in words.
+
+import ./change { Row, row_text }
+import ./schedule { Schedule }
+import ./touch { Repeat, Spot, Touch, Verdict, locate }
+
+// One of the calling's calls, and the first row that it affects.
+pub data CallInTouch { name: Text, spot: Spot }
+
+pub data Report {
+  // From the opening rounds to the row that settles the verdict. Each lists its bells, from 1.
+  rows: List<Row>,
+  // All of the calling's calls in order, including any that fall after the last row.
+  calls: List<CallInTouch>,
+  verdict: Verdict,
+  // The verdict, in a few lines for a conductor to read.
+  explanation: Text,
+}
+
+pub fn Report.new(schedule: Schedule, take touch: Touch) -> Report {
+  calls = schedule.calls.map(call => {
+    CallInTouch { name: call.name, spot: locate(schedule, call.start + 1) }
+  })
+
+  explanation = explain(touch, calls, schedule)
+  Report { rows: touch.rows, calls, verdict: touch.verdict, explanation }
+}
+
+fn explain(touch: Touch, calls: [CallInTouch], schedule: Schedule) -> Text {
+  match touch.verdict {
+    :passes => {
+      end = locate(schedule, touch.rows.size - 1)
+      "Passes: it comes round after {end.row} changes, at {in_lead(end)}, with no row repeated."
+    }
+    :repeats(repeat) => "Fails: {describe_repeat(repeat, touch.rows, calls)}"
+    :never_comes_round(repeat) => {
+      "Fails: it never comes round, and {describe_repeat(repeat, touch.rows, calls)}"
+    }
+    :rounds_too_soon(spot) => """
+      Fails: it comes round too soon.
+      Rounds is at {describe_spot(spot, calls)}.
+      Still to be called: {list_calls(calls[spot.calls_before..])}.
+      """
+  }
+}
+
+fn describe_repeat(repeat: Repeat, rows: [Row], calls: [CallInTouch]) -> Text {
+  """
+    {row_text(rows[repeat.first.row])} is rung twice.
+    First at {describe_spot(repeat.first, calls)}.
+    Again at {describe_spot(repeat.second, calls)}.
+    """
+}
+
+fn describe_spot(spot: Spot, calls: [CallInTouch]) -> Text {
+  before = calls[..spot.calls_before]
+  history = if before.is_empty() { "with no calls before it" } else { "after {list_calls(before)}" }
+  "row {spot.row} ({in_lead(spot)}), {history}"
+}
+
+fn in_lead(spot: Spot) -> Text { "change {spot.change} of lead {spot.lead}" }
+
+fn list_calls(calls: [CallInTouch]) -> Text {
+  calls.map(call => "{call.name} in lead {call.spot.lead}").join(", ")
+}
