@@ -1,7 +1,7 @@
 // Rows of bells, and the changes that lead from one row to the next.
 
 // Ringers' symbols for the bells, and for the places in a row. I, O and X are left out.
-const symbols = "1234567890ETABCDFGHJKLMNPQRSUVWYZ"
+export const symbols = "1234567890ETABCDFGHJKLMNPQRSUVWYZ"
 
 // Place notation has no way to write a place beyond its last symbol.
 export const max_bells = 33

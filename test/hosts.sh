@@ -1,0 +1,43 @@
+#!/bin/sh
+# Builds the library for C, and tries it through the programs in hosts/c.
+set -e
+
+stet build --lib c bellproof.stet -o dist/c
+cc -O2 -Wall -Wextra -Werror -Idist/c hosts/c/conduct.c dist/c/libbellproof.a -pthread -o dist/conduct
+
+# check STATUS TEXT ARGUMENT...: conduct has to exit with STATUS, and what it prints has to end in TEXT.
+check() {
+  wanted_status=$1 wanted=$2 status=0
+  shift 2
+  printed=$(dist/conduct "$@" 2>&1) || status=$?
+  ending=$(printf '%s\n' "$printed" | tail -n "$(printf '%s\n' "$wanted" | wc -l)")
+  if [ "$status" != "$wanted_status" ] || [ "$ending" != "$wanted" ]; then
+    printf 'FAILED: conduct %s\nexited with %s, after:\n%s\n' "$*" "$status" "$ending"
+    exit 1
+  fi
+}
+
+check 0 '    0  123
+    1  213
+    2  231
+    3  321
+    4  312
+    5  132
+    6  123
+Passes: it comes round after 6 changes, at change 2 of lead 3, with no row repeated.' 3 3.1 ''
+
+check 1 '    0  1234
+    1  2143
+    2  2413  <- twice
+    3  4231
+    4  4213  bob
+    5  2431
+    6  2413  bob  <- twice
+Fails: 2413 is rung twice.
+First at row 2 (change 2 of lead 1), with no calls before it.
+Again at row 6 (change 2 of lead 3), after bob in lead 2, bob in lead 3.' 4 x14 'bob@2 bob@3' --call bob 12
+
+check 0 'Passes: it comes round after 120 changes, at change 12 of lead 10, with no row repeated.' \
+  5 3.1.5.3.1.3,1 's@1 s@6' --call-at s 345 6
+
+check 2 "In the method, at character 3: there's no place 8 on 6 bells." 6 x18x18x18,12 ''
