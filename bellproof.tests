@@ -1,3 +1,4 @@
+import ./calling { Position }
 import ./composition { Call }
 
 const bob_and_single: List<Call> = [
@@ -85,3 +86,33 @@ test "a touch that comes round early lists the calls that are left" {
 }
 
 expect plain_bob_minor("bob@1 bib@2") fails Refusal { input: :calling, at: some(6), .. }
+
+// Calls a method by the tenor's usual positions on an even number of bells.
+fn by_positions(bells: Int, method: Str, calling: Str) -> Composition {
+  positions: List<Position> = [
+    Position { name: "M", bell: bells, place: bells - 2 },
+    Position { name: "W", bell: bells, place: bells - 1 },
+    Position { name: "H", bell: bells, place: bells },
+  ]
+
+  Composition { bells, method, calls: bob_and_single, positions, calling }
+}
+
+const cambridge_major = "x38x14x1258x36x14x58x16x78,12"
+const middletons = "bob@M bob@M bob@W bob@W bob@H bob@H bob@H ".repeat(5)
+
+test "the standard extents of Minor pass" {
+  three_parts = "bob@W bob@H bob@W ".repeat(3)
+  expect length(by_positions(6, "x36x14x12x36x14x56,12", three_parts)) == 720
+  expect length(by_positions(6, "x16x16x16,12", "{three_parts}single@H ".repeat(2))) == 720
+}
+
+test "Middleton's peal of Cambridge Surprise Major passes" {
+  expect length(by_positions(8, cambridge_major, middletons)) == 5600
+}
+
+test "a failure names the positions of the calls" {
+  report = prove_composition(by_positions(6, "x16x16x16,12", "bob@W single@H"))
+  expect report.explanation.lines().last()
+    == "Again at row 120 (change 12 of lead 10), after bob at W in lead 1, single at H in lead 5."
+}

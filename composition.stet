@@ -1,6 +1,6 @@
 // A composition as the caller writes it down, and how that becomes a schedule of changes.
 
-import ./calling { KnownCall, Mistake, add_calls, check_name }
+import ./calling { KnownCall, Mistake, Position, Vocabulary, add_calls, check_name }
 import ./change { Change, Stage, all_fit, max_bells }
 import ./notation
 import ./schedule { Schedule }
@@ -20,12 +20,14 @@ pub data Composition {
   // One lead in place notation, such as "x16x16x16,12".
   method: Text,
   calls: List<Call> = [],
-  // Where the calls fall, in order, such as "bob@4 single@9". Leads count from 1.
+  positions: List<Position> = [],
+  // Where the calls fall, in order: at leads, which count from 1, as in "bob@4 single@9", or at
+  // positions, as in "bob@W single@H". A position can't come after a lead's number.
   calling: Text = "",
 }
 
 // A part of a composition. A number is an index into its list.
-pub type Input = bells | method | call(Size) | calling
+pub type Input = bells | method | call(Size) | position(Size) | calling
 
 // Why a composition can't be rung at all.
 pub data Refusal {
@@ -44,8 +46,12 @@ pub fn Composition.schedule(self) -> Schedule fails Refusal {
   }
 
   var schedule = Schedule(bells, read_notation(@method, bells, :method, "the method"))
-  calls = read_calls(@calls, schedule)
-  add_calls(edit schedule, @calling, calls) catch e {
+  vocabulary = Vocabulary {
+    calls: read_calls(@calls, schedule),
+    positions: read_positions(@positions, bells),
+  }
+
+  add_calls(edit schedule, @calling, vocabulary) catch e {
     explanation = "In the calling, at \"{e.word}\": {e.reason}."
     fail Refusal { input: :calling, at: e.at, explanation }
   }
@@ -93,4 +99,39 @@ fn offset_of(starts_at: Int?, call_size: Size, lead_size: Size) -> Size fails Mi
 
   Size.of(lead_size - call_size)
     else fail Mistake { reason: "it has {call_size} changes, but a lead only has {lead_size}" }
+}
+
+fn read_positions(positions: [Position], bells: Stage) -> Map<Text, Position> fails Refusal {
+  claim if succeeds {
+    every _, position in result { 1 <= position.place <= bells }
+  }
+
+  var known = Map<Text, Position>()
+  for index, position in positions {
+    {
+      check_name(position.name, known.has(position.name))
+      check_position(position, bells)
+    } catch e {
+      explanation = "In the position \"{position.name}\": {e.reason}."
+      fail Refusal { input: :position(index), explanation }
+    }
+
+    known[position.name] = position
+  }
+
+  known
+}
+
+fn check_position(position: Position, bells: Stage) fails Mistake {
+  if position.name.bytes.first() is some('0'..='9') {
+    fail Mistake { reason: "a name that begins with a digit would be taken for a lead's number" }
+  }
+
+  if not 1 <= position.bell <= bells {
+    fail Mistake { reason: "there's no bell {position.bell} on {bells} bells" }
+  }
+
+  if not 1 <= position.place <= bells {
+    fail Mistake { reason: "there's no place {position.place} on {bells} bells" }
+  }
 }

@@ -9,6 +9,14 @@ const usual_calls: List<Call> = [
   Call { name: "double", notation: "36.14" },
 ]
 
+const home = Position { name: "H", bell: 6, place: 6 }
+
+const usual_positions: List<Position> = [
+  home,
+  Position { name: "W", bell: 6, place: 5 },
+  Position { name: "lie", bell: 1, place: 6 },
+]
+
 // Lists the change at which each call begins, or else says why the composition is refused.
 fn outcome(composition: Composition) -> Text {
   schedule = composition.schedule() catch e { return "{e.input} {e.at else -1}: {e.explanation}" }
@@ -17,7 +25,13 @@ fn outcome(composition: Composition) -> Text {
 }
 
 fn place(calling: Str) -> Text {
-  outcome(Composition { bells: 6, method: plain_bob, calls: usual_calls, calling })
+  outcome(Composition {
+    bells: 6,
+    method: plain_bob,
+    calls: usual_calls,
+    positions: usual_positions,
+    calling,
+  })
 }
 
 test place {
@@ -28,12 +42,40 @@ test place {
   "bob@1000000000000"    => "bob=11999999999999"
 }
 
+test "a call at a position falls at the next chance" {
+  expect place("bob@W bob@H bob@W") == "bob=11 bob=59 bob=71"
+  expect place("bob@H bob@H") == "bob=59 bob=119"
+  expect place("half@lie bob@W bob@7") == "half=5 bob=59 bob=83"
+}
+
+expect place("bob@lie")
+  == `calling 0: In the calling, at "bob@lie": from here, that call never leaves bell 1 in place 6.`
+
+test "a position that makes no sense is refused" {
+  (position, reason) = each(
+    (home, "that name is used twice"),
+    (Position { ..home, name: "" }, "a name has to be one word, with no @"),
+    (
+      Position { ..home, name: "5" },
+      "a name that begins with a digit would be taken for a lead's number",
+    ),
+    (Position { name: "X", bell: 0, place: 6 }, "there's no bell 0 on 6 bells"),
+    (Position { name: "X", bell: 7, place: 6 }, "there's no bell 7 on 6 bells"),
+    (Position { name: "X", bell: 6, place: 0 }, "there's no place 0 on 6 bells"),
+    (Position { name: "X", bell: 6, place: 7 }, "there's no place 7 on 6 bells"),
+  )
+
+  expect outcome(Composition { bells: 6, method: plain_bob, positions: [home, position] })
+    == "position(1) -1: In the position \"{position.name}\": {reason}."
+}
+
 test "a word that makes no sense is refused, with its place in the calling" {
   (word, reason) = each(
     ("bob", "write a call's name, an @, and where it falls"),
     ("Bob@3", `there's no call named "Bob"`),
-    ("bob@", "a lead's number has to follow the @"),
-    ("bob@-3", "a lead's number has to follow the @"),
+    ("bob@", `"" isn't a lead's number or a position's name`),
+    ("bob@-3", `"-3" isn't a lead's number or a position's name`),
+    ("bob@H", "a position can't come after a lead's number"),
     ("bob@0", "leads count from 1"),
     ("bob@9223372036854775807", "that lead is too far off to count"),
     ("bob@99999999999999999999", "that lead is too far off to count"),

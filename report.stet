@@ -5,7 +5,12 @@ import ./schedule { Schedule }
 import ./touch { Repeat, Spot, Touch, Verdict, locate }
 
 // One of the calling's calls, and the first row that it affects.
-pub data CallInTouch { name: Text, spot: Spot }
+pub data CallInTouch {
+  name: Text,
+  // The name of its calling position, unless it was placed by a lead's number.
+  position: Text?,
+  spot: Spot,
+}
 
 pub data Report {
   // From the opening rounds to the row that settles the verdict. Each lists its bells, from 1.
@@ -19,7 +24,7 @@ pub data Report {
 
 pub fn Report.new(schedule: Schedule, take touch: Touch) -> Report {
   calls = schedule.calls.map(call => {
-    CallInTouch { name: call.name, spot: locate(schedule, call.start + 1) }
+    CallInTouch { name: call.name, position: call.position, spot: locate(schedule, call.start + 1) }
   })
 
   explanation = explain(touch, calls, schedule)
@@ -61,5 +66,10 @@ fn describe_spot(spot: Spot, calls: [CallInTouch]) -> Text {
 fn in_lead(spot: Spot) -> Text { "change {spot.change} of lead {spot.lead}" }
 
 fn list_calls(calls: [CallInTouch]) -> Text {
-  calls.map(call => "{call.name} in lead {call.spot.lead}").join(", ")
+  calls
+    .map(call => match call.position {
+      some(position) => "{call.name} at {position} in lead {call.spot.lead}"
+      none => "{call.name} in lead {call.spot.lead}"
+    })
+    .join(", ")
 }

@@ -4,7 +4,7 @@
 import ./change { Change, Stage, all_fit, has_every_bell, has_no_jumps }
 
 // A call whose changes are rung in place of the method's, from change number `start`.
-pub data PlacedCall { name: Text, start: Size, changes: List<Change> }
+pub data PlacedCall { name: Text, position: Text? = none, start: Size, changes: List<Change> }
 
 // The number of the first change after the call.
 pub fn PlacedCall.end(self) -> Int { @start + @changes.size }

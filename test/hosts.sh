@@ -40,4 +40,7 @@ Again at row 6 (change 2 of lead 3), after bob in lead 2, bob in lead 3.' 4 x14 
 check 0 'Passes: it comes round after 120 changes, at change 12 of lead 10, with no row repeated.' \
   5 3.1.5.3.1.3,1 's@1 s@6' --call-at s 345 6
 
+check 0 'Passes: it comes round after 120 changes, at change 12 of lead 10, with no row repeated.' \
+  6 x16x16x16,12 'b@W b@H b@W b@H' --call b 14 --position W 6 5 --position H 6 6
+
 check 2 "In the method, at character 3: there's no place 8 on 6 bells." 6 x18x18x18,12 ''

@@ -10,7 +10,8 @@ enum { PASSES, FAILS, REFUSED, TROUBLE };
 static _Noreturn void usage(void) {
   fputs("usage: conduct BELLS METHOD CALLING [OPTION]...\n"
         "  --call NAME NOTATION            a call that finishes with the lead\n"
-        "  --call-at NAME NOTATION CHANGE  a call that begins at that change of the lead\n",
+        "  --call-at NAME NOTATION CHANGE  a call that begins at that change of the lead\n"
+        "  --position NAME BELL PLACE      where a call leaves that bell in that place\n",
         stderr);
   exit(TROUBLE);
 }
@@ -38,6 +39,9 @@ static void read_options(char **option, int left, bellproof_Composition *composi
     } else if (strcmp(option[0], "--call-at") == 0 && left >= (used = 4)) {
       composition->calls.data[composition->calls.size++] = (bellproof_Call){
           .name = text(option[1]), .notation = text(option[2]), .starts_at = {true, number(option[3])}};
+    } else if (strcmp(option[0], "--position") == 0 && left >= (used = 4)) {
+      composition->positions.data[composition->positions.size++] =
+          (bellproof_Position){.name = text(option[1]), .bell = number(option[2]), .place = number(option[3])};
     } else {
       usage();
     }
@@ -97,8 +101,14 @@ int main(int argc, char **argv) {
   if (argc < 4) usage();
 
   bellproof_Call calls[argc];
+  bellproof_Position positions[argc];
   bellproof_Composition composition = {
-      .bells = number(argv[1]), .method = text(argv[2]), .calls = {calls, 0, 0}, .calling = text(argv[3])};
+      .bells = number(argv[1]),
+      .method = text(argv[2]),
+      .calls = {calls, 0, 0},
+      .positions = {positions, 0, 0},
+      .calling = text(argv[3]),
+  };
   read_options(argv + 4, argc - 4, &composition);
 
   int status = conduct(&composition);
