@@ -1,5 +1,7 @@
 // Expands a change ringing method and a conductor's calls into rows, and says whether they work.
 
+must only panic explicitly
+
 import ./change { is_rounds }
 import ./composition { Composition, Refusal }
 import ./counting { all_differ }
@@ -33,6 +35,5 @@ export fn prove_composition(composition: Composition) -> Report fails Refusal {
       }
   }
 
-  schedule = composition.schedule()
-  Report(schedule, ring(schedule))
+  Report(composition.schedule())
 }

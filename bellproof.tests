@@ -116,3 +116,14 @@ test "a failure names the positions of the calls" {
   expect report.explanation.lines().last()
     == "Again at row 120 (change 12 of lead 10), after bob at W in lead 1, single at H in lead 5."
 }
+
+test "the furthest lead that can be counted is reported, and the next one is refused" {
+  calls: List<Call> = [Call { name: "b", notation: "x" }]
+  furthest = Composition { bells: 2, method: "x", calls, calling: "b@72057594037927936" }
+  expect prove_composition(furthest).calls[0].spot.lead == 72057594037927936
+
+  expect prove_composition(Composition {
+    ..furthest,
+    calling: "b@72057594037927937",
+  }) fails Refusal { input: :calling, .. }
+}

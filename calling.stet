@@ -1,7 +1,7 @@
 // Reads a calling, such as "bob@4 single@9" or "bob@W single@H", and adds its calls to a schedule.
 
 import ./change { Change, Row, all_fit, rounds }
-import ./schedule { PlacedCall, Schedule }
+import ./schedule { ChangeNumber, PlacedCall, Schedule }
 
 // A call whose notation has been read. It begins `offset` changes into a lead.
 pub data KnownCall { name: Text, offset: Size, changes: List<Change> }
@@ -62,7 +62,9 @@ pub fn add_calls(edit schedule: Schedule, calling: Str, vocabulary: Vocabulary) 
 fn add_call(edit schedule: Schedule, word: Str, vocabulary: Vocabulary, take row: Row?) -> Row?
     fails Mistake {
   proved require vocabulary.fits(schedule.bells)
+  require if row is some(known) { known.size == schedule.bells }
   claim schedule.bells == old schedule.bells
+  claim if succeeds and result is some(next) { next.size == schedule.bells }
 
   (name, some(target)) = word.cut('@')
     else fail Mistake { reason: "write a call's name, an @, and where it falls" }
@@ -83,14 +85,14 @@ fn add_call(edit schedule: Schedule, word: Str, vocabulary: Vocabulary, take row
   after
 }
 
-fn start_in_lead(schedule: Schedule, call: KnownCall, digits: Str) -> Size fails Mistake {
+fn start_in_lead(schedule: Schedule, call: KnownCall, digits: Str) -> ChangeNumber fails Mistake {
   claim if succeeds { result >= schedule.end_of_calls() }
 
   too_far = Mistake { reason: "that lead is too far off to count" }
   lead = digits.to_int() else fail too_far
   if lead < 1 { fail Mistake { reason: "leads count from 1" } }
 
-  start = Size.of(i128(lead - 1) * schedule.lead.size + call.offset) else fail too_far
+  start = ChangeNumber.of(i128(lead - 1) * schedule.lead.size + call.offset) else fail too_far
   if start < schedule.end_of_calls() {
     fail Mistake { reason: "it would begin before the previous call is over" }
   }
@@ -105,13 +107,18 @@ fn start_at_position(
   call: KnownCall,
   position: Position,
   take from: Row,
-) -> (Size, Row) fails Mistake {
-  claim if succeeds { result.0 >= schedule.end_of_calls() }
+) -> (ChangeNumber, Row) fails Mistake {
+  require from.size == schedule.bells, 1 <= position.place <= schedule.bells
+  proved require all_fit(call.changes, schedule.bells)
+  claim if succeeds {
+    result.0 >= schedule.end_of_calls() and result.1.size == schedule.bells
+  }
 
   // After as many leads as there are bells, a bell has been in every place that it ever will.
   first = schedule.end_of_calls()
   var row = from
-  for number in first..first + schedule.bells * schedule.lead.size {
+  for count in first..first + schedule.bells * schedule.lead.size {
+    number = ChangeNumber.of(count) else panic("nobody rings 2^56 changes, one at a time")
     if number % schedule.lead.size == call.offset {
       var after = copy row
       for change in call.changes { after = change.apply(after) }

@@ -18,7 +18,7 @@ pub spec fn is_rounds(row: [u8]) -> Bool {
 
 // No bell is missing, and so with that many places, none sounds twice.
 pub spec fn has_every_bell(row: [u8], bells: Int) -> Bool {
-  row.size == bells and every bell in 1..=bells {
+  row.size == bells and (every bell in row { 1 <= bell <= bells }) and every bell in 1..=bells {
     any place in 0..bells { row[place] == bell }
   }
 }
@@ -45,12 +45,14 @@ pub fn number_of(symbol: Char) -> Int? {
   try symbols.bytes.find(try u8.of(Int(symbol.upper_ascii()))) + 1
 }
 
+pub fn has_symbols(row: [u8]) -> Bool { row.all(bell => 1 <= bell <= max_bells) }
+
 // Writes a row as ringers do, such as "1357924680".
 pub fn row_text(row: [u8]) -> Text {
+  require has_symbols(row)
+
   var text = ""
-  for bell in row {
-    text.push_char(Char(symbols.get(Int(bell) - 1) else panic("every bell has a symbol")))
-  }
+  for bell in row { text.push_char(Char(symbols[bell - 1])) }
 
   text
 }

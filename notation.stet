@@ -13,7 +13,7 @@ pub type Problem =
   | nothing_moves
 
 // `at` counts bytes from the start of the notation.
-pub data BadNotation { at: Int, problem: Problem }
+pub data BadNotation { at: Size, problem: Problem }
 
 const crosses = ascii_set("xX-")
 const separators = ascii_set(". \t\r\n")
@@ -24,6 +24,7 @@ const ends_of_places = ascii_set("xX-. \t\r\n")
 pub fn parse(notation: Str, bells: Stage) -> List<Change> fails BadNotation {
   claim if succeeds { all_fit(result, bells) }
 
+  has_commas = notation.has(',')
   var changes = List<Change>(), start = 0
   loop {
     end = start + notation.bytes[start..].find_or_end(',')
@@ -33,7 +34,7 @@ pub fn parse(notation: Str, bells: Stage) -> List<Change> fails BadNotation {
     section = parse_section(notation[..end], if is_marked { first + 1 } else { first }, bells)
 
     changes.extend(section)
-    if mark == '&' or (not is_marked and notation.has(',')) {
+    if mark == '&' or (not is_marked and has_commas) {
       changes.append(section[..section.size - 1].reversed())
     }
 
@@ -44,6 +45,7 @@ pub fn parse(notation: Str, bells: Stage) -> List<Change> fails BadNotation {
 
 // Reads the changes from `start` to the end of the text.
 fn parse_section(text: Str, start: Size, bells: Stage) -> List<Change> fails BadNotation {
+  require start <= text.size
   claim if succeeds { all_fit(result, bells) }
 
   var changes = List<Change>(), at = text.bytes.skip(start, separators)
@@ -64,10 +66,13 @@ fn parse_section(text: Str, start: Size, bells: Stage) -> List<Change> fails Bad
   changes
 }
 
-fn parse_places(text: Str, start: Size, bells: Stage) -> List<Int> fails BadNotation {
-  var places = List<Int>()
-  for symbol in text[start..].chars {
-    at = start + places.size  // Each place so far took one byte.
+fn parse_places(text: Str, start: Size, bells: Stage) -> List<Size> fails BadNotation {
+  require start <= text.size
+
+  var places = List<Size>()
+  for at in start..text.size {
+    // Each place so far took one byte, so this isn't inside a character.
+    (symbol, _) = text.bytes.decode_char(at) else panic("places are written in ASCII")
     place = number_of(symbol) else fail BadNotation { at, problem: :unknown_symbol(symbol) }
     if place > bells { fail BadNotation { at, problem: :place_too_high(symbol) } }
 
@@ -83,7 +88,7 @@ fn parse_places(text: Str, start: Size, bells: Stage) -> List<Int> fails BadNota
 }
 
 // Ringers may leave out the first and last places, where the bell there has nobody to swap with.
-fn change_making(places: [Int], bells: Stage, at: Int) -> Change fails BadNotation {
+fn change_making(places: [Size], bells: Stage, at: Size) -> Change fails BadNotation {
   claim if succeeds { result.sources.size == bells }
 
   var stays = List.filled_by(bells, index => places.has(index + 1))

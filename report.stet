@@ -1,8 +1,8 @@
 // What the caller gets back for a composition that could be rung, with the verdict in words.
 
-import ./change { Row, row_text }
+import ./change { Row, has_symbols, row_text }
 import ./schedule { Schedule }
-import ./touch { Repeat, Spot, Touch, Verdict, locate }
+import ./touch { Repeat, Spot, Verdict, locate, ring }
 
 // One of the calling's calls, and the first row that it affects.
 pub data CallInTouch {
@@ -22,17 +22,14 @@ pub data Report {
   explanation: Text,
 }
 
-pub fn Report.new(schedule: Schedule, take touch: Touch) -> Report {
+// Rings the schedule, and reports on it.
+pub fn Report.new(schedule: Schedule) -> Report {
+  touch = ring(schedule)
   calls = schedule.calls.map(call => {
     CallInTouch { name: call.name, position: call.position, spot: locate(schedule, call.start + 1) }
   })
 
-  explanation = explain(touch, calls, schedule)
-  Report { rows: touch.rows, calls, verdict: touch.verdict, explanation }
-}
-
-fn explain(touch: Touch, calls: [CallInTouch], schedule: Schedule) -> Text {
-  match touch.verdict {
+  explanation = match touch.verdict {
     :passes => {
       end = locate(schedule, touch.rows.size - 1)
       "Passes: it comes round after {end.row} changes, at {in_lead(end)}, with no row repeated."
@@ -47,9 +44,14 @@ fn explain(touch: Touch, calls: [CallInTouch], schedule: Schedule) -> Text {
       Still to be called: {list_calls(calls[spot.calls_before..])}.
       """
   }
+
+  Report { rows: touch.rows, calls, verdict: touch.verdict, explanation }
 }
 
 fn describe_repeat(repeat: Repeat, rows: [Row], calls: [CallInTouch]) -> Text {
+  require repeat.first.row < rows.size, has_symbols(rows[repeat.first.row])
+  require repeat.first.calls_before <= calls.size, repeat.second.calls_before <= calls.size
+
   """
     {row_text(rows[repeat.first.row])} is rung twice.
     First at {describe_spot(repeat.first, calls)}.
@@ -58,6 +60,8 @@ fn describe_repeat(repeat: Repeat, rows: [Row], calls: [CallInTouch]) -> Text {
 }
 
 fn describe_spot(spot: Spot, calls: [CallInTouch]) -> Text {
+  require spot.calls_before <= calls.size
+
   before = calls[..spot.calls_before]
   history = if before.is_empty() { "with no calls before it" } else { "after {list_calls(before)}" }
   "row {spot.row} ({in_lead(spot)}), {history}"

@@ -3,11 +3,21 @@
 
 import ./change { Change, Stage, all_fit, has_every_bell, has_no_jumps }
 
+// The row that a change leads to has the next number, so that has to be a Size too.
+pub type ChangeNumber = Int where 0 <= it < 1 << 56
+
 // A call whose changes are rung in place of the method's, from change number `start`.
-pub data PlacedCall { name: Text, position: Text? = none, start: Size, changes: List<Change> }
+pub data PlacedCall {
+  name: Text,
+  position: Text? = none,
+  start: ChangeNumber,
+  changes: List<Change>,
+}
 
 // The number of the first change after the call.
 pub fn PlacedCall.end(self) -> Int { @start + @changes.size }
+
+pub spec fn PlacedCall.covers(self, number: Int) -> Bool { 0 <= number - @start < @changes.size }
 
 pub type Schedule {
   pub readonly bells: Stage,
@@ -52,11 +62,9 @@ pub fn Schedule.calls_before(self, row: Int) -> Size {
 
 // Whether a band that rings change `number` gets from one of these rows to the other.
 pub spec fn Schedule.leads(self, number: Size, before: [u8], after: [u8]) -> Bool {
-  if any call in @calls { call.start <= number < call.end() } {
+  if any call in @calls { call.covers(number) } {
     every call in @calls {
-      if call.start <= number < call.end() {
-        call.changes[number - call.start].leads(before, after)
-      }
+      if call.covers(number) { call.changes[number - call.start].leads(before, after) }
     }
   } else {
     @lead[number % @lead.size].leads(before, after)

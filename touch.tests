@@ -1,9 +1,9 @@
 import ./change { Stage, row_text }
 import ./notation
-import ./schedule { PlacedCall }
+import ./schedule { ChangeNumber, PlacedCall }
 
 // Rings a method with the same call beginning at each of these changes.
-fn ring_with(bells: Stage, method: Str, call: Str = "", starts: [Size] = []) -> Touch {
+fn ring_with(bells: Stage, method: Str, call: Str = "", starts: [ChangeNumber] = []) -> Touch {
   var schedule = Schedule(bells, notation.parse(method, bells))
   for start in starts {
     schedule.add(PlacedCall { name: "bob", start, changes: notation.parse(call, bells) })
