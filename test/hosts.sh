@@ -3,7 +3,11 @@
 set -e
 
 stet build --lib c bellproof.stet -o dist/c
-cc -O2 -Wall -Wextra -Werror -Idist/c hosts/c/conduct.c dist/c/libbellproof.a -pthread -o dist/conduct
+for program in conduct tests; do
+  cc -O2 -Wall -Wextra -Werror -Idist/c hosts/c/$program.c dist/c/libbellproof.a -pthread -o dist/$program
+done
+
+dist/tests
 
 # check STATUS TEXT ARGUMENT...: conduct has to exit with STATUS, and what it prints has to end in TEXT.
 check() {

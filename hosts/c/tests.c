@@ -1,0 +1,145 @@
+// Tests what only a C caller can see: the results' fields, memory, threads and very long touches.
+// An argument sets the number of bells for the longest touch.
+#include <pthread.h>
+#include <stdio.h>
+#include <stdlib.h>
+#include <string.h>
+#include "bellproof.h"
+
+#define EXPECT(condition) expect(condition, #condition, __LINE__)
+
+static void expect(bool is_true, const char *condition, int line) {
+  if (is_true) return;
+  printf("FAILED: line %d: %s\n", line, condition);
+  exit(1);
+}
+
+static bellproof_Text text(const char *string) { return (bellproof_Text){string, strlen(string), 0}; }
+
+static bool says(bellproof_Text words, const char *string) {
+  return words.size == strlen(string) && memcmp(words.data, string, words.size) == 0;
+}
+
+static bellproof_Call bob = {.name = {"b", 1, 0}, .notation = {"14", 2, 0}};
+
+static bellproof_Position tenor[] = {
+    {.name = {"M", 1, 0}, .bell = 8, .place = 6},
+    {.name = {"W", 1, 0}, .bell = 8, .place = 7},
+    {.name = {"H", 1, 0}, .bell = 8, .place = 8},
+};
+
+static bellproof_Composition cambridge_major(const char *calling) {
+  return (bellproof_Composition){
+      .bells = 8,
+      .method = text("x38x14x1258x36x14x58x16x78,12"),
+      .calls = {&bob, 1, 0},
+      .positions = {tenor, 3, 0},
+      .calling = text(calling),
+  };
+}
+
+#define PART "b@M b@M b@W b@W b@H b@H b@H "
+static const char middletons_peal[] = PART PART PART PART PART;
+
+static void *test_a_peal_passes(void *unused) {
+  bellproof_Composition peal = cambridge_major(middletons_peal);
+  bellproof_ReportOrRefusal result = bellproof_prove_composition(&peal);
+  EXPECT(result.kind == bellproof_ReportOrRefusal_ok);
+  EXPECT(result.ok.verdict.kind == bellproof_Verdict_passes);
+  EXPECT(result.ok.rows.size == 5601 && result.ok.calls.size == 35);
+  EXPECT(memcmp(result.ok.rows.data[1].data, (uint8_t[]){2, 1, 4, 3, 6, 5, 8, 7}, 8) == 0);
+  bellproof_drop_Report(&result.ok);
+  return unused;
+}
+
+static void test_threads_can_prove_at_once(void) {
+  pthread_t threads[4];
+  for (int i = 0; i < 4; i++) EXPECT(pthread_create(&threads[i], NULL, test_a_peal_passes, NULL) == 0);
+  for (int i = 0; i < 4; i++) EXPECT(pthread_join(threads[i], NULL) == 0);
+}
+
+static void test_a_failure_points_at_rows_and_calls(void) {
+  bellproof_Composition touch = cambridge_major("b@H");
+  bellproof_ReportOrRefusal result = bellproof_prove_composition(&touch);
+  EXPECT(result.kind == bellproof_ReportOrRefusal_ok);
+  EXPECT(result.ok.verdict.kind == bellproof_Verdict_never_comes_round);
+
+  bellproof_Repeat repeat = result.ok.verdict.never_comes_round;
+  EXPECT(repeat.first.row == 224 && repeat.first.lead == 7 && repeat.first.change == 32);
+  EXPECT(repeat.second.row == 448 && repeat.second.calls_before == 1);
+  EXPECT(memcmp(result.ok.rows.data[224].data, result.ok.rows.data[448].data, 8) == 0);
+
+  bellproof_CallInTouch call = result.ok.calls.data[0];
+  EXPECT(says(call.name, "b") && call.position.is_some && says(call.position.value, "H"));
+  bellproof_drop_Report(&result.ok);
+}
+
+static void test_a_refusal_points_at_the_input(void) {
+  bellproof_Composition touch = cambridge_major("b@H b@Q");
+  bellproof_ReportOrRefusal result = bellproof_prove_composition(&touch);
+  EXPECT(result.kind == bellproof_ReportOrRefusal_failed);
+  EXPECT(result.failed.input.kind == bellproof_Input_calling);
+  EXPECT(result.failed.at.is_some && result.failed.at.value == 4);
+  bellproof_drop_Refusal(&result.failed);
+
+  bellproof_Composition blank = {.bells = 6};
+  result = bellproof_prove_composition(&blank);
+  EXPECT(result.kind == bellproof_ReportOrRefusal_failed);
+  EXPECT(result.failed.input.kind == bellproof_Input_method);
+  bellproof_drop_Refusal(&result.failed);
+}
+
+static void test_the_caller_outlives_a_stopped_call(void) {
+  bellproof_Composition peal = cambridge_major(middletons_peal);
+  bellproof_Heap small = {.limit = 100000};
+  EXPECT(bellproof_TRY(&small, bellproof_prove_composition(&peal)) == bellproof_OUT_OF_MEMORY);
+  bellproof_free_heap(&small);
+
+  bellproof_Composition not_utf8 = cambridge_major("b@\xff");
+  bellproof_Heap heap = {0};
+  EXPECT(bellproof_TRY(&heap, bellproof_prove_composition(&not_utf8)) == bellproof_PANICKED);
+  bellproof_free_heap(&heap);
+}
+
+// Plain changes ring every row by swapping one pair at a time. The last bell hunts from end to end,
+// and at each end the others take one step of their own plain changes. Returns the lower place of
+// the pair, from 0.
+static int swapped_place(int bells, size_t change) {
+  if (bells == 2) return 0;
+  size_t sweep = change / bells;
+  int step = change % bells;
+  bool is_going_down = sweep % 2 == 0;
+  if (step < bells - 1) return is_going_down ? bells - 2 - step : step;
+  return swapped_place(bells - 1, sweep) + is_going_down;
+}
+
+static void test_every_row_can_be_rung(int bells) {
+  size_t changes = 1, size = 0;
+  for (int bell = 2; bell <= bells; bell++) changes *= bell;
+
+  char *notation = malloc(changes * bells);
+  EXPECT(notation);
+  for (size_t change = 0; change < changes; change++) {
+    int swapped = swapped_place(bells, change);
+    for (int place = 0; place < bells; place++) {
+      if (place != swapped && place != swapped + 1) notation[size++] = bellproof_symbols.data[place];
+    }
+    notation[size++] = '.';
+  }
+
+  bellproof_Composition extent = {.bells = bells, .method = {notation, size, 0}};
+  bellproof_ReportOrRefusal result = bellproof_prove_composition(&extent);
+  EXPECT(result.kind == bellproof_ReportOrRefusal_ok);
+  EXPECT(result.ok.verdict.kind == bellproof_Verdict_passes && result.ok.rows.size == changes + 1);
+  bellproof_drop_Report(&result.ok);
+  free(notation);
+}
+
+int main(int argc, char **argv) {
+  test_a_peal_passes(NULL);
+  test_threads_can_prove_at_once();
+  test_a_failure_points_at_rows_and_calls();
+  test_a_refusal_points_at_the_input();
+  test_the_caller_outlives_a_stopped_call();
+  test_every_row_can_be_rung(argc > 1 ? atoi(argv[1]) : 9);
+}
