@@ -1,3 +1,118 @@
 # bellproof
 
-A library for C programs that proves change ringing compositions. SPEC.md says what it's for.
+A library for C programs that proves change ringing compositions. Give it the number of bells, a
+method in place notation, what each call changes and where the calls fall. It returns the rows and a
+verdict.
+
+## Try it
+
+    stet release bellproof.stet --lib c -o dist/c
+    cc -O2 -Idist/c hosts/c/conduct.c dist/c/libbellproof.a -pthread -o dist/conduct
+
+`conduct` is a small caller that prints the rows, and then the verdict. This is Plain Bob Minor:
+
+    $ dist/conduct 6 x16x16x16,12 'bob@W bob@H bob@W bob@H' --call bob 14 --position W 6 5 --position H 6 6 | tail -3
+      119  132465
+      120  123456  bob
+    Passes: it comes round after 120 changes, at change 12 of lead 10, with no row repeated.
+
+    $ dist/conduct 6 x16x16x16,12 'bob@1 bob@3 bob@4 bob@5' --call bob 14 | tail -3
+    Fails: 136245 is rung twice.
+    First at row 24 (change 12 of lead 2), after bob in lead 1.
+    Again at row 60 (change 12 of lead 5), after bob in lead 1, bob in lead 3, bob in lead 4, bob in lead 5.
+
+    $ dist/conduct 6 x18x18x18,12 ''
+    In the method, at character 3: there's no place 8 on 6 bells.
+
+It exits with 0 for a pass, 1 for a failure, 2 for a refusal and 3 for anything else.
+
+## Call it from C
+
+There's one function, and dist/c/bellproof.h describes its types. Build this as you did conduct.c.
+
+```c
+#include <stdio.h>
+#include <string.h>
+#include "bellproof.h"
+
+static bellproof_Text text(const char *s) { return (bellproof_Text){s, strlen(s), 0}; }
+
+int main(void) {
+  bellproof_Call bob = {.name = text("bob"), .notation = text("14")};
+  bellproof_Composition touch = {
+      .bells = 6, .method = text("x16x16x16,12"), .calls = {&bob, 1, 0}, .calling = text("bob@1 bob@2 bob@3")};
+
+  bellproof_Heap heap = {0};
+  bellproof_ReportOrRefusal result;
+  if (bellproof_TRY(&heap, result = bellproof_prove_composition(&touch)) != bellproof_RETURNED) {
+    puts(bellproof_stopped());  // Memory ran out, or some text wasn't UTF-8.
+  } else {
+    // result.ok also has the rows, the calls, and the verdict as data.
+    bool is_refused = result.kind == bellproof_ReportOrRefusal_failed;
+    bellproof_Text words = is_refused ? result.failed.explanation : result.ok.explanation;
+    printf("%.*s\n", (int)words.size, words.data);
+  }
+  bellproof_free_heap(&heap);  // This frees the result.
+}
+```
+
+A peal takes a few milliseconds. Every row is kept and there's no limit on their number, so set
+`heap.limit` to cap the memory. All 3,628,800 rows of ten bells, written as one lead, took 3 seconds
+and 1.1 GB.
+
+## Writing a composition
+
+**The method** is one lead in place notation, on 2 to 33 bells. Leave out a cover bell.
+
+| Write | For |
+|-|-|
+| `1234567890ETABCDFGHJKLMNPQRSUVWYZ` | Places, in rising order and either case. The first and last place may be left out where they're implied, so on six bells `4` is `14` |
+| `x` or `-` | All the bells swap in pairs, which needs an even number of them |
+| `.` or a space | The gap between two changes that both have places |
+| `x16x16x16,12` | Sections between commas, each mirrored about its last change |
+| `&x16x16x16,+12` | `&` mirrors a section even with no commas, and `+` never mirrors it |
+
+A change is refused if it leaves a bell with nobody to swap with, or if no bell moves.
+
+**A call** has a name, and changes that replace as many of the method's. It finishes with the lead,
+as Plain Bob's `14` and Grandsire's `3.1` do, unless `starts_at` gives the change where it begins.
+Stedman's calls fall at two points in the lead, so define one for each.
+
+**The calling** lists the calls in order, with spaces between. If it's empty, that's the plain course.
+
+- `bob@4` is a bob that begins in lead 4. Leads count from 1.
+- `bob@H` is a bob at the next chance where it leaves a certain bell in a certain place. The letters
+  differ from stage to stage, so you define each position. In Major, H is bell 8 in place 8. A
+  position can't come after a lead's number.
+
+After the last call, the method goes on. The rows stop as soon as rounds or any other row comes up
+again, even partway through a lead or a call. A call counts as made once its first change is rung.
+
+| Verdict | Means | Points to |
+|-|-|-|
+| `passes` | It came round with every call made, and no other row repeated | |
+| `repeats` | A row came up twice | Both appearances, and the calls before each |
+| `never_comes_round` | The same, and with no calls left, the rows between would go on forever | The same |
+| `rounds_too_soon` | It came round with calls still to be made | That row, and the calls before and after |
+
+## What's proved
+
+For every composition that isn't refused:
+
+- If it passes, its rows start and end in rounds, and no other row is repeated.
+- It passes whenever rounds comes up before any other repeat and with every call made, anywhere in a lead.
+- The rows follow the method's changes, except where a call's replace them.
+- Every bell sounds once in each row, and never moves more than one place at a time.
+- A failure points to the two appearances of the first row to repeat, or to the early rounds, with
+  the right lead, change and calls before.
+
+Proving a composition always comes to an end, and no index or sum goes out of range. Two assumptions
+are checked as it runs: that places are ASCII, and that a position isn't 2^56 changes away.
+
+## What's only tested
+
+The proofs start from the changes and the calls' places as they were read. Reading them is only
+tested: the notation, the calling, finding a position, and what's refused. So are the choice between
+`repeats` and `never_comes_round`, the wording of explanations, and the C caller. The tests use
+well-known methods, extents and a peal, every set of places on up to ten bells, and a slow ringer
+that's compared with the library on generated compositions.
