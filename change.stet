@@ -33,9 +33,7 @@ pub spec fn has_no_jumps(before: [u8], after: [u8]) -> Bool {
 pub fn rounds(bells: Stage) -> Row {
   claim is_rounds(result) and has_every_bell(result, bells)
 
-  row = List.filled_by(bells, place => u8(place + 1))
-  prove every bell in 1..=bells { row[bell - 1] == bell }
-  row
+  List.filled_by(bells, place => u8(place + 1))
 }
 
 // Returns the number, from 1, of the bell or place that a symbol stands for.
@@ -107,6 +105,8 @@ pub fn Change.apply(self, row: [u8]) -> Row {
   claim if has_every_bell(row, row.size) { has_every_bell(result, row.size) }
 
   next = @sources.map(source => row[source])
+
+  // A change is its own inverse, so `sources` also says where each bell goes.
   prove every place, source in @sources { next[source] == row[place] }
   next
 }

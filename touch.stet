@@ -88,6 +88,7 @@ fn ring_until_repeat(schedule: Schedule) -> (List<Row>, Size) {
 
   var rows: List<Row> = [rounds(schedule.bells)], seen = Map<Row, Size>()
   loop {
+    // The rows so far are right, and `seen` has all but the newest, each with its one index.
     invariant follow(rows, schedule) and are_ringable(rows, schedule.bells)
     invariant every i in 0..rows.size - 1 { seen.get(rows[i]) == i }
     invariant every row, i in seen { i < rows.size - 1 and rows[i] == row }
