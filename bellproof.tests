@@ -85,6 +85,15 @@ test "a touch that comes round early lists the calls that are left" {
     """
 }
 
+test "calls that were made aren't among those that are left" {
+  calling = "bob@1 bob@2 bob@3 single@4 bob@5 bob@6 bob@7 single@8"
+  expect plain_bob_minor(calling).explanation == """
+    Fails: it comes round too soon.
+    Rounds is at row 36 (change 12 of lead 3), after bob in lead 1, bob in lead 2, bob in lead 3.
+    Still to be called: single in lead 4, bob in lead 5, bob in lead 6, bob in lead 7, single in lead 8.
+    """
+}
+
 expect plain_bob_minor("bob@1 bib@2") fails Refusal { input: :calling, at: some(6), .. }
 
 // Calls a method by the tenor's usual positions on an even number of bells.
@@ -109,6 +118,31 @@ test "the standard extents of Minor pass" {
 
 test "Middleton's peal of Cambridge Surprise Major passes" {
   expect length(by_positions(8, cambridge_major, middletons)) == 5600
+}
+
+test "a false peal lists every call before each of the two rows" {
+  // This is Middleton's, with a single in place of its last bob. Each part has 35 leads.
+  calling = "{middletons.trim_suffix("bob@H ")}single@H"
+  var calls = List<Text>()
+  for part in 0..5 {
+    for (at, lead) in [("M", 3), ("M", 10), ("W", 11), ("W", 18), ("H", 21), ("H", 28), ("H", 35)] {
+      calls.push("bob at {at} in lead {35 * part + lead}")
+    }
+  }
+
+  calls[34] = "single at H in lead 175"
+  expect prove_composition(by_positions(8, cambridge_major, calling)).explanation == """
+    Fails: 13245678 is rung twice.
+    First at row 5058 (change 2 of lead 159), after {calls[..32].join(", ")}.
+    Again at row 5600 (change 32 of lead 175), after {calls.join(", ")}.
+    """
+}
+
+test "three bobs at Home in Maximus are each a whole course apart" {
+  method = "x3Tx14x125Tx36x147Tx58x169Tx70x18x9Tx10xET,12"
+  report = prove_composition(by_positions(12, method, "bob@H bob@H bob@H"))
+  expect report.calls.map(call => call.spot.lead) == [11, 22, 33]
+  expect report.verdict is :passes and report.rows.size == 1585
 }
 
 test "a failure names the positions of the calls" {

@@ -14,6 +14,13 @@ test number_of {
   '♪' => none
 }
 
+test "each symbol stands for its own bell, in either case" {
+  for index, symbol in "1234567890ETABCDFGHJKLMNPQRSUVWYZ".char_list() {
+    expect number_of(symbol) == index + 1 and number_of(symbol.lower_ascii()) == index + 1
+    expect row_text([u8(index + 1)]) == "{symbol}"
+  }
+}
+
 test "bells that don't stay swap in pairs" {
   change = Change([true, false, false, true, false, false])
   expect row_text(change.apply(rounds(6))) == "132465"

@@ -1,3 +1,5 @@
+import ./change { symbols }
+
 const plain_bob = "x16x16x16,12"
 const bob = Call { name: "bob", notation: "14" }
 
@@ -46,6 +48,17 @@ test "a call at a position falls at the next chance" {
   expect place("bob@W bob@H bob@W") == "bob=11 bob=59 bob=71"
   expect place("bob@H bob@H") == "bob=59 bob=119"
   expect place("half@lie bob@W bob@7") == "half=5 bob=59 bob=83"
+}
+
+test "a position is found even in the last lead of the longest course" {
+  // In plain hunt, the tenor visits every place, and takes a lead for each before it's home again.
+  bells = each(3..=max_bells)
+  back = symbols[bells - 1..bells]
+  (first, second) = if bells % 2 == 0 { ("x", "1{back}") } else { (back, "1") }
+  calls: List<Call> = [Call { name: "p", notation: second }]
+  positions: List<Position> = [Position { name: "H", bell: bells, place: bells }]
+  hunt = Composition { bells, method: "{first}.{second}", calls, positions, calling: "p@H p@H" }
+  expect outcome(hunt) == "p={2 * bells - 1} p={4 * bells - 1}"
 }
 
 expect place("bob@lie")
@@ -123,3 +136,24 @@ test "a call that makes no sense is refused, even if it isn't used" {
   expect outcome(Composition { bells: 6, method: plain_bob, calls: [bob, define.0] })
     == "call(1) {define.1}"
 }
+
+test "a refusal points to the fault, however far in it is" {
+  (fault, offset, reason) = each(
+    ("18", 1, "there's no place 8 on 6 bells"),
+    ("1?", 1, "'?' isn't a place, a cross or a dot"),
+    ("41", 1, "place 1 isn't higher than the one before it, so a dot may be missing"),
+    ("13", 0, "the bell in place 2 has to move, but has no neighbor to swap with"),
+    ("2345", 0, "all 6 bells would stay where they are"),
+    (",", 0, "a change is needed here"),
+  )
+
+  notation = "{"x16x16x16,".repeat(30)}{fault}"
+  at = 300 + offset
+  expect outcome(Composition { bells: 6, method: notation })
+    == "method {at}: In the method, at character {at + 1}: {reason}."
+  expect outcome(Composition { bells: 6, method: plain_bob, calls: [Call { ..bob, notation }] })
+    == "call(0) {at}: In the call \"bob\", at character {at + 1}: {reason}."
+}
+
+expect place("{"bob@H ".repeat(50)}bib@H")
+  == `calling 300: In the calling, at "bib@H": there's no call named "bib".`

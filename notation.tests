@@ -34,6 +34,7 @@ test spelled_out {
   "+5.3,+1.3", 5     => "5.3.1.3"
   "2.4.34.23", 5     => "125.145.345.123"
   "x1t.90.e", 12     => "x.1T.90.ET"
+  "xa.b.3", 14       => "x.AB.1B.3B"
   "Z.1", 33          => "Z.1"
   "x", 2             => "x"
 }
@@ -44,22 +45,23 @@ fn refusal(notation: Str, bells: Stage) -> Text {
 }
 
 test refusal {
-  "", 6        => "0: a change is needed here"
-  " . ", 6     => "3: a change is needed here"
-  "x16,", 6    => "4: a change is needed here"
-  "&,12", 6    => "1: a change is needed here"
-  "x16x18", 6  => "5: there's no place 8 on 6 bells"
-  "x10", 8     => "2: there's no place 0 on 8 bells"
-  "x1O", 10    => "2: 'O' isn't a place, a cross or a dot"
-  "x1–1", 6    => "2: '–' isn't a place, a cross or a dot"
-  "x&16", 6    => "1: '&' isn't a place, a cross or a dot"
-  "1\u{1b}", 6 => "1: U+001B isn't a place, a cross or a dot"
-  "x3612", 6   => "3: place 1 isn't higher than the one before it, so a dot may be missing"
-  "11", 6      => "1: place 1 isn't higher than the one before it, so a dot may be missing"
-  "5.1x1", 5   => "3: a cross swaps all the bells in pairs, which 5 bells can't do"
-  "x13", 6     => "1: the bell in place 2 has to move, but has no neighbor to swap with"
-  "x16,15", 6  => "4: the bell in place 4 has to move, but has no neighbor to swap with"
-  "x2345", 6   => "1: all 6 bells would stay where they are"
+  "", 6           => "0: a change is needed here"
+  " . ", 6        => "3: a change is needed here"
+  "x16,", 6       => "4: a change is needed here"
+  "&,12", 6       => "1: a change is needed here"
+  "x16x18", 6     => "5: there's no place 8 on 6 bells"
+  "x10", 8        => "2: there's no place 0 on 8 bells"
+  "x1O", 10       => "2: 'O' isn't a place, a cross or a dot"
+  "x1–1", 6       => "2: '–' isn't a place, a cross or a dot"
+  "x&16", 6       => "1: '&' isn't a place, a cross or a dot"
+  "1\u{1b}", 6    => "1: U+001B isn't a place, a cross or a dot"
+  "x3612", 6      => "3: place 1 isn't higher than the one before it, so a dot may be missing"
+  "11", 6         => "1: place 1 isn't higher than the one before it, so a dot may be missing"
+  "5.1x1", 5      => "3: a cross swaps all the bells in pairs, which 5 bells can't do"
+  "5.1.5.1.5x", 5 => "9: a cross swaps all the bells in pairs, which 5 bells can't do"
+  "x13", 6        => "1: the bell in place 2 has to move, but has no neighbor to swap with"
+  "x16,15", 6     => "4: the bell in place 4 has to move, but has no neighbor to swap with"
+  "x2345", 6      => "1: all 6 bells would stay where they are"
 }
 
 test "every set of places on up to 10 bells is read as written, or can't be rung" {
@@ -84,6 +86,18 @@ test "every set of places on up to 10 bells is read as written, or can't be rung
       } else {
         expect parse(row_text(places), bells) fails BadNotation { at: 0, .. }
       }
+    }
+  }
+}
+
+test "the first and last places are implied on any number of bells" {
+  bells: Stage = each(3..=33)
+  for place in 1..=bells {
+    var full: List<u8> = [u8(place)]
+    if place % 2 == 0 { full.insert(0, 1) }
+    if (bells - place) % 2 == 1 { full.push(u8(bells)) }
+    if full.size < bells {
+      expect spelled_out(row_text([u8(place)]), bells) == row_text(full)
     }
   }
 }
