@@ -1,0 +1,141 @@
+// Makes up compositions on any number of bells, writes them in all the ways that README.md allows,
+// and compares the library with the slow ringer.
+
+import random { Rng }
+
+import ../bellproof { prove_composition }
+import ../calling { Position }
+import ../composition { Call, Composition, Refusal }
+import ./ringer { Band, Kind, alphabet }
+
+fn pick(edit rng: Rng, choices: [Str]) -> Text { choices[rng.below(choices.size)] }
+
+fn invent_change(edit rng: Rng, bells: Int) -> Text {
+  loop {
+    var places = "", at = 0
+    while at < bells {
+      is_made = at == bells - 1 or rng.below(4) == 0
+      if is_made { places.push(alphabet[at]) }
+      at += if is_made { 1 } else { 2 }
+    }
+
+    if places.size < bells {
+      return if places == "" { "x" } else { places }
+    }
+  }
+}
+
+fn invent_changes(edit rng: Rng, bells: Int, most: Int) -> List<Text> {
+  List.filled_by(rng.between(1, most), _ => invent_change(edit rng, bells))
+}
+
+// The first and last places can be left out, as long as some place is still written.
+fn write_change(edit rng: Rng, change: Str, bells: Int) -> Text {
+  if change == "x" { return pick(edit rng, ["x", "X", "-"]) }
+
+  var places = change
+  if places.size > 1 and rng.chance(0.5) { places = places.trim_prefix("1") }
+  if places.size > 1 and rng.chance(0.5) { places = places.trim_suffix(alphabet[bells - 1..bells]) }
+  if rng.chance(0.5) { places.lower_ascii() } else { places }
+}
+
+fn write_changes(edit rng: Rng, changes: [Text], bells: Int) -> Text {
+  var text = ""
+  for i, change in changes {
+    needs_gap = i > 0 and change != "x" and changes[i - 1] != "x"
+    if needs_gap or rng.chance(0.2) { text.add(pick(edit rng, [".", " ", " . ", "\t", "\r\n"])) }
+    text.add(write_change(edit rng, change, bells))
+  }
+
+  text
+}
+
+// Returns the notation, and the changes that it stands for.
+fn invent_notation(edit rng: Rng, bells: Int, sections: Int, most: Int) -> (Text, List<Text>) {
+  var texts = List<Text>(), changes = List<Text>()
+  for _ in 0..sections {
+    section = invent_changes(edit rng, bells, most)
+    mark = pick(edit rng, ["", "", "&", "+"])
+    texts.push("{pick(edit rng, ["", " "])}{mark}{write_changes(edit rng, section, bells)}")
+
+    changes.extend(section)
+    if mark == "&" or (mark == "" and sections > 1) {
+      for i in reverse 0..section.size - 1 { changes.push(section[i]) }
+    }
+  }
+
+  (texts.join(","), changes)
+}
+
+// Defines some calls in the composition, and returns them as the ringer knows them.
+fn invent_calls(edit rng: Rng, edit composition: Composition, lead_size: Int) -> List<Kind> {
+  List.filled_by(rng.between(1, 12), index => {
+    name = "{pick(edit rng, ["bob", "Bob", "é", "4"])}{index}"
+    (notation, changes) = invent_notation(edit rng, composition.bells, 1, 3)
+    ends_with_lead = changes.size <= lead_size and rng.chance(0.5)
+    offset = if ends_with_lead { lead_size - changes.size } else { rng.below(lead_size) }
+    starts_at: Int? = if ends_with_lead { none } else { offset + 1 }
+    composition.calls.push(Call { name, notation, starts_at })
+    Kind { name, changes, offset }
+  })
+}
+
+// Returns the verdict's name, once the library and the ringer have agreed.
+fn compare(bells: Int, seed: Int) -> Text {
+  var rng = random.new(seed)
+  (sections, longest) = (rng.between(1, 3), if rng.chance(0.8) { 4 } else { 24 })
+  (method, lead) = invent_notation(edit rng, bells, sections, longest)
+  var composition = Composition { bells, method }, band = Band(bells, lead)
+  kinds = invent_calls(edit rng, edit composition, lead.size)
+
+  // A position that never comes up is usually left out, so that callings can be long.
+  most = if rng.chance(0.5) { 2 } else { 30 }
+  for index in 0..rng.between(0, most) {
+    kind = kinds[rng.below(kinds.size)]
+    position = Position {
+      name: "P{index}",
+      bell: rng.between(1, bells),
+      place: rng.between(1, bells),
+    }
+
+    composition.positions.push(position)
+    if band.call_at(kind, position) {
+      composition.calling.add("{kind.name}@{position.name}{pick(edit rng, [" ", "\t", "\r\n "])}")
+    } else if rng.chance(0.1) {
+      at = composition.calling.size
+      composition.calling.add("{kind.name}@{position.name}")
+      _ = prove_composition(composition) catch refusal {
+        expect refusal.input == :calling and refusal.at == at
+        return "refused"
+      }
+
+      return "wrongly accepted"
+    }
+  }
+
+  for _ in 0..rng.between(0, most) {
+    composition.calling.add("{band.call_after(kinds[rng.below(kinds.size)], rng.below(4))} ")
+  }
+
+  match band.expect_report(composition) {
+    :passes => "passes"
+    :repeats(_) => "repeats"
+    :never_comes_round(_) => "never comes round"
+    :rounds_too_soon(_) => "too soon"
+  }
+}
+
+test "the library agrees with the slow ringer on every stage, and every outcome comes up" {
+  var outcomes = Set<Text>()
+  for bells in 2..=33 {
+    for round in 0..8 { outcomes.add(compare(bells, 100 * bells + round)) }
+  }
+
+  expect outcomes == Set.of(["passes", "repeats", "never comes round", "too soon", "refused"])
+}
+
+type Bells = Int where 2 <= it <= 33
+
+test "the library agrees with the slow ringer on a new composition" (bells: Bells, seed: Int) {
+  expect compare(bells, seed) != "wrongly accepted"
+}
