@@ -1,5 +1,7 @@
 // Rows of bells, and the changes that lead from one row to the next.
 
+import ./notation_spec { place_of }
+
 // Ringers' symbols for the bells, and for the places in a row. I, O and X are left out.
 export const symbols = "1234567890ETABCDFGHJKLMNPQRSUVWYZ"
 
@@ -39,6 +41,7 @@ pub fn rounds(bells: Stage) -> Row {
 // Returns the number, from 1, of the bell or place that a symbol stands for.
 pub fn number_of(symbol: Char) -> Int? {
   claim if result is some(number) { 1 <= number <= max_bells }
+  claim (result else 0) == if Int(symbol) < 128 { place_of(u8(Int(symbol))) } else { 0 }
 
   try symbols.bytes.find(try u8.of(Int(symbol.upper_ascii()))) + 1
 }
@@ -48,6 +51,7 @@ pub fn has_symbols(row: [u8]) -> Bool { row.all(bell => 1 <= bell <= max_bells) 
 // Writes a row as ringers do, such as "1357924680".
 pub fn row_text(row: [u8]) -> Text {
   require has_symbols(row)
+  claim result.size == row.size and every at, bell in row { place_of(result[at]) == bell }
 
   var text = ""
   for bell in row { text.push_char(Char(symbols[bell - 1])) }
@@ -65,15 +69,28 @@ pub type Change { pub readonly sources: List<Size> }
 // The bell in this place has to move, but has no neighbor to swap with.
 pub data Stranded { place: Size }
 
+pub spec fn Change.keeps(self, stays: [Bool]) -> Bool {
+  @sources.size == stays.size
+    and every place, source in @sources { (source == place) == stays[place] }
+}
+
 // Makes the change in which the bells in the marked places stay put, and the rest swap in pairs.
 pub fn Change.new(stays: [Bool]) -> Change fails Stranded {
-  claim if succeeds {
-    result.sources.size == stays.size
-      and every place in 0..stays.size { (result.sources[place] == place) == stays[place] }
+  claim if succeeds { result.keeps(stays) }
+
+  // If any change keeps just those bells in place, then it's the one that's made.
+  claim every change: Change {
+    if change.keeps(stays) { succeeds and result.sources == change.sources }
   }
 
   var sources = List<Size>()
   while sources.size < stays.size {
+    invariant every change: Change {
+      if change.keeps(stays) {
+        every at, source in sources { change.sources[at] == source }
+      }
+    }
+
     place = sources.size
     if stays[place] {
       sources.push(place)

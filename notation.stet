@@ -1,6 +1,9 @@
 // Reads place notation, such as "x16x16x16,12".
 
+part proofs/notation
+
 import ./change { Change, Stage, all_fit, number_of }
+import ./notation_spec { are_places, makes, place_of }
 
 // Places here count from 1, as they do in the notation.
 pub type Problem =
@@ -68,9 +71,14 @@ fn parse_section(text: Str, start: Size, bells: Stage) -> List<Change> fails Bad
 
 fn parse_places(text: Str, start: Size, bells: Stage) -> List<Size> fails BadNotation {
   require start <= text.size
+  spec written = text.bytes[start..].map(symbol => place_of(symbol))
+  claim succeeds == are_places(written, bells)
+  claim if succeeds { result == written }
 
   var places = List<Size>()
   for at in start..text.size {
+    invariant places == written[..at - start] and are_places(places, bells)
+
     // Each place so far took one byte, so this isn't inside a character.
     (symbol, _) = text.bytes.decode_char(at) else panic("places are written in ASCII")
     place = number_of(symbol) else fail BadNotation { at, problem: :unknown_symbol(symbol) }
@@ -89,11 +97,24 @@ fn parse_places(text: Str, start: Size, bells: Stage) -> List<Size> fails BadNot
 
 // Ringers may leave out the first and last places, where the bell there has nobody to swap with.
 fn change_making(places: [Size], bells: Stage, at: Size) -> Change fails BadNotation {
-  claim if succeeds { result.sources.size == bells }
+  proved require are_places(places, bells), places.size > 0 or bells % 2 == 0
+  claim if succeeds { result.sources.size == bells and makes(result, places) }
+  claim every change: Change {
+    if change.sources.size == bells and makes(change, places) {
+      succeeds and result.sources == change.sources
+    }
+  }
 
   var stays = List.filled_by(bells, index => places.has(index + 1))
   if places.first() is some(lowest) and lowest % 2 == 0 { stays[0] = true }
   if places.last() is some(highest) and (bells - highest) % 2 == 1 { stays[bells - 1] = true }
+
+  prove every change: Change {
+    if change.sources.size == bells and makes(change, places) { change.keeps(stays) }
+  } by {
+    ends_are_implied(change, places)
+  }
+
   if not stays.has(false) { fail BadNotation { at, problem: :nothing_moves } }
 
   Change(stays) catch stranded {

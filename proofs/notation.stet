@@ -1,0 +1,38 @@
+// Lemmas for the claims in notation.stet.
+
+part of notation
+
+// Bells that move from one place to another pair off, so the outermost pair's direction gives the
+// parity.
+proof fn moving_bells_pair_off(change: Change, from: Int, to: Int) {
+  require 0 <= from <= to < change.sources.size
+  require every at in from..=to { change.sources[at] != at }
+  claim (change.sources[to] - to == change.sources[from] - from) == ((to - from) % 2 == 0)
+  decreases to - from
+
+  if from < to { moving_bells_pair_off(change, from, to - 1) }
+}
+
+// Whether the first and last bells stay follows from the lowest and highest places that are
+// written.
+proof fn ends_are_implied(change: Change, places: [Int]) {
+  require are_places(places, change.sources.size), makes(change, places)
+
+  spec bells = change.sources.size
+  claim if places.first() is some(lowest) {
+    (change.sources[0] == 0) == (lowest == 1 or lowest % 2 == 0)
+  }
+
+  claim if places.last() is some(highest) {
+    (change.sources[bells - 1] == bells - 1) == (highest == bells or (bells - highest) % 2 == 1)
+  }
+
+  if places.size > 0 {
+    lowest = places[0]
+    highest = places[places.size - 1]
+    prove every place in places { lowest <= place <= highest }
+    prove change.sources[lowest - 1] == lowest - 1 and change.sources[highest - 1] == highest - 1
+    if lowest > 2 { moving_bells_pair_off(change, 1, lowest - 2) }
+    if highest < bells - 1 { moving_bells_pair_off(change, highest, bells - 2) }
+  }
+}
