@@ -3,7 +3,10 @@
 part proofs/notation
 
 import ./change { Change, Stage, all_fit, number_of }
-import ./notation_spec { are_places, makes, place_of }
+import ./notation_spec {
+  cut_mark, makes_sense, spells, section_words, all_have_meaning, all_mean, are_places, has_meaning,
+  is_cross, is_gap, makes, means, place_of, places_in, words_in,
+}
 
 // Places here count from 1, as they do in the notation.
 pub type Problem =
@@ -25,22 +28,55 @@ const ends_of_places = ascii_set("xX-. \t\r\n")
 // Commas split the notation into sections. A section is mirrored about its last change if it
 // begins with &, and isn't if it begins with +. Otherwise it's mirrored if there are any commas.
 pub fn parse(notation: Str, bells: Stage) -> List<Change> fails BadNotation {
-  claim if succeeds { all_fit(result, bells) }
+  claim succeeds == makes_sense(notation.bytes, bells)
+  claim if succeeds {
+    all_fit(result, bells) and spells(notation.bytes, result, bells)
+  }
 
   has_commas = notation.has(',')
   var changes = List<Change>(), start = 0
+  spec sections = notation.bytes.parts(',')
+  spec var done = 0
   loop {
+    invariant 0 <= start <= notation.size and 0 <= done < sections.size
+    invariant sections[done..] == notation.bytes[start..].parts(',')
+    invariant every section in sections[..done] {
+      all_have_meaning(words_in(cut_mark(section).1), bells)
+    }
+
+    invariant all_mean(
+      sections[..done].flat_map(section => section_words(section, has_commas)),
+      changes,
+      bells,
+    )
+
     end = start + notation.bytes[start..].find_or_end(',')
     first = notation.bytes[..end].skip(start, separators)
     mark = notation.bytes[..end].get(first)
     is_marked = mark == '&' or mark == '+'
+    proof first_section(notation.bytes, start, end)
+    prove sections[done] == notation.bytes[start..end]
+    prove cut_mark(sections[done]).1
+      == notation.bytes[..end][(if is_marked { first + 1 } else { first })..]
+    prove cut_mark(sections[done]).0 == if is_marked { mark } else { none }
     section = parse_section(notation[..end], if is_marked { first + 1 } else { first }, bells)
 
+    spec before = changes
     changes.extend(section)
     if mark == '&' or (not is_marked and has_commas) {
       changes.append(section[..section.size - 1].reversed())
     }
 
+    spec words = section_words(sections[done], has_commas)
+    prove all_mean(words, changes[before.size..], bells)
+    prove sections[..done + 1].flat_map(each => section_words(each, has_commas))
+      == sections[..done].flat_map(each => section_words(each, has_commas)) + words
+    spec done += 1
+    prove all_mean(
+      sections[..done].flat_map(each => section_words(each, has_commas)),
+      changes,
+      bells,
+    )
     if end == notation.size { return changes }
     start = end + 1
   }
@@ -49,24 +85,54 @@ pub fn parse(notation: Str, bells: Stage) -> List<Change> fails BadNotation {
 // Reads the changes from `start` to the end of the text.
 fn parse_section(text: Str, start: Size, bells: Stage) -> List<Change> fails BadNotation {
   require start <= text.size
-  claim if succeeds { all_fit(result, bells) }
+  spec words = words_in(text.bytes[start..])
+  claim succeeds == all_have_meaning(words, bells)
+  claim if succeeds { all_fit(result, bells) and all_mean(words, result, bells) }
 
   var changes = List<Change>(), at = text.bytes.skip(start, separators)
+  proof gaps_are_skipped(text.bytes, start, at)
   while at < text.size {
+    invariant start <= at <= text.size and (at == text.size or not is_gap(text[at]))
+    invariant changes.size <= words.size and words[changes.size..] == words_in(text.bytes[at..])
+    invariant all_mean(words[..changes.size], changes, bells)
+
     var end = at + 1
-    if crosses.has(text[at]) {
-      if bells % 2 == 1 { fail BadNotation { at, problem: :cross_on_odd_stage } }
-      changes.push(change_making([], bells, at))
-    } else {
+    if not crosses.has(text[at]) {
       end = at + (text.bytes[at..].find_in(ends_of_places) else text.size - at)
-      changes.push(change_making(parse_places(text[..end], at, bells), bells, at))
     }
 
+    prove words_in(text.bytes[at..]) == [text.bytes[at..end]] + words_in(text.bytes[end..])
+    prove words[changes.size] == text.bytes[at..end]
+    changes.push(parse_change(text[..end], at, bells))
     at = text.bytes.skip(end, separators)
+    proof gaps_are_skipped(text.bytes, end, at)
   }
 
   if changes.is_empty() { fail BadNotation { at: start, problem: :no_changes } }
   changes
+}
+
+// Reads the one word that runs from `at` to the end of the text.
+fn parse_change(text: Str, at: Size, bells: Stage) -> Change fails BadNotation {
+  require at < text.size
+  spec word = text.bytes[at..]
+  proved require word.size == 1 or not is_cross(word[0])
+  claim succeeds == has_meaning(word, bells)
+  claim if succeeds { means(word, result, bells) }
+
+  if not crosses.has(text[at]) {
+    return change_making(parse_places(text, at, bells), bells, at)
+  }
+
+  if bells % 2 == 1 {
+    prove every change: Change { not means(word, change, bells) } by {
+      cross_needs_even_stage(change)
+    }
+
+    fail BadNotation { at, problem: :cross_on_odd_stage }
+  }
+
+  change_making([], bells, at)
 }
 
 fn parse_places(text: Str, start: Size, bells: Stage) -> List<Size> fails BadNotation {

@@ -36,3 +36,76 @@ pub spec fn makes(change: Change, places: [Int]) -> Bool {
     if places.has(at + 1) { source == at } else { source != at or may_be_implied }
   }
 }
+
+pub spec fn is_cross(symbol: u8) -> Bool { symbol is 'x' | 'X' | '-' }
+pub spec fn is_gap(symbol: u8) -> Bool { symbol is '.' | ' ' | '\t' | '\r' | '\n' }
+
+// The places that a word lists. A cross has none.
+pub spec fn places_in(word: [u8]) -> [Int] {
+  if word.size == 1 and is_cross(word[0]) { [] } else { word.map(symbol => place_of(symbol)) }
+}
+
+// Whether a word, such as "14" or "x", stands for this change.
+pub spec fn means(word: [u8], change: Change, bells: Int) -> Bool {
+  change.sources.size == bells
+    and are_places(places_in(word), bells)
+    and makes(change, places_in(word))
+}
+
+pub spec fn has_meaning(word: [u8], bells: Int) -> Bool {
+  any change: Change { means(word, change, bells) }
+}
+
+// A cross is a word by itself. Any other word runs up to a cross or a gap.
+pub spec fn words_in(text: [u8]) -> [[u8]] {
+  decreases text.size
+
+  first = text.first() else return []
+  if is_gap(first) { return words_in(text[1..]) }
+  if is_cross(first) { return [text[..1]] + words_in(text[1..]) }
+  size = text.find_where(symbol => is_gap(symbol) or is_cross(symbol)) else text.size
+  [text[..size]] + words_in(text[size..])
+}
+
+pub spec fn all_mean(words: [[u8]], changes: [Change], bells: Int) -> Bool {
+  changes.size == words.size and every i, word in words { means(word, changes[i], bells) }
+}
+
+pub spec fn all_have_meaning(words: [[u8]], bells: Int) -> Bool {
+  words.size > 0 and every word in words { has_meaning(word, bells) }
+}
+
+// A section's first symbol that isn't a gap may be a mark. This gives that, and what's after it.
+pub spec fn cut_mark(section: [u8]) -> (u8?, [u8]) {
+  first = section.find_where(symbol => not is_gap(symbol)) else return (none, [])
+  if section[first] is '&' | '+' {
+    (section[first], section[first + 1..])
+  } else {
+    (none, section[first..])
+  }
+}
+
+pub spec fn mirrored(words: [[u8]]) -> [[u8]] {
+  if words.size == 0 { [] } else { words + words[..words.size - 1].reversed() }
+}
+
+pub spec fn section_words(section: [u8], has_commas: Bool) -> [[u8]] {
+  (mark, rest) = cut_mark(section)
+  is_mirrored = if mark is some(symbol) { symbol == '&' } else { has_commas }
+  if is_mirrored { mirrored(words_in(rest)) } else { words_in(rest) }
+}
+
+// One word for each change that's rung, in order.
+pub spec fn rung_words(notation: [u8]) -> [[u8]] {
+  notation.parts(',').flat_map(section => section_words(section, notation.has(',')))
+}
+
+// Every section has a word, and every word stands for a change on this many bells.
+pub spec fn makes_sense(notation: [u8], bells: Int) -> Bool {
+  every section in notation.parts(',') { all_have_meaning(words_in(cut_mark(section).1), bells) }
+}
+
+// Whether the notation stands for just these changes.
+pub spec fn spells(notation: [u8], changes: [Change], bells: Int) -> Bool {
+  makes_sense(notation, bells) and all_mean(rung_words(notation), changes, bells)
+}

@@ -36,3 +36,32 @@ proof fn ends_are_implied(change: Change, places: [Int]) {
     if highest < bells - 1 { moving_bells_pair_off(change, highest, bells - 2) }
   }
 }
+
+proof fn cross_needs_even_stage(change: Change) {
+  claim if makes(change, []) { change.sources.size % 2 == 0 }
+
+  if makes(change, []) { moving_bells_pair_off(change, 0, change.sources.size - 1) }
+}
+
+proof fn gaps_are_skipped(text: [u8], from: Int, to: Int) {
+  require 0 <= from <= to <= text.size, every at in from..to { is_gap(text[at]) }
+  claim words_in(text[from..]) == words_in(text[to..])
+  decreases to - from
+
+  if from < to { gaps_are_skipped(text, from + 1, to) }
+}
+
+proof fn first_section(notation: [u8], start: Int, end: Int) {
+  require 0 <= start <= end <= notation.size, not notation[start..end].has(',')
+  require end == notation.size or notation[end] == ','
+  claim notation[start..].parts(',')
+    == [notation[start..end]]
+      + if end == notation.size { [] } else { notation[end + 1..].parts(',') }
+
+  if end == notation.size {
+    parts_one(notation[start..], ',')
+  } else {
+    prove notation[start..] == notation[start..end] + [','] + notation[end + 1..]
+    parts_join(notation[start..end], ',', notation[end + 1..])
+  }
+}
