@@ -83,6 +83,8 @@ pub fn Change.new(stays: [Bool]) -> Change fails Stranded {
     if change.keeps(stays) { succeeds and result.sources == change.sources }
   }
 
+  claim if stays.size % 2 == 0 and not stays.has(true) { succeeds }
+
   var sources = List<Size>()
   while sources.size < stays.size {
     invariant every change: Change {
@@ -90,6 +92,8 @@ pub fn Change.new(stays: [Bool]) -> Change fails Stranded {
         every at, source in sources { change.sources[at] == source }
       }
     }
+
+    invariant stays.has(true) or sources.size % 2 == 0
 
     place = sources.size
     if stays[place] {

@@ -4,8 +4,9 @@ part proofs/notation
 
 import ./change { Change, Stage, all_fit, number_of }
 import ./notation_spec {
-  cut_mark, makes_sense, spells, section_words, all_have_meaning, all_mean, are_places, has_meaning,
-  is_cross, is_gap, makes, means, place_of, places_in, words_in,
+  is_fault, follows_place, places_from, is_in_empty_section, cut_mark, makes_sense, spells,
+  section_words, all_have_meaning, all_mean, are_places, has_meaning, is_cross, is_gap, makes,
+  means, place_of, places_in, words_in,
 }
 
 // Places here count from 1, as they do in the notation.
@@ -33,12 +34,15 @@ pub fn parse(notation: Str, bells: Stage) -> List<Change> fails BadNotation {
     all_fit(result, bells) and spells(notation.bytes, result, bells)
   }
 
+  claim if fails fault { is_fault(notation.bytes, bells, fault.at, fault.problem) }
+
   has_commas = notation.has(',')
   var changes = List<Change>(), start = 0
   spec sections = notation.bytes.parts(',')
   spec var done = 0
   loop {
     invariant 0 <= start <= notation.size and 0 <= done < sections.size
+    invariant start == 0 or notation[start - 1] == ','
     invariant sections[done..] == notation.bytes[start..].parts(',')
     invariant every section in sections[..done] {
       all_have_meaning(words_in(cut_mark(section).1), bells)
@@ -59,6 +63,7 @@ pub fn parse(notation: Str, bells: Stage) -> List<Change> fails BadNotation {
     prove cut_mark(sections[done]).1
       == notation.bytes[..end][(if is_marked { first + 1 } else { first })..]
     prove cut_mark(sections[done]).0 == if is_marked { mark } else { none }
+    proof faults_stay(notation.bytes, end, bells)
     section = parse_section(notation[..end], if is_marked { first + 1 } else { first }, bells)
 
     spec before = changes
@@ -86,8 +91,16 @@ pub fn parse(notation: Str, bells: Stage) -> List<Change> fails BadNotation {
 fn parse_section(text: Str, start: Size, bells: Stage) -> List<Change> fails BadNotation {
   require start <= text.size
   spec words = words_in(text.bytes[start..])
+  proved require not follows_place(text.bytes, start), not text.bytes[start..].has(',')
   claim succeeds == all_have_meaning(words, bells)
   claim if succeeds { all_fit(result, bells) and all_mean(words, result, bells) }
+  claim if fails fault {
+    if fault.problem is :no_changes {
+      fault.at == start and every at in start..text.size { is_gap(text[at]) }
+    } else {
+      is_fault(text.bytes, bells, fault.at, fault.problem)
+    }
+  }
 
   var changes = List<Change>(), at = text.bytes.skip(start, separators)
   proof gaps_are_skipped(text.bytes, start, at)
@@ -95,6 +108,8 @@ fn parse_section(text: Str, start: Size, bells: Stage) -> List<Change> fails Bad
     invariant start <= at <= text.size and (at == text.size or not is_gap(text[at]))
     invariant changes.size <= words.size and words[changes.size..] == words_in(text.bytes[at..])
     invariant all_mean(words[..changes.size], changes, bells)
+    invariant at == text.size or is_cross(text[at]) or not follows_place(text.bytes, at)
+    invariant changes.size > 0 or every i in start..at { is_gap(text[i]) }
 
     var end = at + 1
     if not crosses.has(text[at]) {
@@ -103,6 +118,7 @@ fn parse_section(text: Str, start: Size, bells: Stage) -> List<Change> fails Bad
 
     prove words_in(text.bytes[at..]) == [text.bytes[at..end]] + words_in(text.bytes[end..])
     prove words[changes.size] == text.bytes[at..end]
+    proof faults_stay(text.bytes, end, bells)
     changes.push(parse_change(text[..end], at, bells))
     at = text.bytes.skip(end, separators)
     proof gaps_are_skipped(text.bytes, end, at)
@@ -116,9 +132,12 @@ fn parse_section(text: Str, start: Size, bells: Stage) -> List<Change> fails Bad
 fn parse_change(text: Str, at: Size, bells: Stage) -> Change fails BadNotation {
   require at < text.size
   spec word = text.bytes[at..]
-  proved require word.size == 1 or not is_cross(word[0])
+  proved require if is_cross(word[0]) { word.size == 1 } else { is_whole_word(text.bytes, at) }
   claim succeeds == has_meaning(word, bells)
   claim if succeeds { means(word, result, bells) }
+  claim if fails fault {
+    fault.problem is not :no_changes and is_fault(text.bytes, bells, fault.at, fault.problem)
+  }
 
   if not crosses.has(text[at]) {
     return change_making(parse_places(text, at, bells), bells, at)
@@ -137,9 +156,13 @@ fn parse_change(text: Str, at: Size, bells: Stage) -> Change fails BadNotation {
 
 fn parse_places(text: Str, start: Size, bells: Stage) -> List<Size> fails BadNotation {
   require start <= text.size
+  proved require is_whole_word(text.bytes, start)
   spec written = text.bytes[start..].map(symbol => place_of(symbol))
   claim succeeds == are_places(written, bells)
   claim if succeeds { result == written }
+  claim if fails fault {
+    fault.problem is not :no_changes and is_fault(text.bytes, bells, fault.at, fault.problem)
+  }
 
   var places = List<Size>()
   for at in start..text.size {
@@ -169,6 +192,10 @@ fn change_making(places: [Size], bells: Stage, at: Size) -> Change fails BadNota
     if change.sources.size == bells and makes(change, places) {
       succeeds and result.sources == change.sources
     }
+  }
+
+  claim if fails fault {
+    fault.at == at and places.size > 0 and fault.problem is :stranded(_) | :nothing_moves
   }
 
   var stays = List.filled_by(bells, index => places.has(index + 1))

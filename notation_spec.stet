@@ -2,6 +2,7 @@
 // with the reader in notation.stet.
 
 import ./change { Change }
+import ./notation { Problem }
 
 // The place or bell that a symbol stands for, or 0 if it isn't one.
 pub spec fn place_of(symbol: u8) -> Int {
@@ -108,4 +109,41 @@ pub spec fn makes_sense(notation: [u8], bells: Int) -> Bool {
 // Whether the notation stands for just these changes.
 pub spec fn spells(notation: [u8], changes: [Change], bells: Int) -> Bool {
   makes_sense(notation, bells) and all_mean(rung_words(notation), changes, bells)
+}
+
+// The places that are written from here on, up to the first symbol that isn't one.
+pub spec fn places_from(notation: [u8], at: Int) -> [u8] {
+  if not 0 <= at <= notation.size { return [] }
+  rest = notation[at..]
+  rest[..rest.find_where(symbol => place_of(symbol) == 0) else rest.size]
+}
+
+pub spec fn follows_place(notation: [u8], at: Int) -> Bool {
+  0 < at <= notation.size and place_of(notation[at - 1]) > 0
+}
+
+// The section around this point has nothing but gaps, and perhaps a mark before the point.
+pub spec fn is_in_empty_section(notation: [u8], at: Int) -> Bool {
+  0 <= at <= notation.size
+    and (every i in 0..at {
+      notation[i..at].has(',') or is_gap(notation[i]) or notation[i] is '&' | '+'
+    })
+    and every i in at..notation.size { notation[at..i + 1].has(',') or is_gap(notation[i]) }
+}
+
+// Whether someone who looks at this byte of the notation would find this problem there.
+pub spec fn is_fault(notation: [u8], bells: Int, at: Int, problem: Problem) -> Bool {
+  if problem is :no_changes { return is_in_empty_section(notation, at) }
+  symbol = notation.get(at) else return false
+  match problem {
+    :unknown_symbol(_) =>
+      place_of(symbol) == 0 and not (is_cross(symbol) or is_gap(symbol) or symbol == ',')
+    :place_too_high(named) => Int(named) == symbol and place_of(symbol) > bells
+    :place_out_of_order(named) =>
+      Int(named) == symbol and at > 0 and 0 < place_of(symbol) <= place_of(notation[at - 1])
+    :cross_on_odd_stage => is_cross(symbol) and bells % 2 == 1
+    else => place_of(symbol) > 0
+      and not follows_place(notation, at)
+      and not has_meaning(places_from(notation, at), bells)
+  }
 }

@@ -65,3 +65,26 @@ proof fn first_section(notation: [u8], start: Int, end: Int) {
     parts_join(notation[start..end], ',', notation[end + 1..])
   }
 }
+
+// A word of places, or of mistakes, begins here and runs to the end of the text.
+spec fn is_whole_word(text: [u8], at: Int) -> Bool {
+  at >= 0
+    and not follows_place(text, at)
+    and every i in at..text.size { not (is_cross(text[i]) or is_gap(text[i]) or text[i] == ',') }
+}
+
+// A fault in the start of a text is a fault in all of it, unless it was cut in the middle of a
+// word.
+proof fn faults_stay(text: [u8], end: Int, bells: Int) {
+  require 0 <= end <= text.size
+  require end == text.size or place_of(text[end]) == 0 or not follows_place(text, end)
+  claim every at in 0..end {
+    every problem: Problem {
+      if problem is not :no_changes and is_fault(text[..end], bells, at, problem) {
+        is_fault(text, bells, at, problem)
+      }
+    }
+  }
+
+  prove every at in 0..end { places_from(text[..end], at) == places_from(text, at) }
+}
