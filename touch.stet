@@ -1,8 +1,11 @@
 // Rings a schedule from rounds until a row comes up for the second time, and judges the result.
 
+part proofs/touch
+
 import ./change { Row, has_every_bell, has_no_jumps, is_rounds, rounds }
 import ./counting { all_differ, max_rows, rows_run_out }
 import ./schedule { Schedule }
+import ./tracing { bell_at, is_never_rounds, is_row, next_row, rows_go_round }
 
 // Where a row falls. The opening rounds is row 0, and leads and their changes count from 1.
 pub data Spot {
@@ -76,7 +79,24 @@ pub fn ring(schedule: Schedule) -> Touch {
       and repeat.second.is_in(schedule)
   }
 
+  claim every number, row in rows { is_row(row, schedule, number) }
+
+  // A repeat is put down to a loop just when it's at the same point of two leads, after every call.
+  claim if result.verdict is :repeats(repeat) | :never_comes_round(repeat) {
+    (result.verdict is :never_comes_round(_))
+      == (repeat.first.change == repeat.second.change
+        and every call in schedule.calls { call.start + call.changes.size <= repeat.first.row })
+  }
+
+  // A band that's told that it would never come round never would.
+  claim if result.verdict is :never_comes_round(_) { is_never_rounds(schedule) }
+
   (rung, first) = ring_until_repeat(schedule)
+  prove every number, row in rung { is_row(row, schedule, number) } by {
+    rows_are_traced(rung, schedule, number)
+  }
+
+  proof loop_has_no_rounds(rung, schedule, first)
   Touch { verdict: judge(schedule, first, rung.size - 1), rows: rung }
 }
 

@@ -1,0 +1,60 @@
+// Lemmas for the claims in touch.stet.
+
+part of touch
+
+proof fn rows_are_traced(rows: [Row], schedule: Schedule, number: Size) {
+  require follow(rows, schedule), number < rows.size
+  claim is_row(rows[number], schedule, number)
+  decreases number
+
+  if number > 0 {
+    rows_are_traced(rows, schedule, number - 1)
+    next_row(schedule, number - 1, rows[number - 1], rows[number])
+  }
+}
+
+// The last row is this earlier one again, at the same point in the lead and with the calls over.
+spec fn is_loop_from(rows: [Row], schedule: Schedule, first: Int) -> Bool {
+  0 < first < rows.size - 1
+    and rows[first] == rows[rows.size - 1]
+    and (first - 1) % schedule.lead.size == (rows.size - 2) % schedule.lead.size
+    and every call in schedule.calls { call.end() <= first }
+}
+
+proof fn loop_has_no_rounds(rows: [Row], schedule: Schedule, first: Int) {
+  require follow(rows, schedule), all_differ(rows[..rows.size - 1])
+  require every number, row in rows { is_row(row, schedule, number) }
+  claim if is_loop_from(rows, schedule, first) { is_never_rounds(schedule) }
+
+  if is_loop_from(rows, schedule, first) {
+    prove every number: Int {
+      if number > 0 {
+        any place in 0..schedule.bells {
+          bell_at(schedule.lead, schedule.calls, number, place) != place + 1
+        }
+      }
+    } by {
+      row_is_not_rounds(rows, schedule, first, number)
+    }
+  }
+}
+
+// Each row after the last is the same as an earlier one.
+proof fn row_is_not_rounds(rows: [Row], schedule: Schedule, first: Int, number: Int) {
+  require follow(rows, schedule), all_differ(rows[..rows.size - 1])
+  require every i, row in rows { is_row(row, schedule, i) }
+  require is_loop_from(rows, schedule, first), number > 0
+  claim any place in 0..schedule.bells {
+    bell_at(schedule.lead, schedule.calls, number, place) != place + 1
+  }
+
+  decreases number
+
+  last = rows.size - 1
+  if number < last {
+    prove rows[number] != rows[0] and is_row(rows[number], schedule, number)
+  } else {
+    rows_go_round(schedule, first, last, number - last)
+    row_is_not_rounds(rows, schedule, first, first + number - last)
+  }
+}

@@ -1,0 +1,67 @@
+// Says which bell is in which place at any row, however far beyond the rows that are rung. Only
+// claims use this. Places here count from 0.
+
+import ./change { Change }
+import ./schedule { PlacedCall, Schedule }
+
+// Where the bell in this place was before the change.
+pub spec fn source_of(change: Change, place: Int) -> Int { change.sources.get(place) else place }
+
+spec fn plain_source(lead: [Change], number: Int, place: Int) -> Int {
+  if lead.size == 0 or number < 0 { place } else { source_of(lead[number % lead.size], place) }
+}
+
+// The bell in a place at row `number`, for a band that rings this method with these calls.
+pub spec fn bell_at(lead: [Change], calls: [PlacedCall], number: Int, place: Int) -> Int {
+  decreases max(number, 0)
+
+  if number <= 0 { return place + 1 }
+  source = match calls.first_where(call => call.covers(number - 1)) {
+    some(call) => source_of(call.changes[number - 1 - call.start], place)
+    none => plain_source(lead, number - 1, place)
+  }
+
+  bell_at(lead, calls, number - 1, source)
+}
+
+pub spec fn is_row(row: [u8], schedule: Schedule, number: Int) -> Bool {
+  row.size == schedule.bells and every place, bell in row {
+    bell == bell_at(schedule.lead, schedule.calls, number, place)
+  }
+}
+
+// However long the band went on, some bell would be out of place in each row.
+pub spec fn is_never_rounds(schedule: Schedule) -> Bool {
+  every number: Int {
+    if number > 0 {
+      any place in 0..schedule.bells {
+        bell_at(schedule.lead, schedule.calls, number, place) != place + 1
+      }
+    }
+  }
+}
+
+pub proof fn next_row(schedule: Schedule, number: Size, before: [u8], after: [u8]) {
+  require is_row(before, schedule, number), schedule.leads(number, before, after)
+  claim is_row(after, schedule, number + 1)
+}
+
+pub spec fn rows_match(schedule: Schedule, a: Int, b: Int) -> Bool {
+  every place in 0..schedule.bells {
+    bell_at(schedule.lead, schedule.calls, a, place)
+      == bell_at(schedule.lead, schedule.calls, b, place)
+  }
+}
+
+// Once the calls are over, a row that comes back at the same point in the lead brings the rest back
+// too.
+pub proof fn rows_go_round(schedule: Schedule, first: Int, second: Int, later: Int) {
+  require 0 <= first <= second, later >= 0, every call in schedule.calls { call.end() <= first }
+  require first % schedule.lead.size == second % schedule.lead.size,
+    rows_match(schedule, first, second)
+  claim rows_match(schedule, first + later, second + later)
+  claim (first + later) % schedule.lead.size == (second + later) % schedule.lead.size
+  decreases later
+
+  if later > 0 { rows_go_round(schedule, first, second, later - 1) }
+}
