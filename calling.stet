@@ -1,7 +1,12 @@
 // Reads a calling, such as "bob@4 single@9" or "bob@W single@H", and adds its calls to a schedule.
 
+part proofs/calling
+
 import ./change { Change, Row, all_fit, rounds }
 import ./schedule { ChangeNumber, PlacedCall, Schedule }
+import ./tracing {
+  bell_at, call_is_rung, is_row, next_row, origin_is_in_row, origin_of, plain_source,
+}
 
 // A call whose notation has been read. It begins `offset` changes into a lead.
 pub data KnownCall { name: Text, offset: Size, changes: List<Change> }
@@ -13,6 +18,17 @@ pub data Position {
   name: Text,
   bell: Int,
   place: Int,
+}
+
+// Whether these changes would leave the bell in its place, if they were rung from number `start`.
+pub spec fn Position.is_reached(
+  self,
+  lead: [Change],
+  earlier: [PlacedCall],
+  start: Int,
+  changes: [Change],
+) -> Bool {
+  bell_at(lead, earlier, start, origin_of(changes, @place - 1)) == @bell
 }
 
 // What the names in a calling stand for.
@@ -46,6 +62,8 @@ pub fn add_calls(edit schedule: Schedule, calling: Str, vocabulary: Vocabulary) 
 
   var row: Row? = rounds(schedule.bells), at = calling.bytes.skip(0, spaces)
   while at < calling.size {
+    invariant if row is some(known) { is_row(known, schedule, schedule.end_of_calls()) }
+
     end = at + (calling.bytes[at..].find_in(spaces) else calling.size - at)
     word = calling[at..end]
     row = add_call(edit schedule, word, vocabulary, row) catch e {
@@ -63,8 +81,9 @@ fn add_call(edit schedule: Schedule, word: Str, vocabulary: Vocabulary, take row
     fails Mistake {
   proved require vocabulary.fits(schedule.bells)
   require if row is some(known) { known.size == schedule.bells }
+  proved require if row is some(known) { is_row(known, schedule, schedule.end_of_calls()) }
   claim schedule.bells == old schedule.bells
-  claim if succeeds and result is some(next) { next.size == schedule.bells }
+  claim if succeeds and result is some(next) { is_row(next, schedule, schedule.end_of_calls()) }
 
   (name, some(target)) = word.cut('@')
     else fail Mistake { reason: "write a call's name, an @, and where it falls" }
@@ -82,6 +101,14 @@ fn add_call(edit schedule: Schedule, word: Str, vocabulary: Vocabulary, take row
   before = row else fail Mistake { reason: "a position can't come after a lead's number" }
   (start, after) = start_at_position(schedule, call, position, before)
   schedule.add(PlacedCall { name, position: target, start, changes: call.changes })
+  prove is_row(after, schedule, start + call.changes.size) by {
+    prove every place, bell in after {
+      bell == bell_at(schedule.lead, schedule.calls, start + call.changes.size, place)
+    } by {
+      call_is_rung(schedule, schedule.calls.size - 1, call.changes.size, place)
+    }
+  }
+
   after
 }
 
@@ -110,22 +137,74 @@ fn start_at_position(
 ) -> (ChangeNumber, Row) fails Mistake {
   require from.size == schedule.bells, 1 <= position.place <= schedule.bells
   proved require all_fit(call.changes, schedule.bells)
+  proved require is_row(from, schedule, schedule.end_of_calls())
+  spec lead = schedule.lead
+  spec calls = schedule.calls
   claim if succeeds {
-    result.0 >= schedule.end_of_calls() and result.1.size == schedule.bells
+    result.0 >= schedule.end_of_calls()
+      and result.1.size == schedule.bells
+      and every place, bell in result.1 {
+        bell == bell_at(lead, calls, result.0, origin_of(call.changes, place))
+      }
+  }
+
+  // It finds the first chance, and only gives up if there would never be one.
+  claim if succeeds {
+    result.0 % lead.size == call.offset and position.is_reached(lead, calls, result.0, call.changes)
+  }
+
+  claim every start: Int {
+    if start >= schedule.end_of_calls()
+        and start % lead.size == call.offset
+        and position.is_reached(lead, calls, start, call.changes) {
+      succeeds and result.0 <= start
+    }
   }
 
   // After as many leads as there are bells, a bell has been in every place that it ever will.
   first = schedule.end_of_calls()
   var row = from
   for count in first..first + schedule.bells * schedule.lead.size {
+    invariant is_row(row, schedule, count)
+    invariant every start in first..count {
+      if start % lead.size == call.offset {
+        not position.is_reached(lead, calls, start, call.changes)
+      }
+    }
+
     number = ChangeNumber.of(count) else panic("nobody rings 2^56 changes, one at a time")
     if number % schedule.lead.size == call.offset {
       var after = copy row
-      for change in call.changes { after = change.apply(after) }
+      for done, change in call.changes {
+        invariant after.size == schedule.bells and every place, bell in after {
+          bell == bell_at(lead, calls, number, origin_of(call.changes[..done], place))
+        }
+
+        after = change.apply(after)
+      }
+
       if after[position.place - 1] == position.bell { return (number, after) }
     }
 
+    spec before = row
     row = schedule.ring(number, row)
+    proof next_row(schedule, number, before, row)
+  }
+
+  proof origin_is_in_row(call.changes, schedule.bells, position.place - 1)
+  prove every start: Int {
+    if start >= first and start % lead.size == call.offset {
+      not position.is_reached(lead, calls, start, call.changes)
+    }
+  } by {
+    search_is_long_enough(
+      schedule,
+      first,
+      call.offset,
+      origin_of(call.changes, position.place - 1),
+      position.bell,
+      start,
+    )
   }
 
   fail Mistake {

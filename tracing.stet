@@ -7,7 +7,13 @@ import ./schedule { PlacedCall, Schedule }
 // Where the bell in this place was before the change.
 pub spec fn source_of(change: Change, place: Int) -> Int { change.sources.get(place) else place }
 
-spec fn plain_source(lead: [Change], number: Int, place: Int) -> Int {
+// Where it was before all of these changes.
+pub spec fn origin_of(changes: [Change], place: Int) -> Int {
+  last = changes.last() else return place
+  origin_of(changes[..changes.size - 1], source_of(last, place))
+}
+
+pub spec fn plain_source(lead: [Change], number: Int, place: Int) -> Int {
   if lead.size == 0 or number < 0 { place } else { source_of(lead[number % lead.size], place) }
 }
 
@@ -64,4 +70,54 @@ pub proof fn rows_go_round(schedule: Schedule, first: Int, second: Int, later: I
   decreases later
 
   if later > 0 { rows_go_round(schedule, first, second, later - 1) }
+}
+
+pub proof fn origin_is_in_row(changes: [Change], bells: Int, place: Int) {
+  require 0 <= place < bells, every change in changes { change.sources.size == bells }
+  claim 0 <= origin_of(changes, place) < bells
+
+  if changes.last() is some(last) {
+    origin_is_in_row(changes[..changes.size - 1], bells, source_of(last, place))
+  }
+}
+
+// Calls make no difference to the rows before they begin.
+pub proof fn later_calls_change_nothing(
+  lead: [Change],
+  calls: [PlacedCall],
+  count: Int,
+  number: Int,
+  place: Int,
+) {
+  require 0 <= count <= calls.size, every i in count..calls.size { calls[i].start >= number }
+  claim bell_at(lead, calls, number, place) == bell_at(lead, calls[..count], number, place)
+  decreases max(number, 0)
+
+  if number > 0 {
+    prove every source: Int {
+      bell_at(lead, calls, number - 1, source) == bell_at(lead, calls[..count], number - 1, source)
+    } by {
+      later_calls_change_nothing(lead, calls, count, number - 1, source)
+    }
+  }
+}
+
+// The row after some of a call's changes is the row that the earlier calls led to, with those
+// changes rung.
+pub proof fn call_is_rung(schedule: Schedule, index: Int, count: Int, place: Int) {
+  require 0 <= index < schedule.calls.size, 0 <= count <= schedule.calls[index].changes.size
+
+  spec lead = schedule.lead
+  spec calls = schedule.calls
+  spec call = calls[index]
+  claim bell_at(lead, calls, call.start + count, place)
+    == bell_at(lead, calls[..index], call.start, origin_of(call.changes[..count], place))
+
+  decreases count
+
+  if count == 0 {
+    later_calls_change_nothing(lead, calls, index, call.start, place)
+  } else {
+    call_is_rung(schedule, index, count - 1, source_of(call.changes[count - 1], place))
+  }
 }
