@@ -3,6 +3,7 @@
 part proofs/calling
 
 import ./change { Change, Row, all_fit, rounds }
+import ./composition { is_name }
 import ./schedule { ChangeNumber, PlacedCall, Schedule }
 import ./tracing {
   bell_at, call_is_rung, is_row, next_row, origin_is_in_row, origin_of, plain_source,
@@ -49,6 +50,8 @@ const spaces = ascii_set(" \t\r\n")
 
 // Refuses a name that a calling couldn't refer to.
 pub fn check_name(name: Str, is_taken: Bool) fails Mistake {
+  claim succeeds == (is_name(name.bytes) and not is_taken)
+
   if name.is_empty() or name.has('@') or name.find_in(spaces) is not none {
     fail Mistake { reason: "a name has to be one word, with no @" }
   }

@@ -1,8 +1,11 @@
 // A composition as the caller writes it down, and how that becomes a schedule of changes.
 
+part composition_spec
+
 import ./calling { KnownCall, Mistake, Position, Vocabulary, add_calls, check_name }
 import ./change { Change, Stage, all_fit, max_bells }
 import ./notation
+import ./notation_spec { points_to_fault, makes_sense, rung_words, spells }
 import ./schedule { Schedule }
 
 // What a call changes.
@@ -38,7 +41,14 @@ pub data Refusal {
 }
 
 pub fn Composition.schedule(self) -> Schedule fails Refusal {
-  claim if succeeds { result.bells == @bells }
+  claim if succeeds {
+    result.bells == @bells
+      and spells(@method.bytes, result.lead, @bells)
+      and @has_sound_calls(@calls.size)
+      and @has_sound_positions(@positions.size)
+  }
+
+  claim if fails refusal { @deserves(refusal) }
 
   bells = Stage.of(@bells) else fail Refusal {
     input: :bells,
@@ -46,10 +56,7 @@ pub fn Composition.schedule(self) -> Schedule fails Refusal {
   }
 
   var schedule = Schedule(bells, read_notation(@method, bells, :method, "the method"))
-  vocabulary = Vocabulary {
-    calls: read_calls(@calls, schedule),
-    positions: read_positions(@positions, bells),
-  }
+  vocabulary = Vocabulary { calls: @read_calls(schedule), positions: @read_positions(bells) }
 
   add_calls(edit schedule, @calling, vocabulary) catch e {
     explanation = "In the calling, at \"{e.word}\": {e.reason}."
@@ -60,7 +67,11 @@ pub fn Composition.schedule(self) -> Schedule fails Refusal {
 }
 
 fn read_notation(text: Str, bells: Stage, input: Input, title: Str) -> List<Change> fails Refusal {
-  claim if succeeds { all_fit(result, bells) }
+  claim succeeds == makes_sense(text.bytes, bells)
+  claim if succeeds { all_fit(result, bells) and spells(text.bytes, result, bells) }
+  claim if fails refusal {
+    refusal.input == input and points_to_fault(text.bytes, bells, refusal.at)
+  }
 
   notation.parse(text, bells) catch e {
     explanation = "In {title}, at character {e.at + 1}: {e.problem.explain(bells)}."
@@ -68,14 +79,46 @@ fn read_notation(text: Str, bells: Stage, input: Input, title: Str) -> List<Chan
   }
 }
 
+// The map has the first `count` calls, as they were written, and nothing else.
+pub spec fn Composition.knows_calls(self, known: Map<Text, KnownCall>, count: Int) -> Bool {
+  0 <= count <= @calls.size
+    and (every name, _ in known {
+      any i in 0..count { @calls[i].name == name }
+    })
+    and every i in 0..count {
+      known.get(@calls[i].name) is some(call)
+        and call.offset == @offset(@calls[i])
+        and spells(@calls[i].notation.bytes, call.changes, @bells)
+    }
+}
+
+pub spec fn Composition.knows_positions(self, known: Map<Text, Position>, count: Int) -> Bool {
+  0 <= count <= @positions.size
+    and (every name, _ in known {
+      any i in 0..count { @positions[i].name == name }
+    })
+    and every i in 0..count { known.get(@positions[i].name) == @positions[i] }
+}
+
 // Every call is read, used or not, so that a mistake in one shows before it's needed.
-fn read_calls(calls: [Call], schedule: Schedule) -> Map<Text, KnownCall> fails Refusal {
+fn Composition.read_calls(self, schedule: Schedule) -> Map<Text, KnownCall> fails Refusal {
+  proved require schedule.bells == @bells, schedule.lead.size == rung_words(@method.bytes).size
+  claim if succeeds {
+    @has_sound_calls(@calls.size) and @knows_calls(result, @calls.size)
+  }
+
   claim if succeeds {
     every _, call in result { all_fit(call.changes, schedule.bells) }
   }
 
+  claim if fails refusal {
+    refusal.input is :call(index) and @is_first_bad_call(index, refusal.at)
+  }
+
   var known = Map<Text, KnownCall>()
-  for index, call in calls {
+  for index, call in @calls {
+    invariant @has_sound_calls(index) and @knows_calls(known, index)
+
     title = "the call \"{call.name}\""
     changes = read_notation(call.notation, schedule.bells, :call(index), title)
     offset = {
@@ -101,13 +144,24 @@ fn offset_of(starts_at: Int?, call_size: Size, lead_size: Size) -> Size fails Mi
     else fail Mistake { reason: "it has {call_size} changes, but a lead only has {lead_size}" }
 }
 
-fn read_positions(positions: [Position], bells: Stage) -> Map<Text, Position> fails Refusal {
+fn Composition.read_positions(self, bells: Stage) -> Map<Text, Position> fails Refusal {
+  proved require bells == @bells
+  claim if succeeds {
+    @has_sound_positions(@positions.size) and @knows_positions(result, @positions.size)
+  }
+
   claim if succeeds {
     every _, position in result { 1 <= position.place <= bells }
   }
 
+  claim if fails refusal {
+    refusal.input is :position(index) and @is_first_bad_position(index) and refusal.at is none
+  }
+
   var known = Map<Text, Position>()
-  for index, position in positions {
+  for index, position in @positions {
+    invariant @has_sound_positions(index) and @knows_positions(known, index)
+
     {
       check_name(position.name, known.has(position.name))
       check_position(position, bells)

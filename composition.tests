@@ -157,3 +157,23 @@ test "a refusal points to the fault, however far in it is" {
 
 expect place("{"bob@H ".repeat(50)}bib@H")
   == `calling 300: In the calling, at "bib@H": there's no call named "bib".`
+
+test "a refusal gives the first mistake, part by part" {
+  var composition = Composition {
+    bells: 1,
+    method: "x17x18",
+    calls: [bob, Call { name: "", notation: "19" }, bob],
+    positions: [home, Position { ..home, name: "W", bell: 7 }, home],
+    calling: "bob@H bib@H bob",
+  }
+
+  expect outcome(composition).starts_with("bells -1:")
+  composition.bells = 6
+  expect outcome(composition).starts_with("method 2:")
+  composition.method = plain_bob
+  expect outcome(composition).starts_with("call(1) 1:")
+  composition.calls = [bob]
+  expect outcome(composition).starts_with("position(1) -1:")
+  composition.positions = [home]
+  expect outcome(composition).starts_with("calling 6:")
+}

@@ -147,3 +147,7 @@ pub spec fn is_fault(notation: [u8], bells: Int, at: Int, problem: Problem) -> B
       and not has_meaning(places_from(notation, at), bells)
   }
 }
+
+pub spec fn points_to_fault(notation: [u8], bells: Int, at: Int?) -> Bool {
+  at is some(offset) and any problem: Problem { is_fault(notation, bells, offset, problem) }
+}
