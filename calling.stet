@@ -3,7 +3,11 @@
 part proofs/calling
 
 import ./change { Change, Row, all_fit, rounds }
-import ./composition { is_name }
+import ./composition {
+  Composition, is_chance, is_first_reached, is_name, is_number, is_space, words_of,
+}
+import ./notation { spelling_is_unique }
+import ./notation_spec { spells }
 import ./schedule { ChangeNumber, PlacedCall, Schedule }
 import ./tracing {
   bell_at, call_is_rung, is_row, next_row, origin_is_in_row, origin_of, plain_source,
@@ -33,11 +37,25 @@ pub spec fn Position.is_reached(
 }
 
 // What the names in a calling stand for.
-pub data Vocabulary { calls: Map<Text, KnownCall>, positions: Map<Text, Position> }
+pub data Vocabulary {
+  calls: Map<Text, KnownCall>,
+  positions: Map<Text, Position>,
+  source: ProofOnly<Composition>,
+}
 
 spec fn Vocabulary.fits(self, bells: Int) -> Bool {
   (every _, call in @calls { all_fit(call.changes, bells) })
     and every _, position in @positions { 1 <= position.place <= bells }
+}
+
+// It has all the composition's calls and positions, as they were written, and no others.
+spec fn Vocabulary.is_faithful(self, schedule: Schedule) -> Bool {
+  @source.bells == schedule.bells
+    and @source.has_sound_calls(@source.calls.size)
+    and @source.has_sound_positions(@source.positions.size)
+    and @source.knows_calls(@calls, @source.calls.size)
+    and @source.knows_positions(@positions, @source.positions.size)
+    and every _, call in @calls { call.offset < schedule.lead.size }
 }
 
 // What's wrong with a name, a number or a word. Whoever catches it says which one.
@@ -61,19 +79,53 @@ pub fn check_name(name: Str, is_taken: Bool) fails Mistake {
 
 pub fn add_calls(edit schedule: Schedule, calling: Str, vocabulary: Vocabulary) fails BadWord {
   proved require vocabulary.fits(schedule.bells), schedule.calls.is_empty()
-  claim schedule.bells == old schedule.bells
+  proved require vocabulary.is_faithful(schedule)
+  spec words = words_of(calling.bytes)
+  claim schedule.bells == old schedule.bells and schedule.lead == old schedule.lead
+  claim schedule.calls.size <= words.size
+    and vocabulary.source.asks_for_all(words[..schedule.calls.size], schedule.calls, schedule.lead)
+  claim succeeds == (schedule.calls.size == words.size)
+
+  // It stops at the first word that no call would answer.
+  claim if fails bad {
+    bad.at < calling.size
+      and not is_space(calling[bad.at])
+      and words_of(calling.bytes[bad.at..]) == words[schedule.calls.size..]
+      and every call: PlacedCall {
+        not vocabulary.source.asks_for(
+          words[schedule.calls.size],
+          call,
+          schedule.lead,
+          schedule.calls,
+        )
+      }
+  }
 
   var row: Row? = rounds(schedule.bells), at = calling.bytes.skip(0, spaces)
+  proof spaces_are_skipped(calling.bytes, 0, at)
   while at < calling.size {
+    invariant schedule.bells == old schedule.bells and schedule.lead == old schedule.lead
+    invariant 0 <= at <= calling.size and (at == calling.size or not is_space(calling[at]))
+    invariant schedule.calls.size <= words.size
+      and words[schedule.calls.size..] == words_of(calling.bytes[at..])
+    invariant vocabulary.source.asks_for_all(
+      words[..schedule.calls.size],
+      schedule.calls,
+      schedule.lead,
+    )
+    invariant (row is not none) == every call in schedule.calls { call.position is not none }
     invariant if row is some(known) { is_row(known, schedule, schedule.end_of_calls()) }
 
     end = at + (calling.bytes[at..].find_in(spaces) else calling.size - at)
     word = calling[at..end]
+    prove words_of(calling.bytes[at..]) == [word.bytes] + words_of(calling.bytes[end..])
+    prove words[schedule.calls.size] == word.bytes
     row = add_call(edit schedule, word, vocabulary, row) catch e {
       fail BadWord { at, word, reason: e.reason }
     }
 
     at = calling.bytes.skip(end, spaces)
+    proof spaces_are_skipped(calling.bytes, end, at)
   }
 }
 
@@ -82,16 +134,46 @@ pub fn add_calls(edit schedule: Schedule, calling: Str, vocabulary: Vocabulary) 
 // much further off than the touch will ever get.
 fn add_call(edit schedule: Schedule, word: Str, vocabulary: Vocabulary, take row: Row?) -> Row?
     fails Mistake {
-  proved require vocabulary.fits(schedule.bells)
+  proved require vocabulary.fits(schedule.bells), vocabulary.is_faithful(schedule)
+  proved require (row is not none) == every call in schedule.calls { call.position is not none }
   require if row is some(known) { known.size == schedule.bells }
   proved require if row is some(known) { is_row(known, schedule, schedule.end_of_calls()) }
-  claim schedule.bells == old schedule.bells
+  spec earlier = old schedule.calls
+  claim schedule.bells == old schedule.bells and schedule.lead == old schedule.lead
+  claim if succeeds {
+    schedule.calls.size == earlier.size + 1
+      and schedule.calls[..earlier.size] == earlier
+      and vocabulary.source.asks_for(
+        word.bytes,
+        schedule.calls[earlier.size],
+        schedule.lead,
+        earlier,
+      )
+      and (result is not none) == every call in schedule.calls { call.position is not none }
+  }
+
+  claim if fails {
+    schedule.calls == earlier and every placed: PlacedCall {
+      not vocabulary.source.asks_for(word.bytes, placed, schedule.lead, earlier)
+    }
+  }
+
   claim if succeeds and result is some(next) { is_row(next, schedule, schedule.end_of_calls()) }
 
   (name, some(target)) = word.cut('@')
     else fail Mistake { reason: "write a call's name, an @, and where it falls" }
 
   call = vocabulary.calls.get(name) else fail Mistake { reason: "there's no call named \"{name}\"" }
+  prove every changes: List<Change> {
+    every written in vocabulary.source.calls {
+      if written.name == name and spells(written.notation.bytes, changes, schedule.bells) {
+        changes == call.changes
+      }
+    }
+  } by {
+    spelling_is_unique(written.notation.bytes, changes, call.changes, schedule.bells)
+  }
+
   if not target.is_empty() and target.bytes.all(byte => byte.is_digit()) {
     start = start_in_lead(schedule, call, target)
     schedule.add(PlacedCall { name, start, changes: call.changes })
@@ -116,7 +198,20 @@ fn add_call(edit schedule: Schedule, word: Str, vocabulary: Vocabulary, take row
 }
 
 fn start_in_lead(schedule: Schedule, call: KnownCall, digits: Str) -> ChangeNumber fails Mistake {
-  claim if succeeds { result >= schedule.end_of_calls() }
+  proved require is_number(digits.bytes), call.offset < schedule.lead.size
+  claim if succeeds {
+    result >= schedule.end_of_calls()
+      and result % schedule.lead.size == call.offset
+      and parsed_int(digits.bytes) == result / schedule.lead.size + 1
+  }
+
+  claim every start: ChangeNumber {
+    if start >= schedule.end_of_calls()
+        and start % schedule.lead.size == call.offset
+        and parsed_int(digits.bytes) == start / schedule.lead.size + 1 {
+      succeeds
+    }
+  }
 
   too_far = Mistake { reason: "that lead is too far off to count" }
   lead = digits.to_int() else fail too_far

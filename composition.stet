@@ -6,7 +6,7 @@ import ./calling { KnownCall, Mistake, Position, Vocabulary, add_calls, check_na
 import ./change { Change, Stage, all_fit, max_bells }
 import ./notation
 import ./notation_spec { points_to_fault, makes_sense, rung_words, spells }
-import ./schedule { Schedule }
+import ./schedule { PlacedCall, Schedule }
 
 // What a call changes.
 pub data Call {
@@ -56,7 +56,11 @@ pub fn Composition.schedule(self) -> Schedule fails Refusal {
   }
 
   var schedule = Schedule(bells, read_notation(@method, bells, :method, "the method"))
-  vocabulary = Vocabulary { calls: @read_calls(schedule), positions: @read_positions(bells) }
+  vocabulary = Vocabulary {
+    calls: @read_calls(schedule),
+    positions: @read_positions(bells),
+    source: proof_only(self),
+  }
 
   add_calls(edit schedule, @calling, vocabulary) catch e {
     explanation = "In the calling, at \"{e.word}\": {e.reason}."
@@ -108,7 +112,9 @@ fn Composition.read_calls(self, schedule: Schedule) -> Map<Text, KnownCall> fail
   }
 
   claim if succeeds {
-    every _, call in result { all_fit(call.changes, schedule.bells) }
+    every _, call in result {
+      all_fit(call.changes, schedule.bells) and call.offset < schedule.lead.size
+    }
   }
 
   claim if fails refusal {

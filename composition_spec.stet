@@ -36,6 +36,77 @@ pub spec fn Composition.has_sound_positions(self, count: Int) -> Bool {
   }
 }
 
+// The words of a calling.
+pub spec fn words_of(calling: [u8]) -> [[u8]] {
+  decreases calling.size
+
+  first = calling.first() else return []
+  if is_space(first) { return words_of(calling[1..]) }
+  size = calling.find_where(symbol => is_space(symbol)) else calling.size
+  [calling[..size]] + words_of(calling[size..])
+}
+
+pub spec fn is_number(target: [u8]) -> Bool {
+  target.size > 0 and every symbol in target { symbol is '0'..='9' }
+}
+
+// The earlier calls are over, and it's this far into a lead.
+pub spec fn is_chance(start: Int, offset: Int, lead: [Change], earlier: [PlacedCall]) -> Bool {
+  start >= 0
+    and lead.size > 0
+    and start % lead.size == offset
+    and every call in earlier { call.start + call.changes.size <= start }
+}
+
+pub spec fn is_first_reached(
+  position: Position,
+  placed: PlacedCall,
+  offset: Int,
+  lead: [Change],
+  earlier: [PlacedCall],
+) -> Bool {
+  position.is_reached(lead, earlier, placed.start, placed.changes)
+    and every start in 0..placed.start {
+      not (is_chance(start, offset, lead, earlier)
+        and position.is_reached(lead, earlier, start, placed.changes))
+    }
+}
+
+// Whether a word such as "bob@4" or "bob@H" asks for just this call, after the earlier ones.
+pub spec fn Composition.asks_for(
+  self,
+  word: [u8],
+  placed: PlacedCall,
+  lead: [Change],
+  earlier: [PlacedCall],
+) -> Bool {
+  (name, some(target)) = word.cut('@') else return false
+  call = @calls.first_where(each => each.name.bytes == name) else return false
+  is_that_call = placed.name.bytes == name
+    and spells(call.notation.bytes, placed.changes, @bells)
+    and is_chance(placed.start, @offset(call), lead, earlier)
+
+  if not is_that_call { return false }
+  if is_number(target) {
+    return placed.position is none and parsed_int(target) == placed.start / lead.size + 1
+  }
+
+  position = @positions.first_where(each => each.name.bytes == target) else return false
+  placed.position == position.name
+    and (every each in earlier { each.position is not none })
+    and is_first_reached(position, placed, @offset(call), lead, earlier)
+}
+
+pub spec fn Composition.asks_for_all(
+  self,
+  words: [[u8]],
+  calls: [PlacedCall],
+  lead: [Change],
+) -> Bool {
+  calls.size == words.size
+    and every i, word in words { @asks_for(word, calls[i], lead, calls[..i]) }
+}
+
 // Whether the part that's refused is at fault, and is the first one that is.
 pub spec fn Composition.deserves(self, refusal: Refusal) -> Bool {
   has_stage = 2 <= @bells <= 33

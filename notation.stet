@@ -4,9 +4,9 @@ part proofs/notation
 
 import ./change { Change, Stage, all_fit, number_of }
 import ./notation_spec {
-  is_fault, follows_place, places_from, is_in_empty_section, cut_mark, makes_sense, spells,
-  section_words, all_have_meaning, all_mean, are_places, has_meaning, is_cross, is_gap, makes,
-  means, place_of, places_in, words_in,
+  rung_words, is_fault, follows_place, places_from, is_in_empty_section, cut_mark, makes_sense,
+  spells, section_words, all_have_meaning, all_mean, are_places, has_meaning, is_cross, is_gap,
+  makes, means, place_of, places_in, words_in,
 }
 
 // Places here count from 1, as they do in the notation.

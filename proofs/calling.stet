@@ -142,3 +142,11 @@ proof fn search_is_long_enough(
     }
   }
 }
+
+proof fn spaces_are_skipped(calling: [u8], from: Int, to: Int) {
+  require 0 <= from <= to <= calling.size, every at in from..to { is_space(calling[at]) }
+  claim words_of(calling[from..]) == words_of(calling[to..])
+  decreases to - from
+
+  if from < to { spaces_are_skipped(calling, from + 1, to) }
+}

@@ -88,3 +88,33 @@ proof fn faults_stay(text: [u8], end: Int, bells: Int) {
 
   prove every at in 0..end { places_from(text[..end], at) == places_from(text, at) }
 }
+
+// Notation never has two meanings, so the reader has nothing to guess.
+pub proof fn spelling_is_unique(notation: [u8], a: [Change], b: [Change], bells: Int) {
+  require spells(notation, a, bells), spells(notation, b, bells)
+  claim a == b
+
+  prove every i, word in rung_words(notation) { a[i] == b[i] } by {
+    places_make_one_change(places_in(word), a[i], b[i])
+  }
+}
+
+proof fn places_make_one_change(places: [Int], a: Change, b: Change) {
+  require a.sources.size == b.sources.size, are_places(places, a.sources.size)
+  require makes(a, places), makes(b, places)
+  claim a == b
+
+  ends_are_implied(a, places)
+  ends_are_implied(b, places)
+  prove every at, source in a.sources { (source == at) == (b.sources[at] == at) }
+  same_start(a, b, a.sources.size)
+}
+
+proof fn same_start(a: Change, b: Change, count: Int) {
+  require a.sources.size == b.sources.size, 0 <= count <= a.sources.size
+  require every at, source in a.sources { (source == at) == (b.sources[at] == at) }
+  claim every at in 0..count { a.sources[at] == b.sources[at] }
+  decreases count
+
+  if count > 0 { same_start(a, b, count - 1) }
+}
