@@ -3,15 +3,27 @@
 must only panic explicitly
 
 import ./change { is_rounds }
-import ./composition { Composition, Refusal }
+import ./composition { Composition, Refusal, positions_are_reached }
 import ./counting { all_differ }
 import ./report { Report }
-import ./touch { are_ringable, ring }
+import ./touch { are_ringable, follow, ring }
 
 // Rings a composition from rounds until rounds or some other row comes up again. One that doesn't
 // work still gets a report. It's only refused if it makes no sense as it's written.
 export fn prove_composition(composition: Composition) -> Report fails Refusal {
   claim terminates
+
+  // It's refused just when it makes no sense, and then the refusal points to what's wrong.
+  claim succeeds == composition.is_sound()
+  claim if fails refusal { composition.deserves(refusal) }
+
+  // The rows are the ones that the conductor wrote down.
+  claim if succeeds {
+    spec schedule = composition.schedule()
+    composition.describes(schedule)
+      and follow(result.rows, schedule)
+      and every call in schedule.calls { composition.is_in_position(call, result.rows) }
+  }
 
   // A band never rings a row twice in a composition that passed, or ends anywhere but in rounds.
   claim if succeeds and result.verdict is :passes {
@@ -30,10 +42,14 @@ export fn prove_composition(composition: Composition) -> Report fails Refusal {
       and result.calls.size == schedule.calls.size
       and every i, call in schedule.calls {
         result.calls[i].name == call.name
+          and result.calls[i].position == call.position
           and result.calls[i].spot.row == call.start + 1
           and result.calls[i].spot.is_in(schedule)
       }
   }
 
-  Report(composition.schedule())
+  schedule = composition.schedule()
+  report = Report(schedule)
+  proof positions_are_reached(composition, schedule, report.rows)
+  report
 }

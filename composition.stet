@@ -1,10 +1,11 @@
 // A composition as the caller writes it down, and how that becomes a schedule of changes.
 
-part composition_spec
+part composition_spec, proofs/composition
 
 import ./calling { KnownCall, Mistake, Position, Vocabulary, add_calls, check_name }
 import ./change { Change, Stage, all_fit, max_bells }
-import ./notation
+import ./notation { spelling_is_unique }
+import ./tracing { bell_at, call_is_rung, is_row, origin_of }
 import ./notation_spec { points_to_fault, makes_sense, rung_words, spells }
 import ./schedule { PlacedCall, Schedule }
 
@@ -41,13 +42,8 @@ pub data Refusal {
 }
 
 pub fn Composition.schedule(self) -> Schedule fails Refusal {
-  claim if succeeds {
-    result.bells == @bells
-      and spells(@method.bytes, result.lead, @bells)
-      and @has_sound_calls(@calls.size)
-      and @has_sound_positions(@positions.size)
-  }
-
+  claim succeeds == @is_sound()
+  claim if succeeds { @describes(result) }
   claim if fails refusal { @deserves(refusal) }
 
   bells = Stage.of(@bells) else fail Refusal {
@@ -63,6 +59,10 @@ pub fn Composition.schedule(self) -> Schedule fails Refusal {
   }
 
   add_calls(edit schedule, @calling, vocabulary) catch e {
+    spec words = words_of(@calling.bytes)
+    prove @can_call(words[..schedule.calls.size])
+    proof calling_is_stuck(self, schedule, words)
+    proof calling_is_stuck(self, schedule, words[..schedule.calls.size + 1])
     explanation = "In the calling, at \"{e.word}\": {e.reason}."
     fail Refusal { input: :calling, at: e.at, explanation }
   }

@@ -107,6 +107,40 @@ pub spec fn Composition.asks_for_all(
     and every i, word in words { @asks_for(word, calls[i], lead, calls[..i]) }
 }
 
+// Whether there's any way to make the calls that these words ask for.
+pub spec fn Composition.can_call(self, words: [[u8]]) -> Bool {
+  any lead: List<Change> {
+    spells(@method.bytes, lead, @bells)
+      and any calls: List<PlacedCall> { @asks_for_all(words, calls, lead) }
+  }
+}
+
+// Whether a band could be asked to ring it. It may still turn out to be false.
+pub spec fn Composition.is_sound(self) -> Bool {
+  2 <= @bells <= 33
+    and makes_sense(@method.bytes, @bells)
+    and @has_sound_calls(@calls.size)
+    and @has_sound_positions(@positions.size)
+    and @can_call(words_of(@calling.bytes))
+}
+
+// Whether the schedule has the method and the calls that the conductor wrote, and no others.
+pub spec fn Composition.describes(self, schedule: Schedule) -> Bool {
+  schedule.bells == @bells
+    and spells(@method.bytes, schedule.lead, @bells)
+    and @asks_for_all(words_of(@calling.bytes), schedule.calls, schedule.lead)
+}
+
+// If the call is at a position, and the rows get that far, they show the bell in its place.
+pub spec fn Composition.is_in_position(self, call: PlacedCall, rows: [List<u8>]) -> Bool {
+  row = rows.get(call.start + call.changes.size) else return true
+  every position in @positions {
+    if call.position == position.name {
+      row.get(position.place - 1) is some(bell) and bell == position.bell
+    }
+  }
+}
+
 // Whether the part that's refused is at fault, and is the first one that is.
 pub spec fn Composition.deserves(self, refusal: Refusal) -> Bool {
   has_stage = 2 <= @bells <= 33
@@ -117,7 +151,10 @@ pub spec fn Composition.deserves(self, refusal: Refusal) -> Bool {
     :method => has_stage and not has_method and points_to_fault(@method.bytes, @bells, refusal.at)
     :call(index) => has_method and @is_first_bad_call(index, refusal.at)
     :position(index) => has_calls and @is_first_bad_position(index) and refusal.at is none
-    :calling => has_calls and @has_sound_positions(@positions.size)
+    :calling => has_calls
+      and @has_sound_positions(@positions.size)
+      and refusal.at is some(at)
+      and @is_first_bad_word(at)
   }
 }
 
@@ -135,4 +172,15 @@ pub spec fn Composition.is_first_bad_call(self, index: Int, at: Int?) -> Bool {
 
 pub spec fn Composition.is_first_bad_position(self, index: Int) -> Bool {
   index < @positions.size and @has_sound_positions(index) and not @has_sound_positions(index + 1)
+}
+
+// A word begins at this byte. The words before it can be called, but not with this one after them.
+pub spec fn Composition.is_first_bad_word(self, at: Int) -> Bool {
+  if not 0 <= at < @calling.size or is_space(@calling[at]) { return false }
+  words = words_of(@calling.bytes)
+  index = words.size - words_of(@calling.bytes[at..]).size
+  0 <= index < words.size
+    and words[index..] == words_of(@calling.bytes[at..])
+    and @can_call(words[..index])
+    and not @can_call(words[..index + 1])
 }

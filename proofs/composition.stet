@@ -1,0 +1,111 @@
+// Lemmas for the claims in composition.stet.
+
+part of composition
+
+proof fn word_asks_for_one_call(
+  composition: Composition,
+  word: [u8],
+  a: PlacedCall,
+  b: PlacedCall,
+  lead: [Change],
+  earlier: [PlacedCall],
+) {
+  require composition.asks_for(word, a, lead, earlier), composition.asks_for(word, b, lead, earlier)
+  claim a == b
+
+  if composition.calls.first_where(each => each.name.bytes == word.cut('@').0) is some(call) {
+    spelling_is_unique(call.notation.bytes, a.changes, b.changes, composition.bells)
+  }
+}
+
+// Two callings that begin with the same words begin with the same calls.
+proof fn same_words_same_calls(
+  composition: Composition,
+  words: [[u8]],
+  a: [PlacedCall],
+  b: [PlacedCall],
+  lead: [Change],
+  count: Int,
+) {
+  require 0 <= count <= a.size <= words.size
+  require composition.asks_for_all(words[..a.size], a, lead),
+    composition.asks_for_all(words, b, lead)
+  claim a[..count] == b[..count]
+  decreases count
+
+  if count > 0 {
+    last = count - 1
+    same_words_same_calls(composition, words, a, b, lead, last)
+    word_asks_for_one_call(composition, words[last], a[last], b[last], lead, a[..last])
+  }
+}
+
+// If no call answers the next word, then no other reading of the words before it would have helped.
+proof fn calling_is_stuck(composition: Composition, schedule: Schedule, words: [[u8]]) {
+  spec done = schedule.calls.size
+
+  require done < words.size, spells(composition.method.bytes, schedule.lead, composition.bells)
+  require composition.asks_for_all(words[..done], schedule.calls, schedule.lead)
+  require every call: PlacedCall {
+    not composition.asks_for(words[done], call, schedule.lead, schedule.calls)
+  }
+
+  claim not composition.can_call(words)
+
+  prove every lead: List<Change> {
+    if spells(composition.method.bytes, lead, composition.bells) { lead == schedule.lead }
+  } by {
+    spelling_is_unique(composition.method.bytes, lead, schedule.lead, composition.bells)
+  }
+
+  prove every calls: List<PlacedCall> {
+    not composition.asks_for_all(words, calls, schedule.lead)
+  } by {
+    if composition.asks_for_all(words, calls, schedule.lead) {
+      same_words_same_calls(composition, words, schedule.calls, calls, schedule.lead, done)
+    }
+  }
+}
+
+// A composition never has two meanings.
+pub proof fn schedule_is_unique(composition: Composition, a: Schedule, b: Schedule) {
+  require composition.describes(a), composition.describes(b)
+  claim a.lead == b.lead and a.calls == b.calls
+
+  spelling_is_unique(composition.method.bytes, a.lead, b.lead, composition.bells)
+  same_words_same_calls(
+    composition,
+    words_of(composition.calling.bytes),
+    a.calls,
+    b.calls,
+    a.lead,
+    a.calls.size,
+  )
+}
+
+pub proof fn positions_are_reached(composition: Composition, schedule: Schedule, rows: [List<u8>]) {
+  require composition.describes(schedule),
+    composition.has_sound_positions(composition.positions.size)
+  require every number, row in rows { is_row(row, schedule, number) }
+  claim every call in schedule.calls { composition.is_in_position(call, rows) }
+
+  prove every i, call in schedule.calls { composition.is_in_position(call, rows) } by {
+    prove composition.asks_for(
+      words_of(composition.calling.bytes)[i],
+      call,
+      schedule.lead,
+      schedule.calls[..i],
+    )
+    prove every position in composition.positions {
+      bell_at(schedule.lead, schedule.calls, call.start + call.changes.size, position.place - 1)
+        == bell_at(
+          schedule.lead,
+          schedule.calls[..i],
+          call.start,
+          origin_of(call.changes, position.place - 1),
+        )
+    } by {
+      call_is_rung(schedule, i, call.changes.size, position.place - 1)
+    }
+  }
+}
