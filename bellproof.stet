@@ -34,6 +34,8 @@ export fn prove_composition(composition: Composition) -> Report fails Refusal {
 
   claim if succeeds { are_ringable(result.rows, composition.bells) }
 
+  claim if succeeds { result.is_explained() }
+
   // The caller gets just what was rung, so all that `ring` claims holds of the report.
   claim if succeeds {
     spec schedule = composition.schedule()

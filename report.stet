@@ -22,8 +22,61 @@ pub data Report {
   explanation: Text,
 }
 
+spec fn mention(call: CallInTouch) -> [u8] {
+  position = if call.position is some(name) { " at ".bytes + name.bytes } else { [] }
+  call.name.bytes + position + " in lead " + signed_decimal(call.spot.lead)
+}
+
+spec fn mention_all(calls: [CallInTouch]) -> [u8] { calls.map(call => mention(call)).join(", ") }
+
+// A row's number, its change and lead, and all the calls before it.
+spec fn account_of(spot: Spot, calls: [CallInTouch]) -> [u8] {
+  before = calls.first_items(spot.calls_before)
+  history = if before.size == 0 {
+    "with no calls before it".bytes
+  } else {
+    "after ".bytes + mention_all(before)
+  }
+
+  "row ".bytes
+    + signed_decimal(spot.row)
+    + " (change "
+    + signed_decimal(spot.change)
+    + " of lead "
+    + signed_decimal(spot.lead)
+    + "), "
+    + history
+}
+
+spec fn both_appearances(repeat: Repeat, calls: [CallInTouch]) -> [u8] {
+  "First at ".bytes
+    + account_of(repeat.first, calls)
+    + ".\nAgain at "
+    + account_of(repeat.second, calls)
+    + "."
+}
+
+// A pass says so. A failure says so, and ends by showing where, with no call left out or added.
+pub spec fn Report.is_explained(self) -> Bool {
+  words = @explanation.bytes
+  words.starts_with(if @verdict is :passes { "Passes" } else { "Fails" }) and match @verdict {
+    :passes => true
+    :repeats(repeat) | :never_comes_round(repeat) =>
+      words.ends_with(both_appearances(repeat, @calls))
+    :rounds_too_soon(spot) => spot.calls_before <= @calls.size
+      and words.ends_with(
+        account_of(spot, @calls)
+          + ".\nStill to be called: "
+          + mention_all(@calls[spot.calls_before..])
+          + "."
+      )
+  }
+}
+
 // Rings the schedule, and reports on it.
 pub fn Report.new(schedule: Schedule) -> Report {
+  claim result.is_explained()
+
   touch = ring(schedule)
   calls = schedule.calls.map(call => {
     CallInTouch { name: call.name, position: call.position, spot: locate(schedule, call.start + 1) }
@@ -51,6 +104,7 @@ pub fn Report.new(schedule: Schedule) -> Report {
 fn describe_repeat(repeat: Repeat, rows: [Row], calls: [CallInTouch]) -> Text {
   require repeat.first.row < rows.size, has_symbols(rows[repeat.first.row])
   require repeat.first.calls_before <= calls.size, repeat.second.calls_before <= calls.size
+  claim result.bytes.ends_with(both_appearances(repeat, calls))
 
   """
     {row_text(rows[repeat.first.row])} is rung twice.
@@ -61,6 +115,7 @@ fn describe_repeat(repeat: Repeat, rows: [Row], calls: [CallInTouch]) -> Text {
 
 fn describe_spot(spot: Spot, calls: [CallInTouch]) -> Text {
   require spot.calls_before <= calls.size
+  claim result.bytes == account_of(spot, calls)
 
   before = calls[..spot.calls_before]
   history = if before.is_empty() { "with no calls before it" } else { "after {list_calls(before)}" }
@@ -70,6 +125,8 @@ fn describe_spot(spot: Spot, calls: [CallInTouch]) -> Text {
 fn in_lead(spot: Spot) -> Text { "change {spot.change} of lead {spot.lead}" }
 
 fn list_calls(calls: [CallInTouch]) -> Text {
+  claim result.bytes == mention_all(calls)
+
   calls
     .map(call => match call.position {
       some(position) => "{call.name} at {position} in lead {call.spot.lead}"
