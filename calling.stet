@@ -9,9 +9,7 @@ import ./composition {
 import ./notation { spelling_is_unique }
 import ./notation_spec { spells }
 import ./schedule { ChangeNumber, PlacedCall, Schedule }
-import ./tracing {
-  bell_at, call_is_rung, is_row, next_row, origin_is_in_row, origin_of, plain_source,
-}
+import ./tracing { bell_at, call_is_rung, is_row, origin_is_in_row, origin_of, plain_source }
 
 // A call whose notation has been read. It begins `offset` changes into a lead.
 pub data KnownCall { name: Text, offset: Size, changes: List<Change> }
@@ -40,6 +38,7 @@ pub spec fn Position.is_reached(
 pub data Vocabulary {
   calls: Map<Text, KnownCall>,
   positions: Map<Text, Position>,
+  // The composition that defines them.
   source: ProofOnly<Composition>,
 }
 
@@ -104,7 +103,6 @@ pub fn add_calls(edit schedule: Schedule, calling: Str, vocabulary: Vocabulary) 
   var row: Row? = rounds(schedule.bells), at = calling.bytes.skip(0, spaces)
   proof spaces_are_skipped(calling.bytes, 0, at)
   while at < calling.size {
-    invariant schedule.bells == old schedule.bells and schedule.lead == old schedule.lead
     invariant 0 <= at <= calling.size and (at == calling.size or not is_space(calling[at]))
     invariant schedule.calls.size <= words.size
       and words[schedule.calls.size..] == words_of(calling.bytes[at..])
@@ -113,6 +111,8 @@ pub fn add_calls(edit schedule: Schedule, calling: Str, vocabulary: Vocabulary) 
       schedule.calls,
       schedule.lead,
     )
+
+    // The row is known until a call is placed by a lead's number.
     invariant (row is not none) == every call in schedule.calls { call.position is not none }
     invariant if row is some(known) { is_row(known, schedule, schedule.end_of_calls()) }
 
@@ -164,6 +164,8 @@ fn add_call(edit schedule: Schedule, word: Str, vocabulary: Vocabulary, take row
     else fail Mistake { reason: "write a call's name, an @, and where it falls" }
 
   call = vocabulary.calls.get(name) else fail Mistake { reason: "there's no call named \"{name}\"" }
+
+  // Those are the only changes that the call's notation could mean.
   prove every changes: List<Change> {
     every written in vocabulary.source.calls {
       if written.name == name and spells(written.notation.bytes, changes, schedule.bells) {
@@ -264,6 +266,8 @@ fn start_at_position(
   var row = from
   for count in first..first + schedule.bells * schedule.lead.size {
     invariant is_row(row, schedule, count)
+
+    // No chance has been passed over.
     invariant every start in first..count {
       if start % lead.size == call.offset {
         not position.is_reached(lead, calls, start, call.changes)
@@ -284,11 +288,10 @@ fn start_at_position(
       if after[position.place - 1] == position.bell { return (number, after) }
     }
 
-    spec before = row
     row = schedule.ring(number, row)
-    proof next_row(schedule, number, before, row)
   }
 
+  // Nor would a longer search have found one.
   proof origin_is_in_row(call.changes, schedule.bells, position.place - 1)
   prove every start: Int {
     if start >= first and start % lead.size == call.offset {

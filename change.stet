@@ -93,8 +93,6 @@ pub fn Change.new(stays: [Bool]) -> Change fails Stranded {
       }
     }
 
-    invariant stays.has(true) or sources.size % 2 == 0
-
     place = sources.size
     if stays[place] {
       sources.push(place)

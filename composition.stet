@@ -60,7 +60,6 @@ pub fn Composition.schedule(self) -> Schedule fails Refusal {
 
   add_calls(edit schedule, @calling, vocabulary) catch e {
     spec words = words_of(@calling.bytes)
-    prove @can_call(words[..schedule.calls.size])
     proof calling_is_stuck(self, schedule, words)
     proof calling_is_stuck(self, schedule, words[..schedule.calls.size + 1])
     explanation = "In the calling, at \"{e.word}\": {e.reason}."

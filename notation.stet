@@ -4,9 +4,9 @@ part proofs/notation
 
 import ./change { Change, Stage, all_fit, number_of }
 import ./notation_spec {
-  rung_words, is_fault, follows_place, places_from, is_in_empty_section, cut_mark, makes_sense,
-  spells, section_words, all_have_meaning, all_mean, are_places, has_meaning, is_cross, is_gap,
-  makes, means, place_of, places_in, words_in,
+  all_have_meaning, all_mean, are_places, cut_mark, follows_place, has_meaning, is_cross, is_fault,
+  is_gap, makes, makes_sense, means, place_of, places_in, rung_words, section_words, spells,
+  words_in,
 }
 
 // Places here count from 1, as they do in the notation.
@@ -44,25 +44,14 @@ pub fn parse(notation: Str, bells: Stage) -> List<Change> fails BadNotation {
     invariant 0 <= start <= notation.size and 0 <= done < sections.size
     invariant start == 0 or notation[start - 1] == ','
     invariant sections[done..] == notation.bytes[start..].parts(',')
-    invariant every section in sections[..done] {
-      all_have_meaning(words_in(cut_mark(section).1), bells)
-    }
-
-    invariant all_mean(
-      sections[..done].flat_map(section => section_words(section, has_commas)),
-      changes,
-      bells,
-    )
+    invariant sections_spell(sections[..done], has_commas, changes, bells)
 
     end = start + notation.bytes[start..].find_or_end(',')
     first = notation.bytes[..end].skip(start, separators)
     mark = notation.bytes[..end].get(first)
     is_marked = mark == '&' or mark == '+'
     proof first_section(notation.bytes, start, end)
-    prove sections[done] == notation.bytes[start..end]
-    prove cut_mark(sections[done]).1
-      == notation.bytes[..end][(if is_marked { first + 1 } else { first })..]
-    prove cut_mark(sections[done]).0 == if is_marked { mark } else { none }
+    proof mark_is_cut(notation.bytes, start, first, end)
     proof faults_stay(notation.bytes, end, bells)
     section = parse_section(notation[..end], if is_marked { first + 1 } else { first }, bells)
 
@@ -72,16 +61,9 @@ pub fn parse(notation: Str, bells: Stage) -> List<Change> fails BadNotation {
       changes.append(section[..section.size - 1].reversed())
     }
 
-    spec words = section_words(sections[done], has_commas)
-    prove all_mean(words, changes[before.size..], bells)
-    prove sections[..done + 1].flat_map(each => section_words(each, has_commas))
-      == sections[..done].flat_map(each => section_words(each, has_commas)) + words
+    prove all_mean(section_words(sections[done], has_commas), changes[before.size..], bells)
+    proof one_more_section(sections[..done + 1], has_commas, before, changes, bells)
     spec done += 1
-    prove all_mean(
-      sections[..done].flat_map(each => section_words(each, has_commas)),
-      changes,
-      bells,
-    )
     if end == notation.size { return changes }
     start = end + 1
   }
@@ -202,6 +184,7 @@ fn change_making(places: [Size], bells: Stage, at: Size) -> Change fails BadNota
   if places.first() is some(lowest) and lowest % 2 == 0 { stays[0] = true }
   if places.last() is some(highest) and (bells - highest) % 2 == 1 { stays[bells - 1] = true }
 
+  // No other choice of the first and last places would make a change.
   prove every change: Change {
     if change.sources.size == bells and makes(change, places) { change.keeps(stays) }
   } by {

@@ -31,7 +31,6 @@ proof fn plain_changes(schedule: Schedule, start: Int, leads: Int, count: Int, p
   decreases count
 
   if count > 0 {
-    prove (from + count - 1) % lead.size == (start + count - 1) % lead.size
     plain_changes(schedule, start, leads, count - 1, plain_source(lead, start + count - 1, place))
   }
 }
@@ -130,14 +129,11 @@ proof fn search_is_long_enough(
   if number >= first + schedule.bells * lead.size {
     leads = (number - first) / lead.size
     start = number - leads * lead.size
-    prove leads >= schedule.bells and start >= first
     places_run_out(lead, schedule.bells, start, leads, place)
     plain_leads(schedule, start, leads, place)
     prove every fewer in 0..leads {
       bell_at(lead, calls, start, leads_back(lead, start, fewer, place)) != bell
     } by {
-      plain_leads(schedule, start, fewer, place)
-      prove (start + fewer * lead.size) % lead.size == offset
       search_is_long_enough(schedule, first, offset, place, bell, start + fewer * lead.size)
     }
   }

@@ -90,12 +90,6 @@ pub proof fn positions_are_reached(composition: Composition, schedule: Schedule,
   claim every call in schedule.calls { composition.is_in_position(call, rows) }
 
   prove every i, call in schedule.calls { composition.is_in_position(call, rows) } by {
-    prove composition.asks_for(
-      words_of(composition.calling.bytes)[i],
-      call,
-      schedule.lead,
-      schedule.calls[..i],
-    )
     prove every position in composition.positions {
       bell_at(schedule.lead, schedule.calls, call.start + call.changes.size, position.place - 1)
         == bell_at(

@@ -2,8 +2,7 @@
 
 part of notation
 
-// Bells that move from one place to another pair off, so the outermost pair's direction gives the
-// parity.
+// In a run of bells that all move, they go up and down by turns.
 proof fn moving_bells_pair_off(change: Change, from: Int, to: Int) {
   require 0 <= from <= to < change.sources.size
   require every at in from..=to { change.sources[at] != at }
@@ -30,8 +29,6 @@ proof fn ends_are_implied(change: Change, places: [Int]) {
   if places.size > 0 {
     lowest = places[0]
     highest = places[places.size - 1]
-    prove every place in places { lowest <= place <= highest }
-    prove change.sources[lowest - 1] == lowest - 1 and change.sources[highest - 1] == highest - 1
     if lowest > 2 { moving_bells_pair_off(change, 1, lowest - 2) }
     if highest < bells - 1 { moving_bells_pair_off(change, highest, bells - 2) }
   }
@@ -57,13 +54,48 @@ proof fn first_section(notation: [u8], start: Int, end: Int) {
   claim notation[start..].parts(',')
     == [notation[start..end]]
       + if end == notation.size { [] } else { notation[end + 1..].parts(',') }
+}
 
-  if end == notation.size {
-    parts_one(notation[start..], ',')
+// `first` is the section's first symbol that isn't a gap, or else its end.
+proof fn mark_is_cut(notation: [u8], start: Int, first: Int, end: Int) {
+  require 0 <= start <= first <= end <= notation.size
+  require every at in start..first { is_gap(notation[at]) }
+  require first == end or not is_gap(notation[first])
+
+  spec cut = cut_mark(notation[start..end])
+  claim if first < end and notation[first] is '&' | '+' {
+    cut.0 == notation[first] and cut.1 == notation[..end][first + 1..]
   } else {
-    prove notation[start..] == notation[start..end] + [','] + notation[end + 1..]
-    parts_join(notation[start..end], ',', notation[end + 1..])
+    cut.0 is none and cut.1 == notation[..end][first..]
   }
+}
+
+// These sections make sense, and stand for these changes.
+spec fn sections_spell(sections: [[u8]], has_commas: Bool, changes: [Change], bells: Int) -> Bool {
+  (every section in sections { all_have_meaning(words_in(cut_mark(section).1), bells) })
+    and all_mean(sections.flat_map(section => section_words(section, has_commas)), changes, bells)
+}
+
+proof fn one_more_section(
+  sections: [[u8]],
+  has_commas: Bool,
+  before: [Change],
+  after: [Change],
+  bells: Int,
+) {
+  spec last = sections.size - 1
+
+  require last >= 0,
+    before.is_prefix_of(after),
+    sections_spell(sections[..last], has_commas, before, bells)
+  require all_have_meaning(words_in(cut_mark(sections[last]).1), bells)
+  require all_mean(section_words(sections[last], has_commas), after[before.size..], bells)
+
+  claim sections_spell(sections, has_commas, after, bells)
+
+  prove sections.flat_map(each => section_words(each, has_commas))
+    == sections[..last].flat_map(each => section_words(each, has_commas))
+      + section_words(sections[last], has_commas)
 }
 
 // A word of places, or of mistakes, begins here and runs to the end of the text.
@@ -85,8 +117,6 @@ proof fn faults_stay(text: [u8], end: Int, bells: Int) {
       }
     }
   }
-
-  prove every at in 0..end { places_from(text[..end], at) == places_from(text, at) }
 }
 
 // Notation never has two meanings, so the reader has nothing to guess.
@@ -106,7 +136,6 @@ proof fn places_make_one_change(places: [Int], a: Change, b: Change) {
 
   ends_are_implied(a, places)
   ends_are_implied(b, places)
-  prove every at, source in a.sources { (source == at) == (b.sources[at] == at) }
   same_start(a, b, a.sources.size)
 }
 
