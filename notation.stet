@@ -5,8 +5,8 @@ part proofs/notation
 import ./change { Change, Stage, all_fit, number_of }
 import ./notation_spec {
   all_have_meaning, all_mean, are_places, cut_mark, follows_place, has_meaning, is_cross, is_fault,
-  is_gap, makes, makes_sense, means, place_of, places_in, rung_words, section_words, spells,
-  words_in,
+  is_gap, is_mark, makes, makes_sense, means, place_of, places_in, rung_words, section_words,
+  spells, words_in,
 }
 
 // Places here count from 1, as they do in the notation.
@@ -52,6 +52,7 @@ pub fn parse(notation: Str, bells: Stage) -> List<Change> fails BadNotation {
     is_marked = mark == '&' or mark == '+'
     proof first_section(notation.bytes, start, end)
     proof mark_is_cut(notation.bytes, start, first, end)
+    proof mark_comes_first(notation.bytes[..end], first)
     proof faults_stay(notation.bytes, end, bells)
     section = parse_section(notation[..end], if is_marked { first + 1 } else { first }, bells)
 
@@ -74,6 +75,7 @@ fn parse_section(text: Str, start: Size, bells: Stage) -> List<Change> fails Bad
   require start <= text.size
   spec words = words_in(text.bytes[start..])
   proved require not follows_place(text.bytes, start), not text.bytes[start..].has(',')
+  proved require every at in start..text.size { not is_mark(text.bytes, at) }
   claim succeeds == all_have_meaning(words, bells)
   claim if succeeds { all_fit(result, bells) and all_mean(words, result, bells) }
   claim if fails fault {

@@ -122,6 +122,12 @@ pub spec fn follows_place(notation: [u8], at: Int) -> Bool {
   0 < at <= notation.size and place_of(notation[at - 1]) > 0
 }
 
+// An & or a + that's where it may be, with only gaps before it in its section.
+pub spec fn is_mark(notation: [u8], at: Int) -> Bool {
+  notation.get(at) is some('&' | '+')
+    and every i in 0..at { notation[i..at].has(',') or is_gap(notation[i]) }
+}
+
 // The section around this point has nothing but gaps, and perhaps a mark before the point.
 pub spec fn is_in_empty_section(notation: [u8], at: Int) -> Bool {
   0 <= at <= notation.size
@@ -136,8 +142,9 @@ pub spec fn is_fault(notation: [u8], bells: Int, at: Int, problem: Problem) -> B
   if problem is :no_changes { return is_in_empty_section(notation, at) }
   symbol = notation.get(at) else return false
   match problem {
-    :unknown_symbol(_) =>
-      place_of(symbol) == 0 and not (is_cross(symbol) or is_gap(symbol) or symbol == ',')
+    :unknown_symbol(_) => place_of(symbol) == 0
+      and not (is_cross(symbol) or is_gap(symbol) or symbol == ',')
+      and not is_mark(notation, at)
     :place_too_high(named) => Int(named) == symbol and place_of(symbol) > bells
     :place_out_of_order(named) =>
       Int(named) == symbol and at > 0 and 0 < place_of(symbol) <= place_of(notation[at - 1])

@@ -70,6 +70,14 @@ proof fn mark_is_cut(notation: [u8], start: Int, first: Int, end: Int) {
   }
 }
 
+proof fn mark_comes_first(text: [u8], first: Int) {
+  require 0 <= first <= text.size, first == text.size or not is_gap(text[first])
+  require not text[first..].has(',')
+  claim every at in first + 1..text.size { not is_mark(text, at) }
+
+  prove every at in first + 1..text.size { not text[first..at].has(',') }
+}
+
 // These sections make sense, and stand for these changes.
 spec fn sections_spell(sections: [[u8]], has_commas: Bool, changes: [Change], bells: Int) -> Bool {
   (every section in sections { all_have_meaning(words_in(cut_mark(section).1), bells) })
@@ -100,9 +108,9 @@ proof fn one_more_section(
 
 // A word of places, or of mistakes, begins here and runs to the end of the text.
 spec fn is_whole_word(text: [u8], at: Int) -> Bool {
-  at >= 0
-    and not follows_place(text, at)
-    and every i in at..text.size { not (is_cross(text[i]) or is_gap(text[i]) or text[i] == ',') }
+  at >= 0 and not follows_place(text, at) and every i in at..text.size {
+    not (is_cross(text[i]) or is_gap(text[i]) or text[i] == ',' or is_mark(text, i))
+  }
 }
 
 // A fault in the start of a text is a fault in all of it, unless it was cut in the middle of a
