@@ -25,14 +25,21 @@ SPEC.md doesn't settle these. Each says what the library does for now.
    each.
 6. Notation that makes no sense for that many bells is refused with an explanation, and never
    guessed at.
+7. A composition that makes sense is never refused, even if it turns out to be false.
 
 ## Other rules
+- Every section of notation needs at least one change.
 - A refusal gives only the first mistake, looking at the bells, the method, the calls, the positions
   and the calling, in that order.
 - Every call and position is checked, even one that the calling doesn't use.
 - Names are single words without an @, and their case matters. A position's can't begin with a digit.
+- A tab or a line break counts as a space, in notation, names and the calling.
+- A call's `starts_at` has to be one of the lead's changes. Without it, the call can't be longer than
+  a lead.
 - Calls can't overlap. Several may fall in one lead, and one with `starts_at` may run into the next.
 - A call never changes the length of a lead.
 - A position is judged at the row just after the call's last change. If plain leads would never
   bring it up, the calling is refused.
-- A call that begins more than 2^56 changes in is refused as too far off to count.
+- A repeat is `never_comes_round` only if both appearances are at the same change of a lead, and
+  every call is over by the first. A touch that `repeats` may never come round either.
+- A call with 2^56 or more changes before it is refused as too far off to count.

@@ -97,22 +97,49 @@ again, even partway through a lead or a call. A call counts as made once its fir
 
 ## What's proved
 
-For every composition that isn't refused:
+The claims are in bellproof.stet and touch.stet. They take the meaning of what's written from
+notation_spec.stet and composition_spec.stet, which share no code with the readers.
 
+For every composition:
+
+- It's refused just when it breaks a rule of writing that's given above or in NOTES.md. So a sound
+  one is never refused, and a position only is if no number of plain leads would bring it up.
+- A refusal names the first part that's at fault. In a calling, `at` is the first word that can't be
+  called. In notation, it's a symbol, a change or an empty section that really is wrong.
+
+For every one that isn't refused:
+
+- The rows are the ones that were written: the method's changes, except where a call's replace them.
+  That covers every symbol, implied places and mirroring, on 2 to 33 bells. What's written never has
+  two meanings.
+- Each call falls in the lead that's named, or at the first chance where it leaves the position's
+  bell in its place.
 - If it passes, its rows start and end in rounds, and no other row is repeated.
 - It passes whenever rounds comes up before any other repeat and with every call made, anywhere in a lead.
-- The rows follow the method's changes, except where a call's replace them.
 - Every bell sounds once in each row, and never moves more than one place at a time.
 - A failure points to the two appearances of the first row to repeat, or to the early rounds, with
   the right lead, change and calls before.
+- Its explanation gives those too, with every call before each row. After early rounds, it lists just
+  the calls that are left.
+- If the verdict is `never_comes_round`, the band would never reach rounds, however long it rang.
 
-Proving a composition always comes to an end, and no index or sum goes out of range. Two assumptions
-are checked as it runs: that places are ASCII, and that a position isn't 2^56 changes away.
+Proving a composition always comes to an end, and no index or sum goes out of range.
+
+The proofs stop at the C boundary, and say nothing of a call that runs out of memory, or of how long
+one takes.
+
+## What's checked as it runs
+
+Text from C has to be UTF-8. Two assumptions are checked too: that the places read so far were ASCII,
+and that the search for a position doesn't get 2^56 changes in. If one of these fails, the call stops.
 
 ## What's only tested
 
-The proofs start from the changes and the calls' places as they were read. Reading them is only
-tested: the notation, the calling, finding a position, and what's refused. So are the choice between
-`repeats` and `never_comes_round`, the wording of explanations, and the C caller. The tests use
-well-known methods, extents and a peal, every set of places on up to ten bells, and a slow ringer
-that's compared with the library on generated compositions.
+- The words of a refusal, and that it gives the first fault when one piece of notation has several.
+- The rest of a verdict's words: the length in a pass, "it never comes round", and the repeated row
+  as it's spelled out.
+- The C interface, calls from several threads, and the C caller.
+
+The tests also check the proofs' idea of ringing against well-known methods, extents and a peal, and
+against a slow ringer. That's compared with the whole report on generated compositions of 2 to 33
+bells, with up to twelve kinds of call and dozens of calls, in each style of notation.
