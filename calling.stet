@@ -114,7 +114,6 @@ pub fn add_calls(edit schedule: Schedule, calling: Str, vocabulary: Vocabulary) 
 
     // The row is known until a call is placed by a lead's number.
     invariant (row is not none) == every call in schedule.calls { call.position is not none }
-    invariant if row is some(known) { is_row(known, schedule, schedule.end_of_calls()) }
 
     end = at + (calling.bytes[at..].find_in(spaces) else calling.size - at)
     word = calling[at..end]

@@ -41,9 +41,10 @@ pub fn parse(notation: Str, bells: Stage) -> List<Change> fails BadNotation {
   spec sections = notation.bytes.parts(',')
   spec var done = 0
   loop {
-    invariant 0 <= start <= notation.size and 0 <= done < sections.size
     invariant start == 0 or notation[start - 1] == ','
     invariant sections[done..] == notation.bytes[start..].parts(',')
+
+    // The changes so far are those of the sections so far.
     invariant sections_spell(sections[..done], has_commas, changes, bells)
 
     end = start + notation.bytes[start..].find_or_end(',')

@@ -74,8 +74,6 @@ proof fn mark_comes_first(text: [u8], first: Int) {
   require 0 <= first <= text.size, first == text.size or not is_gap(text[first])
   require not text[first..].has(',')
   claim every at in first + 1..text.size { not is_mark(text, at) }
-
-  prove every at in first + 1..text.size { not text[first..at].has(',') }
 }
 
 // These sections make sense, and stand for these changes.
@@ -100,10 +98,6 @@ proof fn one_more_section(
   require all_mean(section_words(sections[last], has_commas), after[before.size..], bells)
 
   claim sections_spell(sections, has_commas, after, bells)
-
-  prove sections.flat_map(each => section_words(each, has_commas))
-    == sections[..last].flat_map(each => section_words(each, has_commas))
-      + section_words(sections[last], has_commas)
 }
 
 // A word of places, or of mistakes, begins here and runs to the end of the text.
