@@ -77,6 +77,16 @@ test "a touch that's missing a call never comes round" {
     """
 }
 
+test "Grandsire that's missing a bob never comes round, though the loop begins inside the bob" {
+  calls: List<Call> = [Call { name: "bob", notation: "3.1" }]
+  triples = Composition { bells: 7, method: "3,1.7.1.7.1.7.1", calls, calling: "bob@1" }
+  expect prove_composition(triples).explanation == """
+    Fails: it never comes round, and 1576243 is rung twice.
+    First at row 13 (change 13 of lead 1), after bob in lead 1.
+    Again at row 83 (change 13 of lead 6), after bob in lead 1.
+    """
+}
+
 test "a touch that comes round early lists the calls that are left" {
   expect plain_bob_minor("bob@6 single@1000000000000").explanation == """
     Fails: it comes round too soon.

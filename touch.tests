@@ -44,6 +44,18 @@ test "a lone bob leaves the band in a course that doesn't have rounds" {
   })
 }
 
+test "a loop needn't be a whole number of leads" {
+  expect ring_with(6, "x16x16x16x16", "14", [7]).verdict == :never_comes_round(Repeat {
+    first: Spot { row: 8, lead: 1, change: 8, calls_before: 1 },
+    second: Spot { row: 20, lead: 3, change: 4, calls_before: 1 },
+  })
+}
+
+test "it isn't a loop if the rest of a call would take the band out of it" {
+  expect ring_with(4, "x", "14xxxxx", [0]).verdict is :never_comes_round(_)
+  expect ring_with(4, "x", "14xxxx14", [0]).verdict is :repeats(_)
+}
+
 test "a call on the last change is made, and one on the next change is too late" {
   expect ring_with(4, "x14", "14", [7]).verdict == :passes
   expect ring_with(4, "x14", "14", [7, 8]).verdict
