@@ -5,7 +5,7 @@ part proofs/touch
 import ./change { Row, has_every_bell, has_no_jumps, is_rounds, rounds }
 import ./counting { all_differ, max_rows, rows_run_out }
 import ./schedule { Schedule }
-import ./tracing { bell_at, is_never_rounds, is_row, next_row, rows_go_round }
+import ./tracing { bell_at, goes_on_forever, is_never_rounds, is_row, next_row, rows_go_round }
 
 // Where a row falls. The opening rounds is row 0, and leads and their changes count from 1.
 pub data Spot {
@@ -81,11 +81,10 @@ pub fn ring(schedule: Schedule) -> Touch {
 
   claim every number, row in rows { is_row(row, schedule, number) }
 
-  // A repeat is put down to a loop just when it's at the same point of two leads, after every call.
+  // A repeat is put down to a loop just when no call is left, and the rows between go on forever.
   claim if result.verdict is :repeats(repeat) | :never_comes_round(repeat) {
     (result.verdict is :never_comes_round(_))
-      == (repeat.first.change == repeat.second.change
-        and every call in schedule.calls { call.start + call.changes.size <= repeat.first.row })
+      == (is_every_call_made and goes_on_forever(schedule, repeat.first.row, last))
   }
 
   // A band that's told that it would never come round never would.

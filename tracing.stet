@@ -59,6 +59,13 @@ pub spec fn rows_match(schedule: Schedule, a: Int, b: Int) -> Bool {
   }
 }
 
+// The rows from `first` up to `second` would be rung again and again.
+pub spec fn goes_on_forever(schedule: Schedule, first: Int, second: Int) -> Bool {
+  every later: Int {
+    if later >= 0 { rows_match(schedule, first + later, second + later) }
+  }
+}
+
 // Once the calls are over, a row that comes back at the same point in the lead brings the rest back
 // too.
 pub proof fn rows_go_round(schedule: Schedule, first: Int, second: Int, later: Int) {

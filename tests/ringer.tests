@@ -101,8 +101,9 @@ fn Band.describe(self, row: Size) -> Text {
   "row {row} (change {@spot(row).change} of lead {@spot(row).lead}), {history}"
 }
 
-// The verdict and its explanation, for a touch whose first repeat is at these rows.
-fn Band.judge(self, first: Size, last: Size, end_of_calls: Int) -> (Verdict, Text) {
+// The verdict and its explanation, for a touch whose first repeat is at these rows. The band has to
+// have rung well beyond those and the calls, to show whether it's going round in a loop.
+fn Band.judge(self, first: Size, last: Size) -> (Verdict, Text) {
   left = @list_calls(last, Int.max_value())
   end = @spot(last)
   if first == 0 and left == "" {
@@ -117,7 +118,7 @@ fn Band.judge(self, first: Size, last: Size, end_of_calls: Int) -> (Verdict, Tex
 
   repeat = Repeat { first: @spot(first), second: end }
   detail = "{@rows[last]} is rung twice.\nFirst at {@describe(first)}.\nAgain at {@describe(last)}."
-  if first >= end_of_calls and (last - first) % @lead.size == 0 {
+  if left == "" and @rows[last..] == @rows[first..][..@rows.size - last] {
     (:never_comes_round(repeat), "Fails: it never comes round, and {detail}")
   } else {
     (:repeats(repeat), "Fails: {detail}")
@@ -126,7 +127,6 @@ fn Band.judge(self, first: Size, last: Size, end_of_calls: Int) -> (Verdict, Tex
 
 // Rings on to the first repeat, and expects the library's whole report to match.
 pub fn Band.expect_report(edit self, composition: Composition) -> Verdict {
-  end_of_calls = @changes_rung()
   var seen = Set<Text>(), last = 0
   while not seen.has(@rows[last]) {
     seen.add(@rows[last])
@@ -141,12 +141,9 @@ pub fn Band.expect_report(edit self, composition: Composition) -> Verdict {
     == @calls.map(call => (call.name, call.position, @spot(call.start + 1)))
 
   first = @rows.find(@rows[last]) else panic("it was just found")
-  expect (report.verdict, report.explanation) == @judge(first, last, end_of_calls)
-
-  if report.verdict is :never_comes_round(_) {
-    for _ in 0..2 * @rows[0].size { @wait_a_lead() }
-    expect not @rows[1..].has(@rows[0])
-  }
+  for _ in 0..2 * @rows[0].size { @wait_a_lead() }
+  expect (report.verdict, report.explanation) == @judge(first, last)
+  if report.verdict is :never_comes_round(_) { expect not @rows[1..].has(@rows[0]) }
 
   report.verdict
 }
