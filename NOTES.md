@@ -40,6 +40,6 @@ SPEC.md doesn't settle these. Each says what the library does for now.
 - A call never changes the length of a lead.
 - A position is judged at the row just after the call's last change. If plain leads would never
   bring it up, the calling is refused.
-- A repeat is `never_comes_round` only if both appearances are at the same change of a lead, and
-  every call is over by the first. A touch that `repeats` may never come round either.
+- A touch that `repeats` may never come round either. `never_comes_round` is only for a loop that
+  runs from one appearance of the first repeated row to the other.
 - A call with 2^56 or more changes before it is refused as too far off to count.

@@ -2,6 +2,7 @@
 // Changes are numbered from 0, so change n leads from row n to row n + 1.
 
 import ./change { Change, Stage, all_fit, has_every_bell, has_no_jumps }
+import ./tracing { source_at }
 
 // The row that a change leads to has the next number, so that has to be a Size too.
 pub type ChangeNumber = Int where 0 <= it < 1 << 56
@@ -77,10 +78,18 @@ pub fn Schedule.ring(self, number: Size, row: [u8]) -> List<u8> {
   claim @leads(number, row, result) and has_no_jumps(row, result)
   claim if has_every_bell(row, @bells) { has_every_bell(result, @bells) }
 
+  @change_at(number).apply(row)
+}
+
+pub fn Schedule.change_at(self, number: Int) -> read Change {
+  require 0 <= number < Int.max_value()
+  claim result.sources.size == @bells
+  claim every place, source in result.sources { source == source_at(@lead, @calls, number, place) }
+
   begun = @calls_before(number + 1)
   if @calls.get(begun - 1) is some(call) and number < call.end() {
-    return call.changes[number - call.start].apply(row)
+    return call.changes[number - call.start]
   }
 
-  @lead[number % @lead.size].apply(row)
+  @lead[number % @lead.size]
 }

@@ -5,7 +5,10 @@ part proofs/touch
 import ./change { Row, has_every_bell, has_no_jumps, is_rounds, rounds }
 import ./counting { all_differ, max_rows, rows_run_out }
 import ./schedule { Schedule }
-import ./tracing { bell_at, goes_on_forever, is_never_rounds, is_row, next_row, rows_go_round }
+import ./tracing {
+  bell_at, changes_match, goes_on_forever, is_never_rounds, is_row, next_row, rows_match,
+  rows_stay_together,
+}
 
 // Where a row falls. The opening rounds is row 0, and leads and their changes count from 1.
 pub data Spot {
@@ -125,6 +128,11 @@ fn ring_until_repeat(schedule: Schedule) -> (List<Row>, Size) {
 // Gives the verdict on a touch whose first repeat is at these two rows.
 fn judge(schedule: Schedule, first: Size, second: Size) -> Verdict {
   require first < second
+  proved require rows_match(schedule, first, second)
+  claim (result is :never_comes_round(_))
+    == (first > 0
+      and (every call in schedule.calls { call.start < second })
+      and goes_on_forever(schedule, first, second))
 
   end = locate(schedule, second)
   if first == 0 {
@@ -132,8 +140,33 @@ fn judge(schedule: Schedule, first: Size, second: Size) -> Verdict {
   }
 
   repeat = Repeat { first: locate(schedule, first), second: end }
-  is_loop = first >= schedule.end_of_calls() and repeat.first.change == repeat.second.change
-  if is_loop { :never_comes_round(repeat) } else { :repeats(repeat) }
+  is_endless = end.calls_before == schedule.calls.size and is_loop(schedule, first, second)
+  if is_endless { :never_comes_round(repeat) } else { :repeats(repeat) }
+}
+
+// Whether the same changes follow both appearances of a row, for good. They can even if one is
+// inside a call, since Grandsire's bob ends with the method's own change.
+fn is_loop(schedule: Schedule, first: Size, second: Size) -> Bool {
+  proved require first < second, rows_match(schedule, first, second)
+  claim result == goes_on_forever(schedule, first, second)
+
+  // Once the calls are over, every lead is like the one before.
+  count = max(schedule.end_of_calls() - first, 0) + schedule.lead.size
+  for later in 0..count {
+    invariant rows_match(schedule, first + later, second + later)
+    invariant same_changes_follow(schedule, first, second, later)
+
+    proof rows_stay_together(schedule, first + later, second + later)
+    if schedule.change_at(first + later) != schedule.change_at(second + later) { return false }
+  }
+
+  prove every later: Int {
+    if later >= 0 { rows_match(schedule, first + later, second + later) }
+  } by {
+    rows_go_round(schedule, first, second, count, later)
+  }
+
+  true
 }
 
 pub fn locate(schedule: Schedule, row: Size) -> Spot {

@@ -17,17 +17,20 @@ pub spec fn plain_source(lead: [Change], number: Int, place: Int) -> Int {
   if lead.size == 0 or number < 0 { place } else { source_of(lead[number % lead.size], place) }
 }
 
+// Where the bell in this place was before change `number`, which may be a call's.
+pub spec fn source_at(lead: [Change], calls: [PlacedCall], number: Int, place: Int) -> Int {
+  match calls.first_where(call => call.covers(number)) {
+    some(call) => source_of(call.changes[number - call.start], place)
+    none => plain_source(lead, number, place)
+  }
+}
+
 // The bell in a place at row `number`, for a band that rings this method with these calls.
 pub spec fn bell_at(lead: [Change], calls: [PlacedCall], number: Int, place: Int) -> Int {
   decreases max(number, 0)
 
   if number <= 0 { return place + 1 }
-  source = match calls.first_where(call => call.covers(number - 1)) {
-    some(call) => source_of(call.changes[number - 1 - call.start], place)
-    none => plain_source(lead, number - 1, place)
-  }
-
-  bell_at(lead, calls, number - 1, source)
+  bell_at(lead, calls, number - 1, source_at(lead, calls, number - 1, place))
 }
 
 pub spec fn is_row(row: [u8], schedule: Schedule, number: Int) -> Bool {
@@ -66,17 +69,59 @@ pub spec fn goes_on_forever(schedule: Schedule, first: Int, second: Int) -> Bool
   }
 }
 
-// Once the calls are over, a row that comes back at the same point in the lead brings the rest back
-// too.
-pub proof fn rows_go_round(schedule: Schedule, first: Int, second: Int, later: Int) {
-  require 0 <= first <= second, later >= 0, every call in schedule.calls { call.end() <= first }
-  require first % schedule.lead.size == second % schedule.lead.size,
-    rows_match(schedule, first, second)
-  claim rows_match(schedule, first + later, second + later)
-  claim (first + later) % schedule.lead.size == (second + later) % schedule.lead.size
-  decreases later
+pub spec fn changes_match(schedule: Schedule, a: Int, b: Int) -> Bool {
+  every place in 0..schedule.bells {
+    source_at(schedule.lead, schedule.calls, a, place)
+      == source_at(schedule.lead, schedule.calls, b, place)
+  }
+}
 
-  if later > 0 { rows_go_round(schedule, first, second, later - 1) }
+proof fn change_undoes_itself(schedule: Schedule, number: Int) {
+  require number >= 0
+  claim every place in 0..schedule.bells {
+    source = source_at(schedule.lead, schedule.calls, number, place)
+    0 <= source < schedule.bells
+      and source_at(schedule.lead, schedule.calls, number, source) == place
+  }
+}
+
+// No bell is ever in two places.
+pub proof fn bells_differ(schedule: Schedule, number: Int, a: Int, b: Int) {
+  spec lead = schedule.lead
+  spec calls = schedule.calls
+
+  require number >= 0, 0 <= a < schedule.bells, 0 <= b < schedule.bells
+
+  claim if a != b {
+    bell_at(lead, calls, number, a) != bell_at(lead, calls, number, b)
+  }
+
+  decreases number
+
+  if number > 0 {
+    last = number - 1
+    change_undoes_itself(schedule, last)
+    bells_differ(schedule, last, source_at(lead, calls, last, a), source_at(lead, calls, last, b))
+  }
+}
+
+// From the same row, the same change leads to the same row, and no other change does.
+pub proof fn rows_stay_together(schedule: Schedule, a: Int, b: Int) {
+  spec lead = schedule.lead
+  spec calls = schedule.calls
+
+  require a >= 0, b >= 0, rows_match(schedule, a, b)
+
+  claim rows_match(schedule, a + 1, b + 1) == changes_match(schedule, a, b)
+
+  change_undoes_itself(schedule, a)
+  change_undoes_itself(schedule, b)
+  prove every place in 0..schedule.bells {
+    (bell_at(lead, calls, a + 1, place) == bell_at(lead, calls, b + 1, place))
+      == (source_at(lead, calls, a, place) == source_at(lead, calls, b, place))
+  } by {
+    bells_differ(schedule, a, source_at(lead, calls, a, place), source_at(lead, calls, b, place))
+  }
 }
 
 pub proof fn origin_is_in_row(changes: [Change], bells: Int, place: Int) {

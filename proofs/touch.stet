@@ -13,12 +13,32 @@ proof fn rows_are_traced(rows: [Row], schedule: Schedule, number: Size) {
   }
 }
 
-// The last row is this earlier one again, at the same point in the lead and with the calls over.
+spec fn same_changes_follow(schedule: Schedule, first: Int, second: Int, count: Int) -> Bool {
+  every later in 0..count { changes_match(schedule, first + later, second + later) }
+}
+
+// If the same changes follow a row's two appearances, until a lead after the calls, they always do.
+proof fn rows_go_round(schedule: Schedule, first: Int, second: Int, count: Int, later: Int) {
+  require 0 <= first <= second, later >= 0, count >= schedule.lead.size
+  require every call in schedule.calls { call.end() + schedule.lead.size <= first + count }
+  require rows_match(schedule, first, second), same_changes_follow(schedule, first, second, count)
+  claim rows_match(schedule, first + later, second + later)
+  claim changes_match(schedule, first + later, second + later)
+  decreases later
+
+  if later > 0 {
+    rows_go_round(schedule, first, second, count, later - 1)
+    rows_stay_together(schedule, first + later - 1, second + later - 1)
+  }
+
+  if later >= count {
+    rows_go_round(schedule, first, second, count, later - schedule.lead.size)
+  }
+}
+
+// The last row is this earlier one again, and the rows between go on forever.
 spec fn is_loop_from(rows: [Row], schedule: Schedule, first: Int) -> Bool {
-  0 < first < rows.size - 1
-    and rows[first] == rows[rows.size - 1]
-    and (first - 1) % schedule.lead.size == (rows.size - 2) % schedule.lead.size
-    and every call in schedule.calls { call.end() <= first }
+  0 < first < rows.size - 1 and goes_on_forever(schedule, first, rows.size - 1)
 }
 
 proof fn loop_has_no_rounds(rows: [Row], schedule: Schedule, first: Int) {
@@ -54,7 +74,7 @@ proof fn row_is_not_rounds(rows: [Row], schedule: Schedule, first: Int, number: 
   if number < last {
     prove rows[number] != rows[0] and is_row(rows[number], schedule, number)
   } else {
-    rows_go_round(schedule, first, last, number - last)
+    prove rows_match(schedule, first + (number - last), last + (number - last))
     row_is_not_rounds(rows, schedule, first, first + number - last)
   }
 }
