@@ -3,6 +3,7 @@
 import tasks { Limits }
 
 import ../bellproof { prove_composition }
+import ../calling { Position }
 import ../composition { Call, Composition }
 
 // Fails with a StopReport if the proof goes over the limits.
@@ -19,4 +20,36 @@ test "a long call that's made many times fits in a few megabytes" {
   }
 
   expect count_rows(composition, Limits { memory: 8 << 20 }) == 3
+}
+
+// Each part is either tiny or large, in every combination. It always comes round at row 2.
+fn each_composition() -> Composition {
+  large = 2000
+  var composition = Composition {
+    bells: 32,
+    method: "{"xx".repeat(each(1, large))}x1",
+    calls: [Call { name: "b", notation: "xx".repeat(each(1, large)), starts_at: 1 }],
+  }
+
+  for index in 0..each(1, large) {
+    composition.calls.push(Call { name: "spare{index}", notation: "14" })
+    composition.positions.push(Position { name: "P{index}", bell: 32, place: 32 })
+  }
+
+  for index in 0..each(1, large) { composition.calling.add("b@{index * large + 1} ") }
+
+  composition
+}
+
+fn text_size(composition: Composition) -> Int {
+  composition.method.size
+    + composition.calls.sum(call => call.name.size + call.notation.size)
+    + composition.positions.sum(position => position.name.size)
+    + composition.calling.size
+}
+
+test "memory keeps in step with the text, whichever parts are large" {
+  composition = each_composition()
+  limits = Limits { memory: (1 << 20) + 1000 * text_size(composition) }
+  expect count_rows(composition, limits) == 3
 }
