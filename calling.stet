@@ -12,7 +12,7 @@ import ./schedule { ChangeNumber, PlacedCall, Schedule }
 import ./tracing { bell_at, call_is_rung, is_row, origin_is_in_row, origin_of, plain_source }
 
 // A call whose notation has been read. It begins `offset` changes into a lead.
-pub data KnownCall { name: Text, offset: Size, changes: List<Change> }
+pub data KnownCall { name: Text, offset: Size, changes: Frozen<List<Change>> }
 
 // A calling position: the next time that a call would leave this bell in this place. In Major, Home
 // is bell 8 in place 8, and Wrong is bell 8 in place 7.

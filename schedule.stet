@@ -12,7 +12,8 @@ pub data PlacedCall {
   name: Text,
   position: Text? = none,
   start: ChangeNumber,
-  changes: List<Change>,
+  // These are shared with every other use of the same call.
+  changes: Frozen<List<Change>>,
 }
 
 // The number of the first change after the call.

@@ -18,7 +18,7 @@ test "the lead is rung again and again" {
 
 test "a call replaces just its own changes, even across the end of a lead" {
   var hunt = Schedule(4, notation.parse("x14", 4))
-  hunt.add(PlacedCall { name: "bob", start: 1, changes: notation.parse("12.34", 4) })
+  hunt.add(PlacedCall { name: "bob", start: 1, changes: Frozen.of(notation.parse("12.34", 4)) })
   expect first_rows(hunt, 5) == "2143 2134 1234 1324 3142"
   expect hunt.end_of_calls() == 3
   expect hunt.calls_before(1) == 0

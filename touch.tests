@@ -6,7 +6,7 @@ import ./schedule { ChangeNumber, PlacedCall }
 fn ring_with(bells: Stage, method: Str, call: Str = "", starts: [ChangeNumber] = []) -> Touch {
   var schedule = Schedule(bells, notation.parse(method, bells))
   for start in starts {
-    schedule.add(PlacedCall { name: "bob", start, changes: notation.parse(call, bells) })
+    schedule.add(PlacedCall { name: "bob", start, changes: Frozen.of(notation.parse(call, bells)) })
   }
 
   ring(schedule)
