@@ -22,6 +22,18 @@ test "a long call that's made many times fits in a few megabytes" {
   expect count_rows(composition, Limits { memory: 8 << 20 }) == 3
 }
 
+test "many positions in a long lead are found quickly" {
+  composition = Composition {
+    bells: 8,
+    method: "{"xx".repeat(8000)}x18",
+    calls: [Call { name: "b", notation: "18" }],
+    positions: [Position { name: "H", bell: 8, place: 8 }],
+    calling: "b@H ".repeat(2000),
+  }
+
+  expect count_rows(composition, Limits { cpu: :total(3s) }) == 3
+}
+
 // Each part is either tiny or large, in every combination. It always comes round at row 2.
 fn each_composition() -> Composition {
   large = 2000
