@@ -6,7 +6,8 @@ import ../bellproof { prove_composition }
 import ../calling { Position }
 import ../composition { Call, Composition }
 
-// Fails with a StopReport if the proof goes over the limits.
+// This stops if it goes over the limits. A test measures CPU time in steps, so a slow machine is
+// fine.
 fn count_rows(composition: Composition, limits: Limits) -> Int {
   tasks.isolated(limits: limits, () => prove_composition(composition).rows.size)
 }
@@ -34,7 +35,8 @@ test "many positions in a long lead are found quickly" {
   expect count_rows(composition, Limits { cpu: :total(3s) }) == 3
 }
 
-// Each part is either tiny or large, in every combination. It always comes round at row 2.
+// Each part is either tiny or large, in every combination. It always comes round at row 2, and each
+// lead is a step of plain hunt, so that every position comes up.
 fn each_composition() -> Composition {
   large = 2000
   var composition = Composition {
@@ -48,7 +50,10 @@ fn each_composition() -> Composition {
     composition.positions.push(Position { name: "P{index}", bell: 32, place: 32 })
   }
 
-  for index in 0..each(1, large) { composition.calling.add("b@{index * large + 1} ") }
+  is_by_position = each(false, true)
+  for index in 0..each(1, large) {
+    composition.calling.add(if is_by_position { "b@P0 " } else { "b@{index * large + 1} " })
+  }
 
   composition
 }
@@ -60,8 +65,9 @@ fn text_size(composition: Composition) -> Int {
     + composition.calling.size
 }
 
-test "memory keeps in step with the text, whichever parts are large" {
+test "time and memory keep in step with the text, whichever parts are large" {
   composition = each_composition()
-  limits = Limits { memory: (1 << 20) + 1000 * text_size(composition) }
+  size = 1000 + text_size(composition)
+  limits = Limits { cpu: :total(20us * size), memory: 1000 * size }
   expect count_rows(composition, limits) == 3
 }
