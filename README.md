@@ -56,9 +56,9 @@ int main(void) {
 }
 ```
 
-A peal takes a few milliseconds. Every row is kept and there's no limit on their number, so set
-`heap.limit` to cap the memory. All 3,628,800 rows of ten bells, written as one lead, took 3 seconds
-and 1.1 GB.
+A peal takes a few milliseconds. Time and memory keep in step with the size of the text and the number
+of rows. Every row is kept and there's no limit on their number, so set `heap.limit` to cap the
+memory. All 3,628,800 rows of ten bells, written as one lead, took under 4 seconds and 1.1 GB.
 
 ## Writing a composition
 
@@ -130,14 +130,15 @@ one takes.
 
 ## What's checked as it runs
 
-Text from C has to be UTF-8. Two assumptions are checked too: that the places read so far were ASCII,
-and that the search for a position doesn't get 2^56 changes in. If one of these fails, the call stops.
+Text from C has to be UTF-8. One assumption is checked too, that the places read so far were ASCII.
+If either fails, the call stops.
 
 ## What's only tested
 
 - The words of a refusal, and that it gives the first fault when one piece of notation has several.
 - The rest of a verdict's words: the length in a pass, "it never comes round", and the repeated row
   as it's spelled out.
+- That time and memory keep in step with the text.
 - The C interface, calls from several threads, and the C caller.
 
 The tests also check the proofs' idea of ringing against well-known methods, extents and a peal, and

@@ -2,17 +2,46 @@
 
 part proofs/calling
 
-import ./change { Change, Row, all_fit, rounds }
+import ./change { Change, Row, Stage, all_fit, rounds }
 import ./composition {
   Composition, is_chance, is_first_reached, is_name, is_number, is_space, words_of,
 }
 import ./notation { spelling_is_unique }
 import ./notation_spec { spells }
 import ./schedule { ChangeNumber, PlacedCall, Schedule }
-import ./tracing { bell_at, call_is_rung, is_row, origin_is_in_row, origin_of, plain_source }
+import ./tracing {
+  bell_at, call_is_rung, is_row, origin_is_a_place, origin_is_in_row, origin_of, plain_changes,
+  plain_origin,
+}
+import ./transposing { PlainLeads }
 
 // A call whose notation has been read. It begins `offset` changes into a lead.
-pub data KnownCall { name: Text, offset: Size, changes: Frozen<List<Change>> }
+pub type KnownCall {
+  pub readonly offset: Size,
+  pub readonly changes: Frozen<List<Change>>,
+  // After all of its changes, the bell in a place has come from `origins[place]`.
+  origins: List<Size>,
+}
+  claim all_fit(@changes, @origins.size)
+  claim every place, origin in @origins {
+    origin < @origins.size and origin == origin_of(@changes, place)
+  }
+
+pub fn KnownCall.new(bells: Stage, offset: Size, take changes: List<Change>) -> KnownCall {
+  proved require all_fit(changes, bells)
+  claim result.offset == offset and result.changes.value == old changes
+
+  var origins = List.filled_by(bells, place => Size(place))
+  for done, change in changes {
+    invariant origins.size == bells and every place, origin in origins {
+      origin < bells and origin == origin_of(changes[..done], place)
+    }
+
+    origins = change.sources.map(source => origins[source])
+  }
+
+  KnownCall { offset, changes: Frozen.of(changes), origins }
+}
 
 // A calling position: the next time that a call would leave this bell in this place. In Major, Home
 // is bell 8 in place 8, and Wrong is bell 8 in place 7.
@@ -100,6 +129,7 @@ pub fn add_calls(edit schedule: Schedule, calling: Str, vocabulary: Vocabulary) 
       }
   }
 
+  plain = PlainLeads(schedule)
   var row: Row? = rounds(schedule.bells), at = calling.bytes.skip(0, spaces)
   proof spaces_are_skipped(calling.bytes, 0, at)
   while at < calling.size {
@@ -119,7 +149,7 @@ pub fn add_calls(edit schedule: Schedule, calling: Str, vocabulary: Vocabulary) 
     word = calling[at..end]
     prove words_of(calling.bytes[at..]) == [word.bytes] + words_of(calling.bytes[end..])
     prove words[schedule.calls.size] == word.bytes
-    row = add_call(edit schedule, word, vocabulary, row) catch e {
+    row = add_call(edit schedule, word, vocabulary, plain, row) catch e {
       fail BadWord { at, word, reason: e.reason }
     }
 
@@ -131,8 +161,14 @@ pub fn add_calls(edit schedule: Schedule, calling: Str, vocabulary: Vocabulary) 
 // Adds the call that one word asks for. `row` is the row just after the previous call, and the
 // result is the row just after this one. That isn't worked out for a numbered lead, which could be
 // much further off than the touch will ever get.
-fn add_call(edit schedule: Schedule, word: Str, vocabulary: Vocabulary, take row: Row?) -> Row?
-    fails Mistake {
+fn add_call(
+  edit schedule: Schedule,
+  word: Str,
+  vocabulary: Vocabulary,
+  plain: PlainLeads,
+  row: Row?,
+) -> Row? fails Mistake {
+  proved require plain.are_of(schedule)
   proved require vocabulary.fits(schedule.bells), vocabulary.is_faithful(schedule)
   proved require (row is not none) == every call in schedule.calls { call.position is not none }
   require if row is some(known) { known.size == schedule.bells }
@@ -185,7 +221,7 @@ fn add_call(edit schedule: Schedule, word: Str, vocabulary: Vocabulary, take row
     else fail Mistake { reason: "\"{target}\" isn't a lead's number or a position's name" }
 
   before = row else fail Mistake { reason: "a position can't come after a lead's number" }
-  (start, after) = start_at_position(schedule, call, position, before)
+  (start, after) = start_at_position(schedule, plain, call, position, before)
   schedule.add(PlacedCall { name, position: target, start, changes: call.changes })
   prove is_row(after, schedule, start + call.changes.size) by {
     prove every place, bell in after {
@@ -226,16 +262,18 @@ fn start_in_lead(schedule: Schedule, call: KnownCall, digits: Str) -> ChangeNumb
   start
 }
 
-// Rings on from the previous call, and tries this one in each lead. Returns the change at which it
+// Goes on from the previous call, and tries this one in each lead. Returns the change at which it
 // begins, and the row that it leads to.
 fn start_at_position(
   schedule: Schedule,
+  plain: PlainLeads,
   call: KnownCall,
   position: Position,
-  take from: Row,
+  from: Row,
 ) -> (ChangeNumber, Row) fails Mistake {
   require from.size == schedule.bells, 1 <= position.place <= schedule.bells
-  proved require all_fit(call.changes, schedule.bells)
+  proved require plain.are_of(schedule)
+  proved require all_fit(call.changes, schedule.bells), call.offset < schedule.lead.size
   proved require is_row(from, schedule, schedule.end_of_calls())
   spec lead = schedule.lead
   spec calls = schedule.calls
@@ -247,12 +285,12 @@ fn start_at_position(
       }
   }
 
-  // It finds the first chance, and only gives up if there would never be one.
+  // It finds the first chance, and only gives up if there would never be one that can be counted.
   claim if succeeds {
     result.0 % lead.size == call.offset and position.is_reached(lead, calls, result.0, call.changes)
   }
 
-  claim every start: Int {
+  claim every start: ChangeNumber {
     if start >= schedule.end_of_calls()
         and start % lead.size == call.offset
         and position.is_reached(lead, calls, start, call.changes) {
@@ -260,34 +298,32 @@ fn start_at_position(
     }
   }
 
+  end = schedule.end_of_calls()
+  wait = (call.offset - end).floor_mod(schedule.lead.size)
+  first = end + wait
+  var row = plain.skip(schedule, from, end, wait)
+  proof chance_is_next(end, call.offset, lead.size)
+
   // After as many leads as there are bells, a bell has been in every place that it ever will.
-  first = schedule.end_of_calls()
-  var row = from
-  for count in first..first + schedule.bells * schedule.lead.size {
-    invariant is_row(row, schedule, count)
+  for leads in 0..schedule.bells {
+    invariant is_row(row, schedule, first + leads * lead.size)
 
     // No chance has been passed over.
-    invariant every start in first..count {
+    invariant every start in end..first + leads * lead.size {
       if start % lead.size == call.offset {
         not position.is_reached(lead, calls, start, call.changes)
       }
     }
 
-    number = ChangeNumber.of(count) else panic("nobody rings 2^56 changes, one at a time")
-    if number % schedule.lead.size == call.offset {
-      var after = copy row
-      for done, change in call.changes {
-        invariant after.size == schedule.bells and every place, bell in after {
-          bell == bell_at(lead, calls, number, origin_of(call.changes[..done], place))
-        }
+    number = ChangeNumber.of(first + leads * schedule.lead.size)
+      else fail Mistake { reason: "that position is too far off to count" }
 
-        after = change.apply(after)
-      }
-
-      if after[position.place - 1] == position.bell { return (number, after) }
+    proof chances_are_a_lead_apart(first, leads, lead.size)
+    if row[call.origins[position.place - 1]] == position.bell {
+      return (number, call.origins.map(origin => row[origin]))
     }
 
-    row = schedule.ring(number, row)
+    row = plain.skip(schedule, row, number, schedule.lead.size)
   }
 
   // Nor would a longer search have found one.

@@ -133,7 +133,7 @@ fn Composition.read_calls(self, schedule: Schedule) -> Map<Text, KnownCall> fail
       fail Refusal { input: :call(index), explanation: "In {title}: {e.reason}." }
     }
 
-    known[call.name] = KnownCall { name: call.name, offset, changes: Frozen.of(changes) }
+    known[call.name] = KnownCall(schedule.bells, offset, changes)
   }
 
   known

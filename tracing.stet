@@ -1,7 +1,7 @@
 // Says which bell is in which place at any row, however far beyond the rows that are rung. Only
 // claims use this. Places here count from 0.
 
-import ./change { Change }
+import ./change { Change, all_fit }
 import ./schedule { PlacedCall, Schedule }
 
 // Where the bell in this place was before the change.
@@ -121,6 +121,41 @@ pub proof fn rows_stay_together(schedule: Schedule, a: Int, b: Int) {
       == (source_at(lead, calls, a, place) == source_at(lead, calls, b, place))
   } by {
     bells_differ(schedule, a, source_at(lead, calls, a, place), source_at(lead, calls, b, place))
+  }
+}
+
+// Where the bell in this place was before that many of the method's changes, from number `start`.
+pub spec fn plain_origin(lead: [Change], start: Int, count: Int, place: Int) -> Int {
+  decreases max(count, 0)
+
+  if count <= 0 { return place }
+  plain_origin(lead, start, count - 1, plain_source(lead, start + count - 1, place))
+}
+
+pub proof fn plain_changes(schedule: Schedule, start: Int, leads: Int, count: Int, place: Int) {
+  spec lead = schedule.lead
+  spec calls = schedule.calls
+  spec from = start + leads * lead.size
+
+  require start >= 0, leads >= 0, count >= 0, every call in calls { call.end() <= from }
+
+  claim bell_at(lead, calls, from + count, place)
+    == bell_at(lead, calls, from, plain_origin(lead, start, count, place))
+
+  decreases count
+
+  if count > 0 {
+    plain_changes(schedule, start, leads, count - 1, plain_source(lead, start + count - 1, place))
+  }
+}
+
+pub proof fn origin_is_a_place(lead: [Change], bells: Int, start: Int, count: Int, place: Int) {
+  require all_fit(lead, bells), 0 <= place < bells
+  claim 0 <= plain_origin(lead, start, count, place) < bells
+  decreases max(count, 0)
+
+  if count > 0 {
+    origin_is_a_place(lead, bells, start, count - 1, plain_source(lead, start + count - 1, place))
   }
 }
 

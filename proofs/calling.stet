@@ -2,37 +2,27 @@
 
 part of calling
 
-// Where the bell in this place was before that many of the method's changes, from number `start`.
-spec fn plain_origin(lead: [Change], start: Int, count: Int, place: Int) -> Int {
-  decreases max(count, 0)
+proof fn chance_is_next(end: Int, offset: Int, lead_size: Int) {
+  require end >= 0, 0 <= offset < lead_size
 
-  if count <= 0 { return place }
-  plain_origin(lead, start, count - 1, plain_source(lead, start + count - 1, place))
+  spec first = end + (offset - end).floor_mod(lead_size)
+  claim first % lead_size == offset and every start in end..first { start % lead_size != offset }
 }
 
-// The same, for whole leads.
+proof fn chances_are_a_lead_apart(first: Int, leads: Int, lead_size: Int) {
+  require first >= 0, leads >= 0, lead_size > 0
+
+  spec number = first + leads * lead_size
+  claim number % lead_size == first % lead_size
+  claim every start in number + 1..number + lead_size { start % lead_size != first % lead_size }
+}
+
+// Where the bell in this place was before that many plain leads, from change number `start`.
 spec fn leads_back(lead: [Change], start: Int, leads: Int, place: Int) -> Int {
   decreases max(leads, 0)
 
   if leads <= 0 { return place }
   leads_back(lead, start, leads - 1, plain_origin(lead, start, lead.size, place))
-}
-
-proof fn plain_changes(schedule: Schedule, start: Int, leads: Int, count: Int, place: Int) {
-  spec lead = schedule.lead
-  spec calls = schedule.calls
-  spec from = start + leads * lead.size
-
-  require start >= 0, leads >= 0, count >= 0, every call in calls { call.end() <= start }
-
-  claim bell_at(lead, calls, from + count, place)
-    == bell_at(lead, calls, from, plain_origin(lead, start, count, place))
-
-  decreases count
-
-  if count > 0 {
-    plain_changes(schedule, start, leads, count - 1, plain_source(lead, start + count - 1, place))
-  }
 }
 
 proof fn plain_leads(schedule: Schedule, start: Int, leads: Int, place: Int) {
@@ -49,16 +39,6 @@ proof fn plain_leads(schedule: Schedule, start: Int, leads: Int, place: Int) {
   if leads > 0 {
     plain_changes(schedule, start, leads - 1, lead.size, place)
     plain_leads(schedule, start, leads - 1, plain_origin(lead, start, lead.size, place))
-  }
-}
-
-proof fn origin_is_a_place(lead: [Change], bells: Int, start: Int, count: Int, place: Int) {
-  require all_fit(lead, bells), 0 <= place < bells
-  claim 0 <= plain_origin(lead, start, count, place) < bells
-  decreases max(count, 0)
-
-  if count > 0 {
-    origin_is_a_place(lead, bells, start, count - 1, plain_source(lead, start + count - 1, place))
   }
 }
 
