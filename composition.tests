@@ -158,6 +158,14 @@ test "a refusal points to the fault, however far in it is" {
 expect place("{"bob@H ".repeat(50)}bib@H")
   == `calling 300: In the calling, at "bib@H": there's no call named "bib".`
 
+test "a refusal shows a character that came unseen with pasted text" {
+  expect place("\u{feff}bob@1")
+    == `calling 0: In the calling, at "<U+FEFF>bob@1": there's no call named "<U+FEFF>bob".`
+  expect outcome(Composition { bells: 6, method: "x16\u{a0}x12" })
+    == "method 3: In the method, at character 4: '<U+00A0>' isn't a place, a cross or a dot."
+  expect place("bób@1") == `calling 0: In the calling, at "bób@1": there's no call named "bób".`
+}
+
 test "a refusal gives the first mistake, part by part" {
   var composition = Composition {
     bells: 1,
