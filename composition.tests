@@ -1,3 +1,5 @@
+import unicode
+
 import ./change { symbols }
 
 const plain_bob = "x16x16x16,12"
@@ -164,6 +166,25 @@ test "a refusal shows a character that came unseen with pasted text" {
   expect outcome(Composition { bells: 6, method: "x16\u{a0}x12" })
     == "method 3: In the method, at character 4: '<U+00A0>' isn't a place, a cross or a dot."
   expect place("bób@1") == `calling 0: In the calling, at "bób@1": there's no call named "bób".`
+}
+
+test "all of a refusal can be seen, whatever it quotes" (drawn: Char) {
+  odd = each(drawn, '\u{0}', '\u{1b}', '\u{a0}', '\u{200b}', '\u{202e}', '\u{fe0f}')
+  plain = Composition { bells: 6, method: plain_bob, calls: [bob] }
+  refusal = outcome(
+    each(
+      Composition { ..plain, method: "{odd}?" },
+      Composition { ..plain, calls: [Call { ..bob, notation: "{odd}?" }] },
+      Composition { ..plain, calls: [Call { name: "{odd}", notation: "?" }] },
+      Composition { ..plain, calls: [Call { ..bob, name: "{odd}@" }] },
+      Composition { ..plain, positions: [Position { ..home, name: "{odd}@" }] },
+      Composition { ..plain, calling: "?{odd}@1" },
+      Composition { ..plain, calling: "bob@?{odd}" },
+    )
+  )
+
+  expect refusal.contains(": In the ")
+  expect refusal.chars.all(c => unicode.is_printable(c) and not unicode.is_default_ignorable(c))
 }
 
 test "a refusal gives the first mistake, part by part" {
