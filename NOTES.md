@@ -31,6 +31,7 @@ SPEC.md doesn't settle these. Each says what the library does for now.
 - Every section of notation needs at least one change.
 - A refusal gives only the first mistake, looking at the bells, the method, the calls, the positions
   and the calling, in that order.
+- A refusal writes a character that can't be seen, such as a no-break space, as `<U+00A0>`.
 - Every call and position is checked, even one that the calling doesn't use.
 - Names are single words without an @, and their case matters. A position's can't begin with a digit.
 - A tab or a line break counts as a space, in notation, names and the calling.

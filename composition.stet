@@ -2,6 +2,8 @@
 
 part composition_spec, proofs/composition
 
+import unicode
+
 import ./calling { KnownCall, Mistake, Position, Vocabulary, add_calls, check_name }
 import ./change { Change, Stage, all_fit, max_bells }
 import ./notation { spelling_is_unique }
@@ -41,15 +43,27 @@ pub data Refusal {
   explanation: Text,
 }
 
+// The words may quote pasted text, so any character that a reader couldn't see is given by number.
+fn Refusal.new(input: Input, words: Str, at: Int? = none) -> Refusal {
+  var explanation = ""
+  for symbol in words.chars {
+    if unicode.is_printable(symbol) and not unicode.is_default_ignorable(symbol) {
+      explanation.push_char(symbol)
+    } else {
+      explanation.add("<U+{Int(symbol).hex(4).upper_ascii()}>")
+    }
+  }
+
+  Refusal { input, at, explanation }
+}
+
 pub fn Composition.schedule(self) -> Schedule fails Refusal {
   claim succeeds == @is_sound()
   claim if succeeds { @describes(result) }
   claim if fails refusal { @deserves(refusal) }
 
-  bells = Stage.of(@bells) else fail Refusal {
-    input: :bells,
-    explanation: "Place notation is for 2 to {max_bells} bells, and not {@bells}.",
-  }
+  bells = Stage.of(@bells)
+    else fail Refusal(:bells, "Place notation is for 2 to {max_bells} bells, and not {@bells}.")
 
   var schedule = Schedule(bells, read_notation(@method, bells, :method, "the method"))
   vocabulary = Vocabulary {
@@ -62,8 +76,7 @@ pub fn Composition.schedule(self) -> Schedule fails Refusal {
     spec words = words_of(@calling.bytes)
     proof calling_is_stuck(self, schedule, words)
     proof calling_is_stuck(self, schedule, words[..schedule.calls.size + 1])
-    explanation = "In the calling, at \"{e.word}\": {e.reason}."
-    fail Refusal { input: :calling, at: e.at, explanation }
+    fail Refusal(:calling, "In the calling, at \"{e.word}\": {e.reason}.", e.at)
   }
 
   schedule
@@ -77,8 +90,7 @@ fn read_notation(text: Str, bells: Stage, input: Input, title: Str) -> List<Chan
   }
 
   notation.parse(text, bells) catch e {
-    explanation = "In {title}, at character {e.at + 1}: {e.problem.explain(bells)}."
-    fail Refusal { input, at: e.at, explanation }
+    fail Refusal(input, "In {title}, at character {e.at + 1}: {e.problem.explain(bells)}.", e.at)
   }
 }
 
@@ -130,7 +142,7 @@ fn Composition.read_calls(self, schedule: Schedule) -> Map<Text, KnownCall> fail
       check_name(call.name, known.has(call.name))
       offset_of(call.starts_at, changes.size, schedule.lead.size)
     } catch e {
-      fail Refusal { input: :call(index), explanation: "In {title}: {e.reason}." }
+      fail Refusal(:call(index), "In {title}: {e.reason}.")
     }
 
     known[call.name] = KnownCall(schedule.bells, offset, changes)
@@ -171,8 +183,7 @@ fn Composition.read_positions(self, bells: Stage) -> Map<Text, Position> fails R
       check_name(position.name, known.has(position.name))
       check_position(position, bells)
     } catch e {
-      explanation = "In the position \"{position.name}\": {e.reason}."
-      fail Refusal { input: :position(index), explanation }
+      fail Refusal(:position(index), "In the position \"{position.name}\": {e.reason}.")
     }
 
     known[position.name] = position

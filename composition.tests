@@ -165,6 +165,8 @@ test "a refusal shows a character that came unseen with pasted text" {
     == `calling 0: In the calling, at "<U+FEFF>bob@1": there's no call named "<U+FEFF>bob".`
   expect outcome(Composition { bells: 6, method: "x16\u{a0}x12" })
     == "method 3: In the method, at character 4: '<U+00A0>' isn't a place, a cross or a dot."
+  expect outcome(Composition { bells: 6, method: "1\u{1b}" })
+    == "method 1: In the method, at character 2: '<U+001B>' isn't a place, a cross or a dot."
   expect place("bób@1") == `calling 0: In the calling, at "bób@1": there's no call named "bób".`
 }
 

@@ -204,9 +204,6 @@ fn change_making(places: [Size], bells: Stage, at: Size) -> Change fails BadNota
 pub fn Problem.explain(self, bells: Stage) -> Text {
   match self {
     :no_changes => "a change is needed here"
-    :unknown_symbol(symbol) if symbol.is_unsafe_to_print() => {
-      "U+{Int(symbol).hex(4).upper_ascii()} isn't a place, a cross or a dot"
-    }
     :unknown_symbol(symbol) => "'{symbol}' isn't a place, a cross or a dot"
     :place_too_high(symbol) => "there's no place {symbol} on {bells} bells"
     :place_out_of_order(symbol) => {

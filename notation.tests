@@ -54,7 +54,6 @@ test refusal {
   "x1O", 10       => "2: 'O' isn't a place, a cross or a dot"
   "x1–1", 6       => "2: '–' isn't a place, a cross or a dot"
   "x&16", 6       => "1: '&' isn't a place, a cross or a dot"
-  "1\u{1b}", 6    => "1: U+001B isn't a place, a cross or a dot"
   "x3612", 6      => "3: place 1 isn't higher than the one before it, so a dot may be missing"
   "11", 6         => "1: place 1 isn't higher than the one before it, so a dot may be missing"
   "5.1x1", 5      => "3: a cross swaps all the bells in pairs, which 5 bells can't do"
