@@ -9,7 +9,7 @@ import ./change { Change, Stage, all_fit, max_bells }
 import ./notation { spelling_is_unique }
 import ./tracing { bell_at, call_is_rung, is_row, origin_of }
 import ./notation_spec { points_to_fault, makes_sense, rung_words, spells }
-import ./schedule { PlacedCall, Schedule }
+import ./schedule { ChangeNumber, PlacedCall, Schedule }
 
 // What a call changes.
 pub data Call {

@@ -107,6 +107,12 @@ pub spec fn Composition.asks_for_all(
     and every i, word in words { @asks_for(word, calls[i], lead, calls[..i]) }
 }
 
+// `can_call` only tries calls that the code's type can hold, so that type has to allow every start
+// that NOTES.md does, and no other.
+claim every start: Int {
+  (ChangeNumber.of(start) is not none) == (0 <= start < 1 << 56)
+}
+
 // Whether there's any way to make the calls that these words ask for.
 pub spec fn Composition.can_call(self, words: [[u8]]) -> Bool {
   any lead: List<Change> {
