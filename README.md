@@ -119,9 +119,10 @@ For every one that isn't refused:
 - Every bell sounds once in each row, and never moves more than one place at a time.
 - A failure points to the two appearances of the first row to repeat, or to the early rounds, with
   the right lead, change and calls before.
-- Its explanation gives those too, with every call before each row. After early rounds, it lists just
-  the calls that are left.
-- If the verdict is `never_comes_round`, the band would never reach rounds, however long it rang.
+- Its explanation gives those too, with the kind of failure, the repeated row and every call before
+  each appearance. After early rounds, it lists just the calls that are left. A pass gives its length.
+- A repeat is `never_comes_round` just when no call is left and the rows between would go on forever.
+  The band would then never reach rounds, however long it rang.
 
 Proving a composition always comes to an end, and no index or sum goes out of range.
 
@@ -136,8 +137,7 @@ If either fails, the call stops.
 ## What's only tested
 
 - The words of a refusal, and that it gives the first fault when one piece of notation has several.
-- The rest of a verdict's words: the length in a pass, "it never comes round", and the repeated row
-  as it's spelled out.
+- The lead and change that a pass gives after its length.
 - That time and memory keep in step with the text.
 - The C interface, calls from several threads, and the C caller.
 

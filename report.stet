@@ -1,6 +1,7 @@
 // What the caller gets back for a composition that could be rung, with the verdict in words.
 
 import ./change { Row, has_symbols, row_text }
+import ./notation_spec { place_of }
 import ./schedule { Schedule }
 import ./touch { Repeat, Spot, Verdict, locate, ring }
 
@@ -56,14 +57,29 @@ spec fn both_appearances(repeat: Repeat, calls: [CallInTouch]) -> [u8] {
     + "."
 }
 
-// A pass says so. A failure says so, and ends by showing where, with no call left out or added.
+// The words are the repeated row, bell by bell, and then where it's rung.
+spec fn shows_repeat(words: [u8], repeat: Repeat, rows: [Row], calls: [CallInTouch]) -> Bool {
+  row = rows.get(repeat.first.row) else return false
+  row.size <= words.size
+    and (every place, bell in row { place_of(words[place]) == bell })
+    and words[row.size..] == " is rung twice.\n".bytes + both_appearances(repeat, calls)
+}
+
+// A pass gives its length. A failure says which kind it is, and shows where, with no call left out
+// or added.
 pub spec fn Report.is_explained(self) -> Bool {
   words = @explanation.bytes
-  words.starts_with(if @verdict is :passes { "Passes" } else { "Fails" }) and match @verdict {
-    :passes => true
-    :repeats(repeat) | :never_comes_round(repeat) =>
-      words.ends_with(both_appearances(repeat, @calls))
+  match @verdict {
+    :passes => words.starts_with(
+      "Passes: it comes round after ".bytes + signed_decimal(@rows.size - 1) + " changes"
+    )
+    :repeats(repeat) =>
+      words.strip_prefix("Fails: ") is some(rest) and shows_repeat(rest, repeat, @rows, @calls)
+    :never_comes_round(repeat) => words.strip_prefix("Fails: it never comes round, and ")
+        is some(rest)
+      and shows_repeat(rest, repeat, @rows, @calls)
     :rounds_too_soon(spot) => spot.calls_before <= @calls.size
+      and words.starts_with("Fails: it comes round too soon.")
       and words.ends_with(
         account_of(spot, @calls)
           + ".\nStill to be called: "
@@ -104,7 +120,7 @@ pub fn Report.new(schedule: Schedule) -> Report {
 fn describe_repeat(repeat: Repeat, rows: [Row], calls: [CallInTouch]) -> Text {
   require repeat.first.row < rows.size, has_symbols(rows[repeat.first.row])
   require repeat.first.calls_before <= calls.size, repeat.second.calls_before <= calls.size
-  claim result.bytes.ends_with(both_appearances(repeat, calls))
+  claim shows_repeat(result.bytes, repeat, rows, calls)
 
   """
     {row_text(rows[repeat.first.row])} is rung twice.
