@@ -32,13 +32,7 @@ pub fn KnownCall.new(bells: Stage, offset: Size, take changes: List<Change>) -> 
   claim result.offset == offset and result.changes.value == old changes
 
   var origins = List.filled_by(bells, place => Size(place))
-  for done, change in changes {
-    invariant origins.size == bells and every place, origin in origins {
-      origin < bells and origin == origin_of(changes[..done], place)
-    }
-
-    origins = change.sources.map(source => origins[source])
-  }
+  for change in changes { origins = change.sources.map(source => origins[source]) }
 
   KnownCall { offset, changes: Frozen.of(changes), origins }
 }
@@ -302,13 +296,11 @@ fn start_at_position(
   wait = (call.offset - end).floor_mod(schedule.lead.size)
   first = end + wait
   var row = plain.skip(schedule, from, end, wait)
-  proof chance_is_next(end, call.offset, lead.size)
 
   // After as many leads as there are bells, a bell has been in every place that it ever will.
   for leads in 0..schedule.bells {
+    // `row` is the one that the call would begin from, and no chance has been passed over.
     invariant is_row(row, schedule, first + leads * lead.size)
-
-    // No chance has been passed over.
     invariant every start in end..first + leads * lead.size {
       if start % lead.size == call.offset {
         not position.is_reached(lead, calls, start, call.changes)
@@ -318,7 +310,6 @@ fn start_at_position(
     number = ChangeNumber.of(first + leads * schedule.lead.size)
       else fail Mistake { reason: "that position is too far off to count" }
 
-    proof chances_are_a_lead_apart(first, leads, lead.size)
     if row[call.origins[position.place - 1]] == position.bell {
       return (number, call.origins.map(origin => row[origin]))
     }

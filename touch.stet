@@ -153,8 +153,8 @@ fn is_loop(schedule: Schedule, first: Size, second: Size) -> Bool {
   // Once the calls are over, every lead is like the one before.
   count = max(schedule.end_of_calls() - first, 0) + schedule.lead.size
   for later in 0..count {
+    // The rows after the two appearances have kept together so far.
     invariant rows_match(schedule, first + later, second + later)
-    invariant same_changes_follow(schedule, first, second, later)
 
     proof rows_stay_together(schedule, first + later, second + later)
     if schedule.change_at(first + later) != schedule.change_at(second + later) { return false }

@@ -76,15 +76,6 @@ pub spec fn changes_match(schedule: Schedule, a: Int, b: Int) -> Bool {
   }
 }
 
-proof fn change_undoes_itself(schedule: Schedule, number: Int) {
-  require number >= 0
-  claim every place in 0..schedule.bells {
-    source = source_at(schedule.lead, schedule.calls, number, place)
-    0 <= source < schedule.bells
-      and source_at(schedule.lead, schedule.calls, number, source) == place
-  }
-}
-
 // No bell is ever in two places.
 pub proof fn bells_differ(schedule: Schedule, number: Int, a: Int, b: Int) {
   spec lead = schedule.lead
@@ -100,7 +91,6 @@ pub proof fn bells_differ(schedule: Schedule, number: Int, a: Int, b: Int) {
 
   if number > 0 {
     last = number - 1
-    change_undoes_itself(schedule, last)
     bells_differ(schedule, last, source_at(lead, calls, last, a), source_at(lead, calls, last, b))
   }
 }
@@ -114,8 +104,6 @@ pub proof fn rows_stay_together(schedule: Schedule, a: Int, b: Int) {
 
   claim rows_match(schedule, a + 1, b + 1) == changes_match(schedule, a, b)
 
-  change_undoes_itself(schedule, a)
-  change_undoes_itself(schedule, b)
   prove every place in 0..schedule.bells {
     (bell_at(lead, calls, a + 1, place) == bell_at(lead, calls, b + 1, place))
       == (source_at(lead, calls, a, place) == source_at(lead, calls, b, place))

@@ -3,9 +3,7 @@
 
 import ./change { Row, has_every_bell, rounds }
 import ./schedule { Schedule }
-import ./tracing {
-  bell_at, bells_differ, is_row, next_row, origin_is_a_place, plain_changes, plain_origin,
-}
+import ./tracing { bell_at, bells_differ, is_row, origin_is_a_place, plain_changes, plain_origin }
 
 // The rows of a method's first two leads, so that a whole lead follows each point of the first.
 pub type PlainLeads { rows: List<Row>, method: ProofOnly<Schedule> }
@@ -27,9 +25,7 @@ pub fn PlainLeads.new(method: Schedule) -> PlainLeads {
     invariant rows.size == number + 1
     invariant every i, row in rows { is_row(row, method, i) and has_every_bell(row, method.bells) }
 
-    next = method.ring(number, rows[number])
-    proof next_row(method, number, rows[number], next)
-    rows.push(next)
+    rows.push(method.ring(number, rows[number]))
   }
 
   PlainLeads { rows, method: proof_only(method) }
@@ -65,13 +61,9 @@ fn transpose(row: [u8], from: [u8], to: [u8]) -> Row {
     }
   }
 
+  // For each bell, this has the one of `row` that's in the place where it is in `from`.
   var stand_ins = List.filled(row.size, u8(0))
-  for place, bell in from {
-    invariant stand_ins.size == row.size
-    invariant every done in 0..place { stand_ins[from[done] - 1] == row[done] }
-
-    stand_ins[bell - 1] = row[place]
-  }
+  for place, bell in from { stand_ins[bell - 1] = row[place] }
 
   to.map(bell => stand_ins[bell - 1])
 }

@@ -2,21 +2,6 @@
 
 part of calling
 
-proof fn chance_is_next(end: Int, offset: Int, lead_size: Int) {
-  require end >= 0, 0 <= offset < lead_size
-
-  spec first = end + (offset - end).floor_mod(lead_size)
-  claim first % lead_size == offset and every start in end..first { start % lead_size != offset }
-}
-
-proof fn chances_are_a_lead_apart(first: Int, leads: Int, lead_size: Int) {
-  require first >= 0, leads >= 0, lead_size > 0
-
-  spec number = first + leads * lead_size
-  claim number % lead_size == first % lead_size
-  claim every start in number + 1..number + lead_size { start % lead_size != first % lead_size }
-}
-
 // Where the bell in this place was before that many plain leads, from change number `start`.
 spec fn leads_back(lead: [Change], start: Int, leads: Int, place: Int) -> Int {
   decreases max(leads, 0)

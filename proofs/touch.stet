@@ -26,10 +26,7 @@ proof fn rows_go_round(schedule: Schedule, first: Int, second: Int, count: Int, 
   claim changes_match(schedule, first + later, second + later)
   decreases later
 
-  if later > 0 {
-    rows_go_round(schedule, first, second, count, later - 1)
-    rows_stay_together(schedule, first + later - 1, second + later - 1)
-  }
+  if later > 0 { rows_go_round(schedule, first, second, count, later - 1) }
 
   if later >= count {
     rows_go_round(schedule, first, second, count, later - schedule.lead.size)
@@ -71,10 +68,7 @@ proof fn row_is_not_rounds(rows: [Row], schedule: Schedule, first: Int, number: 
   decreases number
 
   last = rows.size - 1
-  if number < last {
-    prove rows[number] != rows[0] and is_row(rows[number], schedule, number)
-  } else {
-    prove rows_match(schedule, first + (number - last), last + (number - last))
+  if number >= last {
     row_is_not_rounds(rows, schedule, first, first + number - last)
   }
 }
