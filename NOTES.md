@@ -13,6 +13,14 @@ SPEC.md doesn't settle these. Each says what the library does for now.
 - **May a row be rung twice in a peal on few bells?** No. Ringers allow whole extents to be
   repeated, as in 5040 changes of Minor, but SPEC.md says that no other row repeats. Prove each
   extent by itself.
+- **Should text that isn't UTF-8 be refused like any other mistake?** It isn't. A Latin-1 × in a
+  method stops the call, with no word of where it is. To refuse it, the C interface would have to
+  take bytes in place of text, which changes its types.
+- **May a position come after a lead's number, as in `single@1 bob@H`?** No, though a conductor would
+  know what it means. The later calls have to be given by their leads too. It could be allowed.
+- **Is a call made if rounds comes up partway through it?** Yes, once its first change is rung, even
+  if that's the same as the method's. So it may pass without reaching the call's position. The other
+  choice is `rounds_too_soon`, which would fail Grandsire that comes round on the 3 of a bob.
 
 ## Rules that must always hold
 1. A composition that passes starts and ends in rounds, and repeats no other row.

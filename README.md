@@ -56,6 +56,9 @@ int main(void) {
 }
 ```
 
+Always make the call inside `bellproof_TRY`. Outside it, text that isn't UTF-8 or a lack of memory
+ends the whole program.
+
 A peal takes a few milliseconds. Time and memory keep in step with the size of the text and the number
 of rows. Every row is kept and there's no limit on their number, so set `heap.limit` to cap the
 memory. All 3,628,800 rows of ten bells, written as one lead, took under 4 seconds and 1.1 GB.
