@@ -68,7 +68,11 @@ proof fn row_is_not_rounds(rows: [Row], schedule: Schedule, first: Int, number: 
   decreases number
 
   last = rows.size - 1
-  if number >= last {
+  if number < last {
+    // Rounds is row 0, and no row before the last is a repeat.
+    prove rows[number] != rows[0] and is_row(rows[number], schedule, number)
+  } else {
+    prove rows_match(schedule, first + (number - last), last + (number - last))
     row_is_not_rounds(rows, schedule, first, first + number - last)
   }
 }
