@@ -57,7 +57,8 @@ int main(void) {
 ```
 
 Always make the call inside `bellproof_TRY`. Outside it, text that isn't UTF-8 or a lack of memory
-ends the whole program.
+ends the whole program. Ship dist/c/bellproof.licenses.txt with your program, since the library has
+some of Unicode's tables in it.
 
 A peal takes a few milliseconds. Time and memory keep in step with the size of the text and the number
 of rows. Every row is kept and there's no limit on their number, so set `heap.limit` to cap the
