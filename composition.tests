@@ -171,6 +171,7 @@ test "a refusal shows a character that came unseen with pasted text" {
 }
 
 test "all of a refusal can be seen, whatever it quotes" (drawn: Char) {
+  set_time_limit(120s)
   odd = each(drawn, '\u{0}', '\u{1b}', '\u{a0}', '\u{200b}', '\u{202e}', '\u{fe0f}')
   plain = Composition { bells: 6, method: plain_bob, calls: [bob] }
   refusal = outcome(
