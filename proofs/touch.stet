@@ -60,7 +60,7 @@ proof fn loop_has_no_rounds(rows: [Row], schedule: Schedule, first: Int) {
 proof fn row_is_not_rounds(rows: [Row], schedule: Schedule, first: Int, number: Int) {
   require follow(rows, schedule), all_differ(rows[..rows.size - 1])
   require every i, row in rows { is_row(row, schedule, i) }
-  require is_loop_from(rows, schedule, first), number > 0
+  require is_loop_from(rows, schedule, first), 0 < number <= Int.max_value()
   claim any place in 0..schedule.bells {
     bell_at(schedule.lead, schedule.calls, number, place) != place + 1
   }
