@@ -3,24 +3,11 @@
 ## Open questions
 SPEC.md doesn't settle these. Each says what the library does for now.
 
-- **Where does a composition end?** As in the tower: after the last call, the method goes on until
-  rounds comes up. A composition has no stated length, so the conductor should read the length in
-  the verdict.
-- **What if rounds comes up while calls are still to be made?** It fails. Ringing on would repeat
-  rounds, and stopping would pass something other than what was written.
-- **Should a false composition be rung to its end?** It isn't. The rows stop at the first one that
-  repeats, so only the first fault is shown.
-- **May a row be rung twice in a peal on few bells?** No. Ringers allow whole extents to be
-  repeated, as in 5040 changes of Minor, but SPEC.md says that no other row repeats. Prove each
-  extent by itself.
 - **Should text that isn't UTF-8 be refused like any other mistake?** It isn't. A Latin-1 × in a
   method stops the call, with no word of where it is. To refuse it, the C interface would have to
   take bytes in place of text, which changes its types.
 - **May a position come after a lead's number, as in `single@1 bob@H`?** No, though a conductor would
   know what it means. The later calls have to be given by their leads too. It could be allowed.
-- **Is a call made if rounds comes up partway through it?** Yes, once its first change is rung, even
-  if that's the same as the method's. So it may pass without reaching the call's position. The other
-  choice is `rounds_too_soon`, which would fail Grandsire that comes round on the 3 of a bob.
 
 ## Rules that must always hold
 1. A composition that passes starts and ends in rounds, and repeats no other row.
@@ -36,6 +23,12 @@ SPEC.md doesn't settle these. Each says what the library does for now.
 7. A composition that makes sense is never refused, even if it turns out to be false.
 
 ## Other rules
+- After the last call, the method goes on. A composition has no stated length.
+- Rounds with calls still to be made fails.
+- The rows stop at the first repeat, so only the first fault is shown.
+- No row may be rung twice, however few the bells. So each extent of a peal of Minor is proved by itself.
+- A call is made once its first change is rung, even if that's the same as the method's. So a touch
+  may pass without reaching its last call's position.
 - Every section of notation needs at least one change.
 - A refusal gives only the first mistake, looking at the bells, the method, the calls, the positions
   and the calling, in that order.
