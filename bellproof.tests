@@ -171,3 +171,50 @@ test "the furthest lead that can be counted is reported, and the next one is ref
     calling: "b@72057594037927937",
   }) fails Refusal { input: :calling, .. }
 }
+
+fn minor_by_positions(calling: Str) -> Report {
+  var composition = by_positions(6, "x16x16x16,12", calling)
+  composition.positions.push(Position { name: "T", bell: 1, place: 2 })
+  prove_composition(composition)
+}
+
+test "leads' numbers and positions can be mixed" {
+  report = minor_by_positions("bob@1 bob@H bob@W bob@H")
+  expect report.verdict is :passes and report.rows.size == 121
+  expect report.calls.map(call => call.spot.lead) == [1, 5, 6, 10]
+  expect report.calls.map(call => call.position else "none") == ["none", "H", "W", "H"]
+  expect minor_by_positions("bob@1 bob@H bob@6 bob@H").rows == report.rows
+}
+
+test "a failure gives a call at a lead and the position after it" {
+  expect minor_by_positions("single@1 bob@H").explanation == """
+    Fails: it never comes round, and 145326 is rung twice.
+    First at row 60 (change 12 of lead 5), after single in lead 1, bob at H in lead 5.
+    Again at row 120 (change 12 of lead 10), after single in lead 1, bob at H in lead 5.
+    """
+}
+
+test "a mixed calling is refused for an overlap, or a position that's out of reach" {
+  // Lead 6004799503160661 is the last one whose bob can be counted.
+  (before, word, reason) = each(
+    ("bob@1 bob@H ", "bob@3", "it would begin before the previous call is over"),
+    ("bob@1 ", "bob@T", "from here, that call never leaves bell 1 in place 2"),
+    ("bob@6004799503160661 ", "bob@H", "that position is too far off to count"),
+    ("bob@6004799503160661 ", "bob@T", "from here, that call never leaves bell 1 in place 2"),
+  )
+
+  expect minor_by_positions("{before}{word}") fails refusal
+    and refusal == Refusal {
+      input: :calling,
+      at: before.size,
+      explanation: "In the calling, at \"{word}\": {reason}.",
+    }
+}
+
+test "a position after a distant lead is found as if the band had rung on" {
+  expect minor_by_positions("bob@1000000000001 bob@H").explanation == """
+    Fails: it comes round too soon.
+    Rounds is at row 60 (change 12 of lead 5), with no calls before it.
+    Still to be called: bob in lead 1000000000001, bob at H in lead 1000000000005.
+    """
+}
