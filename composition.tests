@@ -90,7 +90,6 @@ test "a word that makes no sense is refused, with its place in the calling" {
     ("Bob@3", `there's no call named "Bob"`),
     ("bob@", `"" isn't a lead's number or a position's name`),
     ("bob@-3", `"-3" isn't a lead's number or a position's name`),
-    ("bob@H", "a position can't come after a lead's number"),
     ("bob@0", "leads count from 1"),
     ("bob@9223372036854775807", "that lead is too far off to count"),
     ("bob@99999999999999999999", "that lead is too far off to count"),

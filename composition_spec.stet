@@ -93,7 +93,6 @@ pub spec fn Composition.asks_for(
 
   position = @positions.first_where(each => each.name.bytes == target) else return false
   placed.position == position.name
-    and (every each in earlier { each.position is not none })
     and is_first_reached(position, placed, @offset(call), lead, earlier)
 }
 

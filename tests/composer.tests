@@ -90,8 +90,15 @@ fn compare(bells: Int, seed: Int) -> Text {
 
   // A position that never comes up is usually left out, so that callings can be long.
   most = if rng.chance(0.5) { 2 } else { 30 }
-  for index in 0..rng.between(0, most) {
+  for index in 0..rng.between(0, most) + rng.between(0, most) {
     kind = kinds[rng.below(kinds.size)]
+    if rng.chance(0.5) {
+      // Some waits are long enough for every bell to be back in its place more than once.
+      wait = rng.below(if rng.chance(0.05) { 3 * bells } else { 4 })
+      composition.calling.add("{band.call_after(kind, wait)} ")
+      continue
+    }
+
     position = Position {
       name: "P{index}",
       bell: rng.between(1, bells),
@@ -111,10 +118,6 @@ fn compare(bells: Int, seed: Int) -> Text {
 
       return "wrongly accepted"
     }
-  }
-
-  for _ in 0..rng.between(0, most) {
-    composition.calling.add("{band.call_after(kinds[rng.below(kinds.size)], rng.below(4))} ")
   }
 
   match band.expect_report(composition) {

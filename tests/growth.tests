@@ -35,6 +35,24 @@ test "many positions in a long lead are found quickly" {
   expect count_rows(composition, Limits { cpu: :total(3s) }) == 3
 }
 
+test "a position is found at once, however far off the lead before it is" {
+  // On 32 bells, plain hunt is back in rounds every 32 leads, and this call changes nothing.
+  gap = each(64, 32_000, 32_000_000_000_000)
+  composition = Composition {
+    bells: 32,
+    method: "x1",
+    calls: [Call { name: "b", notation: "1" }],
+    positions: [Position { name: "H", bell: 32, place: 32 }],
+    calling: List.filled_by(500, index => "b@{index * gap + 1} b@H").join(" "),
+  }
+
+  report =
+    tasks.isolated(limits: Limits { cpu: :total(200ms) }, () => prove_composition(composition))
+  for index in 0..500 {
+    expect report.calls[2 * index + 1].spot.lead == index * gap + 32
+  }
+}
+
 // Each part is either tiny or large, in every combination. It always comes round at row 2, and each
 // lead is a step of plain hunt, so that every position comes up.
 fn each_composition() -> Composition {

@@ -38,15 +38,11 @@ test "the library agrees with a slow ringer" (
   positions =
     List.filled_by(bells, at => Position { name: "P{at + 1}", bell: bells, place: at + 1 })
 
-  var band = Band(bells, lead), calling = "", has_number = false, is_refused = false
+  var band = Band(bells, lead), calling = "", is_refused = false
   for word in words {
     match word {
-      :after_leads(wait) => {
-        calling.add(" {band.call_after(kind, wait)}")
-        has_number = true
-      }
+      :after_leads(wait) => calling.add(" {band.call_after(kind, wait)}")
       :at_place(pick) => {
-        if has_number { continue }  // composition.tests has that refusal.
         position = positions[Int(pick) % bells]
         calling.add(" c@{position.name}")
         if not band.call_at(kind, position) { is_refused = true }

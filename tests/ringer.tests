@@ -145,5 +145,10 @@ pub fn Band.expect_report(edit self, composition: Composition) -> Verdict {
   expect (report.verdict, report.explanation) == @judge(first, last)
   if report.verdict is :never_comes_round(_) { expect not @rows[1..].has(@rows[0]) }
 
+  // It makes no difference if each position is replaced by the lead where it fell.
+  calling = report.calls.map(call => "{call.name}@{call.spot.lead}").join(" ")
+  by_leads = prove_composition(Composition { ..composition, calling })
+  expect by_leads.rows == report.rows and by_leads.verdict == report.verdict
+
   report.verdict
 }
