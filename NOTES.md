@@ -6,8 +6,6 @@ SPEC.md doesn't settle these. Each says what the library does for now.
 - **Should text that isn't UTF-8 be refused like any other mistake?** It isn't. A Latin-1 × in a
   method stops the call, with no word of where it is. To refuse it, the C interface would have to
   take bytes in place of text, which changes its types.
-- **May a position come after a lead's number, as in `single@1 bob@H`?** No, though a conductor would
-  know what it means. The later calls have to be given by their leads too. It could be allowed.
 
 ## Rules that must always hold
 1. A composition that passes starts and ends in rounds, and repeats no other row.
@@ -21,6 +19,8 @@ SPEC.md doesn't settle these. Each says what the library does for now.
 6. Notation that makes no sense for that many bells is refused with an explanation, and never
    guessed at.
 7. A composition that makes sense is never refused, even if it turns out to be false.
+8. A calling that isn't refused gives the same rows and verdict as that calling with each position
+   replaced by the lead where it fell.
 
 ## Other rules
 - After the last call, the method goes on. A composition has no stated length.
@@ -42,6 +42,8 @@ SPEC.md doesn't settle these. Each says what the library does for now.
 - A call never changes the length of a lead.
 - A position is judged at the row just after the call's last change. If plain leads would never
   bring it up, the calling is refused.
+- A position that falls after the touch has stopped is found as if the band had rung on. That's done
+  at once, however far off the call before it is.
 - A touch that `repeats` may never come round either. `never_comes_round` is only for a loop that
   runs from one appearance of the first repeated row to the other.
 - A call with 2^56 or more changes before it is refused as too far off to count.

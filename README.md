@@ -84,10 +84,12 @@ Stedman's calls fall at two points in the lead, so define one for each.
 
 **The calling** lists the calls in order, with spaces between. If it's empty, that's the plain course.
 
-- `bob@4` is a bob that begins in lead 4. Leads count from 1.
+- `bob@4` is a bob that begins in lead 4. Leads count from 1, at the start of the touch.
 - `bob@H` is a bob at the next chance where it leaves a certain bell in a certain place. The letters
-  differ from stage to stage, so you define each position. In Major, H is bell 8 in place 8. A
-  position can't come after a lead's number.
+  differ from stage to stage, so you define each position. In Major, H is bell 8 in place 8.
+
+The two may be mixed in any order, as in `bob@1 bob@H bob@6 bob@H`. A position's next chance is the
+first one after the previous call, however that call was placed.
 
 After the last call, the method goes on. The rows stop as soon as rounds or any other row comes up
 again, even partway through a lead or a call. A call counts as made once its first change is rung.

@@ -124,7 +124,7 @@ pub fn add_calls(edit schedule: Schedule, calling: Str, vocabulary: Vocabulary) 
   }
 
   plain = PlainLeads(schedule)
-  var row: Row? = rounds(schedule.bells), at = calling.bytes.skip(0, spaces)
+  var row = rounds(schedule.bells), at = calling.bytes.skip(0, spaces)
   proof spaces_are_skipped(calling.bytes, 0, at)
   while at < calling.size {
     invariant 0 <= at <= calling.size and (at == calling.size or not is_space(calling[at]))
@@ -135,9 +135,6 @@ pub fn add_calls(edit schedule: Schedule, calling: Str, vocabulary: Vocabulary) 
       schedule.calls,
       schedule.lead,
     )
-
-    // The row is known until a call is placed by a lead's number.
-    invariant (row is not none) == every call in schedule.calls { call.position is not none }
 
     end = at + (calling.bytes[at..].find_in(spaces) else calling.size - at)
     word = calling[at..end]
@@ -153,20 +150,17 @@ pub fn add_calls(edit schedule: Schedule, calling: Str, vocabulary: Vocabulary) 
 }
 
 // Adds the call that one word asks for. `row` is the row just after the previous call, and the
-// result is the row just after this one. That isn't worked out for a numbered lead, which could be
-// much further off than the touch will ever get.
+// result is the row just after this one.
 fn add_call(
   edit schedule: Schedule,
   word: Str,
   vocabulary: Vocabulary,
   plain: PlainLeads,
-  row: Row?,
-) -> Row? fails Mistake {
+  row: Row,
+) -> Row fails Mistake {
   proved require plain.are_of(schedule)
   proved require vocabulary.fits(schedule.bells), vocabulary.is_faithful(schedule)
-  proved require (row is not none) == every call in schedule.calls { call.position is not none }
-  require if row is some(known) { known.size == schedule.bells }
-  proved require if row is some(known) { is_row(known, schedule, schedule.end_of_calls()) }
+  proved require is_row(row, schedule, schedule.end_of_calls())
   spec earlier = old schedule.calls
   claim schedule.bells == old schedule.bells and schedule.lead == old schedule.lead
   claim if succeeds {
@@ -178,7 +172,6 @@ fn add_call(
         schedule.lead,
         earlier,
       )
-      and (result is not none) == every call in schedule.calls { call.position is not none }
   }
 
   claim if fails {
@@ -187,7 +180,7 @@ fn add_call(
     }
   }
 
-  claim if succeeds and result is some(next) { is_row(next, schedule, schedule.end_of_calls()) }
+  claim if succeeds { is_row(result, schedule, schedule.end_of_calls()) }
 
   (name, some(target)) = word.cut('@')
     else fail Mistake { reason: "write a call's name, an @, and where it falls" }
@@ -205,18 +198,21 @@ fn add_call(
     spelling_is_unique(written.notation.bytes, changes, call.changes, schedule.bells)
   }
 
-  if not target.is_empty() and target.bytes.all(byte => byte.is_digit()) {
-    start = start_in_lead(schedule, call, target)
-    schedule.add(PlacedCall { name, start, changes: call.changes })
-    return none
+  is_lead = not target.is_empty() and target.bytes.all(byte => byte.is_digit())
+  start = if is_lead {
+    start_in_lead(schedule, call, target)
+  } else {
+    position = vocabulary.positions.get(target)
+      else fail Mistake { reason: "\"{target}\" isn't a lead's number or a position's name" }
+
+    start_at_position(schedule, plain, call, position, row)
   }
 
-  position = vocabulary.positions.get(target)
-    else fail Mistake { reason: "\"{target}\" isn't a lead's number or a position's name" }
-
-  before = row else fail Mistake { reason: "a position can't come after a lead's number" }
-  (start, after) = start_at_position(schedule, plain, call, position, before)
-  schedule.add(PlacedCall { name, position: target, start, changes: call.changes })
+  end = schedule.end_of_calls()
+  before = plain.skip(schedule, row, end, start - end)
+  after = call.origins.map(origin => before[origin])
+  position_name: Text? = if is_lead { none } else { target }
+  schedule.add(PlacedCall { name, position: position_name, start, changes: call.changes })
   prove is_row(after, schedule, start + call.changes.size) by {
     prove every place, bell in after {
       bell == bell_at(schedule.lead, schedule.calls, start + call.changes.size, place)
@@ -257,38 +253,32 @@ fn start_in_lead(schedule: Schedule, call: KnownCall, digits: Str) -> ChangeNumb
 }
 
 // Goes on from the previous call, and tries this one in each lead. Returns the change at which it
-// begins, and the row that it leads to.
+// begins.
 fn start_at_position(
   schedule: Schedule,
   plain: PlainLeads,
   call: KnownCall,
   position: Position,
   from: Row,
-) -> (ChangeNumber, Row) fails Mistake {
+) -> ChangeNumber fails Mistake {
   require from.size == schedule.bells, 1 <= position.place <= schedule.bells
   proved require plain.are_of(schedule)
   proved require all_fit(call.changes, schedule.bells), call.offset < schedule.lead.size
   proved require is_row(from, schedule, schedule.end_of_calls())
   spec lead = schedule.lead
   spec calls = schedule.calls
-  claim if succeeds {
-    result.0 >= schedule.end_of_calls()
-      and result.1.size == schedule.bells
-      and every place, bell in result.1 {
-        bell == bell_at(lead, calls, result.0, origin_of(call.changes, place))
-      }
-  }
+  claim if succeeds { result >= schedule.end_of_calls() }
 
   // It finds the first chance, and only gives up if there would never be one that can be counted.
   claim if succeeds {
-    result.0 % lead.size == call.offset and position.is_reached(lead, calls, result.0, call.changes)
+    result % lead.size == call.offset and position.is_reached(lead, calls, result, call.changes)
   }
 
   claim every start: ChangeNumber {
     if start >= schedule.end_of_calls()
         and start % lead.size == call.offset
         and position.is_reached(lead, calls, start, call.changes) {
-      succeeds and result.0 <= start
+      succeeds and result <= start
     }
   }
 
@@ -307,11 +297,10 @@ fn start_at_position(
       }
     }
 
-    number = ChangeNumber.of(first + leads * schedule.lead.size)
-      else fail Mistake { reason: "that position is too far off to count" }
-
+    number = first + leads * schedule.lead.size
     if row[call.origins[position.place - 1]] == position.bell {
-      return (number, call.origins.map(origin => row[origin]))
+      return ChangeNumber.of(number)
+        else fail Mistake { reason: "that position is too far off to count" }
     }
 
     row = plain.skip(schedule, row, number, schedule.lead.size)

@@ -25,6 +25,12 @@ pub spec fn has_every_bell(row: [u8], bells: Int) -> Bool {
   }
 }
 
+pub spec fn has_no_bell_twice(bells: [u8]) -> Bool {
+  every a in 0..bells.size {
+    every b in 0..a { bells[a] != bells[b] }
+  }
+}
+
 // Each bell is where it was, or next to there. A swinging bell can't be moved any further.
 pub spec fn has_no_jumps(before: [u8], after: [u8]) -> Bool {
   every place, bell in after {

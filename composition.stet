@@ -28,7 +28,7 @@ pub data Composition {
   calls: List<Call> = [],
   positions: List<Position> = [],
   // Where the calls fall, in order: at leads, which count from 1, as in "bob@4 single@9", or at
-  // positions, as in "bob@W single@H". A position can't come after a lead's number.
+  // positions, as in "bob@W single@H". The two may be mixed in any order.
   calling: Text = "",
 }
 

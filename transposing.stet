@@ -1,16 +1,25 @@
 // Skips over plain ringing in one step, however many changes there are. As conductors do, it
 // transposes: the same changes move the bells between the same places, whichever bells they are.
 
-import ./change { Row, has_every_bell, rounds }
+import ./change { Row, has_every_bell, has_no_bell_twice, rounds }
+import ./cycles { cycle_of, is_cycle }
 import ./schedule { Schedule }
 import ./tracing { bell_at, bells_differ, is_row, origin_is_a_place, plain_changes, plain_origin }
 
-// The rows of a method's first two leads, so that a whole lead follows each point of the first.
-pub type PlainLeads { rows: List<Row>, method: ProofOnly<Schedule> }
+pub type PlainLeads {
+  // The rows of a method's first two leads, so that a whole lead follows each point of the first.
+  rows: List<Row>,
+  // For each place, the bells that take turns to be there as a lead begins.
+  cycles: List<List<u8>>,
+  method: ProofOnly<Schedule>,
+}
   claim @method.calls.is_empty() and @rows.size == 2 * @method.lead.size
   claim every number, row in @rows {
     is_row(row, @method, number) and has_every_bell(row, @method.bells)
   }
+
+  claim @cycles.size == @method.bells
+  claim every place, cycle in @cycles { is_cycle(cycle, @rows[@method.lead.size], place) }
 
 pub spec fn PlainLeads.are_of(self, schedule: Schedule) -> Bool {
   @method.bells == schedule.bells and @method.lead == schedule.lead
@@ -28,33 +37,51 @@ pub fn PlainLeads.new(method: Schedule) -> PlainLeads {
     rows.push(method.ring(number, rows[number]))
   }
 
-  PlainLeads { rows, method: proof_only(method) }
+  lead_head = rows[method.lead.size]
+  proof no_bell_is_twice(lead_head, method, method.lead.size)
+  cycles = List.filled_by(method.bells, place => cycle_of(lead_head, place))
+  PlainLeads { rows, cycles, method: proof_only(method) }
+}
+
+// Returns any row of the plain course, however far off it is.
+fn PlainLeads.row_at(self, number: Int) -> Row {
+  proved require number >= 0
+  claim is_row(result, @method, number)
+
+  lead_size = @rows.size / 2
+  (leads, at) = (number / lead_size, number % lead_size)
+  row = @rows[at].map(bell => {
+    cycle = @cycles[bell - 1]
+    cycle[leads % cycle.size]
+  })
+
+  prove every place, bell in @rows[at] {
+    row[place] == bell_at(@method.lead, @method.calls, number, place)
+  } by {
+    leads_are_alike(@method, leads, at, place)
+    bells_take_turns(@method, @rows[lead_size], @cycles[bell - 1], bell - 1, leads)
+  }
+
+  row
 }
 
 // Returns the row that's `count` changes after row `number`, once the calls are over.
 pub fn PlainLeads.skip(self, schedule: Schedule, row: [u8], number: Int, count: Int) -> Row {
   proved require @are_of(schedule), is_row(row, schedule, number)
-  proved require number >= schedule.end_of_calls(), 0 <= count <= schedule.lead.size
+  proved require number >= schedule.end_of_calls(), 0 <= count <= 1 << 56
   claim is_row(result, schedule, number + count)
 
   at = number % schedule.lead.size
   proof bells_move_alike(@method, schedule, number, count)
-  prove every a in 0..schedule.bells {
-    every b in 0..a { @rows[at][a] != @rows[at][b] }
-  } by {
-    bells_differ(@method, at, a, b)
-  }
-
-  transpose(row, @rows[at], @rows[at + count])
+  proof no_bell_is_twice(@rows[at], @method, at)
+  if @rows.get(at + count) is some(near) { return transpose(row, @rows[at], near) }
+  transpose(row, @rows[at], @row_at(at + count))
 }
 
 // Moves the bells of a row just as those of `from` have moved in `to`.
 fn transpose(row: [u8], from: [u8], to: [u8]) -> Row {
-  proved require has_every_bell(from, row.size), has_every_bell(to, row.size)
-  proved require every a in 0..from.size {
-    every b in 0..a { from[a] != from[b] }
-  }
-
+  proved require has_every_bell(from, row.size), has_no_bell_twice(from)
+  proved require to.size == row.size, every bell in to { 1 <= bell <= row.size }
   claim result.size == row.size and every place, bell in to {
     every source in 0..row.size {
       if from[source] == bell { result[place] == row[source] }
@@ -86,5 +113,46 @@ proof fn bells_move_alike(method: Schedule, schedule: Schedule, number: Int, cou
     origin_is_a_place(lead, schedule.bells, at, count, place)
     plain_changes(method, at, 0, count, place)
     plain_changes(schedule, at, number / lead.size, count, place)
+  }
+}
+
+proof fn no_bell_is_twice(row: [u8], schedule: Schedule, number: Int) {
+  require number >= 0, is_row(row, schedule, number)
+  claim has_no_bell_twice(row)
+
+  prove every a in 0..row.size {
+    every b in 0..a { row[a] != row[b] }
+  } by {
+    bells_differ(schedule, number, a, b)
+  }
+}
+
+// In each lead, the bell that begins in a place does what that place's own bell did in the first.
+proof fn leads_are_alike(method: Schedule, leads: Int, count: Int, place: Int) {
+  spec lead = method.lead
+  spec calls = method.calls
+
+  require calls.is_empty(), leads >= 0, count >= 0
+
+  claim bell_at(lead, calls, leads * lead.size + count, place)
+    == bell_at(lead, calls, leads * lead.size, bell_at(lead, calls, count, place) - 1)
+
+  plain_changes(method, 0, 0, count, place)
+  plain_changes(method, 0, leads, count, place)
+}
+
+proof fn bells_take_turns(method: Schedule, lead_head: [u8], cycle: [u8], place: Int, leads: Int) {
+  spec lead = method.lead
+
+  require method.calls.is_empty(), leads >= 0
+  require is_row(lead_head, method, lead.size), is_cycle(cycle, lead_head, place)
+
+  claim bell_at(lead, method.calls, leads * lead.size, place) == cycle[leads % cycle.size]
+
+  decreases leads
+
+  if leads > 0 {
+    bells_take_turns(method, lead_head, cycle, place, leads - 1)
+    leads_are_alike(method, 1, (leads - 1) * lead.size, place)
   }
 }
