@@ -48,3 +48,16 @@ check 0 'Passes: it comes round after 120 changes, at change 12 of lead 10, with
   6 x16x16x16,12 'b@W b@H b@W b@H' --call b 14 --position W 6 5 --position H 6 6
 
 check 2 "In the method, at character 3: there's no place 8 on 6 bells." 6 x18x18x18,12 ''
+
+check 2 "In the method, at character 4: the byte <0xD7> isn't part of a UTF-8 character." \
+  6 "$(printf 'x16\32716x16,12')" ''
+
+stray_space=$(printf 'bob@1 bob@2\240bob@3')
+check 2 "In the calling, at \"bob@2<0xA0>bob@3\": \"2<0xA0>bob@3\" isn't a lead's number or a position's name." \
+  6 x16x16x16,12 "$stray_space" --call bob 14
+check 2 "In the method, at character 3: there's no place 8 on 6 bells." 6 x18x18x18,12 "$stray_space" --call bob 14
+
+check 2 'In the call "é<0xE2><0x80>": a name has to be written in UTF-8.' \
+  6 x16x16x16,12 '' --call bob 14 --call single 1234 --call "$(printf 'é\342\200')" 14
+check 0 'Passes: it comes round after 60 changes, at change 12 of lead 5, with no row repeated.' \
+  6 x16x16x16,12 '' --call bob 14 --call single 1234 --call é 14

@@ -89,16 +89,20 @@ static void test_a_refusal_points_at_the_input(void) {
   bellproof_drop_Refusal(&result.failed);
 }
 
+static void test_a_stray_byte_is_refused_outside_try(void) {
+  bellproof_Composition latin1 = {.bells = 6, .method = text("x16\xD7" "16x16,12")};
+  bellproof_ReportOrRefusal result = bellproof_prove_composition(&latin1);
+  EXPECT(result.kind == bellproof_ReportOrRefusal_failed);
+  EXPECT(result.failed.input.kind == bellproof_Input_method);
+  EXPECT(result.failed.at.is_some && result.failed.at.value == 3);
+  bellproof_drop_Refusal(&result.failed);
+}
+
 static void test_the_caller_outlives_a_stopped_call(void) {
   bellproof_Composition peal = cambridge_major(middletons_peal);
   bellproof_Heap small = {.limit = 100000};
   EXPECT(bellproof_TRY(&small, bellproof_prove_composition(&peal)) == bellproof_OUT_OF_MEMORY);
   bellproof_free_heap(&small);
-
-  bellproof_Composition not_utf8 = cambridge_major("b@\xff");
-  bellproof_Heap heap = {0};
-  EXPECT(bellproof_TRY(&heap, bellproof_prove_composition(&not_utf8)) == bellproof_PANICKED);
-  bellproof_free_heap(&heap);
 }
 
 // Plain changes ring every row by swapping one pair at a time. The last bell hunts from end to end,
@@ -140,6 +144,7 @@ int main(int argc, char **argv) {
   test_threads_can_prove_at_once();
   test_a_failure_points_at_rows_and_calls();
   test_a_refusal_points_at_the_input();
+  test_a_stray_byte_is_refused_outside_try();
   test_the_caller_outlives_a_stopped_call();
   test_every_row_can_be_rung(argc > 1 ? atoi(argv[1]) : 9);
 }
