@@ -98,6 +98,61 @@ static void test_a_stray_byte_is_refused_outside_try(void) {
   bellproof_drop_Refusal(&result.failed);
 }
 
+enum { NOWHERE = -1 };
+
+static void expect_refusal(bellproof_Composition composition, int input, int at, const char *quoted) {
+  bellproof_ReportOrRefusal result = bellproof_prove_composition(&composition);
+  EXPECT(result.kind == bellproof_ReportOrRefusal_failed && result.failed.input.kind == input);
+  EXPECT((result.failed.at.is_some ? result.failed.at.value : NOWHERE) == at);
+
+  char words[1000];
+  snprintf(words, sizeof words, "%.*s", (int)result.failed.explanation.size, result.failed.explanation.data);
+  EXPECT(strstr(words, quoted));
+  bellproof_drop_Refusal(&result.failed);
+}
+
+// Puts these bytes, none of which is part of a character, into each of a composition's texts.
+static void expect_refused_everywhere(const char *stray) {
+  char first[8], all[40] = "", notation[20], name[20], shown[80], calling[40];
+  sprintf(first, "<0x%02X>", (uint8_t)stray[0]);
+  for (const char *byte = stray; *byte; byte++) sprintf(all + strlen(all), "<0x%02X>", (uint8_t)*byte);
+  sprintf(notation, "x1%s4", stray);
+  sprintf(name, "é%s\u00A0🔔", stray);
+  sprintf(shown, "\"é%s<U+00A0>🔔\"", all);
+
+  expect_refusal((bellproof_Composition){.bells = 8, .method = text(notation)}, bellproof_Input_method, 2, first);
+
+  bellproof_Composition touch = cambridge_major("");
+  touch.calls.data = &(bellproof_Call){.name = text("b"), .notation = text(notation)};
+  expect_refusal(touch, bellproof_Input_call, 2, first);
+  touch.calls.data->name = text(name);
+  expect_refusal(touch, bellproof_Input_call, 2, shown);
+  touch.calls.data->notation = text("14");
+  expect_refusal(touch, bellproof_Input_call, NOWHERE, shown);
+
+  touch = cambridge_major("");
+  touch.positions = (bellproof_PositionList){&(bellproof_Position){.name = text(name), .bell = 8, .place = 8}, 1, 0};
+  expect_refusal(touch, bellproof_Input_position, NOWHERE, shown);
+
+  const char *callings[] = {"b@H %s", "b@H %s@9", "b@H b@%s"};
+  for (int i = 0; i < 3; i++) {
+    sprintf(calling, callings[i], name);
+    expect_refusal(cambridge_major(calling), bellproof_Input_calling, 4, shown);
+  }
+}
+
+static void test_every_kind_of_stray_byte_is_refused_in_every_text(void) {
+  for (int byte = 0x80; byte <= 0xFF; byte++) expect_refused_everywhere((char[]){(char)byte, 0});
+
+  const char *sequences[] = {
+      "\xE2\x80",         "\xF0\x9F\x94",                              // Cut short
+      "\xC0\x80",         "\xE0\x9F\xBF",         "\xF0\x8F\xBF\xBF",  // Longer than they need to be
+      "\xED\xA0\x80",     "\xED\xBF\xBF",                              // Surrogates
+      "\xF4\x90\x80\x80", "\xF8\x88\x80\x80\x80",                      // Beyond Unicode
+  };
+  for (size_t i = 0; i < sizeof sequences / sizeof *sequences; i++) expect_refused_everywhere(sequences[i]);
+}
+
 static void test_the_caller_outlives_a_stopped_call(void) {
   bellproof_Composition peal = cambridge_major(middletons_peal);
   bellproof_Heap small = {.limit = 100000};
@@ -145,6 +200,7 @@ int main(int argc, char **argv) {
   test_a_failure_points_at_rows_and_calls();
   test_a_refusal_points_at_the_input();
   test_a_stray_byte_is_refused_outside_try();
+  test_every_kind_of_stray_byte_is_refused_in_every_text();
   test_the_caller_outlives_a_stopped_call();
   test_every_row_can_be_rung(argc > 1 ? atoi(argv[1]) : 9);
 }
