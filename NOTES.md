@@ -1,12 +1,5 @@
 # Notes
 
-## Open questions
-SPEC.md doesn't settle these. Each says what the library does for now.
-
-- **Should text that isn't UTF-8 be refused like any other mistake?** It isn't. A Latin-1 × in a
-  method stops the call, with no word of where it is. To refuse it, the C interface would have to
-  take bytes in place of text, which changes its types.
-
 ## Rules that must always hold
 1. A composition that passes starts and ends in rounds, and repeats no other row.
 2. A composition that comes round with all its calls made, and no row repeated, passes, even if
@@ -21,6 +14,8 @@ SPEC.md doesn't settle these. Each says what the library does for now.
 7. A composition that makes sense is never refused, even if it turns out to be false.
 8. A calling that isn't refused gives the same rows and verdict as that calling with each position
    replaced by the lead where it fell.
+9. Whatever bytes its texts hold, a composition gets a report or a refusal with an explanation, so
+   long as memory lasts. Text that comes back is always UTF-8.
 
 ## Other rules
 - After the last call, the method goes on. A composition has no stated length.
@@ -33,8 +28,11 @@ SPEC.md doesn't settle these. Each says what the library does for now.
 - A refusal gives only the first mistake, looking at the bells, the method, the calls, the positions
   and the calling, in that order.
 - A refusal writes a character that can't be seen, such as a no-break space, as `<U+00A0>`.
+- A byte that isn't part of a UTF-8 character takes its turn among the other mistakes. In notation,
+  `at` is that byte. In the calling, it's the start of the word. For a name, it's none.
 - Every call and position is checked, even one that the calling doesn't use.
-- Names are single words without an @, and their case matters. A position's can't begin with a digit.
+- Names are single words of UTF-8 without an @, and their case matters. A position's can't begin
+  with a digit.
 - A tab or a line break counts as a space, in notation, names and the calling.
 - A call's `starts_at` has to be one of the lead's changes. Without it, the call can't be longer than
   a lead.

@@ -35,7 +35,7 @@ There's one function, and dist/c/bellproof.h describes its types. Build this as 
 #include <string.h>
 #include "bellproof.h"
 
-static bellproof_Text text(const char *s) { return (bellproof_Text){s, strlen(s), 0}; }
+static bellproof_U8List text(const char *s) { return (bellproof_U8List){(uint8_t *)s, strlen(s), 0}; }
 
 int main(void) {
   bellproof_Call bob = {.name = text("bob"), .notation = text("14")};
@@ -45,7 +45,7 @@ int main(void) {
   bellproof_Heap heap = {0};
   bellproof_ReportOrRefusal result;
   if (bellproof_TRY(&heap, result = bellproof_prove_composition(&touch)) != bellproof_RETURNED) {
-    puts(bellproof_stopped());  // Memory ran out, or some text wasn't UTF-8.
+    puts(bellproof_stopped());  // Memory ran out.
   } else {
     // result.ok also has the rows, the calls, and the verdict as data.
     bool is_refused = result.kind == bellproof_ReportOrRefusal_failed;
@@ -56,9 +56,11 @@ int main(void) {
 }
 ```
 
-Always make the call inside `bellproof_TRY`. Outside it, text that isn't UTF-8 or a lack of memory
-ends the whole program. Ship dist/c/bellproof.licenses.txt with your program, since the library has
-some of Unicode's tables in it.
+Your texts go in as bytes, which the library only reads. A byte that isn't part of a UTF-8 character
+is refused like any other mistake, and quoted as `<0xD7>`. Text that comes back is always UTF-8.
+
+Make the call inside `bellproof_TRY`. Outside it, a lack of memory ends the whole program. Ship
+dist/c/bellproof.licenses.txt with your program, since the library has some of Unicode's tables in it.
 
 A peal takes a few milliseconds. Time and memory keep in step with the size of the text and the number
 of rows. Every row is kept and there's no limit on their number, so set `heap.limit` to cap the
@@ -119,7 +121,7 @@ For every one that isn't refused:
   That covers every symbol, implied places and mirroring, on 2 to 33 bells. What's written never has
   two meanings.
 - Each call falls in the lead that's named, or at the first chance where it leaves the position's
-  bell in its place.
+  bell in its place. That's so however leads and positions are mixed, and however far off they are.
 - If it passes, its rows start and end in rounds, and no other row is repeated.
 - It passes whenever rounds comes up before any other repeat and with every call made, anywhere in a lead.
 - Every bell sounds once in each row, and never moves more than one place at a time.
@@ -130,19 +132,17 @@ For every one that isn't refused:
 - A repeat is `never_comes_round` just when no call is left and the rows between would go on forever.
   The band would then never reach rounds, however long it rang.
 
-Proving a composition always comes to an end, and no index or sum goes out of range.
+Whatever bytes the texts hold, proving a composition comes to an end and never panics. It gives a
+report, or a refusal whose explanation isn't empty.
 
 The proofs stop at the C boundary, and say nothing of a call that runs out of memory, or of how long
 one takes.
 
-## What's checked as it runs
-
-Text from C has to be UTF-8. One assumption is checked too, that the places read so far were ASCII.
-If either fails, the call stops.
-
 ## What's only tested
 
-- The words of a refusal, and that it gives the first fault when one piece of notation has several.
+- The words of a refusal, including how it quotes a stray byte, and that it gives the first fault when
+  one piece of notation has several.
+- That replacing each position by the lead where it fell gives the same rows and verdict.
 - The lead and change that a pass gives after its length.
 - That time and memory keep in step with the text.
 - The C interface, calls from several threads, and the C caller.

@@ -1,6 +1,7 @@
 // Expands a change ringing method and a conductor's calls into rows, and says whether they work.
 
-must only panic explicitly
+// Whatever bytes the caller passes, it gets a report or a refusal, so long as memory lasts.
+must not panic
 
 import ./change { is_rounds }
 import ./composition { Composition, Refusal, positions_are_reached }

@@ -11,13 +11,13 @@ fn plain_bob_minor(calling: Str) -> Report {
     bells: 6,
     method: "x16x16x16,12",
     calls: bob_and_single,
-    calling,
+    calling: calling.bytes,
   })
 }
 
 fn grandsire_doubles(calling: Str) -> Report {
   calls: List<Call> = [Call { name: "b", notation: "3.1" }, Call { name: "s", notation: "3.123" }]
-  prove_composition(Composition { bells: 5, method: "3,1.5.1.5.1", calls, calling })
+  prove_composition(Composition { bells: 5, method: "3,1.5.1.5.1", calls, calling: calling.bytes })
 }
 
 // Returns how many changes a composition has, if it passes.
@@ -36,7 +36,7 @@ test "plain courses have their well-known lengths" {
     (33, "Z.1", 66),                                             // Plain hunt
   )
 
-  expect length(Composition { bells, method }) == changes
+  expect length(Composition { bells, method: method.bytes }) == changes
 }
 
 test "Grandsire Doubles, whose calls have two changes, gives all 120 rows" {
@@ -114,7 +114,13 @@ fn by_positions(bells: Int, method: Str, calling: Str) -> Composition {
     Position { name: "H", bell: bells, place: bells },
   ]
 
-  Composition { bells, method, calls: bob_and_single, positions, calling }
+  Composition {
+    bells,
+    method: method.bytes,
+    calls: bob_and_single,
+    positions,
+    calling: calling.bytes,
+  }
 }
 
 const cambridge_major = "x38x14x1258x36x14x58x16x78,12"

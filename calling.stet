@@ -8,6 +8,7 @@ import ./composition {
 }
 import ./notation { spelling_is_unique }
 import ./notation_spec { spells }
+import ./quoting { quote }
 import ./schedule { ChangeNumber, PlacedCall, Schedule }
 import ./tracing {
   bell_at, call_is_rung, is_row, origin_is_a_place, origin_is_in_row, origin_of, plain_changes,
@@ -41,7 +42,7 @@ pub fn KnownCall.new(bells: Stage, offset: Size, take changes: List<Change>) -> 
 // is bell 8 in place 8, and Wrong is bell 8 in place 7.
 pub data Position {
   // What the calling knows it by, such as "H". It can't have spaces or an @, or begin with a digit.
-  name: Text,
+  name: List<u8>,
   bell: Int,
   place: Int,
 }
@@ -59,8 +60,8 @@ pub spec fn Position.is_reached(
 
 // What the names in a calling stand for.
 pub data Vocabulary {
-  calls: Map<Text, KnownCall>,
-  positions: Map<Text, Position>,
+  calls: Map<List<u8>, KnownCall>,
+  positions: Map<List<u8>, Position>,
   // The composition that defines them.
   source: ProofOnly<Composition>,
 }
@@ -84,25 +85,26 @@ spec fn Vocabulary.is_faithful(self, schedule: Schedule) -> Bool {
 pub data Mistake { reason: Text }
 
 // `at` counts bytes from the start of the calling.
-pub data BadWord { at: Size, word: Text, reason: Text }
+pub data BadWord { at: Size, word: List<u8>, reason: Text }
 
 const spaces = ascii_set(" \t\r\n")
 
-// Refuses a name that a calling couldn't refer to.
-pub fn check_name(name: Str, is_taken: Bool) fails Mistake {
-  claim succeeds == (is_name(name.bytes) and not is_taken)
+// Refuses a name that a calling couldn't refer to, or a report couldn't give.
+pub fn check_name(name: [u8], is_taken: Bool) fails Mistake {
+  claim succeeds == (is_name(name) and not is_taken)
 
   if name.is_empty() or name.has('@') or name.find_in(spaces) is not none {
     fail Mistake { reason: "a name has to be one word, with no @" }
   }
 
+  if name.utf8() is none { fail Mistake { reason: "a name has to be written in UTF-8" } }
   if is_taken { fail Mistake { reason: "that name is used twice" } }
 }
 
-pub fn add_calls(edit schedule: Schedule, calling: Str, vocabulary: Vocabulary) fails BadWord {
+pub fn add_calls(edit schedule: Schedule, calling: [u8], vocabulary: Vocabulary) fails BadWord {
   proved require vocabulary.fits(schedule.bells), schedule.calls.is_empty()
   proved require vocabulary.is_faithful(schedule)
-  spec words = words_of(calling.bytes)
+  spec words = words_of(calling)
   claim schedule.bells == old schedule.bells and schedule.lead == old schedule.lead
   claim schedule.calls.size <= words.size
     and vocabulary.source.asks_for_all(words[..schedule.calls.size], schedule.calls, schedule.lead)
@@ -112,7 +114,7 @@ pub fn add_calls(edit schedule: Schedule, calling: Str, vocabulary: Vocabulary) 
   claim if fails bad {
     bad.at < calling.size
       and not is_space(calling[bad.at])
-      and words_of(calling.bytes[bad.at..]) == words[schedule.calls.size..]
+      and words_of(calling[bad.at..]) == words[schedule.calls.size..]
       and every call: PlacedCall {
         not vocabulary.source.asks_for(
           words[schedule.calls.size],
@@ -124,28 +126,28 @@ pub fn add_calls(edit schedule: Schedule, calling: Str, vocabulary: Vocabulary) 
   }
 
   plain = PlainLeads(schedule)
-  var row = rounds(schedule.bells), at = calling.bytes.skip(0, spaces)
-  proof spaces_are_skipped(calling.bytes, 0, at)
+  var row = rounds(schedule.bells), at = calling.skip(0, spaces)
+  proof spaces_are_skipped(calling, 0, at)
   while at < calling.size {
     invariant 0 <= at <= calling.size and (at == calling.size or not is_space(calling[at]))
     invariant schedule.calls.size <= words.size
-      and words[schedule.calls.size..] == words_of(calling.bytes[at..])
+      and words[schedule.calls.size..] == words_of(calling[at..])
     invariant vocabulary.source.asks_for_all(
       words[..schedule.calls.size],
       schedule.calls,
       schedule.lead,
     )
 
-    end = at + (calling.bytes[at..].find_in(spaces) else calling.size - at)
+    end = at + (calling[at..].find_in(spaces) else calling.size - at)
     word = calling[at..end]
-    prove words_of(calling.bytes[at..]) == [word.bytes] + words_of(calling.bytes[end..])
-    prove words[schedule.calls.size] == word.bytes
+    prove words_of(calling[at..]) == [word] + words_of(calling[end..])
+    prove words[schedule.calls.size] == word
     row = add_call(edit schedule, word, vocabulary, plain, row) catch e {
       fail BadWord { at, word, reason: e.reason }
     }
 
-    at = calling.bytes.skip(end, spaces)
-    proof spaces_are_skipped(calling.bytes, end, at)
+    at = calling.skip(end, spaces)
+    proof spaces_are_skipped(calling, end, at)
   }
 }
 
@@ -153,7 +155,7 @@ pub fn add_calls(edit schedule: Schedule, calling: Str, vocabulary: Vocabulary) 
 // result is the row just after this one.
 fn add_call(
   edit schedule: Schedule,
-  word: Str,
+  word: [u8],
   vocabulary: Vocabulary,
   plain: PlainLeads,
   row: Row,
@@ -166,17 +168,12 @@ fn add_call(
   claim if succeeds {
     schedule.calls.size == earlier.size + 1
       and schedule.calls[..earlier.size] == earlier
-      and vocabulary.source.asks_for(
-        word.bytes,
-        schedule.calls[earlier.size],
-        schedule.lead,
-        earlier,
-      )
+      and vocabulary.source.asks_for(word, schedule.calls[earlier.size], schedule.lead, earlier)
   }
 
   claim if fails {
     schedule.calls == earlier and every placed: PlacedCall {
-      not vocabulary.source.asks_for(word.bytes, placed, schedule.lead, earlier)
+      not vocabulary.source.asks_for(word, placed, schedule.lead, earlier)
     }
   }
 
@@ -185,25 +182,26 @@ fn add_call(
   (name, some(target)) = word.cut('@')
     else fail Mistake { reason: "write a call's name, an @, and where it falls" }
 
-  call = vocabulary.calls.get(name) else fail Mistake { reason: "there's no call named \"{name}\"" }
+  call = vocabulary.calls.get(name)
+    else fail Mistake { reason: "there's no call named \"{quote(name)}\"" }
 
   // Those are the only changes that the call's notation could mean.
   prove every changes: List<Change> {
     every written in vocabulary.source.calls {
-      if written.name == name and spells(written.notation.bytes, changes, schedule.bells) {
+      if written.name == name and spells(written.notation, changes, schedule.bells) {
         changes == call.changes
       }
     }
   } by {
-    spelling_is_unique(written.notation.bytes, changes, call.changes, schedule.bells)
+    spelling_is_unique(written.notation, changes, call.changes, schedule.bells)
   }
 
-  is_lead = not target.is_empty() and target.bytes.all(byte => byte.is_digit())
+  is_lead = not target.is_empty() and target.all(byte => byte.is_digit())
   start = if is_lead {
     start_in_lead(schedule, call, target)
   } else {
     position = vocabulary.positions.get(target)
-      else fail Mistake { reason: "\"{target}\" isn't a lead's number or a position's name" }
+      else fail Mistake { reason: "\"{quote(target)}\" isn't a lead's number or a position's name" }
 
     start_at_position(schedule, plain, call, position, row)
   }
@@ -211,8 +209,16 @@ fn add_call(
   end = schedule.end_of_calls()
   before = plain.skip(schedule, row, end, start - end)
   after = call.origins.map(origin => before[origin])
-  position_name: Text? = if is_lead { none } else { target }
-  schedule.add(PlacedCall { name, position: position_name, start, changes: call.changes })
+
+  // Both names were found among those that were checked, so they're UTF-8 and nothing is lost.
+  position_name: Text? = if is_lead { none } else { target.utf8_lossy() }
+  schedule.add(PlacedCall {
+    name: name.utf8_lossy(),
+    position: position_name,
+    start,
+    changes: call.changes,
+  })
+
   prove is_row(after, schedule, start + call.changes.size) by {
     prove every place, bell in after {
       bell == bell_at(schedule.lead, schedule.calls, start + call.changes.size, place)
@@ -224,18 +230,18 @@ fn add_call(
   after
 }
 
-fn start_in_lead(schedule: Schedule, call: KnownCall, digits: Str) -> ChangeNumber fails Mistake {
-  proved require is_number(digits.bytes), call.offset < schedule.lead.size
+fn start_in_lead(schedule: Schedule, call: KnownCall, digits: [u8]) -> ChangeNumber fails Mistake {
+  proved require is_number(digits), call.offset < schedule.lead.size
   claim if succeeds {
     result >= schedule.end_of_calls()
       and result % schedule.lead.size == call.offset
-      and parsed_int(digits.bytes) == result / schedule.lead.size + 1
+      and parsed_int(digits) == result / schedule.lead.size + 1
   }
 
   claim every start: ChangeNumber {
     if start >= schedule.end_of_calls()
         and start % schedule.lead.size == call.offset
-        and parsed_int(digits.bytes) == start / schedule.lead.size + 1 {
+        and parsed_int(digits) == start / schedule.lead.size + 1 {
       succeeds
     }
   }

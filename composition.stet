@@ -9,27 +9,29 @@ import ./change { Change, Stage, all_fit, max_bells }
 import ./notation { spelling_is_unique }
 import ./tracing { bell_at, call_is_rung, is_row, origin_of }
 import ./notation_spec { points_to_fault, makes_sense, rung_words, spells }
+import ./quoting { quote }
 import ./schedule { ChangeNumber, PlacedCall, Schedule }
 
 // What a call changes.
 pub data Call {
   // What the calling knows it by, such as "bob". It can't have spaces or an @.
-  name: Text,
+  name: List<u8>,
   // The changes that are rung in place of as many of the method's, such as "14".
-  notation: Text,
+  notation: List<u8>,
   // The change of the lead, from 1, at which it begins. If none, it finishes with the lead.
   starts_at: Int? = none,
 }
 
+// Its texts may hold any bytes, and it's refused if they aren't UTF-8.
 pub data Composition {
   bells: Int,
   // One lead in place notation, such as "x16x16x16,12".
-  method: Text,
+  method: List<u8>,
   calls: List<Call> = [],
   positions: List<Position> = [],
   // Where the calls fall, in order: at leads, which count from 1, as in "bob@4 single@9", or at
   // positions, as in "bob@W single@H". The two may be mixed in any order.
-  calling: Text = "",
+  calling: List<u8> = "",
 }
 
 // A part of a composition. A number is an index into its list.
@@ -41,12 +43,16 @@ pub data Refusal {
   // How many bytes into the notation or the calling the fault is, if it's in one of those.
   at: Int? = none,
   explanation: Text,
-}
+} where not explanation.is_empty()
 
 // The words may quote pasted text, so any character that a reader couldn't see is given by number.
 fn Refusal.new(input: Input, words: Str, at: Int? = none) -> Refusal {
+  proved require not words.is_empty()
+
   var explanation = ""
   for symbol in words.chars {
+    invariant _rest.size == words.size or not explanation.is_empty()
+
     if unicode.is_printable(symbol) and not unicode.is_default_ignorable(symbol) {
       explanation.push_char(symbol)
     } else {
@@ -73,20 +79,20 @@ pub fn Composition.schedule(self) -> Schedule fails Refusal {
   }
 
   add_calls(edit schedule, @calling, vocabulary) catch e {
-    spec words = words_of(@calling.bytes)
+    spec words = words_of(@calling)
     proof calling_is_stuck(self, schedule, words)
     proof calling_is_stuck(self, schedule, words[..schedule.calls.size + 1])
-    fail Refusal(:calling, "In the calling, at \"{e.word}\": {e.reason}.", e.at)
+    fail Refusal(:calling, "In the calling, at \"{quote(e.word)}\": {e.reason}.", e.at)
   }
 
   schedule
 }
 
-fn read_notation(text: Str, bells: Stage, input: Input, title: Str) -> List<Change> fails Refusal {
-  claim succeeds == makes_sense(text.bytes, bells)
-  claim if succeeds { all_fit(result, bells) and spells(text.bytes, result, bells) }
+fn read_notation(text: [u8], bells: Stage, input: Input, title: Str) -> List<Change> fails Refusal {
+  claim succeeds == makes_sense(text, bells)
+  claim if succeeds { all_fit(result, bells) and spells(text, result, bells) }
   claim if fails refusal {
-    refusal.input == input and points_to_fault(text.bytes, bells, refusal.at)
+    refusal.input == input and points_to_fault(text, bells, refusal.at)
   }
 
   notation.parse(text, bells) catch e {
@@ -95,7 +101,7 @@ fn read_notation(text: Str, bells: Stage, input: Input, title: Str) -> List<Chan
 }
 
 // The map has the first `count` calls, as they were written, and nothing else.
-pub spec fn Composition.knows_calls(self, known: Map<Text, KnownCall>, count: Int) -> Bool {
+pub spec fn Composition.knows_calls(self, known: Map<List<u8>, KnownCall>, count: Int) -> Bool {
   0 <= count <= @calls.size
     and (every name, _ in known {
       any i in 0..count { @calls[i].name == name }
@@ -103,11 +109,11 @@ pub spec fn Composition.knows_calls(self, known: Map<Text, KnownCall>, count: In
     and every i in 0..count {
       known.get(@calls[i].name) is some(call)
         and call.offset == @offset(@calls[i])
-        and spells(@calls[i].notation.bytes, call.changes, @bells)
+        and spells(@calls[i].notation, call.changes, @bells)
     }
 }
 
-pub spec fn Composition.knows_positions(self, known: Map<Text, Position>, count: Int) -> Bool {
+pub spec fn Composition.knows_positions(self, known: Map<List<u8>, Position>, count: Int) -> Bool {
   0 <= count <= @positions.size
     and (every name, _ in known {
       any i in 0..count { @positions[i].name == name }
@@ -116,8 +122,8 @@ pub spec fn Composition.knows_positions(self, known: Map<Text, Position>, count:
 }
 
 // Every call is read, used or not, so that a mistake in one shows before it's needed.
-fn Composition.read_calls(self, schedule: Schedule) -> Map<Text, KnownCall> fails Refusal {
-  proved require schedule.bells == @bells, schedule.lead.size == rung_words(@method.bytes).size
+fn Composition.read_calls(self, schedule: Schedule) -> Map<List<u8>, KnownCall> fails Refusal {
+  proved require schedule.bells == @bells, schedule.lead.size == rung_words(@method).size
   claim if succeeds {
     @has_sound_calls(@calls.size) and @knows_calls(result, @calls.size)
   }
@@ -132,11 +138,11 @@ fn Composition.read_calls(self, schedule: Schedule) -> Map<Text, KnownCall> fail
     refusal.input is :call(index) and @is_first_bad_call(index, refusal.at)
   }
 
-  var known = Map<Text, KnownCall>()
+  var known = Map<List<u8>, KnownCall>()
   for index, call in @calls {
     invariant @has_sound_calls(index) and @knows_calls(known, index)
 
-    title = "the call \"{call.name}\""
+    title = "the call \"{quote(call.name)}\""
     changes = read_notation(call.notation, schedule.bells, :call(index), title)
     offset = {
       check_name(call.name, known.has(call.name))
@@ -161,7 +167,7 @@ fn offset_of(starts_at: Int?, call_size: Size, lead_size: Size) -> Size fails Mi
     else fail Mistake { reason: "it has {call_size} changes, but a lead only has {lead_size}" }
 }
 
-fn Composition.read_positions(self, bells: Stage) -> Map<Text, Position> fails Refusal {
+fn Composition.read_positions(self, bells: Stage) -> Map<List<u8>, Position> fails Refusal {
   proved require bells == @bells
   claim if succeeds {
     @has_sound_positions(@positions.size) and @knows_positions(result, @positions.size)
@@ -175,7 +181,7 @@ fn Composition.read_positions(self, bells: Stage) -> Map<Text, Position> fails R
     refusal.input is :position(index) and @is_first_bad_position(index) and refusal.at is none
   }
 
-  var known = Map<Text, Position>()
+  var known = Map<List<u8>, Position>()
   for index, position in @positions {
     invariant @has_sound_positions(index) and @knows_positions(known, index)
 
@@ -183,7 +189,7 @@ fn Composition.read_positions(self, bells: Stage) -> Map<Text, Position> fails R
       check_name(position.name, known.has(position.name))
       check_position(position, bells)
     } catch e {
-      fail Refusal(:position(index), "In the position \"{position.name}\": {e.reason}.")
+      fail Refusal(:position(index), "In the position \"{quote(position.name)}\": {e.reason}.")
     }
 
     known[position.name] = position
@@ -193,7 +199,7 @@ fn Composition.read_positions(self, bells: Stage) -> Map<Text, Position> fails R
 }
 
 fn check_position(position: Position, bells: Stage) fails Mistake {
-  if position.name.bytes.first() is some('0'..='9') {
+  if position.name.first() is some('0'..='9') {
     fail Mistake { reason: "a name that begins with a digit would be taken for a lead's number" }
   }
 

@@ -34,7 +34,7 @@ fn place(calling: Str) -> Text {
     method: plain_bob,
     calls: usual_calls,
     positions: usual_positions,
-    calling,
+    calling: calling.bytes,
   })
 }
 
@@ -57,9 +57,16 @@ test "a position is found even in the last lead of the longest course" {
   bells = each(3..=max_bells)
   back = symbols[bells - 1..bells]
   (first, second) = if bells % 2 == 0 { ("x", "1{back}") } else { (back, "1") }
-  calls: List<Call> = [Call { name: "p", notation: second }]
+  calls: List<Call> = [Call { name: "p", notation: second.bytes }]
   positions: List<Position> = [Position { name: "H", bell: bells, place: bells }]
-  hunt = Composition { bells, method: "{first}.{second}", calls, positions, calling: "p@H p@H" }
+  hunt = Composition {
+    bells,
+    method: "{first}.{second}".bytes,
+    calls,
+    positions,
+    calling: "p@H p@H",
+  }
+
   expect outcome(hunt) == "p={2 * bells - 1} p={4 * bells - 1}"
 }
 
@@ -81,7 +88,7 @@ test "a position that makes no sense is refused" {
   )
 
   expect outcome(Composition { bells: 6, method: plain_bob, positions: [home, position] })
-    == "position(1) -1: In the position \"{position.name}\": {reason}."
+    == "position(1) -1: In the position \"{position.name.utf8_lossy()}\": {reason}."
 }
 
 test "a word that makes no sense is refused, with its place in the calling" {
@@ -150,10 +157,13 @@ test "a refusal points to the fault, however far in it is" {
 
   notation = "{"x16x16x16,".repeat(30)}{fault}"
   at = 300 + offset
-  expect outcome(Composition { bells: 6, method: notation })
+  expect outcome(Composition { bells: 6, method: notation.bytes })
     == "method {at}: In the method, at character {at + 1}: {reason}."
-  expect outcome(Composition { bells: 6, method: plain_bob, calls: [Call { ..bob, notation }] })
-    == "call(0) {at}: In the call \"bob\", at character {at + 1}: {reason}."
+  expect outcome(Composition {
+    bells: 6,
+    method: plain_bob,
+    calls: [Call { ..bob, notation: notation.bytes }],
+  }) == "call(0) {at}: In the call \"bob\", at character {at + 1}: {reason}."
 }
 
 expect place("{"bob@H ".repeat(50)}bib@H")
@@ -175,13 +185,13 @@ test "all of a refusal can be seen, whatever it quotes" (drawn: Char) {
   plain = Composition { bells: 6, method: plain_bob, calls: [bob] }
   refusal = outcome(
     each(
-      Composition { ..plain, method: "{odd}?" },
-      Composition { ..plain, calls: [Call { ..bob, notation: "{odd}?" }] },
-      Composition { ..plain, calls: [Call { name: "{odd}", notation: "?" }] },
-      Composition { ..plain, calls: [Call { ..bob, name: "{odd}@" }] },
-      Composition { ..plain, positions: [Position { ..home, name: "{odd}@" }] },
-      Composition { ..plain, calling: "?{odd}@1" },
-      Composition { ..plain, calling: "bob@?{odd}" },
+      Composition { ..plain, method: "{odd}?".bytes },
+      Composition { ..plain, calls: [Call { ..bob, notation: "{odd}?".bytes }] },
+      Composition { ..plain, calls: [Call { name: "{odd}".bytes, notation: "?" }] },
+      Composition { ..plain, calls: [Call { ..bob, name: "{odd}@".bytes }] },
+      Composition { ..plain, positions: [Position { ..home, name: "{odd}@".bytes }] },
+      Composition { ..plain, calling: "?{odd}@1".bytes },
+      Composition { ..plain, calling: "bob@?{odd}".bytes },
     )
   )
 
@@ -207,4 +217,41 @@ test "a refusal gives the first mistake, part by part" {
   expect outcome(composition).starts_with("position(1) -1:")
   composition.positions = [home]
   expect outcome(composition).starts_with("calling 6:")
+}
+
+// Returns the text as an old file would have it, with one byte for each character.
+fn latin1(text: Str) -> List<u8> { text.char_list().map(symbol => u8(Int(symbol))) }
+
+test "a stray byte in the calling is refused at the start of its word" {
+  calling = latin1("bob@1 bob@2\u{a0}bob@3")
+  composition = Composition { bells: 6, method: plain_bob, calls: [bob], calling }
+  expect outcome(composition).starts_with(`calling 6: In the calling, at "bob@2<0xA0>bob@3":`)
+  expect outcome(Composition { ..composition, method: "x18x18x18,12" }).starts_with("method 2:")
+}
+
+test "a name has to be UTF-8, even if it isn't used" {
+  calls: List<Call> = [bob, Call { name: "single", notation: "1234" }, Call { ..bob, name: "é" }]
+  var composition = Composition { bells: 6, method: plain_bob, calls, calling: "bob@1" }
+  expect outcome(composition) == "bob=11"
+  composition.calls[2].name.extend([0xE2, 0x80])
+  expect outcome(composition)
+    == `call(2) -1: In the call "é<0xE2><0x80>": a name has to be written in UTF-8.`
+}
+
+test "a stray byte takes its turn among the other mistakes" {
+  plain = Composition { bells: 6, method: plain_bob, calls: [bob] }
+  (composition, first) = each(
+    (Composition { bells: 1, method: latin1("×") }, "bells -1:"),
+    (Composition { ..plain, method: latin1("x18×") }, "method 2:"),
+    (Composition { ..plain, method: latin1("x1×8") }, "method 2:"),
+    (Composition { ..plain, calls: [Call { name: latin1("é"), notation: "18" }] }, "call(0) 1:"),
+    (Composition { ..plain, calls: [bob, bob, Call { ..bob, name: latin1("é") }] }, "call(1) -1:"),
+    (
+      Composition { ..plain, positions: [Position { ..home, name: latin1("é") }], calling: "bib" },
+      "position(0) -1:",
+    ),
+    (Composition { ..plain, calling: latin1("bob@2 bob@1 bób@3") }, "calling 6:"),
+  )
+
+  expect outcome(composition).starts_with(first)
 }

@@ -6,30 +6,32 @@ part of composition
 pub spec fn is_space(symbol: u8) -> Bool { symbol is ' ' | '\t' | '\r' | '\n' }
 
 pub spec fn is_name(name: [u8]) -> Bool {
-  name.size > 0 and every symbol in name { symbol != '@' and not is_space(symbol) }
+  name.size > 0
+    and is_utf8(name)
+    and every symbol in name { symbol != '@' and not is_space(symbol) }
 }
 
 // How many changes into a lead this call begins.
 pub spec fn Composition.offset(self, call: Call) -> Int {
   if call.starts_at is some(change) { return change - 1 }
-  rung_words(@method.bytes).size - rung_words(call.notation.bytes).size
+  rung_words(@method).size - rung_words(call.notation).size
 }
 
 // The first `count` calls each have a name of their own, and changes that begin inside a lead.
 pub spec fn Composition.has_sound_calls(self, count: Int) -> Bool {
   count <= @calls.size and every i in 0..count {
-    is_name(@calls[i].name.bytes)
+    is_name(@calls[i].name)
       and (every earlier in 0..i { @calls[earlier].name != @calls[i].name })
-      and makes_sense(@calls[i].notation.bytes, @bells)
-      and 0 <= @offset(@calls[i]) < rung_words(@method.bytes).size
+      and makes_sense(@calls[i].notation, @bells)
+      and 0 <= @offset(@calls[i]) < rung_words(@method).size
   }
 }
 
 // The first `count` positions each have a name of their own, a real bell and a real place.
 pub spec fn Composition.has_sound_positions(self, count: Int) -> Bool {
   count <= @positions.size and every i in 0..count {
-    is_name(@positions[i].name.bytes)
-      and @positions[i].name.bytes[0] is not '0'..='9'
+    is_name(@positions[i].name)
+      and @positions[i].name[0] is not '0'..='9'
       and (every earlier in 0..i { @positions[earlier].name != @positions[i].name })
       and 1 <= @positions[i].bell <= @bells
       and 1 <= @positions[i].place <= @bells
@@ -81,9 +83,9 @@ pub spec fn Composition.asks_for(
   earlier: [PlacedCall],
 ) -> Bool {
   (name, some(target)) = word.cut('@') else return false
-  call = @calls.first_where(each => each.name.bytes == name) else return false
+  call = @calls.first_where(each => each.name == name) else return false
   is_that_call = placed.name.bytes == name
-    and spells(call.notation.bytes, placed.changes, @bells)
+    and spells(call.notation, placed.changes, @bells)
     and is_chance(placed.start, @offset(call), lead, earlier)
 
   if not is_that_call { return false }
@@ -91,8 +93,9 @@ pub spec fn Composition.asks_for(
     return placed.position is none and parsed_int(target) == placed.start / lead.size + 1
   }
 
-  position = @positions.first_where(each => each.name.bytes == target) else return false
-  placed.position == position.name
+  position = @positions.first_where(each => each.name == target) else return false
+  placed.position is some(given)
+    and given.bytes == position.name
     and is_first_reached(position, placed, @offset(call), lead, earlier)
 }
 
@@ -115,7 +118,7 @@ claim every start: Int {
 // Whether there's any way to make the calls that these words ask for.
 pub spec fn Composition.can_call(self, words: [[u8]]) -> Bool {
   any lead: List<Change> {
-    spells(@method.bytes, lead, @bells)
+    spells(@method, lead, @bells)
       and any calls: List<PlacedCall> { @asks_for_all(words, calls, lead) }
   }
 }
@@ -123,24 +126,24 @@ pub spec fn Composition.can_call(self, words: [[u8]]) -> Bool {
 // Whether a band could be asked to ring it. It may still turn out to be false.
 pub spec fn Composition.is_sound(self) -> Bool {
   2 <= @bells <= 33
-    and makes_sense(@method.bytes, @bells)
+    and makes_sense(@method, @bells)
     and @has_sound_calls(@calls.size)
     and @has_sound_positions(@positions.size)
-    and @can_call(words_of(@calling.bytes))
+    and @can_call(words_of(@calling))
 }
 
 // Whether the schedule has the method and the calls that the conductor wrote, and no others.
 pub spec fn Composition.describes(self, schedule: Schedule) -> Bool {
   schedule.bells == @bells
-    and spells(@method.bytes, schedule.lead, @bells)
-    and @asks_for_all(words_of(@calling.bytes), schedule.calls, schedule.lead)
+    and spells(@method, schedule.lead, @bells)
+    and @asks_for_all(words_of(@calling), schedule.calls, schedule.lead)
 }
 
 // If the call is at a position, and the rows get that far, they show the bell in its place.
 pub spec fn Composition.is_in_position(self, call: PlacedCall, rows: [List<u8>]) -> Bool {
   row = rows.get(call.start + call.changes.size) else return true
   every position in @positions {
-    if call.position == position.name {
+    if call.position is some(given) and given.bytes == position.name {
       row.get(position.place - 1) is some(bell) and bell == position.bell
     }
   }
@@ -149,11 +152,11 @@ pub spec fn Composition.is_in_position(self, call: PlacedCall, rows: [List<u8>])
 // Whether the part that's refused is at fault, and is the first one that is.
 pub spec fn Composition.deserves(self, refusal: Refusal) -> Bool {
   has_stage = 2 <= @bells <= 33
-  has_method = has_stage and makes_sense(@method.bytes, @bells)
+  has_method = has_stage and makes_sense(@method, @bells)
   has_calls = has_method and @has_sound_calls(@calls.size)
   match refusal.input {
     :bells => not has_stage and refusal.at is none
-    :method => has_stage and not has_method and points_to_fault(@method.bytes, @bells, refusal.at)
+    :method => has_stage and not has_method and points_to_fault(@method, @bells, refusal.at)
     :call(index) => has_method and @is_first_bad_call(index, refusal.at)
     :position(index) => has_calls and @is_first_bad_position(index) and refusal.at is none
     :calling => has_calls
@@ -165,7 +168,7 @@ pub spec fn Composition.deserves(self, refusal: Refusal) -> Bool {
 
 pub spec fn Composition.is_first_bad_call(self, index: Int, at: Int?) -> Bool {
   call = @calls.get(index) else return false
-  notation = call.notation.bytes
+  notation = call.notation
   @has_sound_calls(index)
     and not @has_sound_calls(index + 1)
     and if makes_sense(notation, @bells) {
@@ -182,10 +185,10 @@ pub spec fn Composition.is_first_bad_position(self, index: Int) -> Bool {
 // A word begins at this byte. The words before it can be called, but not with this one after them.
 pub spec fn Composition.is_first_bad_word(self, at: Int) -> Bool {
   if not 0 <= at < @calling.size or is_space(@calling[at]) { return false }
-  words = words_of(@calling.bytes)
-  index = words.size - words_of(@calling.bytes[at..]).size
+  words = words_of(@calling)
+  index = words.size - words_of(@calling[at..]).size
   0 <= index < words.size
-    and words[index..] == words_of(@calling.bytes[at..])
+    and words[index..] == words_of(@calling[at..])
     and @can_call(words[..index])
     and not @can_call(words[..index + 1])
 }

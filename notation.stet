@@ -8,10 +8,12 @@ import ./notation_spec {
   is_gap, is_mark, makes, makes_sense, means, place_of, places_in, rung_words, section_words,
   spells, words_in,
 }
+import ./quoting { quote }
 
 // Places here count from 1, as they do in the notation.
 pub type Problem =
   | no_changes
+  | stray_byte(u8)
   | unknown_symbol(Char)
   | place_too_high(Char)
   | place_out_of_order(Char)
@@ -28,33 +30,31 @@ const ends_of_places = ascii_set("xX-. \t\r\n")
 
 // Commas split the notation into sections. A section is mirrored about its last change if it
 // begins with &, and isn't if it begins with +. Otherwise it's mirrored if there are any commas.
-pub fn parse(notation: Str, bells: Stage) -> List<Change> fails BadNotation {
-  claim succeeds == makes_sense(notation.bytes, bells)
-  claim if succeeds {
-    all_fit(result, bells) and spells(notation.bytes, result, bells)
-  }
+pub fn parse(notation: [u8], bells: Stage) -> List<Change> fails BadNotation {
+  claim succeeds == makes_sense(notation, bells)
+  claim if succeeds { all_fit(result, bells) and spells(notation, result, bells) }
 
-  claim if fails fault { is_fault(notation.bytes, bells, fault.at, fault.problem) }
+  claim if fails fault { is_fault(notation, bells, fault.at, fault.problem) }
 
   has_commas = notation.has(',')
   var changes = List<Change>(), start = 0
-  spec sections = notation.bytes.parts(',')
+  spec sections = notation.parts(',')
   spec var done = 0
   loop {
     invariant start == 0 or notation[start - 1] == ','
-    invariant sections[done..] == notation.bytes[start..].parts(',')
+    invariant sections[done..] == notation[start..].parts(',')
 
     // The changes so far are those of the sections so far.
     invariant sections_spell(sections[..done], has_commas, changes, bells)
 
-    end = start + notation.bytes[start..].find_or_end(',')
-    first = notation.bytes[..end].skip(start, separators)
-    mark = notation.bytes[..end].get(first)
+    end = start + notation[start..].find_or_end(',')
+    first = notation[..end].skip(start, separators)
+    mark = notation[..end].get(first)
     is_marked = mark == '&' or mark == '+'
-    proof first_section(notation.bytes, start, end)
-    proof mark_is_cut(notation.bytes, start, first, end)
-    proof mark_comes_first(notation.bytes[..end], first)
-    proof faults_stay(notation.bytes, end, bells)
+    proof first_section(notation, start, end)
+    proof mark_is_cut(notation, start, first, end)
+    proof mark_comes_first(notation[..end], first)
+    proof faults_stay(notation, end, bells)
     section = parse_section(notation[..end], if is_marked { first + 1 } else { first }, bells)
 
     spec before = changes
@@ -72,41 +72,41 @@ pub fn parse(notation: Str, bells: Stage) -> List<Change> fails BadNotation {
 }
 
 // Reads the changes from `start` to the end of the text.
-fn parse_section(text: Str, start: Size, bells: Stage) -> List<Change> fails BadNotation {
+fn parse_section(text: [u8], start: Size, bells: Stage) -> List<Change> fails BadNotation {
   require start <= text.size
-  spec words = words_in(text.bytes[start..])
-  proved require not follows_place(text.bytes, start), not text.bytes[start..].has(',')
-  proved require every at in start..text.size { not is_mark(text.bytes, at) }
+  spec words = words_in(text[start..])
+  proved require not follows_place(text, start), not text[start..].has(',')
+  proved require every at in start..text.size { not is_mark(text, at) }
   claim succeeds == all_have_meaning(words, bells)
   claim if succeeds { all_fit(result, bells) and all_mean(words, result, bells) }
   claim if fails fault {
     if fault.problem is :no_changes {
       fault.at == start and every at in start..text.size { is_gap(text[at]) }
     } else {
-      is_fault(text.bytes, bells, fault.at, fault.problem)
+      is_fault(text, bells, fault.at, fault.problem)
     }
   }
 
-  var changes = List<Change>(), at = text.bytes.skip(start, separators)
-  proof gaps_are_skipped(text.bytes, start, at)
+  var changes = List<Change>(), at = text.skip(start, separators)
+  proof gaps_are_skipped(text, start, at)
   while at < text.size {
     invariant start <= at <= text.size and (at == text.size or not is_gap(text[at]))
-    invariant changes.size <= words.size and words[changes.size..] == words_in(text.bytes[at..])
+    invariant changes.size <= words.size and words[changes.size..] == words_in(text[at..])
     invariant all_mean(words[..changes.size], changes, bells)
-    invariant at == text.size or is_cross(text[at]) or not follows_place(text.bytes, at)
+    invariant at == text.size or is_cross(text[at]) or not follows_place(text, at)
     invariant changes.size > 0 or every i in start..at { is_gap(text[i]) }
 
     var end = at + 1
     if not crosses.has(text[at]) {
-      end = at + (text.bytes[at..].find_in(ends_of_places) else text.size - at)
+      end = at + (text[at..].find_in(ends_of_places) else text.size - at)
     }
 
-    prove words_in(text.bytes[at..]) == [text.bytes[at..end]] + words_in(text.bytes[end..])
-    prove words[changes.size] == text.bytes[at..end]
-    proof faults_stay(text.bytes, end, bells)
+    prove words_in(text[at..]) == [text[at..end]] + words_in(text[end..])
+    prove words[changes.size] == text[at..end]
+    proof faults_stay(text, end, bells)
     changes.push(parse_change(text[..end], at, bells))
-    at = text.bytes.skip(end, separators)
-    proof gaps_are_skipped(text.bytes, end, at)
+    at = text.skip(end, separators)
+    proof gaps_are_skipped(text, end, at)
   }
 
   if changes.is_empty() { fail BadNotation { at: start, problem: :no_changes } }
@@ -114,14 +114,14 @@ fn parse_section(text: Str, start: Size, bells: Stage) -> List<Change> fails Bad
 }
 
 // Reads the one word that runs from `at` to the end of the text.
-fn parse_change(text: Str, at: Size, bells: Stage) -> Change fails BadNotation {
+fn parse_change(text: [u8], at: Size, bells: Stage) -> Change fails BadNotation {
   require at < text.size
-  spec word = text.bytes[at..]
-  proved require if is_cross(word[0]) { word.size == 1 } else { is_whole_word(text.bytes, at) }
+  spec word = text[at..]
+  proved require if is_cross(word[0]) { word.size == 1 } else { is_whole_word(text, at) }
   claim succeeds == has_meaning(word, bells)
   claim if succeeds { means(word, result, bells) }
   claim if fails fault {
-    fault.problem is not :no_changes and is_fault(text.bytes, bells, fault.at, fault.problem)
+    fault.problem is not :no_changes and is_fault(text, bells, fault.at, fault.problem)
   }
 
   if not crosses.has(text[at]) {
@@ -139,14 +139,14 @@ fn parse_change(text: Str, at: Size, bells: Stage) -> Change fails BadNotation {
   change_making([], bells, at)
 }
 
-fn parse_places(text: Str, start: Size, bells: Stage) -> List<Size> fails BadNotation {
+fn parse_places(text: [u8], start: Size, bells: Stage) -> List<Size> fails BadNotation {
   require start <= text.size
-  proved require is_whole_word(text.bytes, start)
-  spec written = text.bytes[start..].map(symbol => place_of(symbol))
+  proved require is_whole_word(text, start)
+  spec written = text[start..].map(symbol => place_of(symbol))
   claim succeeds == are_places(written, bells)
   claim if succeeds { result == written }
   claim if fails fault {
-    fault.problem is not :no_changes and is_fault(text.bytes, bells, fault.at, fault.problem)
+    fault.problem is not :no_changes and is_fault(text, bells, fault.at, fault.problem)
   }
 
   var places = List<Size>()
@@ -154,7 +154,7 @@ fn parse_places(text: Str, start: Size, bells: Stage) -> List<Size> fails BadNot
     invariant places == written[..at - start] and are_places(places, bells)
 
     // Each place so far took one byte, so this isn't inside a character.
-    (symbol, _) = text.bytes.decode_char(at) else panic("places are written in ASCII")
+    (symbol, _) = text.decode_char(at) else fail BadNotation { at, problem: :stray_byte(text[at]) }
     place = number_of(symbol) else fail BadNotation { at, problem: :unknown_symbol(symbol) }
     if place > bells { fail BadNotation { at, problem: :place_too_high(symbol) } }
 
@@ -204,6 +204,7 @@ fn change_making(places: [Size], bells: Stage, at: Size) -> Change fails BadNota
 pub fn Problem.explain(self, bells: Stage) -> Text {
   match self {
     :no_changes => "a change is needed here"
+    :stray_byte(byte) => "the byte {quote([byte])} isn't part of a UTF-8 character"
     :unknown_symbol(symbol) => "'{symbol}' isn't a place, a cross or a dot"
     :place_too_high(symbol) => "there's no place {symbol} on {bells} bells"
     :place_out_of_order(symbol) => {

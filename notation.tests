@@ -101,7 +101,12 @@ test "the first and last places are implied on any number of bells" {
   }
 }
 
-test "any text is either read or refused at a place inside it" (text: Text, bells: Stage) {
+test "any text is either read or refused at a place inside it" (
+  valid: Text,
+  bytes: List<u8>,
+  bells: Stage,
+) {
+  text = each(valid.bytes, bytes[..])
   _ = parse(text, bells) catch e {
     expect 0 <= e.at <= text.size
     return

@@ -142,6 +142,7 @@ pub spec fn is_fault(notation: [u8], bells: Int, at: Int, problem: Problem) -> B
   if problem is :no_changes { return is_in_empty_section(notation, at) }
   symbol = notation.get(at) else return false
   match problem {
+    :stray_byte(named) => named == symbol and symbol >= 128
     :unknown_symbol(_) => place_of(symbol) == 0
       and not (is_cross(symbol) or is_gap(symbol) or symbol == ',')
       and not is_mark(notation, at)

@@ -13,8 +13,8 @@ proof fn word_asks_for_one_call(
   require composition.asks_for(word, a, lead, earlier), composition.asks_for(word, b, lead, earlier)
   claim a == b
 
-  if composition.calls.first_where(each => each.name.bytes == word.cut('@').0) is some(call) {
-    spelling_is_unique(call.notation.bytes, a.changes, b.changes, composition.bells)
+  if composition.calls.first_where(each => each.name == word.cut('@').0) is some(call) {
+    spelling_is_unique(call.notation, a.changes, b.changes, composition.bells)
   }
 }
 
@@ -44,7 +44,7 @@ proof fn same_words_same_calls(
 proof fn calling_is_stuck(composition: Composition, schedule: Schedule, words: [[u8]]) {
   spec done = schedule.calls.size
 
-  require done < words.size, spells(composition.method.bytes, schedule.lead, composition.bells)
+  require done < words.size, spells(composition.method, schedule.lead, composition.bells)
   require composition.asks_for_all(words[..done], schedule.calls, schedule.lead)
   require every call: PlacedCall {
     not composition.asks_for(words[done], call, schedule.lead, schedule.calls)
@@ -53,9 +53,9 @@ proof fn calling_is_stuck(composition: Composition, schedule: Schedule, words: [
   claim not composition.can_call(words)
 
   prove every lead: List<Change> {
-    if spells(composition.method.bytes, lead, composition.bells) { lead == schedule.lead }
+    if spells(composition.method, lead, composition.bells) { lead == schedule.lead }
   } by {
-    spelling_is_unique(composition.method.bytes, lead, schedule.lead, composition.bells)
+    spelling_is_unique(composition.method, lead, schedule.lead, composition.bells)
   }
 
   prove every calls: List<PlacedCall> {
@@ -72,10 +72,10 @@ pub proof fn schedule_is_unique(composition: Composition, a: Schedule, b: Schedu
   require composition.describes(a), composition.describes(b)
   claim a.lead == b.lead and a.calls == b.calls
 
-  spelling_is_unique(composition.method.bytes, a.lead, b.lead, composition.bells)
+  spelling_is_unique(composition.method, a.lead, b.lead, composition.bells)
   same_words_same_calls(
     composition,
-    words_of(composition.calling.bytes),
+    words_of(composition.calling),
     a.calls,
     b.calls,
     a.lead,

@@ -75,7 +75,7 @@ fn invent_calls(edit rng: Rng, edit composition: Composition, lead_size: Int) ->
     ends_with_lead = changes.size <= lead_size and rng.chance(0.5)
     offset = if ends_with_lead { lead_size - changes.size } else { rng.below(lead_size) }
     starts_at: Int? = if ends_with_lead { none } else { offset + 1 }
-    composition.calls.push(Call { name, notation, starts_at })
+    composition.calls.push(Call { name: name.bytes, notation: notation.bytes, starts_at })
     Kind { name, changes, offset }
   })
 }
@@ -85,7 +85,7 @@ fn compare(bells: Int, seed: Int) -> Text {
   var rng = random.new(seed)
   (sections, longest) = (rng.between(1, 3), if rng.chance(0.8) { 4 } else { 24 })
   (method, lead) = invent_notation(edit rng, bells, sections, longest)
-  var composition = Composition { bells, method }, band = Band(bells, lead)
+  var composition = Composition { bells, method: method.bytes }, band = Band(bells, lead)
   kinds = invent_calls(edit rng, edit composition, lead.size)
 
   // A position that never comes up is usually left out, so that callings can be long.
@@ -95,22 +95,24 @@ fn compare(bells: Int, seed: Int) -> Text {
     if rng.chance(0.5) {
       // Some waits are long enough for every bell to be back in its place more than once.
       wait = rng.below(if rng.chance(0.05) { 3 * bells } else { 4 })
-      composition.calling.add("{band.call_after(kind, wait)} ")
+      composition.calling.extend("{band.call_after(kind, wait)} ")
       continue
     }
 
     position = Position {
-      name: "P{index}",
+      name: "P{index}".bytes,
       bell: rng.between(1, bells),
       place: rng.between(1, bells),
     }
 
     composition.positions.push(position)
     if band.call_at(kind, position) {
-      composition.calling.add("{kind.name}@{position.name}{pick(edit rng, [" ", "\t", "\r\n "])}")
+      composition.calling.extend(
+        "{kind.name}@{position.name.utf8_lossy()}{pick(edit rng, [" ", "\t", "\r\n "])}"
+      )
     } else if rng.chance(0.1) {
       at = composition.calling.size
-      composition.calling.add("{kind.name}@{position.name}")
+      composition.calling.extend("{kind.name}@{position.name.utf8_lossy()}")
       _ = prove_composition(composition) catch refusal {
         expect refusal.input == :calling and refusal.at == at
         return "refused"

@@ -15,9 +15,9 @@ fn count_rows(composition: Composition, limits: Limits) -> Int {
 test "a long call that's made many times fits in a few megabytes" {
   composition = Composition {
     bells: 32,
-    method: "x1".repeat(1000),
-    calls: [Call { name: "b", notation: "xx".repeat(1000) }],
-    calling: List.filled_by(250, index => "b@{index + 1}").join(" "),
+    method: "x1".repeat(1000).bytes,
+    calls: [Call { name: "b", notation: "xx".repeat(1000).bytes }],
+    calling: List.filled_by(250, index => "b@{index + 1}").join(" ").bytes,
   }
 
   expect count_rows(composition, Limits { memory: 8 << 20 }) == 3
@@ -26,10 +26,10 @@ test "a long call that's made many times fits in a few megabytes" {
 test "many positions in a long lead are found quickly" {
   composition = Composition {
     bells: 8,
-    method: "{"xx".repeat(8000)}x18",
+    method: "{"xx".repeat(8000)}x18".bytes,
     calls: [Call { name: "b", notation: "18" }],
     positions: [Position { name: "H", bell: 8, place: 8 }],
-    calling: "b@H ".repeat(2000),
+    calling: "b@H ".repeat(2000).bytes,
   }
 
   expect count_rows(composition, Limits { cpu: :total(3s) }) == 3
@@ -43,7 +43,7 @@ test "a position is found at once, however far off the lead before it is" {
     method: "x1",
     calls: [Call { name: "b", notation: "1" }],
     positions: [Position { name: "H", bell: 32, place: 32 }],
-    calling: List.filled_by(500, index => "b@{index * gap + 1} b@H").join(" "),
+    calling: List.filled_by(500, index => "b@{index * gap + 1} b@H").join(" ").bytes,
   }
 
   report =
@@ -59,18 +59,18 @@ fn each_composition() -> Composition {
   large = 2000
   var composition = Composition {
     bells: 32,
-    method: "{"xx".repeat(each(1, large))}x1",
-    calls: [Call { name: "b", notation: "xx".repeat(each(1, large)), starts_at: 1 }],
+    method: "{"xx".repeat(each(1, large))}x1".bytes,
+    calls: [Call { name: "b", notation: "xx".repeat(each(1, large)).bytes, starts_at: 1 }],
   }
 
   for index in 0..each(1, large) {
-    composition.calls.push(Call { name: "spare{index}", notation: "14" })
-    composition.positions.push(Position { name: "P{index}", bell: 32, place: 32 })
+    composition.calls.push(Call { name: "spare{index}".bytes, notation: "14" })
+    composition.positions.push(Position { name: "P{index}".bytes, bell: 32, place: 32 })
   }
 
   is_by_position = each(false, true)
   for index in 0..each(1, large) {
-    composition.calling.add(if is_by_position { "b@P0 " } else { "b@{index * large + 1} " })
+    composition.calling.extend(if is_by_position { "b@P0 " } else { "b@{index * large + 1} " })
   }
 
   composition

@@ -36,7 +36,7 @@ test "the library agrees with a slow ringer" (
   offset = Int(offset_pick) % lead.size
   kind = Kind { name: "c", changes: changes_for(call_picks, bells), offset }
   positions =
-    List.filled_by(bells, at => Position { name: "P{at + 1}", bell: bells, place: at + 1 })
+    List.filled_by(bells, at => Position { name: "P{at + 1}".bytes, bell: bells, place: at + 1 })
 
   var band = Band(bells, lead), calling = "", is_refused = false
   for word in words {
@@ -44,14 +44,23 @@ test "the library agrees with a slow ringer" (
       :after_leads(wait) => calling.add(" {band.call_after(kind, wait)}")
       :at_place(pick) => {
         position = positions[Int(pick) % bells]
-        calling.add(" c@{position.name}")
+        calling.add(" c@{position.name.utf8_lossy()}")
         if not band.call_at(kind, position) { is_refused = true }
       }
     }
   }
 
-  calls: List<Call> = [Call { name: "c", notation: kind.changes.join("."), starts_at: offset + 1 }]
-  composition = Composition { bells, method: lead.join("."), calls, positions, calling }
+  calls: List<Call> = [
+    Call { name: "c", notation: kind.changes.join(".").bytes, starts_at: offset + 1 },
+  ]
+  composition = Composition {
+    bells,
+    method: lead.join(".").bytes,
+    calls,
+    positions,
+    calling: calling.bytes,
+  }
+
   if is_refused {
     expect prove_composition(composition) fails Refusal { input: :calling, .. }
   } else {

@@ -64,7 +64,7 @@ pub fn Band.call_at(edit self, kind: Kind, position: Position) -> Bool {
     var row = copy @rows[@changes_rung()]
     for change in kind.changes { row = next_row(row, change) }
     if row[position.place - 1] == alphabet[position.bell - 1] {
-      @call(kind, position.name)
+      @call(kind, position.name.utf8_lossy())
       return true
     }
 
@@ -147,7 +147,7 @@ pub fn Band.expect_report(edit self, composition: Composition) -> Verdict {
 
   // It makes no difference if each position is replaced by the lead where it fell.
   calling = report.calls.map(call => "{call.name}@{call.spot.lead}").join(" ")
-  by_leads = prove_composition(Composition { ..composition, calling })
+  by_leads = prove_composition(Composition { ..composition, calling: calling.bytes })
   expect by_leads.rows == report.rows and by_leads.verdict == report.verdict
 
   report.verdict

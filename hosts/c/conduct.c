@@ -16,8 +16,8 @@ static _Noreturn void usage(void) {
   exit(TROUBLE);
 }
 
-// A capacity of 0 tells the library that the memory is ours.
-static bellproof_Text text(const char *string) { return (bellproof_Text){string, strlen(string), 0}; }
+// A capacity of 0 tells the library that the memory is ours. It only reads it.
+static bellproof_U8List text(const char *string) { return (bellproof_U8List){(uint8_t *)string, strlen(string), 0}; }
 
 static int64_t number(const char *string) {
   char *end;
@@ -78,7 +78,7 @@ static void print_report(const bellproof_Report *report) {
 }
 
 static int conduct(const bellproof_Composition *composition) {
-  // Inside bellproof_TRY, text that isn't UTF-8 or a lack of memory stops the call and not the program.
+  // Inside bellproof_TRY, a lack of memory stops the call and not the program.
   bellproof_Heap heap = {0};
   bellproof_ReportOrRefusal result;
   int status;

@@ -14,18 +14,18 @@ static void expect(bool is_true, const char *condition, int line) {
   exit(1);
 }
 
-static bellproof_Text text(const char *string) { return (bellproof_Text){string, strlen(string), 0}; }
+static bellproof_U8List text(const char *string) { return (bellproof_U8List){(uint8_t *)string, strlen(string), 0}; }
 
 static bool says(bellproof_Text words, const char *string) {
   return words.size == strlen(string) && memcmp(words.data, string, words.size) == 0;
 }
 
-static bellproof_Call bob = {.name = {"b", 1, 0}, .notation = {"14", 2, 0}};
+static bellproof_Call bob = {.name = {(uint8_t *)"b", 1, 0}, .notation = {(uint8_t *)"14", 2, 0}};
 
 static bellproof_Position tenor[] = {
-    {.name = {"M", 1, 0}, .bell = 8, .place = 6},
-    {.name = {"W", 1, 0}, .bell = 8, .place = 7},
-    {.name = {"H", 1, 0}, .bell = 8, .place = 8},
+    {.name = {(uint8_t *)"M", 1, 0}, .bell = 8, .place = 6},
+    {.name = {(uint8_t *)"W", 1, 0}, .bell = 8, .place = 7},
+    {.name = {(uint8_t *)"H", 1, 0}, .bell = 8, .place = 8},
 };
 
 static bellproof_Composition cambridge_major(const char *calling) {
@@ -176,7 +176,7 @@ static void test_every_row_can_be_rung(int bells) {
   size_t changes = 1, size = 0;
   for (int bell = 2; bell <= bells; bell++) changes *= bell;
 
-  char *notation = malloc(changes * bells);
+  uint8_t *notation = malloc(changes * bells);
   EXPECT(notation);
   for (size_t change = 0; change < changes; change++) {
     int swapped = swapped_place(bells, change);
