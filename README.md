@@ -105,8 +105,8 @@ again, even partway through a lead or a call. A call counts as made once its fir
 
 ## What's proved
 
-The claims are in bellproof.stet and touch.stet. They take the meaning of what's written from
-notation_spec.stet and composition_spec.stet, which share no code with the readers.
+The claims are in bellproof.stet, touch.stet and proved.stet. They take the meaning of what's written
+from notation_spec.stet and composition_spec.stet, which share no code with the readers.
 
 For every composition:
 
@@ -122,6 +122,7 @@ For every one that isn't refused:
   two meanings.
 - Each call falls in the lead that's named, or at the first chance where it leaves the position's
   bell in its place. That's so however leads and positions are mixed, and however far off they are.
+- Replacing each position by the lead where it fell gives the same rows and verdict.
 - If it passes, its rows start and end in rounds, and no other row is repeated.
 - It passes whenever rounds comes up before any other repeat and with every call made, anywhere in a lead.
 - Every bell sounds once in each row, and never moves more than one place at a time.
@@ -142,7 +143,6 @@ one takes.
 
 - The words of a refusal, including how it quotes a stray byte, and that it gives the first fault when
   one piece of notation has several.
-- That replacing each position by the lead where it fell gives the same rows and verdict.
 - The lead and change that a pass gives after its length.
 - That time and memory keep in step with the text.
 - The C interface, calls from several threads, and the C caller.

@@ -118,7 +118,7 @@ pub fn Report.new(schedule: Schedule) -> Report {
 }
 
 fn describe_repeat(repeat: Repeat, rows: [Row], calls: [CallInTouch]) -> Text {
-  require repeat.first.row < rows.size, has_symbols(rows[repeat.first.row])
+  proved require repeat.first.row < rows.size, has_symbols(rows[repeat.first.row])
   require repeat.first.calls_before <= calls.size, repeat.second.calls_before <= calls.size
   claim shows_repeat(result.bytes, repeat, rows, calls)
 

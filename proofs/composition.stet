@@ -19,7 +19,7 @@ proof fn word_asks_for_one_call(
 }
 
 // Two callings that begin with the same words begin with the same calls.
-proof fn same_words_same_calls(
+pub proof fn same_words_same_calls(
   composition: Composition,
   words: [[u8]],
   a: [PlacedCall],
