@@ -137,6 +137,7 @@ proof fn leads_are_alike(method: Schedule, leads: Int, count: Int, place: Int) {
   claim bell_at(lead, calls, leads * lead.size + count, place)
     == bell_at(lead, calls, leads * lead.size, bell_at(lead, calls, count, place) - 1)
 
+  // The same changes lead back to the same place, in the first lead and in this one.
   plain_changes(method, 0, 0, count, place)
   plain_changes(method, 0, leads, count, place)
 }
