@@ -111,7 +111,8 @@ from notation_spec.stet and composition_spec.stet, which share no code with the 
 For every composition:
 
 - It's refused just when it breaks a rule of writing that's given above or in NOTES.md. So a sound
-  one is never refused, and a position only is if no number of plain leads would bring it up.
+  one is never refused, and a position only is if no number of plain leads would bring it up, or
+  it's too far off to count.
 - A refusal names the first part that's at fault. In a calling, `at` is the first word that can't be
   called. In notation, it's a symbol, a change or an empty section that really is wrong.
 
