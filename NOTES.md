@@ -2,10 +2,10 @@
 
 ## Rules that must always hold
 1. A composition that passes starts and ends in rounds, and repeats no other row.
-2. A composition that comes round with all its calls made, and no row repeated, passes, even if
-   rounds arrives partway through a lead.
-3. The rows are the ones that the band would ring: the method's changes, except where a call
-   replaces them.
+2. A composition that comes round with all its calls made, every lead of its order begun, and no row
+   repeated, passes, even if rounds arrives partway through a lead.
+3. The rows are the ones that the band would ring: each lead in its own method, except where a call
+   replaces its changes.
 4. Every bell sounds once in every row, and never moves more than one place at a time.
 5. A failure shows where it went wrong: both appearances of a repeated row, and the calls before
    each.
@@ -16,27 +16,37 @@
    replaced by the lead where it fell.
 9. Whatever bytes its texts hold, a composition gets a report or a refusal with an explanation, so
    long as memory lasts. Text that comes back is always UTF-8.
+10. In spliced, the methods' counts are right, and add up to the changes rung.
+11. An order of one word gives the same rows, calls and verdict as that method alone.
 
 ## Other rules
-- After the last call, the method goes on. A composition has no stated length.
+- After the last call, the method or the order goes on. A composition has no stated length.
 - Rounds with calls still to be made fails.
 - The rows stop at the first repeat, so only the first fault is shown.
 - No row may be rung twice, however few the bells. So each extent of a peal of Minor is proved by itself.
 - A call is made once its first change is rung, even if that's the same as the method's. So a touch
   may pass without reaching its last call's position.
 - Every section of notation needs at least one change.
-- A refusal gives only the first mistake, looking at the bells, the method, the calls, the positions
-  and the calling, in that order.
+- A refusal gives only the first mistake, looking at the bells, the single method, the named
+  methods, the order, the calls, the positions and the calling, in that order.
 - A refusal writes a character that can't be seen, such as a no-break space, as `<U+00A0>`.
 - A byte that isn't part of a UTF-8 character takes its turn among the other mistakes. In notation,
-  `at` is that byte. In the calling, it's the start of the word. For a name, it's none.
-- Every call and position is checked, even one that the calling doesn't use.
+  `at` is that byte. In the order or the calling, it's the start of the word. For a name, it's none.
+- Every named method, call and position is checked, even one that isn't used.
 - Names are single words of UTF-8 without an @, and their case matters. A position's can't begin
-  with a digit.
-- A tab or a line break counts as a space, in notation, names and the calling.
-- A call's `starts_at` has to be one of the lead's changes. Without it, the call can't be longer than
-  a lead.
-- Calls can't overlap. Several may fall in one lead, and one with `starts_at` may run into the next.
+  with a digit. A method's may be the same as a call's or a position's.
+- A tab or a line break counts as a space, in notation, names, the order and the calling.
+- Named methods, or an order with a word in it, make a composition spliced. It's then refused, with
+  no `at`, if it has no order, or if its single method has anything in it, even a space.
+- A call fits a lead that has its `starts_at` or, without one, is at least as long as the call. It has
+  to fit some lead of the order, so a method that's named but not in the order doesn't help.
+- A call that's numbered into a lead that it doesn't fit is refused. A position passes over that lead.
+- A lead is begun once its first change is rung, even if that's a call's. A call's changes count to
+  the leads that they fall in.
+- Only rounds has to wait for every lead of the order. A touch can be `never_comes_round` with some
+  not yet begun, if they'd keep it in the same loop.
+- Calls can't overlap. Several may fall in one lead, and one with `starts_at` may run into the next,
+  whatever its method.
 - A call never changes the length of a lead.
 - A position is judged at the row just after the call's last change. If plain leads would never
   bring it up, the calling is refused.
