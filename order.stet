@@ -1,0 +1,94 @@
+// Says which method each lead is in, and where it begins. Leads and changes here count from 0, at
+// the start of the touch, and go on as the order is rung again and again.
+
+part order_spec
+
+import ./change { Change, Stage, all_fit }
+
+// The changes of one lead. They're shared with every other lead of the same method.
+pub type Lead = Frozen<List<Change>>
+
+pub data KnownMethod { name: Text, lead: Lead }
+
+// A composition that isn't spliced has an order of one lead, in a method with no name.
+pub type Order {
+  pub readonly bells: Stage,
+  pub readonly is_spliced: Bool,
+  pub readonly methods: List<KnownMethod>,
+  // For each lead of the order, the index of its method, and its changes.
+  pub readonly indexes: List<Size>,
+  pub readonly leads: List<Lead>,
+  // How many changes come before each lead, and then how many there are in all. A long order of
+  // long leads could have more than an Int holds.
+  starts: List<i128>,
+}
+  claim every method in @methods { all_fit(method.lead, @bells) }
+  claim all_leads_fit(@leads, @bells) and @indexes.size == @leads.size
+  claim every i, index in @indexes { index < @methods.size and @leads[i] == @methods[index].lead }
+  claim @starts.size == @leads.size + 1
+  claim every i, start in @starts { start == start_of(@leads, i) }
+
+pub fn Order.single(bells: Stage, take lead: List<Change>) -> Order {
+  proved require all_fit(lead, bells)
+
+  Order(bells, false, [KnownMethod { name: "", lead: Frozen.of(lead) }], [0])
+}
+
+pub fn Order.new(
+  bells: Stage,
+  is_spliced: Bool,
+  take methods: List<KnownMethod>,
+  take indexes: List<Size>,
+) -> Order {
+  proved require every method in methods { all_fit(method.lead, bells) }
+  proved require indexes.size > 0, every index in indexes { index < methods.size }
+
+  leads = indexes.map(index => methods[index].lead)
+  var starts: List<i128> = [0]
+  for i, lead in leads { starts.push(starts[i] + lead.size) }
+
+  Order { bells, is_spliced, methods, indexes, leads, starts }
+}
+
+// The index of the method that a lead is in.
+pub fn Order.method_of(self, lead: Int) -> Size {
+  proved require lead >= 0
+
+  @indexes[lead % @indexes.size]
+}
+
+pub fn Order.changes_in(self, lead: Int) -> [Change] {
+  proved require lead >= 0
+  claim result == changes_of(@leads, lead)
+
+  @leads[lead % @leads.size].value
+}
+
+// The number of a lead's first change.
+pub fn Order.start(self, lead: Int) -> i128 {
+  proved require lead >= 0
+  claim result == start_of(@leads, lead)
+
+  count = @leads.size
+  i128(lead / count) * @starts[count] + @starts[lead % count]
+}
+
+// Returns the lead that has change `number`, and how far into that lead it is.
+pub fn Order.find(self, number: Int) -> (Int, Size) {
+  proved require number >= 0
+  claim result.0 == lead_of(@leads, number) and result.1 == offset_in_lead(@leads, number)
+
+  count = @leads.size
+  times = i128(number) / @starts[count]
+  rest = number - times * @starts[count]
+  index = @starts.partition_point(start => start <= rest) - 1
+  (Int(times * count + index), Size(rest - @starts[index]))
+}
+
+pub fn Order.change_at(self, number: Int) -> read Change {
+  proved require number >= 0
+  claim result == plain_change(@leads, number)
+
+  (lead, offset) = @find(number)
+  @changes_in(lead)[offset]
+}

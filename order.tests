@@ -1,0 +1,37 @@
+import ./notation
+
+fn minor(name: Str, written: Str) -> KnownMethod {
+  KnownMethod { name, lead: Frozen.of(notation.parse(written, 6)) }
+}
+
+// Their leads have 12, 8 and 1 changes.
+fn spliced(indexes: [Size]) -> Order {
+  Order(6, true, [minor("P", "x16x16x16,12"), minor("L", "x16x14,12"), minor("X", "x")], indexes)
+}
+
+test "each lead is as long as its own method's, and the order starts again" {
+  order = spliced([0, 0, 1])
+  expect List.filled_by(7, lead => order.start(lead)) == [0, 12, 24, 32, 44, 56, 64]
+  expect List.filled_by(7, lead => order.method_of(lead)) == [0, 0, 1, 0, 0, 1, 0]
+}
+
+test "a distant lead is found at once" {
+  order = spliced([0, 1])
+  expect order.start(1_000_000_000_001) == 10_000_000_000_012
+  expect order.find(10_000_000_000_019) == (1_000_000_000_001, 7)
+  expect order.start(Int.max_value()) == 10 * i128(Int.max_value()) + 2
+}
+
+type Indexes = List<Pick> where 1 <= it.size <= 6
+type Pick = Int where 0 <= it <= 2
+
+test "every change is found in its own lead" (indexes: Indexes) {
+  order = spliced(indexes.map(index => Size(index)))
+  var number = 0
+  for lead in 0..2 * indexes.size + 1 {
+    for offset, change in order.methods[indexes[lead % indexes.size]].lead.value {
+      expect order.find(number) == (lead, offset) and order.change_at(number) == change
+      number += 1
+    }
+  }
+}

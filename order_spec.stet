@@ -1,0 +1,40 @@
+// What it means to ring through an order, as README.md gives it. Only claims use this.
+
+part of order
+
+// There's at least one lead, and each has changes for this many bells.
+pub spec fn all_leads_fit(leads: [Lead], bells: Int) -> Bool {
+  leads.size > 0 and every lead in leads { all_fit(lead, bells) }
+}
+
+// When the order runs out, it starts again.
+pub spec fn changes_of(leads: [Lead], lead: Int) -> [Change] {
+  if leads.size == 0 or lead < 0 { [] } else { leads[lead % leads.size].value }
+}
+
+// Each lead is as long as its own method's, and begins where the one before it ends.
+pub spec fn start_of(leads: [Lead], lead: Int) -> Int {
+  claim result >= 0
+  decreases max(lead, 0)
+
+  if lead <= 0 { 0 } else { start_of(leads, lead - 1) + changes_of(leads, lead - 1).size }
+}
+
+// The lead that has change `number`.
+pub spec fn lead_of(leads: [Lead], number: Int) -> Int {
+  claim 0 <= result <= max(number, 0)
+  decreases max(number, 0)
+
+  if number <= 0 { return 0 }
+  previous = lead_of(leads, number - 1)
+  if number < start_of(leads, previous + 1) { previous } else { previous + 1 }
+}
+
+pub spec fn offset_in_lead(leads: [Lead], number: Int) -> Int {
+  number - start_of(leads, lead_of(leads, number))
+}
+
+// Change `number`, if no call replaces it.
+pub spec fn plain_change(leads: [Lead], number: Int) -> Change? {
+  changes_of(leads, lead_of(leads, number)).get(offset_in_lead(leads, number))
+}
