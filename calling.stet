@@ -8,6 +8,7 @@ import ./composition {
 }
 import ./notation { spelling_is_unique }
 import ./notation_spec { spells }
+import ./order { Lead, all_leads_fit }
 import ./quoting { quote }
 import ./schedule { ChangeNumber, PlacedCall, Schedule }
 import ./tracing {
@@ -50,12 +51,12 @@ pub data Position {
 // Whether these changes would leave the bell in its place, if they were rung from number `start`.
 pub spec fn Position.is_reached(
   self,
-  lead: [Change],
+  leads: [Lead],
   earlier: [PlacedCall],
   start: Int,
   changes: [Change],
 ) -> Bool {
-  bell_at(lead, earlier, start, origin_of(changes, @place - 1)) == @bell
+  bell_at(leads, earlier, start, origin_of(changes, @place - 1)) == @bell
 }
 
 // What the names in a calling stand for.
@@ -78,7 +79,7 @@ spec fn Vocabulary.is_faithful(self, schedule: Schedule) -> Bool {
     and @source.has_sound_positions(@source.positions.size)
     and @source.knows_calls(@calls, @source.calls.size)
     and @source.knows_positions(@positions, @source.positions.size)
-    and every _, call in @calls { call.offset < schedule.lead.size }
+    and every _, call in @calls { call.offset < schedule.order.leads[0].size }
 }
 
 // What's wrong with a name, a number or a word. Whoever catches it says which one.
@@ -105,9 +106,13 @@ pub fn add_calls(edit schedule: Schedule, calling: [u8], vocabulary: Vocabulary)
   proved require vocabulary.fits(schedule.bells), schedule.calls.is_empty()
   proved require vocabulary.is_faithful(schedule)
   spec words = words_of(calling)
-  claim schedule.bells == old schedule.bells and schedule.lead == old schedule.lead
+  claim schedule.bells == old schedule.bells and schedule.order.leads == old schedule.order.leads
   claim schedule.calls.size <= words.size
-    and vocabulary.source.asks_for_all(words[..schedule.calls.size], schedule.calls, schedule.lead)
+    and vocabulary.source.asks_for_all(
+      words[..schedule.calls.size],
+      schedule.calls,
+      schedule.order.leads,
+    )
   claim succeeds == (schedule.calls.size == words.size)
 
   // It stops at the first word that no call would answer.
@@ -119,7 +124,7 @@ pub fn add_calls(edit schedule: Schedule, calling: [u8], vocabulary: Vocabulary)
         not vocabulary.source.asks_for(
           words[schedule.calls.size],
           call,
-          schedule.lead,
+          schedule.order.leads,
           schedule.calls,
         )
       }
@@ -135,7 +140,7 @@ pub fn add_calls(edit schedule: Schedule, calling: [u8], vocabulary: Vocabulary)
     invariant vocabulary.source.asks_for_all(
       words[..schedule.calls.size],
       schedule.calls,
-      schedule.lead,
+      schedule.order.leads,
     )
 
     end = at + (calling[at..].find_in(spaces) else calling.size - at)
@@ -164,16 +169,21 @@ fn add_call(
   proved require vocabulary.fits(schedule.bells), vocabulary.is_faithful(schedule)
   proved require is_row(row, schedule, schedule.end_of_calls())
   spec earlier = old schedule.calls
-  claim schedule.bells == old schedule.bells and schedule.lead == old schedule.lead
+  claim schedule.bells == old schedule.bells and schedule.order.leads == old schedule.order.leads
   claim if succeeds {
     schedule.calls.size == earlier.size + 1
       and schedule.calls[..earlier.size] == earlier
-      and vocabulary.source.asks_for(word, schedule.calls[earlier.size], schedule.lead, earlier)
+      and vocabulary.source.asks_for(
+        word,
+        schedule.calls[earlier.size],
+        schedule.order.leads,
+        earlier,
+      )
   }
 
   claim if fails {
     schedule.calls == earlier and every placed: PlacedCall {
-      not vocabulary.source.asks_for(word, placed, schedule.lead, earlier)
+      not vocabulary.source.asks_for(word, placed, schedule.order.leads, earlier)
     }
   }
 
@@ -221,7 +231,7 @@ fn add_call(
 
   prove is_row(after, schedule, start + call.changes.size) by {
     prove every place, bell in after {
-      bell == bell_at(schedule.lead, schedule.calls, start + call.changes.size, place)
+      bell == bell_at(schedule.order.leads, schedule.calls, start + call.changes.size, place)
     } by {
       call_is_rung(schedule, schedule.calls.size - 1, call.changes.size, place)
     }
@@ -231,17 +241,17 @@ fn add_call(
 }
 
 fn start_in_lead(schedule: Schedule, call: KnownCall, digits: [u8]) -> ChangeNumber fails Mistake {
-  proved require is_number(digits), call.offset < schedule.lead.size
+  proved require is_number(digits), call.offset < schedule.order.leads[0].size
   claim if succeeds {
     result >= schedule.end_of_calls()
-      and result % schedule.lead.size == call.offset
-      and parsed_int(digits) == result / schedule.lead.size + 1
+      and result % schedule.order.leads[0].size == call.offset
+      and parsed_int(digits) == result / schedule.order.leads[0].size + 1
   }
 
   claim every start: ChangeNumber {
     if start >= schedule.end_of_calls()
-        and start % schedule.lead.size == call.offset
-        and parsed_int(digits) == start / schedule.lead.size + 1 {
+        and start % schedule.order.leads[0].size == call.offset
+        and parsed_int(digits) == start / schedule.order.leads[0].size + 1 {
       succeeds
     }
   }
@@ -250,7 +260,8 @@ fn start_in_lead(schedule: Schedule, call: KnownCall, digits: [u8]) -> ChangeNum
   lead = digits.to_int() else fail too_far
   if lead < 1 { fail Mistake { reason: "leads count from 1" } }
 
-  start = ChangeNumber.of(i128(lead - 1) * schedule.lead.size + call.offset) else fail too_far
+  start =
+    ChangeNumber.of(i128(lead - 1) * schedule.order.leads[0].size + call.offset) else fail too_far
   if start < schedule.end_of_calls() {
     fail Mistake { reason: "it would begin before the previous call is over" }
   }
@@ -269,54 +280,55 @@ fn start_at_position(
 ) -> ChangeNumber fails Mistake {
   require from.size == schedule.bells, 1 <= position.place <= schedule.bells
   proved require plain.are_of(schedule)
-  proved require all_fit(call.changes, schedule.bells), call.offset < schedule.lead.size
+  proved require all_fit(call.changes, schedule.bells), call.offset < schedule.order.leads[0].size
   proved require is_row(from, schedule, schedule.end_of_calls())
-  spec lead = schedule.lead
+  spec leads = schedule.order.leads
   spec calls = schedule.calls
   claim if succeeds { result >= schedule.end_of_calls() }
 
   // It finds the first chance, and only gives up if there would never be one that can be counted.
   claim if succeeds {
-    result % lead.size == call.offset and position.is_reached(lead, calls, result, call.changes)
+    result % leads[0].size == call.offset
+      and position.is_reached(leads, calls, result, call.changes)
   }
 
   claim every start: ChangeNumber {
     if start >= schedule.end_of_calls()
-        and start % lead.size == call.offset
-        and position.is_reached(lead, calls, start, call.changes) {
+        and start % leads[0].size == call.offset
+        and position.is_reached(leads, calls, start, call.changes) {
       succeeds and result <= start
     }
   }
 
   end = schedule.end_of_calls()
-  wait = (call.offset - end).floor_mod(schedule.lead.size)
+  wait = (call.offset - end).floor_mod(schedule.order.leads[0].size)
   first = end + wait
   var row = plain.skip(schedule, from, end, wait)
 
   // After as many leads as there are bells, a bell has been in every place that it ever will.
-  for leads in 0..schedule.bells {
+  for times in 0..schedule.bells {
     // `row` is the one that the call would begin from, and no chance has been passed over.
-    invariant is_row(row, schedule, first + leads * lead.size)
-    invariant every start in end..first + leads * lead.size {
-      if start % lead.size == call.offset {
-        not position.is_reached(lead, calls, start, call.changes)
+    invariant is_row(row, schedule, first + times * leads[0].size)
+    invariant every start in end..first + times * leads[0].size {
+      if start % leads[0].size == call.offset {
+        not position.is_reached(leads, calls, start, call.changes)
       }
     }
 
-    number = first + leads * schedule.lead.size
+    number = first + times * schedule.order.leads[0].size
     if row[call.origins[position.place - 1]] == position.bell {
       return ChangeNumber.of(number)
         else fail Mistake { reason: "that position is too far off to count" }
     }
 
-    row = plain.skip(schedule, row, number, schedule.lead.size)
+    row = plain.skip(schedule, row, number, schedule.order.leads[0].size)
   }
 
   // Nor would a longer search have found one.
   proof origin_is_in_row(call.changes, schedule.bells, position.place - 1)
   prove every start: Int {
-    if start >= first and start % lead.size == call.offset {
-      not position.is_reached(lead, calls, start, call.changes)
+    if start >= first and start % leads[0].size == call.offset {
+      not position.is_reached(leads, calls, start, call.changes)
     }
   } by {
     search_is_long_enough(

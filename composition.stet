@@ -9,6 +9,7 @@ import ./change { Change, Stage, all_fit, max_bells }
 import ./notation { spelling_is_unique }
 import ./tracing { bell_at, call_is_rung, is_row, origin_of }
 import ./notation_spec { points_to_fault, makes_sense, rung_words, spells }
+import ./order { Lead, Order }
 import ./quoting { quote }
 import ./schedule { ChangeNumber, PlacedCall, Schedule }
 
@@ -71,7 +72,7 @@ pub fn Composition.schedule(self) -> Schedule fails Refusal {
   bells = Stage.of(@bells)
     else fail Refusal(:bells, "Place notation is for 2 to {max_bells} bells, and not {@bells}.")
 
-  var schedule = Schedule(bells, read_notation(@method, bells, :method, "the method"))
+  var schedule = Schedule(Order.single(bells, read_notation(@method, bells, :method, "the method")))
   vocabulary = Vocabulary {
     calls: @read_calls(schedule),
     positions: @read_positions(bells),
@@ -123,14 +124,14 @@ pub spec fn Composition.knows_positions(self, known: Map<List<u8>, Position>, co
 
 // Every call is read, used or not, so that a mistake in one shows before it's needed.
 fn Composition.read_calls(self, schedule: Schedule) -> Map<List<u8>, KnownCall> fails Refusal {
-  proved require schedule.bells == @bells, schedule.lead.size == rung_words(@method).size
+  proved require schedule.bells == @bells, schedule.order.leads[0].size == rung_words(@method).size
   claim if succeeds {
     @has_sound_calls(@calls.size) and @knows_calls(result, @calls.size)
   }
 
   claim if succeeds {
     every _, call in result {
-      all_fit(call.changes, schedule.bells) and call.offset < schedule.lead.size
+      all_fit(call.changes, schedule.bells) and call.offset < schedule.order.leads[0].size
     }
   }
 
@@ -146,7 +147,7 @@ fn Composition.read_calls(self, schedule: Schedule) -> Map<List<u8>, KnownCall> 
     changes = read_notation(call.notation, schedule.bells, :call(index), title)
     offset = {
       check_name(call.name, known.has(call.name))
-      offset_of(call.starts_at, changes.size, schedule.lead.size)
+      offset_of(call.starts_at, changes.size, schedule.order.leads[0].size)
     } catch e {
       fail Refusal(:call(index), "In {title}: {e.reason}.")
     }

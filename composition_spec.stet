@@ -53,10 +53,10 @@ pub spec fn is_number(target: [u8]) -> Bool {
 }
 
 // The earlier calls are over, and it's this far into a lead.
-pub spec fn is_chance(start: Int, offset: Int, lead: [Change], earlier: [PlacedCall]) -> Bool {
+pub spec fn is_chance(start: Int, offset: Int, leads: [Lead], earlier: [PlacedCall]) -> Bool {
   start >= 0
-    and lead.size > 0
-    and start % lead.size == offset
+    and leads[0].size > 0
+    and start % leads[0].size == offset
     and every call in earlier { call.start + call.changes.size <= start }
 }
 
@@ -64,13 +64,13 @@ pub spec fn is_first_reached(
   position: Position,
   placed: PlacedCall,
   offset: Int,
-  lead: [Change],
+  leads: [Lead],
   earlier: [PlacedCall],
 ) -> Bool {
-  position.is_reached(lead, earlier, placed.start, placed.changes)
+  position.is_reached(leads, earlier, placed.start, placed.changes)
     and every start in 0..placed.start {
-      not (is_chance(start, offset, lead, earlier)
-        and position.is_reached(lead, earlier, start, placed.changes))
+      not (is_chance(start, offset, leads, earlier)
+        and position.is_reached(leads, earlier, start, placed.changes))
     }
 }
 
@@ -79,34 +79,34 @@ pub spec fn Composition.asks_for(
   self,
   word: [u8],
   placed: PlacedCall,
-  lead: [Change],
+  leads: [Lead],
   earlier: [PlacedCall],
 ) -> Bool {
   (name, some(target)) = word.cut('@') else return false
   call = @calls.first_where(each => each.name == name) else return false
   is_that_call = placed.name.bytes == name
     and spells(call.notation, placed.changes, @bells)
-    and is_chance(placed.start, @offset(call), lead, earlier)
+    and is_chance(placed.start, @offset(call), leads, earlier)
 
   if not is_that_call { return false }
   if is_number(target) {
-    return placed.position is none and parsed_int(target) == placed.start / lead.size + 1
+    return placed.position is none and parsed_int(target) == placed.start / leads[0].size + 1
   }
 
   position = @positions.first_where(each => each.name == target) else return false
   placed.position is some(given)
     and given.bytes == position.name
-    and is_first_reached(position, placed, @offset(call), lead, earlier)
+    and is_first_reached(position, placed, @offset(call), leads, earlier)
 }
 
 pub spec fn Composition.asks_for_all(
   self,
   words: [[u8]],
   calls: [PlacedCall],
-  lead: [Change],
+  leads: [Lead],
 ) -> Bool {
   calls.size == words.size
-    and every i, word in words { @asks_for(word, calls[i], lead, calls[..i]) }
+    and every i, word in words { @asks_for(word, calls[i], leads, calls[..i]) }
 }
 
 // `can_call` only tries calls that the code's type can hold, so that type has to allow every start
@@ -117,9 +117,9 @@ claim every start: Int {
 
 // Whether there's any way to make the calls that these words ask for.
 pub spec fn Composition.can_call(self, words: [[u8]]) -> Bool {
-  any lead: List<Change> {
-    spells(@method, lead, @bells)
-      and any calls: List<PlacedCall> { @asks_for_all(words, calls, lead) }
+  any leads: List<Lead> {
+    spells(@method, leads[0], @bells)
+      and any calls: List<PlacedCall> { @asks_for_all(words, calls, leads) }
   }
 }
 
@@ -135,8 +135,8 @@ pub spec fn Composition.is_sound(self) -> Bool {
 // Whether the schedule has the method and the calls that the conductor wrote, and no others.
 pub spec fn Composition.describes(self, schedule: Schedule) -> Bool {
   schedule.bells == @bells
-    and spells(@method, schedule.lead, @bells)
-    and @asks_for_all(words_of(@calling), schedule.calls, schedule.lead)
+    and spells(@method, schedule.order.leads[0], @bells)
+    and @asks_for_all(words_of(@calling), schedule.calls, schedule.order.leads)
 }
 
 // If the call is at a position, and the rows get that far, they show the bell in its place.

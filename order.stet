@@ -64,13 +64,20 @@ pub fn Order.changes_in(self, lead: Int) -> [Change] {
   @leads[lead % @leads.size].value
 }
 
+// How many changes it takes to ring once through the order.
+pub fn Order.size(self) -> i128 {
+  claim result == size_of(@leads)
+
+  @starts[@leads.size]
+}
+
 // The number of a lead's first change.
 pub fn Order.start(self, lead: Int) -> i128 {
   proved require lead >= 0
   claim result == start_of(@leads, lead)
 
   count = @leads.size
-  i128(lead / count) * @starts[count] + @starts[lead % count]
+  i128(lead / count) * @size() + @starts[lead % count]
 }
 
 // Returns the lead that has change `number`, and how far into that lead it is.
@@ -79,8 +86,8 @@ pub fn Order.find(self, number: Int) -> (Int, Size) {
   claim result.0 == lead_of(@leads, number) and result.1 == offset_in_lead(@leads, number)
 
   count = @leads.size
-  times = i128(number) / @starts[count]
-  rest = number - times * @starts[count]
+  times = i128(number) / @size()
+  rest = number - times * @size()
   index = @starts.partition_point(start => start <= rest) - 1
   (Int(times * count + index), Size(rest - @starts[index]))
 }

@@ -20,6 +20,9 @@ pub spec fn start_of(leads: [Lead], lead: Int) -> Int {
   if lead <= 0 { 0 } else { start_of(leads, lead - 1) + changes_of(leads, lead - 1).size }
 }
 
+// How many changes it takes to ring once through the order.
+pub spec fn size_of(leads: [Lead]) -> Int { start_of(leads, leads.size) }
+
 // The lead that has change `number`.
 pub spec fn lead_of(leads: [Lead], number: Int) -> Int {
   claim 0 <= result <= max(number, 0)

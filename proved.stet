@@ -36,24 +36,31 @@ pub proof fn leads_can_replace_positions(composition: Composition, calling: List
   schedule = composition.schedule()
   calls: List<PlacedCall> = schedule.calls.map(call => PlacedCall { ..call, position: none })
   words = words_of(calling)
-  prove every i, word in words { by_leads.asks_for(word, calls[i], schedule.lead, calls[..i]) } by {
+  prove every i, word in words {
+    by_leads.asks_for(word, calls[i], schedule.order.leads, calls[..i])
+  } by {
     prove prove_composition(composition).calls[i].spot.lead
-      == calls[i].start / schedule.lead.size + 1
+      == calls[i].start / schedule.order.leads[0].size + 1
     prove composition.asks_for(
       words_of(composition.calling)[i],
       schedule.calls[i],
-      schedule.lead,
+      schedule.order.leads,
       schedule.calls[..i],
     )
   }
 
-  prove by_leads.asks_for_all(words, calls, schedule.lead)
+  prove by_leads.asks_for_all(words, calls, schedule.order.leads)
 
   // So the new calling is sound, and those calls are its only meaning.
   prove by_leads.is_sound()
   other = by_leads.schedule()
-  spelling_is_unique(composition.method, schedule.lead, other.lead, composition.bells)
-  same_words_same_calls(by_leads, words, calls, other.calls, schedule.lead, calls.size)
+  spelling_is_unique(
+    composition.method,
+    schedule.order.leads[0],
+    other.order.leads[0],
+    composition.bells,
+  )
+  same_words_same_calls(by_leads, words, calls, other.calls, schedule.order.leads, calls.size)
   same_rows(schedule, other)
   same_verdict(schedule, other)
 }

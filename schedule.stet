@@ -1,7 +1,8 @@
-// Says which change is rung when: the method's, lead after lead, except where a call replaces it.
-// Changes are numbered from 0, so change n leads from row n to row n + 1.
+// Says which change is rung when: each lead's own, lead after lead, except where a call replaces
+// it. Changes are numbered from 0, so change n leads from row n to row n + 1.
 
 import ./change { Change, Stage, all_fit, has_every_bell, has_no_jumps }
+import ./order { Order, plain_change }
 import ./tracing { source_at }
 
 // The row that a change leads to has the next number, so that has to be a Size too.
@@ -23,10 +24,10 @@ pub spec fn PlacedCall.covers(self, number: Int) -> Bool { 0 <= number - @start 
 
 pub type Schedule {
   pub readonly bells: Stage,
-  pub readonly lead: List<Change>,
+  pub readonly order: Order,
   pub readonly calls: List<PlacedCall> = [],
 }
-  claim all_fit(@lead, @bells)
+  claim @order.bells == @bells
   claim every call in @calls { all_fit(call.changes, @bells) }
 
   // The calls are in order, and none begins until the one before it is over.
@@ -34,11 +35,7 @@ pub type Schedule {
     every j in i + 1..@calls.size { earlier.end() <= @calls[j].start }
   }
 
-pub fn Schedule.new(bells: Stage, take lead: List<Change>) -> Schedule {
-  proved require all_fit(lead, bells)
-
-  Schedule { bells, lead }
-}
+pub fn Schedule.new(take order: Order) -> Schedule { Schedule { bells: order.bells, order } }
 
 // The number of the first change after the last call.
 pub fn Schedule.end_of_calls(self) -> Int {
@@ -69,7 +66,7 @@ pub spec fn Schedule.leads(self, number: Size, before: [u8], after: [u8]) -> Boo
       if call.covers(number) { call.changes[number - call.start].leads(before, after) }
     }
   } else {
-    @lead[number % @lead.size].leads(before, after)
+    plain_change(@order.leads, number) is some(change) and change.leads(before, after)
   }
 }
 
@@ -85,12 +82,14 @@ pub fn Schedule.ring(self, number: Size, row: [u8]) -> List<u8> {
 pub fn Schedule.change_at(self, number: Int) -> read Change {
   require 0 <= number < Int.max_value()
   claim result.sources.size == @bells
-  claim every place, source in result.sources { source == source_at(@lead, @calls, number, place) }
+  claim every place, source in result.sources {
+    source == source_at(@order.leads, @calls, number, place)
+  }
 
   begun = @calls_before(number + 1)
   if @calls.get(begun - 1) is some(call) and number < call.end() {
     return call.changes[number - call.start]
   }
 
-  @lead[number % @lead.size]
+  @order.change_at(number)
 }

@@ -4,6 +4,7 @@ part proofs/touch
 
 import ./change { Row, has_every_bell, has_no_jumps, is_rounds, rounds }
 import ./counting { all_differ, max_rows, rows_run_out }
+import ./order { changes_of, start_of }
 import ./schedule { Schedule }
 import ./tracing {
   bell_at, changes_match, goes_on_forever, is_never_rounds, is_row, next_row, rows_match,
@@ -23,13 +24,14 @@ pub data Spot {
 pub data Repeat { first: Spot, second: Spot }
 
 pub type Verdict =
-  // It returns to rounds with every call made, and no other row repeated.
+  // It returns to rounds with every call made and every lead of the order begun, and no other row
+  // repeated.
   | passes
   // A row comes up twice before rounds does.
   | repeats(Repeat)
   // A row comes up twice, and with no calls left, the rows between would be rung forever.
   | never_comes_round(Repeat)
-  // Rounds comes up here, with calls still to be made.
+  // Rounds comes up here, with calls still to be made, or leads of the order still to be begun.
   | rounds_too_soon(Spot)
 
 // The rows run from the opening rounds to the one that settles the verdict.
@@ -50,8 +52,8 @@ pub spec fn are_ringable(rows: [Row], bells: Int) -> Bool {
 }
 
 pub spec fn Spot.is_in(self, schedule: Schedule) -> Bool {
-  1 <= @change <= schedule.lead.size
-    and (@lead - 1) * schedule.lead.size + @change == @row
+  1 <= @change <= changes_of(schedule.order.leads, @lead - 1).size
+    and start_of(schedule.order.leads, @lead - 1) + @change == @row
     and @calls_before <= schedule.calls.size
     and every i, call in schedule.calls { (i < @calls_before) == (call.start < @row) }
 }
@@ -60,17 +62,20 @@ pub fn ring(schedule: Schedule) -> Touch {
   spec rows = result.rows
   spec last = rows.size - 1
   spec is_every_call_made = every call in schedule.calls { call.start < last }
+  spec leads = schedule.order.leads
+  spec is_every_lead_begun = every lead in 0..leads.size { start_of(leads, lead) < last }
 
   claim terminates
   claim rows.size >= 2 and follow(rows, schedule) and are_ringable(rows, schedule.bells)
   claim all_differ(rows[..last])
-  claim (result.verdict is :passes) == (is_rounds(rows[last]) and is_every_call_made)
+  claim (result.verdict is :passes)
+    == (is_rounds(rows[last]) and is_every_call_made and is_every_lead_begun)
 
   claim if result.verdict is :rounds_too_soon(spot) {
     is_rounds(rows[last])
       and spot.row == last
       and spot.is_in(schedule)
-      and spot.calls_before < schedule.calls.size
+      and (spot.calls_before < schedule.calls.size or spot.lead < leads.size)
   }
 
   claim if result.verdict is :repeats(repeat) | :never_comes_round(repeat) {
@@ -136,7 +141,8 @@ fn judge(schedule: Schedule, first: Size, second: Size) -> Verdict {
 
   end = locate(schedule, second)
   if first == 0 {
-    return if end.calls_before == schedule.calls.size { :passes } else { :rounds_too_soon(end) }
+    is_done = end.calls_before == schedule.calls.size and end.lead >= schedule.order.leads.size
+    return if is_done { :passes } else { :rounds_too_soon(end) }
   }
 
   repeat = Repeat { first: locate(schedule, first), second: end }
@@ -150,8 +156,8 @@ fn is_loop(schedule: Schedule, first: Size, second: Size) -> Bool {
   proved require first < second, rows_match(schedule, first, second)
   claim result == goes_on_forever(schedule, first, second)
 
-  // Once the calls are over, every lead is like the one before.
-  count = max(schedule.end_of_calls() - first, 0) + schedule.lead.size
+  // Once the calls are over, each time through the order is like the one before.
+  count = max(schedule.end_of_calls() - first, 0) + Int(schedule.order.size())
   for later in 0..count {
     // The rows after the two appearances have kept together so far.
     invariant rows_match(schedule, first + later, second + later)
@@ -173,10 +179,6 @@ pub fn locate(schedule: Schedule, row: Size) -> Spot {
   require row > 0
   claim result.row == row and result.is_in(schedule)
 
-  Spot {
-    row,
-    lead: (row - 1) / schedule.lead.size + 1,
-    change: (row - 1) % schedule.lead.size + 1,
-    calls_before: schedule.calls_before(row),
-  }
+  (lead, offset) = schedule.order.find(row - 1)
+  Spot { row, lead: lead + 1, change: offset + 1, calls_before: schedule.calls_before(row) }
 }

@@ -1,10 +1,11 @@
 import ./change { Stage, row_text }
 import ./notation
+import ./order { KnownMethod, Order }
 import ./schedule { ChangeNumber, PlacedCall }
 
 // Rings a method with the same call beginning at each of these changes.
 fn ring_with(bells: Stage, method: Str, call: Str = "", starts: [ChangeNumber] = []) -> Touch {
-  var schedule = Schedule(bells, notation.parse(method, bells))
+  var schedule = Schedule(Order.single(bells, notation.parse(method, bells)))
   for start in starts {
     schedule.add(PlacedCall { name: "bob", start, changes: Frozen.of(notation.parse(call, bells)) })
   }
@@ -60,4 +61,31 @@ test "a call on the last change is made, and one on the next change is too late"
   expect ring_with(4, "x14", "14", [7]).verdict == :passes
   expect ring_with(4, "x14", "14", [7, 8]).verdict
     == :rounds_too_soon(Spot { row: 8, lead: 4, change: 2, calls_before: 1 })
+}
+
+// Rings Plain Bob Minor for each 0 and Little Bob Minor for each 1, with a call at each start.
+fn ring_spliced(indexes: [Size], calls: [(Text, ChangeNumber)] = []) -> Touch {
+  methods: List<KnownMethod> = [
+    KnownMethod { name: "Plain", lead: Frozen.of(notation.parse("x16x16x16,12", 6)) },
+    KnownMethod { name: "Little", lead: Frozen.of(notation.parse("x16x14,12", 6)) },
+  ]
+
+  var schedule = Schedule(Order(6, true, methods, indexes))
+  for (call, start) in calls {
+    schedule.add(PlacedCall { name: "call", start, changes: Frozen.of(notation.parse(call, 6)) })
+  }
+
+  ring(schedule)
+}
+
+test "rounds is too soon until every lead of the order has been begun" {
+  expect ring_spliced([0, 1, 0]).verdict == :passes
+  expect ring_spliced([0, 1, 0, 1]).verdict
+    == :rounds_too_soon(Spot { row: 32, lead: 3, change: 12, calls_before: 0 })
+}
+
+test "it isn't a loop if a later lead of the order would take the band out of it" {
+  calls: List<(Text, ChangeNumber)> = [("1234", 11), ("14", 59)]
+  expect ring_spliced(List.filled(11, Size(0)), calls).verdict is :never_comes_round(_)
+  expect ring_spliced(List.filled(11, Size(0)) + [1], calls).verdict is :repeats(_)
 }

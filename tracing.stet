@@ -1,7 +1,8 @@
 // Says which bell is in which place at any row, however far beyond the rows that are rung. Only
 // claims use this. Places here count from 0.
 
-import ./change { Change, all_fit }
+import ./change { Change }
+import ./order { Lead, all_leads_fit, plain_change, size_of }
 import ./schedule { PlacedCall, Schedule }
 
 // Where the bell in this place was before the change.
@@ -13,29 +14,29 @@ pub spec fn origin_of(changes: [Change], place: Int) -> Int {
   origin_of(changes[..changes.size - 1], source_of(last, place))
 }
 
-pub spec fn plain_source(lead: [Change], number: Int, place: Int) -> Int {
-  if lead.size == 0 or number < 0 { place } else { source_of(lead[number % lead.size], place) }
+pub spec fn plain_source(leads: [Lead], number: Int, place: Int) -> Int {
+  if plain_change(leads, number) is some(change) { source_of(change, place) } else { place }
 }
 
 // Where the bell in this place was before change `number`, which may be a call's.
-pub spec fn source_at(lead: [Change], calls: [PlacedCall], number: Int, place: Int) -> Int {
+pub spec fn source_at(leads: [Lead], calls: [PlacedCall], number: Int, place: Int) -> Int {
   match calls.first_where(call => call.covers(number)) {
     some(call) => source_of(call.changes[number - call.start], place)
-    none => plain_source(lead, number, place)
+    none => plain_source(leads, number, place)
   }
 }
 
-// The bell in a place at row `number`, for a band that rings this method with these calls.
-pub spec fn bell_at(lead: [Change], calls: [PlacedCall], number: Int, place: Int) -> Int {
+// The bell in a place at row `number`, for a band that rings these leads with these calls.
+pub spec fn bell_at(leads: [Lead], calls: [PlacedCall], number: Int, place: Int) -> Int {
   decreases max(number, 0)
 
   if number <= 0 { return place + 1 }
-  bell_at(lead, calls, number - 1, source_at(lead, calls, number - 1, place))
+  bell_at(leads, calls, number - 1, source_at(leads, calls, number - 1, place))
 }
 
 pub spec fn is_row(row: [u8], schedule: Schedule, number: Int) -> Bool {
   row.size == schedule.bells and every place, bell in row {
-    bell == bell_at(schedule.lead, schedule.calls, number, place)
+    bell == bell_at(schedule.order.leads, schedule.calls, number, place)
   }
 }
 
@@ -44,7 +45,7 @@ pub spec fn is_never_rounds(schedule: Schedule) -> Bool {
   every number: Int {
     if number > 0 {
       any place in 0..schedule.bells {
-        bell_at(schedule.lead, schedule.calls, number, place) != place + 1
+        bell_at(schedule.order.leads, schedule.calls, number, place) != place + 1
       }
     }
   }
@@ -57,8 +58,8 @@ pub proof fn next_row(schedule: Schedule, number: Size, before: [u8], after: [u8
 
 pub spec fn rows_match(schedule: Schedule, a: Int, b: Int) -> Bool {
   every place in 0..schedule.bells {
-    bell_at(schedule.lead, schedule.calls, a, place)
-      == bell_at(schedule.lead, schedule.calls, b, place)
+    bell_at(schedule.order.leads, schedule.calls, a, place)
+      == bell_at(schedule.order.leads, schedule.calls, b, place)
   }
 }
 
@@ -71,33 +72,33 @@ pub spec fn goes_on_forever(schedule: Schedule, first: Int, second: Int) -> Bool
 
 pub spec fn changes_match(schedule: Schedule, a: Int, b: Int) -> Bool {
   every place in 0..schedule.bells {
-    source_at(schedule.lead, schedule.calls, a, place)
-      == source_at(schedule.lead, schedule.calls, b, place)
+    source_at(schedule.order.leads, schedule.calls, a, place)
+      == source_at(schedule.order.leads, schedule.calls, b, place)
   }
 }
 
 // No bell is ever in two places.
 pub proof fn bells_differ(schedule: Schedule, number: Int, a: Int, b: Int) {
-  spec lead = schedule.lead
+  spec leads = schedule.order.leads
   spec calls = schedule.calls
 
   require number >= 0, 0 <= a < schedule.bells, 0 <= b < schedule.bells
 
   claim if a != b {
-    bell_at(lead, calls, number, a) != bell_at(lead, calls, number, b)
+    bell_at(leads, calls, number, a) != bell_at(leads, calls, number, b)
   }
 
   decreases number
 
   if number > 0 {
     last = number - 1
-    bells_differ(schedule, last, source_at(lead, calls, last, a), source_at(lead, calls, last, b))
+    bells_differ(schedule, last, source_at(leads, calls, last, a), source_at(leads, calls, last, b))
   }
 }
 
 // From the same row, the same change leads to the same row, and no other change does.
 pub proof fn rows_stay_together(schedule: Schedule, a: Int, b: Int) {
-  spec lead = schedule.lead
+  spec leads = schedule.order.leads
   spec calls = schedule.calls
 
   require a >= 0, b >= 0, rows_match(schedule, a, b)
@@ -105,45 +106,45 @@ pub proof fn rows_stay_together(schedule: Schedule, a: Int, b: Int) {
   claim rows_match(schedule, a + 1, b + 1) == changes_match(schedule, a, b)
 
   prove every place in 0..schedule.bells {
-    (bell_at(lead, calls, a + 1, place) == bell_at(lead, calls, b + 1, place))
-      == (source_at(lead, calls, a, place) == source_at(lead, calls, b, place))
+    (bell_at(leads, calls, a + 1, place) == bell_at(leads, calls, b + 1, place))
+      == (source_at(leads, calls, a, place) == source_at(leads, calls, b, place))
   } by {
-    bells_differ(schedule, a, source_at(lead, calls, a, place), source_at(lead, calls, b, place))
+    bells_differ(schedule, a, source_at(leads, calls, a, place), source_at(leads, calls, b, place))
   }
 }
 
-// Where the bell in this place was before that many of the method's changes, from number `start`.
-pub spec fn plain_origin(lead: [Change], start: Int, count: Int, place: Int) -> Int {
+// Where the bell in this place was before that many plain changes, from number `start`.
+pub spec fn plain_origin(leads: [Lead], start: Int, count: Int, place: Int) -> Int {
   decreases max(count, 0)
 
   if count <= 0 { return place }
-  plain_origin(lead, start, count - 1, plain_source(lead, start + count - 1, place))
+  plain_origin(leads, start, count - 1, plain_source(leads, start + count - 1, place))
 }
 
-pub proof fn plain_changes(schedule: Schedule, start: Int, leads: Int, count: Int, place: Int) {
-  spec lead = schedule.lead
+pub proof fn plain_changes(schedule: Schedule, start: Int, times: Int, count: Int, place: Int) {
+  spec leads = schedule.order.leads
   spec calls = schedule.calls
-  spec from = start + leads * lead.size
+  spec from = start + times * size_of(leads)
 
-  require start >= 0, leads >= 0, count >= 0, every call in calls { call.end() <= from }
+  require start >= 0, times >= 0, count >= 0, every call in calls { call.end() <= from }
 
-  claim bell_at(lead, calls, from + count, place)
-    == bell_at(lead, calls, from, plain_origin(lead, start, count, place))
+  claim bell_at(leads, calls, from + count, place)
+    == bell_at(leads, calls, from, plain_origin(leads, start, count, place))
 
   decreases count
 
   if count > 0 {
-    plain_changes(schedule, start, leads, count - 1, plain_source(lead, start + count - 1, place))
+    plain_changes(schedule, start, times, count - 1, plain_source(leads, start + count - 1, place))
   }
 }
 
-pub proof fn origin_is_a_place(lead: [Change], bells: Int, start: Int, count: Int, place: Int) {
-  require all_fit(lead, bells), 0 <= place < bells
-  claim 0 <= plain_origin(lead, start, count, place) < bells
+pub proof fn origin_is_a_place(leads: [Lead], bells: Int, start: Int, count: Int, place: Int) {
+  require all_leads_fit(leads, bells), 0 <= place < bells
+  claim 0 <= plain_origin(leads, start, count, place) < bells
   decreases max(count, 0)
 
   if count > 0 {
-    origin_is_a_place(lead, bells, start, count - 1, plain_source(lead, start + count - 1, place))
+    origin_is_a_place(leads, bells, start, count - 1, plain_source(leads, start + count - 1, place))
   }
 }
 
@@ -158,21 +159,22 @@ pub proof fn origin_is_in_row(changes: [Change], bells: Int, place: Int) {
 
 // Calls make no difference to the rows before they begin.
 pub proof fn later_calls_change_nothing(
-  lead: [Change],
+  leads: [Lead],
   calls: [PlacedCall],
   count: Int,
   number: Int,
   place: Int,
 ) {
   require 0 <= count <= calls.size, every i in count..calls.size { calls[i].start >= number }
-  claim bell_at(lead, calls, number, place) == bell_at(lead, calls[..count], number, place)
+  claim bell_at(leads, calls, number, place) == bell_at(leads, calls[..count], number, place)
   decreases max(number, 0)
 
   if number > 0 {
     prove every source: Int {
-      bell_at(lead, calls, number - 1, source) == bell_at(lead, calls[..count], number - 1, source)
+      bell_at(leads, calls, number - 1, source)
+        == bell_at(leads, calls[..count], number - 1, source)
     } by {
-      later_calls_change_nothing(lead, calls, count, number - 1, source)
+      later_calls_change_nothing(leads, calls, count, number - 1, source)
     }
   }
 }
@@ -182,16 +184,16 @@ pub proof fn later_calls_change_nothing(
 pub proof fn call_is_rung(schedule: Schedule, index: Int, count: Int, place: Int) {
   require 0 <= index < schedule.calls.size, 0 <= count <= schedule.calls[index].changes.size
 
-  spec lead = schedule.lead
+  spec leads = schedule.order.leads
   spec calls = schedule.calls
   spec call = calls[index]
-  claim bell_at(lead, calls, call.start + count, place)
-    == bell_at(lead, calls[..index], call.start, origin_of(call.changes[..count], place))
+  claim bell_at(leads, calls, call.start + count, place)
+    == bell_at(leads, calls[..index], call.start, origin_of(call.changes[..count], place))
 
   decreases count
 
   if count == 0 {
-    later_calls_change_nothing(lead, calls, index, call.start, place)
+    later_calls_change_nothing(leads, calls, index, call.start, place)
   } else {
     call_is_rung(schedule, index, count - 1, source_of(call.changes[count - 1], place))
   }

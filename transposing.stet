@@ -13,16 +13,16 @@ pub type PlainLeads {
   cycles: List<List<u8>>,
   method: ProofOnly<Schedule>,
 }
-  claim @method.calls.is_empty() and @rows.size == 2 * @method.lead.size
+  claim @method.calls.is_empty() and @rows.size == 2 * @method.order.leads[0].size
   claim every number, row in @rows {
     is_row(row, @method, number) and has_every_bell(row, @method.bells)
   }
 
   claim @cycles.size == @method.bells
-  claim every place, cycle in @cycles { is_cycle(cycle, @rows[@method.lead.size], place) }
+  claim every place, cycle in @cycles { is_cycle(cycle, @rows[@method.order.leads[0].size], place) }
 
 pub spec fn PlainLeads.are_of(self, schedule: Schedule) -> Bool {
-  @method.bells == schedule.bells and @method.lead == schedule.lead
+  @method.bells == schedule.bells and @method.order.leads == schedule.order.leads
 }
 
 pub fn PlainLeads.new(method: Schedule) -> PlainLeads {
@@ -30,15 +30,15 @@ pub fn PlainLeads.new(method: Schedule) -> PlainLeads {
   claim result.are_of(method)
 
   var rows: List<Row> = [rounds(method.bells)]
-  for number in 0..2 * method.lead.size - 1 {
+  for number in 0..2 * method.order.leads[0].size - 1 {
     invariant rows.size == number + 1
     invariant every i, row in rows { is_row(row, method, i) and has_every_bell(row, method.bells) }
 
     rows.push(method.ring(number, rows[number]))
   }
 
-  lead_head = rows[method.lead.size]
-  proof no_bell_is_twice(lead_head, method, method.lead.size)
+  lead_head = rows[method.order.leads[0].size]
+  proof no_bell_is_twice(lead_head, method, method.order.leads[0].size)
   cycles = List.filled_by(method.bells, place => cycle_of(lead_head, place))
   PlainLeads { rows, cycles, method: proof_only(method) }
 }
@@ -49,17 +49,17 @@ fn PlainLeads.row_at(self, number: Int) -> Row {
   claim is_row(result, @method, number)
 
   lead_size = @rows.size / 2
-  (leads, at) = (number / lead_size, number % lead_size)
+  (times, at) = (number / lead_size, number % lead_size)
   row = @rows[at].map(bell => {
     cycle = @cycles[bell - 1]
-    cycle[leads % cycle.size]
+    cycle[times % cycle.size]
   })
 
   prove every place, bell in @rows[at] {
-    row[place] == bell_at(@method.lead, @method.calls, number, place)
+    row[place] == bell_at(@method.order.leads, @method.calls, number, place)
   } by {
-    leads_are_alike(@method, leads, at, place)
-    bells_take_turns(@method, @rows[lead_size], @cycles[bell - 1], bell - 1, leads)
+    leads_are_alike(@method, times, at, place)
+    bells_take_turns(@method, @rows[lead_size], @cycles[bell - 1], bell - 1, times)
   }
 
   row
@@ -71,7 +71,7 @@ pub fn PlainLeads.skip(self, schedule: Schedule, row: [u8], number: Int, count: 
   proved require number >= schedule.end_of_calls(), 0 <= count <= 1 << 56
   claim is_row(result, schedule, number + count)
 
-  at = number % schedule.lead.size
+  at = number % schedule.order.leads[0].size
   proof bells_move_alike(@method, schedule, number, count)
   proof no_bell_is_twice(@rows[at], @method, at)
   if @rows.get(at + count) is some(near) { return transpose(row, @rows[at], near) }
@@ -97,22 +97,23 @@ fn transpose(row: [u8], from: [u8], to: [u8]) -> Row {
 
 // After the calls, each bell comes from the same place as it would at that point of the first lead.
 proof fn bells_move_alike(method: Schedule, schedule: Schedule, number: Int, count: Int) {
-  spec lead = schedule.lead
-  spec at = number % lead.size
+  spec leads = schedule.order.leads
+  spec at = number % leads[0].size
 
-  require method.lead == lead, method.calls.is_empty(), number >= 0, count >= 0
+  require method.order.leads == leads, method.calls.is_empty(), number >= 0, count >= 0
   require every call in schedule.calls { call.end() <= number }
 
   claim every place in 0..schedule.bells {
-    origin = plain_origin(lead, at, count, place)
+    origin = plain_origin(leads, at, count, place)
     0 <= origin < schedule.bells
-      and bell_at(lead, method.calls, at + count, place) == bell_at(lead, method.calls, at, origin)
-      and bell_at(lead, schedule.calls, number + count, place)
-        == bell_at(lead, schedule.calls, number, origin)
+      and bell_at(leads, method.calls, at + count, place)
+        == bell_at(leads, method.calls, at, origin)
+      and bell_at(leads, schedule.calls, number + count, place)
+        == bell_at(leads, schedule.calls, number, origin)
   } by {
-    origin_is_a_place(lead, schedule.bells, at, count, place)
+    origin_is_a_place(leads, schedule.bells, at, count, place)
     plain_changes(method, at, 0, count, place)
-    plain_changes(schedule, at, number / lead.size, count, place)
+    plain_changes(schedule, at, number / leads[0].size, count, place)
   }
 }
 
@@ -128,32 +129,32 @@ proof fn no_bell_is_twice(row: [u8], schedule: Schedule, number: Int) {
 }
 
 // In each lead, the bell that begins in a place does what that place's own bell did in the first.
-proof fn leads_are_alike(method: Schedule, leads: Int, count: Int, place: Int) {
-  spec lead = method.lead
+proof fn leads_are_alike(method: Schedule, times: Int, count: Int, place: Int) {
+  spec leads = method.order.leads
   spec calls = method.calls
 
-  require calls.is_empty(), leads >= 0, count >= 0
+  require calls.is_empty(), times >= 0, count >= 0
 
-  claim bell_at(lead, calls, leads * lead.size + count, place)
-    == bell_at(lead, calls, leads * lead.size, bell_at(lead, calls, count, place) - 1)
+  claim bell_at(leads, calls, times * leads[0].size + count, place)
+    == bell_at(leads, calls, times * leads[0].size, bell_at(leads, calls, count, place) - 1)
 
   // The same changes lead back to the same place, in the first lead and in this one.
   plain_changes(method, 0, 0, count, place)
-  plain_changes(method, 0, leads, count, place)
+  plain_changes(method, 0, times, count, place)
 }
 
-proof fn bells_take_turns(method: Schedule, lead_head: [u8], cycle: [u8], place: Int, leads: Int) {
-  spec lead = method.lead
+proof fn bells_take_turns(method: Schedule, lead_head: [u8], cycle: [u8], place: Int, times: Int) {
+  spec leads = method.order.leads
 
-  require method.calls.is_empty(), leads >= 0
-  require is_row(lead_head, method, lead.size), is_cycle(cycle, lead_head, place)
+  require method.calls.is_empty(), times >= 0
+  require is_row(lead_head, method, leads[0].size), is_cycle(cycle, lead_head, place)
 
-  claim bell_at(lead, method.calls, leads * lead.size, place) == cycle[leads % cycle.size]
+  claim bell_at(leads, method.calls, times * leads[0].size, place) == cycle[times % cycle.size]
 
-  decreases leads
+  decreases times
 
-  if leads > 0 {
-    bells_take_turns(method, lead_head, cycle, place, leads - 1)
-    leads_are_alike(method, 1, (leads - 1) * lead.size, place)
+  if times > 0 {
+    bells_take_turns(method, lead_head, cycle, place, times - 1)
+    leads_are_alike(method, 1, (times - 1) * leads[0].size, place)
   }
 }

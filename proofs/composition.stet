@@ -7,10 +7,11 @@ proof fn word_asks_for_one_call(
   word: [u8],
   a: PlacedCall,
   b: PlacedCall,
-  lead: [Change],
+  leads: [Lead],
   earlier: [PlacedCall],
 ) {
-  require composition.asks_for(word, a, lead, earlier), composition.asks_for(word, b, lead, earlier)
+  require composition.asks_for(word, a, leads, earlier),
+    composition.asks_for(word, b, leads, earlier)
   claim a == b
 
   if composition.calls.first_where(each => each.name == word.cut('@').0) is some(call) {
@@ -24,19 +25,19 @@ pub proof fn same_words_same_calls(
   words: [[u8]],
   a: [PlacedCall],
   b: [PlacedCall],
-  lead: [Change],
+  leads: [Lead],
   count: Int,
 ) {
   require 0 <= count <= a.size <= words.size
-  require composition.asks_for_all(words[..a.size], a, lead),
-    composition.asks_for_all(words, b, lead)
+  require composition.asks_for_all(words[..a.size], a, leads),
+    composition.asks_for_all(words, b, leads)
   claim a[..count] == b[..count]
   decreases count
 
   if count > 0 {
     last = count - 1
-    same_words_same_calls(composition, words, a, b, lead, last)
-    word_asks_for_one_call(composition, words[last], a[last], b[last], lead, a[..last])
+    same_words_same_calls(composition, words, a, b, leads, last)
+    word_asks_for_one_call(composition, words[last], a[last], b[last], leads, a[..last])
   }
 }
 
@@ -44,25 +45,25 @@ pub proof fn same_words_same_calls(
 proof fn calling_is_stuck(composition: Composition, schedule: Schedule, words: [[u8]]) {
   spec done = schedule.calls.size
 
-  require done < words.size, spells(composition.method, schedule.lead, composition.bells)
-  require composition.asks_for_all(words[..done], schedule.calls, schedule.lead)
+  require done < words.size, spells(composition.method, schedule.order.leads[0], composition.bells)
+  require composition.asks_for_all(words[..done], schedule.calls, schedule.order.leads)
   require every call: PlacedCall {
-    not composition.asks_for(words[done], call, schedule.lead, schedule.calls)
+    not composition.asks_for(words[done], call, schedule.order.leads, schedule.calls)
   }
 
   claim not composition.can_call(words)
 
-  prove every lead: List<Change> {
-    if spells(composition.method, lead, composition.bells) { lead == schedule.lead }
+  prove every leads: List<Lead> {
+    if spells(composition.method, leads[0], composition.bells) { leads == schedule.order.leads }
   } by {
-    spelling_is_unique(composition.method, lead, schedule.lead, composition.bells)
+    spelling_is_unique(composition.method, leads[0], schedule.order.leads[0], composition.bells)
   }
 
   prove every calls: List<PlacedCall> {
-    not composition.asks_for_all(words, calls, schedule.lead)
+    not composition.asks_for_all(words, calls, schedule.order.leads)
   } by {
-    if composition.asks_for_all(words, calls, schedule.lead) {
-      same_words_same_calls(composition, words, schedule.calls, calls, schedule.lead, done)
+    if composition.asks_for_all(words, calls, schedule.order.leads) {
+      same_words_same_calls(composition, words, schedule.calls, calls, schedule.order.leads, done)
     }
   }
 }
@@ -70,15 +71,15 @@ proof fn calling_is_stuck(composition: Composition, schedule: Schedule, words: [
 // A composition never has two meanings.
 pub proof fn schedule_is_unique(composition: Composition, a: Schedule, b: Schedule) {
   require composition.describes(a), composition.describes(b)
-  claim a.lead == b.lead and a.calls == b.calls
+  claim a.order.leads == b.order.leads and a.calls == b.calls
 
-  spelling_is_unique(composition.method, a.lead, b.lead, composition.bells)
+  spelling_is_unique(composition.method, a.order.leads[0], b.order.leads[0], composition.bells)
   same_words_same_calls(
     composition,
     words_of(composition.calling),
     a.calls,
     b.calls,
-    a.lead,
+    a.order.leads,
     a.calls.size,
   )
 }
@@ -91,9 +92,14 @@ pub proof fn positions_are_reached(composition: Composition, schedule: Schedule,
 
   prove every i, call in schedule.calls { composition.is_in_position(call, rows) } by {
     prove every position in composition.positions {
-      bell_at(schedule.lead, schedule.calls, call.start + call.changes.size, position.place - 1)
+      bell_at(
+        schedule.order.leads,
+        schedule.calls,
+        call.start + call.changes.size,
+        position.place - 1,
+      )
         == bell_at(
-          schedule.lead,
+          schedule.order.leads,
           schedule.calls[..i],
           call.start,
           origin_of(call.changes, position.place - 1),

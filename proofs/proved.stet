@@ -5,7 +5,7 @@ part of proved
 // They differ at most in what the calls and their positions are named.
 spec fn are_alike(a: Schedule, b: Schedule) -> Bool {
   a.bells == b.bells
-    and a.lead == b.lead
+    and a.order.leads == b.order.leads
     and a.calls.size == b.calls.size
     and every i, call in a.calls {
       call.start == b.calls[i].start and call.changes == b.calls[i].changes
@@ -14,11 +14,12 @@ spec fn are_alike(a: Schedule, b: Schedule) -> Bool {
 
 proof fn same_bell(a: Schedule, b: Schedule, number: Int, place: Int) {
   require are_alike(a, b)
-  claim bell_at(a.lead, a.calls, number, place) == bell_at(b.lead, b.calls, number, place)
+  claim bell_at(a.order.leads, a.calls, number, place)
+    == bell_at(b.order.leads, b.calls, number, place)
   decreases max(number, 0)
 
   if number > 0 {
-    same_bell(a, b, number - 1, source_at(a.lead, a.calls, number - 1, place))
+    same_bell(a, b, number - 1, source_at(a.order.leads, a.calls, number - 1, place))
   }
 }
 
@@ -53,10 +54,10 @@ proof fn same_loops(a: Schedule, b: Schedule, first: Int, second: Int) {
     rows_match(a, first + later, second + later) == rows_match(b, first + later, second + later)
   } by {
     prove every place in 0..a.bells {
-      bell_at(a.lead, a.calls, first + later, place)
-          == bell_at(b.lead, b.calls, first + later, place)
-        and bell_at(a.lead, a.calls, second + later, place)
-          == bell_at(b.lead, b.calls, second + later, place)
+      bell_at(a.order.leads, a.calls, first + later, place)
+          == bell_at(b.order.leads, b.calls, first + later, place)
+        and bell_at(a.order.leads, a.calls, second + later, place)
+          == bell_at(b.order.leads, b.calls, second + later, place)
     } by {
       // The two bands agree on the rows after each appearance.
       same_bell(a, b, first + later, place)

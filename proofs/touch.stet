@@ -19,8 +19,8 @@ spec fn same_changes_follow(schedule: Schedule, first: Int, second: Int, count: 
 
 // If the same changes follow a row's two appearances, until a lead after the calls, they always do.
 proof fn rows_go_round(schedule: Schedule, first: Int, second: Int, count: Int, later: Int) {
-  require 0 <= first <= second, later >= 0, count >= schedule.lead.size
-  require every call in schedule.calls { call.end() + schedule.lead.size <= first + count }
+  require 0 <= first <= second, later >= 0, count >= schedule.order.leads.size
+  require every call in schedule.calls { call.end() + schedule.order.leads.size <= first + count }
   require rows_match(schedule, first, second), same_changes_follow(schedule, first, second, count)
   claim rows_match(schedule, first + later, second + later)
   claim changes_match(schedule, first + later, second + later)
@@ -29,7 +29,7 @@ proof fn rows_go_round(schedule: Schedule, first: Int, second: Int, count: Int, 
   if later > 0 { rows_go_round(schedule, first, second, count, later - 1) }
 
   if later >= count {
-    rows_go_round(schedule, first, second, count, later - schedule.lead.size)
+    rows_go_round(schedule, first, second, count, later - schedule.order.leads.size)
   }
 }
 
@@ -47,7 +47,7 @@ proof fn loop_has_no_rounds(rows: [Row], schedule: Schedule, first: Int) {
     prove every number: Int {
       if number > 0 {
         any place in 0..schedule.bells {
-          bell_at(schedule.lead, schedule.calls, number, place) != place + 1
+          bell_at(schedule.order.leads, schedule.calls, number, place) != place + 1
         }
       }
     } by {
@@ -62,7 +62,7 @@ proof fn row_is_not_rounds(rows: [Row], schedule: Schedule, first: Int, number: 
   require every i, row in rows { is_row(row, schedule, i) }
   require is_loop_from(rows, schedule, first), 0 < number <= Int.max_value()
   claim any place in 0..schedule.bells {
-    bell_at(schedule.lead, schedule.calls, number, place) != place + 1
+    bell_at(schedule.order.leads, schedule.calls, number, place) != place + 1
   }
 
   decreases number
