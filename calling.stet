@@ -4,22 +4,23 @@ part proofs/calling
 
 import ./change { Change, Row, Stage, all_fit, rounds }
 import ./composition {
-  Composition, is_chance, is_first_reached, is_name, is_number, is_space, words_of,
+  Composition, is_chance, is_first_reached, is_name, is_number, is_space, offset_of, words_of,
 }
 import ./notation { spelling_is_unique }
 import ./notation_spec { spells }
-import ./order { Lead, all_leads_fit }
+import ./order { Lead, all_leads_fit, lead_of, offset_in_lead, size_of }
 import ./quoting { quote }
 import ./schedule { ChangeNumber, PlacedCall, Schedule }
 import ./tracing {
   bell_at, call_is_rung, is_row, origin_is_a_place, origin_is_in_row, origin_of, plain_changes,
   plain_origin,
 }
-import ./transposing { PlainLeads }
+import ./transposing { PlainLeads, are_stand_ins }
 
-// A call whose notation has been read. It begins `offset` changes into a lead.
+// A call whose notation has been read. It begins at change `starts_at` of a lead, from 1, or else
+// finishes with the lead.
 pub type KnownCall {
-  pub readonly offset: Size,
+  pub readonly starts_at: Int?,
   pub readonly changes: Frozen<List<Change>>,
   // After all of its changes, the bell in a place has come from `origins[place]`.
   origins: List<Size>,
@@ -29,14 +30,28 @@ pub type KnownCall {
     origin < @origins.size and origin == origin_of(@changes, place)
   }
 
-pub fn KnownCall.new(bells: Stage, offset: Size, take changes: List<Change>) -> KnownCall {
+pub fn KnownCall.new(bells: Stage, starts_at: Int?, take changes: List<Change>) -> KnownCall {
   proved require all_fit(changes, bells)
-  claim result.offset == offset and result.changes.value == old changes
+  claim result.starts_at == starts_at and result.changes.value == old changes
 
   var origins = List.filled_by(bells, place => Size(place))
   for change in changes { origins = change.sources.map(source => origins[source]) }
 
-  KnownCall { offset, changes: Frozen.of(changes), origins }
+  KnownCall { starts_at, changes: Frozen.of(changes), origins }
+}
+
+// Returns how many changes into a lead of this size the call begins, or none if it doesn't fit.
+pub fn KnownCall.offset_in(self, lead_size: Size) -> Size? {
+  spec offset = offset_of(@starts_at, @changes.size, lead_size)
+  claim if result is some(found) { found == offset }
+  claim (result is not none) == (0 <= offset < lead_size)
+
+  change = @starts_at else return Size.of(lead_size - @changes.size)
+  if 1 <= change <= lead_size { change - 1 } else { none }
+}
+
+spec fn KnownCall.can_begin_at(self, start: Int, schedule: Schedule) -> Bool {
+  is_chance(start, @starts_at, @changes.size, schedule.order.leads, schedule.calls)
 }
 
 // A calling position: the next time that a call would leave this bell in this place. In Major, Home
@@ -79,7 +94,6 @@ spec fn Vocabulary.is_faithful(self, schedule: Schedule) -> Bool {
     and @source.has_sound_positions(@source.positions.size)
     and @source.knows_calls(@calls, @source.calls.size)
     and @source.knows_positions(@positions, @source.positions.size)
-    and every _, call in @calls { call.offset < schedule.order.leads[0].size }
 }
 
 // What's wrong with a name, a number or a word. Whoever catches it says which one.
@@ -206,6 +220,7 @@ fn add_call(
     spelling_is_unique(written.notation, changes, call.changes, schedule.bells)
   }
 
+  stand_ins = plain.stand_ins(schedule, row)
   is_lead = not target.is_empty() and target.all(byte => byte.is_digit())
   start = if is_lead {
     start_in_lead(schedule, call, target)
@@ -213,12 +228,13 @@ fn add_call(
     position = vocabulary.positions.get(target)
       else fail Mistake { reason: "\"{quote(target)}\" isn't a lead's number or a position's name" }
 
-    start_at_position(schedule, plain, call, position, row)
+    start_at_position(schedule, plain, call, position, stand_ins)
   }
 
-  end = schedule.end_of_calls()
-  before = plain.skip(schedule, row, end, start - end)
-  after = call.origins.map(origin => before[origin])
+  (lead, offset) = schedule.order.find(start)
+  after = call.origins.map(origin => {
+    stand_ins[plain.bell_in(schedule.order, lead, offset, origin) - 1]
+  })
 
   // Both names were found among those that were checked, so they're UTF-8 and nothing is lost.
   position_name: Text? = if is_lead { none } else { target.utf8_lossy() }
@@ -241,17 +257,14 @@ fn add_call(
 }
 
 fn start_in_lead(schedule: Schedule, call: KnownCall, digits: [u8]) -> ChangeNumber fails Mistake {
-  proved require is_number(digits), call.offset < schedule.order.leads[0].size
+  proved require is_number(digits)
+  spec leads = schedule.order.leads
   claim if succeeds {
-    result >= schedule.end_of_calls()
-      and result % schedule.order.leads[0].size == call.offset
-      and parsed_int(digits) == result / schedule.order.leads[0].size + 1
+    call.can_begin_at(result, schedule) and parsed_int(digits) == lead_of(leads, result) + 1
   }
 
   claim every start: ChangeNumber {
-    if start >= schedule.end_of_calls()
-        and start % schedule.order.leads[0].size == call.offset
-        and parsed_int(digits) == start / schedule.order.leads[0].size + 1 {
+    if call.can_begin_at(start, schedule) and parsed_int(digits) == lead_of(leads, start) + 1 {
       succeeds
     }
   }
@@ -260,8 +273,12 @@ fn start_in_lead(schedule: Schedule, call: KnownCall, digits: [u8]) -> ChangeNum
   lead = digits.to_int() else fail too_far
   if lead < 1 { fail Mistake { reason: "leads count from 1" } }
 
-  start =
-    ChangeNumber.of(i128(lead - 1) * schedule.order.leads[0].size + call.offset) else fail too_far
+  lead_size = schedule.order.changes_in(lead - 1).size
+  offset = call.offset_in(lead_size) else fail Mistake {
+    reason: "that call doesn't fit lead {lead}, which only has {lead_size.with_noun("change", "changes")}",
+  }
+
+  start = ChangeNumber.of(schedule.order.start(lead - 1) + offset) else fail too_far
   if start < schedule.end_of_calls() {
     fail Mistake { reason: "it would begin before the previous call is over" }
   }
@@ -269,76 +286,54 @@ fn start_in_lead(schedule: Schedule, call: KnownCall, digits: [u8]) -> ChangeNum
   start
 }
 
-// Goes on from the previous call, and tries this one in each lead. Returns the change at which it
-// begins.
+// Goes on from the previous call, and tries this one in each lead that it fits. Returns the change
+// at which it begins.
 fn start_at_position(
   schedule: Schedule,
   plain: PlainLeads,
   call: KnownCall,
   position: Position,
-  from: Row,
+  stand_ins: [u8],
 ) -> ChangeNumber fails Mistake {
-  require from.size == schedule.bells, 1 <= position.place <= schedule.bells
-  proved require plain.are_of(schedule)
-  proved require all_fit(call.changes, schedule.bells), call.offset < schedule.order.leads[0].size
-  proved require is_row(from, schedule, schedule.end_of_calls())
+  require 1 <= position.place <= schedule.bells
+  proved require plain.are_of(schedule), are_stand_ins(stand_ins, schedule)
+  proved require all_fit(call.changes, schedule.bells)
   spec leads = schedule.order.leads
   spec calls = schedule.calls
-  claim if succeeds { result >= schedule.end_of_calls() }
 
   // It finds the first chance, and only gives up if there would never be one that can be counted.
   claim if succeeds {
-    result % leads[0].size == call.offset
-      and position.is_reached(leads, calls, result, call.changes)
+    call.can_begin_at(result, schedule) and position.is_reached(leads, calls, result, call.changes)
   }
 
   claim every start: ChangeNumber {
-    if start >= schedule.end_of_calls()
-        and start % leads[0].size == call.offset
+    if call.can_begin_at(start, schedule)
         and position.is_reached(leads, calls, start, call.changes) {
       succeeds and result <= start
     }
   }
 
+  order = schedule.order
   end = schedule.end_of_calls()
-  wait = (call.offset - end).floor_mod(schedule.order.leads[0].size)
-  first = end + wait
-  var row = plain.skip(schedule, from, end, wait)
+  (first, _) = order.find(end)
+  origin = call.origins[position.place - 1]
 
-  // After as many leads as there are bells, a bell has been in every place that it ever will.
-  for times in 0..schedule.bells {
-    // `row` is the one that the call would begin from, and no chance has been passed over.
-    invariant is_row(row, schedule, first + times * leads[0].size)
-    invariant every start in end..first + times * leads[0].size {
-      if start % leads[0].size == call.offset {
-        not position.is_reached(leads, calls, start, call.changes)
-      }
-    }
-
-    number = first + times * schedule.order.leads[0].size
-    if row[call.origins[position.place - 1]] == position.bell {
-      return ChangeNumber.of(number)
+  // After as many times through the order as there are bells, a bell has been in every place that
+  // it ever will. The first lead is extra, since its chance may have gone by.
+  for lead in first..first + 1 + schedule.bells * order.leads.size {
+    offset = call.offset_in(order.changes_in(lead).size) else continue
+    start = order.start(lead) + offset
+    if start >= end and stand_ins[plain.bell_in(order, lead, offset, origin) - 1] == position.bell {
+      return ChangeNumber.of(start)
         else fail Mistake { reason: "that position is too far off to count" }
     }
-
-    row = plain.skip(schedule, row, number, schedule.order.leads[0].size)
   }
 
   // Nor would a longer search have found one.
-  proof origin_is_in_row(call.changes, schedule.bells, position.place - 1)
-  prove every start: Int {
-    if start >= first and start % leads[0].size == call.offset {
-      not position.is_reached(leads, calls, start, call.changes)
-    }
+  prove every start: ChangeNumber {
+    if call.can_begin_at(start, schedule) { bell_at(leads, calls, start, origin) != position.bell }
   } by {
-    search_is_long_enough(
-      schedule,
-      first,
-      call.offset,
-      origin_of(call.changes, position.place - 1),
-      position.bell,
-      start,
-    )
+    search_is_long_enough(schedule, end, offset_in_lead(leads, start), origin, position.bell, start)
   }
 
   fail Mistake {

@@ -9,7 +9,7 @@ import ./change { Change, Stage, all_fit, max_bells }
 import ./notation { spelling_is_unique }
 import ./tracing { bell_at, call_is_rung, is_row, origin_of }
 import ./notation_spec { points_to_fault, makes_sense, rung_words, spells }
-import ./order { Lead, Order }
+import ./order { Lead, Order, changes_of, lead_of, offset_in_lead }
 import ./quoting { quote }
 import ./schedule { ChangeNumber, PlacedCall, Schedule }
 
@@ -109,7 +109,7 @@ pub spec fn Composition.knows_calls(self, known: Map<List<u8>, KnownCall>, count
     })
     and every i in 0..count {
       known.get(@calls[i].name) is some(call)
-        and call.offset == @offset(@calls[i])
+        and call.starts_at == @calls[i].starts_at
         and spells(@calls[i].notation, call.changes, @bells)
     }
 }
@@ -130,9 +130,7 @@ fn Composition.read_calls(self, schedule: Schedule) -> Map<List<u8>, KnownCall> 
   }
 
   claim if succeeds {
-    every _, call in result {
-      all_fit(call.changes, schedule.bells) and call.offset < schedule.order.leads[0].size
-    }
+    every _, call in result { all_fit(call.changes, schedule.bells) }
   }
 
   claim if fails refusal {
@@ -145,27 +143,27 @@ fn Composition.read_calls(self, schedule: Schedule) -> Map<List<u8>, KnownCall> 
 
     title = "the call \"{quote(call.name)}\""
     changes = read_notation(call.notation, schedule.bells, :call(index), title)
-    offset = {
+    known_call = KnownCall(schedule.bells, call.starts_at, changes)
+    {
       check_name(call.name, known.has(call.name))
-      offset_of(call.starts_at, changes.size, schedule.order.leads[0].size)
+      check_fit(known_call, schedule.order.leads[0].size)
     } catch e {
       fail Refusal(:call(index), "In {title}: {e.reason}.")
     }
 
-    known[call.name] = KnownCall(schedule.bells, offset, changes)
+    known[call.name] = known_call
   }
 
   known
 }
 
-fn offset_of(starts_at: Int?, call_size: Size, lead_size: Size) -> Size fails Mistake {
-  if starts_at is some(change) {
-    if 1 <= change <= lead_size { return change - 1 }
+fn check_fit(call: KnownCall, lead_size: Size) fails Mistake {
+  if call.offset_in(lead_size) is not none { return }
+  if call.starts_at is some(change) {
     fail Mistake { reason: "it starts at change {change}, but a lead has changes 1 to {lead_size}" }
   }
 
-  Size.of(lead_size - call_size)
-    else fail Mistake { reason: "it has {call_size} changes, but a lead only has {lead_size}" }
+  fail Mistake { reason: "it has {call.changes.size} changes, but a lead only has {lead_size}" }
 }
 
 fn Composition.read_positions(self, bells: Stage) -> Map<List<u8>, Position> fails Refusal {

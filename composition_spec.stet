@@ -11,10 +11,13 @@ pub spec fn is_name(name: [u8]) -> Bool {
     and every symbol in name { symbol != '@' and not is_space(symbol) }
 }
 
-// How many changes into a lead this call begins.
-pub spec fn Composition.offset(self, call: Call) -> Int {
-  if call.starts_at is some(change) { return change - 1 }
-  rung_words(@method).size - rung_words(call.notation).size
+// How many changes into a lead a call begins. It doesn't fit the lead if that's outside it.
+pub spec fn offset_of(starts_at: Int?, call_size: Int, lead_size: Int) -> Int {
+  if starts_at is some(change) { change - 1 } else { lead_size - call_size }
+}
+
+pub spec fn Call.fits(self, lead_size: Int) -> Bool {
+  0 <= offset_of(@starts_at, rung_words(@notation).size, lead_size) < lead_size
 }
 
 // The first `count` calls each have a name of their own, and changes that begin inside a lead.
@@ -23,7 +26,7 @@ pub spec fn Composition.has_sound_calls(self, count: Int) -> Bool {
     is_name(@calls[i].name)
       and (every earlier in 0..i { @calls[earlier].name != @calls[i].name })
       and makes_sense(@calls[i].notation, @bells)
-      and 0 <= @offset(@calls[i]) < rung_words(@method).size
+      and @calls[i].fits(rung_words(@method).size)
   }
 }
 
@@ -52,24 +55,30 @@ pub spec fn is_number(target: [u8]) -> Bool {
   target.size > 0 and every symbol in target { symbol is '0'..='9' }
 }
 
-// The earlier calls are over, and it's this far into a lead.
-pub spec fn is_chance(start: Int, offset: Int, leads: [Lead], earlier: [PlacedCall]) -> Bool {
+// The earlier calls are over, and it's the right point of whichever lead this is.
+pub spec fn is_chance(
+  start: Int,
+  starts_at: Int?,
+  call_size: Int,
+  leads: [Lead],
+  earlier: [PlacedCall],
+) -> Bool {
+  lead_size = changes_of(leads, lead_of(leads, start)).size
   start >= 0
-    and leads[0].size > 0
-    and start % leads[0].size == offset
+    and offset_in_lead(leads, start) == offset_of(starts_at, call_size, lead_size)
     and every call in earlier { call.start + call.changes.size <= start }
 }
 
 pub spec fn is_first_reached(
   position: Position,
   placed: PlacedCall,
-  offset: Int,
+  starts_at: Int?,
   leads: [Lead],
   earlier: [PlacedCall],
 ) -> Bool {
   position.is_reached(leads, earlier, placed.start, placed.changes)
     and every start in 0..placed.start {
-      not (is_chance(start, offset, leads, earlier)
+      not (is_chance(start, starts_at, placed.changes.size, leads, earlier)
         and position.is_reached(leads, earlier, start, placed.changes))
     }
 }
@@ -86,17 +95,17 @@ pub spec fn Composition.asks_for(
   call = @calls.first_where(each => each.name == name) else return false
   is_that_call = placed.name.bytes == name
     and spells(call.notation, placed.changes, @bells)
-    and is_chance(placed.start, @offset(call), leads, earlier)
+    and is_chance(placed.start, call.starts_at, placed.changes.size, leads, earlier)
 
   if not is_that_call { return false }
   if is_number(target) {
-    return placed.position is none and parsed_int(target) == placed.start / leads[0].size + 1
+    return placed.position is none and parsed_int(target) == lead_of(leads, placed.start) + 1
   }
 
   position = @positions.first_where(each => each.name == target) else return false
   placed.position is some(given)
     and given.bytes == position.name
-    and is_first_reached(position, placed, @offset(call), leads, earlier)
+    and is_first_reached(position, placed, call.starts_at, leads, earlier)
 }
 
 pub spec fn Composition.asks_for_all(

@@ -1,120 +1,107 @@
 // Skips over plain ringing in one step, however many changes there are. As conductors do, it
 // transposes: the same changes move the bells between the same places, whichever bells they are.
 
-import ./change { Row, has_every_bell, has_no_bell_twice, rounds }
+import ./change { Change, Row, Stage, all_fit, has_no_bell_twice, rounds }
 import ./cycles { cycle_of, is_cycle }
+import ./order { Order, changes_of, size_of, start_of }
 import ./schedule { Schedule }
-import ./tracing { bell_at, bells_differ, is_row, origin_is_a_place, plain_changes, plain_origin }
+import ./tracing { bell_at, bells_differ, is_row, origin_of, plain_changes }
 
+// The rows that an order would give with no calls. Leads and places here count from 0.
 pub type PlainLeads {
-  // The rows of a method's first two leads, so that a whole lead follows each point of the first.
-  rows: List<Row>,
-  // For each place, the bells that take turns to be there as a lead begins.
+  // For each method, the rows of one lead that's rung from rounds.
+  first_leads: List<List<Row>>,
+  // The row that each lead begins from, the first time through the order, and then the last row.
+  heads: List<Row>,
+  // For each place, the bells that take turns to be there as the order begins again.
   cycles: List<List<u8>>,
-  method: ProofOnly<Schedule>,
+  plain: ProofOnly<Schedule>,
 }
-  claim @method.calls.is_empty() and @rows.size == 2 * @method.order.leads[0].size
-  claim every number, row in @rows {
-    is_row(row, @method, number) and has_every_bell(row, @method.bells)
+  claim @plain.calls.is_empty() and @first_leads.size == @plain.order.methods.size
+  claim every index, rows in @first_leads {
+    are_rung_from_rounds(rows, @plain.order.methods[index].lead, @plain.bells)
   }
 
-  claim @cycles.size == @method.bells
-  claim every place, cycle in @cycles { is_cycle(cycle, @rows[@method.order.leads[0].size], place) }
+  claim @heads.size == @plain.order.leads.size + 1
+  claim every lead, row in @heads { is_row(row, @plain, start_of(@plain.order.leads, lead)) }
+  claim @cycles.size == @plain.bells
+  claim every place, cycle in @cycles { is_cycle(cycle, @heads[@heads.size - 1], place) }
 
-pub spec fn PlainLeads.are_of(self, schedule: Schedule) -> Bool {
-  @method.bells == schedule.bells and @method.order.leads == schedule.order.leads
-}
-
-pub fn PlainLeads.new(method: Schedule) -> PlainLeads {
-  proved require method.calls.is_empty()
-  claim result.are_of(method)
-
-  var rows: List<Row> = [rounds(method.bells)]
-  for number in 0..2 * method.order.leads[0].size - 1 {
-    invariant rows.size == number + 1
-    invariant every i, row in rows { is_row(row, method, i) and has_every_bell(row, method.bells) }
-
-    rows.push(method.ring(number, rows[number]))
-  }
-
-  lead_head = rows[method.order.leads[0].size]
-  proof no_bell_is_twice(lead_head, method, method.order.leads[0].size)
-  cycles = List.filled_by(method.bells, place => cycle_of(lead_head, place))
-  PlainLeads { rows, cycles, method: proof_only(method) }
-}
-
-// Returns any row of the plain course, however far off it is.
-fn PlainLeads.row_at(self, number: Int) -> Row {
-  proved require number >= 0
-  claim is_row(result, @method, number)
-
-  lead_size = @rows.size / 2
-  (times, at) = (number / lead_size, number % lead_size)
-  row = @rows[at].map(bell => {
-    cycle = @cycles[bell - 1]
-    cycle[times % cycle.size]
-  })
-
-  prove every place, bell in @rows[at] {
-    row[place] == bell_at(@method.order.leads, @method.calls, number, place)
-  } by {
-    leads_are_alike(@method, times, at, place)
-    bells_take_turns(@method, @rows[lead_size], @cycles[bell - 1], bell - 1, times)
-  }
-
-  row
-}
-
-// Returns the row that's `count` changes after row `number`, once the calls are over.
-pub fn PlainLeads.skip(self, schedule: Schedule, row: [u8], number: Int, count: Int) -> Row {
-  proved require @are_of(schedule), is_row(row, schedule, number)
-  proved require number >= schedule.end_of_calls(), 0 <= count <= 1 << 56
-  claim is_row(result, schedule, number + count)
-
-  at = number % schedule.order.leads[0].size
-  proof bells_move_alike(@method, schedule, number, count)
-  proof no_bell_is_twice(@rows[at], @method, at)
-  if @rows.get(at + count) is some(near) { return transpose(row, @rows[at], near) }
-  transpose(row, @rows[at], @row_at(at + count))
-}
-
-// Moves the bells of a row just as those of `from` have moved in `to`.
-fn transpose(row: [u8], from: [u8], to: [u8]) -> Row {
-  proved require has_every_bell(from, row.size), has_no_bell_twice(from)
-  proved require to.size == row.size, every bell in to { 1 <= bell <= row.size }
-  claim result.size == row.size and every place, bell in to {
-    every source in 0..row.size {
-      if from[source] == bell { result[place] == row[source] }
+spec fn are_rung_from_rounds(rows: [Row], changes: [Change], bells: Int) -> Bool {
+  rows.size == changes.size + 1 and every count, row in rows {
+    row.size == bells and every place, bell in row {
+      1 <= bell <= bells and bell == origin_of(changes[..count], place) + 1
     }
   }
-
-  // For each bell, this has the one of `row` that's in the place where it is in `from`.
-  var stand_ins = List.filled(row.size, u8(0))
-  for place, bell in from { stand_ins[bell - 1] = row[place] }
-
-  to.map(bell => stand_ins[bell - 1])
 }
 
-// After the calls, each bell comes from the same place as it would at that point of the first lead.
-proof fn bells_move_alike(method: Schedule, schedule: Schedule, number: Int, count: Int) {
-  spec leads = schedule.order.leads
-  spec at = number % leads[0].size
+pub spec fn PlainLeads.are_of(self, schedule: Schedule) -> Bool { @plain.order == schedule.order }
 
-  require method.order.leads == leads, method.calls.is_empty(), number >= 0, count >= 0
-  require every call in schedule.calls { call.end() <= number }
+pub fn PlainLeads.new(plain: Schedule) -> PlainLeads {
+  proved require plain.calls.is_empty()
+  claim result.are_of(plain)
 
-  claim every place in 0..schedule.bells {
-    origin = plain_origin(leads, at, count, place)
-    0 <= origin < schedule.bells
-      and bell_at(leads, method.calls, at + count, place)
-        == bell_at(leads, method.calls, at, origin)
-      and bell_at(leads, schedule.calls, number + count, place)
-        == bell_at(leads, schedule.calls, number, origin)
-  } by {
-    origin_is_a_place(leads, schedule.bells, at, count, place)
-    plain_changes(method, at, 0, count, place)
-    plain_changes(schedule, at, number / leads[0].size, count, place)
+  first_leads = plain.order.methods.map(method => ring_from_rounds(method.lead, plain.bells))
+  var heads: List<Row> = [rounds(plain.bells)]
+  for lead, index in plain.order.indexes {
+    rows = first_leads[index]
+    heads.push(rows[rows.size - 1].map(bell => heads[lead][bell - 1]))
   }
+
+  proof no_bell_is_twice(heads[heads.size - 1], plain, size_of(plain.order.leads))
+  cycles = List.filled_by(plain.bells, place => cycle_of(heads[heads.size - 1], place))
+  PlainLeads { first_leads, heads, cycles, plain: proof_only(plain) }
+}
+
+fn ring_from_rounds(changes: [Change], bells: Stage) -> List<Row> {
+  proved require all_fit(changes, bells)
+  claim are_rung_from_rounds(result, changes, bells)
+
+  var rows: List<Row> = [rounds(bells)]
+  for count, change in changes { rows.push(change.apply(rows[count])) }
+
+  rows
+}
+
+// Returns the bell in a place, `offset` changes into a lead, however far off that is.
+pub fn PlainLeads.bell_in(self, order: Order, lead: Int, offset: Size, place: Int) -> u8 {
+  proved require @plain.order == order, 0 <= place < order.bells
+  proved require lead >= 0, offset < changes_of(order.leads, lead).size
+  claim result == bell_at(order.leads, [], start_of(order.leads, lead) + offset, place)
+
+  (times, index) = (lead / order.leads.size, lead % order.leads.size)
+  origin = @first_leads[order.indexes[index]][offset][place] - 1
+  cycle = @cycles[@heads[index][origin] - 1]
+  proof bells_take_turns(@plain, @heads[@heads.size - 1], cycle, @heads[index][origin] - 1, times)
+  cycle[times % cycle.size]
+}
+
+// Once the calls are over, each bell does the work of one bell of the plain course, for good. The
+// one that does the work of bell 1 is first in the list.
+pub spec fn are_stand_ins(stand_ins: [u8], schedule: Schedule) -> Bool {
+  leads = schedule.order.leads
+  stand_ins.size == schedule.bells and every number: i128 {
+    every place in 0..schedule.bells {
+      if number >= schedule.end_of_calls() {
+        stand_ins.get(bell_at(leads, [], number, place) - 1) is some(bell)
+          and bell == bell_at(leads, schedule.calls, number, place)
+      }
+    }
+  }
+}
+
+// `row` is the one just after the last call.
+pub fn PlainLeads.stand_ins(self, schedule: Schedule, row: [u8]) -> List<u8> {
+  proved require @are_of(schedule), is_row(row, schedule, schedule.end_of_calls())
+  claim are_stand_ins(result, schedule)
+
+  (lead, offset) = schedule.order.find(schedule.end_of_calls())
+  var stand_ins = List.filled(row.size, u8(0))
+  for place, bell in row {
+    stand_ins[@bell_in(schedule.order, lead, offset, place) - 1] = bell
+  }
+
+  stand_ins
 }
 
 proof fn no_bell_is_twice(row: [u8], schedule: Schedule, number: Int) {
@@ -128,17 +115,18 @@ proof fn no_bell_is_twice(row: [u8], schedule: Schedule, number: Int) {
   }
 }
 
-// In each lead, the bell that begins in a place does what that place's own bell did in the first.
+// Each time through the order, the bell that begins in a place does what that place's own bell did
+// the first time.
 proof fn leads_are_alike(method: Schedule, times: Int, count: Int, place: Int) {
   spec leads = method.order.leads
   spec calls = method.calls
 
   require calls.is_empty(), times >= 0, count >= 0
 
-  claim bell_at(leads, calls, times * leads[0].size + count, place)
-    == bell_at(leads, calls, times * leads[0].size, bell_at(leads, calls, count, place) - 1)
+  claim bell_at(leads, calls, times * size_of(leads) + count, place)
+    == bell_at(leads, calls, times * size_of(leads), bell_at(leads, calls, count, place) - 1)
 
-  // The same changes lead back to the same place, in the first lead and in this one.
+  // The same changes lead back to the same place, the first time and this time.
   plain_changes(method, 0, 0, count, place)
   plain_changes(method, 0, times, count, place)
 }
@@ -147,14 +135,14 @@ proof fn bells_take_turns(method: Schedule, lead_head: [u8], cycle: [u8], place:
   spec leads = method.order.leads
 
   require method.calls.is_empty(), times >= 0
-  require is_row(lead_head, method, leads[0].size), is_cycle(cycle, lead_head, place)
+  require is_row(lead_head, method, size_of(leads)), is_cycle(cycle, lead_head, place)
 
-  claim bell_at(leads, method.calls, times * leads[0].size, place) == cycle[times % cycle.size]
+  claim bell_at(leads, method.calls, times * size_of(leads), place) == cycle[times % cycle.size]
 
   decreases times
 
   if times > 0 {
     bells_take_turns(method, lead_head, cycle, place, times - 1)
-    leads_are_alike(method, 1, (times - 1) * leads[0].size, place)
+    leads_are_alike(method, 1, (times - 1) * size_of(leads), place)
   }
 }

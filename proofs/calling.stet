@@ -7,7 +7,7 @@ spec fn leads_back(leads: [Lead], start: Int, times: Int, place: Int) -> Int {
   decreases max(times, 0)
 
   if times <= 0 { return place }
-  leads_back(leads, start, times - 1, plain_origin(leads, start, leads[0].size, place))
+  leads_back(leads, start, times - 1, plain_origin(leads, start, size_of(leads), place))
 }
 
 proof fn plain_leads(schedule: Schedule, start: Int, times: Int, place: Int) {
@@ -16,14 +16,14 @@ proof fn plain_leads(schedule: Schedule, start: Int, times: Int, place: Int) {
 
   require start >= 0, times >= 0, every call in calls { call.end() <= start }
 
-  claim bell_at(leads, calls, start + times * leads[0].size, place)
+  claim bell_at(leads, calls, start + times * size_of(leads), place)
     == bell_at(leads, calls, start, leads_back(leads, start, times, place))
 
   decreases times
 
   if times > 0 {
-    plain_changes(schedule, start, times - 1, leads[0].size, place)
-    plain_leads(schedule, start, times - 1, plain_origin(leads, start, leads[0].size, place))
+    plain_changes(schedule, start, times - 1, size_of(leads), place)
+    plain_leads(schedule, start, times - 1, plain_origin(leads, start, size_of(leads), place))
   }
 }
 
@@ -35,8 +35,8 @@ proof fn leads_add_up(leads: [Lead], bells: Int, start: Int, a: Int, b: Int, pla
   decreases a
 
   if a > 0 {
-    origin_is_a_place(leads, bells, start, leads[0].size, place)
-    leads_add_up(leads, bells, start, a - 1, b, plain_origin(leads, start, leads[0].size, place))
+    origin_is_a_place(leads, bells, start, size_of(leads), place)
+    leads_add_up(leads, bells, start, a - 1, b, plain_origin(leads, start, size_of(leads), place))
   }
 }
 
@@ -81,25 +81,25 @@ proof fn search_is_long_enough(
   spec leads = schedule.order.leads
   spec calls = schedule.calls
 
-  require 0 <= first <= number, number % leads[0].size == offset, 0 <= place < schedule.bells
+  require 0 <= first <= number, number % size_of(leads) == offset, 0 <= place < schedule.bells
   require every call in calls { call.end() <= first }
-  require every n in first..first + schedule.bells * leads[0].size {
-    if n % leads[0].size == offset { bell_at(leads, calls, n, place) != bell }
+  require every n in first..first + schedule.bells * size_of(leads) {
+    if n % size_of(leads) == offset { bell_at(leads, calls, n, place) != bell }
   }
 
   claim bell_at(leads, calls, number, place) != bell
 
   decreases number
 
-  if number >= first + schedule.bells * leads[0].size {
-    times = (number - first) / leads[0].size
-    start = number - times * leads[0].size
+  if number >= first + schedule.bells * size_of(leads) {
+    times = (number - first) / size_of(leads)
+    start = number - times * size_of(leads)
     places_run_out(leads, schedule.bells, start, times, place)
     plain_leads(schedule, start, times, place)
     prove every fewer in 0..times {
       bell_at(leads, calls, start, leads_back(leads, start, fewer, place)) != bell
     } by {
-      search_is_long_enough(schedule, first, offset, place, bell, start + fewer * leads[0].size)
+      search_is_long_enough(schedule, first, offset, place, bell, start + fewer * size_of(leads))
     }
   }
 }
