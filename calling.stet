@@ -102,7 +102,7 @@ pub data Mistake { reason: Text }
 // `at` counts bytes from the start of the calling.
 pub data BadWord { at: Size, word: List<u8>, reason: Text }
 
-const spaces = ascii_set(" \t\r\n")
+pub const spaces = ascii_set(" \t\r\n")
 
 // Refuses a name that a calling couldn't refer to, or a report couldn't give.
 pub fn check_name(name: [u8], is_taken: Bool) fails Mistake {

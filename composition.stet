@@ -4,14 +4,22 @@ part composition_spec, proofs/composition
 
 import unicode
 
-import ./calling { KnownCall, Mistake, Position, Vocabulary, add_calls, check_name }
+import ./calling { KnownCall, Mistake, Position, Vocabulary, add_calls, check_name, spaces }
 import ./change { Change, Stage, all_fit, max_bells }
 import ./notation { spelling_is_unique }
 import ./tracing { bell_at, call_is_rung, is_row, origin_of }
 import ./notation_spec { points_to_fault, makes_sense, rung_words, spells }
-import ./order { Lead, Order, changes_of, lead_of, offset_in_lead }
+import ./order { KnownMethod, Lead, Order, changes_of, lead_of, offset_in_lead }
 import ./quoting { quote }
 import ./schedule { ChangeNumber, PlacedCall, Schedule }
+
+// One of the methods of a spliced composition.
+pub data Method {
+  // What the order knows it by, such as "Cambridge". It can't have spaces or an @.
+  name: List<u8>,
+  // One lead in place notation.
+  notation: List<u8>,
+}
 
 // What a call changes.
 pub data Call {
@@ -26,22 +34,27 @@ pub data Call {
 // Its texts may hold any bytes, and it's refused if they aren't UTF-8.
 pub data Composition {
   bells: Int,
-  // One lead in place notation, such as "x16x16x16,12".
-  method: List<u8>,
+  // One lead in place notation, such as "x16x16x16,12". For spliced, it has to be empty.
+  method: List<u8> = "",
   calls: List<Call> = [],
   positions: List<Position> = [],
   // Where the calls fall, in order: at leads, which count from 1, as in "bob@4 single@9", or at
   // positions, as in "bob@W single@H". The two may be mixed in any order.
   calling: List<u8> = "",
+  // Giving either of these makes it spliced.
+  methods: List<Method> = [],
+  // The name of each lead's method, as in "Plain Plain Little". When it runs out, it starts again.
+  order: List<u8> = "",
 }
 
 // A part of a composition. A number is an index into its list.
-pub type Input = bells | method | call(Size) | position(Size) | calling
+pub type Input = bells | method | call(Size) | position(Size) | calling | named_method(Size) | order
 
 // Why a composition can't be rung at all.
 pub data Refusal {
   input: Input,
-  // How many bytes into the notation or the calling the fault is, if it's in one of those.
+  // How many bytes into the notation, the order or the calling the fault is, if it's in one of
+  // those.
   at: Int? = none,
   explanation: Text,
 } where not explanation.is_empty()
@@ -72,7 +85,7 @@ pub fn Composition.schedule(self) -> Schedule fails Refusal {
   bells = Stage.of(@bells)
     else fail Refusal(:bells, "Place notation is for 2 to {max_bells} bells, and not {@bells}.")
 
-  var schedule = Schedule(Order.single(bells, read_notation(@method, bells, :method, "the method")))
+  var schedule = Schedule(@read_order(bells))
   vocabulary = Vocabulary {
     calls: @read_calls(schedule),
     positions: @read_positions(bells),
@@ -101,6 +114,96 @@ fn read_notation(text: [u8], bells: Stage, input: Input, title: Str) -> List<Cha
   }
 }
 
+fn Composition.read_order(self, bells: Stage) -> Order fails Refusal {
+  proved require bells == @bells
+  claim if succeeds { @has_sound_leads() and @describes_order(result) }
+  claim if fails refusal { not @has_sound_leads() and @deserves(refusal) }
+
+  has_order = @order.skip(0, spaces) < @order.size
+  if @methods.is_empty() and not has_order {
+    return Order.single(bells, read_notation(@method, bells, :method, "the method"))
+  }
+
+  if not @method.is_empty() {
+    fail Refusal(:method, "In the method: spliced has named methods, so this has to be empty.")
+  }
+
+  (methods, indexes) = @read_methods(bells)
+  if not has_order {
+    fail Refusal(:order, "In the order: spliced needs one, with a method's name for each lead.")
+  }
+
+  Order(bells, true, methods, @look_up_order(indexes))
+}
+
+// The map has the index of each of the first `count` methods, and nothing else.
+spec fn Composition.knows_methods(self, indexes: Map<List<u8>, Size>, count: Int) -> Bool {
+  0 <= count <= @methods.size
+    and (every name, index in indexes { index < count and @methods[index].name == name })
+    and every i in 0..count { indexes.get(@methods[i].name) == i }
+}
+
+// Every method is read, used or not. Returns them, and the index for each name.
+fn Composition.read_methods(self, bells: Stage) -> (List<KnownMethod>, Map<List<u8>, Size>)
+    fails Refusal {
+  proved require bells == @bells
+  claim if succeeds {
+    @has_sound_methods(@methods.size)
+      and result.0.size == @methods.size
+      and @describes_methods(result.0)
+      and @knows_methods(result.1, @methods.size)
+  }
+
+  claim if succeeds {
+    every method in result.0 { all_fit(method.lead, bells) }
+  }
+
+  claim if fails refusal {
+    refusal.input is :named_method(index) and @is_first_bad_method(index, refusal.at)
+  }
+
+  var methods = List<KnownMethod>(), indexes = Map<List<u8>, Size>()
+  for index, method in @methods {
+    invariant @has_sound_methods(index) and @knows_methods(indexes, index)
+    invariant methods.size == index and @describes_methods(methods)
+
+    title = "the method \"{quote(method.name)}\""
+    changes = read_notation(method.notation, bells, :named_method(index), title)
+    check_name(method.name, indexes.has(method.name)) catch e {
+      fail Refusal(:named_method(index), "In {title}: {e.reason}.")
+    }
+
+    // The name was just checked, so it's UTF-8 and nothing is lost.
+    methods.push(KnownMethod { name: method.name.utf8_lossy(), lead: Frozen.of(changes) })
+    indexes[method.name] = index
+  }
+
+  (methods, indexes)
+}
+
+// Returns the index of the method that each word of the order names.
+fn Composition.look_up_order(self, indexes: Map<List<u8>, Size>) -> List<Size> fails Refusal {
+  proved require @knows_methods(indexes, @methods.size)
+  spec words = words_of(@order)
+  claim if succeeds { result.size == words.size and @are_named_by(result, words) }
+  claim if fails refusal {
+    refusal.input is :order and refusal.at is some(at) and @is_first_unknown_method(at)
+  }
+
+  var found = List<Size>(), at = @order.skip(0, spaces)
+  while at < @order.size {
+    end = at + (@order[at..].find_in(spaces) else @order.size - at)
+    word = @order[at..end]
+    index = indexes.get(word)
+      else fail Refusal(:order, "In the order: there's no method named \"{quote(word)}\".", at)
+
+    found.push(index)
+    at = @order.skip(end, spaces)
+  }
+
+  found
+}
+
 // The map has the first `count` calls, as they were written, and nothing else.
 pub spec fn Composition.knows_calls(self, known: Map<List<u8>, KnownCall>, count: Int) -> Bool {
   0 <= count <= @calls.size
@@ -124,7 +227,7 @@ pub spec fn Composition.knows_positions(self, known: Map<List<u8>, Position>, co
 
 // Every call is read, used or not, so that a mistake in one shows before it's needed.
 fn Composition.read_calls(self, schedule: Schedule) -> Map<List<u8>, KnownCall> fails Refusal {
-  proved require schedule.bells == @bells, schedule.order.leads[0].size == rung_words(@method).size
+  proved require schedule.bells == @bells, @spells_leads(schedule.order.leads)
   claim if succeeds {
     @has_sound_calls(@calls.size) and @knows_calls(result, @calls.size)
   }
@@ -137,6 +240,10 @@ fn Composition.read_calls(self, schedule: Schedule) -> Map<List<u8>, KnownCall> 
     refusal.input is :call(index) and @is_first_bad_call(index, refusal.at)
   }
 
+  // A call that fits any lead fits the longest.
+  var longest: Size = 0
+  for lead in schedule.order.leads { longest = max(longest, lead.size) }
+
   var known = Map<List<u8>, KnownCall>()
   for index, call in @calls {
     invariant @has_sound_calls(index) and @knows_calls(known, index)
@@ -146,7 +253,7 @@ fn Composition.read_calls(self, schedule: Schedule) -> Map<List<u8>, KnownCall> 
     known_call = KnownCall(schedule.bells, call.starts_at, changes)
     {
       check_name(call.name, known.has(call.name))
-      check_fit(known_call, schedule.order.leads[0].size)
+      check_fit(known_call, longest, schedule.order.is_spliced)
     } catch e {
       fail Refusal(:call(index), "In {title}: {e.reason}.")
     }
@@ -157,13 +264,14 @@ fn Composition.read_calls(self, schedule: Schedule) -> Map<List<u8>, KnownCall> 
   known
 }
 
-fn check_fit(call: KnownCall, lead_size: Size) fails Mistake {
+fn check_fit(call: KnownCall, lead_size: Size, is_spliced: Bool) fails Mistake {
   if call.offset_in(lead_size) is not none { return }
+  lead = if is_spliced { "the order's longest lead" } else { "a lead" }
   if call.starts_at is some(change) {
-    fail Mistake { reason: "it starts at change {change}, but a lead has changes 1 to {lead_size}" }
+    fail Mistake { reason: "it starts at change {change}, but {lead} has changes 1 to {lead_size}" }
   }
 
-  fail Mistake { reason: "it has {call.changes.size} changes, but a lead only has {lead_size}" }
+  fail Mistake { reason: "it has {call.changes.size} changes, but {lead} only has {lead_size}" }
 }
 
 fn Composition.read_positions(self, bells: Stage) -> Map<List<u8>, Position> fails Refusal {

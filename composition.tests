@@ -255,3 +255,103 @@ test "a stray byte takes its turn among the other mistakes" {
 
   expect outcome(composition).starts_with(first)
 }
+
+const plain_and_little: List<Method> = [
+  Method { name: "Plain", notation: "x16x16x16,12" },
+  Method { name: "Little", notation: "x16x14,12" },
+]
+
+fn spliced(order: Str) -> Composition {
+  Composition { bells: 6, methods: plain_and_little, order: order.bytes }
+}
+
+test "an order's words may have any spaces around them" {
+  expect spliced(" Plain\tLittle\r\n Plain ").schedule().order.indexes == [0, 1, 0]
+}
+
+test "an order with no words is none" {
+  order = each("", " \t\r\n")
+  expect outcome(spliced(order))
+    == "order -1: In the order: spliced needs one, with a method's name for each lead."
+  expect not Composition {
+    bells: 6,
+    method: plain_bob,
+    order: order.bytes,
+  }.schedule().order.is_spliced
+}
+
+test "spliced can't have a single method too, whichever part makes it spliced" {
+  composition = each(spliced("Plain"), spliced(""), Composition { bells: 6, order: "Plain" })
+  expect outcome(Composition { ..composition, method: each(plain_bob, "x18", " ").bytes })
+    == "method -1: In the method: spliced has named methods, so this has to be empty."
+}
+
+test "a word that names no method is refused at its start" {
+  expect outcome(spliced("Plain little"))
+    == `order 6: In the order: there's no method named "little".`
+  expect outcome(Composition { bells: 6, order: " Plain" })
+    == `order 1: In the order: there's no method named "Plain".`
+  expect outcome(Composition { ..spliced(""), order: latin1("Little Plain\u{a0}Little bob") })
+    == `order 7: In the order: there's no method named "Plain<0xA0>Little".`
+}
+
+test "a named method that makes no sense is refused, even if it isn't used" {
+  (name, written, refusal) = each(
+    (
+      "Big",
+      "x18x18x18,12",
+      `2: In the method "Big", at character 3: there's no place 8 on 6 bells.`,
+    ),
+    ("", "", `0: In the method "", at character 1: a change is needed here.`),
+    ("Plain", "x", `-1: In the method "Plain": that name is used twice.`),
+    ("", "x", `-1: In the method "": a name has to be one word, with no @.`),
+    ("a b", "x", `-1: In the method "a b": a name has to be one word, with no @.`),
+    ("a@", "x", `-1: In the method "a@": a name has to be one word, with no @.`),
+    ("é", "x", `-1: In the method "<0xE9>": a name has to be written in UTF-8.`),
+  )
+
+  var composition = spliced("Plain")
+  composition.methods.push(Method { name: latin1(name), notation: written.bytes })
+  expect outcome(composition) == "named_method(2) {refusal}"
+}
+
+test "a method may share its name with a call or a position, or begin it with a digit" {
+  name = each("bob", "H", "4")
+  methods: List<Method> = [Method { name: name.bytes, notation: plain_bob }]
+  composition = Composition { ..spliced(name), methods, calls: [bob], positions: [home] }
+  expect outcome(Composition { ..composition, calling: "bob@H" }) == "bob=59"
+}
+
+test "a call that fits no lead of the order is refused, even if it fits an unused method" {
+  (call, reason) = each(
+    (
+      Call { name: "late", notation: "14", starts_at: 9 },
+      "it starts at change 9, but the order's longest lead has changes 1 to 8",
+    ),
+    (
+      Call { name: "late", notation: "x1x1x1x1x" },
+      "it has 9 changes, but the order's longest lead only has 8",
+    ),
+  )
+
+  expect outcome(Composition { ..spliced("Little Little"), calls: [bob, call] })
+    == "call(1) -1: In the call \"late\": {reason}."
+  expect outcome(Composition { ..spliced("Little Plain Little"), calls: [bob, call] }) == ""
+}
+
+test "mistakes in the named methods, and then the order, come between the method's and the calls'" {
+  var composition = Composition { ..spliced("Plain little"), method: plain_bob, calls: [bob, bob] }
+  composition.methods.push(Method { name: "Big", notation: "x18x18x18,12" })
+
+  expect outcome(Composition { ..composition, bells: 1 }).starts_with("bells -1:")
+  expect outcome(composition).starts_with("method -1:")
+  composition.method = ""
+  expect outcome(composition).starts_with("named_method(2) 2:")
+  expect outcome(Composition { ..composition, order: "" }).starts_with("named_method(2) 2:")
+  composition.methods = plain_and_little
+  expect outcome(composition).starts_with("order 6:")
+  composition.order = ""
+  expect outcome(composition).starts_with("order -1:")
+  composition.order = "Plain"
+  expect outcome(composition).starts_with("call(1) -1:")
+}

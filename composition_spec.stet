@@ -11,6 +11,75 @@ pub spec fn is_name(name: [u8]) -> Bool {
     and every symbol in name { symbol != '@' and not is_space(symbol) }
 }
 
+pub spec fn Composition.is_spliced(self) -> Bool { @methods.size > 0 or words_of(@order).size > 0 }
+
+pub spec fn Composition.has_sound_single_method(self) -> Bool {
+  if @is_spliced() { @method.size == 0 } else { makes_sense(@method, @bells) }
+}
+
+// The first `count` named methods each have a name of their own, and notation that makes sense.
+pub spec fn Composition.has_sound_methods(self, count: Int) -> Bool {
+  count <= @methods.size and every i in 0..count {
+    is_name(@methods[i].name)
+      and (every earlier in 0..i { @methods[earlier].name != @methods[i].name })
+      and makes_sense(@methods[i].notation, @bells)
+  }
+}
+
+pub spec fn Composition.has_method_named(self, word: [u8]) -> Bool {
+  any method in @methods { method.name == word }
+}
+
+pub spec fn Composition.has_sound_order(self) -> Bool {
+  (words_of(@order).size > 0 or not @is_spliced())
+    and every word in words_of(@order) { @has_method_named(word) }
+}
+
+// It's clear what's rung in each lead, if there are no calls.
+pub spec fn Composition.has_sound_leads(self) -> Bool {
+  @has_sound_single_method() and @has_sound_methods(@methods.size) and @has_sound_order()
+}
+
+// How many leads are written. A single method is an order of one.
+pub spec fn Composition.lead_count(self) -> Int {
+  if @is_spliced() { words_of(@order).size } else { 1 }
+}
+
+// The notation of one of those leads.
+pub spec fn Composition.notation_of(self, lead: Int) -> [u8] {
+  word = words_of(@order).get(lead) else return @method
+  method = @methods.first_where(each => each.name == word) else return []
+  method.notation
+}
+
+pub spec fn Composition.spells_leads(self, leads: [Lead]) -> Bool {
+  leads.size == @lead_count() and every i, lead in leads { spells(@notation_of(i), lead, @bells) }
+}
+
+// These are the first of the named methods, as they were written.
+pub spec fn Composition.describes_methods(self, known: [KnownMethod]) -> Bool {
+  known.size <= @methods.size and every i, method in known {
+    method.name.bytes == @methods[i].name and spells(@methods[i].notation, method.lead, @bells)
+  }
+}
+
+// The method at each of these indexes is the one that the matching word names.
+pub spec fn Composition.are_named_by(self, indexes: [Size], words: [[u8]]) -> Bool {
+  indexes.size <= words.size
+    and every i, index in indexes { index < @methods.size and @methods[index].name == words[i] }
+}
+
+pub spec fn Composition.describes_order(self, order: Order) -> Bool {
+  order.bells == @bells
+    and order.is_spliced == @is_spliced()
+    and @spells_leads(order.leads)
+    and if @is_spliced() {
+      order.methods.size == @methods.size
+        and @describes_methods(order.methods)
+        and @are_named_by(order.indexes, words_of(@order))
+    }
+}
+
 // How many changes into a lead a call begins. It doesn't fit the lead if that's outside it.
 pub spec fn offset_of(starts_at: Int?, call_size: Int, lead_size: Int) -> Int {
   if starts_at is some(change) { change - 1 } else { lead_size - call_size }
@@ -20,13 +89,13 @@ pub spec fn Call.fits(self, lead_size: Int) -> Bool {
   0 <= offset_of(@starts_at, rung_words(@notation).size, lead_size) < lead_size
 }
 
-// The first `count` calls each have a name of their own, and changes that begin inside a lead.
+// The first `count` calls each have a name of their own, and changes that fit a lead of the order.
 pub spec fn Composition.has_sound_calls(self, count: Int) -> Bool {
   count <= @calls.size and every i in 0..count {
     is_name(@calls[i].name)
       and (every earlier in 0..i { @calls[earlier].name != @calls[i].name })
       and makes_sense(@calls[i].notation, @bells)
-      and @calls[i].fits(rung_words(@method).size)
+      and any lead in 0..@lead_count() { @calls[i].fits(rung_words(@notation_of(lead)).size) }
   }
 }
 
@@ -41,7 +110,7 @@ pub spec fn Composition.has_sound_positions(self, count: Int) -> Bool {
   }
 }
 
-// The words of a calling.
+// The words of a calling or an order.
 pub spec fn words_of(calling: [u8]) -> [[u8]] {
   decreases calling.size
 
@@ -127,24 +196,22 @@ claim every start: Int {
 // Whether there's any way to make the calls that these words ask for.
 pub spec fn Composition.can_call(self, words: [[u8]]) -> Bool {
   any leads: List<Lead> {
-    spells(@method, leads[0], @bells)
-      and any calls: List<PlacedCall> { @asks_for_all(words, calls, leads) }
+    @spells_leads(leads) and any calls: List<PlacedCall> { @asks_for_all(words, calls, leads) }
   }
 }
 
 // Whether a band could be asked to ring it. It may still turn out to be false.
 pub spec fn Composition.is_sound(self) -> Bool {
   2 <= @bells <= 33
-    and makes_sense(@method, @bells)
+    and @has_sound_leads()
     and @has_sound_calls(@calls.size)
     and @has_sound_positions(@positions.size)
     and @can_call(words_of(@calling))
 }
 
-// Whether the schedule has the method and the calls that the conductor wrote, and no others.
+// Whether the schedule has the leads and the calls that the conductor wrote, and no others.
 pub spec fn Composition.describes(self, schedule: Schedule) -> Bool {
-  schedule.bells == @bells
-    and spells(@method, schedule.order.leads[0], @bells)
+  @describes_order(schedule.order)
     and @asks_for_all(words_of(@calling), schedule.calls, schedule.order.leads)
 }
 
@@ -161,18 +228,52 @@ pub spec fn Composition.is_in_position(self, call: PlacedCall, rows: [List<u8>])
 // Whether the part that's refused is at fault, and is the first one that is.
 pub spec fn Composition.deserves(self, refusal: Refusal) -> Bool {
   has_stage = 2 <= @bells <= 33
-  has_method = has_stage and makes_sense(@method, @bells)
-  has_calls = has_method and @has_sound_calls(@calls.size)
+  has_method = has_stage and @has_sound_single_method()
+  has_leads = has_stage and @has_sound_leads()
+  has_calls = has_leads and @has_sound_calls(@calls.size)
   match refusal.input {
     :bells => not has_stage and refusal.at is none
-    :method => has_stage and not has_method and points_to_fault(@method, @bells, refusal.at)
-    :call(index) => has_method and @is_first_bad_call(index, refusal.at)
+    :method => has_stage
+      and not has_method
+      and if @is_spliced() {
+        refusal.at is none
+      } else {
+        points_to_fault(@method, @bells, refusal.at)
+      }
+    :named_method(index) => has_method and @is_first_bad_method(index, refusal.at)
+    :order => has_method and @has_sound_methods(@methods.size) and match refusal.at {
+      some(at) => @is_first_unknown_method(at)
+      none => @is_spliced() and words_of(@order).size == 0
+    }
+    :call(index) => has_leads and @is_first_bad_call(index, refusal.at)
     :position(index) => has_calls and @is_first_bad_position(index) and refusal.at is none
     :calling => has_calls
       and @has_sound_positions(@positions.size)
       and refusal.at is some(at)
       and @is_first_bad_word(at)
   }
+}
+
+pub spec fn Composition.is_first_bad_method(self, index: Int, at: Int?) -> Bool {
+  method = @methods.get(index) else return false
+  @has_sound_methods(index)
+    and not @has_sound_methods(index + 1)
+    and if makes_sense(method.notation, @bells) {
+      at is none
+    } else {
+      points_to_fault(method.notation, @bells, at)
+    }
+}
+
+// A word of the order begins at this byte, and it's the first that doesn't name a method.
+pub spec fn Composition.is_first_unknown_method(self, at: Int) -> Bool {
+  if not 0 <= at < @order.size or is_space(@order[at]) { return false }
+  words = words_of(@order)
+  index = words.size - words_of(@order[at..]).size
+  0 <= index < words.size
+    and words[index..] == words_of(@order[at..])
+    and (every i in 0..index { @has_method_named(words[i]) })
+    and not @has_method_named(words[index])
 }
 
 pub spec fn Composition.is_first_bad_call(self, index: Int, at: Int?) -> Bool {
