@@ -37,6 +37,16 @@ export fn prove_composition(composition: Composition) -> Report fails Refusal {
 
   claim if succeeds { result.is_explained() }
 
+  // Spliced gets its leads and its methods' counts, which add up to the changes that were rung.
+  claim if succeeds {
+    spec changes = result.rows.size - 1
+    (result.splicing is not none) == composition.is_spliced()
+      and if result.splicing is some(splicing) {
+        splicing.sums_up(composition.schedule().order, changes)
+          and splicing.counts.sum(count => count.changes) == changes
+      }
+  }
+
   // The caller gets just what was rung, so all that `ring` claims holds of the report.
   claim if succeeds {
     spec schedule = composition.schedule()

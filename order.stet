@@ -53,6 +53,7 @@ pub fn Order.new(
 // The index of the method that a lead is in.
 pub fn Order.method_of(self, lead: Int) -> Size {
   proved require lead >= 0
+  claim @is_in(lead, result)
 
   @indexes[lead % @indexes.size]
 }

@@ -12,6 +12,11 @@ pub spec fn changes_of(leads: [Lead], lead: Int) -> [Change] {
   if leads.size == 0 or lead < 0 { [] } else { leads[lead % leads.size].value }
 }
 
+// Whether a lead is in the method that has this index.
+pub spec fn Order.is_in(self, lead: Int, method: Int) -> Bool {
+  lead >= 0 and @indexes[lead % @indexes.size] == method
+}
+
 // Each lead is as long as its own method's, and begins where the one before it ends.
 pub spec fn start_of(leads: [Lead], lead: Int) -> Int {
   claim result >= 0

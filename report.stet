@@ -3,6 +3,7 @@
 import ./change { Row, has_symbols, row_text }
 import ./notation_spec { place_of }
 import ./schedule { Schedule }
+import ./splicing { Splicing }
 import ./touch { Repeat, Spot, Verdict, locate, ring }
 
 // One of the calling's calls, and the first row that it affects.
@@ -21,6 +22,8 @@ pub data Report {
   verdict: Verdict,
   // The verdict, in a few lines for a conductor to read.
   explanation: Text,
+  // The leads and the methods that were rung, whatever the verdict. It's none unless it's spliced.
+  splicing: Splicing?,
 }
 
 spec fn mention(call: CallInTouch) -> [u8] {
@@ -98,6 +101,9 @@ pub fn Report.new(schedule: Schedule) -> Report {
     CallInTouch { name: call.name, position: call.position, spot: locate(schedule, call.start + 1) }
   })
 
+  order = schedule.order
+  splicing: Splicing? = if order.is_spliced { Splicing(order, touch.rows.size - 1) } else { none }
+
   explanation = match touch.verdict {
     :passes => {
       end = locate(schedule, touch.rows.size - 1)
@@ -114,7 +120,7 @@ pub fn Report.new(schedule: Schedule) -> Report {
       """
   }
 
-  Report { rows: touch.rows, calls, verdict: touch.verdict, explanation }
+  Report { rows: touch.rows, calls, verdict: touch.verdict, explanation, splicing }
 }
 
 fn describe_repeat(repeat: Repeat, rows: [Row], calls: [CallInTouch]) -> Text {

@@ -1,0 +1,135 @@
+// Rings spliced compositions whose answers are known.
+
+import ../bellproof { prove_composition }
+import ../calling { Position }
+import ../composition { Call, Composition, Method, Refusal }
+import ../report { Report }
+import ../splicing { Splicing }
+
+// Plain Bob has 12 changes in a lead, and Little Bob has 8.
+fn minor(order: Str, calling: Str = "") -> Composition {
+  Composition {
+    bells: 6,
+    methods: [
+      Method { name: "Plain", notation: "x16x16x16,12" },
+      Method { name: "Little", notation: "x16x14,12" },
+    ],
+    order: order.bytes,
+    calls: [Call { name: "bob", notation: "14" }, Call { name: "single", notation: "1234" }],
+    positions: [
+      Position { name: "W", bell: 6, place: 5 },
+      Position { name: "H", bell: 6, place: 6 },
+    ],
+    calling: calling.bytes,
+  }
+}
+
+fn splicing(report: Report) -> Splicing { report.splicing else panic("it's spliced") }
+
+// Returns each method's index with its count, and then the changes of method.
+fn counts(report: Report) -> (List<(Size, Size)>, Size) {
+  summary = splicing(report)
+  (summary.counts.map(count => (count.method, count.changes)), summary.changes_of_method)
+}
+
+fn call_spots(report: Report) -> List<(Int, Size)> {
+  report.calls.map(call => (call.spot.lead, call.spot.row))
+}
+
+test "a touch of spliced gives its leads and its counts" {
+  report = prove_composition(minor("Plain Plain Little", "bob@W bob@H bob@W bob@H"))
+  expect report.verdict is :passes and report.rows.size == 65
+  expect call_spots(report) == [(1, 12), (3, 32), (4, 44), (6, 64)]
+  expect splicing(report).leads.map(lead => (lead.method, lead.first_row))
+    == [(0, 1), (0, 13), (1, 25), (0, 33), (0, 45), (1, 57)]
+  expect counts(report) == ([(0, 48), (1, 16)], 3)
+}
+
+test "a quarter peal of four Surprise Major methods passes" {
+  report = prove_composition(Composition {
+    bells: 8,
+    methods: [
+      Method { name: "C", notation: "x38x14x1258x36x14x58x16x78,12" },
+      Method { name: "Y", notation: "x38x14x58x16x12x38x14x78,12" },
+      Method { name: "S", notation: "x36x14x58x36x14x58x36x78,12" },
+      Method { name: "B", notation: "x58x14.58x58.36.14x14.58x14x18,18" },
+    ],
+    order: "Y C S C S S S B",
+    calls: [Call { name: "bob", notation: "14" }],
+    positions: [
+      Position { name: "M", bell: 8, place: 6 },
+      Position { name: "W", bell: 8, place: 7 },
+      Position { name: "H", bell: 8, place: 8 },
+    ],
+    calling: "bob@M bob@W bob@H bob@H ".repeat(5).bytes,
+  })
+
+  expect report.verdict is :passes and report.rows.size == 1281
+  expect report.calls[..4].map(call => call.spot.lead) == [3, 4, 7, 8]
+  expect report.rows[256] == [1, 4, 6, 5, 3, 2, 7, 8]
+  expect counts(report) == ([(0, 320), (1, 160), (2, 640), (3, 160)], 29)
+}
+
+test "rounds may come partway through the order, but only once all of it has been begun" {
+  report = prove_composition(minor("Plain Little"))
+  expect report.verdict is :passes and report.rows.size == 33
+  expect counts(report) == ([(0, 24), (1, 8)], 2)
+
+  longer = prove_composition(minor("Plain Little Plain Little Plain"))
+  expect longer.verdict is :rounds_too_soon(_) and longer.rows == report.rows
+  expect longer.splicing == report.splicing
+}
+
+test "a false touch is counted up to its repeat, partway through a lead" {
+  report = prove_composition(minor("Plain Little", "bob@1"))
+  expect report.verdict is :repeats(_)
+  expect counts(report) == ([(0, 32), (1, 16)], 4)
+}
+
+test "it only never comes round if the loop would last as the order goes on" {
+  looping = prove_composition(minor("Plain", "single@1 bob@H"))
+  expect looping.verdict is :never_comes_round(repeat)
+    and (repeat.first.row, repeat.second.row) == (60, 120)
+  expect looping.rows[60] == [1, 4, 5, 3, 2, 6]
+
+  leaving = prove_composition(minor("{"Plain ".repeat(11)}Little", "single@1 bob@H"))
+  expect leaving.verdict is :repeats(_) and leaving.rows == looping.rows
+  expect counts(each(looping, leaving)) == ([(0, 120)], 0)
+}
+
+fn with_late(order: Str, calling: Str) -> Composition {
+  var composition = minor(order, calling)
+  composition.calls.push(Call { name: "late", notation: "14", starts_at: 10 })
+  composition
+}
+
+test "a call only falls in a lead that it fits" {
+  expect prove_composition(with_late("Little Plain", "late@1")) fails Refusal {
+    input: :calling,
+    at: some(0),
+    ..,
+  }
+
+  expect prove_composition(with_late("Little", "")) fails Refusal { input: :call(2), at: none, .. }
+
+  report = prove_composition(with_late("Little Plain", "late@W"))
+  expect call_spots(report) == [(10, 98)] and report.rows.size == 37
+}
+
+test "a call that runs into the next lead counts to both" {
+  var composition = minor("Little Plain", "over@1")
+  composition.calls.push(Call { name: "over", notation: "12.16.16", starts_at: 8 })
+  report = prove_composition(composition)
+  expect report.verdict is :repeats(_) and report.rows.size == 11
+  expect counts(report) == ([(0, 2), (1, 8)], 1)
+}
+
+test "a position after a distant lead is found as if the band had rung on" {
+  report = prove_composition(minor("Plain Little", "bob@1000000000002 bob@H"))
+  expect report.verdict is :rounds_too_soon(spot) and spot.row == 32
+  expect call_spots(report) == [(1000000000002, 10000000000020), (1000000000008, 10000000000080)]
+}
+
+test "a single method has no summary" {
+  expect prove_composition(Composition { bells: 6, method: "x16x16x16,12" }).splicing is none
+}
