@@ -35,7 +35,7 @@ export fn prove_composition(composition: Composition) -> Report fails Refusal {
 
   claim if succeeds { are_ringable(result.rows, composition.bells) }
 
-  claim if succeeds { result.is_explained() }
+  claim if succeeds { result.is_explained(composition.schedule().order) }
 
   // Spliced gets its leads and its methods' counts, which add up to the changes that were rung.
   claim if succeeds {

@@ -58,6 +58,12 @@ pub fn Order.method_of(self, lead: Int) -> Size {
   @indexes[lead % @indexes.size]
 }
 
+pub fn Order.name_of(self, lead: Int) -> Str {
+  proved require lead >= 0
+
+  @methods[@method_of(lead)].name
+}
+
 pub fn Order.changes_in(self, lead: Int) -> [Change] {
   proved require lead >= 0
   claim result == changes_of(@leads, lead)

@@ -43,6 +43,10 @@ test "a touch of spliced gives its leads and its counts" {
   expect splicing(report).leads.map(lead => (lead.method, lead.first_row))
     == [(0, 1), (0, 13), (1, 25), (0, 33), (0, 45), (1, 57)]
   expect counts(report) == ([(0, 48), (1, 16)], 3)
+  expect report.explanation == """
+    Passes: it comes round after 64 changes, at change 8 of lead 6, in Little, with no row repeated.
+    Spliced: 48 Plain, 16 Little; 3 changes of method.
+    """
 }
 
 test "a quarter peal of four Surprise Major methods passes" {
@@ -68,6 +72,8 @@ test "a quarter peal of four Surprise Major methods passes" {
   expect report.calls[..4].map(call => call.spot.lead) == [3, 4, 7, 8]
   expect report.rows[256] == [1, 4, 6, 5, 3, 2, 7, 8]
   expect counts(report) == ([(0, 320), (1, 160), (2, 640), (3, 160)], 29)
+  expect report.explanation.lines().last()
+    == "Spliced: 320 C, 160 Y, 640 S, 160 B; 29 changes of method."
 }
 
 test "rounds may come partway through the order, but only once all of it has been begun" {
@@ -78,12 +84,49 @@ test "rounds may come partway through the order, but only once all of it has bee
   longer = prove_composition(minor("Plain Little Plain Little Plain"))
   expect longer.verdict is :rounds_too_soon(_) and longer.rows == report.rows
   expect longer.splicing == report.splicing
+  expect longer.explanation == """
+    Fails: it comes round too soon.
+    Rounds is at row 32 (change 12 of lead 3, in Plain), with no calls before it.
+    Still to be rung: Little in lead 4, Plain in lead 5.
+    """
+}
+
+test "early rounds lists the calls that are left, and then the leads" {
+  expect prove_composition(minor("Plain Little Plain Little", "bob@4")).explanation == """
+    Fails: it comes round too soon.
+    Rounds is at row 32 (change 12 of lead 3, in Plain), with no calls before it.
+    Still to be called: bob in lead 4.
+    Still to be rung: Little in lead 4.
+    """
+}
+
+test "a lead is begun by its first change, and just one change of method is singular" {
+  hunting = Composition {
+    bells: 4,
+    methods: [Method { name: "A", notation: "x14x14x14x" }, Method { name: "B", notation: "14x" }],
+    order: "A B",
+  }
+
+  expect prove_composition(hunting).explanation == """
+    Passes: it comes round after 8 changes, at change 1 of lead 2, in B, with no row repeated.
+    Spliced: 7 A, 1 B; 1 change of method.
+    """
+}
+
+test "an order of one word has no changes of method" {
+  expect prove_composition(minor("Little")).explanation.lines().last()
+    == "Spliced: 40 Little; 0 changes of method."
 }
 
 test "a false touch is counted up to its repeat, partway through a lead" {
   report = prove_composition(minor("Plain Little", "bob@1"))
   expect report.verdict is :repeats(_)
   expect counts(report) == ([(0, 32), (1, 16)], 4)
+  expect report.explanation == """
+    Fails: 542136 is rung twice.
+    First at row 16 (change 4 of lead 2, in Little), after bob in lead 1.
+    Again at row 48 (change 8 of lead 5, in Plain), after bob in lead 1.
+    """
 }
 
 test "it only never comes round if the loop would last as the order goes on" {
@@ -128,6 +171,11 @@ test "a position after a distant lead is found as if the band had rung on" {
   report = prove_composition(minor("Plain Little", "bob@1000000000002 bob@H"))
   expect report.verdict is :rounds_too_soon(spot) and spot.row == 32
   expect call_spots(report) == [(1000000000002, 10000000000020), (1000000000008, 10000000000080)]
+  expect report.explanation == """
+    Fails: it comes round too soon.
+    Rounds is at row 32 (change 12 of lead 3, in Plain), with no calls before it.
+    Still to be called: bob in lead 1000000000002, bob at H in lead 1000000000008.
+    """
 }
 
 test "a single method has no summary" {
