@@ -5,8 +5,8 @@ import random { Rng }
 
 import ../bellproof { prove_composition }
 import ../calling { Position }
-import ../composition { Call, Composition, Refusal }
-import ./ringer { Band, Kind, alphabet }
+import ../composition { Call, Composition, Method, Refusal }
+import ./ringer { Band, Kind, Named, alphabet }
 
 fn pick(edit rng: Rng, choices: [Str]) -> Text { choices[rng.below(choices.size)] }
 
@@ -67,26 +67,57 @@ fn invent_notation(edit rng: Rng, bells: Int, sections: Int, most: Int) -> (Text
   (texts.join(","), changes)
 }
 
-// Defines some calls in the composition, and returns them as the ringer knows them.
+fn invent_method(edit rng: Rng, bells: Int) -> (Text, List<Text>) {
+  (sections, longest) = (rng.between(1, 3), if rng.chance(0.8) { 4 } else { 24 })
+  invent_notation(edit rng, bells, sections, longest)
+}
+
+// Gives the composition its methods and any order, and returns them as the ringer knows them.
+fn invent_leads(
+  edit rng: Rng,
+  edit composition: Composition,
+  is_spliced: Bool,
+) -> (List<Named>, List<Size>) {
+  if not is_spliced {
+    (notation, lead) = invent_method(edit rng, composition.bells)
+    composition.method = notation.bytes
+    return ([Named { name: "", lead }], [0])
+  }
+
+  methods = List.filled_by(rng.between(1, 4), index => {
+    name = "{pick(edit rng, ["bob", "P", "é", "4"])}{index}"
+    (notation, lead) = invent_method(edit rng, composition.bells)
+    composition.methods.push(Method { name: name.bytes, notation: notation.bytes })
+    Named { name, lead }
+  })
+
+  order = List.filled_by(rng.between(1, 6), _ => Size(rng.below(methods.size)))
+  for index in order {
+    composition.order.extend("{methods[index].name}{pick(edit rng, [" ", "\t", "\r\n "])}")
+  }
+
+  (methods, order)
+}
+
+// Defines some calls that fit a lead of this size, and returns them as the ringer knows them.
 fn invent_calls(edit rng: Rng, edit composition: Composition, lead_size: Int) -> List<Kind> {
   List.filled_by(rng.between(1, 12), index => {
     name = "{pick(edit rng, ["bob", "Bob", "é", "4"])}{index}"
     (notation, changes) = invent_notation(edit rng, composition.bells, 1, 3)
     ends_with_lead = changes.size <= lead_size and rng.chance(0.5)
-    offset = if ends_with_lead { lead_size - changes.size } else { rng.below(lead_size) }
-    starts_at: Int? = if ends_with_lead { none } else { offset + 1 }
+    starts_at: Int? = if ends_with_lead { none } else { rng.below(lead_size) + 1 }
     composition.calls.push(Call { name: name.bytes, notation: notation.bytes, starts_at })
-    Kind { name, changes, offset }
+    Kind { name, changes, starts_at }
   })
 }
 
 // Returns the verdict's name, once the library and the ringer have agreed.
-fn compare(bells: Int, seed: Int) -> Text {
-  var rng = random.new(seed)
-  (sections, longest) = (rng.between(1, 3), if rng.chance(0.8) { 4 } else { 24 })
-  (method, lead) = invent_notation(edit rng, bells, sections, longest)
-  var composition = Composition { bells, method: method.bytes }, band = Band(bells, lead)
-  kinds = invent_calls(edit rng, edit composition, lead.size)
+fn compare(bells: Int, seed: Int, is_spliced: Bool) -> Text {
+  var rng = random.new(seed), composition = Composition { bells }
+  (methods, order) = invent_leads(edit rng, edit composition, is_spliced)
+  longest = order.map(index => methods[index].lead.size).max() else panic("the order has a lead")
+  kinds = invent_calls(edit rng, edit composition, longest)
+  var band = Band(bells, methods, order)
 
   // A position that never comes up is usually left out, so that callings can be long.
   most = if rng.chance(0.5) { 2 } else { 30 }
@@ -131,9 +162,12 @@ fn compare(bells: Int, seed: Int) -> Text {
 }
 
 test "the library agrees with the slow ringer on every stage, and every outcome comes up" {
+  is_spliced = each(false, true)
   var outcomes = Set<Text>()
   for bells in 2..=33 {
-    for round in 0..8 { outcomes.add(compare(bells, 100 * bells + round)) }
+    for round in 0..8 {
+      outcomes.add(compare(bells, 100 * bells + round, is_spliced))
+    }
   }
 
   expect outcomes == Set.of(["passes", "repeats", "never comes round", "too soon", "refused"])
@@ -142,5 +176,9 @@ test "the library agrees with the slow ringer on every stage, and every outcome 
 type Bells = Int where 2 <= it <= 33
 
 test "the library agrees with the slow ringer on a new composition" (bells: Bells, seed: Int) {
-  expect compare(bells, seed) != "wrongly accepted"
+  expect compare(bells, seed, false) != "wrongly accepted"
+}
+
+test "the library agrees with the slow ringer on new spliced" (bells: Bells, seed: Int) {
+  expect compare(bells, seed, true) != "wrongly accepted"
 }

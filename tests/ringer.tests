@@ -2,7 +2,8 @@
 
 import ../bellproof { prove_composition }
 import ../calling { Position }
-import ../composition { Composition }
+import ../composition { Composition, Method }
+import ../splicing { LeadInTouch, MethodCount, Splicing }
 import ../touch { Repeat, Spot, Verdict }
 
 pub const alphabet = "1234567890ETABCDFGHJKLMNPQRSUVWYZ"
@@ -19,27 +20,59 @@ fn next_row(row: Str, change: Str) -> Text {
   next
 }
 
-pub data Kind { name: Text, changes: List<Text>, offset: Int }
+pub data Kind { name: Text, changes: List<Text>, starts_at: Int? }
+pub data Named { name: Text, lead: List<Text> }
 data Called { name: Text, position: Text?, start: Size }
 
-// `rows` goes up to the end of the last call. The method goes on after that.
-pub type Band { lead: List<Text>, rows: List<Text>, calls: List<Called> = [] }
-
-pub fn Band.new(bells: Int, take lead: List<Text>) -> Band {
-  Band { lead, rows: [alphabet[..bells]] }
+// A single method has no name. `rows` goes up to the end of the last call, and the order goes on
+// after that. `spots` has the lead and the change, from 1, that come after each row.
+pub type Band {
+  methods: List<Named>,
+  order: List<Size>,
+  rows: List<Text>,
+  spots: List<(Int, Int)> = [(1, 1)],
+  calls: List<Called> = [],
 }
 
+pub fn Band.new(bells: Int, take methods: List<Named>, take order: List<Size>) -> Band {
+  Band { methods, order, rows: [alphabet[..bells]] }
+}
+
+fn Band.is_spliced(self) -> Bool { @methods[0].name != "" }
+fn Band.index_in(self, lead: Int) -> Size { @order[(lead - 1) % @order.size] }
+fn Band.method_in(self, lead: Int) -> read Named { @methods[@index_in(lead)] }
 fn Band.changes_rung(self) -> Size { @rows.size - 1 }
-fn Band.ring(edit self, change: Str) { @rows.push(next_row(@rows[@changes_rung()], change)) }
-fn Band.ring_plain(edit self) { @ring(@lead[@changes_rung() % @lead.size]) }
+fn Band.next_spot(self) -> (Int, Int) { @spots[@changes_rung()] }
 
+fn Band.ring(edit self, change: Str) {
+  (lead, at) = @next_spot()
+  @spots.push(if at == @method_in(lead).lead.size { (lead + 1, 1) } else { (lead, at + 1) })
+  @rows.push(next_row(@rows[@changes_rung()], change))
+}
+
+fn Band.ring_plain(edit self) {
+  (lead, at) = @next_spot()
+  @ring(@method_in(lead).lead[at - 1])
+}
+
+fn Band.can_begin(self, kind: Kind) -> Bool {
+  (lead, at) = @next_spot()
+  if kind.starts_at is some(change) { return at == change }
+  at + kind.changes.size - 1 == @method_in(lead).lead.size
+}
+
+// The call has to fit some lead of the order.
 fn Band.wait_for(edit self, kind: Kind) {
-  while @changes_rung() % @lead.size != kind.offset { @ring_plain() }
+  while not @can_begin(kind) { @ring_plain() }
 }
 
-fn Band.wait_a_lead(edit self) {
-  for _ in 0..@lead.size { @ring_plain() }
+fn Band.let_a_chance_go(edit self, kind: Kind) {
+  @ring_plain()
+  @wait_for(kind)
 }
+
+// This is twice the leads that a bell could take to be back in its place.
+fn Band.leads_to_wait(self) -> Int { 2 * @rows[0].size * @order.size }
 
 fn Band.call(edit self, kind: Kind, position: Text?) {
   @calls.push(Called { name: kind.name, position, start: @changes_rung() })
@@ -47,20 +80,20 @@ fn Band.call(edit self, kind: Kind, position: Text?) {
 }
 
 // Lets that many chances go by, and then makes the call. Returns its word for the calling.
-pub fn Band.call_after(edit self, kind: Kind, leads: Int) -> Text {
+pub fn Band.call_after(edit self, kind: Kind, chances: Int) -> Text {
   @wait_for(kind)
-  for _ in 0..leads { @wait_a_lead() }
-  word = "{kind.name}@{@changes_rung() / @lead.size + 1}"
+  for _ in 0..chances { @let_a_chance_go(kind) }
+  word = "{kind.name}@{@next_spot().0}"
   @call(kind, none)
   word
 }
 
-// Returns false, and rings nothing, if the position doesn't come up in twice the leads that a bell
-// could take to be back in its place.
+// Returns false, and rings nothing, if the position doesn't come up.
 pub fn Band.call_at(edit self, kind: Kind, position: Position) -> Bool {
   rows_before = @rows.size
   @wait_for(kind)
-  for _ in 0..2 * @rows[0].size {
+  last_lead = @next_spot().0 + @leads_to_wait()
+  while @next_spot().0 < last_lead {
     var row = copy @rows[@changes_rung()]
     for change in kind.changes { row = next_row(row, change) }
     if row[position.place - 1] == alphabet[position.bell - 1] {
@@ -68,17 +101,61 @@ pub fn Band.call_at(edit self, kind: Kind, position: Position) -> Bool {
       return true
     }
 
-    @wait_a_lead()
+    @let_a_chance_go(kind)
   }
 
   @rows.truncate(rows_before)
+  @spots.truncate(rows_before)
   false
 }
 
 fn Band.spot(self, row: Size) -> Spot {
-  var lead = 1, change = row
-  while change > @lead.size { (lead, change) = (lead + 1, change - @lead.size) }
+  (lead, change) = @spots[row - 1]
   Spot { row, lead, change, calls_before: @calls.count(call => call.start < row) }
+}
+
+fn Band.change_and_lead(self, row: Size) -> Text {
+  (lead, change) = @spots[row - 1]
+  text = "change {change} of lead {lead}"
+  if @is_spliced() { "{text}, in {@method_in(lead).name}" } else { text }
+}
+
+// Goes through the rows, and gives each to the lead whose change made it.
+fn Band.sum_up(self, last: Size) -> Splicing {
+  var splicing = Splicing { leads: [], counts: [], changes_of_method: 0 }
+  for row in 1..=last {
+    (lead, change) = @spots[row - 1]
+    if change > 1 { continue }
+    splicing.leads.push(LeadInTouch { method: @index_in(lead), first_row: row })
+    if lead > 1 and @method_in(lead).name != @method_in(lead - 1).name {
+      splicing.changes_of_method += 1
+    }
+  }
+
+  for method in 0..@methods.size {
+    changes = @spots[..last].count(spot => @index_in(spot.0) == method)
+    if changes > 0 { splicing.counts.push(MethodCount { method, changes }) }
+  }
+
+  splicing
+}
+
+fn Band.counts_line(self, last: Size) -> Text {
+  if not @is_spliced() { return "" }
+  splicing = @sum_up(last)
+  counts = splicing.counts.map(count => "{count.changes} {@methods[count.method].name}").join(", ")
+  if splicing.changes_of_method == 1 { return "\nSpliced: {counts}; 1 change of method." }
+  "\nSpliced: {counts}; {splicing.changes_of_method} changes of method."
+}
+
+// Lists the leads of the order whose first change hasn't been rung by this row.
+fn Band.list_leads_after(self, row: Size) -> Text {
+  var leads = List<Text>()
+  for lead in 1..=@order.size {
+    if not @spots[..row].has((lead, 1)) { leads.push("{@method_in(lead).name} in lead {lead}") }
+  }
+
+  leads.join(", ")
 }
 
 // Lists the calls that begin from one change up to another.
@@ -98,7 +175,7 @@ fn Band.list_calls(self, from: Int, to: Int) -> Text {
 fn Band.describe(self, row: Size) -> Text {
   calls = @list_calls(0, row)
   history = if calls == "" { "with no calls before it" } else { "after {calls}" }
-  "row {row} (change {@spot(row).change} of lead {@spot(row).lead}), {history}"
+  "row {row} ({@change_and_lead(row)}), {history}"
 }
 
 // The verdict and its explanation, for a touch whose first repeat is at these rows. The band has to
@@ -106,13 +183,17 @@ fn Band.describe(self, row: Size) -> Text {
 fn Band.judge(self, first: Size, last: Size) -> (Verdict, Text) {
   left = @list_calls(last, Int.max_value())
   end = @spot(last)
-  if first == 0 and left == "" {
-    length = "{last} changes, at change {end.change} of lead {end.lead}"
-    return (:passes, "Passes: it comes round after {length}, with no row repeated.")
+  leads_left = @list_leads_after(last)
+  if first == 0 and left == "" and leads_left == "" {
+    length = "{last} changes, at {@change_and_lead(last)}"
+    words = "Passes: it comes round after {length}, with no row repeated.{@counts_line(last)}"
+    return (:passes, words)
   }
 
   if first == 0 {
-    detail = "Rounds is at {@describe(last)}.\nStill to be called: {left}."
+    var detail = "Rounds is at {@describe(last)}."
+    if left != "" { detail.add("\nStill to be called: {left}.") }
+    if leads_left != "" { detail.add("\nStill to be rung: {leads_left}.") }
     return (:rounds_too_soon(end), "Fails: it comes round too soon.\n{detail}")
   }
 
@@ -141,14 +222,24 @@ pub fn Band.expect_report(edit self, composition: Composition) -> Verdict {
     == @calls.map(call => (call.name, call.position, @spot(call.start + 1)))
 
   first = @rows.find(@rows[last]) else panic("it was just found")
-  for _ in 0..2 * @rows[0].size { @wait_a_lead() }
+  last_lead = @next_spot().0 + @leads_to_wait()
+  while @next_spot().0 <= last_lead { @ring_plain() }
   expect (report.verdict, report.explanation) == @judge(first, last)
+  expect report.splicing == if @is_spliced() { @sum_up(last) } else { none }
   if report.verdict is :never_comes_round(_) { expect not @rows[1..].has(@rows[0]) }
 
   // It makes no difference if each position is replaced by the lead where it fell.
   calling = report.calls.map(call => "{call.name}@{call.spot.lead}").join(" ")
   by_leads = prove_composition(Composition { ..composition, calling: calling.bytes })
   expect by_leads.rows == report.rows and by_leads.verdict == report.verdict
+
+  // Nor does it if a single method is the one word of an order.
+  if not @is_spliced() {
+    methods: List<Method> = [Method { name: "M", notation: composition.method }]
+    one_word = prove_composition(Composition { ..composition, method: "", methods, order: "M" })
+    expect (one_word.rows, one_word.calls, one_word.verdict)
+      == (report.rows, report.calls, report.verdict)
+  }
 
   report.verdict
 }
