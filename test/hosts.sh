@@ -61,3 +61,22 @@ check 2 'In the call "é<0xE2><0x80>": a name has to be written in UTF-8.' \
   6 x16x16x16,12 '' --call bob 14 --call single 1234 --call "$(printf 'é\342\200')" 14
 check 0 'Passes: it comes round after 60 changes, at change 12 of lead 5, with no row repeated.' \
   6 x16x16x16,12 '' --call bob 14 --call single 1234 --call é 14
+
+check 1 '    0  1234
+    1  2143  Hunt
+    2  2413
+    3  4231  Cross  <- twice
+    4  4213  Dodge  bob
+    5  4231  Hunt  bob  <- twice
+Fails: 4231 is rung twice.
+First at row 3 (change 1 of lead 2, in Cross), with no calls before it.
+Again at row 5 (change 1 of lead 4, in Hunt), after bob in lead 3, bob in lead 4.' \
+  4 '' 'bob@3 bob@4' --call-at bob 12 1 --method Hunt x14 --method Cross x --method Dodge 34 --order 'Hunt Cross Dodge'
+
+check 0 'Passes: it comes round after 64 changes, at change 8 of lead 6, in Little, with no row repeated.
+Spliced: 48 Plain, 16 Little; 3 changes of method.' \
+  6 '' 'b@W b@H b@W b@H' --call b 14 --position W 6 5 --position H 6 6 \
+  --method Plain x16x16x16,12 --method Little x16x14,12 --order 'Plain Plain Little'
+
+check 2 "In the order: there's no method named \"little\"." \
+  6 '' '' --method Plain x16x16x16,12 --method Little x16x14,12 --order 'Plain little'

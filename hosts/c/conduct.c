@@ -11,7 +11,9 @@ static _Noreturn void usage(void) {
   fputs("usage: conduct BELLS METHOD CALLING [OPTION]...\n"
         "  --call NAME NOTATION            a call that finishes with the lead\n"
         "  --call-at NAME NOTATION CHANGE  a call that begins at that change of the lead\n"
-        "  --position NAME BELL PLACE      where a call leaves that bell in that place\n",
+        "  --position NAME BELL PLACE      where a call leaves that bell in that place\n"
+        "  --method NAME NOTATION          a method of spliced, for which METHOD has to be empty\n"
+        "  --order ORDER                   the name of each lead's method, with spaces between\n",
         stderr);
   exit(TROUBLE);
 }
@@ -42,6 +44,11 @@ static void read_options(char **option, int left, bellproof_Composition *composi
     } else if (strcmp(option[0], "--position") == 0 && left >= (used = 4)) {
       composition->positions.data[composition->positions.size++] =
           (bellproof_Position){.name = text(option[1]), .bell = number(option[2]), .place = number(option[3])};
+    } else if (strcmp(option[0], "--method") == 0 && left >= (used = 3)) {
+      composition->methods.data[composition->methods.size++] =
+          (bellproof_Method){.name = text(option[1]), .notation = text(option[2])};
+    } else if (strcmp(option[0], "--order") == 0 && left >= (used = 2)) {
+      composition->order = text(option[1]);
     } else {
       usage();
     }
@@ -58,14 +65,20 @@ static const bellproof_Repeat *find_repeat(const bellproof_Verdict *verdict) {
   }
 }
 
-static void print_report(const bellproof_Report *report) {
+static void print_report(const bellproof_Report *report, const bellproof_Method *methods) {
   const bellproof_Repeat *repeat = find_repeat(&report->verdict);
-  size_t next_call = 0;
+  const bellproof_LeadInTouchList *leads = report->splicing.is_some ? &report->splicing.value.leads : NULL;
+  size_t next_lead = 0, next_call = 0;
   for (int64_t index = 0; index < (int64_t)report->rows.size; index++) {
     bellproof_U8List row = report->rows.data[index];
     printf("%5lld  ", (long long)index);
     for (size_t place = 0; place < row.size; place++) putchar(bellproof_symbols.data[row.data[place] - 1]);
 
+    if (leads && next_lead < leads->size && leads->data[next_lead].first_row == index) {
+      bellproof_U8List name = methods[leads->data[next_lead++].method].name;
+      fputs("  ", stdout);
+      fwrite(name.data, 1, name.size, stdout);
+    }
     if (next_call < report->calls.size && report->calls.data[next_call].spot.row == index) {
       fputs("  ", stdout);
       print_text(report->calls.data[next_call++].name, stdout);
@@ -90,7 +103,7 @@ static int conduct(const bellproof_Composition *composition) {
     fputc('\n', stderr);
     status = REFUSED;
   } else {
-    print_report(&result.ok);
+    print_report(&result.ok, composition->methods.data);
     status = result.ok.verdict.kind == bellproof_Verdict_passes ? PASSES : FAILS;
   }
   bellproof_free_heap(&heap);  // This frees the result too.
@@ -102,12 +115,14 @@ int main(int argc, char **argv) {
 
   bellproof_Call calls[argc];
   bellproof_Position positions[argc];
+  bellproof_Method methods[argc];
   bellproof_Composition composition = {
       .bells = number(argv[1]),
       .method = text(argv[2]),
       .calls = {calls, 0, 0},
       .positions = {positions, 0, 0},
       .calling = text(argv[3]),
+      .methods = {methods, 0, 0},
   };
   read_options(argv + 4, argc - 4, &composition);
 

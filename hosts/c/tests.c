@@ -89,6 +89,29 @@ static void test_a_refusal_points_at_the_input(void) {
   bellproof_drop_Refusal(&result.failed);
 }
 
+static void test_spliced_is_summed_up_as_data(void) {
+  bellproof_Method methods[] = {
+      {.name = text("Unused"), .notation = text("x")},
+      {.name = text("Little"), .notation = text("x16x14,12")},
+      {.name = text("Plain"), .notation = text("x16x16x16,12")},
+  };
+  bellproof_Composition touch = {.bells = 6, .methods = {methods, 3, 0}, .order = text("Plain Little")};
+  bellproof_ReportOrRefusal result = bellproof_prove_composition(&touch);
+  EXPECT(result.kind == bellproof_ReportOrRefusal_ok && result.ok.splicing.is_some);
+
+  bellproof_Splicing splicing = result.ok.splicing.value;
+  EXPECT(splicing.leads.size == 3 && splicing.leads.data[1].method == 1 && splicing.leads.data[1].first_row == 13);
+  EXPECT(splicing.counts.size == 2 && splicing.counts.data[0].method == 1 && splicing.counts.data[0].changes == 8);
+  EXPECT(splicing.changes_of_method == 2);
+  bellproof_drop_Report(&result.ok);
+
+  methods[2].notation = text("x18");
+  result = bellproof_prove_composition(&touch);
+  EXPECT(result.kind == bellproof_ReportOrRefusal_failed);
+  EXPECT(result.failed.input.kind == bellproof_Input_named_method && result.failed.input.named_method == 2);
+  bellproof_drop_Refusal(&result.failed);
+}
+
 static void test_a_stray_byte_is_refused_outside_try(void) {
   bellproof_Composition latin1 = {.bells = 6, .method = text("x16\xD7" "16x16,12")};
   bellproof_ReportOrRefusal result = bellproof_prove_composition(&latin1);
@@ -133,6 +156,14 @@ static void expect_refused_everywhere(const char *stray) {
   touch = cambridge_major("");
   touch.positions = (bellproof_PositionList){&(bellproof_Position){.name = text(name), .bell = 8, .place = 8}, 1, 0};
   expect_refusal(touch, bellproof_Input_position, NOWHERE, shown);
+
+  bellproof_Method method = {.name = text(name), .notation = text(notation)};
+  touch = (bellproof_Composition){.bells = 8, .methods = {&method, 1, 0}, .order = text(name)};
+  expect_refusal(touch, bellproof_Input_named_method, 2, first);
+  method.notation = text("x18");
+  expect_refusal(touch, bellproof_Input_named_method, NOWHERE, shown);
+  method.name = text("M");
+  expect_refusal(touch, bellproof_Input_order, 0, shown);
 
   const char *callings[] = {"b@H %s", "b@H %s@9", "b@H b@%s"};
   for (int i = 0; i < 3; i++) {
@@ -199,6 +230,7 @@ int main(int argc, char **argv) {
   test_threads_can_prove_at_once();
   test_a_failure_points_at_rows_and_calls();
   test_a_refusal_points_at_the_input();
+  test_spliced_is_summed_up_as_data();
   test_a_stray_byte_is_refused_outside_try();
   test_every_kind_of_stray_byte_is_refused_in_every_text();
   test_the_caller_outlives_a_stopped_call();
