@@ -87,22 +87,52 @@ pub fn Order.start(self, lead: Int) -> i128 {
   i128(lead / count) * @size() + @starts[lead % count]
 }
 
+// Returns how many times the whole order comes before change `number`, which lead of the order has
+// that change, and how far into the lead it is.
+fn Order.split(self, number: i128) -> (i128, Size, Size) {
+  proved require number >= 0
+  claim result.1 < @leads.size and result.2 < @leads[result.1].size
+  claim result.0 * @leads.size + result.1 == lead_of(@leads, number)
+  claim result.2 == offset_in_lead(@leads, number)
+
+  (times, rest) = (number / @size(), number % @size())
+  index = @starts.partition_point(start => start <= rest) - 1
+  (times, index, Size(rest - @starts[index]))
+}
+
 // Returns the lead that has change `number`, and how far into that lead it is.
 pub fn Order.find(self, number: Int) -> (Int, Size) {
   proved require number >= 0
   claim result.0 == lead_of(@leads, number) and result.1 == offset_in_lead(@leads, number)
 
-  count = @leads.size
-  times = i128(number) / @size()
-  rest = number - times * @size()
-  index = @starts.partition_point(start => start <= rest) - 1
-  (Int(times * count + index), Size(rest - @starts[index]))
+  (times, index, offset) = @split(number)
+  (Int(times * @leads.size + index), offset)
 }
 
 pub fn Order.change_at(self, number: Int) -> read Change {
   proved require number >= 0
   claim result == plain_change(@leads, number)
 
-  (lead, offset) = @find(number)
-  @changes_in(lead)[offset]
+  (_, index, offset) = @split(number)
+  @leads[index][offset]
+}
+
+// Whether the same plain changes follow these two points, all the way through the order.
+pub fn Order.goes_on_alike(self, a: Int, b: Int) -> Bool {
+  proved require a >= 0, b >= 0
+  claim result == are_alike_for(@leads, a, b, size_of(@leads))
+
+  // It goes up to the end of a lead at a time. A long order meets the same two stretches of its
+  // methods again and again, so each pair is only compared once.
+  var compared = Set<(Size, Size, Size, Size)>(), done: i128 = 0
+  while done < @size() {
+    (_, i, from_a) = @split(a + done)
+    (_, j, from_b) = @split(b + done)
+    count = min(@leads[i].size - from_a, @leads[j].size - from_b)
+    is_new = compared.add((@indexes[i], from_a, @indexes[j], from_b))
+    if is_new and @leads[i][from_a..][..count] != @leads[j][from_b..][..count] { return false }
+    done += count
+  }
+
+  true
 }

@@ -35,3 +35,17 @@ test "every change is found in its own lead" (indexes: Indexes) {
     }
   }
 }
+
+test "two points go on alike just when the same changes follow them" (
+  indexes: Indexes,
+  a: u8,
+  b: u8,
+) {
+  order = spliced(indexes.map(index => Size(index)))
+  is_alike = List.filled_by(2 * Int(order.size()), later => {
+    order.change_at(a + later) == order.change_at(b + later)
+  })
+
+  expect order.goes_on_alike(a, b) == not is_alike.has(false)
+  expect order.goes_on_alike(a, a + Int(order.size()))
+}

@@ -46,3 +46,10 @@ pub spec fn offset_in_lead(leads: [Lead], number: Int) -> Int {
 pub spec fn plain_change(leads: [Lead], number: Int) -> Change? {
   changes_of(leads, lead_of(leads, number)).get(offset_in_lead(leads, number))
 }
+
+// The same plain changes follow these two points, for `count` changes.
+pub spec fn are_alike_for(leads: [Lead], a: Int, b: Int, count: Int) -> Bool {
+  every later in 0..count {
+    plain_change(leads, a + later) == plain_change(leads, b + later)
+  }
+}

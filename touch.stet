@@ -156,8 +156,7 @@ fn is_loop(schedule: Schedule, first: Size, second: Size) -> Bool {
   proved require first < second, rows_match(schedule, first, second)
   claim result == goes_on_forever(schedule, first, second)
 
-  // Once the calls are over, each time through the order is like the one before.
-  count = max(schedule.end_of_calls() - first, 0) + Int(schedule.order.size())
+  count = max(schedule.end_of_calls() - first, 0)
   for later in 0..count {
     // The rows after the two appearances have kept together so far.
     invariant rows_match(schedule, first + later, second + later)
@@ -165,6 +164,9 @@ fn is_loop(schedule: Schedule, first: Size, second: Size) -> Bool {
     proof rows_stay_together(schedule, first + later, second + later)
     if schedule.change_at(first + later) != schedule.change_at(second + later) { return false }
   }
+
+  // Once the calls are over, each time through the order is like the one before.
+  if not schedule.order.goes_on_alike(first + count, second + count) { return false }
 
   prove every later: Int {
     if later >= 0 { rows_match(schedule, first + later, second + later) }

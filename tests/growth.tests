@@ -4,7 +4,7 @@ import tasks { Limits }
 
 import ../bellproof { prove_composition }
 import ../calling { Position }
-import ../composition { Call, Composition }
+import ../composition { Call, Composition, Method }
 
 // This stops if it goes over the limits. A test measures CPU time in steps, so a slow machine is
 // fine.
@@ -78,6 +78,8 @@ fn each_composition() -> Composition {
 
 fn text_size(composition: Composition) -> Int {
   composition.method.size
+    + composition.methods.sum(method => method.name.size + method.notation.size)
+    + composition.order.size
     + composition.calls.sum(call => call.name.size + call.notation.size)
     + composition.positions.sum(position => position.name.size)
     + composition.calling.size
@@ -88,4 +90,58 @@ test "time and memory keep in step with the text, whichever parts are large" {
   size = 1000 + text_size(composition)
   limits = Limits { cpu: :total(20us * size), memory: 1000 * size }
   expect count_rows(composition, limits) == 3
+}
+
+// Each part is either tiny or large, in every combination. A call takes the band out of rounds, and
+// it then crosses forever, which only shows once all of the order has been looked at.
+fn each_spliced() -> Composition {
+  large = 2000
+  name = "M".repeat(each(1, large))
+  var composition = Composition {
+    bells: 32,
+    methods: [
+      Method { name: "A", notation: "x".repeat(each(1, large)).bytes },
+      Method { name: name.bytes + "2", notation: "x".repeat(each(1, large + 1)).bytes },
+    ],
+    order: "{name}2 {"A ".repeat(each(1, large))}".bytes,
+    calls: [Call { name: "b", notation: "1", starts_at: 1 }],
+    calling: "b@1",
+  }
+
+  for index in 0..each(1, large) {
+    composition.methods.push(Method { name: "spare{index}".bytes, notation: "14" })
+    composition.calls.push(Call { name: "spare{index}".bytes, notation: "14" })
+  }
+
+  composition
+}
+
+test "time and memory keep in step with the text of spliced, however long its leads and its order" {
+  composition = each_spliced()
+  size = 1000 + text_size(composition)
+  limits = Limits { cpu: :total(20us * size), memory: 1000 * size }
+  report = tasks.isolated(limits: limits, () => prove_composition(composition))
+  expect report.verdict is :never_comes_round(_) and report.rows.size == 4
+}
+
+test "a position in spliced is found at once, however far off the lead before it is" {
+  // Each lead is one step of plain hunt on 32 bells, and this call changes nothing.
+  gap = each(64, 32_000, 32_000_000_000)
+  composition = Composition {
+    bells: 32,
+    methods: [
+      Method { name: "A", notation: "x1" },
+      Method { name: "B", notation: "{"xx".repeat(500)}x1".bytes },
+    ],
+    order: "A B B ".repeat(500).bytes,
+    calls: [Call { name: "b", notation: "1" }],
+    positions: [Position { name: "H", bell: 32, place: 32 }],
+    calling: List.filled_by(500, index => "b@{index * gap + 1} b@H").join(" ").bytes,
+  }
+
+  report =
+    tasks.isolated(limits: Limits { cpu: :total(200ms) }, () => prove_composition(composition))
+  for index in 0..500 {
+    expect report.calls[2 * index + 1].spot.lead == index * gap + 32
+  }
 }
