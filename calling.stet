@@ -8,7 +8,11 @@ import ./composition {
 }
 import ./notation { spelling_is_unique }
 import ./notation_spec { spells }
-import ./order { Lead, all_leads_fit, lead_of, offset_in_lead, size_of }
+import ./order {
+  Lead, all_leads_fit, change_is_in_its_lead, changes_of, changes_repeat, offset_in_lead,
+  lead_has_its_changes, lead_has_its_numbers, lead_of, leads_come_in_turn, leads_repeat, size_of,
+  start_of,
+}
 import ./quoting { quote }
 import ./schedule { ChangeNumber, PlacedCall, Schedule }
 import ./tracing {
@@ -269,6 +273,12 @@ fn start_in_lead(schedule: Schedule, call: KnownCall, digits: [u8]) -> ChangeNum
     }
   }
 
+  prove every start: ChangeNumber {
+    0 <= offset_in_lead(leads, start) < changes_of(leads, lead_of(leads, start)).size
+  } by {
+    change_is_in_its_lead(schedule.order, start)
+  }
+
   too_far = Mistake { reason: "that lead is too far off to count" }
   lead = digits.to_int() else fail too_far
   if lead < 1 { fail Mistake { reason: "leads count from 1" } }
@@ -278,6 +288,7 @@ fn start_in_lead(schedule: Schedule, call: KnownCall, digits: [u8]) -> ChangeNum
     reason: "that call doesn't fit lead {lead}, which only has {lead_size.with_noun("change", "changes")}",
   }
 
+  proof lead_has_its_changes(schedule.order, lead - 1, offset)
   start = ChangeNumber.of(schedule.order.start(lead - 1) + offset) else fail too_far
   if start < schedule.end_of_calls() {
     fail Mistake { reason: "it would begin before the previous call is over" }
@@ -321,6 +332,14 @@ fn start_at_position(
   // After as many times through the order as there are bells, a bell has been in every place that
   // it ever will. The first lead is extra, since its chance may have gone by.
   for lead in first..first + 1 + schedule.bells * order.leads.size {
+    // No chance has been passed over.
+    invariant every start in end..start_of(leads, lead) {
+      if call.can_begin_at(start, schedule) {
+        bell_at(leads, calls, start, origin) != position.bell
+      }
+    }
+
+    proof lead_has_its_numbers(order, lead)
     offset = call.offset_in(order.changes_in(lead).size) else continue
     start = order.start(lead) + offset
     if start >= end and stand_ins[plain.bell_in(order, lead, offset, origin) - 1] == position.bell {
@@ -330,10 +349,11 @@ fn start_at_position(
   }
 
   // Nor would a longer search have found one.
+  proof leads_repeat(order, first + 1, schedule.bells)
   prove every start: ChangeNumber {
     if call.can_begin_at(start, schedule) { bell_at(leads, calls, start, origin) != position.bell }
   } by {
-    search_is_long_enough(schedule, end, offset_in_lead(leads, start), origin, position.bell, start)
+    search_is_long_enough(schedule, call, origin, position.bell, start)
   }
 
   fail Mistake {

@@ -4,7 +4,9 @@ part composition_spec, proofs/composition
 
 import unicode
 
-import ./calling { KnownCall, Mistake, Position, Vocabulary, add_calls, check_name, spaces }
+import ./calling {
+  KnownCall, Mistake, Position, Vocabulary, add_calls, check_name, spaces, spaces_are_skipped,
+}
 import ./change { Change, Stage, all_fit, max_bells }
 import ./notation { spelling_is_unique }
 import ./tracing { bell_at, call_is_rung, is_row, origin_of }
@@ -120,6 +122,8 @@ fn Composition.read_order(self, bells: Stage) -> Order fails Refusal {
   claim if fails refusal { not @has_sound_leads() and @deserves(refusal) }
 
   has_order = @order.skip(0, spaces) < @order.size
+  proof spaces_are_skipped(@order, 0, @order.skip(0, spaces))
+  prove has_order == (words_of(@order).size > 0)
   if @methods.is_empty() and not has_order {
     return Order.single(bells, read_notation(@method, bells, :method, "the method"))
   }
@@ -191,14 +195,22 @@ fn Composition.look_up_order(self, indexes: Map<List<u8>, Size>) -> List<Size> f
   }
 
   var found = List<Size>(), at = @order.skip(0, spaces)
+  proof spaces_are_skipped(@order, 0, at)
   while at < @order.size {
+    invariant 0 <= at <= @order.size and (at == @order.size or not is_space(@order[at]))
+    invariant found.size <= words.size and words[found.size..] == words_of(@order[at..])
+    invariant @are_named_by(found, words)
+
     end = at + (@order[at..].find_in(spaces) else @order.size - at)
     word = @order[at..end]
+    prove words_of(@order[at..]) == [word] + words_of(@order[end..])
+    prove words[found.size] == word
     index = indexes.get(word)
       else fail Refusal(:order, "In the order: there's no method named \"{quote(word)}\".", at)
 
     found.push(index)
     at = @order.skip(end, spaces)
+    proof spaces_are_skipped(@order, end, at)
   }
 
   found
@@ -242,7 +254,16 @@ fn Composition.read_calls(self, schedule: Schedule) -> Map<List<u8>, KnownCall> 
 
   // A call that fits any lead fits the longest.
   var longest: Size = 0
-  for lead in schedule.order.leads { longest = max(longest, lead.size) }
+  for i, lead in schedule.order.leads {
+    invariant every j in 0..i { schedule.order.leads[j].size <= longest }
+    invariant if i == 0 {
+      longest == 0
+    } else {
+      any j in 0..i { schedule.order.leads[j].size == longest }
+    }
+
+    longest = max(longest, lead.size)
+  }
 
   var known = Map<List<u8>, KnownCall>()
   for index, call in @calls {

@@ -1,7 +1,7 @@
-// Finds the bells that take turns in a place, from one plain lead to the next. A lead head is the
-// row after a method's first lead. Places here count from 0.
+// Finds the bells that take turns in a place, each time that the order is rung with no calls. The
+// lead head here is the row after the first time. Places here count from 0.
 
-import ./change { has_every_bell, has_no_bell_twice, max_bells }
+import ./change { has_no_bell_twice, max_bells }
 
 // It begins with the place's own bell. Each is followed by the one that has taken its place at the
 // lead head, and the last by the first.
@@ -12,7 +12,8 @@ pub spec fn is_cycle(cycle: [u8], lead_head: [u8], place: Int) -> Bool {
 }
 
 pub fn cycle_of(lead_head: [u8], place: Int) -> List<u8> {
-  proved require has_every_bell(lead_head, lead_head.size), has_no_bell_twice(lead_head)
+  proved require has_no_bell_twice(lead_head),
+    every bell in lead_head { 1 <= bell <= lead_head.size }
   proved require 0 <= place < lead_head.size <= max_bells
   claim is_cycle(result, lead_head, place)
 

@@ -1,7 +1,7 @@
 // Says which method each lead is in, and where it begins. Leads and changes here count from 0, at
 // the start of the touch, and go on as the order is rung again and again.
 
-part order_spec
+part order_spec, proofs/order
 
 import ./change { Change, Stage, all_fit }
 
@@ -45,7 +45,12 @@ pub fn Order.new(
 
   leads = indexes.map(index => methods[index].lead)
   var starts: List<i128> = [0]
-  for i, lead in leads { starts.push(starts[i] + lead.size) }
+  for i, lead in leads {
+    invariant starts.size == i + 1 and 0 <= starts[i] <= i * (1 << 56)
+    invariant every at, start in starts { start == start_of(leads, at) }
+
+    starts.push(starts[i] + lead.size)
+  }
 
   Order { bells, is_spliced, methods, indexes, leads, starts }
 }
@@ -73,17 +78,20 @@ pub fn Order.changes_in(self, lead: Int) -> [Change] {
 
 // How many changes it takes to ring once through the order.
 pub fn Order.size(self) -> i128 {
-  claim result == size_of(@leads)
+  claim result == size_of(@leads) and @leads.size <= result <= @leads.size * (1 << 56)
 
+  proof leads_come_in_turn(self, 0, @leads.size)
   @starts[@leads.size]
 }
 
 // The number of a lead's first change.
 pub fn Order.start(self, lead: Int) -> i128 {
   proved require lead >= 0
-  claim result == start_of(@leads, lead)
+  claim result == start_of(@leads, lead) and result <= lead * (1 << 56)
 
   count = @leads.size
+  proof leads_repeat(self, lead % count, lead / count)
+  proof leads_come_in_turn(self, 0, lead)
   i128(lead / count) * @size() + @starts[lead % count]
 }
 
@@ -94,9 +102,13 @@ fn Order.split(self, number: i128) -> (i128, Size, Size) {
   claim result.1 < @leads.size and result.2 < @leads[result.1].size
   claim result.0 * @leads.size + result.1 == lead_of(@leads, number)
   claim result.2 == offset_in_lead(@leads, number)
+  claim plain_change(@leads, number) == @leads[result.1][result.2]
 
   (times, rest) = (number / @size(), number % @size())
   index = @starts.partition_point(start => start <= rest) - 1
+  prove 0 <= index < @leads.size and @starts[index] <= rest < @starts[index + 1]
+  proof leads_repeat(self, index, times)
+  proof lead_has_its_changes(self, index + times * @leads.size, rest - @starts[index])
   (times, index, Size(rest - @starts[index]))
 }
 
@@ -104,7 +116,9 @@ fn Order.split(self, number: i128) -> (i128, Size, Size) {
 pub fn Order.find(self, number: Int) -> (Int, Size) {
   proved require number >= 0
   claim result.0 == lead_of(@leads, number) and result.1 == offset_in_lead(@leads, number)
+  claim result.1 < changes_of(@leads, result.0).size
 
+  proof change_is_in_its_lead(self, number)
   (times, index, offset) = @split(number)
   (Int(times * @leads.size + index), offset)
 }
@@ -126,11 +140,21 @@ pub fn Order.goes_on_alike(self, a: Int, b: Int) -> Bool {
   // methods again and again, so each pair is only compared once.
   var compared = Set<(Size, Size, Size, Size)>(), done: i128 = 0
   while done < @size() {
+    invariant done >= 0 and are_alike_for(@leads, a, b, done)
+    invariant every pair in compared { @stretches_match(pair.0, pair.1, pair.2, pair.3) }
+    decreases max(size_of(@leads) - done, 0)
+
     (_, i, from_a) = @split(a + done)
     (_, j, from_b) = @split(b + done)
     count = min(@leads[i].size - from_a, @leads[j].size - from_b)
+    spec here = @leads[i][from_a..][..count]
+    spec there = @leads[j][from_b..][..count]
+    proof stretch_is_rung(self, a + done, here)
+    proof stretch_is_rung(self, b + done, there)
+    proof stretches_are_alike(self, a, b, done, here, there)
     is_new = compared.add((@indexes[i], from_a, @indexes[j], from_b))
     if is_new and @leads[i][from_a..][..count] != @leads[j][from_b..][..count] { return false }
+    prove here == there
     done += count
   }
 

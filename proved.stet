@@ -4,8 +4,8 @@ part proofs/proved
 
 import ./bellproof { prove_composition }
 import ./change { is_rounds }
-import ./composition { Composition, is_number, same_words_same_calls, words_of }
-import ./notation { spelling_is_unique }
+import ./composition { Composition, is_number, leads_are_unique, same_words_same_calls, words_of }
+import ./order { Lead, lead_has_its_changes, lead_of }
 import ./report { CallInTouch }
 import ./schedule { PlacedCall, Schedule }
 import ./touch { Spot, ring }
@@ -28,39 +28,28 @@ pub proof fn leads_can_replace_positions(composition: Composition, calling: List
 
   require prove_composition(composition) returns report and gives_by_leads(calling, report.calls)
 
-  claim prove_composition(by_leads) succeeds
-  claim prove_composition(by_leads).rows == prove_composition(composition).rows
-  claim prove_composition(by_leads).verdict == prove_composition(composition).verdict
+  // A sound composition is never refused, so it returns a report if memory lasts.
+  claim by_leads.is_sound()
+  claim if prove_composition(by_leads) returns other {
+    other.rows == prove_composition(composition).rows
+      and other.verdict == prove_composition(composition).verdict
+  }
 
   // The same calls, without their positions, answer the new words.
   schedule = composition.schedule()
   calls: List<PlacedCall> = schedule.calls.map(call => PlacedCall { ..call, position: none })
   words = words_of(calling)
   prove every i, word in words {
-    by_leads.asks_for(word, calls[i], schedule.order.leads, calls[..i])
+    is_by_lead(word, calls[i].name.bytes, lead_of(schedule.order.leads, calls[i].start) + 1)
   } by {
-    prove prove_composition(composition).calls[i].spot.lead
-      == calls[i].start / schedule.order.leads[0].size + 1
-    prove composition.asks_for(
-      words_of(composition.calling)[i],
-      schedule.calls[i],
-      schedule.order.leads,
-      schedule.calls[..i],
-    )
+    spot = prove_composition(composition).calls[i].spot
+    lead_has_its_changes(schedule.order, spot.lead - 1, spot.change - 1)
   }
 
-  prove by_leads.asks_for_all(words, calls, schedule.order.leads)
+  leads_ask_for_the_same_calls(composition, schedule, words, calls)
 
   // So the new calling is sound, and those calls are its only meaning.
+  same_meaning(composition, by_leads, words)
   prove by_leads.is_sound()
-  other = by_leads.schedule()
-  spelling_is_unique(
-    composition.method,
-    schedule.order.leads[0],
-    other.order.leads[0],
-    composition.bells,
-  )
-  same_words_same_calls(by_leads, words, calls, other.calls, schedule.order.leads, calls.size)
-  same_rows(schedule, other)
-  same_verdict(schedule, other)
+  if prove_composition(by_leads) returns _ { same_report(composition, by_leads, calls) }
 }

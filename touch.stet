@@ -4,11 +4,14 @@ part proofs/touch
 
 import ./change { Row, has_every_bell, has_no_jumps, is_rounds, rounds }
 import ./counting { all_differ, max_rows, rows_run_out }
-import ./order { changes_of, start_of }
+import ./order {
+  are_alike_for, change_is_in_its_lead, changes_of, changes_stay_alike, leads_come_in_turn,
+  plain_change, size_of, start_of,
+}
 import ./schedule { Schedule }
 import ./tracing {
   bell_at, changes_match, goes_on_forever, is_never_rounds, is_row, next_row, rows_match,
-  rows_stay_together,
+  rows_stay_together, source_at,
 }
 
 // Where a row falls. The opening rounds is row 0, and leads and their changes count from 1.
@@ -103,7 +106,12 @@ pub fn ring(schedule: Schedule) -> Touch {
     rows_are_traced(rung, schedule, number)
   }
 
+  proof leads_are_begun(schedule, locate(schedule, rung.size - 1))
   proof loop_has_no_rounds(rung, schedule, first)
+  prove (first == 0) == is_rounds(rung[rung.size - 1]) by {
+    prove is_rounds(rung[rung.size - 1]) == (rung[rung.size - 1] == rung[0])
+  }
+
   Touch { verdict: judge(schedule, first, rung.size - 1), rows: rung }
 }
 
@@ -166,9 +174,10 @@ fn is_loop(schedule: Schedule, first: Size, second: Size) -> Bool {
   }
 
   // Once the calls are over, each time through the order is like the one before.
+  proof loop_keeps_to_the_order(schedule, first, second, count)
   if not schedule.order.goes_on_alike(first + count, second + count) { return false }
 
-  prove every later: Int {
+  prove every later: i128 {
     if later >= 0 { rows_match(schedule, first + later, second + later) }
   } by {
     rows_go_round(schedule, first, second, count, later)

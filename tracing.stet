@@ -2,7 +2,7 @@
 // claims use this. Places here count from 0.
 
 import ./change { Change }
-import ./order { Lead, all_leads_fit, plain_change, size_of }
+import ./order { Lead, all_leads_fit, changes_repeat, plain_change, size_of }
 import ./schedule { PlacedCall, Schedule }
 
 // Where the bell in this place was before the change.
@@ -65,7 +65,7 @@ pub spec fn rows_match(schedule: Schedule, a: Int, b: Int) -> Bool {
 
 // The rows from `first` up to `second` would be rung again and again.
 pub spec fn goes_on_forever(schedule: Schedule, first: Int, second: Int) -> Bool {
-  every later: Int {
+  every later: i128 {
     if later >= 0 { rows_match(schedule, first + later, second + later) }
   }
 }
@@ -74,6 +74,27 @@ pub spec fn changes_match(schedule: Schedule, a: Int, b: Int) -> Bool {
   every place in 0..schedule.bells {
     source_at(schedule.order.leads, schedule.calls, a, place)
       == source_at(schedule.order.leads, schedule.calls, b, place)
+  }
+}
+
+// Each change is for this many bells, so a bell always comes from a real place.
+pub proof fn source_is_a_place(schedule: Schedule, number: Int, place: Int) {
+  require 0 <= place < schedule.bells
+  claim 0 <= source_at(schedule.order.leads, schedule.calls, number, place) < schedule.bells
+}
+
+pub proof fn bell_is_real(schedule: Schedule, number: Int, place: Int) {
+  require 0 <= place < schedule.bells
+  claim 1 <= bell_at(schedule.order.leads, schedule.calls, number, place) <= schedule.bells
+  decreases max(number, 0)
+
+  if number > 0 {
+    source_is_a_place(schedule, number - 1, place)
+    bell_is_real(
+      schedule,
+      number - 1,
+      source_at(schedule.order.leads, schedule.calls, number - 1, place),
+    )
   }
 }
 
@@ -134,6 +155,7 @@ pub proof fn plain_changes(schedule: Schedule, start: Int, times: Int, count: In
   decreases count
 
   if count > 0 {
+    changes_repeat(schedule.order, start + count - 1, times)
     plain_changes(schedule, start, times, count - 1, plain_source(leads, start + count - 1, place))
   }
 }

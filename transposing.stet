@@ -1,11 +1,16 @@
 // Skips over plain ringing in one step, however many changes there are. As conductors do, it
 // transposes: the same changes move the bells between the same places, whichever bells they are.
 
+part proofs/transposing
+
 import ./change { Change, Row, Stage, all_fit, has_no_bell_twice, rounds }
 import ./cycles { cycle_of, is_cycle }
-import ./order { Order, changes_of, size_of, start_of }
+import ./order { Order, changes_of, lead_has_its_changes, leads_repeat, size_of, start_of }
 import ./schedule { Schedule }
-import ./tracing { bell_at, bells_differ, is_row, origin_of, plain_changes }
+import ./tracing {
+  bell_at, bell_is_real, bells_differ, is_row, origin_is_a_place, origin_of, plain_changes,
+  plain_origin, source_of,
+}
 
 // The rows that an order would give with no calls. Leads and places here count from 0.
 pub type PlainLeads {
@@ -44,11 +49,23 @@ pub fn PlainLeads.new(plain: Schedule) -> PlainLeads {
   first_leads = plain.order.methods.map(method => ring_from_rounds(method.lead, plain.bells))
   var heads: List<Row> = [rounds(plain.bells)]
   for lead, index in plain.order.indexes {
+    invariant heads.size == lead + 1
+    invariant every i, row in heads { is_row(row, plain, start_of(plain.order.leads, i)) }
+
     rows = first_leads[index]
-    heads.push(rows[rows.size - 1].map(bell => heads[lead][bell - 1]))
+    prove is_row(heads[lead], plain, start_of(plain.order.leads, lead))
+    prove are_rung_from_rounds(rows, plain.order.leads[lead], plain.bells)
+    head = rows[rows.size - 1].map(bell => heads[lead][bell - 1])
+    prove every place, bell in head {
+      bell == bell_at(plain.order.leads, plain.calls, start_of(plain.order.leads, lead + 1), place)
+    } by {
+      lead_is_rung(plain, lead, rows.size - 1, place)
+    }
+
+    heads.push(head)
   }
 
-  proof no_bell_is_twice(heads[heads.size - 1], plain, size_of(plain.order.leads))
+  proof row_is_real(heads[heads.size - 1], plain, size_of(plain.order.leads))
   cycles = List.filled_by(plain.bells, place => cycle_of(heads[heads.size - 1], place))
   PlainLeads { first_leads, heads, cycles, plain: proof_only(plain) }
 }
@@ -58,7 +75,11 @@ fn ring_from_rounds(changes: [Change], bells: Stage) -> List<Row> {
   claim are_rung_from_rounds(result, changes, bells)
 
   var rows: List<Row> = [rounds(bells)]
-  for count, change in changes { rows.push(change.apply(rows[count])) }
+  for count, change in changes {
+    invariant are_rung_from_rounds(rows, changes[..count], bells)
+
+    rows.push(change.apply(rows[count]))
+  }
 
   rows
 }
@@ -68,11 +89,17 @@ pub fn PlainLeads.bell_in(self, order: Order, lead: Int, offset: Size, place: In
   proved require @plain.order == order, 0 <= place < order.bells
   proved require lead >= 0, offset < changes_of(order.leads, lead).size
   claim result == bell_at(order.leads, [], start_of(order.leads, lead) + offset, place)
+  claim 1 <= result <= order.bells
 
   (times, index) = (lead / order.leads.size, lead % order.leads.size)
   origin = @first_leads[order.indexes[index]][offset][place] - 1
+  proof row_is_real(@heads[index], @plain, start_of(order.leads, index))
   cycle = @cycles[@heads[index][origin] - 1]
   proof bells_take_turns(@plain, @heads[@heads.size - 1], cycle, @heads[index][origin] - 1, times)
+  proof leads_repeat(order, index, times)
+  proof lead_is_rung(@plain, lead, offset, place)
+  proof leads_are_alike(@plain, times, start_of(order.leads, index), origin)
+  proof bell_is_real(@plain, start_of(order.leads, lead) + offset, place)
   cycle[times % cycle.size]
 }
 
@@ -95,54 +122,23 @@ pub fn PlainLeads.stand_ins(self, schedule: Schedule, row: [u8]) -> List<u8> {
   proved require @are_of(schedule), is_row(row, schedule, schedule.end_of_calls())
   claim are_stand_ins(result, schedule)
 
+  spec end = schedule.end_of_calls()
   (lead, offset) = schedule.order.find(schedule.end_of_calls())
   var stand_ins = List.filled(row.size, u8(0))
   for place, bell in row {
+    invariant stand_ins.size == row.size and every done in 0..place {
+      stand_ins.get(bell_at(schedule.order.leads, [], end, done) - 1) == row[done]
+    }
+
+    prove every done in 0..place {
+      bell_at(schedule.order.leads, [], end, done) != bell_at(schedule.order.leads, [], end, place)
+    } by {
+      bells_differ(@plain, end, done, place)
+    }
+
     stand_ins[@bell_in(schedule.order, lead, offset, place) - 1] = bell
   }
 
+  proof bells_move_alike(@plain, schedule, row, stand_ins)
   stand_ins
-}
-
-proof fn no_bell_is_twice(row: [u8], schedule: Schedule, number: Int) {
-  require number >= 0, is_row(row, schedule, number)
-  claim has_no_bell_twice(row)
-
-  prove every a in 0..row.size {
-    every b in 0..a { row[a] != row[b] }
-  } by {
-    bells_differ(schedule, number, a, b)
-  }
-}
-
-// Each time through the order, the bell that begins in a place does what that place's own bell did
-// the first time.
-proof fn leads_are_alike(method: Schedule, times: Int, count: Int, place: Int) {
-  spec leads = method.order.leads
-  spec calls = method.calls
-
-  require calls.is_empty(), times >= 0, count >= 0
-
-  claim bell_at(leads, calls, times * size_of(leads) + count, place)
-    == bell_at(leads, calls, times * size_of(leads), bell_at(leads, calls, count, place) - 1)
-
-  // The same changes lead back to the same place, the first time and this time.
-  plain_changes(method, 0, 0, count, place)
-  plain_changes(method, 0, times, count, place)
-}
-
-proof fn bells_take_turns(method: Schedule, lead_head: [u8], cycle: [u8], place: Int, times: Int) {
-  spec leads = method.order.leads
-
-  require method.calls.is_empty(), times >= 0
-  require is_row(lead_head, method, size_of(leads)), is_cycle(cycle, lead_head, place)
-
-  claim bell_at(leads, method.calls, times * size_of(leads), place) == cycle[times % cycle.size]
-
-  decreases times
-
-  if times > 0 {
-    bells_take_turns(method, lead_head, cycle, place, times - 1)
-    leads_are_alike(method, 1, (times - 1) * size_of(leads), place)
-  }
 }

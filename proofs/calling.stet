@@ -2,7 +2,8 @@
 
 part of calling
 
-// Where the bell in this place was before that many plain leads, from change number `start`.
+// Where the bell in this place was before that many times through the order, from change number
+// `start`.
 spec fn leads_back(leads: [Lead], start: Int, times: Int, place: Int) -> Int {
   decreases max(times, 0)
 
@@ -40,7 +41,7 @@ proof fn leads_add_up(leads: [Lead], bells: Int, start: Int, a: Int, b: Int, pla
   }
 }
 
-// There are only so many places, so after that many leads, each is a repeat of an earlier one.
+// There are only so many places, so after that many times, each is a repeat of an earlier one.
 proof fn places_run_out(leads: [Lead], bells: Int, start: Int, times: Int, place: Int) {
   require all_leads_fit(leads, bells), 0 <= place < bells, times >= bells
   claim any fewer in 0..times {
@@ -68,43 +69,46 @@ proof fn places_run_out(leads: [Lead], bells: Int, start: Int, times: Int, place
   }
 }
 
-// A bell that isn't in a place at some point of the lead, within as many leads as there are bells,
-// never is.
+// A bell that isn't in a place at any of a call's chances, within as many times through the order
+// as there are bells, never is.
 proof fn search_is_long_enough(
   schedule: Schedule,
-  first: Int,
-  offset: Int,
+  call: KnownCall,
   place: Int,
   bell: Int,
   number: Int,
 ) {
   spec leads = schedule.order.leads
   spec calls = schedule.calls
+  spec end = schedule.end_of_calls()
+  spec size = size_of(leads)
 
-  require 0 <= first <= number, number % size_of(leads) == offset, 0 <= place < schedule.bells
-  require every call in calls { call.end() <= first }
-  require every n in first..first + schedule.bells * size_of(leads) {
-    if n % size_of(leads) == offset { bell_at(leads, calls, n, place) != bell }
+  require call.can_begin_at(number, schedule), 0 <= place < schedule.bells
+  require every n in end..end + schedule.bells * size {
+    if call.can_begin_at(n, schedule) { bell_at(leads, calls, n, place) != bell }
   }
 
   claim bell_at(leads, calls, number, place) != bell
 
   decreases number
 
-  if number >= first + schedule.bells * size_of(leads) {
-    times = (number - first) / size_of(leads)
-    start = number - times * size_of(leads)
-    places_run_out(leads, schedule.bells, start, times, place)
-    plain_leads(schedule, start, times, place)
-    prove every fewer in 0..times {
+  leads_come_in_turn(schedule.order, 0, leads.size)
+  start = number - schedule.bells * size
+  if start >= end {
+    places_run_out(leads, schedule.bells, start, schedule.bells, place)
+    plain_leads(schedule, start, schedule.bells, place)
+    changes_repeat(schedule.order, start, schedule.bells)
+    prove every fewer in 0..schedule.bells {
       bell_at(leads, calls, start, leads_back(leads, start, fewer, place)) != bell
     } by {
-      search_is_long_enough(schedule, first, offset, place, bell, start + fewer * size_of(leads))
+      changes_repeat(schedule.order, start, fewer)
+      plain_leads(schedule, start, fewer, place)
+      search_is_long_enough(schedule, call, place, bell, start + fewer * size)
     }
   }
 }
 
-proof fn spaces_are_skipped(calling: [u8], from: Int, to: Int) {
+pub proof fn spaces_are_skipped(calling: [u8], from: Int, to: Int) {
   require 0 <= from <= to <= calling.size, every at in from..to { is_space(calling[at]) }
   claim words_of(calling[from..]) == words_of(calling[to..])
   decreases to - from

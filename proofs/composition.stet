@@ -2,6 +2,15 @@
 
 part of composition
 
+pub proof fn leads_are_unique(composition: Composition, a: [Lead], b: [Lead]) {
+  require composition.spells_leads(a), composition.spells_leads(b)
+  claim a == b
+
+  prove every i, lead in a { lead == b[i] } by {
+    spelling_is_unique(composition.notation_of(i), lead, b[i], composition.bells)
+  }
+}
+
 proof fn word_asks_for_one_call(
   composition: Composition,
   word: [u8],
@@ -45,7 +54,7 @@ pub proof fn same_words_same_calls(
 proof fn calling_is_stuck(composition: Composition, schedule: Schedule, words: [[u8]]) {
   spec done = schedule.calls.size
 
-  require done < words.size, spells(composition.method, schedule.order.leads[0], composition.bells)
+  require done < words.size, composition.spells_leads(schedule.order.leads)
   require composition.asks_for_all(words[..done], schedule.calls, schedule.order.leads)
   require every call: PlacedCall {
     not composition.asks_for(words[done], call, schedule.order.leads, schedule.calls)
@@ -54,9 +63,9 @@ proof fn calling_is_stuck(composition: Composition, schedule: Schedule, words: [
   claim not composition.can_call(words)
 
   prove every leads: List<Lead> {
-    if spells(composition.method, leads[0], composition.bells) { leads == schedule.order.leads }
+    if composition.spells_leads(leads) { leads == schedule.order.leads }
   } by {
-    spelling_is_unique(composition.method, leads[0], schedule.order.leads[0], composition.bells)
+    leads_are_unique(composition, leads, schedule.order.leads)
   }
 
   prove every calls: List<PlacedCall> {
@@ -73,7 +82,7 @@ pub proof fn schedule_is_unique(composition: Composition, a: Schedule, b: Schedu
   require composition.describes(a), composition.describes(b)
   claim a.order.leads == b.order.leads and a.calls == b.calls
 
-  spelling_is_unique(composition.method, a.order.leads[0], b.order.leads[0], composition.bells)
+  leads_are_unique(composition, a.order.leads, b.order.leads)
   same_words_same_calls(
     composition,
     words_of(composition.calling),

@@ -2,6 +2,59 @@
 
 part of proved
 
+// A call that was asked for by its position can be asked for by its lead.
+proof fn leads_ask_for_the_same_calls(
+  composition: Composition,
+  schedule: Schedule,
+  words: [[u8]],
+  calls: List<PlacedCall>,
+) {
+  spec leads = schedule.order.leads
+
+  require composition.describes(schedule), words.size == calls.size
+  require calls == schedule.calls.map(call => PlacedCall { ..call, position: none })
+  require every i, word in words {
+    is_by_lead(word, calls[i].name.bytes, lead_of(leads, calls[i].start) + 1)
+  }
+
+  claim composition.asks_for_all(words, calls, leads) and composition.can_call(words)
+
+  prove every i, word in words { composition.asks_for(word, calls[i], leads, calls[..i]) } by {
+    prove composition.asks_for(
+      words_of(composition.calling)[i],
+      schedule.calls[i],
+      leads,
+      schedule.calls[..i],
+    )
+  }
+
+  prove composition.asks_for_all(words, calls, leads)
+}
+
+// They have the same calls and positions, and the same notation for each lead, however that's
+// given.
+spec fn are_written_alike(a: Composition, b: Composition) -> Bool {
+  a.bells == b.bells
+    and a.calls == b.calls
+    and a.positions == b.positions
+    and a.lead_count() == b.lead_count()
+    and every lead in 0..a.lead_count() { a.notation_of(lead) == b.notation_of(lead) }
+}
+
+proof fn same_meaning(a: Composition, b: Composition, words: [[u8]]) {
+  require are_written_alike(a, b)
+  claim if a.has_sound_calls(a.calls.size) { b.has_sound_calls(b.calls.size) }
+  claim if a.has_sound_positions(a.positions.size) { b.has_sound_positions(b.positions.size) }
+  claim every leads: List<Lead> { a.spells_leads(leads) == b.spells_leads(leads) }
+  claim every leads: List<Lead> {
+    every calls: List<PlacedCall> {
+      a.asks_for_all(words, calls, leads) == b.asks_for_all(words, calls, leads)
+    }
+  }
+
+  claim if a.can_call(words) { b.can_call(words) }
+}
+
 // They differ at most in what the calls and their positions are named.
 spec fn are_alike(a: Schedule, b: Schedule) -> Bool {
   a.bells == b.bells
@@ -50,7 +103,7 @@ proof fn same_loops(a: Schedule, b: Schedule, first: Int, second: Int) {
   require are_alike(a, b)
   claim goes_on_forever(a, first, second) == goes_on_forever(b, first, second)
 
-  prove every later: Int {
+  prove every later: i128 {
     rows_match(a, first + later, second + later) == rows_match(b, first + later, second + later)
   } by {
     prove every place in 0..a.bells {
@@ -70,6 +123,8 @@ proof fn same_spot(a: Schedule, b: Schedule, in_a: Spot, in_b: Spot) {
   require are_alike(a, b), in_a.is_in(a), in_b.is_in(b), in_a.row == in_b.row
   claim in_a == in_b
 
+  lead_has_its_changes(a.order, in_a.lead - 1, in_a.change - 1)
+  lead_has_its_changes(b.order, in_b.lead - 1, in_b.change - 1)
   fewer = min(in_a.calls_before, in_b.calls_before)
   if fewer < a.calls.size { prove a.calls[fewer].start == b.calls[fewer].start }
 }
@@ -89,4 +144,31 @@ proof fn same_verdict(a: Schedule, b: Schedule) {
     same_spot(a, b, x.second, y.second)
     same_loops(a, b, x.first.row, last)
   }
+}
+
+// The calling of `b` asks for calls that are just where those of `a` fell.
+proof fn same_report(a: Composition, b: Composition, calls: [PlacedCall]) {
+  require prove_composition(a) returns _, prove_composition(b) returns _, are_written_alike(a, b)
+  require b.asks_for_all(words_of(b.calling), calls, a.schedule().order.leads)
+  require calls.size == a.schedule().calls.size,
+    every i, call in a.schedule().calls {
+      call.start == calls[i].start and call.changes == calls[i].changes
+    }
+
+  claim prove_composition(a).rows == prove_composition(b).rows
+  claim prove_composition(a).verdict == prove_composition(b).verdict
+
+  schedule = a.schedule()
+  other = b.schedule()
+  leads_are_unique(a, schedule.order.leads, other.order.leads)
+  same_words_same_calls(
+    b,
+    words_of(b.calling),
+    calls,
+    other.calls,
+    schedule.order.leads,
+    calls.size,
+  )
+  same_rows(schedule, other)
+  same_verdict(schedule, other)
 }

@@ -17,19 +17,82 @@ spec fn same_changes_follow(schedule: Schedule, first: Int, second: Int, count: 
   every later in 0..count { changes_match(schedule, first + later, second + later) }
 }
 
-// If the same changes follow a row's two appearances, until a lead after the calls, they always do.
+// If the same changes follow a row's two appearances until the calls are over, and then all the way
+// through the order, they always do.
 proof fn rows_go_round(schedule: Schedule, first: Int, second: Int, count: Int, later: Int) {
-  require 0 <= first <= second, later >= 0, count >= schedule.order.leads.size
-  require every call in schedule.calls { call.end() + schedule.order.leads.size <= first + count }
+  spec leads = schedule.order.leads
+
+  require 0 <= first <= second, later >= 0, count >= 0
+  require every call in schedule.calls { call.end() <= first + count }
   require rows_match(schedule, first, second), same_changes_follow(schedule, first, second, count)
+  require are_alike_for(leads, first + count, second + count, size_of(leads))
+
   claim rows_match(schedule, first + later, second + later)
   claim changes_match(schedule, first + later, second + later)
+
   decreases later
 
-  if later > 0 { rows_go_round(schedule, first, second, count, later - 1) }
+  if later > 0 {
+    rows_go_round(schedule, first, second, count, later - 1)
+    rows_stay_together(schedule, first + later - 1, second + later - 1)
+  }
 
   if later >= count {
-    rows_go_round(schedule, first, second, count, later - schedule.order.leads.size)
+    changes_stay_alike(schedule.order, first + count, second + count, later - count)
+  }
+}
+
+proof fn same_plain_change(schedule: Schedule, a: Int, b: Int) {
+  spec leads = schedule.order.leads
+
+  require 0 <= a <= b,
+    changes_match(schedule, a, b),
+    every call in schedule.calls { call.end() <= a }
+
+  claim plain_change(leads, a) == plain_change(leads, b)
+
+  change_is_in_its_lead(schedule.order, a)
+  change_is_in_its_lead(schedule.order, b)
+  if plain_change(leads, a) is some(x) and plain_change(leads, b) is some(y) {
+    prove every place in 0..schedule.bells { x.sources[place] == y.sources[place] } by {
+      prove source_at(leads, schedule.calls, a, place) == source_at(leads, schedule.calls, b, place)
+    }
+  }
+}
+
+// Any difference in the plain changes would take the band out of the loop.
+proof fn loop_keeps_to_the_order(schedule: Schedule, first: Size, second: Size, count: Int) {
+  spec leads = schedule.order.leads
+
+  require first <= second, 0 <= count <= Int.max_value()
+  require every call in schedule.calls { call.end() <= first + count }
+
+  claim if goes_on_forever(schedule, first, second) {
+    are_alike_for(leads, first + count, second + count, size_of(leads))
+  }
+
+  leads_come_in_turn(schedule.order, 0, leads.size)
+  if goes_on_forever(schedule, first, second) {
+    prove every later in 0..size_of(leads) {
+      plain_change(leads, first + count + later) == plain_change(leads, second + count + later)
+    } by {
+      prove rows_match(schedule, first + (count + later), second + (count + later))
+      prove rows_match(schedule, first + (count + later + 1), second + (count + later + 1))
+      rows_stay_together(schedule, first + count + later, second + count + later)
+      same_plain_change(schedule, first + count + later, second + count + later)
+    }
+  }
+}
+
+proof fn leads_are_begun(schedule: Schedule, spot: Spot) {
+  spec leads = schedule.order.leads
+
+  require spot.is_in(schedule)
+
+  claim every lead in 0..leads.size {
+    (start_of(leads, lead) < spot.row) == (lead < spot.lead)
+  } by {
+    leads_come_in_turn(schedule.order, min(lead, spot.lead - 1), max(lead, spot.lead - 1))
   }
 }
 
