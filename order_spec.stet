@@ -53,3 +53,17 @@ pub spec fn are_alike_for(leads: [Lead], a: Int, b: Int, count: Int) -> Bool {
     plain_change(leads, a + later) == plain_change(leads, b + later)
   }
 }
+
+// With a single method, that comes to ringing its one lead again and again.
+pub proof fn one_lead_is_rung_again(order: Order, number: Int) {
+  spec leads = order.leads
+  spec size = leads[0].size
+
+  require leads.size == 1, number >= 0
+
+  claim lead_of(leads, number) == number / size and offset_in_lead(leads, number) == number % size
+  claim plain_change(leads, number) == leads[0][number % size]
+
+  leads_repeat(order, 0, number / size)
+  lead_has_its_changes(order, number / size, number % size)
+}

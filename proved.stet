@@ -1,4 +1,5 @@
-// A rule about two compositions: a position is only another way to say which lead a call is in.
+// Rules about two compositions. A position is only another way to say which lead a call is in, and
+// an order of one word is only another way to give a single method.
 
 part proofs/proved
 
@@ -52,4 +53,26 @@ pub proof fn leads_can_replace_positions(composition: Composition, calling: List
   same_meaning(composition, by_leads, words)
   prove by_leads.is_sound()
   if prove_composition(by_leads) returns _ { same_report(composition, by_leads, calls) }
+}
+
+pub proof fn one_word_is_that_method_alone(spliced: Composition, index: Size, alone: Composition) {
+  require spliced.method.size == 0, spliced.has_sound_methods(spliced.methods.size)
+  require index < spliced.methods.size, words_of(spliced.order) == [spliced.methods[index].name[..]]
+  require alone
+    == Composition { ..spliced, method: spliced.methods[index].notation, methods: [], order: [] }
+
+  claim spliced.is_sound() == alone.is_sound()
+  claim if prove_composition(spliced) returns a and prove_composition(alone) returns b {
+    a.rows == b.rows and a.calls == b.calls and a.verdict == b.verdict
+  }
+
+  prove spliced.notation_of(0) == alone.method
+  prove spliced.has_sound_leads() and alone.has_sound_leads()
+
+  same_meaning(spliced, alone, words_of(alone.calling))
+  same_meaning(alone, spliced, words_of(alone.calling))
+  if prove_composition(spliced) returns _ and prove_composition(alone) returns _ {
+    same_report(spliced, alone, spliced.schedule().calls)
+    same_calls(spliced, alone)
+  }
 }

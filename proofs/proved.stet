@@ -172,3 +172,20 @@ proof fn same_report(a: Composition, b: Composition, calls: [PlacedCall]) {
   same_rows(schedule, other)
   same_verdict(schedule, other)
 }
+
+proof fn same_calls(a: Composition, b: Composition) {
+  require prove_composition(a) returns _, prove_composition(b) returns _
+  require are_written_alike(a, b), a.calling == b.calling
+  claim prove_composition(a).calls == prove_composition(b).calls
+
+  schedule = a.schedule()
+  other = b.schedule()
+  words = words_of(a.calling)
+  same_meaning(a, b, words)
+  leads_are_unique(a, schedule.order.leads, other.order.leads)
+  same_words_same_calls(b, words, schedule.calls, other.calls, other.order.leads, words.size)
+  prove are_alike(schedule, other)
+  prove every i, call in prove_composition(a).calls { call == prove_composition(b).calls[i] } by {
+    same_spot(schedule, other, call.spot, prove_composition(b).calls[i].spot)
+  }
+}
