@@ -9,15 +9,13 @@ import ./composition {
 import ./notation { spelling_is_unique }
 import ./notation_spec { spells }
 import ./order {
-  Lead, all_leads_fit, change_is_in_its_lead, changes_of, changes_repeat, offset_in_lead,
-  lead_has_its_changes, lead_has_its_numbers, lead_of, leads_come_in_turn, leads_repeat, size_of,
-  start_of,
+  Lead, all_leads_fit, change_is_in_its_lead, changes_of, changes_repeat, lead_has_its_changes,
+  lead_has_its_numbers, lead_of, leads_repeat, offset_in_lead, size_of, start_of,
 }
 import ./quoting { quote }
 import ./schedule { ChangeNumber, PlacedCall, Schedule }
 import ./tracing {
-  bell_at, call_is_rung, is_row, origin_is_a_place, origin_is_in_row, origin_of, plain_changes,
-  plain_origin,
+  bell_at, call_is_rung, is_row, origin_is_a_place, origin_of, plain_changes, plain_origin,
 }
 import ./transposing { PlainLeads, are_stand_ins }
 
@@ -284,8 +282,9 @@ fn start_in_lead(schedule: Schedule, call: KnownCall, digits: [u8]) -> ChangeNum
   if lead < 1 { fail Mistake { reason: "leads count from 1" } }
 
   lead_size = schedule.order.changes_in(lead - 1).size
-  offset = call.offset_in(lead_size) else fail Mistake {
-    reason: "that call doesn't fit lead {lead}, which only has {lead_size.with_noun("change", "changes")}",
+  offset = call.offset_in(lead_size) else {
+    changes = lead_size.with_noun("change", "changes")
+    fail Mistake { reason: "that call doesn't fit lead {lead}, which only has {changes}" }
   }
 
   proof lead_has_its_changes(schedule.order, lead - 1, offset)

@@ -253,17 +253,7 @@ fn Composition.read_calls(self, schedule: Schedule) -> Map<List<u8>, KnownCall> 
   }
 
   // A call that fits any lead fits the longest.
-  var longest: Size = 0
-  for i, lead in schedule.order.leads {
-    invariant every j in 0..i { schedule.order.leads[j].size <= longest }
-    invariant if i == 0 {
-      longest == 0
-    } else {
-      any j in 0..i { schedule.order.leads[j].size == longest }
-    }
-
-    longest = max(longest, lead.size)
-  }
+  longest = schedule.order.leads.max_by(lead => lead.size) else panic("an order has a lead")
 
   var known = Map<List<u8>, KnownCall>()
   for index, call in @calls {
@@ -274,7 +264,7 @@ fn Composition.read_calls(self, schedule: Schedule) -> Map<List<u8>, KnownCall> 
     known_call = KnownCall(schedule.bells, call.starts_at, changes)
     {
       check_name(call.name, known.has(call.name))
-      check_fit(known_call, longest, schedule.order.is_spliced)
+      check_fit(known_call, longest.size, schedule.order.is_spliced)
     } catch e {
       fail Refusal(:call(index), "In {title}: {e.reason}.")
     }

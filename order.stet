@@ -118,7 +118,6 @@ pub fn Order.find(self, number: Int) -> (Int, Size) {
   claim result.0 == lead_of(@leads, number) and result.1 == offset_in_lead(@leads, number)
   claim result.1 < changes_of(@leads, result.0).size
 
-  proof change_is_in_its_lead(self, number)
   (times, index, offset) = @split(number)
   (Int(times * @leads.size + index), offset)
 }

@@ -51,7 +51,6 @@ pub proof fn leads_can_replace_positions(composition: Composition, calling: List
 
   // So the new calling is sound, and those calls are its only meaning.
   same_meaning(composition, by_leads, words)
-  prove by_leads.is_sound()
   if prove_composition(by_leads) returns _ { same_report(composition, by_leads, calls) }
 }
 
@@ -66,11 +65,7 @@ pub proof fn one_word_is_that_method_alone(spliced: Composition, index: Size, al
     a.rows == b.rows and a.calls == b.calls and a.verdict == b.verdict
   }
 
-  prove spliced.notation_of(0) == alone.method
-  prove spliced.has_sound_leads() and alone.has_sound_leads()
-
   same_meaning(spliced, alone, words_of(alone.calling))
-  same_meaning(alone, spliced, words_of(alone.calling))
   if prove_composition(spliced) returns _ and prove_composition(alone) returns _ {
     same_report(spliced, alone, spliced.schedule().calls)
     same_calls(spliced, alone)

@@ -11,7 +11,7 @@ import ./order {
 import ./schedule { Schedule }
 import ./tracing {
   bell_at, changes_match, goes_on_forever, is_never_rounds, is_row, next_row, rows_match,
-  rows_stay_together, source_at,
+  rows_stay_together,
 }
 
 // Where a row falls. The opening rounds is row 0, and leads and their changes count from 1.
@@ -106,7 +106,6 @@ pub fn ring(schedule: Schedule) -> Touch {
     rows_are_traced(rung, schedule, number)
   }
 
-  proof leads_are_begun(schedule, locate(schedule, rung.size - 1))
   proof loop_has_no_rounds(rung, schedule, first)
   prove (first == 0) == is_rounds(rung[rung.size - 1]) by {
     prove is_rounds(rung[rung.size - 1]) == (rung[rung.size - 1] == rung[0])
@@ -142,6 +141,13 @@ fn ring_until_repeat(schedule: Schedule) -> (List<Row>, Size) {
 fn judge(schedule: Schedule, first: Size, second: Size) -> Verdict {
   require first < second
   proved require rows_match(schedule, first, second)
+  claim (result is :passes)
+    == (first == 0
+      and (every call in schedule.calls { call.start < second })
+      and every lead in 0..schedule.order.leads.size {
+        start_of(schedule.order.leads, lead) < second
+      })
+
   claim (result is :never_comes_round(_))
     == (first > 0
       and (every call in schedule.calls { call.start < second })
@@ -149,6 +155,7 @@ fn judge(schedule: Schedule, first: Size, second: Size) -> Verdict {
 
   end = locate(schedule, second)
   if first == 0 {
+    proof leads_are_begun(schedule, end)
     is_done = end.calls_before == schedule.calls.size and end.lead >= schedule.order.leads.size
     return if is_done { :passes } else { :rounds_too_soon(end) }
   }

@@ -77,19 +77,12 @@ pub spec fn changes_match(schedule: Schedule, a: Int, b: Int) -> Bool {
   }
 }
 
-// Each change is for this many bells, so a bell always comes from a real place.
-pub proof fn source_is_a_place(schedule: Schedule, number: Int, place: Int) {
-  require 0 <= place < schedule.bells
-  claim 0 <= source_at(schedule.order.leads, schedule.calls, number, place) < schedule.bells
-}
-
 pub proof fn bell_is_real(schedule: Schedule, number: Int, place: Int) {
   require 0 <= place < schedule.bells
   claim 1 <= bell_at(schedule.order.leads, schedule.calls, number, place) <= schedule.bells
   decreases max(number, 0)
 
   if number > 0 {
-    source_is_a_place(schedule, number - 1, place)
     bell_is_real(
       schedule,
       number - 1,
@@ -167,15 +160,6 @@ pub proof fn origin_is_a_place(leads: [Lead], bells: Int, start: Int, count: Int
 
   if count > 0 {
     origin_is_a_place(leads, bells, start, count - 1, plain_source(leads, start + count - 1, place))
-  }
-}
-
-pub proof fn origin_is_in_row(changes: [Change], bells: Int, place: Int) {
-  require 0 <= place < bells, every change in changes { change.sources.size == bells }
-  claim 0 <= origin_of(changes, place) < bells
-
-  if changes.last() is some(last) {
-    origin_is_in_row(changes[..changes.size - 1], bells, source_of(last, place))
   }
 }
 

@@ -9,7 +9,7 @@ import ./order { Order, changes_of, lead_has_its_changes, leads_repeat, size_of,
 import ./schedule { Schedule }
 import ./tracing {
   bell_at, bell_is_real, bells_differ, is_row, origin_is_a_place, origin_of, plain_changes,
-  plain_origin, source_of,
+  source_of,
 }
 
 // The rows that an order would give with no calls. Leads and places here count from 0.
@@ -75,11 +75,7 @@ fn ring_from_rounds(changes: [Change], bells: Stage) -> List<Row> {
   claim are_rung_from_rounds(result, changes, bells)
 
   var rows: List<Row> = [rounds(bells)]
-  for count, change in changes {
-    invariant are_rung_from_rounds(rows, changes[..count], bells)
-
-    rows.push(change.apply(rows[count]))
-  }
+  for count, change in changes { rows.push(change.apply(rows[count])) }
 
   rows
 }
@@ -126,6 +122,7 @@ pub fn PlainLeads.stand_ins(self, schedule: Schedule, row: [u8]) -> List<u8> {
   (lead, offset) = schedule.order.find(schedule.end_of_calls())
   var stand_ins = List.filled(row.size, u8(0))
   for place, bell in row {
+    // The bells so far each have their own entry, since no bell is in two places.
     invariant stand_ins.size == row.size and every done in 0..place {
       stand_ins.get(bell_at(schedule.order.leads, [], end, done) - 1) == row[done]
     }

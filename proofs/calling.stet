@@ -92,7 +92,6 @@ proof fn search_is_long_enough(
 
   decreases number
 
-  leads_come_in_turn(schedule.order, 0, leads.size)
   start = number - schedule.bells * size
   if start >= end {
     places_run_out(leads, schedule.bells, start, schedule.bells, place)
@@ -102,7 +101,6 @@ proof fn search_is_long_enough(
       bell_at(leads, calls, start, leads_back(leads, start, fewer, place)) != bell
     } by {
       changes_repeat(schedule.order, start, fewer)
-      plain_leads(schedule, start, fewer, place)
       search_is_long_enough(schedule, call, place, bell, start + fewer * size)
     }
   }

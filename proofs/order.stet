@@ -51,8 +51,6 @@ pub proof fn lead_has_its_numbers(order: Order, lead: Int) {
 
   claim every number in start_of(leads, lead)..start_of(leads, lead + 1) {
     lead_of(leads, number) == lead
-  } by {
-    lead_has_its_changes(order, lead, number - start_of(leads, lead))
   }
 }
 
@@ -65,10 +63,7 @@ proof fn leads_come_again(order: Order, lead: Int) {
 
   decreases lead
 
-  if lead > 0 {
-    leads_come_again(order, lead - 1)
-    prove changes_of(leads, lead - 1 + leads.size) == changes_of(leads, lead - 1)
-  }
+  if lead > 0 { leads_come_again(order, lead - 1) }
 }
 
 // Each time through the order is like the first, lead for lead.
@@ -153,14 +148,6 @@ proof fn stretches_are_alike(
       changes_stay_alike(order, a, b, done + later)
     }
   }
-
-  if here == there {
-    prove every later in done..done + here.size {
-      plain_change(leads, a + later) == plain_change(leads, b + later)
-    } by {
-      prove here[later - done] == there[later - done]
-    }
-  }
 }
 
 pub proof fn changes_stay_alike(order: Order, a: Int, b: Int, later: Int) {
@@ -172,7 +159,6 @@ pub proof fn changes_stay_alike(order: Order, a: Int, b: Int, later: Int) {
 
   decreases later
 
-  leads_come_in_turn(order, 0, leads.size)
   if later >= size_of(leads) {
     changes_stay_alike(order, a, b, later - size_of(leads))
     changes_repeat(order, a + later - size_of(leads), 1)

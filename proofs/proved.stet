@@ -18,17 +18,6 @@ proof fn leads_ask_for_the_same_calls(
   }
 
   claim composition.asks_for_all(words, calls, leads) and composition.can_call(words)
-
-  prove every i, word in words { composition.asks_for(word, calls[i], leads, calls[..i]) } by {
-    prove composition.asks_for(
-      words_of(composition.calling)[i],
-      schedule.calls[i],
-      leads,
-      schedule.calls[..i],
-    )
-  }
-
-  prove composition.asks_for_all(words, calls, leads)
 }
 
 // They have the same calls and positions, and the same notation for each lead, however that's

@@ -32,10 +32,7 @@ proof fn rows_go_round(schedule: Schedule, first: Int, second: Int, count: Int, 
 
   decreases later
 
-  if later > 0 {
-    rows_go_round(schedule, first, second, count, later - 1)
-    rows_stay_together(schedule, first + later - 1, second + later - 1)
-  }
+  if later > 0 { rows_go_round(schedule, first, second, count, later - 1) }
 
   if later >= count {
     changes_stay_alike(schedule.order, first + count, second + count, later - count)
@@ -51,13 +48,9 @@ proof fn same_plain_change(schedule: Schedule, a: Int, b: Int) {
 
   claim plain_change(leads, a) == plain_change(leads, b)
 
+  // Both points have a change, so it's the same one if it moves the bells alike.
   change_is_in_its_lead(schedule.order, a)
   change_is_in_its_lead(schedule.order, b)
-  if plain_change(leads, a) is some(x) and plain_change(leads, b) is some(y) {
-    prove every place in 0..schedule.bells { x.sources[place] == y.sources[place] } by {
-      prove source_at(leads, schedule.calls, a, place) == source_at(leads, schedule.calls, b, place)
-    }
-  }
 }
 
 // Any difference in the plain changes would take the band out of the loop.
@@ -76,8 +69,6 @@ proof fn loop_keeps_to_the_order(schedule: Schedule, first: Size, second: Size, 
     prove every later in 0..size_of(leads) {
       plain_change(leads, first + count + later) == plain_change(leads, second + count + later)
     } by {
-      prove rows_match(schedule, first + (count + later), second + (count + later))
-      prove rows_match(schedule, first + (count + later + 1), second + (count + later + 1))
       rows_stay_together(schedule, first + count + later, second + count + later)
       same_plain_change(schedule, first + count + later, second + count + later)
     }
@@ -89,11 +80,11 @@ proof fn leads_are_begun(schedule: Schedule, spot: Spot) {
 
   require spot.is_in(schedule)
 
-  claim every lead in 0..leads.size {
-    (start_of(leads, lead) < spot.row) == (lead < spot.lead)
-  } by {
-    leads_come_in_turn(schedule.order, min(lead, spot.lead - 1), max(lead, spot.lead - 1))
-  }
+  claim (every lead in 0..leads.size { start_of(leads, lead) < spot.row })
+    == (spot.lead >= leads.size)
+
+  prove every lead in 0..leads.size { (start_of(leads, lead) < spot.row) == (lead < spot.lead) }
+  if spot.lead < leads.size { prove start_of(leads, spot.lead) >= spot.row }
 }
 
 // The last row is this earlier one again, and the rows between go on forever.
@@ -135,7 +126,6 @@ proof fn row_is_not_rounds(rows: [Row], schedule: Schedule, first: Int, number: 
     // Rounds is row 0, and no row before the last is a repeat.
     prove rows[number] != rows[0] and is_row(rows[number], schedule, number)
   } else {
-    prove rows_match(schedule, first + (number - last), last + (number - last))
     row_is_not_rounds(rows, schedule, first, first + number - last)
   }
 }

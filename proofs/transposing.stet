@@ -43,8 +43,6 @@ proof fn bells_move_alike(plain: Schedule, schedule: Schedule, row: [u8], stand_
     origin_is_a_place(leads, schedule.bells, end, number - end, place)
     plain_changes(plain, end, 0, number - end, place)
     plain_changes(schedule, end, 0, number - end, place)
-    prove stand_ins.get(bell_at(leads, [], number, place) - 1)
-      == row[plain_origin(leads, end, number - end, place)]
   }
 }
 
