@@ -21,7 +21,8 @@
 
 ## Other rules
 - After the last call, the method or the order goes on. A composition has no stated length.
-- Rounds with calls still to be made fails.
+- Rounds with calls still to be made fails. If leads of the order are left too, the explanation lists
+  the calls first.
 - The rows stop at the first repeat, so only the first fault is shown.
 - No row may be rung twice, however few the bells. So each extent of a peal of Minor is proved by itself.
 - A call is made once its first change is rung, even if that's the same as the method's. So a touch

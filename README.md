@@ -1,8 +1,8 @@
 # bellproof
 
 A library for C programs that proves change ringing compositions. Give it the number of bells, a
-method in place notation, what each call changes and where the calls fall. It returns the rows and a
-verdict.
+method in place notation or several to splice, what each call changes and where the calls fall. It
+returns the rows and a verdict.
 
 ## Try it
 
@@ -23,6 +23,13 @@ verdict.
 
     $ dist/conduct 6 x18x18x18,12 ''
     In the method, at character 3: there's no place 8 on 6 bells.
+
+For spliced, leave the method empty. The name of each lead's method is printed beside its first row.
+
+    $ dist/conduct 6 '' '' --method Plain x16x16x16,12 --method Little x16x14,12 --order 'Plain Little' | tail -3
+       32  123456
+    Passes: it comes round after 32 changes, at change 12 of lead 3, in Plain, with no row repeated.
+    Spliced: 24 Plain, 8 Little; 2 changes of method.
 
 It exits with 0 for a pass, 1 for a failure, 2 for a refusal and 3 for anything else.
 
@@ -47,7 +54,7 @@ int main(void) {
   if (bellproof_TRY(&heap, result = bellproof_prove_composition(&touch)) != bellproof_RETURNED) {
     puts(bellproof_stopped());  // Memory ran out.
   } else {
-    // result.ok also has the rows, the calls, and the verdict as data.
+    // result.ok also has the rows, the calls, the verdict and any splicing as data.
     bool is_refused = result.kind == bellproof_ReportOrRefusal_failed;
     bellproof_Text words = is_refused ? result.failed.explanation : result.ok.explanation;
     printf("%.*s\n", (int)words.size, words.data);
@@ -66,6 +73,11 @@ A peal takes a few milliseconds. Time and memory keep in step with the size of t
 of rows. Every row is kept and there's no limit on their number, so set `heap.limit` to cap the
 memory. All 3,628,800 rows of ten bells, written as one lead, took under 4 seconds and 1.1 GB.
 
+In spliced, two jobs can take longer for a longer order. The search for a position may go through the
+order once for each bell. Telling a loop from a repeat goes through it once, and compares each pair of
+methods once for each way that they line up. An order of a million leads, each of a million changes,
+took under 2 seconds for either.
+
 ## Writing a composition
 
 **The method** is one lead in place notation, on 2 to 33 bells. Leave out a cover bell.
@@ -80,9 +92,14 @@ memory. All 3,628,800 rows of ten bells, written as one lead, took under 4 secon
 
 A change is refused if it leaves a bell with nobody to swap with, or if no bell moves.
 
+**Spliced** has named `methods` in place of that one, and an `order` that names the method of each
+lead, as in `Plain Plain Little`. Each lead is as long as its own method's. When the order runs out it
+starts again, so write a part's methods once. Every lead of the order has to be begun before rounds.
+
 **A call** has a name, and changes that replace as many of the method's. It finishes with the lead,
 as Plain Bob's `14` and Grandsire's `3.1` do, unless `starts_at` gives the change where it begins.
-Stedman's calls fall at two points in the lead, so define one for each.
+Stedman's calls fall at two points in the lead, so define one for each. In spliced, a call
+can't fall in a lead that lacks its `starts_at` or, if it has none, is shorter than the call.
 
 **The calling** lists the calls in order, with spaces between. If it's empty, that's the plain course.
 
@@ -93,46 +110,58 @@ Stedman's calls fall at two points in the lead, so define one for each.
 The two may be mixed in any order, as in `bob@1 bob@H bob@6 bob@H`. A position's next chance is the
 first one after the previous call, however that call was placed.
 
-After the last call, the method goes on. The rows stop as soon as rounds or any other row comes up
-again, even partway through a lead or a call. A call counts as made once its first change is rung.
+After the last call, the method or the order goes on. The rows stop as soon as rounds or any other row
+comes up again, even partway through a lead or a call. A call counts as made, and a lead as begun, once
+its first change is rung.
 
 | Verdict | Means | Points to |
 |-|-|-|
-| `passes` | It came round with every call made, and no other row repeated | |
+| `passes` | It came round with every call made, every lead of the order begun, and no other row repeated | |
 | `repeats` | A row came up twice | Both appearances, and the calls before each |
 | `never_comes_round` | The same, and with no calls left, the rows between would go on forever | The same |
-| `rounds_too_soon` | It came round with calls still to be made | That row, and the calls before and after |
+| `rounds_too_soon` | It came round with calls still to be made, or leads of the order not yet begun | That row, the calls before and after, and those leads |
+
+For spliced, whatever the verdict, the report's `splicing` has each lead that was begun with its first
+row, the changes rung in each method, and the changes of method. It gives a method as an index into
+the composition's `methods`. A row belongs to the lead whose change made it, even if that was a call's.
 
 ## What's proved
 
 The claims are in bellproof.stet, touch.stet and proved.stet. They take the meaning of what's written
-from notation_spec.stet and composition_spec.stet, which share no code with the readers.
+from notation_spec.stet, order_spec.stet and composition_spec.stet, which share no code with the
+readers.
 
-For every composition:
+For every composition, spliced or not:
 
 - It's refused just when it breaks a rule of writing that's given above or in NOTES.md. So a sound
   one is never refused, and a position only is if no number of plain leads would bring it up, or
   it's too far off to count.
 - A refusal names the first part that's at fault. In a calling, `at` is the first word that can't be
-  called. In notation, it's a symbol, a change or an empty section that really is wrong.
+  called, and in an order, the first that names no method. In notation, it's a symbol, a change or an
+  empty section that really is wrong.
 
 For every one that isn't refused:
 
-- The rows are the ones that were written: the method's changes, except where a call's replace them.
-  That covers every symbol, implied places and mirroring, on 2 to 33 bells. What's written never has
-  two meanings.
+- The rows are the ones that were written: each lead in its own method, except where a call's changes
+  replace it. That covers every symbol, implied places and mirroring, on 2 to 33 bells. What's written
+  never has two meanings.
 - Each call falls in the lead that's named, or at the first chance where it leaves the position's
   bell in its place. That's so however leads and positions are mixed, and however far off they are.
 - Replacing each position by the lead where it fell gives the same rows and verdict.
+- An order of one word gives the same rows, calls and verdict as that method alone.
 - If it passes, its rows start and end in rounds, and no other row is repeated.
-- It passes whenever rounds comes up before any other repeat and with every call made, anywhere in a lead.
+- It passes whenever rounds comes up before any other repeat, with every call made and every lead of
+  the order begun, anywhere in a lead. Otherwise it doesn't.
 - Every bell sounds once in each row, and never moves more than one place at a time.
 - A failure points to the two appearances of the first row to repeat, or to the early rounds, with
   the right lead, change and calls before.
-- Its explanation gives those too, with the kind of failure, the repeated row and every call before
-  each appearance. After early rounds, it lists just the calls that are left. A pass gives its length.
+- Its explanation gives those too, with the kind of failure, the repeated row, any method's name and
+  every call before each appearance. After early rounds, it lists just the calls and the leads of the
+  order that are left. A pass gives its length, and for spliced, ends with the counts.
 - A repeat is `never_comes_round` just when no call is left and the rows between would go on forever.
   The band would then never reach rounds, however long it rang.
+- Spliced gets just the leads that were begun, each with its method and first row, and the right number
+  of changes of method. The methods' counts are right, and add up to the changes rung.
 
 Whatever bytes the texts hold, proving a composition comes to an end and never panics. It gives a
 report, or a refusal whose explanation isn't empty.
@@ -144,10 +173,11 @@ one takes.
 
 - The words of a refusal, including how it quotes a stray byte, and that it gives the first fault when
   one piece of notation has several.
-- The lead and change that a pass gives after its length.
+- The lead, change and method that a pass gives after its length.
+- That an explanation says nothing more than is given above.
 - That time and memory keep in step with the text.
 - The C interface, calls from several threads, and the C caller.
 
 The tests also check the proofs' idea of ringing against well-known methods, extents and a peal, and
 against a slow ringer. That's compared with the whole report on generated compositions of 2 to 33
-bells, with up to twelve kinds of call and dozens of calls, in each style of notation.
+bells, with up to four methods, twelve kinds of call and dozens of calls, in each style of notation.
