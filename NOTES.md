@@ -1,5 +1,11 @@
 # Notes
 
+## Open questions
+- **How long is a part, if the order is one word?** The ticket on parts says that in spliced it's once
+  through the order, which would be one lead. That would refuse `bob@W` in 3 parts with the order
+  `Plain`, though it passes with Plain as the single method, and so break rule 11. The rule is kept:
+  such a part ends with the lead in which its last call begins, as with a single method.
+
 ## Rules that must always hold
 1. A composition that passes starts and ends in rounds, and repeats no other row.
 2. A composition that comes round with all its calls made, every lead of its order begun, and no row
@@ -13,11 +19,15 @@
    guessed at.
 7. A composition that makes sense is never refused, even if it turns out to be false.
 8. A calling that isn't refused gives the same rows and verdict as that calling with each position
-   replaced by the lead where it fell.
+   replaced by the lead where it fell. One in parts has to be written out for that, as in rule 12,
+   since a position may fall in a different lead of each part.
 9. Whatever bytes its texts hold, a composition gets a report or a refusal with an explanation, so
    long as memory lasts. Text that comes back is always UTF-8.
 10. In spliced, the methods' counts are right, and add up to the changes rung.
-11. An order of one word gives the same rows, calls and verdict as that method alone.
+11. An order of one word gives the same rows, calls and verdict as that method alone, in parts or not.
+12. A composition in parts that isn't refused gives the same rows and verdict as one without parts
+    that has all those calls written out by the leads where they fell.
+13. A composition that gives no parts gets the answer that it got before there were parts, word for word.
 
 ## Other rules
 - After the last call, the method or the order goes on. A composition has no stated length.
@@ -29,7 +39,7 @@
   may pass without reaching its last call's position.
 - Every section of notation needs at least one change.
 - A refusal gives only the first mistake, looking at the bells, the single method, the named
-  methods, the order, the calls, the positions and the calling, in that order.
+  methods, the order, the calls, the positions, the parts and the calling, in that order.
 - A refusal writes a character that can't be seen, such as a no-break space, as `<U+00A0>`.
 - A byte that isn't part of a UTF-8 character takes its turn among the other mistakes. In notation,
   `at` is that byte. In the order or the calling, it's the start of the word. For a name, it's none.
@@ -55,4 +65,12 @@
   at once, however far off the call before it is.
 - A touch that `repeats` may never come round either. `never_comes_round` is only for a loop that
   runs from one appearance of the first repeated row to the other.
+- A number of parts that isn't from 1 to 1000 is refused with no `at`, even if the calling is empty.
+- One part isn't the same as none. A refusal in the calling names part 1, and if the order has several
+  leads, every call has to begin the first time through it.
+- A refusal in the calling is for the first word that can't be called, going part by part. `at` is
+  that word's start in the calling as it's written. Any lead that it names is numbered as written too.
+- Every part has to be callable, even one that falls after the touch has stopped.
+- Rounds needn't wait for the end of the last part, once its calls are made and every lead of the
+  order has been begun in some part.
 - A call with 2^56 or more changes before it is refused as too far off to count.
