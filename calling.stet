@@ -101,8 +101,22 @@ spec fn Vocabulary.is_faithful(self, schedule: Schedule) -> Bool {
 // What's wrong with a name, a number or a word. Whoever catches it says which one.
 pub data Mistake { reason: Text }
 
-// `at` counts bytes from the start of the calling.
-pub data BadWord { at: Size, word: List<u8>, reason: Text }
+// `part` counts from 0, and `at` counts bytes from the start of the calling.
+pub data BadWord { part: Size, at: Size, word: List<u8>, reason: Text }
+
+pub const max_parts = 1000
+
+pub type PartCount = Int where 1 <= it <= max_parts
+
+// One time through the calling. Its index and its first lead count from 0.
+data Part { index: Size, first_lead: Int }
+
+// The schedule has the calls of all the parts before this one.
+fn Part.new(index: Size, schedule: Schedule) -> Part {
+  last = schedule.calls.last() else return Part { index, first_lead: 0 }
+  (last_lead, _) = schedule.order.find(last.start)
+  Part { index, first_lead: last_lead + 1 }
+}
 
 pub const spaces = ascii_set(" \t\r\n")
 
@@ -118,7 +132,8 @@ pub fn check_name(name: [u8], is_taken: Bool) fails Mistake {
   if is_taken { fail Mistake { reason: "that name is used twice" } }
 }
 
-pub fn add_calls(edit schedule: Schedule, calling: [u8], vocabulary: Vocabulary) fails BadWord {
+pub fn add_calls(edit schedule: Schedule, calling: [u8], parts: PartCount?, vocabulary: Vocabulary)
+    fails BadWord {
   proved require vocabulary.fits(schedule.bells), schedule.calls.is_empty()
   proved require vocabulary.is_faithful(schedule)
   spec words = words_of(calling)
@@ -147,7 +162,24 @@ pub fn add_calls(edit schedule: Schedule, calling: [u8], vocabulary: Vocabulary)
   }
 
   plain = PlainLeads(schedule)
-  var row = rounds(schedule.bells), at = calling.skip(0, spaces)
+  var row = rounds(schedule.bells)
+  for index in 0..(parts else 1) {
+    add_part(edit schedule, calling, Part(index, schedule), vocabulary, plain, edit row)
+  }
+}
+
+// Goes once through the calling. `row` is kept as the row just after the latest call.
+fn add_part(
+  edit schedule: Schedule,
+  calling: [u8],
+  part: Part,
+  vocabulary: Vocabulary,
+  plain: PlainLeads,
+  edit row: Row,
+) fails BadWord {
+  spec words = words_of(calling)
+
+  var at = calling.skip(0, spaces)
   proof spaces_are_skipped(calling, 0, at)
   while at < calling.size {
     invariant 0 <= at <= calling.size and (at == calling.size or not is_space(calling[at]))
@@ -163,8 +195,8 @@ pub fn add_calls(edit schedule: Schedule, calling: [u8], vocabulary: Vocabulary)
     word = calling[at..end]
     prove words_of(calling[at..]) == [word] + words_of(calling[end..])
     prove words[schedule.calls.size] == word
-    row = add_call(edit schedule, word, vocabulary, plain, row) catch e {
-      fail BadWord { at, word, reason: e.reason }
+    row = add_call(edit schedule, word, part, vocabulary, plain, row) catch e {
+      fail BadWord { part: part.index, at, word, reason: e.reason }
     }
 
     at = calling.skip(end, spaces)
@@ -177,6 +209,7 @@ pub fn add_calls(edit schedule: Schedule, calling: [u8], vocabulary: Vocabulary)
 fn add_call(
   edit schedule: Schedule,
   word: [u8],
+  part: Part,
   vocabulary: Vocabulary,
   plain: PlainLeads,
   row: Row,
@@ -225,12 +258,12 @@ fn add_call(
   stand_ins = plain.stand_ins(schedule, row)
   is_lead = not target.is_empty() and target.all(byte => byte.is_digit())
   start = if is_lead {
-    start_in_lead(schedule, call, target)
+    start_in_lead(schedule, part, call, target)
   } else {
     position = vocabulary.positions.get(target)
       else fail Mistake { reason: "\"{quote(target)}\" isn't a lead's number or a position's name" }
 
-    start_at_position(schedule, plain, call, position, stand_ins)
+    start_at_position(schedule, part, plain, call, position, stand_ins)
   }
 
   (lead, offset) = schedule.order.find(start)
@@ -258,7 +291,8 @@ fn add_call(
   after
 }
 
-fn start_in_lead(schedule: Schedule, call: KnownCall, digits: [u8]) -> ChangeNumber fails Mistake {
+fn start_in_lead(schedule: Schedule, part: Part, call: KnownCall, digits: [u8]) -> ChangeNumber
+    fails Mistake {
   proved require is_number(digits)
   spec leads = schedule.order.leads
   claim if succeeds {
@@ -278,17 +312,18 @@ fn start_in_lead(schedule: Schedule, call: KnownCall, digits: [u8]) -> ChangeNum
   }
 
   too_far = Mistake { reason: "that lead is too far off to count" }
-  lead = digits.to_int() else fail too_far
-  if lead < 1 { fail Mistake { reason: "leads count from 1" } }
+  number = digits.to_int() else fail too_far
+  if number < 1 { fail Mistake { reason: "leads count from 1" } }
 
-  lead_size = schedule.order.changes_in(lead - 1).size
+  lead = part.first_lead.checked_add(number - 1) else fail too_far
+  lead_size = schedule.order.changes_in(lead).size
   offset = call.offset_in(lead_size) else {
     changes = lead_size.with_noun("change", "changes")
-    fail Mistake { reason: "that call doesn't fit lead {lead}, which only has {changes}" }
+    fail Mistake { reason: "that call doesn't fit lead {number}, which only has {changes}" }
   }
 
-  proof lead_has_its_changes(schedule.order, lead - 1, offset)
-  start = ChangeNumber.of(schedule.order.start(lead - 1) + offset) else fail too_far
+  proof lead_has_its_changes(schedule.order, lead, offset)
+  start = ChangeNumber.of(schedule.order.start(lead) + offset) else fail too_far
   if start < schedule.end_of_calls() {
     fail Mistake { reason: "it would begin before the previous call is over" }
   }
@@ -296,10 +331,11 @@ fn start_in_lead(schedule: Schedule, call: KnownCall, digits: [u8]) -> ChangeNum
   start
 }
 
-// Goes on from the previous call, and tries this one in each lead that it fits. Returns the change
-// at which it begins.
+// Goes on from the previous call, or from the start of the part if that's later, and tries this
+// call in each lead that it fits. Returns the change at which it begins.
 fn start_at_position(
   schedule: Schedule,
+  part: Part,
   plain: PlainLeads,
   call: KnownCall,
   position: Position,
@@ -325,7 +361,7 @@ fn start_at_position(
 
   order = schedule.order
   end = schedule.end_of_calls()
-  (first, _) = order.find(end)
+  first = max(order.find(end).0, part.first_lead)
   origin = call.origins[position.place - 1]
 
   // After as many times through the order as there are bells, a bell has been in every place that

@@ -5,7 +5,8 @@ part composition_spec, proofs/composition
 import unicode
 
 import ./calling {
-  KnownCall, Mistake, Position, Vocabulary, add_calls, check_name, spaces, spaces_are_skipped,
+  KnownCall, Mistake, PartCount, Position, Vocabulary, add_calls, check_name, max_parts, spaces,
+  spaces_are_skipped,
 }
 import ./change { Change, Stage, all_fit, max_bells }
 import ./notation { spelling_is_unique }
@@ -47,10 +48,21 @@ pub data Composition {
   methods: List<Method> = [],
   // The name of each lead's method, as in "Plain Plain Little". When it runs out, it starts again.
   order: List<u8> = "",
+  // From 1 to 1000. The calling is then one part's, and is called that many times. Its leads count
+  // from the start of their own part.
+  parts: Int? = none,
 }
 
-// A part of a composition. A number is an index into its list.
-pub type Input = bells | method | call(Size) | position(Size) | calling | named_method(Size) | order
+// One of the things that a composition gives. A number is an index into its list.
+pub type Input =
+  | bells
+  | method
+  | call(Size)
+  | position(Size)
+  | calling
+  | named_method(Size)
+  | order
+  | parts
 
 // Why a composition can't be rung at all.
 pub data Refusal {
@@ -94,11 +106,13 @@ pub fn Composition.schedule(self) -> Schedule fails Refusal {
     source: proof_only(self),
   }
 
-  add_calls(edit schedule, @calling, vocabulary) catch e {
+  parts = @read_parts()
+  add_calls(edit schedule, @calling, parts, vocabulary) catch e {
     spec words = words_of(@calling)
     proof calling_is_stuck(self, schedule, words)
     proof calling_is_stuck(self, schedule, words[..schedule.calls.size + 1])
-    fail Refusal(:calling, "In the calling, at \"{quote(e.word)}\": {e.reason}.", e.at)
+    in_part = if parts is none { "" } else { ", in part {e.part + 1}" }
+    fail Refusal(:calling, "In the calling{in_part}, at \"{quote(e.word)}\": {e.reason}.", e.at)
   }
 
   schedule
@@ -328,4 +342,10 @@ fn check_position(position: Position, bells: Stage) fails Mistake {
   if not 1 <= position.place <= bells {
     fail Mistake { reason: "there's no place {position.place} on {bells} bells" }
   }
+}
+
+fn Composition.read_parts(self) -> PartCount? fails Refusal {
+  count = try @parts
+  PartCount.of(count)
+    else fail Refusal(:parts, "In the parts: there can be 1 to {max_parts}, and not {count}.")
 }

@@ -200,12 +200,17 @@ pub spec fn Composition.can_call(self, words: [[u8]]) -> Bool {
   }
 }
 
+pub spec fn Composition.part_count(self) -> Int { @parts else 1 }
+
+pub spec fn Composition.has_sound_parts(self) -> Bool { 1 <= @part_count() <= 1000 }
+
 // Whether a band could be asked to ring it. It may still turn out to be false.
 pub spec fn Composition.is_sound(self) -> Bool {
   2 <= @bells <= 33
     and @has_sound_leads()
     and @has_sound_calls(@calls.size)
     and @has_sound_positions(@positions.size)
+    and @has_sound_parts()
     and @can_call(words_of(@calling))
 }
 
@@ -225,12 +230,13 @@ pub spec fn Composition.is_in_position(self, call: PlacedCall, rows: [List<u8>])
   }
 }
 
-// Whether the part that's refused is at fault, and is the first one that is.
+// Whether the input that's refused is at fault, and is the first one that is.
 pub spec fn Composition.deserves(self, refusal: Refusal) -> Bool {
   has_stage = 2 <= @bells <= 33
   has_method = has_stage and @has_sound_single_method()
   has_leads = has_stage and @has_sound_leads()
   has_calls = has_leads and @has_sound_calls(@calls.size)
+  has_positions = has_calls and @has_sound_positions(@positions.size)
   match refusal.input {
     :bells => not has_stage and refusal.at is none
     :method => has_stage
@@ -247,10 +253,9 @@ pub spec fn Composition.deserves(self, refusal: Refusal) -> Bool {
     }
     :call(index) => has_leads and @is_first_bad_call(index, refusal.at)
     :position(index) => has_calls and @is_first_bad_position(index) and refusal.at is none
-    :calling => has_calls
-      and @has_sound_positions(@positions.size)
-      and refusal.at is some(at)
-      and @is_first_bad_word(at)
+    :parts => has_positions and not @has_sound_parts() and refusal.at is none
+    :calling =>
+      has_positions and @has_sound_parts() and refusal.at is some(at) and @is_first_bad_word(at)
   }
 }
 

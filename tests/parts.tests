@@ -1,0 +1,138 @@
+// Rings compositions in parts whose answers are known.
+
+import ../bellproof { prove_composition }
+import ../calling { Position }
+import ../composition { Call, Composition, Method, Refusal }
+import ../report { Report }
+
+const bob = Call { name: "bob", notation: "14" }
+
+fn plain_bob(calling: Str, parts: Int?) -> Composition {
+  Composition {
+    bells: 6,
+    method: "x16x16x16,12",
+    calls: [
+      bob,
+      Call { name: "first", notation: "12", starts_at: 1 },
+      Call { name: "half", notation: "56", starts_at: 6 },
+      Call { name: "over", notation: "14.36", starts_at: 12 },
+    ],
+    positions: [
+      Position { name: "W", bell: 6, place: 5 },
+      Position { name: "T", bell: 1, place: 1 },
+    ],
+    calling: calling.bytes,
+    parts,
+  }
+}
+
+fn major(calling: Str, parts: Int) -> Composition {
+  positions: List<Position> = [
+    Position { name: "M", bell: 8, place: 6 },
+    Position { name: "W", bell: 8, place: 7 },
+    Position { name: "H", bell: 8, place: 8 },
+  ]
+
+  Composition { bells: 8, calls: [bob], positions, calling: calling.bytes, parts }
+}
+
+fn leads(report: Report) -> List<Int> { report.calls.map(call => call.spot.lead) }
+
+fn passes_after(report: Report, changes: Int) -> Bool {
+  report.verdict is :passes and report.rows.size == changes + 1
+}
+
+fn refusal(composition: Composition) -> Text {
+  _ = prove_composition(composition) catch e { return "{e.input} {e.at else -1}: {e.explanation}" }
+
+  "not refused"
+}
+
+test "Middleton's is seven calls in five parts" {
+  report = prove_composition(Composition {
+    ..major("bob@M bob@M bob@W bob@W bob@H bob@H bob@H", 5),
+    method: "x38x14x1258x36x14x58x16x78,12",
+  })
+
+  expect passes_after(report, 5600) and report.calls.size == 35
+  expect leads(report)[..9] == [3, 10, 11, 18, 21, 28, 35, 38, 45] and leads(report)[34] == 175
+}
+
+test "a lead's number counts from the start of its own part" {
+  report = prove_composition(Composition {
+    bells: 5,
+    method: "3,1.5.1.5.1",
+    calls: [Call { name: "bob", notation: "3.1" }, Call { name: "single", notation: "3.123" }],
+    calling: "bob@2 bob@4 single@6",
+    parts: 2,
+  })
+
+  expect passes_after(report, 120) and leads(report) == [2, 4, 6, 8, 10, 12]
+}
+
+test "a position is found afresh in each part" {
+  report = prove_composition(plain_bob("bob@W", 3))
+  expect passes_after(report, 180) and leads(report) == [1, 6, 11]
+}
+
+test "a part too few never comes round" {
+  report = prove_composition(plain_bob("bob@W", 2))
+  expect report.verdict is :never_comes_round(repeat)
+    and (repeat.first.row, repeat.second.row) == (72, 132)
+  expect report.rows[72] == [1, 5, 2, 3, 6, 4]
+}
+
+test "a part too many comes round too soon" {
+  expect prove_composition(plain_bob("bob@W", 4)).explanation == """
+    Fails: it comes round too soon.
+    Rounds is at row 180 (change 12 of lead 15), after bob at W in lead 1, bob at W in lead 6, bob at W in lead 11.
+    Still to be called: bob at W in lead 16.
+    """
+
+  most = prove_composition(plain_bob("bob@W", 1000))
+  expect most.verdict is :rounds_too_soon(spot) and spot.row == 180
+  expect most.calls.size == 1000
+}
+
+test "a position passes over a chance in the last lead of the part before" {
+  expect leads(prove_composition(plain_bob("bob@T half@2 bob@T half@3", none))) == [1, 2, 2, 3]
+  expect leads(prove_composition(plain_bob("bob@T half@2", 2))) == [1, 2, 3, 4]
+}
+
+test "a call may run into the next part, but not into its first call" {
+  expect leads(prove_composition(plain_bob("half@1 over@2", 3))) == [1, 2, 3, 4, 5, 6]
+  expect refusal(plain_bob(" first@1 over@2", 3))
+    == `calling 1: In the calling, in part 2, at "first@1": it would begin before the previous call is over.`
+}
+
+test "a refusal is for the first word that can't be called, going part by part" {
+  expect refusal(plain_bob("first@1 over@2 bib@3", each(1, 3)))
+    == `calling 15: In the calling, in part 1, at "bib@3": there's no call named "bib".`
+  expect refusal(plain_bob("bob@0", 2))
+    == `calling 0: In the calling, in part 1, at "bob@0": leads count from 1.`
+}
+
+test "parts can add up to a lead that's too far off to count" {
+  // Lead 6004799503160661 is the last one whose bob can be counted.
+  calling = "bob@1 bob@2001599834386887"
+  expect leads(prove_composition(plain_bob(calling, 3))).last() == 6004799503160661
+  expect refusal(plain_bob(calling, 4))
+    == `calling 0: In the calling, in part 4, at "bob@1": that lead is too far off to count.`
+}
+
+test "a number of parts that's out of range is refused, whatever the calling" {
+  parts = each(0, -1, 1001, Int.min_value(), Int.max_value())
+  expect refusal(plain_bob(each("bob@W", "nonsense", ""), parts))
+    == "parts -1: In the parts: there can be 1 to 1000, and not {parts}."
+}
+
+test "a mistake in the positions comes before one in the parts" {
+  var composition = plain_bob("bob@W", 0)
+  composition.positions[1].bell = 7
+  expect prove_composition(composition) fails Refusal { input: :position(1), .. }
+}
+
+test "with an empty calling, the parts change nothing" {
+  report = prove_composition(plain_bob(each("", " \t"), each(1, 3, 1000)))
+  expect passes_after(report, 60) and report == prove_composition(plain_bob("", none))
+}
