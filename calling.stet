@@ -109,10 +109,19 @@ pub const max_parts = 1000
 pub type PartCount = Int where 1 <= it <= max_parts
 
 // One time through the calling. Its index and its first lead count from 0.
-data Part { index: Size, first_lead: Int }
+data Part {
+  index: Size,
+  first_lead: Int,
+  // How many leads it has. If none, it ends with the lead in which its last call begins.
+  size: Size? = none,
+}
 
 // The schedule has the calls of all the parts before this one.
 fn Part.new(index: Size, schedule: Schedule) -> Part {
+  // An order of one word has to ring as that method would alone, so its parts aren't one lead each.
+  size = schedule.order.leads.size
+  if size > 1 { return Part { index, first_lead: index * size, size } }
+
   last = schedule.calls.last() else return Part { index, first_lead: 0 }
   (last_lead, _) = schedule.order.find(last.start)
   Part { index, first_lead: last_lead + 1 }
@@ -164,7 +173,9 @@ pub fn add_calls(edit schedule: Schedule, calling: [u8], parts: PartCount?, voca
   plain = PlainLeads(schedule)
   var row = rounds(schedule.bells)
   for index in 0..(parts else 1) {
-    add_part(edit schedule, calling, Part(index, schedule), vocabulary, plain, edit row)
+    // Without parts, the calling may go through the order any number of times.
+    part = if parts is none { Part { index, first_lead: 0 } } else { Part(index, schedule) }
+    add_part(edit schedule, calling, part, vocabulary, plain, edit row)
   }
 }
 
@@ -267,6 +278,10 @@ fn add_call(
   }
 
   (lead, offset) = schedule.order.find(start)
+  if part.size is some(size) and lead - part.first_lead >= size {
+    fail Mistake { reason: "it wouldn't begin until the part's {size} leads are over" }
+  }
+
   after = call.origins.map(origin => {
     stand_ins[plain.bell_in(schedule.order, lead, offset, origin) - 1]
   })

@@ -136,3 +136,72 @@ test "with an empty calling, the parts change nothing" {
   report = prove_composition(plain_bob(each("", " \t"), each(1, 3, 1000)))
   expect passes_after(report, 60) and report == prove_composition(plain_bob("", none))
 }
+
+fn spliced(order: Str, calling: Str, parts: Int?) -> Composition {
+  methods: List<Method> = [
+    Method { name: "Plain", notation: "x16x16x16,12" },
+    Method { name: "Little", notation: "x16x14,12" },
+  ]
+
+  Composition { ..plain_bob(calling, parts), method: "", methods, order: order.bytes }
+}
+
+fn surprise(calling: Str) -> Composition {
+  methods: List<Method> = [
+    Method { name: "C", notation: "x38x14x1258x36x14x58x16x78,12" },
+    Method { name: "Y", notation: "x38x14x58x16x12x38x14x78,12" },
+    Method { name: "S", notation: "x36x14x58x36x14x58x36x78,12" },
+    Method { name: "B", notation: "x58x14.58x58.36.14x14.58x14x18,18" },
+  ]
+
+  Composition { ..major(calling, 5), methods, order: "Y C S C S S S B" }
+}
+
+test "in spliced, a part is once through the order" {
+  report = prove_composition(spliced("Plain Plain Little", "bob@1", 3))
+  expect passes_after(report, 96) and leads(report) == [1, 4, 7]
+  expect report.explanation.lines().last() == "Spliced: 72 Plain, 24 Little; 5 changes of method."
+}
+
+test "a part of spliced may be called by positions, leads or both" {
+  report = prove_composition(surprise("bob@M bob@W bob@H bob@H"))
+  expect passes_after(report, 1280) and leads(report)[4..8] == [11, 12, 15, 16]
+
+  mixed = prove_composition(surprise("bob@3 bob@W bob@7 bob@H"))
+  expect passes_after(mixed, 1280) and mixed.rows == report.rows and leads(mixed) == leads(report)
+}
+
+test "a lead's number can't be beyond its part, even if there's only one" {
+  composition = surprise("bob@3 bob@9")
+  expect refusal(Composition { ..composition, parts: each(5, 1) })
+    == `calling 6: In the calling, in part 1, at "bob@9": it wouldn't begin until the part's 8 leads are over.`
+  expect leads(prove_composition(Composition { ..composition, parts: none })) == [3, 9]
+}
+
+test "a position has to come up in its own part" {
+  expect refusal(spliced("Plain Little", "bob@W", 2))
+    == `calling 0: In the calling, in part 2, at "bob@W": it wouldn't begin until the part's 2 leads are over.`
+}
+
+test "a call may run out of a part of spliced, but not into the next call" {
+  expect leads(prove_composition(spliced("Little Plain", "half@1 over@2", 2))) == [1, 2, 3, 4]
+  expect refusal(spliced("Little Plain", "first@1 over@2", 2))
+    == `calling 0: In the calling, in part 2, at "first@1": it would begin before the previous call is over.`
+}
+
+test "with an empty calling, the parts of spliced change nothing" {
+  expect prove_composition(spliced("Plain Little", "", each(1, 3, 1000)))
+    == prove_composition(spliced("Plain Little", "", none))
+}
+
+test "an order of one word has the parts of that method alone" {
+  (calling, parts) = (each("bob@W", "bob@1", "half@2 bob@W"), each(1..=4))
+  one_word = prove_composition(spliced("Plain", calling, parts))
+  alone = prove_composition(plain_bob(calling, parts))
+  expect (one_word.rows, one_word.calls, one_word.verdict)
+    == (alone.rows, alone.calls, alone.verdict)
+}
+
+test "an order that names one method twice has parts of two leads" {
+  expect leads(prove_composition(spliced("Plain Plain", "bob@1", 3))) == [1, 3, 5]
+}
