@@ -6,7 +6,8 @@ import random { Rng }
 import ../bellproof { prove_composition }
 import ../calling { Position }
 import ../composition { Call, Composition, Method, Refusal }
-import ./ringer { Band, Kind, Named, alphabet }
+import ../touch { Verdict }
+import ./ringer { Band, Kind, Named, Target, Word, alphabet }
 
 fn pick(edit rng: Rng, choices: [Str]) -> Text { choices[rng.below(choices.size)] }
 
@@ -153,7 +154,11 @@ fn compare(bells: Int, seed: Int, is_spliced: Bool) -> Text {
     }
   }
 
-  match band.expect_report(composition) {
+  name_verdict(band.expect_report(composition))
+}
+
+fn name_verdict(verdict: Verdict) -> Text {
+  match verdict {
     :passes => "passes"
     :repeats(_) => "repeats"
     :never_comes_round(_) => "never comes round"
@@ -181,4 +186,80 @@ test "the library agrees with the slow ringer on a new composition" (bells: Bell
 
 test "the library agrees with the slow ringer on new spliced" (bells: Bells, seed: Int) {
   expect compare(bells, seed, true) != "wrongly accepted"
+}
+
+// Returns a lead's number or a new position, and how it's written.
+fn invent_target(edit rng: Rng, edit composition: Composition) -> (Target, Text) {
+  if rng.chance(0.5) {
+    number = rng.between(1, 7)
+    return (:lead(number), "{number}")
+  }
+
+  (name, bells) = ("P{composition.positions.size}", composition.bells)
+  position = Position {
+    name: name.bytes,
+    bell: rng.between(1, bells),
+    place: rng.between(1, bells),
+  }
+
+  composition.positions.push(position)
+  (:position(position), name)
+}
+
+// Like `compare`, for a composition in parts.
+fn compare_parts(bells: Int, seed: Int, is_spliced: Bool) -> Text {
+  var rng = random.new(seed)
+  parts = rng.between(1, 5)
+  var composition = Composition { bells, parts }
+  (methods, order) = invent_leads(edit rng, edit composition, is_spliced)
+  longest = order.map(index => methods[index].lead.size).max() else panic("the order has a lead")
+  kinds = invent_calls(edit rng, edit composition, longest)
+
+  // A word is usually left out if the first part couldn't be called with it, and often if a later
+  // one couldn't.
+  var words = List<Word>(), starts = List<Size>()
+  for _ in 0..rng.between(0, 8) {
+    kind = kinds[rng.below(kinds.size)]
+    (target, written) = invent_target(edit rng, edit composition)
+    var trial = Band(bells, methods, order)
+    if trial.call_in_parts(words + [Word { kind, target }], parts) is some((part, _))
+        and rng.chance(if part == 1 { 0.95 } else { 0.5 }) {
+      continue
+    }
+
+    words.push(Word { kind, target })
+    starts.push(composition.calling.size)
+    composition.calling.extend("{kind.name}@{written}{pick(edit rng, [" ", "\t", "\r\n "])}")
+  }
+
+  var band = Band(bells, methods, order)
+  (part, index) =
+    band.call_in_parts(words, parts) else return name_verdict(band.expect_report(composition))
+
+  expect prove_composition(composition) fails refusal
+    and refusal.input == :calling
+    and refusal.at == starts[index]
+    and refusal.explanation.starts_with("In the calling, in part {part}, at ")
+  if part == 1 { "refused" } else { "refused later" }
+}
+
+test "the library agrees with the slow ringer on parts, and every outcome comes up" {
+  is_spliced = each(false, true)
+  var outcomes = Set<Text>()
+  for bells in 2..=8 {
+    for round in 0..40 {
+      outcomes.add(compare_parts(bells, 100 * bells + round, is_spliced))
+    }
+  }
+
+  expect outcomes
+    == Set.of(["passes", "repeats", "never comes round", "too soon", "refused", "refused later"])
+}
+
+test "the library agrees with the slow ringer on new parts" (
+  bells: Bells,
+  seed: Int,
+  is_spliced: Bool,
+) {
+  _ = compare_parts(bells, seed, is_spliced)
 }

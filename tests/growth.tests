@@ -145,3 +145,19 @@ test "a position in spliced is found at once, however far off the lead before it
     expect report.calls[2 * index + 1].spot.lead == index * gap + 32
   }
 }
+
+test "time and memory keep in step with the calling as it would be written out" {
+  // Each lead is one step of plain hunt on 32 bells, and this call changes nothing.
+  composition = Composition {
+    bells: 32,
+    methods: [Method { name: "A", notation: "{"xx".repeat(2000)}x1".bytes }],
+    order: "A ".repeat(each(1, 3200)).bytes,
+    calls: [Call { name: "b", notation: "1" }],
+    positions: [Position { name: "H", bell: 32, place: 32 }],
+    calling: "b@1 b@H",
+    parts: 1000,
+  }
+
+  size = text_size(composition) + 1000 * composition.calling.size
+  expect count_rows(composition, Limits { cpu: :total(20us * size), memory: 1000 * size }) == 3
+}

@@ -22,6 +22,8 @@ fn next_row(row: Str, change: Str) -> Text {
 
 pub data Kind { name: Text, changes: List<Text>, starts_at: Int? }
 pub data Named { name: Text, lead: List<Text> }
+pub type Target = lead(Int) | position(Position)
+pub data Word { kind: Kind, target: Target }
 data Called { name: Text, position: Text?, start: Size }
 
 // A single method has no name. `rows` goes up to the end of the last call, and the order goes on
@@ -107,6 +109,44 @@ pub fn Band.call_at(edit self, kind: Kind, position: Position) -> Bool {
   @rows.truncate(rows_before)
   @spots.truncate(rows_before)
   false
+}
+
+// Returns false if the band gets past that lead with no chance to make the call.
+fn Band.call_in(edit self, kind: Kind, lead: Int) -> Bool {
+  while @next_spot().0 <= lead {
+    if @next_spot().0 == lead and @can_begin(kind) {
+      @call(kind, none)
+      return true
+    }
+
+    @ring_plain()
+  }
+
+  false
+}
+
+// Calls the words once for each part. If one can't be called, returns its part, from 1, and its
+// index.
+pub fn Band.call_in_parts(edit self, words: [Word], parts: Int) -> (Int, Size)? {
+  var leads_before = 0
+  for part in 1..=parts {
+    var last_lead = leads_before
+    for index, word in words {
+      while @next_spot().0 <= leads_before { @ring_plain() }
+      is_called = match word.target {
+        :lead(number) => @call_in(word.kind, leads_before + number)
+        :position(position) => @call_at(word.kind, position)
+      }
+
+      if not is_called { return (part, index) }
+      last_lead = @spot(@calls[@calls.size - 1].start + 1).lead
+      if @order.size > 1 and last_lead > leads_before + @order.size { return (part, index) }
+    }
+
+    leads_before = if @order.size > 1 { leads_before + @order.size } else { last_lead }
+  }
+
+  none
 }
 
 fn Band.spot(self, row: Size) -> Spot {
@@ -228,9 +268,9 @@ pub fn Band.expect_report(edit self, composition: Composition) -> Verdict {
   expect report.splicing == if @is_spliced() { @sum_up(last) } else { none }
   if report.verdict is :never_comes_round(_) { expect not @rows[1..].has(@rows[0]) }
 
-  // It makes no difference if each position is replaced by the lead where it fell.
+  // It makes no difference if every call is written out by the lead where it fell, with no parts.
   calling = report.calls.map(call => "{call.name}@{call.spot.lead}").join(" ")
-  by_leads = prove_composition(Composition { ..composition, calling: calling.bytes })
+  by_leads = prove_composition(Composition { ..composition, calling: calling.bytes, parts: none })
   expect by_leads.rows == report.rows and by_leads.verdict == report.verdict
 
   // Nor does it if a single method is the one word of an order.
