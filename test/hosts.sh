@@ -80,3 +80,18 @@ Spliced: 48 Plain, 16 Little; 3 changes of method.' \
 
 check 2 "In the order: there's no method named \"little\"." \
   6 '' '' --method Plain x16x16x16,12 --method Little x16x14,12 --order 'Plain little'
+
+check 0 'Passes: it comes round after 180 changes, at change 12 of lead 15, with no row repeated.' \
+  6 x16x16x16,12 bob@W --call bob 14 --position W 6 5 --parts 3
+
+check 2 "In the calling, in part 2, at \"bob@W\": it wouldn't begin until the part's 2 leads are over." \
+  6 '' bob@W --parts 2 --call bob 14 --position W 6 5 \
+  --method Plain x16x16x16,12 --method Little x16x14,12 --order 'Plain Little'
+
+for parts in 0 -1 1001; do
+  check 2 "In the parts: there can be 1 to 1000, and not $parts." 6 x16x16x16,12 bob@1 --call bob 14 --parts $parts
+done
+
+# The most parts, each of a thousand calls.
+check 1 'Again at row 60 (change 12 of lead 5), after b in lead 1, b in lead 3, b in lead 4, b in lead 5.' \
+  6 x16x16x16,12 "b@1 b@3 b@4 b@5 $(printf 'b@H %.0s' $(seq 996))" --call b 14 --position H 6 6 --parts 1000

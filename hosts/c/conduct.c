@@ -13,7 +13,8 @@ static _Noreturn void usage(void) {
         "  --call-at NAME NOTATION CHANGE  a call that begins at that change of the lead\n"
         "  --position NAME BELL PLACE      where a call leaves that bell in that place\n"
         "  --method NAME NOTATION          a method of spliced, for which METHOD has to be empty\n"
-        "  --order ORDER                   the name of each lead's method, with spaces between\n",
+        "  --order ORDER                   the name of each lead's method, with spaces between\n"
+        "  --parts N                       how many times to call CALLING, which is then one part's\n",
         stderr);
   exit(TROUBLE);
 }
@@ -49,6 +50,9 @@ static void read_options(char **option, int left, bellproof_Composition *composi
           (bellproof_Method){.name = text(option[1]), .notation = text(option[2])};
     } else if (strcmp(option[0], "--order") == 0 && left >= (used = 2)) {
       composition->order = text(option[1]);
+    } else if (strcmp(option[0], "--parts") == 0 && left >= (used = 2)) {
+      composition->parts.is_some = true;
+      composition->parts.value = number(option[1]);
     } else {
       usage();
     }

@@ -172,6 +172,20 @@ static void expect_refused_everywhere(const char *stray) {
   }
 }
 
+static void test_a_peal_can_be_given_in_parts(void) {
+  bellproof_Composition peal = cambridge_major(PART);
+  peal.parts.is_some = true;
+  peal.parts.value = 5;
+  bellproof_ReportOrRefusal result = bellproof_prove_composition(&peal);
+  EXPECT(result.kind == bellproof_ReportOrRefusal_ok);
+  EXPECT(result.ok.verdict.kind == bellproof_Verdict_passes && result.ok.rows.size == 5601);
+  EXPECT(result.ok.calls.size == 35 && result.ok.calls.data[34].spot.lead == 175);
+  bellproof_drop_Report(&result.ok);
+
+  peal.parts.value = 0;
+  expect_refusal(peal, bellproof_Input_parts, NOWHERE, "In the parts:");
+}
+
 static void test_every_kind_of_stray_byte_is_refused_in_every_text(void) {
   for (int byte = 0x80; byte <= 0xFF; byte++) expect_refused_everywhere((char[]){(char)byte, 0});
 
@@ -232,6 +246,7 @@ int main(int argc, char **argv) {
   test_a_refusal_points_at_the_input();
   test_spliced_is_summed_up_as_data();
   test_a_stray_byte_is_refused_outside_try();
+  test_a_peal_can_be_given_in_parts();
   test_every_kind_of_stray_byte_is_refused_in_every_text();
   test_the_caller_outlives_a_stopped_call();
   test_every_row_can_be_rung(argc > 1 ? atoi(argv[1]) : 9);
