@@ -4,13 +4,15 @@ part proofs/calling
 
 import ./change { Change, Row, Stage, all_fit, rounds }
 import ./composition {
-  Composition, is_chance, is_first_reached, is_name, is_number, is_space, offset_of, words_of,
+  Composition, is_chance, is_first_reached, is_name, is_number, is_space, offset_of, repeated,
+  words_of,
 }
 import ./notation { spelling_is_unique }
 import ./notation_spec { spells }
 import ./order {
   Lead, all_leads_fit, change_is_in_its_lead, changes_of, changes_repeat, lead_has_its_changes,
-  lead_has_its_numbers, lead_of, leads_repeat, offset_in_lead, size_of, start_of,
+  lead_has_its_numbers, lead_of, lead_has_begun, leads_come_in_turn, leads_repeat, offset_in_lead,
+  size_of, start_of,
 }
 import ./quoting { quote }
 import ./schedule { ChangeNumber, PlacedCall, Schedule }
@@ -52,8 +54,10 @@ pub fn KnownCall.offset_in(self, lead_size: Size) -> Size? {
   if 1 <= change <= lead_size { change - 1 } else { none }
 }
 
-spec fn KnownCall.can_begin_at(self, start: Int, schedule: Schedule) -> Bool {
+// It's a chance for the call, and the part has begun, though it may be over.
+spec fn KnownCall.can_begin_at(self, start: Int, schedule: Schedule, part: Part) -> Bool {
   is_chance(start, @starts_at, @changes.size, schedule.order.leads, schedule.calls)
+    and lead_of(schedule.order.leads, start) >= part.first_lead
 }
 
 // A calling position: the next time that a call would leave this bell in this place. In Major, Home
@@ -104,20 +108,48 @@ pub data Mistake { reason: Text }
 // `part` counts from 0, and `at` counts bytes from the start of the calling.
 pub data BadWord { part: Size, at: Size, word: List<u8>, reason: Text }
 
+// The calling's word with this index begins there.
+pub spec fn BadWord.is_at(self, calling: [u8], index: Int) -> Bool {
+  @at < calling.size
+    and not is_space(calling[@at])
+    and 0 <= index < words_of(calling).size
+    and words_of(calling[@at..]) == words_of(calling)[index..]
+}
+
 pub const max_parts = 1000
 
 pub type PartCount = Int where 1 <= it <= max_parts
 
 // One time through the calling. Its index and its first lead count from 0.
-data Part {
+type Part {
   index: Size,
   first_lead: Int,
   // How many leads it has. If none, it ends with the lead in which its last call begins.
   size: Size? = none,
 }
+  // No order or call is long enough to put it near the end of an Int.
+  claim 0 <= @first_lead <= 1 << 58
+
+// After the earlier parts' calls come those that the first of these words ask for in this part.
+spec fn Part.adds(
+  self,
+  source: Composition,
+  words: [[u8]],
+  leads: [Lead],
+  earlier: [PlacedCall],
+  calls: [PlacedCall],
+) -> Bool {
+  earlier.size <= calls.size <= earlier.size + words.size
+    and calls[..earlier.size] == earlier
+    and every i in earlier.size..calls.size {
+      source.asks_for(words[i - earlier.size], calls[i], leads, calls[..i], @first_lead)
+    }
+}
 
 // The schedule has the calls of all the parts before this one.
 fn Part.new(index: Size, schedule: Schedule) -> Part {
+  proved require index < max_parts
+
   // An order of one word has to ring as that method would alone, so its parts aren't one lead each.
   size = schedule.order.leads.size
   if size > 1 { return Part { index, first_lead: index * size, size } }
@@ -145,37 +177,41 @@ pub fn add_calls(edit schedule: Schedule, calling: [u8], parts: PartCount?, voca
     fails BadWord {
   proved require vocabulary.fits(schedule.bells), schedule.calls.is_empty()
   proved require vocabulary.is_faithful(schedule)
+  proved require vocabulary.source.calling == calling, vocabulary.source.parts == parts
+  spec source = vocabulary.source
+  spec leads = old schedule.order.leads
   spec words = words_of(calling)
+  spec all = source.all_words()
   claim schedule.bells == old schedule.bells and schedule.order.leads == old schedule.order.leads
-  claim schedule.calls.size <= words.size
-    and vocabulary.source.asks_for_all(
-      words[..schedule.calls.size],
-      schedule.calls,
-      schedule.order.leads,
-    )
-  claim succeeds == (schedule.calls.size == words.size)
+  claim schedule.calls.size <= all.size
+    and source.asks_for_all(all[..schedule.calls.size], schedule.calls, leads)
+  claim succeeds == (schedule.calls.size == all.size)
 
-  // It stops at the first word that no call would answer.
+  // It stops at the first word that no call would answer, going part by part.
   claim if fails bad {
-    bad.at < calling.size
-      and not is_space(calling[bad.at])
-      and words_of(calling[bad.at..]) == words[schedule.calls.size..]
-      and every call: PlacedCall {
-        not vocabulary.source.asks_for(
-          words[schedule.calls.size],
-          call,
-          schedule.order.leads,
-          schedule.calls,
-        )
-      }
+    spec index = schedule.calls.size - bad.part * words.size
+    spec first_lead = source.first_lead(leads, schedule.calls)
+    bad.part < source.part_count() and bad.is_at(calling, index) and every call: PlacedCall {
+      not source.asks_for(all[schedule.calls.size], call, leads, schedule.calls, first_lead)
+    }
   }
 
   plain = PlainLeads(schedule)
   var row = rounds(schedule.bells)
   for index in 0..(parts else 1) {
+    invariant schedule.calls.size == index * words.size and schedule.calls.size <= all.size
+    invariant source.asks_for_all(all[..schedule.calls.size], schedule.calls, schedule.order.leads)
+    invariant is_row(row, schedule, schedule.end_of_calls())
+
     // Without parts, the calling may go through the order any number of times.
     part = if parts is none { Part { index, first_lead: 0 } } else { Part(index, schedule) }
-    add_part(edit schedule, calling, part, vocabulary, plain, edit row)
+    spec earlier = schedule.calls
+    add_part(edit schedule, calling, part, vocabulary, plain, edit row) catch e {
+      proof part_is_called(source, part, schedule.order.leads, earlier, schedule.calls)
+      fail e
+    }
+
+    proof part_is_called(source, part, schedule.order.leads, earlier, schedule.calls)
   }
 }
 
@@ -188,24 +224,36 @@ fn add_part(
   plain: PlainLeads,
   edit row: Row,
 ) fails BadWord {
+  proved require plain.are_of(schedule)
+  proved require vocabulary.fits(schedule.bells), vocabulary.is_faithful(schedule)
+  proved require part.size == vocabulary.source.part_size(schedule.order.leads)
+  proved require is_row(row, schedule, schedule.end_of_calls())
+  spec source = vocabulary.source
+  spec leads = old schedule.order.leads
   spec words = words_of(calling)
+  spec earlier = old schedule.calls
+  claim identical(schedule.order, old schedule.order)
+  claim part.adds(source, words, leads, earlier, schedule.calls)
+  claim succeeds == (schedule.calls.size == earlier.size + words.size)
+  claim if succeeds { is_row(row, schedule, schedule.end_of_calls()) }
+  claim if fails bad {
+    spec done = schedule.calls.size - earlier.size
+    bad.part == part.index and bad.is_at(calling, done) and every call: PlacedCall {
+      not source.asks_for(words[done], call, leads, schedule.calls, part.first_lead)
+    }
+  }
 
   var at = calling.skip(0, spaces)
   proof spaces_are_skipped(calling, 0, at)
   while at < calling.size {
     invariant 0 <= at <= calling.size and (at == calling.size or not is_space(calling[at]))
-    invariant schedule.calls.size <= words.size
-      and words[schedule.calls.size..] == words_of(calling[at..])
-    invariant vocabulary.source.asks_for_all(
-      words[..schedule.calls.size],
-      schedule.calls,
-      schedule.order.leads,
-    )
+    invariant part.adds(source, words, schedule.order.leads, earlier, schedule.calls)
+    invariant words[schedule.calls.size - earlier.size..] == words_of(calling[at..])
 
     end = at + (calling[at..].find_in(spaces) else calling.size - at)
     word = calling[at..end]
     prove words_of(calling[at..]) == [word] + words_of(calling[end..])
-    prove words[schedule.calls.size] == word
+    prove words[schedule.calls.size - earlier.size] == word
     row = add_call(edit schedule, word, part, vocabulary, plain, row) catch e {
       fail BadWord { part: part.index, at, word, reason: e.reason }
     }
@@ -227,6 +275,7 @@ fn add_call(
 ) -> Row fails Mistake {
   proved require plain.are_of(schedule)
   proved require vocabulary.fits(schedule.bells), vocabulary.is_faithful(schedule)
+  proved require part.size == vocabulary.source.part_size(schedule.order.leads)
   proved require is_row(row, schedule, schedule.end_of_calls())
   spec earlier = old schedule.calls
   claim schedule.bells == old schedule.bells and schedule.order.leads == old schedule.order.leads
@@ -238,12 +287,13 @@ fn add_call(
         schedule.calls[earlier.size],
         schedule.order.leads,
         earlier,
+        part.first_lead,
       )
   }
 
   claim if fails {
     schedule.calls == earlier and every placed: PlacedCall {
-      not vocabulary.source.asks_for(word, placed, schedule.order.leads, earlier)
+      not vocabulary.source.asks_for(word, placed, schedule.order.leads, earlier, part.first_lead)
     }
   }
 
@@ -311,11 +361,13 @@ fn start_in_lead(schedule: Schedule, part: Part, call: KnownCall, digits: [u8]) 
   proved require is_number(digits)
   spec leads = schedule.order.leads
   claim if succeeds {
-    call.can_begin_at(result, schedule) and parsed_int(digits) == lead_of(leads, result) + 1
+    call.can_begin_at(result, schedule, part)
+      and parsed_int(digits) == lead_of(leads, result) - part.first_lead + 1
   }
 
   claim every start: ChangeNumber {
-    if call.can_begin_at(start, schedule) and parsed_int(digits) == lead_of(leads, start) + 1 {
+    if call.can_begin_at(start, schedule, part)
+        and parsed_int(digits) == lead_of(leads, start) - part.first_lead + 1 {
       succeeds
     }
   }
@@ -364,11 +416,12 @@ fn start_at_position(
 
   // It finds the first chance, and only gives up if there would never be one that can be counted.
   claim if succeeds {
-    call.can_begin_at(result, schedule) and position.is_reached(leads, calls, result, call.changes)
+    call.can_begin_at(result, schedule, part)
+      and position.is_reached(leads, calls, result, call.changes)
   }
 
   claim every start: ChangeNumber {
-    if call.can_begin_at(start, schedule)
+    if call.can_begin_at(start, schedule, part)
         and position.is_reached(leads, calls, start, call.changes) {
       succeeds and result <= start
     }
@@ -377,6 +430,10 @@ fn start_at_position(
   order = schedule.order
   end = schedule.end_of_calls()
   first = max(order.find(end).0, part.first_lead)
+  prove every start in end..start_of(leads, first) { lead_of(leads, start) < part.first_lead } by {
+    lead_has_begun(order, part.first_lead, start)
+  }
+
   origin = call.origins[position.place - 1]
 
   // After as many times through the order as there are bells, a bell has been in every place that
@@ -384,7 +441,7 @@ fn start_at_position(
   for lead in first..first + 1 + schedule.bells * order.leads.size {
     // No chance has been passed over.
     invariant every start in end..start_of(leads, lead) {
-      if call.can_begin_at(start, schedule) {
+      if call.can_begin_at(start, schedule, part) {
         bell_at(leads, calls, start, origin) != position.bell
       }
     }
@@ -400,10 +457,14 @@ fn start_at_position(
 
   // Nor would a longer search have found one.
   proof leads_repeat(order, first + 1, schedule.bells)
+  proof leads_come_in_turn(order, part.first_lead, first + 1)
+  proof lead_has_begun(order, first + 1, end)
   prove every start: ChangeNumber {
-    if call.can_begin_at(start, schedule) { bell_at(leads, calls, start, origin) != position.bell }
+    if call.can_begin_at(start, schedule, part) {
+      bell_at(leads, calls, start, origin) != position.bell
+    }
   } by {
-    search_is_long_enough(schedule, call, origin, position.bell, start)
+    search_is_long_enough(schedule, part, call, origin, position.bell, start)
   }
 
   fail Mistake {

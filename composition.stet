@@ -5,8 +5,8 @@ part composition_spec, proofs/composition
 import unicode
 
 import ./calling {
-  KnownCall, Mistake, PartCount, Position, Vocabulary, add_calls, check_name, max_parts, spaces,
-  spaces_are_skipped,
+  BadWord, KnownCall, Mistake, PartCount, Position, Vocabulary, add_calls, check_name, max_parts,
+  spaces, spaces_are_skipped,
 }
 import ./change { Change, Stage, all_fit, max_bells }
 import ./notation { spelling_is_unique }
@@ -108,9 +108,7 @@ pub fn Composition.schedule(self) -> Schedule fails Refusal {
 
   parts = @read_parts()
   add_calls(edit schedule, @calling, parts, vocabulary) catch e {
-    spec words = words_of(@calling)
-    proof calling_is_stuck(self, schedule, words)
-    proof calling_is_stuck(self, schedule, words[..schedule.calls.size + 1])
+    proof bad_word_is_the_first(self, schedule, e)
     in_part = if parts is none { "" } else { ", in part {e.part + 1}" }
     fail Refusal(:calling, "In the calling{in_part}, at \"{quote(e.word)}\": {e.reason}.", e.at)
   }
@@ -345,6 +343,10 @@ fn check_position(position: Position, bells: Stage) fails Mistake {
 }
 
 fn Composition.read_parts(self) -> PartCount? fails Refusal {
+  claim succeeds == @has_sound_parts()
+  claim if succeeds { result == @parts }
+  claim if fails refusal { refusal.input is :parts and refusal.at is none }
+
   count = try @parts
   PartCount.of(count)
     else fail Refusal(:parts, "In the parts: there can be 1 to {max_parts}, and not {count}.")

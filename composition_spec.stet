@@ -120,6 +120,41 @@ pub spec fn words_of(calling: [u8]) -> [[u8]] {
   [calling[..size]] + words_of(calling[size..])
 }
 
+pub spec fn Composition.part_count(self) -> Int { @parts else 1 }
+
+pub spec fn Composition.has_sound_parts(self) -> Bool { 1 <= @part_count() <= 1000 }
+
+pub spec fn repeated(words: [[u8]], times: Int) -> [[u8]] {
+  claim result.size == max(times, 0) * words.size
+  decreases max(times, 0)
+
+  if times <= 0 { [] } else { repeated(words, times - 1) + words }
+}
+
+// The calling is one part's, and is called once for each.
+pub spec fn Composition.all_words(self) -> [[u8]] { repeated(words_of(@calling), @part_count()) }
+
+// How many leads a part has, if it's once through the order. An order of one word is that method
+// alone.
+pub spec fn Composition.part_size(self, leads: [Lead]) -> Int? {
+  if @parts is not none and leads.size > 1 { leads.size } else { none }
+}
+
+// The first lead, from 0, of the part that the next call after these is in. With a single method,
+// the part before it ended with the lead in which its last call began.
+pub spec fn Composition.first_lead(self, leads: [Lead], earlier: [PlacedCall]) -> Int {
+  count = words_of(@calling).size
+  if @parts is none or count == 0 { return 0 }
+  parts_before = earlier.size / count
+  if @part_size(leads) is some(size) { return parts_before * size }
+  last = earlier.get(parts_before * count - 1) else return 0
+  lead_of(leads, last.start) + 1
+}
+
+pub spec fn Composition.is_in_part(self, lead: Int, first_lead: Int, leads: [Lead]) -> Bool {
+  lead >= first_lead and if @part_size(leads) is some(size) { lead < first_lead + size }
+}
+
 pub spec fn is_number(target: [u8]) -> Bool {
   target.size > 0 and every symbol in target { symbol is '0'..='9' }
 }
@@ -144,37 +179,43 @@ pub spec fn is_first_reached(
   starts_at: Int?,
   leads: [Lead],
   earlier: [PlacedCall],
+  first_lead: Int,
 ) -> Bool {
   position.is_reached(leads, earlier, placed.start, placed.changes)
     and every start in 0..placed.start {
-      not (is_chance(start, starts_at, placed.changes.size, leads, earlier)
+      not (lead_of(leads, start) >= first_lead
+        and is_chance(start, starts_at, placed.changes.size, leads, earlier)
         and position.is_reached(leads, earlier, start, placed.changes))
     }
 }
 
-// Whether a word such as "bob@4" or "bob@H" asks for just this call, after the earlier ones.
+// Whether a word such as "bob@4" or "bob@H" asks for just this call, after the earlier ones, in the
+// part that begins with `first_lead`.
 pub spec fn Composition.asks_for(
   self,
   word: [u8],
   placed: PlacedCall,
   leads: [Lead],
   earlier: [PlacedCall],
+  first_lead: Int,
 ) -> Bool {
+  lead = lead_of(leads, placed.start)
   (name, some(target)) = word.cut('@') else return false
   call = @calls.first_where(each => each.name == name) else return false
   is_that_call = placed.name.bytes == name
     and spells(call.notation, placed.changes, @bells)
     and is_chance(placed.start, call.starts_at, placed.changes.size, leads, earlier)
+    and @is_in_part(lead, first_lead, leads)
 
   if not is_that_call { return false }
   if is_number(target) {
-    return placed.position is none and parsed_int(target) == lead_of(leads, placed.start) + 1
+    return placed.position is none and parsed_int(target) == lead - first_lead + 1
   }
 
   position = @positions.first_where(each => each.name == target) else return false
   placed.position is some(given)
     and given.bytes == position.name
-    and is_first_reached(position, placed, call.starts_at, leads, earlier)
+    and is_first_reached(position, placed, call.starts_at, leads, earlier, first_lead)
 }
 
 pub spec fn Composition.asks_for_all(
@@ -183,8 +224,9 @@ pub spec fn Composition.asks_for_all(
   calls: [PlacedCall],
   leads: [Lead],
 ) -> Bool {
-  calls.size == words.size
-    and every i, word in words { @asks_for(word, calls[i], leads, calls[..i]) }
+  calls.size == words.size and every i, word in words {
+    @asks_for(word, calls[i], leads, calls[..i], @first_lead(leads, calls[..i]))
+  }
 }
 
 // `can_call` only tries calls that the code's type can hold, so that type has to allow every start
@@ -200,10 +242,6 @@ pub spec fn Composition.can_call(self, words: [[u8]]) -> Bool {
   }
 }
 
-pub spec fn Composition.part_count(self) -> Int { @parts else 1 }
-
-pub spec fn Composition.has_sound_parts(self) -> Bool { 1 <= @part_count() <= 1000 }
-
 // Whether a band could be asked to ring it. It may still turn out to be false.
 pub spec fn Composition.is_sound(self) -> Bool {
   2 <= @bells <= 33
@@ -211,13 +249,13 @@ pub spec fn Composition.is_sound(self) -> Bool {
     and @has_sound_calls(@calls.size)
     and @has_sound_positions(@positions.size)
     and @has_sound_parts()
-    and @can_call(words_of(@calling))
+    and @can_call(@all_words())
 }
 
 // Whether the schedule has the leads and the calls that the conductor wrote, and no others.
 pub spec fn Composition.describes(self, schedule: Schedule) -> Bool {
   @describes_order(schedule.order)
-    and @asks_for_all(words_of(@calling), schedule.calls, schedule.order.leads)
+    and @asks_for_all(@all_words(), schedule.calls, schedule.order.leads)
 }
 
 // If the call is at a position, and the rows get that far, they show the bell in its place.
@@ -297,13 +335,19 @@ pub spec fn Composition.is_first_bad_position(self, index: Int) -> Bool {
   index < @positions.size and @has_sound_positions(index) and not @has_sound_positions(index + 1)
 }
 
-// A word begins at this byte. The words before it can be called, but not with this one after them.
+// A word begins at this byte. In some part, the words before it can be called, after all the
+// earlier parts, but not with this one after them.
 pub spec fn Composition.is_first_bad_word(self, at: Int) -> Bool {
   if not 0 <= at < @calling.size or is_space(@calling[at]) { return false }
   words = words_of(@calling)
   index = words.size - words_of(@calling[at..]).size
   0 <= index < words.size
     and words[index..] == words_of(@calling[at..])
-    and @can_call(words[..index])
-    and not @can_call(words[..index + 1])
+    and any part in 0..@part_count() { @stops_after(part * words.size + index) }
+}
+
+pub spec fn Composition.stops_after(self, count: Int) -> Bool {
+  0 <= count < @all_words().size
+    and @can_call(@all_words()[..count])
+    and not @can_call(@all_words()[..count + 1])
 }

@@ -1,5 +1,5 @@
-// Rules about two compositions. A position is only another way to say which lead a call is in, and
-// an order of one word is only another way to give a single method.
+// Rules about two compositions. Positions and parts are only other ways to say which lead a call is
+// in, and an order of one word is only another way to give a single method.
 
 part proofs/proved
 
@@ -24,8 +24,9 @@ spec fn is_by_lead(word: [u8], name: [u8], lead: Int) -> Bool {
   written == name and is_number(target) and parsed_int(target) == lead
 }
 
+// The new calling has every part's calls, written out.
 pub proof fn leads_can_replace_positions(composition: Composition, calling: List<u8>) {
-  spec by_leads = Composition { ..composition, calling }
+  spec by_leads = Composition { ..composition, calling, parts: none }
 
   require prove_composition(composition) returns report and gives_by_leads(calling, report.calls)
 
@@ -47,10 +48,10 @@ pub proof fn leads_can_replace_positions(composition: Composition, calling: List
     lead_has_its_changes(schedule.order, spot.lead - 1, spot.change - 1)
   }
 
-  leads_ask_for_the_same_calls(composition, schedule, words, calls)
+  leads_ask_for_the_same_calls(composition, by_leads, schedule, calls)
 
   // So the new calling is sound, and those calls are its only meaning.
-  same_meaning(composition, by_leads, words)
+  same_definitions(composition, by_leads)
   if prove_composition(by_leads) returns _ { same_report(composition, by_leads, calls) }
 }
 
@@ -65,7 +66,8 @@ pub proof fn one_word_is_that_method_alone(spliced: Composition, index: Size, al
     a.rows == b.rows and a.calls == b.calls and a.verdict == b.verdict
   }
 
-  same_meaning(spliced, alone, words_of(alone.calling))
+  same_definitions(spliced, alone)
+  same_meaning(spliced, alone, alone.all_words())
   if prove_composition(spliced) returns _ and prove_composition(alone) returns _ {
     same_report(spliced, alone, spliced.schedule().calls)
     same_calls(spliced, alone)

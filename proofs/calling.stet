@@ -73,6 +73,7 @@ proof fn places_run_out(leads: [Lead], bells: Int, start: Int, times: Int, place
 // as there are bells, never is.
 proof fn search_is_long_enough(
   schedule: Schedule,
+  part: Part,
   call: KnownCall,
   place: Int,
   bell: Int,
@@ -80,18 +81,19 @@ proof fn search_is_long_enough(
 ) {
   spec leads = schedule.order.leads
   spec calls = schedule.calls
-  spec end = schedule.end_of_calls()
+  spec end = max(schedule.end_of_calls(), start_of(leads, part.first_lead))
   spec size = size_of(leads)
 
-  require call.can_begin_at(number, schedule), 0 <= place < schedule.bells
+  require call.can_begin_at(number, schedule, part), 0 <= place < schedule.bells
   require every n in end..end + schedule.bells * size {
-    if call.can_begin_at(n, schedule) { bell_at(leads, calls, n, place) != bell }
+    if call.can_begin_at(n, schedule, part) { bell_at(leads, calls, n, place) != bell }
   }
 
   claim bell_at(leads, calls, number, place) != bell
 
   decreases number
 
+  lead_has_begun(schedule.order, part.first_lead, number)
   start = number - schedule.bells * size
   if start >= end {
     places_run_out(leads, schedule.bells, start, schedule.bells, place)
@@ -101,7 +103,8 @@ proof fn search_is_long_enough(
       bell_at(leads, calls, start, leads_back(leads, start, fewer, place)) != bell
     } by {
       changes_repeat(schedule.order, start, fewer)
-      search_is_long_enough(schedule, call, place, bell, start + fewer * size)
+      lead_has_begun(schedule.order, part.first_lead, start + fewer * size)
+      search_is_long_enough(schedule, part, call, place, bell, start + fewer * size)
     }
   }
 }
@@ -112,4 +115,77 @@ pub proof fn spaces_are_skipped(calling: [u8], from: Int, to: Int) {
   decreases to - from
 
   if from < to { spaces_are_skipped(calling, from + 1, to) }
+}
+
+proof fn each_part_has_the_words(words: [[u8]], times: Int, part: Int, index: Int) {
+  require 0 <= part < times, 0 <= index < words.size
+  claim part * words.size + index < repeated(words, times).size
+  claim repeated(words, times)[part * words.size + index] == words[index]
+  decreases times
+
+  if part < times - 1 { each_part_has_the_words(words, times - 1, part, index) }
+}
+
+// The part is the one that comes after these calls.
+spec fn Part.follows(self, source: Composition, leads: [Lead], earlier: [PlacedCall]) -> Bool {
+  count = words_of(source.calling).size
+  @index < source.part_count()
+    and earlier.size == @index * count
+    and if count > 0 { @first_lead == source.first_lead(leads, earlier) }
+}
+
+// Until all of its words have been called, the next call is in the same part.
+proof fn part_goes_on(
+  source: Composition,
+  part: Part,
+  leads: [Lead],
+  earlier: [PlacedCall],
+  calls: [PlacedCall],
+) {
+  spec words = words_of(source.calling)
+  spec done = calls.size - earlier.size
+
+  require part.follows(source, leads, earlier)
+  require 0 <= done < words.size, calls[..earlier.size] == earlier
+
+  claim calls.size < source.all_words().size and source.all_words()[calls.size] == words[done]
+  claim source.first_lead(leads, calls) == part.first_lead
+
+  each_part_has_the_words(words, source.part_count(), part.index, done)
+  prove calls.size / words.size == part.index and earlier.size / words.size == part.index
+}
+
+// What the words ask for in one part is what the whole calling asks for there.
+proof fn part_is_called(
+  source: Composition,
+  part: Part,
+  leads: [Lead],
+  earlier: [PlacedCall],
+  calls: [PlacedCall],
+) {
+  spec words = words_of(source.calling)
+  spec all = source.all_words()
+  spec done = calls.size - earlier.size
+
+  require part.follows(source, leads, earlier), part.adds(source, words, leads, earlier, calls)
+  require earlier.size <= all.size, source.asks_for_all(all[..earlier.size], earlier, leads)
+
+  claim calls.size <= all.size and source.asks_for_all(all[..calls.size], calls, leads)
+  claim if done < words.size {
+    calls.size < all.size
+      and all[calls.size] == words[done]
+      and source.first_lead(leads, calls) == part.first_lead
+  }
+
+  prove calls.size <= all.size
+  if done < words.size { part_goes_on(source, part, leads, earlier, calls) }
+  prove every i, call in calls {
+    source.asks_for(all[i], call, leads, calls[..i], source.first_lead(leads, calls[..i]))
+  } by {
+    if i < earlier.size {
+      prove calls[..i] == earlier[..i] and call == earlier[i]
+    } else {
+      part_goes_on(source, part, leads, earlier, calls[..i])
+    }
+  }
 }

@@ -19,8 +19,11 @@ proof fn word_asks_for_one_call(
   leads: [Lead],
   earlier: [PlacedCall],
 ) {
-  require composition.asks_for(word, a, leads, earlier),
-    composition.asks_for(word, b, leads, earlier)
+  spec first_lead = composition.first_lead(leads, earlier)
+
+  require composition.asks_for(word, a, leads, earlier, first_lead),
+    composition.asks_for(word, b, leads, earlier, first_lead)
+
   claim a == b
 
   if composition.calls.first_where(each => each.name == word.cut('@').0) is some(call) {
@@ -53,11 +56,12 @@ pub proof fn same_words_same_calls(
 // If no call answers the next word, then no other reading of the words before it would have helped.
 proof fn calling_is_stuck(composition: Composition, schedule: Schedule, words: [[u8]]) {
   spec done = schedule.calls.size
+  spec first_lead = composition.first_lead(schedule.order.leads, schedule.calls)
 
   require done < words.size, composition.spells_leads(schedule.order.leads)
   require composition.asks_for_all(words[..done], schedule.calls, schedule.order.leads)
   require every call: PlacedCall {
-    not composition.asks_for(words[done], call, schedule.order.leads, schedule.calls)
+    not composition.asks_for(words[done], call, schedule.order.leads, schedule.calls, first_lead)
   }
 
   claim not composition.can_call(words)
@@ -77,6 +81,30 @@ proof fn calling_is_stuck(composition: Composition, schedule: Schedule, words: [
   }
 }
 
+proof fn bad_word_is_the_first(composition: Composition, schedule: Schedule, bad: BadWord) {
+  spec all = composition.all_words()
+  spec leads = schedule.order.leads
+  spec done = schedule.calls.size
+  spec count = words_of(composition.calling).size
+  spec first_lead = composition.first_lead(leads, schedule.calls)
+
+  require bad.part < composition.part_count(),
+    bad.is_at(composition.calling, done - bad.part * count)
+  require done < all.size, composition.spells_leads(leads)
+  require composition.asks_for_all(all[..done], schedule.calls, leads)
+  require every call: PlacedCall {
+    not composition.asks_for(all[done], call, leads, schedule.calls, first_lead)
+  }
+
+  claim not composition.can_call(all) and composition.is_first_bad_word(bad.at)
+
+  calling_is_stuck(composition, schedule, all)
+  calling_is_stuck(composition, schedule, all[..done + 1])
+  index = count - words_of(composition.calling[bad.at..]).size
+  prove done == bad.part * count + index
+  prove composition.stops_after(bad.part * count + index)
+}
+
 // A composition never has two meanings.
 pub proof fn schedule_is_unique(composition: Composition, a: Schedule, b: Schedule) {
   require composition.describes(a), composition.describes(b)
@@ -85,7 +113,7 @@ pub proof fn schedule_is_unique(composition: Composition, a: Schedule, b: Schedu
   leads_are_unique(composition, a.order.leads, b.order.leads)
   same_words_same_calls(
     composition,
-    words_of(composition.calling),
+    composition.all_words(),
     a.calls,
     b.calls,
     a.order.leads,

@@ -2,22 +2,27 @@
 
 part of proved
 
-// A call that was asked for by its position can be asked for by its lead.
+// A call that was asked for by its position, or in a part, can be asked for by its lead.
 proof fn leads_ask_for_the_same_calls(
   composition: Composition,
+  by_leads: Composition,
   schedule: Schedule,
-  words: [[u8]],
   calls: List<PlacedCall>,
 ) {
   spec leads = schedule.order.leads
+  spec words = words_of(by_leads.calling)
 
+  require by_leads == Composition { ..composition, calling: by_leads.calling, parts: none }
   require composition.describes(schedule), words.size == calls.size
   require calls == schedule.calls.map(call => PlacedCall { ..call, position: none })
   require every i, word in words {
     is_by_lead(word, calls[i].name.bytes, lead_of(leads, calls[i].start) + 1)
   }
 
-  claim composition.asks_for_all(words, calls, leads) and composition.can_call(words)
+  claim by_leads.all_words() == words
+  claim by_leads.asks_for_all(words, calls, leads) and by_leads.can_call(words)
+
+  same_definitions(composition, by_leads)
 }
 
 // They have the same calls and positions, and the same notation for each lead, however that's
@@ -30,11 +35,15 @@ spec fn are_written_alike(a: Composition, b: Composition) -> Bool {
     and every lead in 0..a.lead_count() { a.notation_of(lead) == b.notation_of(lead) }
 }
 
-proof fn same_meaning(a: Composition, b: Composition, words: [[u8]]) {
+proof fn same_definitions(a: Composition, b: Composition) {
   require are_written_alike(a, b)
   claim if a.has_sound_calls(a.calls.size) { b.has_sound_calls(b.calls.size) }
   claim if a.has_sound_positions(a.positions.size) { b.has_sound_positions(b.positions.size) }
   claim every leads: List<Lead> { a.spells_leads(leads) == b.spells_leads(leads) }
+}
+
+proof fn same_meaning(a: Composition, b: Composition, words: [[u8]]) {
+  require are_written_alike(a, b), a.calling == b.calling, a.parts == b.parts
   claim every leads: List<Lead> {
     every calls: List<PlacedCall> {
       a.asks_for_all(words, calls, leads) == b.asks_for_all(words, calls, leads)
@@ -42,6 +51,8 @@ proof fn same_meaning(a: Composition, b: Composition, words: [[u8]]) {
   }
 
   claim if a.can_call(words) { b.can_call(words) }
+
+  same_definitions(a, b)
 }
 
 // They differ at most in what the calls and their positions are named.
@@ -138,7 +149,7 @@ proof fn same_verdict(a: Schedule, b: Schedule) {
 // The calling of `b` asks for calls that are just where those of `a` fell.
 proof fn same_report(a: Composition, b: Composition, calls: [PlacedCall]) {
   require prove_composition(a) returns _, prove_composition(b) returns _, are_written_alike(a, b)
-  require b.asks_for_all(words_of(b.calling), calls, a.schedule().order.leads)
+  require b.asks_for_all(b.all_words(), calls, a.schedule().order.leads)
   require calls.size == a.schedule().calls.size,
     every i, call in a.schedule().calls {
       call.start == calls[i].start and call.changes == calls[i].changes
@@ -150,26 +161,19 @@ proof fn same_report(a: Composition, b: Composition, calls: [PlacedCall]) {
   schedule = a.schedule()
   other = b.schedule()
   leads_are_unique(a, schedule.order.leads, other.order.leads)
-  same_words_same_calls(
-    b,
-    words_of(b.calling),
-    calls,
-    other.calls,
-    schedule.order.leads,
-    calls.size,
-  )
+  same_words_same_calls(b, b.all_words(), calls, other.calls, schedule.order.leads, calls.size)
   same_rows(schedule, other)
   same_verdict(schedule, other)
 }
 
 proof fn same_calls(a: Composition, b: Composition) {
   require prove_composition(a) returns _, prove_composition(b) returns _
-  require are_written_alike(a, b), a.calling == b.calling
+  require are_written_alike(a, b), a.calling == b.calling, a.parts == b.parts
   claim prove_composition(a).calls == prove_composition(b).calls
 
   schedule = a.schedule()
   other = b.schedule()
-  words = words_of(a.calling)
+  words = a.all_words()
   same_meaning(a, b, words)
   leads_are_unique(a, schedule.order.leads, other.order.leads)
   same_words_same_calls(b, words, schedule.calls, other.calls, other.order.leads, words.size)
