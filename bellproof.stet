@@ -4,7 +4,7 @@
 must not panic
 
 import ./change { is_rounds }
-import ./composition { Composition, Refusal, positions_are_reached }
+import ./composition { Composition, Refusal, parts_are_apart, positions_are_reached, words_of }
 import ./counting { all_differ }
 import ./report { Report }
 import ./touch { are_ringable, follow, ring }
@@ -35,6 +35,14 @@ export fn prove_composition(composition: Composition) -> Report fails Refusal {
 
   claim if succeeds { are_ringable(result.rows, composition.bells) }
 
+  // No part loses or gains a call, and no two parts have calls in the same lead.
+  claim if succeeds {
+    spec count = words_of(composition.calling).size
+    result.calls.size == count * (composition.parts else 1) and every i in 1..result.calls.size {
+      if i % count == 0 { result.calls[i - 1].spot.lead < result.calls[i].spot.lead }
+    }
+  }
+
   claim if succeeds { result.is_explained(composition.schedule().order) }
 
   // Spliced gets its leads and its methods' counts, which add up to the changes that were rung.
@@ -64,5 +72,6 @@ export fn prove_composition(composition: Composition) -> Report fails Refusal {
   schedule = composition.schedule()
   report = Report(schedule)
   proof positions_are_reached(composition, schedule, report.rows)
+  proof parts_are_apart(composition, schedule, report.calls)
   report
 }

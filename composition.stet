@@ -12,8 +12,11 @@ import ./change { Change, Stage, all_fit, max_bells }
 import ./notation { spelling_is_unique }
 import ./tracing { bell_at, call_is_rung, is_row, origin_of }
 import ./notation_spec { points_to_fault, makes_sense, rung_words, spells }
-import ./order { KnownMethod, Lead, Order, changes_of, lead_of, offset_in_lead }
+import ./order {
+  KnownMethod, Lead, Order, changes_of, lead_has_its_changes, lead_of, offset_in_lead,
+}
 import ./quoting { quote }
+import ./report { CallInTouch }
 import ./schedule { ChangeNumber, PlacedCall, Schedule }
 
 // One of the methods of a spliced composition.

@@ -73,3 +73,24 @@ pub proof fn one_word_is_that_method_alone(spliced: Composition, index: Size, al
     same_calls(spliced, alone)
   }
 }
+
+pub proof fn parts_of_an_empty_calling_change_nothing(in_parts: Composition, whole: Composition) {
+  require words_of(in_parts.calling).size == 0, in_parts.has_sound_parts()
+  require whole == Composition { ..in_parts, parts: none }
+
+  claim in_parts.is_sound() == whole.is_sound()
+  claim if prove_composition(in_parts) returns a and prove_composition(whole) returns b {
+    a.rows == b.rows and a.calls == b.calls and a.verdict == b.verdict
+  }
+
+  same_definitions(in_parts, whole)
+  same_definitions(whole, in_parts)
+  prove every leads: List<Lead> {
+    in_parts.asks_for_all(in_parts.all_words(), [], leads)
+      and whole.asks_for_all(whole.all_words(), [], leads)
+  }
+
+  if prove_composition(in_parts) returns _ and prove_composition(whole) returns _ {
+    same_report(in_parts, whole, [])
+  }
+}

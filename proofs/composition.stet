@@ -146,3 +146,36 @@ pub proof fn positions_are_reached(composition: Composition, schedule: Schedule,
     }
   }
 }
+
+proof fn part_begins_a_new_lead(composition: Composition, schedule: Schedule, i: Int) {
+  spec count = words_of(composition.calling).size
+  spec leads = schedule.order.leads
+  spec calls = schedule.calls
+
+  require composition.describes(schedule), 0 < i < calls.size, count > 0, i % count == 0
+
+  claim lead_of(leads, calls[i - 1].start) < lead_of(leads, calls[i].start)
+
+  prove (i / count) * count == i and (i - 1) / count == i / count - 1
+  before = composition.first_lead(leads, calls[..i - 1])
+  first = composition.first_lead(leads, calls[..i])
+  prove composition.is_in_part(lead_of(leads, calls[i - 1].start), before, leads)
+  prove composition.is_in_part(lead_of(leads, calls[i].start), first, leads)
+}
+
+pub proof fn parts_are_apart(composition: Composition, schedule: Schedule, calls: [CallInTouch]) {
+  spec count = words_of(composition.calling).size
+
+  require composition.describes(schedule), calls.size == schedule.calls.size
+  require every i, call in calls {
+    call.spot.row == schedule.calls[i].start + 1 and call.spot.is_in(schedule)
+  }
+
+  claim every i in 1..calls.size {
+    if i % count == 0 { calls[i - 1].spot.lead < calls[i].spot.lead }
+  } by {
+    if i % count == 0 { part_begins_a_new_lead(composition, schedule, i) }
+    lead_has_its_changes(schedule.order, calls[i - 1].spot.lead - 1, calls[i - 1].spot.change - 1)
+    lead_has_its_changes(schedule.order, calls[i].spot.lead - 1, calls[i].spot.change - 1)
+  }
+}
