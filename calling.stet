@@ -201,7 +201,6 @@ pub fn add_calls(edit schedule: Schedule, calling: [u8], parts: PartCount?, voca
   for index in 0..(parts else 1) {
     invariant schedule.calls.size == index * words.size and schedule.calls.size <= all.size
     invariant source.asks_for_all(all[..schedule.calls.size], schedule.calls, schedule.order.leads)
-    invariant is_row(row, schedule, schedule.end_of_calls())
 
     // Without parts, the calling may go through the order any number of times.
     part = if parts is none { Part { index, first_lead: 0 } } else { Part(index, schedule) }
@@ -430,11 +429,8 @@ fn start_at_position(
   order = schedule.order
   end = schedule.end_of_calls()
   first = max(order.find(end).0, part.first_lead)
-  prove every start in end..start_of(leads, first) { lead_of(leads, start) < part.first_lead } by {
-    lead_has_begun(order, part.first_lead, start)
-  }
-
   origin = call.origins[position.place - 1]
+  prove every start in end..start_of(leads, first) { lead_of(leads, start) < part.first_lead }
 
   // After as many times through the order as there are bells, a bell has been in every place that
   // it ever will. The first lead is extra, since its chance may have gone by.

@@ -66,7 +66,6 @@ pub proof fn one_word_is_that_method_alone(spliced: Composition, index: Size, al
     a.rows == b.rows and a.calls == b.calls and a.verdict == b.verdict
   }
 
-  same_definitions(spliced, alone)
   same_meaning(spliced, alone, alone.all_words())
   if prove_composition(spliced) returns _ and prove_composition(alone) returns _ {
     same_report(spliced, alone, spliced.schedule().calls)
@@ -84,13 +83,4 @@ pub proof fn parts_of_an_empty_calling_change_nothing(in_parts: Composition, who
   }
 
   same_definitions(in_parts, whole)
-  same_definitions(whole, in_parts)
-  prove every leads: List<Lead> {
-    in_parts.asks_for_all(in_parts.all_words(), [], leads)
-      and whole.asks_for_all(whole.all_words(), [], leads)
-  }
-
-  if prove_composition(in_parts) returns _ and prove_composition(whole) returns _ {
-    same_report(in_parts, whole, [])
-  }
 }

@@ -152,7 +152,6 @@ proof fn part_goes_on(
   claim source.first_lead(leads, calls) == part.first_lead
 
   each_part_has_the_words(words, source.part_count(), part.index, done)
-  prove calls.size / words.size == part.index and earlier.size / words.size == part.index
 }
 
 // What the words ask for in one part is what the whole calling asks for there.
@@ -177,15 +176,9 @@ proof fn part_is_called(
       and source.first_lead(leads, calls) == part.first_lead
   }
 
-  prove calls.size <= all.size
-  if done < words.size { part_goes_on(source, part, leads, earlier, calls) }
   prove every i, call in calls {
     source.asks_for(all[i], call, leads, calls[..i], source.first_lead(leads, calls[..i]))
   } by {
-    if i < earlier.size {
-      prove calls[..i] == earlier[..i] and call == earlier[i]
-    } else {
-      part_goes_on(source, part, leads, earlier, calls[..i])
-    }
+    if i >= earlier.size { part_goes_on(source, part, leads, earlier, calls[..i]) }
   }
 }

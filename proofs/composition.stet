@@ -99,9 +99,7 @@ proof fn bad_word_is_the_first(composition: Composition, schedule: Schedule, bad
   claim not composition.can_call(all) and composition.is_first_bad_word(bad.at)
 
   calling_is_stuck(composition, schedule, all)
-  calling_is_stuck(composition, schedule, all[..done + 1])
   index = count - words_of(composition.calling[bad.at..]).size
-  prove done == bad.part * count + index
   prove composition.stops_after(bad.part * count + index)
 }
 
@@ -155,12 +153,6 @@ proof fn part_begins_a_new_lead(composition: Composition, schedule: Schedule, i:
   require composition.describes(schedule), 0 < i < calls.size, count > 0, i % count == 0
 
   claim lead_of(leads, calls[i - 1].start) < lead_of(leads, calls[i].start)
-
-  prove (i / count) * count == i and (i - 1) / count == i / count - 1
-  before = composition.first_lead(leads, calls[..i - 1])
-  first = composition.first_lead(leads, calls[..i])
-  prove composition.is_in_part(lead_of(leads, calls[i - 1].start), before, leads)
-  prove composition.is_in_part(lead_of(leads, calls[i].start), first, leads)
 }
 
 pub proof fn parts_are_apart(composition: Composition, schedule: Schedule, calls: [CallInTouch]) {

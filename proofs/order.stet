@@ -50,10 +50,6 @@ pub proof fn lead_has_begun(order: Order, lead: Int, number: Int) {
   require lead >= 0, number >= 0
 
   claim (lead_of(leads, number) >= lead) == (number >= start_of(leads, lead))
-
-  change_is_in_its_lead(order, number)
-  found = lead_of(leads, number)
-  leads_come_in_turn(order, min(lead, found), max(lead, found))
 }
 
 pub proof fn lead_has_its_numbers(order: Order, lead: Int) {

@@ -51,8 +51,6 @@ proof fn same_meaning(a: Composition, b: Composition, words: [[u8]]) {
   }
 
   claim if a.can_call(words) { b.can_call(words) }
-
-  same_definitions(a, b)
 }
 
 // They differ at most in what the calls and their positions are named.
