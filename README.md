@@ -31,6 +31,12 @@ For spliced, leave the method empty. The name of each lead's method is printed b
     Passes: it comes round after 32 changes, at change 12 of lead 3, in Plain, with no row repeated.
     Spliced: 24 Plain, 8 Little; 2 changes of method.
 
+With `--parts`, the calling is one part's. This is Middleton's peal of Cambridge Surprise Major:
+
+    $ dist/conduct 8 x38x14x1258x36x14x58x16x78,12 'bob@M bob@M bob@W bob@W bob@H bob@H bob@H' --parts 5 \
+        --call bob 14 --position M 8 6 --position W 8 7 --position H 8 8 | tail -1
+    Passes: it comes round after 5600 changes, at change 32 of lead 175, with no row repeated.
+
 It exits with 0 for a pass, 1 for a failure, 2 for a refusal and 3 for anything else.
 
 ## Call it from C
@@ -78,6 +84,10 @@ order once for each bell. Telling a loop from a repeat goes through it once, and
 methods once for each way that they line up. An order of a million leads, each of a million changes,
 took under 2 seconds for either.
 
+A calling in parts costs what it would if it were written out, so a short text can ask for a lot. Ten
+thousand calls in 1000 parts took about 9 seconds. So can a long order: 1000 parts of a million leads,
+each with a position in its last lead, took under 4 seconds.
+
 ## Writing a composition
 
 **The method** is one lead in place notation, on 2 to 33 bells. Leave out a cover bell.
@@ -103,12 +113,23 @@ can't fall in a lead that lacks its `starts_at` or, if it has none, is shorter t
 
 **The calling** lists the calls in order, with spaces between. If it's empty, that's the plain course.
 
-- `bob@4` is a bob that begins in lead 4. Leads count from 1, at the start of the touch.
+- `bob@4` is a bob that begins in lead 4. Leads count from 1, at the start of the touch or part.
 - `bob@H` is a bob at the next chance where it leaves a certain bell in a certain place. The letters
   differ from stage to stage, so you define each position. In Major, H is bell 8 in place 8.
 
 The two may be mixed in any order, as in `bob@1 bob@H bob@6 bob@H`. A position's next chance is the
 first one after the previous call, however that call was placed.
+
+**Parts**, if given, are from 1 to 1000. The calling is then one part's, and is called that many times.
+From C, set `.parts = {true, 5}`.
+
+- With a single method, or an order of one word, a part ends with the lead in which its last call
+  begins. With a longer order, a part is once through it.
+- A lead's number counts from the start of its own part. A position is the first chance in its own
+  part that comes after the previous call, so it may fall in a different lead of each.
+- A call has to begin in its own part. It may run on into the next, but calls still can't overlap.
+- A refusal in the calling names the part, as in `In the calling, in part 2, at "bob@W":`.
+- The report lists the calls of every part, and its leads count from the start of the touch.
 
 After the last call, the method or the order goes on. The rows stop as soon as rounds or any other row
 comes up again, even partway through a lead or a call. A call counts as made, and a lead as begun, once
@@ -131,14 +152,14 @@ The claims are in bellproof.stet, touch.stet and proved.stet. They take the mean
 from notation_spec.stet, order_spec.stet and composition_spec.stet, which share no code with the
 readers.
 
-For every composition, spliced or not:
+For every composition, spliced or not, and in parts or not:
 
 - It's refused just when it breaks a rule of writing that's given above or in NOTES.md. So a sound
-  one is never refused, and a position only is if no number of plain leads would bring it up, or
-  it's too far off to count.
-- A refusal names the first part that's at fault. In a calling, `at` is the first word that can't be
-  called, and in an order, the first that names no method. In notation, it's a symbol, a change or an
-  empty section that really is wrong.
+  one is never refused, and a position only is if no number of plain leads would bring it up in its own
+  part, or it's too far off to count.
+- A refusal names the first input that's at fault. In a calling, `at` is the first word that can't be
+  called, going part by part, and in an order, the first that names no method. In notation, it's a
+  symbol, a change or an empty section that really is wrong.
 
 For every one that isn't refused:
 
@@ -147,7 +168,10 @@ For every one that isn't refused:
   never has two meanings.
 - Each call falls in the lead that's named, or at the first chance where it leaves the position's
   bell in its place. That's so however leads and positions are mixed, and however far off they are.
-- Replacing each position by the lead where it fell gives the same rows and verdict.
+- Each part has one call for each word, which begins in that part. No two parts have calls in the same
+  lead. With an empty calling, the parts don't change the rows or the verdict.
+- Writing out every call by the lead where it fell, with no positions or parts, gives the same rows
+  and verdict.
 - An order of one word gives the same rows, calls and verdict as that method alone.
 - If it passes, its rows start and end in rounds, and no other row is repeated.
 - It passes whenever rounds comes up before any other repeat, with every call made and every lead of
@@ -171,13 +195,15 @@ one takes.
 
 ## What's only tested
 
-- The words of a refusal, including how it quotes a stray byte, and that it gives the first fault when
-  one piece of notation has several.
+- The words of a refusal, including the part that it names and how it quotes a stray byte, and that
+  it gives the first fault when one piece of notation has several.
+- That a composition with no parts is answered in the words that it always was.
 - The lead, change and method that a pass gives after its length.
 - That an explanation says nothing more than is given above.
-- That time and memory keep in step with the text.
+- That time and memory keep in step with the text, with any parts written out.
 - The C interface, calls from several threads, and the C caller.
 
 The tests also check the proofs' idea of ringing against well-known methods, extents and a peal, and
 against a slow ringer. That's compared with the whole report on generated compositions of 2 to 33
-bells, with up to four methods, twelve kinds of call and dozens of calls, in each style of notation.
+bells, with up to four methods, twelve kinds of call, dozens of calls and five parts, in each style of
+notation.
