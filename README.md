@@ -154,9 +154,9 @@ readers.
 
 For every composition, spliced or not, and in parts or not:
 
-- It's refused just when it breaks a rule of writing that's given above or in NOTES.md. So a sound
-  one is never refused, and a position only is if no number of plain leads would bring it up in its own
-  part, or it's too far off to count.
+- It's refused just when it breaks a rule of writing that's given above or in NOTES.md, and never for
+  being false. A call at a position is refused only if plain leads would never bring that position up
+  in its own part, or it's too far off to count.
 - A refusal names the first input that's at fault. In a calling, `at` is the first word that can't be
   called, going part by part, and in an order, the first that names no method. In notation, it's a
   symbol, a change or an empty section that really is wrong.
@@ -166,32 +166,34 @@ For every one that isn't refused:
 - The rows are the ones that were written: each lead in its own method, except where a call's changes
   replace it. That covers every symbol, implied places and mirroring, on 2 to 33 bells. What's written
   never has two meanings.
-- Each call falls in the lead that's named, or at the first chance where it leaves the position's
+- Each call falls in the lead that's named, or at the first chance where it would leave the position's
   bell in its place. That's so however leads and positions are mixed, and however far off they are.
-- Each part has one call for each word, which begins in that part. No two parts have calls in the same
-  lead. With an empty calling, the parts don't change the rows or the verdict.
+- Every part gets the whole calling, and each call begins in its own part. No two parts have calls in
+  the same lead. With an empty calling, the parts don't change the rows or the verdict.
 - Writing out every call by the lead where it fell, with no positions or parts, gives the same rows
   and verdict.
 - An order of one word gives the same rows, calls and verdict as that method alone.
 - If it passes, its rows start and end in rounds, and no other row is repeated.
-- It passes whenever rounds comes up before any other repeat, with every call made and every lead of
-  the order begun, anywhere in a lead. Otherwise it doesn't.
+- It passes just when rounds comes up before any other repeat, even partway through a lead, with every
+  call begun, and every lead of the order begun at least once. So a pass doesn't mean that the last
+  call was finished, or that every part was rung in full.
 - Every bell sounds once in each row, and never moves more than one place at a time.
 - A failure points to the two appearances of the first row to repeat, or to the early rounds, with
   the right lead, change and calls before.
-- Its explanation gives those too, with the kind of failure, the repeated row, any method's name and
-  every call before each appearance. After early rounds, it lists just the calls and the leads of the
-  order that are left. A pass gives its length, and for spliced, ends with the counts.
+- A failure's explanation says all that in words, with the kind of failure, any repeated row and any
+  method's name. After early rounds, it lists just the calls that are left, and the leads of the order
+  that were never begun.
+- A pass's explanation gives its length, and for spliced, ends with the methods' counts.
 - A repeat is `never_comes_round` just when no call is left and the rows between would go on forever.
   The band would then never reach rounds, however long it rang.
-- Spliced gets just the leads that were begun, each with its method and first row, and the right number
-  of changes of method. The methods' counts are right, and add up to the changes rung.
+- For spliced, the report has just the leads that were begun, each with its method and first row, and
+  the right number of changes of method. The methods' counts are right, and add up to the changes rung.
 
 Whatever bytes the texts hold, proving a composition comes to an end and never panics. It gives a
 report, or a refusal whose explanation isn't empty.
 
-The proofs stop at the C boundary, and say nothing of a call that runs out of memory, or of how long
-one takes.
+The proofs stop at the C boundary. They assume that memory lasts, and say nothing of how long the
+library takes.
 
 ## What's only tested
 
