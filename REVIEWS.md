@@ -36,3 +36,46 @@ on 6 bells, `Plain` is `x16x16x16,12`, `Little` is `x16x14,12`, `bob` is `14` an
 5. **A short text can take gigabytes,** unless the simulator sets `heap.limit`, which neither `conduct`
    nor README.md's example does. 40 KB of calling (10,000 calls) in 1000 parts took 6 s and 3 GB, for
    a touch of 180 changes. No real composition comes near that.
+
+## 2027-01-07, of 9534567 (a second look at the same code)
+
+**No bug found.** This looked where the review above didn't, again through C and a release build.
+
+- Older versions. 100,000 random compositions got the same answer, word for word, as they did before
+  parts (d43e291), and another 100,000 as they did before spliced (1c38085).
+- The simulator's memory. 100,000 compositions were given from read-only memory, with a forbidden page
+  just before or after each text, and with a `capacity` that wasn't 0. The input was taken away before
+  the result was read. No answer changed, and dropping the results left nothing allocated.
+- Each allocation failing in turn, for 1000 compositions. Every call stopped cleanly, with no leak.
+- Eight threads sharing the same compositions, on 32 KB stacks, while some calls ran out of memory.
+  All the answers agreed with one thread's. Helgrind found no race in a smaller run.
+- README.md's example as C99, C11 and C++, with `-flto`, linked statically, and inside a shared object.
+- Every calling of 120 changes of Plain Bob, Grandsire and Stedman Doubles, 1.6 million in all. The 4,
+  10 and 15 that passed at that length were just those that a separate ringer found. Also touches of
+  Triples, and plain courses of Caters and Cinques.
+- Time for 362,880 rows with the moving bells at the front, middle or back of 33, for 200,000 names
+  that are nearly alike, and for a million commas, gaps or zeros. The slowest took 2 s, for 77 MB.
+
+### For the owner to decide
+These are besides the five above, and none breaks SPEC.md, README.md or NOTES.md.
+
+6. **A part of a single method loses any plain leads at its end.** In Plain Bob Minor, a bob and three
+   plain leads, three times over, is false: `bob@1 bob@5 bob@9` never comes round. Written as `bob@1`
+   in 3 parts, it passes, as a different touch of 36 changes. In the same way, the true 120 of Plain Bob
+   Doubles `bob@1 bob@5 bob@9` (`5.1.5.1.5,125`, with `bob` as `145`) fails as `bob@1` in 3 parts. The
+   ticket asks for this. Ending the part with a call that changes nothing works, as in `bob@1 plain@4`
+   with `plain` as `125`, but README.md doesn't say so. Should a part be able to give its length?
+7. **README.md's example crashes if its heap is used for a second composition.** After
+   `bellproof_free_heap`, the next `bellproof_TRY` with that heap gives `bellproof_HEAP_LOST`.
+   `bellproof_stopped()` is then NULL, so the example's `puts` is a segmentation fault. A simulator that
+   keeps one heap, to set its `limit` once, would meet this. Zeroing the heap before each call works.
+   It's how Stet's heaps behave, but README.md doesn't warn of it.
+8. **Notation for fewer bells passes without a word.** Cambridge Minor, `x36x14x12x36x14x56,12`, given
+   on 8 bells, passes after 120 changes, with 7 and 8 dodging behind throughout. So does a space for the
+   comma: on 6 bells, `x16x16x16 12` passes after 28 changes, as a lead of seven. Both can be rung as
+   they're written, so only the rows and the length show the slip.
+9. **A report prints a name's control characters as they are,** though a refusal writes them as
+   `<U+001B>`. A call whose name has an escape sequence in it sends that to the terminal.
+10. **`conduct` crashes on about 18,000 options.** With an 8 MB stack, 15,000 `--method` options worked,
+    and 18,000 gave a segmentation fault. The library itself took 200,000 methods, and no real
+    composition comes near either number.
