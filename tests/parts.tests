@@ -205,3 +205,66 @@ test "an order of one word has the parts of that method alone" {
 test "an order that names one method twice has parts of two leads" {
   expect leads(prove_composition(spliced("Plain Plain", "bob@1", 3))) == [1, 3, 5]
 }
+
+test "spliced comes round too soon if leads of its last part are left, though every call is made" {
+  report = prove_composition(spliced("Plain Little Plain Little", "bob@1 bob@2", 2))
+  expect report.verdict is :rounds_too_soon(_)
+  expect report.explanation == """
+    Fails: it comes round too soon.
+    Rounds is at row 60 (change 8 of lead 6, in Little), after bob in lead 1, bob in lead 2, bob in lead 5, bob in lead 6.
+    Still to be rung: Plain in lead 7, Little in lead 8.
+    """
+}
+
+test "early rounds lists the leads left in its own part, and then the later parts by number" {
+  report = prove_composition(spliced("Plain Little Plain Little", "bob@1 bob@2", 3))
+  expect report.verdict is :rounds_too_soon(_)
+  expect report.explanation == """
+    Fails: it comes round too soon.
+    Rounds is at row 60 (change 8 of lead 6, in Little), after bob in lead 1, bob in lead 2, bob in lead 5, bob in lead 6.
+    Still to be called: bob in lead 9, bob in lead 10.
+    Still to be rung: Plain in lead 7, Little in lead 8, part 3.
+    """
+}
+
+test "rounds at the first part end is too soon, even with an empty calling" {
+  (parts, left) =
+    each((2, "part 2"), (3, "parts 2 to 3"), (7, "parts 2 to 7"), (1000, "parts 2 to 1000"))
+  report = prove_composition(spliced("Plain Plain Little", "", parts))
+  expect report.verdict is :rounds_too_soon(_)
+  expect report.explanation == """
+    Fails: it comes round too soon.
+    Rounds is at row 32 (change 8 of lead 3, in Little), with no calls before it.
+    Still to be rung: {left}.
+    """
+
+  expect passes_after(prove_composition(spliced("Plain Plain Little", "", 1)), 32)
+  expect passes_after(prove_composition(spliced("Plain Plain Little", "", none)), 32)
+}
+
+test "rounds may come after the last part, but not before its last lead" {
+  one_part = prove_composition(spliced("Plain Little", "", 1))
+  expect passes_after(one_part, 32) and one_part.explanation.contains("of lead 3,")
+
+  two_parts = prove_composition(spliced("Plain Little", "", 2))
+  expect two_parts.verdict is :rounds_too_soon(spot) and spot.row == 32
+  expect two_parts.explanation.lines().last() == "Still to be rung: Little in lead 4."
+}
+
+test "rounds may come partway through the last lead of the last part" {
+  report = prove_composition(Composition {
+    bells: 5,
+    methods: [Method { name: "Grandsire", notation: "3,1.5.1.5.1" }],
+    order: "Grandsire Grandsire Grandsire",
+    calls: [Call { name: "single", notation: "3.123" }],
+    calling: "single@2",
+    parts: 2,
+  })
+
+  expect passes_after(report, 59) and report.explanation.contains("at change 9 of lead 6,")
+}
+
+test "a single method, or an order of one word, has no leads of its parts to wait for" {
+  expect passes_after(prove_composition(spliced("Plain", "bob@W", 3)), 180)
+  expect passes_after(prove_composition(each(spliced("Plain", "", 7), plain_bob("", 7))), 60)
+}
