@@ -43,6 +43,12 @@ export fn prove_composition(composition: Composition) -> Report fails Refusal {
     }
   }
 
+  // A band that's told that its spliced works has begun every lead of every part.
+  claim if succeeds and result.verdict is :passes and words_of(composition.order).size > 1 {
+    result.splicing is some(splicing)
+      and splicing.leads.size >= words_of(composition.order).size * (composition.parts else 1)
+  }
+
   claim if succeeds { result.is_explained(composition.schedule().order) }
 
   // Spliced gets its leads and its methods' counts, which add up to the changes that were rung.

@@ -5,7 +5,7 @@ part proofs/proved
 
 import ./bellproof { prove_composition }
 import ./change { is_rounds }
-import ./composition { Composition, is_number, leads_are_unique, same_words_same_calls, words_of }
+import ./composition { Composition, is_number, leads_are_unique, repeated, same_words_same_calls, words_of }
 import ./order { Lead, lead_has_its_changes, lead_of }
 import ./report { CallInTouch }
 import ./schedule { PlacedCall, Schedule }
@@ -24,11 +24,22 @@ spec fn is_by_lead(word: [u8], name: [u8], lead: Int) -> Bool {
   written == name and is_number(target) and parsed_int(target) == lead
 }
 
-// The new calling has every part's calls, written out.
-pub proof fn leads_can_replace_positions(composition: Composition, calling: List<u8>) {
-  spec by_leads = Composition { ..composition, calling, parts: none }
+// An order of two or more words is written out once for each part, and any other is left as it is.
+spec fn writes_out_order(order: [u8], composition: Composition) -> Bool {
+  words = words_of(composition.order)
+  words_of(order) == if words.size > 1 { repeated(words, composition.parts else 1) } else { words }
+}
+
+// The new calling has every part's calls, and the new order every part's leads.
+pub proof fn leads_can_replace_positions(
+  composition: Composition,
+  calling: List<u8>,
+  order: List<u8>,
+) {
+  spec by_leads = Composition { ..composition, calling, order, parts: none }
 
   require prove_composition(composition) returns report and gives_by_leads(calling, report.calls)
+  require writes_out_order(order, composition)
 
   // A sound composition is never refused, so it returns a report if memory lasts.
   claim by_leads.is_sound()

@@ -34,6 +34,7 @@ pub type Band {
   rows: List<Text>,
   spots: List<(Int, Int)> = [(1, 1)],
   calls: List<Called> = [],
+  parts: Int = 1,
 }
 
 pub fn Band.new(bells: Int, take methods: List<Named>, take order: List<Size>) -> Band {
@@ -128,6 +129,7 @@ fn Band.call_in(edit self, kind: Kind, lead: Int) -> Bool {
 // Calls the words once for each part. If one can't be called, returns its part, from 1, and its
 // index.
 pub fn Band.call_in_parts(edit self, words: [Word], parts: Int) -> (Int, Size)? {
+  @parts = parts
   var leads_before = 0
   for part in 1..=parts {
     var last_lead = leads_before
@@ -188,14 +190,25 @@ fn Band.counts_line(self, last: Size) -> Text {
   "\nSpliced: {counts}; {splicing.changes_of_method} changes of method."
 }
 
-// Lists the leads of the order whose first change hasn't been rung by this row.
+// Lists the leads whose first change hasn't been rung by this row. A part that has only those is
+// given by its number.
 fn Band.list_leads_after(self, row: Size) -> Text {
-  var leads = List<Text>()
-  for lead in 1..=@order.size {
-    if not @spots[..row].has((lead, 1)) { leads.push("{@method_in(lead).name} in lead {lead}") }
+  if @order.size == 1 { return "" }
+
+  var left = List<Text>(), unrung_parts = List<Int>()
+  for part in 1..=@parts {
+    leads = List.filled_by(@order.size, i => (part - 1) * @order.size + i + 1)
+    unrung = leads.filter(lead => not @spots[..row].has((lead, 1)))
+    if unrung == leads {
+      unrung_parts.push(part)
+    } else {
+      for lead in unrung { left.push("{@method_in(lead).name} in lead {lead}") }
+    }
   }
 
-  leads.join(", ")
+  if unrung_parts.size == 1 { left.push("part {unrung_parts[0]}") }
+  if unrung_parts.size > 1 { left.push("parts {unrung_parts[0]} to {@parts}") }
+  left.join(", ")
 }
 
 // Lists the calls that begin from one change up to another.
@@ -268,9 +281,12 @@ pub fn Band.expect_report(edit self, composition: Composition) -> Verdict {
   expect report.splicing == if @is_spliced() { @sum_up(last) } else { none }
   if report.verdict is :never_comes_round(_) { expect not @rows[1..].has(@rows[0]) }
 
-  // It makes no difference if every call is written out by the lead where it fell, with no parts.
+  // It makes no difference if it's written out with no parts: every call by the lead where it fell,
+  // and an order of two or more words once for each part.
   calling = report.calls.map(call => "{call.name}@{call.spot.lead}").join(" ")
-  by_leads = prove_composition(Composition { ..composition, calling: calling.bytes, parts: none })
+  order = List.filled(if @order.size > 1 { @parts } else { 1 }, composition.order).join(" ")
+  by_leads =
+    prove_composition(Composition { ..composition, calling: calling.bytes, order, parts: none })
   expect by_leads.rows == report.rows and by_leads.verdict == report.verdict
 
   // Nor does it if a single method is the one word of an order.
