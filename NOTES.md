@@ -1,15 +1,13 @@
 # Notes
 
 ## Open questions
-- **How long is a part, if the order is one word?** The ticket on parts says that in spliced it's once
-  through the order, which would be one lead. That would refuse `bob@W` in 3 parts with the order
-  `Plain`, though it passes with Plain as the single method, and so break rule 11. The rule is kept:
-  such a part ends with the lead in which its last call begins, as with a single method.
+None.
 
 ## Rules that must always hold
 1. A composition that passes starts and ends in rounds, and repeats no other row.
-2. A composition that comes round with all its calls made, every lead of its order begun, and no row
-   repeated, passes, even if rounds arrives partway through a lead.
+2. A composition that comes round with all its calls made and no row repeated passes, even if rounds
+   arrives partway through a lead. But where the order has two or more words, every lead of every
+   part has to be begun first, even with an empty calling. Otherwise it's `rounds_too_soon`.
 3. The rows are the ones that the band would ring: each lead in its own method, except where a call
    replaces its changes.
 4. Every bell sounds once in every row, and never moves more than one place at a time.
@@ -26,13 +24,16 @@
 10. In spliced, the methods' counts are right, and add up to the changes rung.
 11. An order of one word gives the same rows, calls and verdict as that method alone, in parts or not.
 12. A composition in parts that isn't refused gives the same rows and verdict as one without parts
-    that has all those calls written out by the leads where they fell.
+    that has all its calls written out by the leads where they fell, and any order of two or more
+    words written out once for each part.
 13. A composition that gives no parts gets the answer that it got before there were parts, word for word.
 
 ## Other rules
 - After the last call, the method or the order goes on. A composition has no stated length.
 - Rounds with calls still to be made fails. If leads of the order are left too, the explanation lists
   the calls first.
+- "Still to be rung:" lists the leads left in the part where it came round, and then any later parts
+  by number alone, as "part 3" or "parts 2 to 7". Two parts are "parts 2 to 3".
 - The rows stop at the first repeat, so only the first fault is shown.
 - No row may be rung twice, however few the bells. So each extent of a peal of Minor is proved by itself.
 - A call is made once its first change is rung, even if that's the same as the method's. So a touch
@@ -54,7 +55,7 @@
 - A call that's numbered into a lead that it doesn't fit is refused. A position passes over that lead.
 - A lead is begun once its first change is rung, even if that's a call's. A call's changes count to
   the leads that they fall in.
-- Only rounds has to wait for every lead of the order. A touch can be `never_comes_round` with some
+- Only rounds has to wait for every lead of every part. A touch can be `never_comes_round` with some
   not yet begun, if they'd keep it in the same loop.
 - Calls can't overlap. Several may fall in one lead, and one with `starts_at` may run into the next,
   whatever its method.
@@ -71,6 +72,7 @@
 - A refusal in the calling is for the first word that can't be called, going part by part. `at` is
   that word's start in the calling as it's written. Any lead that it names is numbered as written too.
 - Every part has to be callable, even one that falls after the touch has stopped.
-- Rounds needn't wait for the end of the last part, once its calls are made and every lead of the
-  order has been begun in some part.
+- An order of one word has a single method's parts, which end with the lead in which their last call
+  begins. Rounds only waits for their calls, so with an empty calling they change nothing.
+- With a longer order, rounds may come partway through the last lead of the last part, or after it.
 - A call with 2^56 or more changes before it is refused as too far off to count.

@@ -124,7 +124,8 @@ first one after the previous call, however that call was placed.
 From C, set `.parts = {true, 5}`.
 
 - With a single method, or an order of one word, a part ends with the lead in which its last call
-  begins. With a longer order, a part is once through it.
+  begins. With a longer order, a part is once through it, and every lead of every part has to be
+  begun before rounds, even if the calling is empty.
 - A lead's number counts from the start of its own part. A position is the first chance in its own
   part that comes after the previous call, so it may fall in a different lead of each.
 - A call has to begin in its own part. It may run on into the next, but calls still can't overlap.
@@ -137,10 +138,10 @@ its first change is rung.
 
 | Verdict | Means | Points to |
 |-|-|-|
-| `passes` | It came round with every call made, every lead of the order begun, and no other row repeated | |
+| `passes` | It came round with every call made, every lead of the order begun in every part, and no other row repeated | |
 | `repeats` | A row came up twice | Both appearances, and the calls before each |
 | `never_comes_round` | The same, and with no calls left, the rows between would go on forever | The same |
-| `rounds_too_soon` | It came round with calls still to be made, or leads of the order not yet begun | That row, the calls before and after, and those leads |
+| `rounds_too_soon` | It came round with calls still to be made, or leads of the order not yet begun in some part | That row, the calls before and after, the leads left in its part, and any later parts |
 
 For spliced, whatever the verdict, the report's `splicing` has each lead that was begun with its first
 row, the changes rung in each method, and the changes of method. It gives a method as an index into
@@ -169,20 +170,21 @@ For every one that isn't refused:
 - Each call falls in the lead that's named, or at the first chance where it would leave the position's
   bell in its place. That's so however leads and positions are mixed, and however far off they are.
 - Every part gets the whole calling, and each call begins in its own part. No two parts have calls in
-  the same lead. With an empty calling, the parts don't change the rows or the verdict.
-- Writing out every call by the lead where it fell, with no positions or parts, gives the same rows
-  and verdict.
+  the same lead. With an empty calling, the parts don't change the rows. Nor do they change the
+  verdict, unless there are two or more of them and the order has two or more words.
+- Writing it out with no positions or parts gives the same rows and verdict. That's every call by the
+  lead where it fell, and any order of two or more words once for each part.
 - An order of one word gives the same rows, calls and verdict as that method alone.
 - If it passes, its rows start and end in rounds, and no other row is repeated.
 - It passes just when rounds comes up before any other repeat, even partway through a lead, with every
-  call begun, and every lead of the order begun at least once. So a pass doesn't mean that the last
-  call was finished, or that every part was rung in full.
+  call begun and, if the order has two or more words, every lead of every part begun. So a pass
+  doesn't mean that the last call or the last lead was finished.
 - Every bell sounds once in each row, and never moves more than one place at a time.
 - A failure points to the two appearances of the first row to repeat, or to the early rounds, with
   the right lead, change and calls before.
 - A failure's explanation says all that in words, with the kind of failure, any repeated row and any
-  method's name. After early rounds, it lists just the calls that are left, and the leads of the order
-  that were never begun.
+  method's name. After early rounds, it lists just the calls that are left, the leads of that part of
+  the order that were never begun, and the later parts of the order.
 - A pass's explanation gives its length, and for spliced, ends with the methods' counts.
 - A repeat is `never_comes_round` just when no call is left and the rows between would go on forever.
   The band would then never reach rounds, however long it rang.

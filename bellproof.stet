@@ -6,6 +6,7 @@ must not panic
 import ./change { is_rounds }
 import ./composition { Composition, Refusal, parts_are_apart, positions_are_reached, words_of }
 import ./counting { all_differ }
+import ./order { lead_has_begun }
 import ./report { Report }
 import ./touch { are_ringable, follow, ring }
 
@@ -49,7 +50,7 @@ export fn prove_composition(composition: Composition) -> Report fails Refusal {
       and splicing.leads.size >= words_of(composition.order).size * (composition.parts else 1)
   }
 
-  claim if succeeds { result.is_explained(composition.schedule().order) }
+  claim if succeeds { result.is_explained(composition.schedule()) }
 
   // Spliced gets its leads and its methods' counts, which add up to the changes that were rung.
   claim if succeeds {
@@ -79,5 +80,6 @@ export fn prove_composition(composition: Composition) -> Report fails Refusal {
   report = Report(schedule)
   proof positions_are_reached(composition, schedule, report.rows)
   proof parts_are_apart(composition, schedule, report.calls)
+  proof lead_has_begun(schedule.order, schedule.leads_due() - 1, report.rows.size - 2)
   report
 }

@@ -15,7 +15,7 @@ import ./order {
   size_of, start_of,
 }
 import ./quoting { quote }
-import ./schedule { ChangeNumber, PlacedCall, Schedule }
+import ./schedule { ChangeNumber, PartCount, PlacedCall, Schedule, max_parts }
 import ./tracing {
   bell_at, call_is_rung, is_row, origin_is_a_place, origin_of, plain_changes, plain_origin,
 }
@@ -115,10 +115,6 @@ pub spec fn BadWord.is_at(self, calling: [u8], index: Int) -> Bool {
     and 0 <= index < words_of(calling).size
     and words_of(calling[@at..]) == words_of(calling)[index..]
 }
-
-pub const max_parts = 1000
-
-pub type PartCount = Int where 1 <= it <= max_parts
 
 // One time through the calling. Its index and its first lead count from 0.
 type Part {

@@ -5,8 +5,8 @@ part composition_spec, proofs/composition
 import unicode
 
 import ./calling {
-  BadWord, KnownCall, Mistake, PartCount, Position, Vocabulary, add_calls, check_name, max_parts,
-  spaces, spaces_are_skipped,
+  BadWord, KnownCall, Mistake, Position, Vocabulary, add_calls, check_name, spaces,
+  spaces_are_skipped,
 }
 import ./change { Change, Stage, all_fit, max_bells }
 import ./notation { spelling_is_unique }
@@ -17,7 +17,7 @@ import ./order {
 }
 import ./quoting { quote }
 import ./report { CallInTouch }
-import ./schedule { ChangeNumber, PlacedCall, Schedule }
+import ./schedule { ChangeNumber, PartCount, PlacedCall, Schedule, max_parts }
 
 // One of the methods of a spliced composition.
 pub data Method {
@@ -52,7 +52,7 @@ pub data Composition {
   // The name of each lead's method, as in "Plain Plain Little". When it runs out, it starts again.
   order: List<u8> = "",
   // From 1 to 1000. The calling is then one part's, and is called that many times. Its leads count
-  // from the start of their own part.
+  // from the start of their own part. An order of two or more words is rung once for each part.
   parts: Int? = none,
 }
 
@@ -102,14 +102,15 @@ pub fn Composition.schedule(self) -> Schedule fails Refusal {
   bells = Stage.of(@bells)
     else fail Refusal(:bells, "Place notation is for 2 to {max_bells} bells, and not {@bells}.")
 
-  var schedule = Schedule(@read_order(bells))
+  order = @read_order(bells)
   vocabulary = Vocabulary {
-    calls: @read_calls(schedule),
+    calls: @read_calls(order),
     positions: @read_positions(bells),
     source: proof_only(self),
   }
 
   parts = @read_parts()
+  var schedule = Schedule(order, parts else 1)
   add_calls(edit schedule, @calling, parts, vocabulary) catch e {
     proof bad_word_is_the_first(self, schedule, e)
     in_part = if parts is none { "" } else { ", in part {e.part + 1}" }
@@ -253,14 +254,14 @@ pub spec fn Composition.knows_positions(self, known: Map<List<u8>, Position>, co
 }
 
 // Every call is read, used or not, so that a mistake in one shows before it's needed.
-fn Composition.read_calls(self, schedule: Schedule) -> Map<List<u8>, KnownCall> fails Refusal {
-  proved require schedule.bells == @bells, @spells_leads(schedule.order.leads)
+fn Composition.read_calls(self, order: Order) -> Map<List<u8>, KnownCall> fails Refusal {
+  proved require order.bells == @bells, @spells_leads(order.leads)
   claim if succeeds {
     @has_sound_calls(@calls.size) and @knows_calls(result, @calls.size)
   }
 
   claim if succeeds {
-    every _, call in result { all_fit(call.changes, schedule.bells) }
+    every _, call in result { all_fit(call.changes, order.bells) }
   }
 
   claim if fails refusal {
@@ -268,18 +269,18 @@ fn Composition.read_calls(self, schedule: Schedule) -> Map<List<u8>, KnownCall> 
   }
 
   // A call that fits any lead fits the longest.
-  longest = schedule.order.leads.max_by(lead => lead.size) else panic("an order has a lead")
+  longest = order.leads.max_by(lead => lead.size) else panic("an order has a lead")
 
   var known = Map<List<u8>, KnownCall>()
   for index, call in @calls {
     invariant @has_sound_calls(index) and @knows_calls(known, index)
 
     title = "the call \"{quote(call.name)}\""
-    changes = read_notation(call.notation, schedule.bells, :call(index), title)
-    known_call = KnownCall(schedule.bells, call.starts_at, changes)
+    changes = read_notation(call.notation, order.bells, :call(index), title)
+    known_call = KnownCall(order.bells, call.starts_at, changes)
     {
       check_name(call.name, known.has(call.name))
-      check_fit(known_call, longest.size, schedule.order.is_spliced)
+      check_fit(known_call, longest.size, order.is_spliced)
     } catch e {
       fail Refusal(:call(index), "In {title}: {e.reason}.")
     }

@@ -252,9 +252,11 @@ pub spec fn Composition.is_sound(self) -> Bool {
     and @can_call(@all_words())
 }
 
-// Whether the schedule has the leads and the calls that the conductor wrote, and no others.
+// Whether the schedule has the leads, the parts and the calls that the conductor wrote, and no
+// others.
 pub spec fn Composition.describes(self, schedule: Schedule) -> Bool {
   @describes_order(schedule.order)
+    and schedule.parts == (if @lead_count() > 1 { @part_count() } else { 1 })
     and @asks_for_all(@all_words(), schedule.calls, schedule.order.leads)
 }
 

@@ -5,8 +5,12 @@ part proofs/proved
 
 import ./bellproof { prove_composition }
 import ./change { is_rounds }
-import ./composition { Composition, is_number, leads_are_unique, repeated, same_words_same_calls, words_of }
-import ./order { Lead, lead_has_its_changes, lead_of }
+import ./composition {
+  Composition, is_number, is_space, leads_are_unique, repeated, same_words_same_calls, words_of,
+}
+import ./order {
+  Lead, changes_of, lead_has_its_changes, lead_of, offset_in_lead, plain_change, start_of,
+}
 import ./report { CallInTouch }
 import ./schedule { PlacedCall, Schedule }
 import ./touch { Spot, ring }
@@ -59,11 +63,17 @@ pub proof fn leads_can_replace_positions(
     lead_has_its_changes(schedule.order, spot.lead - 1, spot.change - 1)
   }
 
-  leads_ask_for_the_same_calls(composition, by_leads, schedule, calls)
+  // And the same leads, written out, answer the new order.
+  order_is_written_out(composition, by_leads)
+  words_are_no_more_than_bytes(order)
+  leads: List<Lead> = range_list(0, by_leads.lead_count())
+    .map(lead => { schedule.order.leads[lead % schedule.order.leads.size] })
+
+  leads_ask_for_the_same_calls(composition, by_leads, schedule, calls, leads)
 
   // So the new calling is sound, and those calls are its only meaning.
-  same_definitions(composition, by_leads)
-  if prove_composition(by_leads) returns _ { same_report(composition, by_leads, calls) }
+  definitions_stay_sound(composition, by_leads)
+  if prove_composition(by_leads) returns _ { same_report(composition, by_leads, calls, leads) }
 }
 
 pub proof fn one_word_is_that_method_alone(spliced: Composition, index: Size, alone: Composition) {
@@ -79,19 +89,29 @@ pub proof fn one_word_is_that_method_alone(spliced: Composition, index: Size, al
 
   same_meaning(spliced, alone, alone.all_words())
   if prove_composition(spliced) returns _ and prove_composition(alone) returns _ {
-    same_report(spliced, alone, spliced.schedule().calls)
+    same_report(spliced, alone, spliced.schedule().calls, spliced.schedule().order.leads)
     same_calls(spliced, alone)
   }
 }
 
-pub proof fn parts_of_an_empty_calling_change_nothing(in_parts: Composition, whole: Composition) {
+// Only the verdict can change, and only if there's a longer order to be rung again.
+pub proof fn parts_of_an_empty_calling_change_no_rows(in_parts: Composition, whole: Composition) {
   require words_of(in_parts.calling).size == 0, in_parts.has_sound_parts()
   require whole == Composition { ..in_parts, parts: none }
 
   claim in_parts.is_sound() == whole.is_sound()
   claim if prove_composition(in_parts) returns a and prove_composition(whole) returns b {
-    a.rows == b.rows and a.calls == b.calls and a.verdict == b.verdict
+    a.rows == b.rows
+      and a.calls == b.calls
+      and if words_of(in_parts.order).size <= 1 or in_parts.parts == 1 { a.verdict == b.verdict }
   }
 
   same_definitions(in_parts, whole)
+  if prove_composition(in_parts) returns _ and prove_composition(whole) returns _ {
+    leads_are_unique(whole, in_parts.schedule().order.leads, whole.schedule().order.leads)
+    same_rows(in_parts.schedule(), whole.schedule())
+    if words_of(in_parts.order).size <= 1 or in_parts.parts == 1 {
+      same_verdict(in_parts.schedule(), whole.schedule())
+    }
+  }
 }

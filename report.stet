@@ -101,15 +101,28 @@ spec fn lead_in_words(lead: Int, order: Order) -> [u8] {
   name_in(lead, order) + " in lead " + signed_decimal(lead)
 }
 
-spec fn leads_left_line(spot: Spot, order: Order) -> [u8] {
-  if spot.lead >= order.leads.size { return [] }
-  left = range_list(spot.lead + 1, order.leads.size + 1)
-  "\nStill to be rung: ".bytes + left.map(lead => lead_in_words(lead, order)).join(", ") + "."
+spec fn parts_in_words(first: Int, last: Int) -> [[u8]] {
+  if first > last { return [] }
+  if first == last { return ["part ".bytes + signed_decimal(last)] }
+  ["parts ".bytes + signed_decimal(first) + " to " + signed_decimal(last)]
+}
+
+// The leads that are left in the spot's own part, and then the later parts.
+spec fn leads_left_line(spot: Spot, schedule: Schedule) -> [u8] {
+  size = schedule.order.leads.size
+  if spot.lead >= size * schedule.parts { return [] }
+  part = (spot.lead - 1) / size + 1
+  leads = range_list(spot.lead + 1, part * size + 1)
+  left = leads.map(lead => lead_in_words(lead, schedule.order))
+    + parts_in_words(part + 1, schedule.parts)
+
+  "\nStill to be rung: ".bytes + left.join(", ") + "."
 }
 
 // A pass gives its length, and any counts. A failure says which kind it is, and shows where, with
-// no call or lead left out or added.
-pub spec fn Report.is_explained(self, order: Order) -> Bool {
+// no call, lead or part left out or added.
+pub spec fn Report.is_explained(self, schedule: Schedule) -> Bool {
+  order = schedule.order
   words = @explanation.bytes
   match @verdict {
     :passes => words.starts_with(
@@ -126,14 +139,14 @@ pub spec fn Report.is_explained(self, order: Order) -> Bool {
         account_of(spot, @calls, order)
           + "."
           + calls_left_line(spot, @calls)
-          + leads_left_line(spot, order)
+          + leads_left_line(spot, schedule)
       )
   }
 }
 
 // Rings the schedule, and reports on it.
 pub fn Report.new(schedule: Schedule) -> Report {
-  claim result.is_explained(schedule.order)
+  claim result.is_explained(schedule)
 
   touch = ring(schedule)
   calls = schedule.calls.map(call => {
@@ -155,7 +168,7 @@ pub fn Report.new(schedule: Schedule) -> Report {
       "Fails: it never comes round, and {describe_repeat(repeat, touch.rows, calls, order)}"
     }
     :rounds_too_soon(spot) => {
-      left = "{list_calls_left(spot, calls)}{list_leads_left(spot, order)}"
+      left = "{list_calls_left(spot, calls)}{list_leads_left(spot, schedule)}"
       "Fails: it comes round too soon.\nRounds is at {describe_spot(spot, calls, order)}.{left}"
     }
   }
@@ -213,15 +226,19 @@ fn list_calls_left(spot: Spot, calls: [CallInTouch]) -> Text {
   if left.is_empty() { "" } else { "\nStill to be called: {list_calls(left)}." }
 }
 
-fn list_leads_left(spot: Spot, order: Order) -> Text {
+fn list_leads_left(spot: Spot, schedule: Schedule) -> Text {
   require spot.lead >= 1
-  claim result.bytes == leads_left_line(spot, order)
+  claim result.bytes == leads_left_line(spot, schedule)
 
-  if spot.lead >= order.leads.size { return "" }
-  left = List.filled_by(order.leads.size - spot.lead, i => {
+  if spot.lead >= schedule.leads_due() { return "" }
+  order = schedule.order
+  part = (spot.lead - 1) / order.leads.size + 1
+  var left = List.filled_by(part * order.leads.size - spot.lead, i => {
     "{order.name_of(spot.lead + i)} in lead {spot.lead + i + 1}"
   })
 
+  if part + 1 == schedule.parts { left.push("part {schedule.parts}") }
+  if part + 1 < schedule.parts { left.push("parts {part + 1} to {schedule.parts}") }
   "\nStill to be rung: {left.join(", ")}."
 }
 

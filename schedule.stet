@@ -8,6 +8,10 @@ import ./tracing { source_at }
 // The row that a change leads to has the next number, so that has to be a Size too.
 pub type ChangeNumber = Int where 0 <= it < 1 << 56
 
+pub const max_parts = 1000
+
+pub type PartCount = Int where 1 <= it <= max_parts
+
 // A call whose changes are rung in place of the method's, from change number `start`.
 pub data PlacedCall {
   name: Text,
@@ -25,6 +29,8 @@ pub spec fn PlacedCall.covers(self, number: Int) -> Bool { 0 <= number - @start 
 pub type Schedule {
   pub readonly bells: Stage,
   pub readonly order: Order,
+  // How many times the band has to go through the order before it may come round.
+  pub readonly parts: PartCount,
   pub readonly calls: List<PlacedCall> = [],
 }
   claim @order.bells == @bells
@@ -35,7 +41,13 @@ pub type Schedule {
     every j in i + 1..@calls.size { earlier.end() <= @calls[j].start }
   }
 
-pub fn Schedule.new(take order: Order) -> Schedule { Schedule { bells: order.bells, order } }
+pub fn Schedule.new(take order: Order, parts: PartCount = 1) -> Schedule {
+  // The parts of a single method, or an order of one word, are only as long as their calls.
+  Schedule { bells: order.bells, parts: if order.leads.size > 1 { parts } else { 1 }, order }
+}
+
+// How many leads have to be begun before rounds.
+pub fn Schedule.leads_due(self) -> Int { @order.leads.size * @parts }
 
 // The number of the first change after the last call.
 pub fn Schedule.end_of_calls(self) -> Int {

@@ -27,14 +27,15 @@ pub data Spot {
 pub data Repeat { first: Spot, second: Spot }
 
 pub type Verdict =
-  // It returns to rounds with every call made and every lead of the order begun, and no other row
-  // repeated.
+  // It returns to rounds with every call made and every lead of every part of the order begun, and
+  // no other row repeated.
   | passes
   // A row comes up twice before rounds does.
   | repeats(Repeat)
   // A row comes up twice, and with no calls left, the rows between would be rung forever.
   | never_comes_round(Repeat)
-  // Rounds comes up here, with calls still to be made, or leads of the order still to be begun.
+  // Rounds comes up here, with calls still to be made, or leads of the order still to be begun in
+  // this part or a later one.
   | rounds_too_soon(Spot)
 
 // The rows run from the opening rounds to the one that settles the verdict.
@@ -66,7 +67,9 @@ pub fn ring(schedule: Schedule) -> Touch {
   spec last = rows.size - 1
   spec is_every_call_made = every call in schedule.calls { call.start < last }
   spec leads = schedule.order.leads
-  spec is_every_lead_begun = every lead in 0..leads.size { start_of(leads, lead) < last }
+  spec is_every_lead_begun = every lead in 0..leads.size * schedule.parts {
+    start_of(leads, lead) < last
+  }
 
   claim terminates
   claim rows.size >= 2 and follow(rows, schedule) and are_ringable(rows, schedule.bells)
@@ -78,7 +81,7 @@ pub fn ring(schedule: Schedule) -> Touch {
     is_rounds(rows[last])
       and spot.row == last
       and spot.is_in(schedule)
-      and (spot.calls_before < schedule.calls.size or spot.lead < leads.size)
+      and (spot.calls_before < schedule.calls.size or spot.lead < leads.size * schedule.parts)
   }
 
   claim if result.verdict is :repeats(repeat) | :never_comes_round(repeat) {
@@ -144,9 +147,7 @@ fn judge(schedule: Schedule, first: Size, second: Size) -> Verdict {
   claim (result is :passes)
     == (first == 0
       and (every call in schedule.calls { call.start < second })
-      and every lead in 0..schedule.order.leads.size {
-        start_of(schedule.order.leads, lead) < second
-      })
+      and every lead in 0..schedule.leads_due() { start_of(schedule.order.leads, lead) < second })
 
   claim (result is :never_comes_round(_))
     == (first > 0
@@ -156,7 +157,7 @@ fn judge(schedule: Schedule, first: Size, second: Size) -> Verdict {
   end = locate(schedule, second)
   if first == 0 {
     proof leads_are_begun(schedule, end)
-    is_done = end.calls_before == schedule.calls.size and end.lead >= schedule.order.leads.size
+    is_done = end.calls_before == schedule.calls.size and end.lead >= schedule.leads_due()
     return if is_done { :passes } else { :rounds_too_soon(end) }
   }
 

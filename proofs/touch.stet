@@ -77,14 +77,14 @@ proof fn loop_keeps_to_the_order(schedule: Schedule, first: Size, second: Size, 
 
 proof fn leads_are_begun(schedule: Schedule, spot: Spot) {
   spec leads = schedule.order.leads
+  spec due = schedule.leads_due()
 
   require spot.is_in(schedule)
 
-  claim (every lead in 0..leads.size { start_of(leads, lead) < spot.row })
-    == (spot.lead >= leads.size)
+  claim (every lead in 0..due { start_of(leads, lead) < spot.row }) == (spot.lead >= due)
 
-  prove every lead in 0..leads.size { (start_of(leads, lead) < spot.row) == (lead < spot.lead) }
-  if spot.lead < leads.size { prove start_of(leads, spot.lead) >= spot.row }
+  prove every lead in 0..due { (start_of(leads, lead) < spot.row) == (lead < spot.lead) }
+  if spot.lead < due { prove start_of(leads, spot.lead) >= spot.row }
 }
 
 // The last row is this earlier one again, and the rows between go on forever.

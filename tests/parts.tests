@@ -189,9 +189,15 @@ test "a call may run out of a part of spliced, but not into the next call" {
     == `calling 0: In the calling, in part 2, at "first@1": it would begin before the previous call is over.`
 }
 
-test "with an empty calling, the parts of spliced change nothing" {
-  expect prove_composition(spliced("Plain Little", "", each(1, 3, 1000)))
-    == prove_composition(spliced("Plain Little", "", none))
+test "with an empty calling, the parts of spliced change only the verdict, and one part nothing" {
+  whole = prove_composition(spliced("Plain Little", "", none))
+  expect prove_composition(spliced("Plain Little", "", 1)) == whole
+
+  (parts, later) = each((3, "part 3"), (1000, "parts 3 to 1000"))
+  report = prove_composition(spliced("Plain Little", "", parts))
+  expect report.verdict is :rounds_too_soon(_)
+  expect report.explanation.lines().last() == "Still to be rung: Little in lead 4, {later}."
+  expect (report.rows, report.calls, report.splicing) == (whole.rows, whole.calls, whole.splicing)
 }
 
 test "an order of one word has the parts of that method alone" {
