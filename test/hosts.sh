@@ -1,13 +1,33 @@
 #!/bin/sh
-# Builds the library for C, and tries it through the programs in hosts/c.
+# Builds the library for C, and tries it through the programs in hosts/c and README.md.
 set -e
 
 stet build --lib c bellproof.stet -o dist/c
-for program in conduct tests; do
-  cc -O2 -Wall -Wextra -Werror -Idist/c hosts/c/$program.c dist/c/libbellproof.a -pthread -o dist/$program
-done
 
+# build PROGRAM SOURCE FLAG...
+build() {
+  program=$1
+  shift
+  cc -O2 -Wall -Wextra -Werror -Idist/c "$@" dist/c/libbellproof.a -pthread -o "dist/$program"
+}
+
+fail() {
+  printf 'FAILED: %s\n' "$1"
+  exit 1
+}
+
+build conduct hosts/c/conduct.c
+build tests hosts/c/tests.c
 dist/tests
+
+# README.md's example proves three compositions in turn, and the second runs out of memory.
+awk '/^```/ { is_c = /^```c$/; next } is_c' README.md >dist/example.c
+build example dist/example.c
+passes='Passes: it comes round after 36 changes, at change 12 of lead 3, with no row repeated.'
+printed=$(dist/example) || fail "README.md's example exited with $?"
+[ "$printed" = "$passes
+Stopped: there isn't enough memory to prove it.
+$passes" ] || fail "README.md's example printed: $printed"
 
 # check STATUS TEXT ARGUMENT...: conduct has to exit with STATUS, and what it prints has to end in TEXT.
 check() {
