@@ -20,8 +20,26 @@ build conduct hosts/c/conduct.c
 build tests hosts/c/tests.c
 dist/tests
 
-# README.md's example proves three compositions in turn, and the second runs out of memory.
 awk '/^```/ { is_c = /^```c$/; next } is_c' README.md >dist/example.c
+
+# check_stops STATUS COUNT SOURCE ARGUMENT...: however its calls stop, the caller has to print COUNT
+# lines that say so, and exit with STATUS.
+check_stops() {
+  wanted_status=$1 count=$2 source=$3
+  shift 3
+  for stop in OUT_OF_MEMORY OUT_OF_STACK PANICKED HEAP_BUSY HEAP_LOST CANCELED; do
+    build stopping "$source" -include hosts/c/stopping.h -DSTOP=bellproof_$stop
+    status=0
+    printed=$(dist/stopping "$@" 2>&1) || status=$?
+    [ "$status" = "$wanted_status" ] && [ "$(echo "$printed" | grep -c '^Stopped: [a-z]')" = "$count" ] ||
+      fail "after $stop, $source exited with $status, and printed: $printed"
+  done
+}
+
+check_stops 0 3 dist/example.c
+check_stops 3 1 hosts/c/conduct.c 6 x16x16x16,12 ''
+
+# README.md's example proves three compositions in turn, and the second runs out of memory.
 build example dist/example.c
 passes='Passes: it comes round after 36 changes, at change 12 of lead 3, with no row repeated.'
 printed=$(dist/example) || fail "README.md's example exited with $?"
