@@ -42,6 +42,7 @@ It exits with 0 for a pass, 1 for a failure, 2 for a refusal and 3 for anything 
 ## Call it from C
 
 There's one function, and dist/c/bellproof.h describes its types. Build this as you did conduct.c.
+It proves three compositions in turn, and carries on after the second runs out of memory.
 
 ```c
 #include <stdio.h>
@@ -50,24 +51,50 @@ There's one function, and dist/c/bellproof.h describes its types. Build this as 
 
 static bellproof_U8List text(const char *s) { return (bellproof_U8List){(uint8_t *)s, strlen(s), 0}; }
 
+static void prove(const bellproof_Composition *composition) {
+  // Each composition gets a new heap, since one that's been freed can't be used as it is.
+  bellproof_Heap heap = {.limit = 1048576};
+  bellproof_ReportOrRefusal result;
+  bellproof_TryStatus status = bellproof_TRY(&heap, result = bellproof_prove_composition(composition));
+  if (status == bellproof_RETURNED) {
+    // result.ok also has the rows, the calls, the verdict and any splicing as data.
+    bool is_refused = result.kind == bellproof_ReportOrRefusal_failed;
+    bellproof_Text words = is_refused ? result.failed.explanation : result.ok.explanation;
+    printf("%.*s\n", (int)words.size, words.data);
+  } else if (status == bellproof_OUT_OF_MEMORY) {
+    puts("Stopped: there isn't enough memory to prove it.");
+  } else {
+    printf("Stopped: the call gave status %d.\n", (int)status);
+  }
+  bellproof_free_heap(&heap);  // This frees the result.
+}
+
 int main(void) {
   bellproof_Call bob = {.name = text("bob"), .notation = text("14")};
   bellproof_Composition touch = {
       .bells = 6, .method = text("x16x16x16,12"), .calls = {&bob, 1, 0}, .calling = text("bob@1 bob@2 bob@3")};
 
-  bellproof_Heap heap = {0};
-  bellproof_ReportOrRefusal result;
-  if (bellproof_TRY(&heap, result = bellproof_prove_composition(&touch)) != bellproof_RETURNED) {
-    puts(bellproof_stopped());  // Memory ran out.
-  } else {
-    // result.ok also has the rows, the calls, the verdict and any splicing as data.
-    bool is_refused = result.kind == bellproof_ReportOrRefusal_failed;
-    bellproof_Text words = is_refused ? result.failed.explanation : result.ok.explanation;
-    printf("%.*s\n", (int)words.size, words.data);
-  }
-  bellproof_free_heap(&heap);  // This frees the result.
+  // Ten thousand bobs at Home, in each of a thousand parts.
+  static char homes[6 * 10000 + 1];
+  for (int i = 0; i < 10000; i++) memcpy(homes + 6 * i, "bob@H ", 6);
+  bellproof_Position home = {.name = text("H"), .bell = 8, .place = 8};
+  bellproof_Composition huge = {
+      .bells = 8, .method = text("x38x14x1258x36x14x58x16x78,12"), .calls = {&bob, 1, 0},
+      .positions = {&home, 1, 0}, .calling = text(homes), .parts = {true, 1000}};
+
+  prove(&touch);  // Passes: it comes round after 36 changes, ...
+  prove(&huge);   // Stopped: there isn't enough memory to prove it.
+  prove(&touch);  // Passes again.
 }
 ```
+
+**To use a heap again,** free it and then start it afresh, with its limit, as in
+`heap = (bellproof_Heap){.limit = 1048576};`. Until then, a heap that's been freed, or whose call
+stopped, makes no more calls, and `bellproof_TRY` gives `bellproof_HEAP_LOST`. Finish with a result
+first, since freeing its heap frees it too, and so does a later call that stops in the same heap.
+
+Go by the status that `bellproof_TRY` gives. After `bellproof_HEAP_LOST` or `bellproof_HEAP_BUSY`,
+`bellproof_stopped()` is NULL, or else the reason that some earlier call stopped.
 
 Your texts go in as bytes, which the library only reads. A byte that isn't part of a UTF-8 character
 is refused like any other mistake, and quoted as `<0xD7>`. Text that comes back is always UTF-8.
@@ -205,7 +232,7 @@ library takes.
 - The lead, change and method that a pass gives after its length.
 - That an explanation says nothing more than is given above.
 - That time and memory keep in step with the text, with any parts written out.
-- The C interface, calls from several threads, and the C caller.
+- The C interface, calls from several threads, using a heap again, the C caller and the example above.
 
 The tests also check the proofs' idea of ringing against well-known methods, extents and a peal, and
 against a slow ringer. That's compared with the whole report on generated compositions of 2 to 33

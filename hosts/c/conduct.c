@@ -100,7 +100,8 @@ static int conduct(const bellproof_Composition *composition) {
   bellproof_ReportOrRefusal result;
   int status;
   if (bellproof_TRY(&heap, result = bellproof_prove_composition(composition)) != bellproof_RETURNED) {
-    fprintf(stderr, "Stopped: %s\n", bellproof_stopped());
+    const char *reason = bellproof_stopped();
+    fprintf(stderr, "Stopped: %s\n", reason ? reason : "the call wasn't made");
     status = TROUBLE;
   } else if (result.kind == bellproof_ReportOrRefusal_failed) {
     print_text(result.failed.explanation, stderr);

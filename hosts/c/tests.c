@@ -205,6 +205,23 @@ static void test_the_caller_outlives_a_stopped_call(void) {
   bellproof_free_heap(&small);
 }
 
+static void test_a_heap_can_be_used_again_once_it_is_started_afresh(void) {
+  bellproof_Composition course = cambridge_major(""), peal = cambridge_major(middletons_peal);
+  bellproof_Heap heap = {.limit = 200000};
+  EXPECT(bellproof_TRY(&heap, bellproof_prove_composition(&course)) == bellproof_RETURNED);
+  bellproof_free_heap(&heap);
+  EXPECT(bellproof_TRY(&heap, bellproof_prove_composition(&course)) == bellproof_HEAP_LOST);
+
+  heap = (bellproof_Heap){.limit = 200000};
+  EXPECT(bellproof_TRY(&heap, bellproof_prove_composition(&peal)) == bellproof_OUT_OF_MEMORY);
+  EXPECT(bellproof_TRY(&heap, bellproof_prove_composition(&course)) == bellproof_HEAP_LOST);
+  bellproof_free_heap(&heap);
+
+  heap = (bellproof_Heap){.limit = 200000};
+  EXPECT(bellproof_TRY(&heap, bellproof_prove_composition(&course)) == bellproof_RETURNED);
+  bellproof_free_heap(&heap);
+}
+
 // Plain changes ring every row by swapping one pair at a time. The last bell hunts from end to end,
 // and at each end the others take one step of their own plain changes. Returns the lower place of
 // the pair, from 0.
@@ -249,5 +266,6 @@ int main(int argc, char **argv) {
   test_a_peal_can_be_given_in_parts();
   test_every_kind_of_stray_byte_is_refused_in_every_text();
   test_the_caller_outlives_a_stopped_call();
+  test_a_heap_can_be_used_again_once_it_is_started_afresh();
   test_every_row_can_be_rung(argc > 1 ? atoi(argv[1]) : 9);
 }
