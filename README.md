@@ -159,6 +159,22 @@ From C, set `.parts = {true, 5}`.
 - A refusal in the calling names the part, as in `In the calling, in part 2, at "bob@W":`.
 - The report lists the calls of every part, and its leads count from the start of the touch.
 
+**A part of a single method can't end with plain leads.** The calling has no way to say that they're
+there, so the next part begins straight after the last call's lead, and there's no warning. In Plain
+Bob Minor, `bob@1` in 3 parts is three bobs running, and passes:
+
+    $ dist/conduct 6 x16x16x16,12 bob@1 --parts 3 --call bob 14 | tail -1
+    Passes: it comes round after 36 changes, at change 12 of lead 3, with no row repeated.
+
+To give a part its length, name the method in an order, once for each lead of the part. This is a bob
+and three plain leads, three times, which is false:
+
+    $ dist/conduct 6 '' bob@1 --parts 3 --call bob 14 \
+        --method Plain x16x16x16,12 --order 'Plain Plain Plain Plain' | tail -3
+    Fails: it never comes round, and 162453 is rung twice.
+    First at row 108 (change 12 of lead 9, in Plain), after bob in lead 1, bob in lead 5, bob in lead 9.
+    Again at row 168 (change 12 of lead 14, in Plain), after bob in lead 1, bob in lead 5, bob in lead 9.
+
 After the last call, the method or the order goes on. The rows stop as soon as rounds or any other row
 comes up again, even partway through a lead or a call. A call counts as made, and a lead as begun, once
 its first change is rung.
@@ -232,7 +248,7 @@ library takes.
 - The lead, change and method that a pass gives after its length.
 - That an explanation says nothing more than is given above.
 - That time and memory keep in step with the text, with any parts written out.
-- The C interface, calls from several threads, using a heap again, the C caller and the example above.
+- The C interface, calls from several threads, using a heap again, the C caller and the examples above.
 
 The tests also check the proofs' idea of ringing against well-known methods, extents and a peal, and
 against a slow ringer. That's compared with the whole report on generated compositions of 2 to 33

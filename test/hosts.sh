@@ -47,6 +47,14 @@ printed=$(dist/example) || fail "README.md's example exited with $?"
 Stopped: there isn't enough memory to prove it.
 $passes" ] || fail "README.md's example printed: $printed"
 
+# Each command that README.md shows after a $ prints just the lines that are shown below it.
+awk '
+  /^    \$ / || is_continued { sub(/^    \$ /, ""); print >"dist/shown.sh"; is_continued = /\\$/; is_output = 1; next }
+  /^$/ { is_output = 0 }
+  is_output { print substr($0, 5) }
+' README.md >dist/shown.txt
+[ -s dist/shown.txt ] && sh dist/shown.sh 2>&1 | diff dist/shown.txt - || fail "README.md's commands"
+
 # check STATUS TEXT ARGUMENT...: conduct has to exit with STATUS, and what it prints has to end in TEXT.
 check() {
   wanted_status=$1 wanted=$2 status=0

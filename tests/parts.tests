@@ -274,3 +274,23 @@ test "a single method, or an order of one word, has no leads of its parts to wai
   expect passes_after(prove_composition(spliced("Plain", "bob@W", 3)), 180)
   expect passes_after(prove_composition(each(spliced("Plain", "", 7), plain_bob("", 7))), 60)
 }
+
+test "a part only keeps the plain leads at its end if an order names them" {
+  expect passes_after(prove_composition(plain_bob("bob@1", 3)), 36)
+
+  minor = prove_composition(spliced("Plain Plain Plain Plain", "bob@1", 3))
+  expect minor.verdict is :never_comes_round(repeat)
+    and (repeat.first.row, repeat.second.row) == (108, 168)
+  expect minor.rows[108] == [1, 6, 2, 4, 5, 3]
+
+  doubles = prove_composition(Composition {
+    bells: 5,
+    methods: [Method { name: "Plain", notation: "5.1.5.1.5,125" }],
+    order: "Plain Plain Plain Plain",
+    calls: [Call { name: "bob", notation: "145" }],
+    calling: "bob@1",
+    parts: 3,
+  })
+
+  expect passes_after(doubles, 120)
+}
