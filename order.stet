@@ -28,6 +28,9 @@ pub type Order {
   claim @starts.size == @leads.size + 1
   claim every i, start in @starts { start == start_of(@leads, i) }
 
+  // A report gives the names as they are, so they have to be safe to print.
+  claim every method in @methods { not method.name.has_controls() }
+
 pub fn Order.single(bells: Stage, take lead: List<Change>) -> Order {
   proved require all_fit(lead, bells)
 
@@ -41,6 +44,7 @@ pub fn Order.new(
   take indexes: List<Size>,
 ) -> Order {
   proved require every method in methods { all_fit(method.lead, bells) }
+  proved require every method in methods { not method.name.has_controls() }
   proved require indexes.size > 0, every index in indexes { index < methods.size }
 
   leads = indexes.map(index => methods[index].lead)

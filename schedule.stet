@@ -26,6 +26,11 @@ pub fn PlacedCall.end(self) -> Int { @start + @changes.size }
 
 pub spec fn PlacedCall.covers(self, number: Int) -> Bool { 0 <= number - @start < @changes.size }
 
+// A report gives the names as they are, so they have to be safe to print.
+spec fn PlacedCall.is_safe_to_print(self) -> Bool {
+  not @name.has_controls() and if @position is some(name) { not name.has_controls() }
+}
+
 pub type Schedule {
   pub readonly bells: Stage,
   pub readonly order: Order,
@@ -34,7 +39,7 @@ pub type Schedule {
   pub readonly calls: List<PlacedCall> = [],
 }
   claim @order.bells == @bells
-  claim every call in @calls { all_fit(call.changes, @bells) }
+  claim every call in @calls { all_fit(call.changes, @bells) and call.is_safe_to_print() }
 
   // The calls are in order, and none begins until the one before it is over.
   claim every i, earlier in @calls {
@@ -58,6 +63,7 @@ pub fn Schedule.end_of_calls(self) -> Int {
 
 pub fn Schedule.add(edit self, take call: PlacedCall) {
   proved require all_fit(call.changes, @bells), call.start >= @end_of_calls()
+  proved require call.is_safe_to_print()
   claim identical(self, Schedule { ..old self, calls: old @calls + [call] })
 
   @calls.push(call)

@@ -78,3 +78,61 @@ test "a control character comes after a mistake in the notation, and before any 
 
   expect answer(composition).ends_with("a name can't have a control character.")
 }
+
+// Answers a touch of each verdict, and one that's refused, with these names in them.
+fn answers_with(method: Str, call: Str, position: Str) -> List<Text> {
+  (wrong, five_leads) = ("{call}@{position}", "{method} ".repeat(5))
+  touches: List<(Text, Int)> = [
+    (wrong, 3),
+    (wrong, 2),
+    (wrong, 5),
+    ("{wrong} {call}@3 {call}@4 {call}@5", 1),
+    ("{wrong} {wrong}", 1),
+  ]
+
+  touches.map(((calling, parts)) => {
+    answer(Composition {
+      bells: 6,
+      methods: [Method { name: method.bytes, notation: plain_bob }],
+      order: five_leads.bytes,
+      calls: [Call { name: call.bytes, notation: "14" }],
+      positions: [Position { name: position.bytes, bell: 6, place: 5 }],
+      calling: calling.bytes,
+      parts,
+    })
+  })
+}
+
+fn count_controls(text: Str) -> Int {
+  text.char_list().count(symbol => Int(symbol) is 0..=0x1F | 0x7F..=0x9F)
+}
+
+// Puts the character in each name. A refusal is one line, and a report has as many as it would with
+// ordinary names.
+fn expect_only_line_breaks(symbol: Char) {
+  ordinary = answers_with("M", "c", "P")
+  expect ordinary.map(text => (text[..9], text.count("\n"), count_controls(text))) == [
+    ("Passes: i", 1, 1),
+    ("Fails: it", 2, 2),
+    ("Fails: it", 3, 3),
+    ("Fails: 13", 2, 2),
+    ("calling 4", 0, 0),
+  ]
+
+  (method, call, position) =
+    each(("M{symbol}", "c", "P"), ("M", "{symbol}c", "P"), ("M", "c", "P{symbol}P"))
+  for i, text in answers_with(method, call, position) {
+    breaks = if text.contains(": In the ") { 0 } else { ordinary[i].count("\n") }
+    expect text.count("\n") == breaks and count_controls(text) == breaks
+  }
+}
+
+test "no explanation has a control character but its line breaks, with any of Latin-1 in a name" {
+  expect_only_line_breaks(Char(u8(each(0..=255))))
+}
+
+test "no explanation has a control character but its line breaks, whatever is in a name" (
+  symbol: Char,
+) {
+  expect_only_line_breaks(symbol)
+}
