@@ -15,7 +15,8 @@ None.
    each.
 6. Notation that makes no sense for that many bells is refused with an explanation, and never
    guessed at.
-7. A composition that makes sense is never refused, even if it turns out to be false.
+7. A composition that makes sense is never refused, even if it turns out to be false. One that has a
+   control character in a name, U+0000 to U+001F or U+007F to U+009F, doesn't make sense.
 8. A calling that isn't refused gives the same rows and verdict as that calling with each position
    replaced by the lead where it fell. One in parts has to be written out for that, as in rule 12,
    since a position may fall in a different lead of each part.
@@ -27,6 +28,8 @@ None.
     that has all its calls written out by the leads where they fell, and any order of two or more
     words written out once for each part.
 13. A composition that gives no parts gets the answer that it got before there were parts, word for word.
+    The one exception is that a name with a control character is refused.
+14. No explanation has a control character in it, apart from the breaks between its own lines.
 
 ## Other rules
 - After the last call, the method or the order goes on. A composition has no stated length.
@@ -45,8 +48,10 @@ None.
 - A byte that isn't part of a UTF-8 character takes its turn among the other mistakes. In notation,
   `at` is that byte. In the order or the calling, it's the start of the word. For a name, it's none.
 - Every named method, call and position is checked, even one that isn't used.
-- Names are single words of UTF-8 without an @, and their case matters. A position's can't begin
-  with a digit. A method's may be the same as a call's or a position's.
+- Names are single words of UTF-8 without an @ or a control character, and their case matters. A
+  position's can't begin with a digit. A method's may be the same as a call's or a position's.
+- A control character is only blamed if there's nothing else wrong with the name's own text. It comes
+  after any mistake in that method's or call's notation, and before any other, with no `at`.
 - A tab or a line break counts as a space, in notation, names, the order and the calling.
 - Named methods, or an order with a word in it, make a composition spliced. It's then refused, with
   no `at`, if it has no order, or if its single method has anything in it, even a space.

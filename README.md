@@ -138,6 +138,9 @@ as Plain Bob's `14` and Grandsire's `3.1` do, unless `starts_at` gives the chang
 Stedman's calls fall at two points in the lead, so define one for each. In spliced, a call
 can't fall in a lead that lacks its `starts_at` or, if it has none, is shorter than the call.
 
+**A name** of a method, a call or a position is one word, with no `@` and no control character (U+0000
+to U+001F, or U+007F to U+009F). A position's can't begin with a digit.
+
 **The calling** lists the calls in order, with spaces between. If it's empty, that's the plain course.
 
 - `bob@4` is a bob that begins in lead 4. Leads count from 1, at the start of the touch or part.
@@ -228,6 +231,7 @@ For every one that isn't refused:
 - A failure's explanation says all that in words, with the kind of failure, any repeated row and any
   method's name. After early rounds, it lists just the calls that are left, the leads of that part of
   the order that were never begun, and the later parts of the order.
+- No name that it defines has a control character.
 - A pass's explanation gives its length, and for spliced, ends with the methods' counts.
 - A repeat is `never_comes_round` just when no call is left and the rows between would go on forever.
   The band would then never reach rounds, however long it rang.
@@ -245,6 +249,7 @@ library takes.
 - The words of a refusal, including the part that it names and how it quotes a stray byte, and that
   it gives the first fault when one piece of notation has several.
 - That a composition with no parts is answered in the words that it always was.
+- That a whole explanation has no control character, apart from the breaks between its lines.
 - The lead, change and method that a pass gives after its length.
 - That an explanation says nothing more than is given above.
 - That time and memory keep in step with the text, with any parts written out.

@@ -63,7 +63,8 @@ spec fn KnownCall.can_begin_at(self, start: Int, schedule: Schedule, part: Part)
 // A calling position: the next time that a call would leave this bell in this place. In Major, Home
 // is bell 8 in place 8, and Wrong is bell 8 in place 7.
 pub data Position {
-  // What the calling knows it by, such as "H". It can't have spaces or an @, or begin with a digit.
+  // What the calling knows it by, such as "H". It can't have spaces, control characters or an @, or
+  // begin with a digit.
   name: List<u8>,
   bell: Int,
   place: Int,
@@ -158,14 +159,22 @@ fn Part.new(index: Size, schedule: Schedule) -> Part {
 pub const spaces = ascii_set(" \t\r\n")
 
 // Refuses a name that a calling couldn't refer to, or a report couldn't give.
-pub fn check_name(name: [u8], is_taken: Bool) fails Mistake {
-  claim succeeds == (is_name(name) and not is_taken)
+pub fn check_name(name: [u8], is_taken: Bool, is_position: Bool = false) fails Mistake {
+  claim succeeds == (is_name(name) and not is_taken and not (is_position and name[0] is '0'..='9'))
 
   if name.is_empty() or name.has('@') or name.find_in(spaces) is not none {
     fail Mistake { reason: "a name has to be one word, with no @" }
   }
 
-  if name.utf8() is none { fail Mistake { reason: "a name has to be written in UTF-8" } }
+  text = name.utf8() else fail Mistake { reason: "a name has to be written in UTF-8" }
+  if is_position and name[0].is_digit() {
+    fail Mistake { reason: "a name that begins with a digit would be taken for a lead's number" }
+  }
+
+  if text.has_controls() {
+    fail Mistake { reason: "a name can't have a control character" }
+  }
+
   if is_taken { fail Mistake { reason: "that name is used twice" } }
 }
 

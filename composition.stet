@@ -21,7 +21,8 @@ import ./schedule { ChangeNumber, PartCount, PlacedCall, Schedule, max_parts }
 
 // One of the methods of a spliced composition.
 pub data Method {
-  // What the order knows it by, such as "Cambridge". It can't have spaces or an @.
+  // What the order knows it by, such as "Cambridge". It can't have spaces, control characters
+  // or an @.
   name: List<u8>,
   // One lead in place notation.
   notation: List<u8>,
@@ -29,7 +30,8 @@ pub data Method {
 
 // What a call changes.
 pub data Call {
-  // What the calling knows it by, such as "bob". It can't have spaces or an @.
+  // What the calling knows it by, such as "bob". It can't have spaces, control characters
+  // or an @.
   name: List<u8>,
   // The changes that are rung in place of as many of the method's, such as "14".
   notation: List<u8>,
@@ -320,7 +322,7 @@ fn Composition.read_positions(self, bells: Stage) -> Map<List<u8>, Position> fai
     invariant @has_sound_positions(index) and @knows_positions(known, index)
 
     {
-      check_name(position.name, known.has(position.name))
+      check_name(position.name, known.has(position.name), is_position: true)
       check_position(position, bells)
     } catch e {
       fail Refusal(:position(index), "In the position \"{quote(position.name)}\": {e.reason}.")
@@ -333,10 +335,6 @@ fn Composition.read_positions(self, bells: Stage) -> Map<List<u8>, Position> fai
 }
 
 fn check_position(position: Position, bells: Stage) fails Mistake {
-  if position.name.first() is some('0'..='9') {
-    fail Mistake { reason: "a name that begins with a digit would be taken for a lead's number" }
-  }
-
   if not 1 <= position.bell <= bells {
     fail Mistake { reason: "there's no bell {position.bell} on {bells} bells" }
   }

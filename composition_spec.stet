@@ -8,7 +8,8 @@ pub spec fn is_space(symbol: u8) -> Bool { symbol is ' ' | '\t' | '\r' | '\n' }
 pub spec fn is_name(name: [u8]) -> Bool {
   name.size > 0
     and is_utf8(name)
-    and every symbol in name { symbol != '@' and not is_space(symbol) }
+    and (every symbol in name { symbol != '@' and not is_space(symbol) })
+    and every code in utf8_chars(name) { code > 0x1F and not 0x7F <= code <= 0x9F }
 }
 
 pub spec fn Composition.is_spliced(self) -> Bool { @methods.size > 0 or words_of(@order).size > 0 }
