@@ -62,7 +62,7 @@ check() {
   printed=$(dist/conduct "$@" 2>&1) || status=$?
   ending=$(printf '%s\n' "$printed" | tail -n "$(printf '%s\n' "$wanted" | wc -l)")
   if [ "$status" != "$wanted_status" ] || [ "$ending" != "$wanted" ]; then
-    printf 'FAILED: conduct %s\nexited with %s, after:\n%s\n' "$*" "$status" "$ending"
+    printf 'FAILED: conduct %.300s\nexited with %s, after:\n%s\n' "$*" "$status" "$ending"
     exit 1
   fi
 }
@@ -141,3 +141,5 @@ done
 # The most parts, each of a thousand calls.
 check 1 'Again at row 60 (change 12 of lead 5), after b in lead 1, b in lead 3, b in lead 4, b in lead 5.' \
   6 x16x16x16,12 "b@1 b@3 b@4 b@5 $(printf 'b@H %.0s' $(seq 996))" --call b 14 --position H 6 6 --parts 1000
+
+check 0 'Spliced: 60 m0; 0 changes of method.' 6 '' '' $(seq -f '--method m%g x16x16x16,12' 0 29999) --order m0
