@@ -4,11 +4,12 @@ set -e
 
 stet build --lib c bellproof.stet -o dist/c
 
-# build PROGRAM SOURCE FLAG...
+# build PROGRAM SOURCE FLAG...: each function's stack has to be small, whatever its input.
 build() {
   program=$1
   shift
-  cc -O2 -Wall -Wextra -Werror -Idist/c "$@" dist/c/libbellproof.a -pthread -o "dist/$program"
+  cc -O2 -Wall -Wextra -Wvla -Walloca -Wframe-larger-than=16384 -Werror -Idist/c "$@" \
+    dist/c/libbellproof.a -pthread -o "dist/$program"
 }
 
 fail() {
@@ -143,3 +144,19 @@ check 1 'Again at row 60 (change 12 of lead 5), after b in lead 1, b in lead 3, 
   6 x16x16x16,12 "b@1 b@3 b@4 b@5 $(printf 'b@H %.0s' $(seq 996))" --call b 14 --position H 6 6 --parts 1000
 
 check 0 'Spliced: 60 m0; 0 changes of method.' 6 '' '' $(seq -f '--method m%g x16x16x16,12' 0 29999) --order m0
+
+# Each of the other options too, about as often as will fit in the usual 2 MB of arguments.
+for option in '--call c%g 14' '--call-at c%g 14 1' '--position P%g 6 6'; do
+  check 0 'Passes: it comes round after 60 changes, at change 12 of lead 5, with no row repeated.' \
+    6 x16x16x16,12 '' $(seq -f "$option" 30000)
+done
+
+# Wherever its memory runs out, conduct says so and exits with 3, until it has enough to pass.
+build starving hosts/c/conduct.c hosts/c/starving.c -Wl,--wrap=malloc,--wrap=calloc,--wrap=realloc
+for allocations in $(seq 0 1000); do
+  status=0
+  printed=$(ALLOCATIONS=$allocations dist/starving 6 '' b@W --parts 3 --call b 14 --position W 6 5 \
+    --method Plain x16x16x16,12 --order Plain 2>&1) || status=$?
+  [ "$status $printed" = '3 Stopped: Memory' ] || break
+done
+[ "$allocations" -gt 0 ] && [ "$status" = 0 ] || fail "after $allocations allocations, conduct exited with $status"
