@@ -37,7 +37,8 @@ With `--parts`, the calling is one part's. This is Middleton's peal of Cambridge
         --call bob 14 --position M 8 6 --position W 8 7 --position H 8 8 | tail -1
     Passes: it comes round after 5600 changes, at change 32 of lead 175, with no row repeated.
 
-It exits with 0 for a pass, 1 for a failure, 2 for a refusal and 3 for anything else.
+It exits with 0 for a pass, 1 for a failure, 2 for a refusal and 3 for anything else, such as running
+out of memory.
 
 ## Call it from C
 

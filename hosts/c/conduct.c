@@ -30,6 +30,13 @@ static int64_t number(const char *string) {
   return value;
 }
 
+static void *allocate(size_t count, size_t size) {
+  void *items = calloc(count, size);
+  if (items) return items;
+  fputs("Stopped: Memory\n", stderr);  // These are the library's words for it too.
+  exit(TROUBLE);
+}
+
 static void print_text(bellproof_Text words, FILE *out) { fwrite(words.data, 1, words.size, out); }
 
 // Adds each option to the composition, whose lists have room for them.
@@ -118,19 +125,19 @@ static int conduct(const bellproof_Composition *composition) {
 int main(int argc, char **argv) {
   if (argc < 4) usage();
 
-  bellproof_Call calls[argc];
-  bellproof_Position positions[argc];
-  bellproof_Method methods[argc];
   bellproof_Composition composition = {
       .bells = number(argv[1]),
       .method = text(argv[2]),
-      .calls = {calls, 0, 0},
-      .positions = {positions, 0, 0},
+      .calls = {allocate(argc, sizeof(bellproof_Call)), 0, 0},
+      .positions = {allocate(argc, sizeof(bellproof_Position)), 0, 0},
       .calling = text(argv[3]),
-      .methods = {methods, 0, 0},
+      .methods = {allocate(argc, sizeof(bellproof_Method)), 0, 0},
   };
   read_options(argv + 4, argc - 4, &composition);
 
   int status = conduct(&composition);
+  free(composition.calls.data);
+  free(composition.positions.data);
+  free(composition.methods.data);
   return fflush(stdout) == 0 && !ferror(stdout) ? status : TROUBLE;
 }
