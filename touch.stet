@@ -110,9 +110,7 @@ pub fn ring(schedule: Schedule) -> Touch {
   }
 
   proof loop_has_no_rounds(rung, schedule, first)
-  prove (first == 0) == is_rounds(rung[rung.size - 1]) by {
-    prove is_rounds(rung[rung.size - 1]) == (rung[rung.size - 1] == rung[0])
-  }
+  prove (first == 0) == is_rounds(rung[rung.size - 1])
 
   Touch { verdict: judge(schedule, first, rung.size - 1), rows: rung }
 }

@@ -10,21 +10,12 @@ spec fn is_written_out(long: [Lead], short: [Lead]) -> Bool {
     and every i, lead in long { lead == short[i % short.size] }
 }
 
-proof fn same_remainder(number: Int, long: Int, short: Int) {
-  require number >= 0, long > 0, short > 0, long % short == 0
-  claim number % long % short == number % short
-
-  prove number
-    == (number / long * (long / short) + number % long / short) * short + number % long % short
-}
-
 proof fn same_lead(long: [Lead], short: [Lead], lead: Int) {
   require is_written_out(long, short)
   claim changes_of(long, lead) == changes_of(short, lead)
   claim start_of(long, lead) == start_of(short, lead)
   decreases max(lead, 0)
 
-  if lead >= 0 { same_remainder(lead, long.size, short.size) }
   if lead > 0 { same_lead(long, short, lead - 1) }
 }
 
@@ -39,8 +30,6 @@ proof fn same_change(long: [Lead], short: [Lead], number: Int) {
     same_change(long, short, number - 1)
     same_lead(long, short, lead_of(short, number - 1) + 1)
   }
-
-  same_lead(long, short, lead_of(short, number))
 }
 
 proof fn words_are_no_more_than_bytes(text: [u8]) {

@@ -82,9 +82,6 @@ proof fn leads_are_begun(schedule: Schedule, spot: Spot) {
   require spot.is_in(schedule)
 
   claim (every lead in 0..due { start_of(leads, lead) < spot.row }) == (spot.lead >= due)
-
-  prove every lead in 0..due { (start_of(leads, lead) < spot.row) == (lead < spot.lead) }
-  if spot.lead < due { prove start_of(leads, spot.lead) >= spot.row }
 }
 
 // The last row is this earlier one again, and the rows between go on forever.
