@@ -249,8 +249,6 @@ library takes.
 
 - The words of a refusal, including the part that it names and how it quotes a stray byte, and that
   it gives the first fault when one piece of notation has several.
-- That a composition with no parts is answered in the words that it always was, unless a name has a
-  control character.
 - That a whole explanation has no control character, apart from the breaks between its lines.
 - The lead, change and method that a pass gives after its length.
 - That an explanation says nothing more than is given above.
