@@ -49,6 +49,21 @@ test "Stedman Doubles, whose singles fall inside the lead, gives all 120 rows" {
   expect length(Composition { bells: 5, method: "3.1.5.3.1.3,1", calls, calling: "s@1 s@6" }) == 120
 }
 
+test "Stedman Triples may have a call at both points of a lead" {
+  report = prove_composition(Composition {
+    bells: 7,
+    method: "3.1.7.3.1.3,1",
+    calls: [
+      Call { name: "odd", notation: "5", starts_at: 3 },
+      Call { name: "even", notation: "5", starts_at: 9 },
+    ],
+    calling: "odd@1 even@1 odd@8 even@8",
+  })
+
+  expect report.verdict is :passes and report.rows.size == 169
+  expect report.calls.map(call => call.spot.row) == [3, 9, 87, 93]
+}
+
 test "a touch that passes says how long it is" {
   report = plain_bob_minor("bob@1 bob@2 bob@3")
   expect report.explanation

@@ -293,6 +293,8 @@ test "a word that names no method is refused at its start" {
     == `order 1: In the order: there's no method named "Plain".`
   expect outcome(Composition { ..spliced(""), order: latin1("Little Plain\u{a0}Little bob") })
     == `order 7: In the order: there's no method named "Plain<0xA0>Little".`
+  expect outcome(spliced("Plain Pl\u{1b}ain"))
+    == `order 6: In the order: there's no method named "Pl<U+001B>ain".`
 }
 
 test "a named method that makes no sense is refused, even if it isn't used" {

@@ -139,6 +139,24 @@ for parts in 0 -1 1001; do
   check 2 "In the parts: there can be 1 to 1000, and not $parts." 6 x16x16x16,12 bob@1 --call bob 14 --parts $parts
 done
 
+# check_usage ARGUMENT...: conduct has to exit with 3, and print only its usage, on standard error.
+check_usage() {
+  status=0
+  complaint=$(dist/conduct "$@" 2>&1 >dist/printed.txt) || status=$?
+  [ "$status" = 3 ] || fail "conduct $* exited with $status"
+  [ ! -s dist/printed.txt ] || fail "conduct $* printed: $(cat dist/printed.txt)"
+  case $complaint in
+    'usage: conduct BELLS METHOD CALLING [OPTION]...'*) ;;
+    *) fail "conduct $* complained: $complaint" ;;
+  esac
+}
+
+check_usage 6 x16
+check_usage six x16 ''
+check_usage 6 x16 '' --parts
+check_usage 6 x16 '' --parts 2x
+check_usage 6 x16 '' --bob 14
+
 # The most parts, each of a thousand calls.
 check 1 'Again at row 60 (change 12 of lead 5), after b in lead 1, b in lead 3, b in lead 4, b in lead 5.' \
   6 x16x16x16,12 "b@1 b@3 b@4 b@5 $(printf 'b@H %.0s' $(seq 996))" --call b 14 --position H 6 6 --parts 1000

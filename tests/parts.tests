@@ -294,3 +294,53 @@ test "a part only keeps the plain leads at its end if an order names them" {
 
   expect passes_after(doubles, 120)
 }
+
+test "a call is made once its first change is rung, but one in a later part is still to be called" {
+  over = Call { name: "over", notation: "12.14", starts_at: 12 }
+  whole = Composition { ..plain_bob("over@5", none), calls: [over] }
+  expect passes_after(prove_composition(whole), 60)
+
+  report = prove_composition(Composition { ..whole, parts: 2 })
+  expect report.verdict is :rounds_too_soon(_)
+  expect report.explanation == """
+    Fails: it comes round too soon.
+    Rounds is at row 60 (change 12 of lead 5), after over in lead 5.
+    Still to be called: over in lead 10.
+    """
+}
+
+test "an extent of Cambridge Minor has three parts, and no room for a fourth" {
+  extent = Composition {
+    ..plain_bob("bob@W bob@H bob@W", 3),
+    method: "x36x14x12x36x14x56,12",
+    positions: [
+      Position { name: "W", bell: 6, place: 5 },
+      Position { name: "H", bell: 6, place: 6 },
+    ],
+  }
+
+  expect passes_after(prove_composition(extent), 720)
+
+  report = prove_composition(Composition { ..extent, parts: 4 })
+  expect report.verdict is :rounds_too_soon(spot) and spot.row == 720
+  expect report.explanation.lines().last()
+    == "Still to be called: bob at W in lead 33, bob at H in lead 35, bob at W in lead 38."
+}
+
+test "a call and a position may share a name" {
+  report = prove_composition(Composition {
+    ..plain_bob("H@H", 3),
+    calls: [Call { name: "H", notation: "14" }],
+    positions: [Position { name: "H", bell: 6, place: 6 }],
+  })
+
+  expect passes_after(report, 180) and leads(report) == [5, 10, 15]
+}
+
+test "a call that's too long for its lead is refused in the first part that has it" {
+  var composition = spliced("Plain Cross", "double@1 double@2", 2)
+  composition.methods.push(Method { name: "Cross", notation: "x" })
+  composition.calls.push(Call { name: "double", notation: "36.14" })
+  expect refusal(composition)
+    == `calling 9: In the calling, in part 1, at "double@2": that call doesn't fit lead 2, which only has 1 change.`
+}

@@ -181,3 +181,15 @@ test "a position after a distant lead is found as if the band had rung on" {
 test "a single method has no summary" {
   expect prove_composition(Composition { bells: 6, method: "x16x16x16,12" }).splicing is none
 }
+
+test "two methods with the same notation are still two methods" {
+  methods: List<Method> = [
+    Method { name: "A", notation: "x16x16x16,12" },
+    Method { name: "B", notation: "x16x16x16,12" },
+  ]
+
+  expect prove_composition(Composition { bells: 6, methods, order: "B A" }).explanation == """
+    Passes: it comes round after 60 changes, at change 12 of lead 5, in B, with no row repeated.
+    Spliced: 24 A, 36 B; 4 changes of method.
+    """
+}
