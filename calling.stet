@@ -14,8 +14,9 @@ import ./order {
   lead_has_its_numbers, lead_of, lead_has_begun, leads_come_in_turn, leads_repeat, offset_in_lead,
   size_of, start_of,
 }
+import ./parts { Part }
 import ./quoting { quote }
-import ./schedule { ChangeNumber, PartCount, PlacedCall, Schedule, max_parts }
+import ./schedule { ChangeNumber, PlacedCall, Schedule }
 import ./tracing {
   bell_at, call_is_rung, is_row, origin_is_a_place, origin_of, plain_changes, plain_origin,
 }
@@ -117,19 +118,9 @@ pub spec fn BadWord.is_at(self, calling: [u8], index: Int) -> Bool {
     and words_of(calling[@at..]) == words_of(calling)[index..]
 }
 
-// One time through the calling. Its index and its first lead count from 0.
-type Part {
-  index: Size,
-  first_lead: Int,
-  // How many leads it has. If none, it ends with the lead in which its last call begins.
-  size: Size? = none,
-}
-  // No order or call is long enough to put it near the end of an Int.
-  claim 0 <= @first_lead <= 1 << 58
-
 // After the earlier parts' calls come those that the first of these words ask for in this part.
-spec fn Part.adds(
-  self,
+spec fn part_adds(
+  part: Part,
   source: Composition,
   words: [[u8]],
   leads: [Lead],
@@ -139,21 +130,8 @@ spec fn Part.adds(
   earlier.size <= calls.size <= earlier.size + words.size
     and calls[..earlier.size] == earlier
     and every i in earlier.size..calls.size {
-      source.asks_for(words[i - earlier.size], calls[i], leads, calls[..i], @first_lead)
+      source.asks_for(words[i - earlier.size], calls[i], leads, calls[..i], part.first_lead)
     }
-}
-
-// The schedule has the calls of all the parts before this one.
-fn Part.new(index: Size, schedule: Schedule) -> Part {
-  proved require index < max_parts
-
-  // An order of one word has to ring as that method would alone, so its parts aren't one lead each.
-  size = schedule.order.leads.size
-  if size > 1 { return Part { index, first_lead: index * size, size } }
-
-  last = schedule.calls.last() else return Part { index, first_lead: 0 }
-  (last_lead, _) = schedule.order.find(last.start)
-  Part { index, first_lead: last_lead + 1 }
 }
 
 pub const spaces = ascii_set(" \t\r\n")
@@ -178,11 +156,10 @@ pub fn check_name(name: [u8], is_taken: Bool, is_position: Bool = false) fails M
   if is_taken { fail Mistake { reason: "that name is used twice" } }
 }
 
-pub fn add_calls(edit schedule: Schedule, calling: [u8], parts: PartCount?, vocabulary: Vocabulary)
-    fails BadWord {
+pub fn add_calls(edit schedule: Schedule, calling: [u8], vocabulary: Vocabulary) fails BadWord {
   proved require vocabulary.fits(schedule.bells), schedule.calls.is_empty()
   proved require vocabulary.is_faithful(schedule)
-  proved require vocabulary.source.calling == calling, vocabulary.source.parts == parts
+  proved require vocabulary.source.calling == calling, vocabulary.source.describes_parts(schedule)
   spec source = vocabulary.source
   spec leads = old schedule.order.leads
   spec words = words_of(calling)
@@ -203,12 +180,11 @@ pub fn add_calls(edit schedule: Schedule, calling: [u8], parts: PartCount?, voca
 
   plain = PlainLeads(schedule)
   var row = rounds(schedule.bells)
-  for index in 0..(parts else 1) {
+  for index in 0..schedule.parts.count() {
     invariant schedule.calls.size == index * words.size and schedule.calls.size <= all.size
     invariant source.asks_for_all(all[..schedule.calls.size], schedule.calls, schedule.order.leads)
 
-    // Without parts, the calling may go through the order any number of times.
-    part = if parts is none { Part { index, first_lead: 0 } } else { Part(index, schedule) }
+    part = Part(index, schedule)
     spec earlier = schedule.calls
     add_part(edit schedule, calling, part, vocabulary, plain, edit row) catch e {
       proof part_is_called(source, part, schedule.order.leads, earlier, schedule.calls)
@@ -230,14 +206,14 @@ fn add_part(
 ) fails BadWord {
   proved require plain.are_of(schedule)
   proved require vocabulary.fits(schedule.bells), vocabulary.is_faithful(schedule)
-  proved require part.size == vocabulary.source.part_size(schedule.order.leads)
+  proved require part.lead_count == vocabulary.source.leads_per_part(schedule.order.leads)
   proved require is_row(row, schedule, schedule.end_of_calls())
   spec source = vocabulary.source
   spec leads = old schedule.order.leads
   spec words = words_of(calling)
   spec earlier = old schedule.calls
   claim identical(schedule.order, old schedule.order)
-  claim part.adds(source, words, leads, earlier, schedule.calls)
+  claim part_adds(part, source, words, leads, earlier, schedule.calls)
   claim succeeds == (schedule.calls.size == earlier.size + words.size)
   claim if succeeds { is_row(row, schedule, schedule.end_of_calls()) }
   claim if fails bad {
@@ -251,7 +227,7 @@ fn add_part(
   proof spaces_are_skipped(calling, 0, at)
   while at < calling.size {
     invariant 0 <= at <= calling.size and (at == calling.size or not is_space(calling[at]))
-    invariant part.adds(source, words, schedule.order.leads, earlier, schedule.calls)
+    invariant part_adds(part, source, words, schedule.order.leads, earlier, schedule.calls)
     invariant words[schedule.calls.size - earlier.size..] == words_of(calling[at..])
 
     end = at + (calling[at..].find_in(spaces) else calling.size - at)
@@ -279,7 +255,7 @@ fn add_call(
 ) -> Row fails Mistake {
   proved require plain.are_of(schedule)
   proved require vocabulary.fits(schedule.bells), vocabulary.is_faithful(schedule)
-  proved require part.size == vocabulary.source.part_size(schedule.order.leads)
+  proved require part.lead_count == vocabulary.source.leads_per_part(schedule.order.leads)
   proved require is_row(row, schedule, schedule.end_of_calls())
   spec earlier = old schedule.calls
   claim schedule.bells == old schedule.bells and schedule.order.leads == old schedule.order.leads
@@ -332,8 +308,8 @@ fn add_call(
   }
 
   (lead, offset) = schedule.order.find(start)
-  if part.size is some(size) and lead - part.first_lead >= size {
-    fail Mistake { reason: "it wouldn't begin until the part's {size} leads are over" }
+  if part.lead_count is some(count) and lead - part.first_lead >= count {
+    fail Mistake { reason: "it wouldn't begin until the part's {count} leads are over" }
   }
 
   after = call.origins.map(origin => {

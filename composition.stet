@@ -15,9 +15,10 @@ import ./notation_spec { points_to_fault, makes_sense, rung_words, spells }
 import ./order {
   KnownMethod, Lead, Order, changes_of, lead_has_its_changes, lead_of, offset_in_lead,
 }
+import ./parts { PartCount, max_parts }
 import ./quoting { quote }
 import ./report { CallInTouch }
-import ./schedule { ChangeNumber, PartCount, PlacedCall, Schedule, max_parts }
+import ./schedule { ChangeNumber, PlacedCall, Schedule }
 
 // One of the methods of a spliced composition.
 pub data Method {
@@ -111,11 +112,10 @@ pub fn Composition.schedule(self) -> Schedule fails Refusal {
     source: proof_only(self),
   }
 
-  parts = @read_parts()
-  var schedule = Schedule(order, parts else 1)
-  add_calls(edit schedule, @calling, parts, vocabulary) catch e {
+  var schedule = Schedule(order, @read_parts())
+  add_calls(edit schedule, @calling, vocabulary) catch e {
     proof bad_word_is_the_first(self, schedule, e)
-    in_part = if parts is none { "" } else { ", in part {e.part + 1}" }
+    in_part = if schedule.parts is :undivided { "" } else { ", in part {e.part + 1}" }
     fail Refusal(:calling, "In the calling{in_part}, at \"{quote(e.word)}\": {e.reason}.", e.at)
   }
 

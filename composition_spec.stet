@@ -137,7 +137,7 @@ pub spec fn Composition.all_words(self) -> [[u8]] { repeated(words_of(@calling),
 
 // How many leads a part has, if it's once through the order. An order of one word is that method
 // alone.
-pub spec fn Composition.part_size(self, leads: [Lead]) -> Int? {
+pub spec fn Composition.leads_per_part(self, leads: [Lead]) -> Int? {
   if @parts is not none and leads.size > 1 { leads.size } else { none }
 }
 
@@ -147,13 +147,13 @@ pub spec fn Composition.first_lead(self, leads: [Lead], earlier: [PlacedCall]) -
   count = words_of(@calling).size
   if @parts is none or count == 0 { return 0 }
   parts_before = earlier.size / count
-  if @part_size(leads) is some(size) { return parts_before * size }
+  if @leads_per_part(leads) is some(size) { return parts_before * size }
   last = earlier.get(parts_before * count - 1) else return 0
   lead_of(leads, last.start) + 1
 }
 
 pub spec fn Composition.is_in_part(self, lead: Int, first_lead: Int, leads: [Lead]) -> Bool {
-  lead >= first_lead and if @part_size(leads) is some(size) { lead < first_lead + size }
+  lead >= first_lead and if @leads_per_part(leads) is some(size) { lead < first_lead + size }
 }
 
 pub spec fn is_number(target: [u8]) -> Bool {
@@ -253,11 +253,22 @@ pub spec fn Composition.is_sound(self) -> Bool {
     and @can_call(@all_words())
 }
 
+// Only an order of two or more words has to be rung once for each part.
+pub spec fn Composition.describes_parts(self, schedule: Schedule) -> Bool {
+  is_long = schedule.order.leads.size > 1
+  schedule.parts.times_through_order() == (if is_long { @part_count() } else { 1 })
+    and match schedule.parts {
+      :undivided => @parts is none
+      :by_calls(count) => @parts == count and not is_long
+      :by_order(count) => @parts == count and is_long
+    }
+}
+
 // Whether the schedule has the leads, the parts and the calls that the conductor wrote, and no
 // others.
 pub spec fn Composition.describes(self, schedule: Schedule) -> Bool {
   @describes_order(schedule.order)
-    and schedule.parts == (if @lead_count() > 1 { @part_count() } else { 1 })
+    and @describes_parts(schedule)
     and @asks_for_all(@all_words(), schedule.calls, schedule.order.leads)
 }
 

@@ -110,11 +110,11 @@ spec fn parts_in_words(first: Int, last: Int) -> [[u8]] {
 // The leads that are left in the spot's own part, and then the later parts.
 spec fn leads_left_line(spot: Spot, schedule: Schedule) -> [u8] {
   size = schedule.order.leads.size
-  if spot.lead >= size * schedule.parts { return [] }
+  parts = schedule.parts.times_through_order()
+  if spot.lead >= size * parts { return [] }
   part = (spot.lead - 1) / size + 1
   leads = range_list(spot.lead + 1, part * size + 1)
-  left = leads.map(lead => lead_in_words(lead, schedule.order))
-    + parts_in_words(part + 1, schedule.parts)
+  left = leads.map(lead => lead_in_words(lead, schedule.order)) + parts_in_words(part + 1, parts)
 
   "\nStill to be rung: ".bytes + left.join(", ") + "."
 }
@@ -230,16 +230,15 @@ fn list_leads_left(spot: Spot, schedule: Schedule) -> Text {
   require spot.lead >= 1
   claim result.bytes == leads_left_line(spot, schedule)
 
-  if spot.lead >= schedule.leads_due() { return "" }
-  order = schedule.order
-  part = (spot.lead - 1) / order.leads.size + 1
-  var left = List.filled_by(part * order.leads.size - spot.lead, i => {
-    "{order.name_of(spot.lead + i)} in lead {spot.lead + i + 1}"
+  due = schedule.parts.still_due(schedule.order, spot.lead)
+  var left = List.filled_by(due.leads, i => {
+    "{schedule.order.name_of(spot.lead + i)} in lead {spot.lead + i + 1}"
   })
 
-  if part + 1 == schedule.parts { left.push("part {schedule.parts}") }
-  if part + 1 < schedule.parts { left.push("parts {part + 1} to {schedule.parts}") }
-  "\nStill to be rung: {left.join(", ")}."
+  last = schedule.parts.count()
+  if due.parts == 1 { left.push("part {last}") }
+  if due.parts > 1 { left.push("parts {last - due.parts + 1} to {last}") }
+  if left.is_empty() { "" } else { "\nStill to be rung: {left.join(", ")}." }
 }
 
 fn list_counts(splicing: Splicing, order: Order) -> Text {

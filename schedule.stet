@@ -3,14 +3,11 @@
 
 import ./change { Change, Stage, all_fit, has_every_bell, has_no_jumps }
 import ./order { Order, plain_change }
+import ./parts { PartCount, Parts }
 import ./tracing { source_at }
 
 // The row that a change leads to has the next number, so that has to be a Size too.
 pub type ChangeNumber = Int where 0 <= it < 1 << 56
-
-pub const max_parts = 1000
-
-pub type PartCount = Int where 1 <= it <= max_parts
 
 // A call whose changes are rung in place of the method's, from change number `start`.
 pub data PlacedCall {
@@ -34,8 +31,7 @@ spec fn PlacedCall.is_safe_to_print(self) -> Bool {
 pub type Schedule {
   pub readonly bells: Stage,
   pub readonly order: Order,
-  // How many times the band has to go through the order before it may come round.
-  pub readonly parts: PartCount,
+  pub readonly parts: Parts,
   pub readonly calls: List<PlacedCall> = [],
 }
   claim @order.bells == @bells
@@ -46,13 +42,12 @@ pub type Schedule {
     every j in i + 1..@calls.size { earlier.end() <= @calls[j].start }
   }
 
-pub fn Schedule.new(take order: Order, parts: PartCount = 1) -> Schedule {
-  // The parts of a single method, or an order of one word, are only as long as their calls.
-  Schedule { bells: order.bells, parts: if order.leads.size > 1 { parts } else { 1 }, order }
+pub fn Schedule.new(take order: Order, part_count: PartCount? = none) -> Schedule {
+  Schedule { bells: order.bells, parts: Parts(part_count, order), order }
 }
 
 // How many leads have to be begun before rounds.
-pub fn Schedule.leads_due(self) -> Int { @order.leads.size * @parts }
+pub fn Schedule.leads_due(self) -> Int { @parts.leads_due(@order) }
 
 // The number of the first change after the last call.
 pub fn Schedule.end_of_calls(self) -> Int {

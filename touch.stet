@@ -67,9 +67,8 @@ pub fn ring(schedule: Schedule) -> Touch {
   spec last = rows.size - 1
   spec is_every_call_made = every call in schedule.calls { call.start < last }
   spec leads = schedule.order.leads
-  spec is_every_lead_begun = every lead in 0..leads.size * schedule.parts {
-    start_of(leads, lead) < last
-  }
+  spec leads_due = leads.size * schedule.parts.times_through_order()
+  spec is_every_lead_begun = every lead in 0..leads_due { start_of(leads, lead) < last }
 
   claim terminates
   claim rows.size >= 2 and follow(rows, schedule) and are_ringable(rows, schedule.bells)
@@ -81,7 +80,7 @@ pub fn ring(schedule: Schedule) -> Touch {
     is_rounds(rows[last])
       and spot.row == last
       and spot.is_in(schedule)
-      and (spot.calls_before < schedule.calls.size or spot.lead < leads.size * schedule.parts)
+      and (spot.calls_before < schedule.calls.size or spot.lead < leads_due)
   }
 
   claim if result.verdict is :repeats(repeat) | :never_comes_round(repeat) {

@@ -127,11 +127,16 @@ proof fn each_part_has_the_words(words: [[u8]], times: Int, part: Int, index: In
 }
 
 // The part is the one that comes after these calls.
-spec fn Part.follows(self, source: Composition, leads: [Lead], earlier: [PlacedCall]) -> Bool {
+spec fn part_follows(
+  part: Part,
+  source: Composition,
+  leads: [Lead],
+  earlier: [PlacedCall],
+) -> Bool {
   count = words_of(source.calling).size
-  @index < source.part_count()
-    and earlier.size == @index * count
-    and if count > 0 { @first_lead == source.first_lead(leads, earlier) }
+  part.index < source.part_count()
+    and earlier.size == part.index * count
+    and if count > 0 { part.first_lead == source.first_lead(leads, earlier) }
 }
 
 // Until all of its words have been called, the next call is in the same part.
@@ -145,7 +150,7 @@ proof fn part_goes_on(
   spec words = words_of(source.calling)
   spec done = calls.size - earlier.size
 
-  require part.follows(source, leads, earlier)
+  require part_follows(part, source, leads, earlier)
   require 0 <= done < words.size, calls[..earlier.size] == earlier
 
   claim calls.size < source.all_words().size and source.all_words()[calls.size] == words[done]
@@ -166,7 +171,8 @@ proof fn part_is_called(
   spec all = source.all_words()
   spec done = calls.size - earlier.size
 
-  require part.follows(source, leads, earlier), part.adds(source, words, leads, earlier, calls)
+  require part_follows(part, source, leads, earlier),
+    part_adds(part, source, words, leads, earlier, calls)
   require earlier.size <= all.size, source.asks_for_all(all[..earlier.size], earlier, leads)
 
   claim calls.size <= all.size and source.asks_for_all(all[..calls.size], calls, leads)
