@@ -21,6 +21,7 @@ import ./tracing {
   bell_at, call_is_rung, is_row, origin_is_a_place, origin_of, plain_changes, plain_origin,
 }
 import ./transposing { PlainLeads, are_stand_ins }
+import ./words { Words, begins_word, spaces }
 
 // A call whose notation has been read. It begins at change `starts_at` of a lead, from 1, or else
 // finishes with the lead.
@@ -110,14 +111,6 @@ pub data Mistake { reason: Text }
 // `part` counts from 0, and `at` counts bytes from the start of the calling.
 pub data BadWord { part: Size, at: Size, word: List<u8>, reason: Text }
 
-// The calling's word with this index begins there.
-pub spec fn BadWord.is_at(self, calling: [u8], index: Int) -> Bool {
-  @at < calling.size
-    and not is_space(calling[@at])
-    and 0 <= index < words_of(calling).size
-    and words_of(calling[@at..]) == words_of(calling)[index..]
-}
-
 // After the earlier parts' calls come those that the first of these words ask for in this part.
 spec fn part_adds(
   part: Part,
@@ -133,8 +126,6 @@ spec fn part_adds(
       source.asks_for(words[i - earlier.size], calls[i], leads, calls[..i], part.first_lead)
     }
 }
-
-pub const spaces = ascii_set(" \t\r\n")
 
 // Refuses a name that a calling couldn't refer to, or a report couldn't give.
 pub fn check_name(name: [u8], is_taken: Bool, is_position: Bool = false) fails Mistake {
@@ -173,9 +164,11 @@ pub fn add_calls(edit schedule: Schedule, calling: [u8], vocabulary: Vocabulary)
   claim if fails bad {
     spec index = schedule.calls.size - bad.part * words.size
     spec first_lead = source.first_lead(leads, schedule.calls)
-    bad.part < source.part_count() and bad.is_at(calling, index) and every call: PlacedCall {
-      not source.asks_for(all[schedule.calls.size], call, leads, schedule.calls, first_lead)
-    }
+    bad.part < source.part_count()
+      and begins_word(calling, bad.at, index)
+      and every call: PlacedCall {
+        not source.asks_for(all[schedule.calls.size], call, leads, schedule.calls, first_lead)
+      }
   }
 
   plain = PlainLeads(schedule)
@@ -218,28 +211,20 @@ fn add_part(
   claim if succeeds { is_row(row, schedule, schedule.end_of_calls()) }
   claim if fails bad {
     spec done = schedule.calls.size - earlier.size
-    bad.part == part.index and bad.is_at(calling, done) and every call: PlacedCall {
+    bad.part == part.index and begins_word(calling, bad.at, done) and every call: PlacedCall {
       not source.asks_for(words[done], call, leads, schedule.calls, part.first_lead)
     }
   }
 
-  var at = calling.skip(0, spaces)
-  proof spaces_are_skipped(calling, 0, at)
-  while at < calling.size {
-    invariant 0 <= at <= calling.size and (at == calling.size or not is_space(calling[at]))
+  var reader = Words(calling)
+  while reader.next() is some(word) {
+    invariant reader.text == calling and reader.given == schedule.calls.size - earlier.size
     invariant part_adds(part, source, words, schedule.order.leads, earlier, schedule.calls)
-    invariant words[schedule.calls.size - earlier.size..] == words_of(calling[at..])
+    decreases words.size - reader.given
 
-    end = at + (calling[at..].find_in(spaces) else calling.size - at)
-    word = calling[at..end]
-    prove words_of(calling[at..]) == [word] + words_of(calling[end..])
-    prove words[schedule.calls.size - earlier.size] == word
-    row = add_call(edit schedule, word, part, vocabulary, plain, row) catch e {
-      fail BadWord { part: part.index, at, word, reason: e.reason }
+    row = add_call(edit schedule, word.text, part, vocabulary, plain, row) catch e {
+      fail BadWord { part: part.index, at: word.at, word: word.text, reason: e.reason }
     }
-
-    at = calling.skip(end, spaces)
-    proof spaces_are_skipped(calling, end, at)
   }
 }
 

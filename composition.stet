@@ -4,10 +4,7 @@ part composition_spec, proofs/composition
 
 import unicode
 
-import ./calling {
-  BadWord, KnownCall, Mistake, Position, Vocabulary, add_calls, check_name, spaces,
-  spaces_are_skipped,
-}
+import ./calling { BadWord, KnownCall, Mistake, Position, Vocabulary, add_calls, check_name }
 import ./change { Change, Stage, all_fit, max_bells }
 import ./notation { spelling_is_unique }
 import ./tracing { bell_at, call_is_rung, is_row, origin_of }
@@ -19,6 +16,7 @@ import ./parts { PartCount, max_parts }
 import ./quoting { quote }
 import ./report { CallInTouch }
 import ./schedule { ChangeNumber, PlacedCall, Schedule }
+import ./words { Words, begins_word }
 
 // One of the methods of a spliced composition.
 pub data Method {
@@ -139,9 +137,7 @@ fn Composition.read_order(self, bells: Stage) -> Order fails Refusal {
   claim if succeeds { @has_sound_leads() and @describes_order(result) }
   claim if fails refusal { not @has_sound_leads() and @deserves(refusal) }
 
-  has_order = @order.skip(0, spaces) < @order.size
-  proof spaces_are_skipped(@order, 0, @order.skip(0, spaces))
-  prove has_order == (words_of(@order).size > 0)
+  has_order = not Words(@order).is_done()
   if @methods.is_empty() and not has_order {
     return Order.single(bells, read_notation(@method, bells, :method, "the method"))
   }
@@ -212,23 +208,19 @@ fn Composition.look_up_order(self, indexes: Map<List<u8>, Size>) -> List<Size> f
     refusal.input is :order and refusal.at is some(at) and @is_first_unknown_method(at)
   }
 
-  var found = List<Size>(), at = @order.skip(0, spaces)
-  proof spaces_are_skipped(@order, 0, at)
-  while at < @order.size {
-    invariant 0 <= at <= @order.size and (at == @order.size or not is_space(@order[at]))
-    invariant found.size <= words.size and words[found.size..] == words_of(@order[at..])
+  var found = List<Size>(), reader = Words(@order)
+  while reader.next() is some(word) {
+    invariant reader.text == @order and reader.given == found.size
     invariant @are_named_by(found, words)
+    decreases words.size - reader.given
 
-    end = at + (@order[at..].find_in(spaces) else @order.size - at)
-    word = @order[at..end]
-    prove words_of(@order[at..]) == [word] + words_of(@order[end..])
-    prove words[found.size] == word
-    index = indexes.get(word)
-      else fail Refusal(:order, "In the order: there's no method named \"{quote(word)}\".", at)
+    index = indexes.get(word.text) else fail Refusal(
+      :order,
+      "In the order: there's no method named \"{quote(word.text)}\".",
+      word.at,
+    )
 
     found.push(index)
-    at = @order.skip(end, spaces)
-    proof spaces_are_skipped(@order, end, at)
   }
 
   found

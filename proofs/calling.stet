@@ -109,14 +109,6 @@ proof fn search_is_long_enough(
   }
 }
 
-pub proof fn spaces_are_skipped(calling: [u8], from: Int, to: Int) {
-  require 0 <= from <= to <= calling.size, every at in from..to { is_space(calling[at]) }
-  claim words_of(calling[from..]) == words_of(calling[to..])
-  decreases to - from
-
-  if from < to { spaces_are_skipped(calling, from + 1, to) }
-}
-
 proof fn each_part_has_the_words(words: [[u8]], times: Int, part: Int, index: Int) {
   require 0 <= part < times, 0 <= index < words.size
   claim part * words.size + index < repeated(words, times).size

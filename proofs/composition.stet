@@ -89,7 +89,7 @@ proof fn bad_word_is_the_first(composition: Composition, schedule: Schedule, bad
   spec first_lead = composition.first_lead(leads, schedule.calls)
 
   require bad.part < composition.part_count(),
-    bad.is_at(composition.calling, done - bad.part * count)
+    begins_word(composition.calling, bad.at, done - bad.part * count)
   require done < all.size, composition.spells_leads(leads)
   require composition.asks_for_all(all[..done], schedule.calls, leads)
   require every call: PlacedCall {
