@@ -1,5 +1,4 @@
-import ./calling { Position }
-import ./composition { Call }
+import ./composition { Call, Position }
 
 const bob_and_single: List<Call> = [
   Call { name: "bob", notation: "14" },

@@ -2,11 +2,8 @@
 
 part proofs/calling
 
-import ./change { Change, Row, Stage, all_fit, rounds }
-import ./composition {
-  Composition, is_chance, is_first_reached, is_name, is_number, is_space, offset_of, repeated,
-  words_of,
-}
+import ./change { Change, Row, all_fit, rounds }
+import ./composition { Composition, Mistake, Position, is_chance, is_number, repeated, words_of }
 import ./notation { spelling_is_unique }
 import ./notation_spec { spells }
 import ./order {
@@ -21,92 +18,14 @@ import ./tracing {
   bell_at, call_is_rung, is_row, origin_is_a_place, origin_of, plain_changes, plain_origin,
 }
 import ./transposing { PlainLeads, are_stand_ins }
-import ./words { Words, begins_word, spaces }
-
-// A call whose notation has been read. It begins at change `starts_at` of a lead, from 1, or else
-// finishes with the lead.
-pub type KnownCall {
-  pub readonly starts_at: Int?,
-  pub readonly changes: Frozen<List<Change>>,
-  // After all of its changes, the bell in a place has come from `origins[place]`.
-  origins: List<Size>,
-}
-  claim all_fit(@changes, @origins.size)
-  claim every place, origin in @origins {
-    origin < @origins.size and origin == origin_of(@changes, place)
-  }
-
-pub fn KnownCall.new(bells: Stage, starts_at: Int?, take changes: List<Change>) -> KnownCall {
-  proved require all_fit(changes, bells)
-  claim result.starts_at == starts_at and result.changes.value == old changes
-
-  var origins = List.filled_by(bells, place => Size(place))
-  for change in changes { origins = change.sources.map(source => origins[source]) }
-
-  KnownCall { starts_at, changes: Frozen.of(changes), origins }
-}
-
-// Returns how many changes into a lead of this size the call begins, or none if it doesn't fit.
-pub fn KnownCall.offset_in(self, lead_size: Size) -> Size? {
-  spec offset = offset_of(@starts_at, @changes.size, lead_size)
-  claim if result is some(found) { found == offset }
-  claim (result is not none) == (0 <= offset < lead_size)
-
-  change = @starts_at else return Size.of(lead_size - @changes.size)
-  if 1 <= change <= lead_size { change - 1 } else { none }
-}
+import ./vocabulary { KnownCall, Vocabulary }
+import ./words { Words, begins_word }
 
 // It's a chance for the call, and the part has begun, though it may be over.
-spec fn KnownCall.can_begin_at(self, start: Int, schedule: Schedule, part: Part) -> Bool {
-  is_chance(start, @starts_at, @changes.size, schedule.order.leads, schedule.calls)
+spec fn can_begin_at(call: KnownCall, start: Int, schedule: Schedule, part: Part) -> Bool {
+  is_chance(start, call.starts_at, call.changes.size, schedule.order.leads, schedule.calls)
     and lead_of(schedule.order.leads, start) >= part.first_lead
 }
-
-// A calling position: the next time that a call would leave this bell in this place. In Major, Home
-// is bell 8 in place 8, and Wrong is bell 8 in place 7.
-pub data Position {
-  // What the calling knows it by, such as "H". It can't have spaces, control characters or an @, or
-  // begin with a digit.
-  name: List<u8>,
-  bell: Int,
-  place: Int,
-}
-
-// Whether these changes would leave the bell in its place, if they were rung from number `start`.
-pub spec fn Position.is_reached(
-  self,
-  leads: [Lead],
-  earlier: [PlacedCall],
-  start: Int,
-  changes: [Change],
-) -> Bool {
-  bell_at(leads, earlier, start, origin_of(changes, @place - 1)) == @bell
-}
-
-// What the names in a calling stand for.
-pub data Vocabulary {
-  calls: Map<List<u8>, KnownCall>,
-  positions: Map<List<u8>, Position>,
-  // The composition that defines them.
-  source: ProofOnly<Composition>,
-}
-
-spec fn Vocabulary.fits(self, bells: Int) -> Bool {
-  (every _, call in @calls { all_fit(call.changes, bells) })
-    and every _, position in @positions { 1 <= position.place <= bells }
-}
-
-// It has all the composition's calls and positions, as they were written, and no others.
-spec fn Vocabulary.is_faithful(self, schedule: Schedule) -> Bool {
-  @source.bells == schedule.bells
-    and @source.has_sound_calls(@source.calls.size)
-    and @source.has_sound_positions(@source.positions.size)
-    and @source.knows_calls(@calls, @source.calls.size)
-    and @source.knows_positions(@positions, @source.positions.size)
-}
-
-// What's wrong with a name, a number or a word. Whoever catches it says which one.
-pub data Mistake { reason: Text }
 
 // `part` counts from 0, and `at` counts bytes from the start of the calling.
 pub data BadWord { part: Size, at: Size, word: List<u8>, reason: Text }
@@ -125,26 +44,6 @@ spec fn part_adds(
     and every i in earlier.size..calls.size {
       source.asks_for(words[i - earlier.size], calls[i], leads, calls[..i], part.first_lead)
     }
-}
-
-// Refuses a name that a calling couldn't refer to, or a report couldn't give.
-pub fn check_name(name: [u8], is_taken: Bool, is_position: Bool = false) fails Mistake {
-  claim succeeds == (is_name(name) and not is_taken and not (is_position and name[0] is '0'..='9'))
-
-  if name.is_empty() or name.has('@') or name.find_in(spaces) is not none {
-    fail Mistake { reason: "a name has to be one word, with no @" }
-  }
-
-  text = name.utf8() else fail Mistake { reason: "a name has to be written in UTF-8" }
-  if is_position and name[0].is_digit() {
-    fail Mistake { reason: "a name that begins with a digit would be taken for a lead's number" }
-  }
-
-  if text.has_controls() {
-    fail Mistake { reason: "a name can't have a control character" }
-  }
-
-  if is_taken { fail Mistake { reason: "that name is used twice" } }
 }
 
 pub fn add_calls(edit schedule: Schedule, calling: [u8], vocabulary: Vocabulary) fails BadWord {
@@ -326,12 +225,12 @@ fn start_in_lead(schedule: Schedule, part: Part, call: KnownCall, digits: [u8]) 
   proved require is_number(digits)
   spec leads = schedule.order.leads
   claim if succeeds {
-    call.can_begin_at(result, schedule, part)
+    can_begin_at(call, result, schedule, part)
       and parsed_int(digits) == lead_of(leads, result) - part.first_lead + 1
   }
 
   claim every start: ChangeNumber {
-    if call.can_begin_at(start, schedule, part)
+    if can_begin_at(call, start, schedule, part)
         and parsed_int(digits) == lead_of(leads, start) - part.first_lead + 1 {
       succeeds
     }
@@ -381,12 +280,12 @@ fn start_at_position(
 
   // It finds the first chance, and only gives up if there would never be one that can be counted.
   claim if succeeds {
-    call.can_begin_at(result, schedule, part)
+    can_begin_at(call, result, schedule, part)
       and position.is_reached(leads, calls, result, call.changes)
   }
 
   claim every start: ChangeNumber {
-    if call.can_begin_at(start, schedule, part)
+    if can_begin_at(call, start, schedule, part)
         and position.is_reached(leads, calls, start, call.changes) {
       succeeds and result <= start
     }
@@ -403,7 +302,7 @@ fn start_at_position(
   for lead in first..first + 1 + schedule.bells * order.leads.size {
     // No chance has been passed over.
     invariant every start in end..start_of(leads, lead) {
-      if call.can_begin_at(start, schedule, part) {
+      if can_begin_at(call, start, schedule, part) {
         bell_at(leads, calls, start, origin) != position.bell
       }
     }
@@ -422,7 +321,7 @@ fn start_at_position(
   proof leads_come_in_turn(order, part.first_lead, first + 1)
   proof lead_has_begun(order, first + 1, end)
   prove every start: ChangeNumber {
-    if call.can_begin_at(start, schedule, part) {
+    if can_begin_at(call, start, schedule, part) {
       bell_at(leads, calls, start, origin) != position.bell
     }
   } by {

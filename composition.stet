@@ -4,10 +4,10 @@ part composition_spec, proofs/composition
 
 import unicode
 
-import ./calling { BadWord, KnownCall, Mistake, Position, Vocabulary, add_calls, check_name }
+import ./calling { BadWord, add_calls }
 import ./change { Change, Stage, all_fit, max_bells }
+import ./names { check_name, check_position_name }
 import ./notation { spelling_is_unique }
-import ./tracing { bell_at, call_is_rung, is_row, origin_of }
 import ./notation_spec { points_to_fault, makes_sense, rung_words, spells }
 import ./order {
   KnownMethod, Lead, Order, changes_of, lead_has_its_changes, lead_of, offset_in_lead,
@@ -16,6 +16,8 @@ import ./parts { PartCount, max_parts }
 import ./quoting { quote }
 import ./report { CallInTouch }
 import ./schedule { ChangeNumber, PlacedCall, Schedule }
+import ./tracing { bell_at, call_is_rung, is_row, origin_of }
+import ./vocabulary { KnownCall, Vocabulary }
 import ./words { Words, begins_word }
 
 // One of the methods of a spliced composition.
@@ -36,6 +38,16 @@ pub data Call {
   notation: List<u8>,
   // The change of the lead, from 1, at which it begins. If none, it finishes with the lead.
   starts_at: Int? = none,
+}
+
+// A calling position: the next time that a call would leave this bell in this place. In Major, Home
+// is bell 8 in place 8, and Wrong is bell 8 in place 7.
+pub data Position {
+  // What the calling knows it by, such as "H". It can't have spaces, control characters or an @, or
+  // begin with a digit.
+  name: List<u8>,
+  bell: Int,
+  place: Int,
 }
 
 // Its texts may hold any bytes, and it's refused if they aren't UTF-8.
@@ -76,6 +88,9 @@ pub data Refusal {
   at: Int? = none,
   explanation: Text,
 } where not explanation.is_empty()
+
+// What's wrong with a name, a number or a word. Whoever catches it says which one.
+pub data Mistake { reason: Text }
 
 // The words may quote pasted text, so any character that a reader couldn't see is given by number.
 fn Refusal.new(input: Input, words: Str, at: Int? = none) -> Refusal {
@@ -314,7 +329,7 @@ fn Composition.read_positions(self, bells: Stage) -> Map<List<u8>, Position> fai
     invariant @has_sound_positions(index) and @knows_positions(known, index)
 
     {
-      check_name(position.name, known.has(position.name), is_position: true)
+      check_position_name(position.name, known.has(position.name))
       check_position(position, bells)
     } catch e {
       fail Refusal(:position(index), "In the position \"{quote(position.name)}\": {e.reason}.")

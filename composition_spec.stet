@@ -174,6 +174,17 @@ pub spec fn is_chance(
     and every call in earlier { call.start + call.changes.size <= start }
 }
 
+// Whether these changes would leave the bell in its place, if they were rung from number `start`.
+pub spec fn Position.is_reached(
+  self,
+  leads: [Lead],
+  earlier: [PlacedCall],
+  start: Int,
+  changes: [Change],
+) -> Bool {
+  bell_at(leads, earlier, start, origin_of(changes, @place - 1)) == @bell
+}
+
 pub spec fn is_first_reached(
   position: Position,
   placed: PlacedCall,

@@ -84,9 +84,9 @@ proof fn search_is_long_enough(
   spec end = max(schedule.end_of_calls(), start_of(leads, part.first_lead))
   spec size = size_of(leads)
 
-  require call.can_begin_at(number, schedule, part), 0 <= place < schedule.bells
+  require can_begin_at(call, number, schedule, part), 0 <= place < schedule.bells
   require every n in end..end + schedule.bells * size {
-    if call.can_begin_at(n, schedule, part) { bell_at(leads, calls, n, place) != bell }
+    if can_begin_at(call, n, schedule, part) { bell_at(leads, calls, n, place) != bell }
   }
 
   claim bell_at(leads, calls, number, place) != bell

@@ -4,8 +4,7 @@
 import random { Rng }
 
 import ../bellproof { prove_composition }
-import ../calling { Position }
-import ../composition { Call, Composition, Method, Refusal }
+import ../composition { Call, Composition, Method, Position, Refusal }
 import ../touch { Verdict }
 import ./ringer { Band, Kind, Named, Target, Word, alphabet }
 

@@ -3,8 +3,7 @@
 import tasks { Limits }
 
 import ../bellproof { prove_composition }
-import ../calling { Position }
-import ../composition { Call, Composition, Method }
+import ../composition { Call, Composition, Method, Position }
 
 // This stops if it goes over the limits. A test measures CPU time in steps, so a slow machine is
 // fine.

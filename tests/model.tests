@@ -1,8 +1,7 @@
 // Compares the library with the slow ringer, on small compositions.
 
 import ../bellproof { prove_composition }
-import ../calling { Position }
-import ../composition { Call, Composition, Method, Refusal }
+import ../composition { Call, Composition, Method, Position, Refusal }
 import ./ringer { Band, Kind, Named }
 
 // Few bells and short leads, so that every verdict comes up often.

@@ -1,8 +1,7 @@
 // Checks which characters a name may have, and that an explanation is safe to print.
 
 import ../bellproof { prove_composition }
-import ../calling { Position }
-import ../composition { Call, Composition, Method }
+import ../composition { Call, Composition, Method, Position }
 
 const plain_bob = "x16x16x16,12"
 const plain = Composition { bells: 6, method: plain_bob }

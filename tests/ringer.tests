@@ -1,8 +1,7 @@
 // A slow ringer that's written from README.md, and shares no code with the library.
 
 import ../bellproof { prove_composition }
-import ../calling { Position }
-import ../composition { Composition, Method }
+import ../composition { Composition, Method, Position }
 import ../splicing { LeadInTouch, MethodCount, Splicing }
 import ../touch { Repeat, Spot, Verdict }
 

@@ -1,8 +1,7 @@
 // Rings spliced compositions whose answers are known.
 
 import ../bellproof { prove_composition }
-import ../calling { Position }
-import ../composition { Call, Composition, Method, Refusal }
+import ../composition { Call, Composition, Method, Position, Refusal }
 import ../report { Report }
 import ../splicing { Splicing }
 
