@@ -12,7 +12,6 @@ import ./order {
   size_of, start_of,
 }
 import ./parts { Part }
-import ./quoting { quote }
 import ./schedule { ChangeNumber, PlacedCall, Schedule }
 import ./tracing {
   bell_at, call_is_rung, is_row, origin_is_a_place, origin_of, plain_changes, plain_origin,
@@ -163,61 +162,38 @@ fn add_call(
 
   claim if succeeds { is_row(result, schedule, schedule.end_of_calls()) }
 
-  (name, some(target)) = word.cut('@')
-    else fail Mistake { reason: "write a call's name, an @, and where it falls" }
-
-  call = vocabulary.calls.get(name)
-    else fail Mistake { reason: "there's no call named \"{quote(name)}\"" }
-
-  // Those are the only changes that the call's notation could mean.
-  prove every changes: List<Change> {
-    every written in vocabulary.source.calls {
-      if written.name == name and spells(written.notation, changes, schedule.bells) {
-        changes == call.changes
-      }
-    }
-  } by {
-    spelling_is_unique(written.notation, changes, call.changes, schedule.bells)
-  }
+  request = vocabulary.look_up(word)
+  call = request.call
+  proof call_has_one_meaning(vocabulary.source, request.name, call.changes)
 
   stand_ins = plain.stand_ins(schedule, row)
-  is_lead = not target.is_empty() and target.all(byte => byte.is_digit())
-  start = if is_lead {
-    start_in_lead(schedule, part, call, target)
-  } else {
-    position = vocabulary.positions.get(target)
-      else fail Mistake { reason: "\"{quote(target)}\" isn't a lead's number or a position's name" }
-
-    start_at_position(schedule, part, plain, call, position, stand_ins)
+  start = match request.target {
+    :lead(digits) => start_in_lead(schedule, part, call, digits)
+    :position(position) => start_at_position(schedule, part, plain, call, position, stand_ins)
   }
 
   (lead, offset) = schedule.order.find(start)
-  if part.lead_count is some(count) and lead - part.first_lead >= count {
-    fail Mistake { reason: "it wouldn't begin until the part's {count} leads are over" }
-  }
-
-  after = call.origins.map(origin => {
-    stand_ins[plain.bell_in(schedule.order, lead, offset, origin) - 1]
-  })
-
-  // Both names were found among those that were checked, so they're UTF-8 and nothing is lost.
-  position_name: Text? = if is_lead { none } else { target.utf8_lossy() }
-  schedule.add(PlacedCall {
-    name: name.utf8_lossy(),
-    position: position_name,
-    start,
-    changes: call.changes,
-  })
-
-  prove is_row(after, schedule, start + call.changes.size) by {
-    prove every place, bell in after {
-      bell == bell_at(schedule.order.leads, schedule.calls, start + call.changes.size, place)
-    } by {
-      call_is_rung(schedule, schedule.calls.size - 1, call.changes.size, place)
-    }
-  }
-
+  part.check_not_over(lead)
+  after = row_after(call, schedule, lead, offset, plain, stand_ins)
+  schedule.add(request.placed_at(start))
+  proof last_call_is_rung(schedule, after)
   after
+}
+
+// Returns the row that a call would lead to, if it began this far into this lead.
+fn row_after(
+  call: KnownCall,
+  schedule: Schedule,
+  lead: Int,
+  offset: Size,
+  plain: PlainLeads,
+  stand_ins: [u8],
+) -> Row {
+  proved require plain.are_of(schedule), stand_ins.size == schedule.bells
+  proved require all_fit(call.changes, schedule.bells)
+  proved require lead >= 0, offset < changes_of(schedule.order.leads, lead).size
+
+  call.origins.map(origin => stand_ins[plain.bell_in(schedule.order, lead, offset, origin) - 1])
 }
 
 fn start_in_lead(schedule: Schedule, part: Part, call: KnownCall, digits: [u8]) -> ChangeNumber

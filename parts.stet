@@ -1,6 +1,7 @@
 // Says what a part is: how many there are, which leads each one has, and which of those have to be
 // begun before rounds. Parts and leads here count from 0.
 
+import ./composition { Mistake }
 import ./order { Order }
 import ./schedule { Schedule }
 
@@ -85,4 +86,13 @@ fn lead_after_last_call(schedule: Schedule) -> Int {
   last = schedule.calls.last() else return 0
   (lead, _) = schedule.order.find(last.start)
   lead + 1
+}
+
+// Refuses a call that would begin in this lead, if the part is over by then.
+pub fn Part.check_not_over(self, lead: Int) fails Mistake {
+  require lead >= 0
+
+  if @lead_count is some(count) and lead - @first_lead >= count {
+    fail Mistake { reason: "it wouldn't begin until the part's {count} leads are over" }
+  }
 }

@@ -1,8 +1,9 @@
 // What the names in a calling stand for, once the calls and the positions have been read.
 
 import ./change { Change, Stage, all_fit }
-import ./composition { Composition, Position, offset_of }
-import ./schedule { Schedule }
+import ./composition { Composition, Mistake, Position, offset_of }
+import ./quoting { quote }
+import ./schedule { ChangeNumber, PlacedCall, Schedule }
 import ./tracing { origin_of }
 
 // A call whose notation has been read. It begins at change `starts_at` of a lead, from 1, or else
@@ -57,4 +58,35 @@ pub spec fn Vocabulary.is_faithful(self, schedule: Schedule) -> Bool {
     and @source.has_sound_positions(@source.positions.size)
     and @source.knows_calls(@calls, @source.calls.size)
     and @source.knows_positions(@positions, @source.positions.size)
+}
+
+// What a word such as "bob@4" or "bob@H" asks for.
+pub data Request { name: [u8], call: read KnownCall, target: Target }
+
+// The digits of a lead's number, or else a position.
+pub type Target = lead([u8]) | position(read Position)
+
+pub fn Vocabulary.look_up(self, word: [u8]) -> Request fails Mistake {
+  (name, some(target)) = word.cut('@')
+    else fail Mistake { reason: "write a call's name, an @, and where it falls" }
+
+  call = @calls.get(name) else fail Mistake { reason: "there's no call named \"{quote(name)}\"" }
+  if not target.is_empty() and target.all(byte => byte.is_digit()) {
+    return Request { name, call, target: :lead(target) }
+  }
+
+  position = @positions.get(target)
+    else fail Mistake { reason: "\"{quote(target)}\" isn't a lead's number or a position's name" }
+
+  Request { name, call, target: :position(position) }
+}
+
+pub fn Request.placed_at(self, start: ChangeNumber) -> PlacedCall {
+  // Both names were found among those that were checked, so they're UTF-8 and nothing is lost.
+  position: Text? = match @target {
+    :lead(_) => none
+    :position(position) => position.name.utf8_lossy()
+  }
+
+  PlacedCall { name: @name.utf8_lossy(), position, start, changes: @call.changes }
 }

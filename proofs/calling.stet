@@ -180,3 +180,45 @@ proof fn part_is_called(
     if i >= earlier.size { part_goes_on(source, part, leads, earlier, calls[..i]) }
   }
 }
+
+// These are the only changes that the notation of the call with this name could mean.
+proof fn call_has_one_meaning(source: Composition, name: [u8], known: [Change]) {
+  require every written in source.calls {
+    if written.name == name { spells(written.notation, known, source.bells) }
+  }
+
+  claim every changes: List<Change> {
+    every written in source.calls {
+      if written.name == name and spells(written.notation, changes, source.bells) {
+        changes == known
+      }
+    }
+  } by {
+    spelling_is_unique(written.notation, changes, known, source.bells)
+  }
+}
+
+// The row that the last call leads to comes from the one where it begins, without that call.
+proof fn last_call_is_rung(schedule: Schedule, row: [u8]) {
+  require schedule.calls.size > 0, row.size == schedule.bells
+
+  spec last = schedule.calls.size - 1
+  spec call = schedule.calls[last]
+
+  require every place, bell in row {
+    bell == bell_at(
+      schedule.order.leads,
+      schedule.calls[..last],
+      call.start,
+      origin_of(call.changes, place),
+    )
+  }
+
+  claim is_row(row, schedule, schedule.end_of_calls())
+
+  prove every place, bell in row {
+    bell == bell_at(schedule.order.leads, schedule.calls, call.end(), place)
+  } by {
+    call_is_rung(schedule, last, call.changes.size, place)
+  }
+}
