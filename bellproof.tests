@@ -1,17 +1,12 @@
 import ./composition { Call, Position }
+import ./tests/fixtures {
+  bristol_major, called, cambridge_major, cambridge_minor, plain_bob, plain_bob_minor, with_more,
+}
 
-const bob_and_single: List<Call> = [
-  Call { name: "bob", notation: "14" },
-  Call { name: "single", notation: "1234" },
-]
-
-fn plain_bob_minor(calling: Str) -> Report {
-  prove_composition(Composition {
-    bells: 6,
-    method: "x16x16x16,12",
-    calls: bob_and_single,
-    calling: calling.bytes,
-  })
+fn prove_minor(calling: Str) -> Report {
+  // No call at a lead's end can reach this position.
+  out_of_reach = Position { name: "T", bell: 1, place: 2 }
+  prove_composition(with_more(plain_bob_minor(calling), positions: [out_of_reach]))
 }
 
 fn grandsire_doubles(calling: Str) -> Report {
@@ -28,9 +23,9 @@ fn length(composition: Composition) -> Int? {
 test "plain courses have their well-known lengths" {
   (bells, method, changes) = each(
     (5, "3,1.5.1.5.1", 30),                                      // Grandsire Doubles
-    (6, "x36x14x12x36x14x56,12", 120),                           // Cambridge Surprise Minor
+    (6, cambridge_minor, 120),                                   // Cambridge Surprise Minor
     (7, "3.1.7.3.1.3,1", 84),                                    // Stedman Triples
-    (8, "x58x14.58x58.36.14x14.58x14x18,18", 224),               // Bristol Surprise Major
+    (8, bristol_major, 224),                                     // Bristol Surprise Major
     (12, "x3Tx14x125Tx36x147Tx58x169Tx70x18x9Tx10xET,12", 528),  // Cambridge Surprise Maximus
     (33, "Z.1", 66),                                             // Plain hunt
   )
@@ -64,7 +59,7 @@ test "Stedman Triples may have a call at both points of a lead" {
 }
 
 test "a touch that passes says how long it is" {
-  report = plain_bob_minor("bob@1 bob@2 bob@3")
+  report = prove_minor("bob@1 bob@2 bob@3")
   expect report.explanation
     == "Passes: it comes round after 36 changes, at change 12 of lead 3, with no row repeated."
   expect report.calls.map(call => call.spot.row) == [12, 24, 36]
@@ -76,7 +71,7 @@ test "rounds counts partway through a lead" {
 }
 
 test "a false touch shows both appearances of the row, and the calls before each" {
-  expect plain_bob_minor("bob@1 bob@3 bob@4 bob@5").explanation == """
+  expect prove_minor("bob@1 bob@3 bob@4 bob@5").explanation == """
     Fails: 136245 is rung twice.
     First at row 24 (change 12 of lead 2), after bob in lead 1.
     Again at row 60 (change 12 of lead 5), after bob in lead 1, bob in lead 3, bob in lead 4, bob in lead 5.
@@ -84,7 +79,7 @@ test "a false touch shows both appearances of the row, and the calls before each
 }
 
 test "a touch that's missing a call never comes round" {
-  expect plain_bob_minor("bob@1").explanation == """
+  expect prove_minor("bob@1").explanation == """
     Fails: it never comes round, and 123564 is rung twice.
     First at row 12 (change 12 of lead 1), after bob in lead 1.
     Again at row 72 (change 12 of lead 6), after bob in lead 1.
@@ -102,7 +97,7 @@ test "Grandsire that's missing a bob never comes round, though the loop begins i
 }
 
 test "a touch that comes round early lists the calls that are left" {
-  expect plain_bob_minor("bob@6 single@1000000000000").explanation == """
+  expect prove_minor("bob@6 single@1000000000000").explanation == """
     Fails: it comes round too soon.
     Rounds is at row 60 (change 12 of lead 5), with no calls before it.
     Still to be called: bob in lead 6, single in lead 1000000000000.
@@ -111,43 +106,25 @@ test "a touch that comes round early lists the calls that are left" {
 
 test "calls that were made aren't among those that are left" {
   calling = "bob@1 bob@2 bob@3 single@4 bob@5 bob@6 bob@7 single@8"
-  expect plain_bob_minor(calling).explanation == """
+  expect prove_minor(calling).explanation == """
     Fails: it comes round too soon.
     Rounds is at row 36 (change 12 of lead 3), after bob in lead 1, bob in lead 2, bob in lead 3.
     Still to be called: single in lead 4, bob in lead 5, bob in lead 6, bob in lead 7, single in lead 8.
     """
 }
 
-expect plain_bob_minor("bob@1 bib@2") fails Refusal { input: :calling, at: some(6), .. }
+expect prove_minor("bob@1 bib@2") fails Refusal { input: :calling, at: some(6), .. }
 
-// Calls a method by the tenor's usual positions on an even number of bells.
-fn by_positions(bells: Int, method: Str, calling: Str) -> Composition {
-  positions: List<Position> = [
-    Position { name: "M", bell: bells, place: bells - 2 },
-    Position { name: "W", bell: bells, place: bells - 1 },
-    Position { name: "H", bell: bells, place: bells },
-  ]
-
-  Composition {
-    bells,
-    method: method.bytes,
-    calls: bob_and_single,
-    positions,
-    calling: calling.bytes,
-  }
-}
-
-const cambridge_major = "x38x14x1258x36x14x58x16x78,12"
 const middletons = "bob@M bob@M bob@W bob@W bob@H bob@H bob@H ".repeat(5)
 
 test "the standard extents of Minor pass" {
   three_parts = "bob@W bob@H bob@W ".repeat(3)
-  expect length(by_positions(6, "x36x14x12x36x14x56,12", three_parts)) == 720
-  expect length(by_positions(6, "x16x16x16,12", "{three_parts}single@H ".repeat(2))) == 720
+  expect length(called(6, cambridge_minor, three_parts)) == 720
+  expect length(called(6, plain_bob, "{three_parts}single@H ".repeat(2))) == 720
 }
 
 test "Middleton's peal of Cambridge Surprise Major passes" {
-  expect length(by_positions(8, cambridge_major, middletons)) == 5600
+  expect length(called(8, cambridge_major, middletons)) == 5600
 }
 
 test "a false peal lists every call before each of the two rows" {
@@ -161,7 +138,7 @@ test "a false peal lists every call before each of the two rows" {
   }
 
   calls[34] = "single at H in lead 175"
-  expect prove_composition(by_positions(8, cambridge_major, calling)).explanation == """
+  expect prove_composition(called(8, cambridge_major, calling)).explanation == """
     Fails: 13245678 is rung twice.
     First at row 5058 (change 2 of lead 159), after {calls[..32].join(", ")}.
     Again at row 5600 (change 32 of lead 175), after {calls.join(", ")}.
@@ -170,13 +147,13 @@ test "a false peal lists every call before each of the two rows" {
 
 test "three bobs at Home in Maximus are each a whole course apart" {
   method = "x3Tx14x125Tx36x147Tx58x169Tx70x18x9Tx10xET,12"
-  report = prove_composition(by_positions(12, method, "bob@H bob@H bob@H"))
+  report = prove_composition(called(12, method, "bob@H bob@H bob@H"))
   expect report.calls.map(call => call.spot.lead) == [11, 22, 33]
   expect report.verdict is :passes and report.rows.size == 1585
 }
 
 test "a failure names the positions of the calls" {
-  report = prove_composition(by_positions(6, "x16x16x16,12", "bob@W single@H"))
+  report = prove_composition(called(6, plain_bob, "bob@W single@H"))
   expect report.explanation.lines().last()
     == "Again at row 120 (change 12 of lead 10), after bob at W in lead 1, single at H in lead 5."
 }
@@ -192,22 +169,16 @@ test "the furthest lead that can be counted is reported, and the next one is ref
   }) fails Refusal { input: :calling, .. }
 }
 
-fn minor_by_positions(calling: Str) -> Report {
-  var composition = by_positions(6, "x16x16x16,12", calling)
-  composition.positions.push(Position { name: "T", bell: 1, place: 2 })
-  prove_composition(composition)
-}
-
 test "leads' numbers and positions can be mixed" {
-  report = minor_by_positions("bob@1 bob@H bob@W bob@H")
+  report = prove_minor("bob@1 bob@H bob@W bob@H")
   expect report.verdict is :passes and report.rows.size == 121
   expect report.calls.map(call => call.spot.lead) == [1, 5, 6, 10]
   expect report.calls.map(call => call.position else "none") == ["none", "H", "W", "H"]
-  expect minor_by_positions("bob@1 bob@H bob@6 bob@H").rows == report.rows
+  expect prove_minor("bob@1 bob@H bob@6 bob@H").rows == report.rows
 }
 
 test "a failure gives a call at a lead and the position after it" {
-  expect minor_by_positions("single@1 bob@H").explanation == """
+  expect prove_minor("single@1 bob@H").explanation == """
     Fails: it never comes round, and 145326 is rung twice.
     First at row 60 (change 12 of lead 5), after single in lead 1, bob at H in lead 5.
     Again at row 120 (change 12 of lead 10), after single in lead 1, bob at H in lead 5.
@@ -223,7 +194,7 @@ test "a mixed calling is refused for an overlap, or a position that's out of rea
     ("bob@6004799503160661 ", "bob@T", "from here, that call never leaves bell 1 in place 2"),
   )
 
-  expect minor_by_positions("{before}{word}") fails refusal
+  expect prove_minor("{before}{word}") fails refusal
     and refusal == Refusal {
       input: :calling,
       at: before.size,
@@ -232,7 +203,7 @@ test "a mixed calling is refused for an overlap, or a position that's out of rea
 }
 
 test "a position after a distant lead is found as if the band had rung on" {
-  expect minor_by_positions("bob@1000000000001 bob@H").explanation == """
+  expect prove_minor("bob@1000000000001 bob@H").explanation == """
     Fails: it comes round too soon.
     Rounds is at row 60 (change 12 of lead 5), with no calls before it.
     Still to be called: bob in lead 1000000000001, bob at H in lead 1000000000005.

@@ -1,9 +1,7 @@
 import unicode
 
 import ./change { symbols }
-
-const plain_bob = "x16x16x16,12"
-const bob = Call { name: "bob", notation: "14" }
+import ./tests/fixtures { bob, latin1, outcome, plain_bob, spliced }
 
 const usual_calls: List<Call> = [
   bob,
@@ -20,13 +18,6 @@ const usual_positions: List<Position> = [
   Position { name: "W", bell: 6, place: 5 },
   Position { name: "lie", bell: 1, place: 6 },
 ]
-
-// Lists the change at which each call begins, or else says why the composition is refused.
-fn outcome(composition: Composition) -> Text {
-  schedule = composition.schedule() catch e { return "{e.input} {e.at else -1}: {e.explanation}" }
-
-  schedule.calls.map(call => "{call.name}={call.start}").join(" ")
-}
 
 fn place(calling: Str) -> Text {
   outcome(Composition {
@@ -219,9 +210,6 @@ test "a refusal gives the first mistake, part by part" {
   expect outcome(composition).starts_with("calling 6:")
 }
 
-// Returns the text as an old file would have it, with one byte for each character.
-fn latin1(text: Str) -> List<u8> { text.char_list().map(symbol => u8(Int(symbol))) }
-
 test "a stray byte in the calling is refused at the start of its word" {
   calling = latin1("bob@1 bob@2\u{a0}bob@3")
   composition = Composition { bells: 6, method: plain_bob, calls: [bob], calling }
@@ -254,15 +242,6 @@ test "a stray byte takes its turn among the other mistakes" {
   )
 
   expect outcome(composition).starts_with(first)
-}
-
-const plain_and_little: List<Method> = [
-  Method { name: "Plain", notation: "x16x16x16,12" },
-  Method { name: "Little", notation: "x16x14,12" },
-]
-
-fn spliced(order: Str) -> Composition {
-  Composition { bells: 6, methods: plain_and_little, order: order.bytes }
 }
 
 test "an order's words may have any spaces around them" {
@@ -350,7 +329,7 @@ test "mistakes in the named methods, and then the order, come between the method
   composition.method = ""
   expect outcome(composition).starts_with("named_method(2) 2:")
   expect outcome(Composition { ..composition, order: "" }).starts_with("named_method(2) 2:")
-  composition.methods = plain_and_little
+  _ = composition.methods.pop()
   expect outcome(composition).starts_with("order 6:")
   composition.order = ""
   expect outcome(composition).starts_with("order -1:")

@@ -1,7 +1,8 @@
 import ./change { Stage, row_text }
 import ./notation
-import ./order { KnownMethod, Order }
+import ./order { Order }
 import ./schedule { ChangeNumber, PlacedCall }
+import ./tests/fixtures { order_of, plain_bob }
 
 // Rings a method with the same call beginning at each of these changes.
 fn ring_with(bells: Stage, method: Str, call: Str = "", starts: [ChangeNumber] = []) -> Touch {
@@ -38,7 +39,7 @@ test "a method can be false in its plain course" {
 }
 
 test "a lone bob leaves the band in a course that doesn't have rounds" {
-  touch = ring_with(6, "x16x16x16,12", "14", [11])
+  touch = ring_with(6, plain_bob, "14", [11])
   expect touch.verdict == :never_comes_round(Repeat {
     first: Spot { row: 12, lead: 1, change: 12, calls_before: 1 },
     second: Spot { row: 72, lead: 6, change: 12, calls_before: 1 },
@@ -65,12 +66,7 @@ test "a call on the last change is made, and one on the next change is too late"
 
 // Rings Plain Bob Minor for each 0 and Little Bob Minor for each 1, with a call at each start.
 fn ring_spliced(indexes: [Size], calls: [(Text, ChangeNumber)] = []) -> Touch {
-  methods: List<KnownMethod> = [
-    KnownMethod { name: "Plain", lead: Frozen.of(notation.parse("x16x16x16,12", 6)) },
-    KnownMethod { name: "Little", lead: Frozen.of(notation.parse("x16x14,12", 6)) },
-  ]
-
-  var schedule = Schedule(Order(6, true, methods, indexes))
+  var schedule = Schedule(order_of(indexes))
   for (call, start) in calls {
     schedule.add(PlacedCall { name: "call", start, changes: Frozen.of(notation.parse(call, 6)) })
   }

@@ -1,9 +1,8 @@
 // Checks which characters a name may have, and that an explanation is safe to print.
 
-import ../bellproof { prove_composition }
 import ../composition { Call, Composition, Method, Position }
+import ./fixtures { answer, plain_bob }
 
-const plain_bob = "x16x16x16,12"
 const plain = Composition { bells: 6, method: plain_bob }
 
 fn with_call(name: [u8]) -> Composition {
@@ -20,14 +19,6 @@ fn with_method(name: [u8]) -> Composition {
     Method { name, notation: "x" },
   ]
   Composition { bells: 6, methods, order: "P" }
-}
-
-fn answer(composition: Composition) -> Text {
-  report = prove_composition(composition) catch e {
-    return "{e.input} {e.at else -1}: {e.explanation}"
-  }
-
-  report.explanation
 }
 
 test "a name with a control character is refused, even if it isn't used" {

@@ -3,36 +3,24 @@
 import ../bellproof { prove_composition }
 import ../composition { Call, Composition, Method, Position, Refusal }
 import ../report { Report }
-
-const bob = Call { name: "bob", notation: "14" }
-
-fn plain_bob(calling: Str, parts: Int?) -> Composition {
-  Composition {
-    bells: 6,
-    method: "x16x16x16,12",
-    calls: [
-      bob,
-      Call { name: "first", notation: "12", starts_at: 1 },
-      Call { name: "half", notation: "56", starts_at: 6 },
-      Call { name: "over", notation: "14.36", starts_at: 12 },
-    ],
-    positions: [
-      Position { name: "W", bell: 6, place: 5 },
-      Position { name: "T", bell: 1, place: 1 },
-    ],
-    calling: calling.bytes,
-    parts,
-  }
+import ./fixtures {
+  answer, called, cambridge_major, cambridge_minor, four_surprise, plain_bob_minor, spliced,
+  with_more,
 }
 
-fn major(calling: Str, parts: Int) -> Composition {
-  positions: List<Position> = [
-    Position { name: "M", bell: 8, place: 6 },
-    Position { name: "W", bell: 8, place: 7 },
-    Position { name: "H", bell: 8, place: 8 },
+// Adds calls that begin early or run on, and a position that comes up in every lead.
+fn with_odd_calls(take composition: Composition) -> Composition {
+  calls = [
+    Call { name: "first", notation: "12", starts_at: 1 },
+    Call { name: "half", notation: "56", starts_at: 6 },
+    Call { name: "over", notation: "14.36", starts_at: 12 },
   ]
 
-  Composition { bells: 8, calls: [bob], positions, calling: calling.bytes, parts }
+  with_more(composition, calls, [Position { name: "T", bell: 1, place: 1 }])
+}
+
+fn minor(calling: Str, parts: Int?) -> Composition {
+  with_odd_calls(plain_bob_minor(calling, parts))
 }
 
 fn leads(report: Report) -> List<Int> { report.calls.map(call => call.spot.lead) }
@@ -41,18 +29,9 @@ fn passes_after(report: Report, changes: Int) -> Bool {
   report.verdict is :passes and report.rows.size == changes + 1
 }
 
-fn refusal(composition: Composition) -> Text {
-  _ = prove_composition(composition) catch e { return "{e.input} {e.at else -1}: {e.explanation}" }
-
-  "not refused"
-}
-
 test "Middleton's is seven calls in five parts" {
-  report = prove_composition(Composition {
-    ..major("bob@M bob@M bob@W bob@W bob@H bob@H bob@H", 5),
-    method: "x38x14x1258x36x14x58x16x78,12",
-  })
-
+  calling = "bob@M bob@M bob@W bob@W bob@H bob@H bob@H"
+  report = prove_composition(called(8, cambridge_major, calling, 5))
   expect passes_after(report, 5600) and report.calls.size == 35
   expect leads(report)[..9] == [3, 10, 11, 18, 21, 28, 35, 38, 45] and leads(report)[34] == 175
 }
@@ -70,90 +49,70 @@ test "a lead's number counts from the start of its own part" {
 }
 
 test "a position is found afresh in each part" {
-  report = prove_composition(plain_bob("bob@W", 3))
+  report = prove_composition(minor("bob@W", 3))
   expect passes_after(report, 180) and leads(report) == [1, 6, 11]
 }
 
 test "a part too few never comes round" {
-  report = prove_composition(plain_bob("bob@W", 2))
+  report = prove_composition(minor("bob@W", 2))
   expect report.verdict is :never_comes_round(repeat)
     and (repeat.first.row, repeat.second.row) == (72, 132)
   expect report.rows[72] == [1, 5, 2, 3, 6, 4]
 }
 
 test "a part too many comes round too soon" {
-  expect prove_composition(plain_bob("bob@W", 4)).explanation == """
+  expect prove_composition(minor("bob@W", 4)).explanation == """
     Fails: it comes round too soon.
     Rounds is at row 180 (change 12 of lead 15), after bob at W in lead 1, bob at W in lead 6, bob at W in lead 11.
     Still to be called: bob at W in lead 16.
     """
 
-  most = prove_composition(plain_bob("bob@W", 1000))
+  most = prove_composition(minor("bob@W", 1000))
   expect most.verdict is :rounds_too_soon(spot) and spot.row == 180
   expect most.calls.size == 1000
 }
 
 test "a position passes over a chance in the last lead of the part before" {
-  expect leads(prove_composition(plain_bob("bob@T half@2 bob@T half@3", none))) == [1, 2, 2, 3]
-  expect leads(prove_composition(plain_bob("bob@T half@2", 2))) == [1, 2, 3, 4]
+  expect leads(prove_composition(minor("bob@T half@2 bob@T half@3", none))) == [1, 2, 2, 3]
+  expect leads(prove_composition(minor("bob@T half@2", 2))) == [1, 2, 3, 4]
 }
 
 test "a call may run into the next part, but not into its first call" {
-  expect leads(prove_composition(plain_bob("half@1 over@2", 3))) == [1, 2, 3, 4, 5, 6]
-  expect refusal(plain_bob(" first@1 over@2", 3))
+  expect leads(prove_composition(minor("half@1 over@2", 3))) == [1, 2, 3, 4, 5, 6]
+  expect answer(minor(" first@1 over@2", 3))
     == `calling 1: In the calling, in part 2, at "first@1": it would begin before the previous call is over.`
 }
 
 test "a refusal is for the first word that can't be called, going part by part" {
-  expect refusal(plain_bob("first@1 over@2 bib@3", each(1, 3)))
+  expect answer(minor("first@1 over@2 bib@3", each(1, 3)))
     == `calling 15: In the calling, in part 1, at "bib@3": there's no call named "bib".`
-  expect refusal(plain_bob("bob@0", 2))
+  expect answer(minor("bob@0", 2))
     == `calling 0: In the calling, in part 1, at "bob@0": leads count from 1.`
 }
 
 test "parts can add up to a lead that's too far off to count" {
   // Lead 6004799503160661 is the last one whose bob can be counted.
   calling = "bob@1 bob@2001599834386887"
-  expect leads(prove_composition(plain_bob(calling, 3))).last() == 6004799503160661
-  expect refusal(plain_bob(calling, 4))
+  expect leads(prove_composition(minor(calling, 3))).last() == 6004799503160661
+  expect answer(minor(calling, 4))
     == `calling 0: In the calling, in part 4, at "bob@1": that lead is too far off to count.`
 }
 
 test "a number of parts that's out of range is refused, whatever the calling" {
   parts = each(0, -1, 1001, Int.min_value(), Int.max_value())
-  expect refusal(plain_bob(each("bob@W", "nonsense", ""), parts))
+  expect answer(minor(each("bob@W", "nonsense", ""), parts))
     == "parts -1: In the parts: there can be 1 to 1000, and not {parts}."
 }
 
 test "a mistake in the positions comes before one in the parts" {
-  var composition = plain_bob("bob@W", 0)
+  var composition = minor("bob@W", 0)
   composition.positions[1].bell = 7
   expect prove_composition(composition) fails Refusal { input: :position(1), .. }
 }
 
 test "with an empty calling, the parts change nothing" {
-  report = prove_composition(plain_bob(each("", " \t"), each(1, 3, 1000)))
-  expect passes_after(report, 60) and report == prove_composition(plain_bob("", none))
-}
-
-fn spliced(order: Str, calling: Str, parts: Int?) -> Composition {
-  methods: List<Method> = [
-    Method { name: "Plain", notation: "x16x16x16,12" },
-    Method { name: "Little", notation: "x16x14,12" },
-  ]
-
-  Composition { ..plain_bob(calling, parts), method: "", methods, order: order.bytes }
-}
-
-fn surprise(calling: Str) -> Composition {
-  methods: List<Method> = [
-    Method { name: "C", notation: "x38x14x1258x36x14x58x16x78,12" },
-    Method { name: "Y", notation: "x38x14x58x16x12x38x14x78,12" },
-    Method { name: "S", notation: "x36x14x58x36x14x58x36x78,12" },
-    Method { name: "B", notation: "x58x14.58x58.36.14x14.58x14x18,18" },
-  ]
-
-  Composition { ..major(calling, 5), methods, order: "Y C S C S S S B" }
+  report = prove_composition(minor(each("", " \t"), each(1, 3, 1000)))
+  expect passes_after(report, 60) and report == prove_composition(minor("", none))
 }
 
 test "in spliced, a part is once through the order" {
@@ -163,28 +122,29 @@ test "in spliced, a part is once through the order" {
 }
 
 test "a part of spliced may be called by positions, leads or both" {
-  report = prove_composition(surprise("bob@M bob@W bob@H bob@H"))
+  report = prove_composition(four_surprise("bob@M bob@W bob@H bob@H", 5))
   expect passes_after(report, 1280) and leads(report)[4..8] == [11, 12, 15, 16]
 
-  mixed = prove_composition(surprise("bob@3 bob@W bob@7 bob@H"))
+  mixed = prove_composition(four_surprise("bob@3 bob@W bob@7 bob@H", 5))
   expect passes_after(mixed, 1280) and mixed.rows == report.rows and leads(mixed) == leads(report)
 }
 
 test "a lead's number can't be beyond its part, even if there's only one" {
-  composition = surprise("bob@3 bob@9")
-  expect refusal(Composition { ..composition, parts: each(5, 1) })
+  composition = four_surprise("bob@3 bob@9", 5)
+  expect answer(Composition { ..composition, parts: each(5, 1) })
     == `calling 6: In the calling, in part 1, at "bob@9": it wouldn't begin until the part's 8 leads are over.`
   expect leads(prove_composition(Composition { ..composition, parts: none })) == [3, 9]
 }
 
 test "a position has to come up in its own part" {
-  expect refusal(spliced("Plain Little", "bob@W", 2))
+  expect answer(spliced("Plain Little", "bob@W", 2))
     == `calling 0: In the calling, in part 2, at "bob@W": it wouldn't begin until the part's 2 leads are over.`
 }
 
 test "a call may run out of a part of spliced, but not into the next call" {
-  expect leads(prove_composition(spliced("Little Plain", "half@1 over@2", 2))) == [1, 2, 3, 4]
-  expect refusal(spliced("Little Plain", "first@1 over@2", 2))
+  expect leads(prove_composition(with_odd_calls(spliced("Little Plain", "half@1 over@2", 2))))
+    == [1, 2, 3, 4]
+  expect answer(with_odd_calls(spliced("Little Plain", "first@1 over@2", 2)))
     == `calling 0: In the calling, in part 2, at "first@1": it would begin before the previous call is over.`
 }
 
@@ -201,8 +161,8 @@ test "with an empty calling, the parts of spliced change only the verdict, and o
 
 test "an order of one word has the parts of that method alone" {
   (calling, parts) = (each("bob@W", "bob@1", "half@2 bob@W"), each(1..=4))
-  one_word = prove_composition(spliced("Plain", calling, parts))
-  alone = prove_composition(plain_bob(calling, parts))
+  one_word = prove_composition(with_odd_calls(spliced("Plain", calling, parts)))
+  alone = prove_composition(minor(calling, parts))
   expect (one_word.rows, one_word.calls, one_word.verdict)
     == (alone.rows, alone.calls, alone.verdict)
 }
@@ -271,11 +231,11 @@ test "rounds may come partway through the last lead of the last part" {
 
 test "a single method, or an order of one word, has no leads of its parts to wait for" {
   expect passes_after(prove_composition(spliced("Plain", "bob@W", 3)), 180)
-  expect passes_after(prove_composition(each(spliced("Plain", "", 7), plain_bob("", 7))), 60)
+  expect passes_after(prove_composition(each(spliced("Plain", "", 7), minor("", 7))), 60)
 }
 
 test "a part only keeps the plain leads at its end if an order names them" {
-  expect passes_after(prove_composition(plain_bob("bob@1", 3)), 36)
+  expect passes_after(prove_composition(minor("bob@1", 3)), 36)
 
   minor = prove_composition(spliced("Plain Plain Plain Plain", "bob@1", 3))
   expect minor.verdict is :never_comes_round(repeat)
@@ -296,7 +256,7 @@ test "a part only keeps the plain leads at its end if an order names them" {
 
 test "a call is made once its first change is rung, but one in a later part is still to be called" {
   over = Call { name: "over", notation: "12.14", starts_at: 12 }
-  whole = Composition { ..plain_bob("over@5", none), calls: [over] }
+  whole = Composition { ..minor("over@5", none), calls: [over] }
   expect passes_after(prove_composition(whole), 60)
 
   report = prove_composition(Composition { ..whole, parts: 2 })
@@ -309,15 +269,7 @@ test "a call is made once its first change is rung, but one in a later part is s
 }
 
 test "an extent of Cambridge Minor has three parts, and no room for a fourth" {
-  extent = Composition {
-    ..plain_bob("bob@W bob@H bob@W", 3),
-    method: "x36x14x12x36x14x56,12",
-    positions: [
-      Position { name: "W", bell: 6, place: 5 },
-      Position { name: "H", bell: 6, place: 6 },
-    ],
-  }
-
+  extent = called(6, cambridge_minor, "bob@W bob@H bob@W", 3)
   expect passes_after(prove_composition(extent), 720)
 
   report = prove_composition(Composition { ..extent, parts: 4 })
@@ -327,12 +279,8 @@ test "an extent of Cambridge Minor has three parts, and no room for a fourth" {
 }
 
 test "a call and a position may share a name" {
-  report = prove_composition(Composition {
-    ..plain_bob("H@H", 3),
-    calls: [Call { name: "H", notation: "14" }],
-    positions: [Position { name: "H", bell: 6, place: 6 }],
-  })
-
+  call = Call { name: "H", notation: "14" }
+  report = prove_composition(with_more(plain_bob_minor("H@H", 3), [call]))
   expect passes_after(report, 180) and leads(report) == [5, 10, 15]
 }
 
@@ -340,6 +288,6 @@ test "a call that's too long for its lead is refused in the first part that has 
   var composition = spliced("Plain Cross", "double@1 double@2", 2)
   composition.methods.push(Method { name: "Cross", notation: "x" })
   composition.calls.push(Call { name: "double", notation: "36.14" })
-  expect refusal(composition)
+  expect answer(composition)
     == `calling 9: In the calling, in part 1, at "double@2": that call doesn't fit lead 2, which only has 1 change.`
 }

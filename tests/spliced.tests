@@ -1,27 +1,10 @@
 // Rings spliced compositions whose answers are known.
 
 import ../bellproof { prove_composition }
-import ../composition { Call, Composition, Method, Position, Refusal }
+import ../composition { Call, Composition, Method, Refusal }
 import ../report { Report }
 import ../splicing { Splicing }
-
-// Plain Bob has 12 changes in a lead, and Little Bob has 8.
-fn minor(order: Str, calling: Str = "") -> Composition {
-  Composition {
-    bells: 6,
-    methods: [
-      Method { name: "Plain", notation: "x16x16x16,12" },
-      Method { name: "Little", notation: "x16x14,12" },
-    ],
-    order: order.bytes,
-    calls: [Call { name: "bob", notation: "14" }, Call { name: "single", notation: "1234" }],
-    positions: [
-      Position { name: "W", bell: 6, place: 5 },
-      Position { name: "H", bell: 6, place: 6 },
-    ],
-    calling: calling.bytes,
-  }
-}
+import ./fixtures { four_surprise, plain_bob, spliced, with_more }
 
 fn splicing(report: Report) -> Splicing { report.splicing else panic("it's spliced") }
 
@@ -36,7 +19,7 @@ fn call_spots(report: Report) -> List<(Int, Size)> {
 }
 
 test "a touch of spliced gives its leads and its counts" {
-  report = prove_composition(minor("Plain Plain Little", "bob@W bob@H bob@W bob@H"))
+  report = prove_composition(spliced("Plain Plain Little", "bob@W bob@H bob@W bob@H"))
   expect report.verdict is :passes and report.rows.size == 65
   expect call_spots(report) == [(1, 12), (3, 32), (4, 44), (6, 64)]
   expect splicing(report).leads.map(lead => (lead.method, lead.first_row))
@@ -49,24 +32,7 @@ test "a touch of spliced gives its leads and its counts" {
 }
 
 test "a quarter peal of four Surprise Major methods passes" {
-  report = prove_composition(Composition {
-    bells: 8,
-    methods: [
-      Method { name: "C", notation: "x38x14x1258x36x14x58x16x78,12" },
-      Method { name: "Y", notation: "x38x14x58x16x12x38x14x78,12" },
-      Method { name: "S", notation: "x36x14x58x36x14x58x36x78,12" },
-      Method { name: "B", notation: "x58x14.58x58.36.14x14.58x14x18,18" },
-    ],
-    order: "Y C S C S S S B",
-    calls: [Call { name: "bob", notation: "14" }],
-    positions: [
-      Position { name: "M", bell: 8, place: 6 },
-      Position { name: "W", bell: 8, place: 7 },
-      Position { name: "H", bell: 8, place: 8 },
-    ],
-    calling: "bob@M bob@W bob@H bob@H ".repeat(5).bytes,
-  })
-
+  report = prove_composition(four_surprise("bob@M bob@W bob@H bob@H ".repeat(5)))
   expect report.verdict is :passes and report.rows.size == 1281
   expect report.calls[..4].map(call => call.spot.lead) == [3, 4, 7, 8]
   expect report.rows[256] == [1, 4, 6, 5, 3, 2, 7, 8]
@@ -76,11 +42,11 @@ test "a quarter peal of four Surprise Major methods passes" {
 }
 
 test "rounds may come partway through the order, but only once all of it has been begun" {
-  report = prove_composition(minor("Plain Little"))
+  report = prove_composition(spliced("Plain Little"))
   expect report.verdict is :passes and report.rows.size == 33
   expect counts(report) == ([(0, 24), (1, 8)], 2)
 
-  longer = prove_composition(minor("Plain Little Plain Little Plain"))
+  longer = prove_composition(spliced("Plain Little Plain Little Plain"))
   expect longer.verdict is :rounds_too_soon(_) and longer.rows == report.rows
   expect longer.splicing == report.splicing
   expect longer.explanation == """
@@ -91,7 +57,7 @@ test "rounds may come partway through the order, but only once all of it has bee
 }
 
 test "early rounds lists the calls that are left, and then the leads" {
-  expect prove_composition(minor("Plain Little Plain Little", "bob@4")).explanation == """
+  expect prove_composition(spliced("Plain Little Plain Little", "bob@4")).explanation == """
     Fails: it comes round too soon.
     Rounds is at row 32 (change 12 of lead 3, in Plain), with no calls before it.
     Still to be called: bob in lead 4.
@@ -113,12 +79,12 @@ test "a lead is begun by its first change, and just one change of method is sing
 }
 
 test "an order of one word has no changes of method" {
-  expect prove_composition(minor("Little")).explanation.lines().last()
+  expect prove_composition(spliced("Little")).explanation.lines().last()
     == "Spliced: 40 Little; 0 changes of method."
 }
 
 test "a false touch is counted up to its repeat, partway through a lead" {
-  report = prove_composition(minor("Plain Little", "bob@1"))
+  report = prove_composition(spliced("Plain Little", "bob@1"))
   expect report.verdict is :repeats(_)
   expect counts(report) == ([(0, 32), (1, 16)], 4)
   expect report.explanation == """
@@ -129,20 +95,18 @@ test "a false touch is counted up to its repeat, partway through a lead" {
 }
 
 test "it only never comes round if the loop would last as the order goes on" {
-  looping = prove_composition(minor("Plain", "single@1 bob@H"))
+  looping = prove_composition(spliced("Plain", "single@1 bob@H"))
   expect looping.verdict is :never_comes_round(repeat)
     and (repeat.first.row, repeat.second.row) == (60, 120)
   expect looping.rows[60] == [1, 4, 5, 3, 2, 6]
 
-  leaving = prove_composition(minor("{"Plain ".repeat(11)}Little", "single@1 bob@H"))
+  leaving = prove_composition(spliced("{"Plain ".repeat(11)}Little", "single@1 bob@H"))
   expect leaving.verdict is :repeats(_) and leaving.rows == looping.rows
   expect counts(each(looping, leaving)) == ([(0, 120)], 0)
 }
 
 fn with_late(order: Str, calling: Str) -> Composition {
-  var composition = minor(order, calling)
-  composition.calls.push(Call { name: "late", notation: "14", starts_at: 10 })
-  composition
+  with_more(spliced(order, calling), [Call { name: "late", notation: "14", starts_at: 10 }])
 }
 
 test "a call only falls in a lead that it fits" {
@@ -159,15 +123,14 @@ test "a call only falls in a lead that it fits" {
 }
 
 test "a call that runs into the next lead counts to both" {
-  var composition = minor("Little Plain", "over@1")
-  composition.calls.push(Call { name: "over", notation: "12.16.16", starts_at: 8 })
-  report = prove_composition(composition)
+  over = Call { name: "over", notation: "12.16.16", starts_at: 8 }
+  report = prove_composition(with_more(spliced("Little Plain", "over@1"), [over]))
   expect report.verdict is :repeats(_) and report.rows.size == 11
   expect counts(report) == ([(0, 2), (1, 8)], 1)
 }
 
 test "a position after a distant lead is found as if the band had rung on" {
-  report = prove_composition(minor("Plain Little", "bob@1000000000002 bob@H"))
+  report = prove_composition(spliced("Plain Little", "bob@1000000000002 bob@H"))
   expect report.verdict is :rounds_too_soon(spot) and spot.row == 32
   expect call_spots(report) == [(1000000000002, 10000000000020), (1000000000008, 10000000000080)]
   expect report.explanation == """
@@ -178,13 +141,13 @@ test "a position after a distant lead is found as if the band had rung on" {
 }
 
 test "a single method has no summary" {
-  expect prove_composition(Composition { bells: 6, method: "x16x16x16,12" }).splicing is none
+  expect prove_composition(Composition { bells: 6, method: plain_bob }).splicing is none
 }
 
 test "two methods with the same notation are still two methods" {
   methods: List<Method> = [
-    Method { name: "A", notation: "x16x16x16,12" },
-    Method { name: "B", notation: "x16x16x16,12" },
+    Method { name: "A", notation: plain_bob },
+    Method { name: "B", notation: plain_bob },
   ]
 
   expect prove_composition(Composition { bells: 6, methods, order: "B A" }).explanation == """
