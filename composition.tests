@@ -1,68 +1,8 @@
 import unicode
 
-import ./change { symbols }
-import ./tests/fixtures { bob, latin1, outcome, plain_bob, spliced }
-
-const usual_calls: List<Call> = [
-  bob,
-  Call { name: "half", notation: "56", starts_at: 6 },
-  Call { name: "long", notation: "14.36", starts_at: 12 },
-  Call { name: "early", notation: "12", starts_at: 1 },
-  Call { name: "double", notation: "36.14" },
-]
+import ./tests/fixtures { bob, latin1, outcome, plain_bob, plain_bob_minor, spliced }
 
 const home = Position { name: "H", bell: 6, place: 6 }
-
-const usual_positions: List<Position> = [
-  home,
-  Position { name: "W", bell: 6, place: 5 },
-  Position { name: "lie", bell: 1, place: 6 },
-]
-
-fn place(calling: Str) -> Text {
-  outcome(Composition {
-    bells: 6,
-    method: plain_bob,
-    calls: usual_calls,
-    positions: usual_positions,
-    calling: calling.bytes,
-  })
-}
-
-test place {
-  ""                     => ""
-  " bob@1\n\tbob@03 "    => "bob=11 bob=35"
-  "half@2 bob@2 early@3" => "half=17 bob=23 early=24"
-  "double@1 long@2"      => "double=10 long=23"
-  "bob@1000000000000"    => "bob=11999999999999"
-}
-
-test "a call at a position falls at the next chance" {
-  expect place("bob@W bob@H bob@W") == "bob=11 bob=59 bob=71"
-  expect place("bob@H bob@H") == "bob=59 bob=119"
-  expect place("half@lie bob@W bob@7") == "half=5 bob=59 bob=83"
-}
-
-test "a position is found even in the last lead of the longest course" {
-  // In plain hunt, the tenor visits every place, and takes a lead for each before it's home again.
-  bells = each(3..=max_bells)
-  back = symbols[bells - 1..bells]
-  (first, second) = if bells % 2 == 0 { ("x", "1{back}") } else { (back, "1") }
-  calls: List<Call> = [Call { name: "p", notation: second.bytes }]
-  positions: List<Position> = [Position { name: "H", bell: bells, place: bells }]
-  hunt = Composition {
-    bells,
-    method: "{first}.{second}".bytes,
-    calls,
-    positions,
-    calling: "p@H p@H",
-  }
-
-  expect outcome(hunt) == "p={2 * bells - 1} p={4 * bells - 1}"
-}
-
-expect place("bob@lie")
-  == `calling 0: In the calling, at "bob@lie": from here, that call never leaves bell 1 in place 6.`
 
 test "a position that makes no sense is refused" {
   (position, reason) = each(
@@ -80,23 +20,6 @@ test "a position that makes no sense is refused" {
 
   expect outcome(Composition { bells: 6, method: plain_bob, positions: [home, position] })
     == "position(1) -1: In the position \"{position.name.utf8_lossy()}\": {reason}."
-}
-
-test "a word that makes no sense is refused, with its place in the calling" {
-  (word, reason) = each(
-    ("bob", "write a call's name, an @, and where it falls"),
-    ("Bob@3", `there's no call named "Bob"`),
-    ("bob@", `"" isn't a lead's number or a position's name`),
-    ("bob@-3", `"-3" isn't a lead's number or a position's name`),
-    ("bob@0", "leads count from 1"),
-    ("bob@9223372036854775807", "that lead is too far off to count"),
-    ("bob@99999999999999999999", "that lead is too far off to count"),
-    ("bob@1", "it would begin before the previous call is over"),
-    ("bob@2", "it would begin before the previous call is over"),
-    ("early@3", "it would begin before the previous call is over"),
-  )
-
-  expect place("long@2 {word}") == "calling 7: In the calling, at \"{word}\": {reason}."
 }
 
 test "the number of bells has to be one that notation can be written for" {
@@ -157,17 +80,15 @@ test "a refusal points to the fault, however far in it is" {
   }) == "call(0) {at}: In the call \"bob\", at character {at + 1}: {reason}."
 }
 
-expect place("{"bob@H ".repeat(50)}bib@H")
-  == `calling 300: In the calling, at "bib@H": there's no call named "bib".`
-
 test "a refusal shows a character that came unseen with pasted text" {
-  expect place("\u{feff}bob@1")
+  expect outcome(plain_bob_minor("\u{feff}bob@1"))
     == `calling 0: In the calling, at "<U+FEFF>bob@1": there's no call named "<U+FEFF>bob".`
   expect outcome(Composition { bells: 6, method: "x16\u{a0}x12" })
     == "method 3: In the method, at character 4: '<U+00A0>' isn't a place, a cross or a dot."
   expect outcome(Composition { bells: 6, method: "1\u{1b}" })
     == "method 1: In the method, at character 2: '<U+001B>' isn't a place, a cross or a dot."
-  expect place("bób@1") == `calling 0: In the calling, at "bób@1": there's no call named "bób".`
+  expect outcome(plain_bob_minor("bób@1"))
+    == `calling 0: In the calling, at "bób@1": there's no call named "bób".`
 }
 
 test "all of a refusal can be seen, whatever it quotes" (drawn: Char) {
@@ -190,7 +111,7 @@ test "all of a refusal can be seen, whatever it quotes" (drawn: Char) {
   expect refusal.chars.all(c => unicode.is_printable(c) and not unicode.is_default_ignorable(c))
 }
 
-test "a refusal gives the first mistake, part by part" {
+test "a refusal gives the first mistake, input by input" {
   var composition = Composition {
     bells: 1,
     method: "x17x18",
@@ -208,13 +129,6 @@ test "a refusal gives the first mistake, part by part" {
   expect outcome(composition).starts_with("position(1) -1:")
   composition.positions = [home]
   expect outcome(composition).starts_with("calling 6:")
-}
-
-test "a stray byte in the calling is refused at the start of its word" {
-  calling = latin1("bob@1 bob@2\u{a0}bob@3")
-  composition = Composition { bells: 6, method: plain_bob, calls: [bob], calling }
-  expect outcome(composition).starts_with(`calling 6: In the calling, at "bob@2<0xA0>bob@3":`)
-  expect outcome(Composition { ..composition, method: "x18x18x18,12" }).starts_with("method 2:")
 }
 
 test "a name has to be UTF-8, even if it isn't used" {
@@ -259,7 +173,7 @@ test "an order with no words is none" {
   }.schedule().order.is_spliced
 }
 
-test "spliced can't have a single method too, whichever part makes it spliced" {
+test "spliced can't have a single method too, whichever input makes it spliced" {
   composition = each(spliced("Plain"), spliced(""), Composition { bells: 6, order: "Plain" })
   expect outcome(Composition { ..composition, method: each(plain_bob, "x18", " ").bytes })
     == "method -1: In the method: spliced has named methods, so this has to be empty."
