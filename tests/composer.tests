@@ -10,6 +10,8 @@ import ./ringer { Band, Kind, Named, Target, Word, alphabet }
 
 fn pick(edit rng: Rng, choices: [Str]) -> Text { choices[rng.below(choices.size)] }
 
+fn invent_space(edit rng: Rng) -> Text { pick(edit rng, [" ", "\t", "\r\n "]) }
+
 fn invent_change(edit rng: Rng, bells: Int) -> Text {
   loop {
     var places = "", at = 0
@@ -93,7 +95,7 @@ fn invent_leads(
 
   order = List.filled_by(rng.between(1, 6), _ => Size(rng.below(methods.size)))
   for index in order {
-    composition.order.extend("{methods[index].name}{pick(edit rng, [" ", "\t", "\r\n "])}")
+    composition.order.extend("{methods[index].name}{invent_space(edit rng)}")
   }
 
   (methods, order)
@@ -111,17 +113,39 @@ fn invent_calls(edit rng: Rng, edit composition: Composition, lead_size: Int) ->
   })
 }
 
-// Returns the verdict's name, once the library and the ringer have agreed.
-fn compare(bells: Int, seed: Int, is_spliced: Bool) -> Text {
-  var rng = random.new(seed), composition = Composition { bells }
+// Defines a new position.
+fn invent_position(edit rng: Rng, edit composition: Composition) -> Position {
+  position = Position {
+    name: "P{composition.positions.size}".bytes,
+    bell: rng.between(1, composition.bells),
+    place: rng.between(1, composition.bells),
+  }
+
+  composition.positions.push(position)
+  position
+}
+
+// Gives the composition its methods and its calls. Returns a band that's ready to ring those
+// methods, and the calls as it knows them.
+fn invent_setup(
+  edit rng: Rng,
+  edit composition: Composition,
+  is_spliced: Bool,
+) -> (Band, List<Kind>) {
   (methods, order) = invent_leads(edit rng, edit composition, is_spliced)
   longest = order.map(index => methods[index].lead.size).max() else panic("the order has a lead")
-  kinds = invent_calls(edit rng, edit composition, longest)
-  var band = Band(bells, methods, order)
+  (Band(composition.bells, methods, order), invent_calls(edit rng, edit composition, longest))
+}
+
+// Returns the verdict's name, or "refused", once the library and the ringer have agreed.
+fn compare(bells: Int, seed: Int, is_spliced: Bool) -> Text {
+  var rng = random.new(seed), composition = Composition { bells }
+  (ready, kinds) = invent_setup(edit rng, edit composition, is_spliced)
+  var band = copy ready
 
   // A position that never comes up is usually left out, so that callings can be long.
   most = if rng.chance(0.5) { 2 } else { 30 }
-  for index in 0..rng.between(0, most) + rng.between(0, most) {
+  for _ in 0..rng.between(0, most) + rng.between(0, most) {
     kind = kinds[rng.below(kinds.size)]
     if rng.chance(0.5) {
       // Some waits are long enough for every bell to be back in its place more than once.
@@ -130,30 +154,26 @@ fn compare(bells: Int, seed: Int, is_spliced: Bool) -> Text {
       continue
     }
 
-    position = Position {
-      name: "P{index}".bytes,
-      bell: rng.between(1, bells),
-      place: rng.between(1, bells),
-    }
-
-    composition.positions.push(position)
+    position = invent_position(edit rng, edit composition)
+    word = "{kind.name}@{position.name.utf8_lossy()}"
     if band.call_at(kind, position) {
-      composition.calling.extend(
-        "{kind.name}@{position.name.utf8_lossy()}{pick(edit rng, [" ", "\t", "\r\n "])}"
-      )
+      composition.calling.extend("{word}{invent_space(edit rng)}")
     } else if rng.chance(0.1) {
       at = composition.calling.size
-      composition.calling.extend("{kind.name}@{position.name.utf8_lossy()}")
-      _ = prove_composition(composition) catch refusal {
-        expect refusal.input == :calling and refusal.at == at
-        return "refused"
-      }
-
-      return "wrongly accepted"
+      composition.calling.extend(word)
+      expect_refusal(composition, at, "In the calling, at ")
+      return "refused"
     }
   }
 
   name_verdict(band.expect_report(composition))
+}
+
+fn expect_refusal(composition: Composition, at: Size, opening: Str) {
+  expect prove_composition(composition) fails refusal
+    and refusal.input == :calling
+    and refusal.at == at
+    and refusal.explanation.starts_with(opening)
 }
 
 fn name_verdict(verdict: Verdict) -> Text {
@@ -180,11 +200,11 @@ test "the library agrees with the slow ringer on every stage, and every outcome 
 type Bells = Int where 2 <= it <= 33
 
 test "the library agrees with the slow ringer on a new composition" (bells: Bells, seed: Int) {
-  expect compare(bells, seed, false) != "wrongly accepted"
+  _ = compare(bells, seed, false)
 }
 
 test "the library agrees with the slow ringer on new spliced" (bells: Bells, seed: Int) {
-  expect compare(bells, seed, true) != "wrongly accepted"
+  _ = compare(bells, seed, true)
 }
 
 // Returns a lead's number or a new position, and how it's written.
@@ -194,15 +214,8 @@ fn invent_target(edit rng: Rng, edit composition: Composition) -> (Target, Text)
     return (:lead(number), "{number}")
   }
 
-  (name, bells) = ("P{composition.positions.size}", composition.bells)
-  position = Position {
-    name: name.bytes,
-    bell: rng.between(1, bells),
-    place: rng.between(1, bells),
-  }
-
-  composition.positions.push(position)
-  (:position(position), name)
+  position = invent_position(edit rng, edit composition)
+  (:position(position), position.name.utf8_lossy())
 }
 
 // Like `compare`, for a composition in parts.
@@ -210,9 +223,7 @@ fn compare_parts(bells: Int, seed: Int, is_spliced: Bool) -> Text {
   var rng = random.new(seed)
   parts = rng.between(1, 5)
   var composition = Composition { bells, parts }
-  (methods, order) = invent_leads(edit rng, edit composition, is_spliced)
-  longest = order.map(index => methods[index].lead.size).max() else panic("the order has a lead")
-  kinds = invent_calls(edit rng, edit composition, longest)
+  (ready, kinds) = invent_setup(edit rng, edit composition, is_spliced)
 
   // A word is usually left out if the first part couldn't be called with it, and often if a later
   // one couldn't.
@@ -220,7 +231,7 @@ fn compare_parts(bells: Int, seed: Int, is_spliced: Bool) -> Text {
   for _ in 0..rng.between(0, 8) {
     kind = kinds[rng.below(kinds.size)]
     (target, written) = invent_target(edit rng, edit composition)
-    var trial = Band(bells, methods, order)
+    var trial = copy ready
     if trial.call_in_parts(words + [Word { kind, target }], parts) is some((part, _))
         and rng.chance(if part == 1 { 0.95 } else { 0.5 }) {
       continue
@@ -228,17 +239,14 @@ fn compare_parts(bells: Int, seed: Int, is_spliced: Bool) -> Text {
 
     words.push(Word { kind, target })
     starts.push(composition.calling.size)
-    composition.calling.extend("{kind.name}@{written}{pick(edit rng, [" ", "\t", "\r\n "])}")
+    composition.calling.extend("{kind.name}@{written}{invent_space(edit rng)}")
   }
 
-  var band = Band(bells, methods, order)
+  var band = copy ready
   (part, index) =
     band.call_in_parts(words, parts) else return name_verdict(band.expect_report(composition))
 
-  expect prove_composition(composition) fails refusal
-    and refusal.input == :calling
-    and refusal.at == starts[index]
-    and refusal.explanation.starts_with("In the calling, in part {part}, at ")
+  expect_refusal(composition, starts[index], "In the calling, in part {part}, at ")
   if part == 1 { "refused" } else { "refused later" }
 }
 
