@@ -9,7 +9,7 @@ import ./notation_spec { spells }
 import ./order {
   Lead, all_leads_fit, change_is_in_its_lead, changes_of, changes_repeat, lead_has_its_changes,
   lead_has_its_numbers, lead_of, lead_has_begun, leads_come_in_turn, leads_repeat, offset_in_lead,
-  size_of, start_of,
+  change_count_of, start_of,
 }
 import ./parts { Part }
 import ./schedule { ChangeNumber, PlacedCall, Schedule }

@@ -118,7 +118,7 @@ pub spec fn all_fit(changes: [Change], bells: Int) -> Bool {
   changes.size > 0 and every change in changes { change.sources.size == bells }
 }
 
-pub spec fn Change.leads(self, before: [u8], after: [u8]) -> Bool {
+pub spec fn Change.goes_between(self, before: [u8], after: [u8]) -> Bool {
   before.size == @sources.size
     and after.size == @sources.size
     and every place, source in @sources { after[place] == before[source] }
@@ -126,7 +126,7 @@ pub spec fn Change.leads(self, before: [u8], after: [u8]) -> Bool {
 
 pub fn Change.apply(self, row: [u8]) -> Row {
   require row.size == @sources.size
-  claim @leads(row, result) and has_no_jumps(row, result)
+  claim @goes_between(row, result) and has_no_jumps(row, result)
   claim if has_every_bell(row, row.size) { has_every_bell(result, row.size) }
 
   next = @sources.map(source => row[source])

@@ -112,13 +112,13 @@ pub spec fn Composition.has_sound_positions(self, count: Int) -> Bool {
 }
 
 // The words of a calling or an order.
-pub spec fn words_of(calling: [u8]) -> [[u8]] {
-  decreases calling.size
+pub spec fn words_of(text: [u8]) -> [[u8]] {
+  decreases text.size
 
-  first = calling.first() else return []
-  if is_space(first) { return words_of(calling[1..]) }
-  size = calling.find_where(symbol => is_space(symbol)) else calling.size
-  [calling[..size]] + words_of(calling[size..])
+  first = text.first() else return []
+  if is_space(first) { return words_of(text[1..]) }
+  size = text.find_where(symbol => is_space(symbol)) else text.size
+  [text[..size]] + words_of(text[size..])
 }
 
 pub spec fn Composition.part_count(self) -> Int { @parts else 1 }

@@ -81,8 +81,8 @@ pub fn Order.changes_in(self, lead: Int) -> [Change] {
 }
 
 // How many changes it takes to ring once through the order.
-pub fn Order.size(self) -> i128 {
-  claim result == size_of(@leads) and @leads.size <= result <= @leads.size * (1 << 56)
+pub fn Order.change_count(self) -> i128 {
+  claim result == change_count_of(@leads) and @leads.size <= result <= @leads.size * (1 << 56)
 
   proof leads_come_in_turn(self, 0, @leads.size)
   @starts[@leads.size]
@@ -96,7 +96,7 @@ pub fn Order.start(self, lead: Int) -> i128 {
   count = @leads.size
   proof leads_repeat(self, lead % count, lead / count)
   proof leads_come_in_turn(self, 0, lead)
-  i128(lead / count) * @size() + @starts[lead % count]
+  i128(lead / count) * @change_count() + @starts[lead % count]
 }
 
 // Returns how many times the whole order comes before change `number`, which lead of the order has
@@ -108,7 +108,7 @@ fn Order.split(self, number: i128) -> (i128, Size, Size) {
   claim result.2 == offset_in_lead(@leads, number)
   claim plain_change(@leads, number) == @leads[result.1][result.2]
 
-  (times, rest) = (number / @size(), number % @size())
+  (times, rest) = (number / @change_count(), number % @change_count())
   index = @starts.partition_point(start => start <= rest) - 1
   prove 0 <= index < @leads.size and @starts[index] <= rest < @starts[index + 1]
   proof leads_repeat(self, index, times)
@@ -137,15 +137,15 @@ pub fn Order.change_at(self, number: Int) -> read Change {
 // Whether the same plain changes follow these two points, all the way through the order.
 pub fn Order.goes_on_alike(self, a: Int, b: Int) -> Bool {
   proved require a >= 0, b >= 0
-  claim result == are_alike_for(@leads, a, b, size_of(@leads))
+  claim result == are_alike_for(@leads, a, b, change_count_of(@leads))
 
   // It goes up to the end of a lead at a time. A long order meets the same two stretches of its
   // methods again and again, so each pair is only compared once.
   var compared = Set<(Size, Size, Size, Size)>(), done: i128 = 0
-  while done < @size() {
+  while done < @change_count() {
     invariant done >= 0 and are_alike_for(@leads, a, b, done)
     invariant every pair in compared { @stretches_match(pair.0, pair.1, pair.2, pair.3) }
-    decreases max(size_of(@leads) - done, 0)
+    decreases max(change_count_of(@leads) - done, 0)
 
     (_, i, from_a) = @split(a + done)
     (_, j, from_b) = @split(b + done)

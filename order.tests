@@ -33,10 +33,10 @@ test "two points go on alike just when the same changes follow them" (
   b: u8,
 ) {
   order = order_of(indexes.map(index => Size(index)))
-  is_alike = List.filled_by(2 * Int(order.size()), later => {
+  is_alike = List.filled_by(2 * Int(order.change_count()), later => {
     order.change_at(a + later) == order.change_at(b + later)
   })
 
   expect order.goes_on_alike(a, b) == not is_alike.has(false)
-  expect order.goes_on_alike(a, a + Int(order.size()))
+  expect order.goes_on_alike(a, a + Int(order.change_count()))
 }

@@ -26,7 +26,7 @@ pub spec fn start_of(leads: [Lead], lead: Int) -> Int {
 }
 
 // How many changes it takes to ring once through the order.
-pub spec fn size_of(leads: [Lead]) -> Int { start_of(leads, leads.size) }
+pub spec fn change_count_of(leads: [Lead]) -> Int { start_of(leads, leads.size) }
 
 // The lead that has change `number`.
 pub spec fn lead_of(leads: [Lead], number: Int) -> Int {

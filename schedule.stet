@@ -73,20 +73,22 @@ pub fn Schedule.calls_before(self, row: Int) -> Size {
 }
 
 // Whether a band that rings change `number` gets from one of these rows to the other.
-pub spec fn Schedule.leads(self, number: Size, before: [u8], after: [u8]) -> Bool {
+pub spec fn Schedule.goes_between(self, number: Size, before: [u8], after: [u8]) -> Bool {
   if any call in @calls { call.covers(number) } {
     every call in @calls {
-      if call.covers(number) { call.changes[number - call.start].leads(before, after) }
+      if call.covers(number) {
+        call.changes[number - call.start].goes_between(before, after)
+      }
     }
   } else {
-    plain_change(@order.leads, number) is some(change) and change.leads(before, after)
+    plain_change(@order.leads, number) is some(change) and change.goes_between(before, after)
   }
 }
 
 // Returns the row that comes after `row` when change `number` is rung.
 pub fn Schedule.ring(self, number: Size, row: [u8]) -> List<u8> {
   require row.size == @bells
-  claim @leads(number, row, result) and has_no_jumps(row, result)
+  claim @goes_between(number, row, result) and has_no_jumps(row, result)
   claim if has_every_bell(row, @bells) { has_every_bell(result, @bells) }
 
   @change_at(number).apply(row)

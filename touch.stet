@@ -6,7 +6,7 @@ import ./change { Row, has_every_bell, has_no_jumps, is_rounds, rounds }
 import ./counting { all_differ, max_rows, rows_run_out }
 import ./order {
   are_alike_for, change_is_in_its_lead, changes_of, changes_stay_alike, leads_come_in_turn,
-  plain_change, size_of, start_of,
+  plain_change, change_count_of, start_of,
 }
 import ./schedule { Schedule }
 import ./tracing {
@@ -46,7 +46,9 @@ pub spec fn follow(rows: [Row], schedule: Schedule) -> Bool {
   rows.size > 0
     and is_rounds(rows[0])
     and (every row in rows { row.size == schedule.bells })
-    and every number in 0..rows.size - 1 { schedule.leads(number, rows[number], rows[number + 1]) }
+    and every number in 0..rows.size - 1 {
+      schedule.goes_between(number, rows[number], rows[number + 1])
+    }
 }
 
 // Whatever the method and the calls were, real bells could ring these rows.

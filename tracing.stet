@@ -2,7 +2,7 @@
 // claims use this. Places here count from 0.
 
 import ./change { Change }
-import ./order { Lead, all_leads_fit, changes_repeat, plain_change, size_of }
+import ./order { Lead, all_leads_fit, changes_repeat, plain_change, change_count_of }
 import ./schedule { PlacedCall, Schedule }
 
 // Where the bell in this place was before the change.
@@ -52,7 +52,7 @@ pub spec fn is_never_rounds(schedule: Schedule) -> Bool {
 }
 
 pub proof fn next_row(schedule: Schedule, number: Size, before: [u8], after: [u8]) {
-  require is_row(before, schedule, number), schedule.leads(number, before, after)
+  require is_row(before, schedule, number), schedule.goes_between(number, before, after)
   claim is_row(after, schedule, number + 1)
 }
 
@@ -138,7 +138,7 @@ pub spec fn plain_origin(leads: [Lead], start: Int, count: Int, place: Int) -> I
 pub proof fn plain_changes(schedule: Schedule, start: Int, times: Int, count: Int, place: Int) {
   spec leads = schedule.order.leads
   spec calls = schedule.calls
-  spec from = start + times * size_of(leads)
+  spec from = start + times * change_count_of(leads)
 
   require start >= 0, times >= 0, count >= 0, every call in calls { call.end() <= from }
 

@@ -5,7 +5,7 @@ part proofs/transposing
 
 import ./change { Change, Row, Stage, all_fit, has_no_bell_twice, rounds }
 import ./cycles { cycle_of, is_cycle }
-import ./order { Order, changes_of, lead_has_its_changes, leads_repeat, size_of, start_of }
+import ./order { Order, changes_of, lead_has_its_changes, leads_repeat, change_count_of, start_of }
 import ./schedule { Schedule }
 import ./tracing {
   bell_at, bell_is_real, bells_differ, is_row, origin_is_a_place, origin_of, plain_changes,
@@ -65,7 +65,7 @@ pub fn PlainLeads.new(plain: Schedule) -> PlainLeads {
     heads.push(head)
   }
 
-  proof row_is_real(heads[heads.size - 1], plain, size_of(plain.order.leads))
+  proof row_is_real(heads[heads.size - 1], plain, change_count_of(plain.order.leads))
   cycles = List.filled_by(plain.bells, place => cycle_of(heads[heads.size - 1], place))
   PlainLeads { first_leads, heads, cycles, plain: proof_only(plain) }
 }
@@ -94,7 +94,7 @@ pub fn PlainLeads.bell_in(self, order: Order, lead: Int, offset: Size, place: In
   proof bells_take_turns(@plain, @heads[@heads.size - 1], cycle, @heads[index][origin] - 1, times)
   proof leads_repeat(order, index, times)
   proof lead_is_rung(@plain, lead, offset, place)
-  proof leads_are_alike(@plain, times, start_of(order.leads, index), origin)
+  proof times_are_alike(@plain, times, start_of(order.leads, index), origin)
   proof bell_is_real(@plain, start_of(order.leads, lead) + offset, place)
   cycle[times % cycle.size]
 }

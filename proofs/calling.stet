@@ -4,40 +4,58 @@ part of calling
 
 // Where the bell in this place was before that many times through the order, from change number
 // `start`.
-spec fn leads_back(leads: [Lead], start: Int, times: Int, place: Int) -> Int {
+spec fn origin_after_times(leads: [Lead], start: Int, times: Int, place: Int) -> Int {
   decreases max(times, 0)
 
   if times <= 0 { return place }
-  leads_back(leads, start, times - 1, plain_origin(leads, start, size_of(leads), place))
+  origin_after_times(
+    leads,
+    start,
+    times - 1,
+    plain_origin(leads, start, change_count_of(leads), place),
+  )
 }
 
-proof fn plain_leads(schedule: Schedule, start: Int, times: Int, place: Int) {
+// With no calls left, the bells are just where that many times through the order would take them.
+proof fn plain_times(schedule: Schedule, start: Int, times: Int, place: Int) {
   spec leads = schedule.order.leads
   spec calls = schedule.calls
 
   require start >= 0, times >= 0, every call in calls { call.end() <= start }
 
-  claim bell_at(leads, calls, start + times * size_of(leads), place)
-    == bell_at(leads, calls, start, leads_back(leads, start, times, place))
+  claim bell_at(leads, calls, start + times * change_count_of(leads), place)
+    == bell_at(leads, calls, start, origin_after_times(leads, start, times, place))
 
   decreases times
 
   if times > 0 {
-    plain_changes(schedule, start, times - 1, size_of(leads), place)
-    plain_leads(schedule, start, times - 1, plain_origin(leads, start, size_of(leads), place))
+    plain_changes(schedule, start, times - 1, change_count_of(leads), place)
+    plain_times(
+      schedule,
+      start,
+      times - 1,
+      plain_origin(leads, start, change_count_of(leads), place),
+    )
   }
 }
 
-proof fn leads_add_up(leads: [Lead], bells: Int, start: Int, a: Int, b: Int, place: Int) {
+proof fn times_add_up(leads: [Lead], bells: Int, start: Int, a: Int, b: Int, place: Int) {
   require all_leads_fit(leads, bells), 0 <= place < bells, a >= 0, b >= 0
-  claim 0 <= leads_back(leads, start, a, place) < bells
-  claim leads_back(leads, start, a + b, place)
-    == leads_back(leads, start, b, leads_back(leads, start, a, place))
+  claim 0 <= origin_after_times(leads, start, a, place) < bells
+  claim origin_after_times(leads, start, a + b, place)
+    == origin_after_times(leads, start, b, origin_after_times(leads, start, a, place))
   decreases a
 
   if a > 0 {
-    origin_is_a_place(leads, bells, start, size_of(leads), place)
-    leads_add_up(leads, bells, start, a - 1, b, plain_origin(leads, start, size_of(leads), place))
+    origin_is_a_place(leads, bells, start, change_count_of(leads), place)
+    times_add_up(
+      leads,
+      bells,
+      start,
+      a - 1,
+      b,
+      plain_origin(leads, start, change_count_of(leads), place),
+    )
   }
 }
 
@@ -45,27 +63,28 @@ proof fn leads_add_up(leads: [Lead], bells: Int, start: Int, a: Int, b: Int, pla
 proof fn places_run_out(leads: [Lead], bells: Int, start: Int, times: Int, place: Int) {
   require all_leads_fit(leads, bells), 0 <= place < bells, times >= bells
   claim any fewer in 0..times {
-    leads_back(leads, start, fewer, place) == leads_back(leads, start, times, place)
+    origin_after_times(leads, start, fewer, place) == origin_after_times(leads, start, times, place)
   }
 
   tries = range_list(0, bells + 1)
-  prove every n in 0..=bells { 0 <= leads_back(leads, start, n, place) < bells } by {
-    leads_add_up(leads, bells, start, n, 0, place)
+  prove every n in 0..=bells { 0 <= origin_after_times(leads, start, n, place) < bells } by {
+    times_add_up(leads, bells, start, n, 0, place)
   }
 
-  if tries.all_distinct(n => leads_back(leads, start, n, place)) {
-    pigeonhole_in_range(tries, n => leads_back(leads, start, n, place), 0, bells)
+  if tries.all_distinct(n => origin_after_times(leads, start, n, place)) {
+    pigeonhole_in_range(tries, n => origin_after_times(leads, start, n, place), 0, bells)
   }
 
   prove every j in 0..=bells {
     every i in 0..j {
-      if leads_back(leads, start, i, place) == leads_back(leads, start, j, place) {
-        leads_back(leads, start, times - j + i, place) == leads_back(leads, start, times, place)
+      if origin_after_times(leads, start, i, place) == origin_after_times(leads, start, j, place) {
+        origin_after_times(leads, start, times - j + i, place)
+          == origin_after_times(leads, start, times, place)
       }
     }
   } by {
-    leads_add_up(leads, bells, start, i, times - j, place)
-    leads_add_up(leads, bells, start, j, times - j, place)
+    times_add_up(leads, bells, start, i, times - j, place)
+    times_add_up(leads, bells, start, j, times - j, place)
   }
 }
 
@@ -82,7 +101,7 @@ proof fn search_is_long_enough(
   spec leads = schedule.order.leads
   spec calls = schedule.calls
   spec end = max(schedule.end_of_calls(), start_of(leads, part.first_lead))
-  spec size = size_of(leads)
+  spec size = change_count_of(leads)
 
   require can_begin_at(call, number, schedule, part), 0 <= place < schedule.bells
   require every n in end..end + schedule.bells * size {
@@ -97,10 +116,10 @@ proof fn search_is_long_enough(
   start = number - schedule.bells * size
   if start >= end {
     places_run_out(leads, schedule.bells, start, schedule.bells, place)
-    plain_leads(schedule, start, schedule.bells, place)
+    plain_times(schedule, start, schedule.bells, place)
     changes_repeat(schedule.order, start, schedule.bells)
     prove every fewer in 0..schedule.bells {
-      bell_at(leads, calls, start, leads_back(leads, start, fewer, place)) != bell
+      bell_at(leads, calls, start, origin_after_times(leads, start, fewer, place)) != bell
     } by {
       changes_repeat(schedule.order, start, fewer)
       lead_has_begun(schedule.order, part.first_lead, start + fewer * size)

@@ -67,7 +67,7 @@ proof fn leads_come_again(order: Order, lead: Int) {
 
   require lead >= 0
 
-  claim start_of(leads, lead + leads.size) == start_of(leads, lead) + size_of(leads)
+  claim start_of(leads, lead + leads.size) == start_of(leads, lead) + change_count_of(leads)
 
   decreases lead
 
@@ -80,7 +80,8 @@ pub proof fn leads_repeat(order: Order, lead: Int, times: Int) {
 
   require lead >= 0, times >= 0
 
-  claim start_of(leads, lead + times * leads.size) == start_of(leads, lead) + times * size_of(leads)
+  claim start_of(leads, lead + times * leads.size)
+    == start_of(leads, lead) + times * change_count_of(leads)
   claim changes_of(leads, lead + times * leads.size) == changes_of(leads, lead)
 
   decreases times
@@ -94,7 +95,7 @@ pub proof fn leads_repeat(order: Order, lead: Int, times: Int) {
 // And change for change.
 pub proof fn changes_repeat(order: Order, number: Int, times: Int) {
   spec leads = order.leads
-  spec again = number + times * size_of(leads)
+  spec again = number + times * change_count_of(leads)
 
   require number >= 0, times >= 0
 
@@ -149,9 +150,9 @@ proof fn stretches_are_alike(
   require is_rung_from(leads, a + done, here), is_rung_from(leads, b + done, there)
 
   claim if here == there { are_alike_for(leads, a, b, done + here.size) }
-  claim if are_alike_for(leads, a, b, size_of(leads)) { here == there }
+  claim if are_alike_for(leads, a, b, change_count_of(leads)) { here == there }
 
-  if are_alike_for(leads, a, b, size_of(leads)) {
+  if are_alike_for(leads, a, b, change_count_of(leads)) {
     prove every later, change in here { change == there[later] } by {
       changes_stay_alike(order, a, b, done + later)
     }
@@ -161,15 +162,15 @@ proof fn stretches_are_alike(
 pub proof fn changes_stay_alike(order: Order, a: Int, b: Int, later: Int) {
   spec leads = order.leads
 
-  require a >= 0, b >= 0, later >= 0, are_alike_for(leads, a, b, size_of(leads))
+  require a >= 0, b >= 0, later >= 0, are_alike_for(leads, a, b, change_count_of(leads))
 
   claim plain_change(leads, a + later) == plain_change(leads, b + later)
 
   decreases later
 
-  if later >= size_of(leads) {
-    changes_stay_alike(order, a, b, later - size_of(leads))
-    changes_repeat(order, a + later - size_of(leads), 1)
-    changes_repeat(order, b + later - size_of(leads), 1)
+  if later >= change_count_of(leads) {
+    changes_stay_alike(order, a, b, later - change_count_of(leads))
+    changes_repeat(order, a + later - change_count_of(leads), 1)
+    changes_repeat(order, b + later - change_count_of(leads), 1)
   }
 }

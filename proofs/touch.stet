@@ -25,7 +25,7 @@ proof fn rows_go_round(schedule: Schedule, first: Int, second: Int, count: Int, 
   require 0 <= first <= second, later >= 0, count >= 0
   require every call in schedule.calls { call.end() <= first + count }
   require rows_match(schedule, first, second), same_changes_follow(schedule, first, second, count)
-  require are_alike_for(leads, first + count, second + count, size_of(leads))
+  require are_alike_for(leads, first + count, second + count, change_count_of(leads))
 
   claim rows_match(schedule, first + later, second + later)
   claim changes_match(schedule, first + later, second + later)
@@ -61,12 +61,12 @@ proof fn loop_keeps_to_the_order(schedule: Schedule, first: Size, second: Size, 
   require every call in schedule.calls { call.end() <= first + count }
 
   claim if goes_on_forever(schedule, first, second) {
-    are_alike_for(leads, first + count, second + count, size_of(leads))
+    are_alike_for(leads, first + count, second + count, change_count_of(leads))
   }
 
   leads_come_in_turn(schedule.order, 0, leads.size)
   if goes_on_forever(schedule, first, second) {
-    prove every later in 0..size_of(leads) {
+    prove every later in 0..change_count_of(leads) {
       plain_change(leads, first + count + later) == plain_change(leads, second + count + later)
     } by {
       rows_stay_together(schedule, first + count + later, second + count + later)

@@ -62,32 +62,37 @@ proof fn row_is_real(row: [u8], schedule: Schedule, number: Int) {
 
 // Each time through the order, the bell that begins in a place does what that place's own bell did
 // the first time.
-proof fn leads_are_alike(plain: Schedule, times: Int, count: Int, place: Int) {
+proof fn times_are_alike(plain: Schedule, times: Int, count: Int, place: Int) {
   spec leads = plain.order.leads
   spec calls = plain.calls
 
   require calls.is_empty(), times >= 0, count >= 0
 
-  claim bell_at(leads, calls, times * size_of(leads) + count, place)
-    == bell_at(leads, calls, times * size_of(leads), bell_at(leads, calls, count, place) - 1)
+  claim bell_at(leads, calls, times * change_count_of(leads) + count, place) == bell_at(
+    leads,
+    calls,
+    times * change_count_of(leads),
+    bell_at(leads, calls, count, place) - 1,
+  )
 
   // The same changes lead back to the same place, the first time and this time.
   plain_changes(plain, 0, 0, count, place)
   plain_changes(plain, 0, times, count, place)
 }
 
-proof fn bells_take_turns(plain: Schedule, lead_head: [u8], cycle: [u8], place: Int, times: Int) {
+proof fn bells_take_turns(plain: Schedule, order_end: [u8], cycle: [u8], place: Int, times: Int) {
   spec leads = plain.order.leads
 
   require plain.calls.is_empty(), times >= 0
-  require is_row(lead_head, plain, size_of(leads)), is_cycle(cycle, lead_head, place)
+  require is_row(order_end, plain, change_count_of(leads)), is_cycle(cycle, order_end, place)
 
-  claim bell_at(leads, plain.calls, times * size_of(leads), place) == cycle[times % cycle.size]
+  claim bell_at(leads, plain.calls, times * change_count_of(leads), place)
+    == cycle[times % cycle.size]
 
   decreases times
 
   if times > 0 {
-    bells_take_turns(plain, lead_head, cycle, place, times - 1)
-    leads_are_alike(plain, 1, (times - 1) * size_of(leads), place)
+    bells_take_turns(plain, order_end, cycle, place, times - 1)
+    times_are_alike(plain, 1, (times - 1) * change_count_of(leads), place)
   }
 }

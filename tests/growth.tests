@@ -52,8 +52,8 @@ test "a position is found at once, however far off the lead before it is" {
   }
 }
 
-// Each part is either tiny or large, in every combination. It always comes round at row 2, and each
-// lead is a step of plain hunt, so that every position comes up.
+// Each input is either tiny or large, in every combination. It always comes round at row 2, and
+// each lead is a step of plain hunt, so that every position comes up.
 fn each_composition() -> Composition {
   large = 2000
   var composition = Composition {
@@ -84,15 +84,15 @@ fn text_size(composition: Composition) -> Int {
     + composition.calling.size
 }
 
-test "time and memory keep in step with the text, whichever parts are large" {
+test "time and memory keep in step with the text, whichever inputs are large" {
   composition = each_composition()
   size = 1000 + text_size(composition)
   limits = Limits { cpu: :total(20us * size), memory: 1000 * size }
   expect count_rows(composition, limits) == 3
 }
 
-// Each part is either tiny or large, in every combination. A call takes the band out of rounds, and
-// it then crosses forever, which only shows once all of the order has been looked at.
+// Each input is either tiny or large, in every combination. A call takes the band out of rounds,
+// and it then crosses forever, which only shows once all of the order has been looked at.
 fn each_spliced() -> Composition {
   large = 2000
   name = "M".repeat(each(1, large))
