@@ -11,31 +11,35 @@ returns the rows and a verdict.
 
 `conduct` is a small caller that prints the rows, and then the verdict. This is Plain Bob Minor:
 
-    $ dist/conduct 6 x16x16x16,12 'bob@W bob@H bob@W bob@H' --call bob 14 --position W 6 5 --position H 6 6 | tail -3
-      119  132465
-      120  123456  bob
-    Passes: it comes round after 120 changes, at change 12 of lead 10, with no row repeated.
-
-    $ dist/conduct 6 x16x16x16,12 'bob@1 bob@3 bob@4 bob@5' --call bob 14 | tail -3
-    Fails: 136245 is rung twice.
-    First at row 24 (change 12 of lead 2), after bob in lead 1.
-    Again at row 60 (change 12 of lead 5), after bob in lead 1, bob in lead 3, bob in lead 4, bob in lead 5.
-
-    $ dist/conduct 6 x18x18x18,12 ''
-    In the method, at character 3: there's no place 8 on 6 bells.
+```console
+$ dist/conduct 6 x16x16x16,12 'bob@W bob@H bob@W bob@H' --call bob 14 --position W 6 5 --position H 6 6 | tail -3
+  119  132465
+  120  123456  bob
+Passes: it comes round after 120 changes, at change 12 of lead 10, with no row repeated.
+$ dist/conduct 6 x16x16x16,12 'bob@1 bob@3 bob@4 bob@5' --call bob 14 | tail -3
+Fails: 136245 is rung twice.
+First at row 24 (change 12 of lead 2), after bob in lead 1.
+Again at row 60 (change 12 of lead 5), after bob in lead 1, bob in lead 3, bob in lead 4, bob in lead 5.
+$ dist/conduct 6 x18x18x18,12 ''
+In the method, at character 3: there's no place 8 on 6 bells.
+```
 
 For spliced, leave the method empty. The name of each lead's method is printed beside its first row.
 
-    $ dist/conduct 6 '' '' --method Plain x16x16x16,12 --method Little x16x14,12 --order 'Plain Little' | tail -3
-       32  123456
-    Passes: it comes round after 32 changes, at change 12 of lead 3, in Plain, with no row repeated.
-    Spliced: 24 Plain, 8 Little; 2 changes of method.
+```console
+$ dist/conduct 6 '' '' --method Plain x16x16x16,12 --method Little x16x14,12 --order 'Plain Little' | tail -3
+   32  123456
+Passes: it comes round after 32 changes, at change 12 of lead 3, in Plain, with no row repeated.
+Spliced: 24 Plain, 8 Little; 2 changes of method.
+```
 
 With `--parts`, the calling is one part's. This is Middleton's peal of Cambridge Surprise Major:
 
-    $ dist/conduct 8 x38x14x1258x36x14x58x16x78,12 'bob@M bob@M bob@W bob@W bob@H bob@H bob@H' --parts 5 \
-        --call bob 14 --position M 8 6 --position W 8 7 --position H 8 8 | tail -1
-    Passes: it comes round after 5600 changes, at change 32 of lead 175, with no row repeated.
+```console
+$ dist/conduct 8 x38x14x1258x36x14x58x16x78,12 'bob@M bob@M bob@W bob@W bob@H bob@H bob@H' --parts 5 \
+    --call bob 14 --position M 8 6 --position W 8 7 --position H 8 8 | tail -1
+Passes: it comes round after 5600 changes, at change 32 of lead 175, with no row repeated.
+```
 
 It exits with 0 for a pass, 1 for a failure, 2 for a refusal and 3 for anything else, such as running
 out of memory.
@@ -167,17 +171,21 @@ From C, set `.parts = {true, 5}`.
 there, so the next part begins straight after the last call's lead, and there's no warning. In Plain
 Bob Minor, `bob@1` in 3 parts is three bobs running, and passes:
 
-    $ dist/conduct 6 x16x16x16,12 bob@1 --parts 3 --call bob 14 | tail -1
-    Passes: it comes round after 36 changes, at change 12 of lead 3, with no row repeated.
+```console
+$ dist/conduct 6 x16x16x16,12 bob@1 --parts 3 --call bob 14 | tail -1
+Passes: it comes round after 36 changes, at change 12 of lead 3, with no row repeated.
+```
 
 To give a part its length, name the method in an order, once for each lead of the part. This is a bob
 and three plain leads, three times, which is false:
 
-    $ dist/conduct 6 '' bob@1 --parts 3 --call bob 14 \
-        --method Plain x16x16x16,12 --order 'Plain Plain Plain Plain' | tail -3
-    Fails: it never comes round, and 162453 is rung twice.
-    First at row 108 (change 12 of lead 9, in Plain), after bob in lead 1, bob in lead 5, bob in lead 9.
-    Again at row 168 (change 12 of lead 14, in Plain), after bob in lead 1, bob in lead 5, bob in lead 9.
+```console
+$ dist/conduct 6 '' bob@1 --parts 3 --call bob 14 \
+    --method Plain x16x16x16,12 --order 'Plain Plain Plain Plain' | tail -3
+Fails: it never comes round, and 162453 is rung twice.
+First at row 108 (change 12 of lead 9, in Plain), after bob in lead 1, bob in lead 5, bob in lead 9.
+Again at row 168 (change 12 of lead 14, in Plain), after bob in lead 1, bob in lead 5, bob in lead 9.
+```
 
 After the last call, the method or the order goes on. The rows stop as soon as rounds or any other row
 comes up again, even partway through a lead or a call. A call counts as made, and a lead as begun, once

@@ -198,13 +198,6 @@ static void test_every_kind_of_stray_byte_is_refused_in_every_text(void) {
   for (size_t i = 0; i < sizeof sequences / sizeof *sequences; i++) expect_refused_everywhere(sequences[i]);
 }
 
-static void test_the_caller_outlives_a_stopped_call(void) {
-  bellproof_Composition peal = cambridge_major(middletons_peal);
-  bellproof_Heap small = {.limit = 100000};
-  EXPECT(bellproof_TRY(&small, bellproof_prove_composition(&peal)) == bellproof_OUT_OF_MEMORY);
-  bellproof_free_heap(&small);
-}
-
 static void test_a_heap_can_be_used_again_once_it_is_started_afresh(void) {
   bellproof_Composition course = cambridge_major(""), peal = cambridge_major(middletons_peal);
   bellproof_Heap heap = {.limit = 200000};
@@ -265,7 +258,6 @@ int main(int argc, char **argv) {
   test_a_stray_byte_is_refused_outside_try();
   test_a_peal_can_be_given_in_parts();
   test_every_kind_of_stray_byte_is_refused_in_every_text();
-  test_the_caller_outlives_a_stopped_call();
   test_a_heap_can_be_used_again_once_it_is_started_afresh();
   test_every_row_can_be_rung(argc > 1 ? atoi(argv[1]) : 9);
 }

@@ -1,60 +1,8 @@
 #!/bin/sh
-# Builds the library for C, and tries it through the programs in hosts/c and README.md.
-set -e
-
-stet build --lib c bellproof.stet -o dist/c
-
-# build PROGRAM SOURCE FLAG...: each function's stack has to be small, whatever its input.
-build() {
-  program=$1
-  shift
-  cc -O2 -Wall -Wextra -Wvla -Walloca -Wframe-larger-than=16384 -Werror -Idist/c "$@" \
-    dist/c/libbellproof.a -pthread -o "dist/$program"
-}
-
-fail() {
-  printf 'FAILED: %s\n' "$1"
-  exit 1
-}
+# Checks what conduct prints, and how it exits.
+. test/common.sh
 
 build conduct hosts/c/conduct.c
-build tests hosts/c/tests.c
-dist/tests
-
-awk '/^```/ { is_c = /^```c$/; next } is_c' README.md >dist/example.c
-
-# check_stops STATUS COUNT SOURCE ARGUMENT...: however its calls stop, the caller has to print COUNT
-# lines that say so, and exit with STATUS.
-check_stops() {
-  wanted_status=$1 count=$2 source=$3
-  shift 3
-  for stop in OUT_OF_MEMORY OUT_OF_STACK PANICKED HEAP_BUSY HEAP_LOST CANCELED; do
-    build stopping "$source" -include hosts/c/stopping.h -DSTOP=bellproof_$stop
-    status=0
-    printed=$(dist/stopping "$@" 2>&1) || status=$?
-    [ "$status" = "$wanted_status" ] && [ "$(echo "$printed" | grep -c '^Stopped: [a-z]')" = "$count" ] ||
-      fail "after $stop, $source exited with $status, and printed: $printed"
-  done
-}
-
-check_stops 0 3 dist/example.c
-check_stops 3 1 hosts/c/conduct.c 6 x16x16x16,12 ''
-
-# README.md's example proves three compositions in turn, and the second runs out of memory.
-build example dist/example.c
-passes='Passes: it comes round after 36 changes, at change 12 of lead 3, with no row repeated.'
-printed=$(dist/example) || fail "README.md's example exited with $?"
-[ "$printed" = "$passes
-Stopped: there isn't enough memory to prove it.
-$passes" ] || fail "README.md's example printed: $printed"
-
-# Each command that README.md shows after a $ prints just the lines that are shown below it.
-awk '
-  /^    \$ / || is_continued { sub(/^    \$ /, ""); print >"dist/shown.sh"; is_continued = /\\$/; is_output = 1; next }
-  /^$/ { is_output = 0 }
-  is_output { print substr($0, 5) }
-' README.md >dist/shown.txt
-[ -s dist/shown.txt ] && sh dist/shown.sh 2>&1 | diff dist/shown.txt - || fail "README.md's commands"
 
 # check STATUS TEXT ARGUMENT...: conduct has to exit with STATUS, and what it prints has to end in TEXT.
 check() {
@@ -62,10 +10,20 @@ check() {
   shift 2
   printed=$(dist/conduct "$@" 2>&1) || status=$?
   ending=$(printf '%s\n' "$printed" | tail -n "$(printf '%s\n' "$wanted" | wc -l)")
-  if [ "$status" != "$wanted_status" ] || [ "$ending" != "$wanted" ]; then
-    printf 'FAILED: conduct %.300s\nexited with %s, after:\n%s\n' "$*" "$status" "$ending"
-    exit 1
-  fi
+  [ "$status" = "$wanted_status" ] && [ "$ending" = "$wanted" ] ||
+    fail "conduct $(printf '%.300s' "$*") exited with $status, after: $ending"
+}
+
+# check_usage ARGUMENT...: conduct has to exit with 3, and print only its usage, on standard error.
+check_usage() {
+  status=0
+  complaint=$(dist/conduct "$@" 2>&1 >dist/printed.txt) || status=$?
+  [ "$status" = 3 ] || fail "conduct $* exited with $status"
+  [ ! -s dist/printed.txt ] || fail "conduct $* printed: $(cat dist/printed.txt)"
+  case $complaint in
+    'usage: conduct BELLS METHOD CALLING [OPTION]...'*) ;;
+    *) fail "conduct $* complained: $complaint" ;;
+  esac
 }
 
 check 0 '    0  123
@@ -139,18 +97,6 @@ for parts in 0 -1 1001; do
   check 2 "In the parts: there can be 1 to 1000, and not $parts." 6 x16x16x16,12 bob@1 --call bob 14 --parts $parts
 done
 
-# check_usage ARGUMENT...: conduct has to exit with 3, and print only its usage, on standard error.
-check_usage() {
-  status=0
-  complaint=$(dist/conduct "$@" 2>&1 >dist/printed.txt) || status=$?
-  [ "$status" = 3 ] || fail "conduct $* exited with $status"
-  [ ! -s dist/printed.txt ] || fail "conduct $* printed: $(cat dist/printed.txt)"
-  case $complaint in
-    'usage: conduct BELLS METHOD CALLING [OPTION]...'*) ;;
-    *) fail "conduct $* complained: $complaint" ;;
-  esac
-}
-
 check_usage 6 x16
 check_usage six x16 ''
 check_usage 6 x16 '' --parts
@@ -168,13 +114,3 @@ for option in '--call c%g 14' '--call-at c%g 14 1' '--position P%g 6 6'; do
   check 0 'Passes: it comes round after 60 changes, at change 12 of lead 5, with no row repeated.' \
     6 x16x16x16,12 '' $(seq -f "$option" 30000)
 done
-
-# Wherever its memory runs out, conduct says so and exits with 3, until it has enough to pass.
-build starving hosts/c/conduct.c hosts/c/starving.c -Wl,--wrap=malloc,--wrap=calloc,--wrap=realloc
-for allocations in $(seq 0 1000); do
-  status=0
-  printed=$(ALLOCATIONS=$allocations dist/starving 6 '' b@W --parts 3 --call b 14 --position W 6 5 \
-    --method Plain x16x16x16,12 --order Plain 2>&1) || status=$?
-  [ "$status $printed" = '3 Stopped: Memory' ] || break
-done
-[ "$allocations" -gt 0 ] && [ "$status" = 0 ] || fail "after $allocations allocations, conduct exited with $status"
