@@ -23,7 +23,7 @@ pub fn check_position_name(name: [u8], is_taken: Bool) fails Mistake {
   check_printable_and_new(word, is_taken)
 }
 
-fn read_word(name: [u8]) -> Str fails Mistake {
+inline fn read_word(name: [u8]) -> Str fails Mistake {
   if name.is_empty() or name.has('@') or name.find_in(spaces) is not none {
     fail Mistake { reason: "a name has to be one word, with no @" }
   }
@@ -31,7 +31,7 @@ fn read_word(name: [u8]) -> Str fails Mistake {
   name.utf8() else fail Mistake { reason: "a name has to be written in UTF-8" }
 }
 
-fn check_printable_and_new(word: Str, is_taken: Bool) fails Mistake {
+inline fn check_printable_and_new(word: Str, is_taken: Bool) fails Mistake {
   if word.has_controls() {
     fail Mistake { reason: "a name can't have a control character" }
   }

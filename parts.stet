@@ -90,7 +90,7 @@ fn lead_after_last_call(schedule: Schedule) -> Int {
 
 // Refuses a call that would begin in this lead, if the part is over by then.
 pub fn Part.check_not_over(self, lead: Int) fails Mistake {
-  require lead >= 0
+  proved require lead >= 0
 
   if @lead_count is some(count) and lead - @first_lead >= count {
     fail Mistake { reason: "it wouldn't begin until the part's {count} leads are over" }

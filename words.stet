@@ -19,12 +19,12 @@ pub spec fn begins_word(text: [u8], at: Int, index: Int) -> Bool {
 pub type Words {
   pub readonly text: [u8],
   // How many words it has given.
-  pub readonly given: Size,
+  pub readonly given: ProofOnly<Int>,
   // Where the next word begins, or else the end of the text.
   at: Size,
 }
   claim @at <= @text.size and (@at == @text.size or not is_space(@text[@at]))
-  claim @given <= @at and @given <= words_of(@text).size
+  claim 0 <= @given <= @at and @given <= words_of(@text).size
   claim words_of(@text)[@given..] == words_of(@text[@at..])
 
 pub fn Words.new(text: [u8]) -> Words {
@@ -32,16 +32,16 @@ pub fn Words.new(text: [u8]) -> Words {
 
   at = text.skip(0, spaces)
   proof spaces_are_skipped(text, 0, at)
-  Words { text, given: 0, at }
+  Words { text, given: proof_only(0), at }
 }
 
 pub fn Words.is_done(self) -> Bool {
   claim result == (@given == words_of(@text).size)
 
-  @at == @text.size
+  @at >= @text.size
 }
 
-pub fn Words.next(edit self) -> Word? {
+pub inline fn Words.next(edit self) -> Word? {
   spec index = old @given
   claim @text == old @text
   claim match result {
@@ -58,7 +58,7 @@ pub fn Words.next(edit self) -> Word? {
   prove words_of(text)[@given] == text[at..end]
 
   @at = text.skip(end, spaces)
-  @given += 1
+  @given = proof_only(@given + 1)
   proof spaces_are_skipped(text, end, @at)
   Word { at, text: text[at..end] }
 }
