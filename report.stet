@@ -121,6 +121,7 @@ fn describe_leads_left(spot: Spot, schedule: Schedule) -> Text {
   claim result.bytes == leads_left_in_words(spot, schedule)
 
   due = schedule.parts.still_due(schedule.order, spot.lead)
+  if due.leads == 0 and due.parts == 0 { return "" }
   var left = List.filled_by(due.leads, i => {
     "{schedule.order.name_of(spot.lead + i)} in lead {spot.lead + i + 1}"
   })
@@ -128,7 +129,7 @@ fn describe_leads_left(spot: Spot, schedule: Schedule) -> Text {
   last = schedule.parts.count()
   if due.parts == 1 { left.push("part {last}") }
   if due.parts > 1 { left.push("parts {last - due.parts + 1} to {last}") }
-  if left.is_empty() { "" } else { "\nStill to be rung: {left.join(", ")}." }
+  "\nStill to be rung: {left.join(", ")}."
 }
 
 fn describe_counts(splicing: Splicing, order: Order) -> Text {
