@@ -21,7 +21,12 @@ build() {
     dist/c/libbellproof.a -pthread -o "dist/$program"
 }
 
-# readme_blocks LANGUAGE: prints the lines of README.md's code blocks in that language.
+# readme_blocks LINE: prints README.md's code from each such line to the end of its block.
 readme_blocks() {
-  sed -n '/^```'"$1"'$/,/^```$/p' README.md | grep -v '^```'
+  sed -n '\|^'"$1"'$|,/^```$/p' README.md | grep -v '^```'
+}
+
+# save_readme_program FILE: each of README.md's programs begins with its file's name, in a comment.
+save_readme_program() {
+  readme_blocks "// $1" >"$1"
 }

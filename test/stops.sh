@@ -16,8 +16,10 @@ check_stops() {
   done
 }
 
-readme_blocks c >example.c
-check_stops 0 3 example.c
+save_readme_program first.c
+save_readme_program carry_on.c
+check_stops 0 1 first.c
+check_stops 0 3 carry_on.c
 check_stops 3 1 hosts/c/conduct.c 6 x16x16x16,12 ''
 
 # Wherever its memory runs out, conduct says so and exits with 3, until it has enough to pass.
