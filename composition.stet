@@ -98,6 +98,7 @@ fn Refusal.new(input: Input, words: Str, at: Int? = none) -> Refusal {
 
   var explanation = ""
   for symbol in words.chars {
+    // Each character adds something, so the explanation can't be left empty.
     invariant _rest.size == words.size or not explanation.is_empty()
 
     if unicode.is_printable(symbol) and not unicode.is_default_ignorable(symbol) {

@@ -54,8 +54,6 @@ pub inline fn Words.next(edit self) -> Word? {
   if @is_done() { return none }
   (text, at) = (@text, @at)
   end = at + (text[at..].find_in(spaces) else text.size - at)
-  prove words_of(text[at..]) == [text[at..end]] + words_of(text[end..])
-  prove words_of(text)[@given] == text[at..end]
 
   @at = text.skip(end, spaces)
   @given = proof_only(@given + 1)

@@ -4,7 +4,6 @@ import ../bellproof { prove_composition }
 import ../composition { Call, Composition, Method, Position, Refusal }
 import ../notation
 import ../order { KnownMethod, Order }
-import ../report { Report }
 
 // Plain Bob Minor has 12 changes in a lead, and Little Bob Minor has 8.
 pub const plain_bob = "x16x16x16,12"
